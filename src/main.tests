@@ -1,0 +1,56 @@
+// These tests run the real main on a simulated network and clock.
+import server/scenarios { checkpoint, send_sigterm, write_bytes }
+
+with scenarios
+
+fn with_server(scenario: fn()) {
+  scenarios.run(main, settings: ["--listen", "127.0.0.1:8090"], scenario)
+}
+
+// Sends text on the named connection, which stays open, and returns what arrives within a second.
+fn send(connection: Str, text: Str) -> Text {
+  write_bytes(connection, text, 1s).bytes().utf8_lossy()
+}
+
+// Makes a group on the named connection, and returns its handle.
+fn make_group(connection: Str, description: Str) -> Text {
+  reply = send(connection, "1 group {description}\n")
+  reply.trim().strip_prefix("1 ok ") else panic("no handle in {reply}")
+}
+
+test "every group gets a handle of its own, whichever connection made it" {
+  with_server(() => {
+    handles = ["a", "a", "b"].map(connection => make_group(connection, "3 (1,2) (1,2,3)"))
+    expect Set.of(handles).size == 3
+  })
+}
+
+test "a mistake in a question is explained, and the connection stays open" {
+  with_server(() => {
+    expect send("a", "1 group 3 (1,4)\r\n\n2 group 0\n3 grope\n") == """
+      1 error bad-request a point is a number from 1 to 3
+      2 error bad-request a degree is a number from 1 to 10000
+      3 error bad-request unknown question, or the wrong number of arguments
+
+      """
+  })
+}
+
+test "a line that isn't of this protocol closes the connection" {
+  with_server(() => {
+    reply = write_bytes("a", "hello there\n1 group 3\n", 1s)
+    expect reply.bytes() == "* closing a question begins with its number\n"
+    expect reply.is_closed()
+  })
+}
+
+test "a shutdown tells an idle client, and doesn't wait for it" {
+  with_server(() => {
+    _ = make_group("a", "3")
+    since = checkpoint()
+    send_sigterm()
+    expect since.exit_codes() == [0]
+    expect checkpoint().at - since.at < 1000
+    expect send("a", "") == "* closing the server is shutting down\n"
+  })
+}

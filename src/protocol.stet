@@ -1,0 +1,70 @@
+// The lines that a client sends, and the replies that it gets. README.md describes them.
+import ./perm { Degree, max_degree }
+
+pub const max_generators = 1000
+
+// The client numbers each question, and every reply to it begins with that number.
+pub type Id = Int where it >= 0
+pub type Handle = Text
+
+// Points and permutations are still text here, since their range depends on the handle's group.
+pub type Question = group(degree: Degree, generators: List<Text>)
+
+pub type Request = ask(Id, Question) | malformed(Id, why: Text)
+
+pub type Refusal = bad_request(why: Text)
+
+pub type Answer = handle(Handle) | refused(Refusal)
+
+pub type Reply = answer(Id, Answer)
+
+type Malformed { why: Text }
+
+// Returns none if the line isn't of this protocol at all.
+pub fn parse_request(line: Str) -> Request? {
+  words = line.words().list()
+  id = try parse_count(try words.first())
+  :ask(id, parse_question(words[1..])) catch Malformed { why } { :malformed(id, why) }
+}
+
+fn parse_question(words: [Str]) -> Question {
+  match words {
+    ["group", degree, ..] => :group(parse_degree(degree), parse_generators(words[2..]))
+    else => fail Malformed { why: "unknown question, or the wrong number of arguments" }
+  }
+}
+
+fn parse_count(word: Str) -> Id? { Id.of(try word.to_u64()) }
+
+fn parse_degree(word: Str) -> Degree {
+  if parse_count(word) is some(count) and Degree.of(count) is some(degree) { return degree }
+  fail Malformed { why: "a degree is a number from 1 to {max_degree}" }
+}
+
+fn parse_generators(words: [Str]) -> List<Text> {
+  if words.size > max_generators {
+    fail Malformed { why: "a group may have at most {max_generators} starting permutations" }
+  }
+
+  words.map(word => copy word)
+}
+
+// Returns the reply's line, without its line ending.
+pub fn reply_text(reply: Reply) -> Text {
+  match reply {
+    :answer(id, answer) => "{id} {answer_text(answer)}"
+  }
+}
+
+fn answer_text(answer: Answer) -> Text {
+  match answer {
+    :handle(handle) => "ok {handle}"
+    :refused(refusal) => "error {refusal_text(refusal)}"
+  }
+}
+
+fn refusal_text(refusal: Refusal) -> Text {
+  match refusal {
+    :bad_request(why) => "bad-request {why}"
+  }
+}
