@@ -25,6 +25,24 @@ test "every group gets a handle of its own, whichever connection made it" {
   })
 }
 
+test "a group's orbits are listed in order" {
+  with_server(() => {
+    group = make_group("a", "6 (1,5)(2,6) (3,5)")
+    expect send("a", "2 orbits {group}\n") == "2 ok 1,3,5 2,6 4\n"
+    expect send("a", "3 orbit {group} 6\n") == "3 ok 2,6\n"
+    expect send("a", "4 orbit {group} 7\n")
+      == "4 error bad-request a point is a number from 1 to 6\n"
+  })
+}
+
+test "a handle from another connection isn't taken for one of this connection's groups" {
+  with_server(() => {
+    foreign = make_group("a", "3 (1,2)")
+    _ = make_group("b", "3 (2,3)")
+    expect send("b", "2 orbits {foreign}\n").starts_with("2 error unknown-handle ")
+  })
+}
+
 test "a mistake in a question is explained, and the connection stays open" {
   with_server(() => {
     expect send("a", "1 group 3 (1,4)\r\n\n2 group 0\n3 grope\n") == """

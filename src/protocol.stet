@@ -1,5 +1,6 @@
 // The lines that a client sends, and the replies that it gets. README.md describes them.
-import ./perm { Degree, max_degree }
+import ./notation { point_text }
+import ./perm { Degree, Point, max_degree }
 
 pub const max_generators = 1000
 
@@ -8,13 +9,16 @@ pub type Id = Int where it >= 0
 pub type Handle = Text
 
 // Points and permutations are still text here, since their range depends on the handle's group.
-pub type Question = group(degree: Degree, generators: List<Text>)
+pub type Question =
+  | group(degree: Degree, generators: List<Text>)
+  | orbit(Handle, point: Text)
+  | orbits(Handle)
 
 pub type Request = ask(Id, Question) | malformed(Id, why: Text)
 
-pub type Refusal = bad_request(why: Text)
+pub type Refusal = bad_request(why: Text) | unknown_handle
 
-pub type Answer = handle(Handle) | refused(Refusal)
+pub type Answer = handle(Handle) | orbits(List<List<Point>>) | refused(Refusal)
 
 pub type Reply = answer(Id, Answer)
 
@@ -30,6 +34,8 @@ pub fn parse_request(line: Str) -> Request? {
 fn parse_question(words: [Str]) -> Question {
   match words {
     ["group", degree, ..] => :group(parse_degree(degree), parse_generators(words[2..]))
+    ["orbit", handle, point] => :orbit(handle, point)
+    ["orbits", handle] => :orbits(handle)
     else => fail Malformed { why: "unknown question, or the wrong number of arguments" }
   }
 }
@@ -59,6 +65,7 @@ pub fn reply_text(reply: Reply) -> Text {
 fn answer_text(answer: Answer) -> Text {
   match answer {
     :handle(handle) => "ok {handle}"
+    :orbits(orbits) => "ok {orbits.map(orbit => orbit.map(point_text).join(",")).join(" ")}"
     :refused(refusal) => "error {refusal_text(refusal)}"
   }
 }
@@ -66,5 +73,6 @@ fn answer_text(answer: Answer) -> Text {
 fn refusal_text(refusal: Refusal) -> Text {
   match refusal {
     :bad_request(why) => "bad-request {why}"
+    :unknown_handle => "unknown-handle this connection holds no such group"
   }
 }

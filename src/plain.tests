@@ -1,0 +1,37 @@
+// Slow and obvious group theory, for tests to compare the real code with. It works on plain lists
+// of images, and calls none of that code.
+import ./perm { Degree, Perm, Point }
+
+pub type Images = List<Point>
+
+// Returns every product of the generators, by multiplying until nothing new appears.
+pub fn closure(degree: Degree, generators: [Images]) -> Set<Images> {
+  var elements: List<Images> = [List.filled_by(degree, x => Point(x))]
+  var seen = Set.of(elements), at = 0
+  while at < elements.size {
+    for generator in generators {
+      product = elements[at].map(x => generator[x])
+      if seen.add(product) { elements.push(product) }
+    }
+
+    at += 1
+  }
+
+  seen
+}
+
+pub fn orbit(elements: Set<Images>, point: Point) -> List<Point> {
+  Set.of(elements.map(element => element[point])).keys().sorted()
+}
+
+// Tests draw a permutation as a list of swaps. A short list makes one that moves few points, so
+// they meet small and intransitive groups as well as symmetric ones.
+pub const small_degree = 6
+pub type SmallPoint = u16 where it < small_degree
+pub type Swaps = List<(SmallPoint, SmallPoint)>
+
+pub fn perm_of(swaps: Swaps) -> Perm {
+  var perm = Perm.identity(small_degree)
+  for (x, y) in swaps { perm.swap(x, y) }
+  perm
+}
