@@ -14,3 +14,28 @@ pub fn Perm.identity(degree: Degree) -> Perm {
 
 // Exchanges the images of two points.
 pub fn Perm.swap(edit self, x: Point, y: Point) { @images.swap(x, y) }
+
+// Returns none for the identity.
+pub fn Perm.first_moved(self) -> Point? {
+  for x, image in @images {
+    if image != x { return Point(x) }
+  }
+
+  none
+}
+
+// Becomes the permutation that does what this one did, and then `next`.
+pub fn Perm.then(edit self, next: Perm) {
+  require next.images.size == @images.size
+
+  for edit image in @images { image = next.images[image] }
+}
+
+// Returns the permutation that undoes this one, and then does `next`.
+pub fn Perm.undo_then(self, next: Perm) -> Perm {
+  require next.images.size == @images.size
+
+  var images = List.filled(@images.size, Point(0))
+  for x, image in @images { images[image] = next.images[x] }
+  Perm { images }
+}

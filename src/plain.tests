@@ -35,3 +35,18 @@ pub fn perm_of(swaps: Swaps) -> Perm {
   for (x, y) in swaps { perm.swap(x, y) }
   perm
 }
+
+pub fn every_perm() -> List<Perm> {
+  var perms: List<Perm> = [Perm.identity(small_degree)]
+  for last in 1..small_degree {
+    perms = perms.flat_map(perm => List.filled_by(last + 1, other => {
+      var swapped = perm
+      swapped.swap(Point(other), Point(last))
+      swapped
+    }))
+  }
+
+  perms
+}
+
+expect Set.of(every_perm().map(perm => perm.images)).size == 720

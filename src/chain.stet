@@ -1,0 +1,124 @@
+// Stabilizer chains, built by the deterministic Schreier-Sims algorithm.
+//
+// A chain is a list of levels. The first level's group is the whole group, and each later one's is
+// the subgroup that also fixes the base point of the level before it. A Builder works a slice at a
+// time and answers no questions. Only a Chain does, and only a finished Builder gives one.
+import big { Nat }
+import ./perm { Degree, Perm, Point }
+
+// One point in the orbit of a level's base, and an element that takes it back to the base.
+type Coset { point: Point, to_base: Perm }
+
+// The generator has been tried on the level's first `tried` cosets.
+type Generator { perm: Frozen<Perm>, tried: Size = 0 }
+
+type Level {
+  base: Point,
+  generators: List<Generator> = [],
+  cosets: List<Coset>,
+  coset_at: List<u16?>,  // each point's position in `cosets`, if it's in the orbit
+}
+
+fn Level.new(degree: Degree, base: Point) -> Level {
+  var coset_at = List<u16?>.filled(degree, none)
+  coset_at[base] = 0
+  Level { base, cosets: [Coset { point: base, to_base: Perm.identity(degree) }], coset_at }
+}
+
+// Tries one generator on one coset. That either reaches a new point of the orbit, or gives a
+// Schreier generator: an element that fixes the base, which the later levels have to contain.
+fn Level.try_generator(edit self, index: Size) -> Perm? {
+  edit generator = @generators[index]
+  coset = @cosets[generator.tried]
+  generator.tried += 1
+  point = generator.perm.images[coset.point]
+  to_base = generator.perm.undo_then(coset.to_base)
+  if @coset_at[point] is some(known) { return to_base.undo_then(@cosets[known].to_base) }
+
+  @coset_at[point] = u16(@cosets.size)
+  @cosets.push(Coset { point, to_base })
+  none
+}
+
+// Makes `perm` fix each level's base in turn, by following it with one of that level's elements.
+// Returns the position of the first level where that can't be done, or else the number of levels.
+// A member of the levels' group ends as the identity.
+fn sift(levels: [Level], edit perm: Perm) -> Size {
+  for depth, level in levels {
+    image = perm.images[level.base]
+    if image == level.base { continue }
+    perm.then(level.cosets[level.coset_at[image] else return depth].to_base)
+  }
+
+  levels.size
+}
+
+pub type Builder {
+  degree: Degree,
+  unsifted: List<Perm>,  // the group's generators that haven't been looked at yet
+  levels: List<Level> = [],
+  unfinished: Size = 0,  // The levels after this many are a finished chain for their own group.
+}
+
+pub fn Builder.new(degree: Degree, take generators: List<Perm>) -> Builder {
+  Builder { degree, unsifted: generators }
+}
+
+pub fn Builder.is_finished(self) -> Bool { @unfinished == 0 and @unsifted.is_empty() }
+
+// Takes at least one step, and goes on until it has finished or moved about `effort` points.
+pub fn Builder.advance(edit self, effort: Size) {
+  var spent = 0
+  while spent <= effort and not @is_finished() {
+    spent += @degree * (@levels.size - @unfinished + 2)
+    @step()
+  }
+}
+
+// Works on the last unfinished level, so that whatever is sifted meets only finished ones.
+fn Builder.step(edit self) {
+  if @unfinished == 0 {
+    if @unsifted.pop() is some(generator) { @include(generator) }
+    return
+  }
+
+  edit level = @levels[@unfinished - 1]
+  index = level.generators.find_where(generator => generator.tried < level.cosets.size) else {
+    @unfinished -= 1
+    return
+  }
+
+  if level.try_generator(index) is some(element) { @include(element) }
+}
+
+// Adds an element to the group of the finished levels, unless it's there already. The levels that
+// gain a generator by that become unfinished.
+fn Builder.include(edit self, take element: Perm) {
+  last = @unfinished + sift(@levels[@unfinished..], edit element)
+  moved = element.first_moved() else return
+  if last == @levels.size { @levels.push(Level.new(@degree, moved)) }
+
+  perm = Frozen.of(element)
+  for edit level in @levels[@unfinished..=last] { level.generators.push(Generator { perm }) }
+  @unfinished = last + 1
+}
+
+pub fn Builder.finish(take self) -> Chain {
+  proved require @is_finished()
+
+  Chain { degree: @degree, levels: take @levels }
+}
+
+pub type Chain { degree: Degree, levels: List<Level> }
+
+// Returns the number of elements in the group.
+pub fn Chain.size(self) -> Nat {
+  var size = Nat.from_u64(1)
+  for level in @levels { size = size.mul(Nat.from_u64(u64(level.cosets.size))) }
+  size
+}
+
+pub fn Chain.contains(self, take perm: Perm) -> Bool {
+  _ = sift(@levels, edit perm)
+  perm.first_moved() is none
+}

@@ -1,0 +1,41 @@
+import ./known
+import ./notation { parse_perm }
+import ./plain { Swaps, perm_of, small_degree }
+
+fn run_to_end(take builder: Builder, effort: Size = 1 << 20) -> Chain {
+  while not builder.is_finished() { builder.advance(effort) }
+  builder.finish()
+}
+
+fn chain_of(description: Str) -> Chain {
+  words = description.words().list()
+  degree = Degree(words[0].to_int() else panic("no degree"))
+  run_to_end(Builder.new(degree, words[1..].map(word => parse_perm(word, degree))))
+}
+
+fn size_of(description: Str) -> Text { chain_of(description).size().decimal() }
+
+expect size_of("1") == "1"
+expect size_of("4 () ()") == "1"
+expect size_of("5 (1,2)(3,4,5)") == "6"
+expect size_of(known.mathieu_11) == "7920"
+expect size_of(known.mathieu_24) == "244823040"
+expect size_of(known.rubiks_cube) == "43252003274489856000"
+expect size_of(known.symmetric(30)) == known.factorial_30
+
+test "no moves of a Rubik's cube flip just one edge, but some flip two" {
+  cube = chain_of(known.rubiks_cube)
+  expect not cube.contains(parse_perm("(2,34)", 48))
+  expect cube.contains(parse_perm("(2,34)(5,26)", 48))
+}
+
+test "a chain has just the generators' products, however the work is sliced" (
+  drawn: List<Swaps>,
+  effort: u8,
+) {
+  generators = drawn.map(swaps => perm_of(swaps))
+  elements = plain.closure(small_degree, generators.map(perm => perm.images))
+  chain = run_to_end(Builder.new(small_degree, generators), effort)
+  expect chain.size().decimal() == "{elements.size}"
+  for perm in plain.every_perm() { expect chain.contains(perm) == elements.has(perm.images) }
+}

@@ -1,0 +1,27 @@
+// Well-known groups, written as a `group` question takes them: the degree, and then the generators.
+
+// Returns the cycle through the points `first..=last`.
+pub fn cycle(first: Int, last: Int) -> Text {
+  "({List.filled_by(last - first + 1, i => "{first + i}").join(",")})"
+}
+
+pub fn symmetric(degree: Int) -> Text { "{degree} (1,2) {cycle(1, degree)}" }
+
+pub const mathieu_11: Text = "11 (1,2,3,4,5,6,7,8,9,10,11) (3,7,11,8)(4,10,5,6)"
+
+pub const mathieu_24: Text = [
+  "24 (1,2,3,4,5,6,7,8,9,10,11,12,13,14,15,16,17,18,19,20,21,22,23)",
+  "(3,17,10,7,9)(4,13,14,19,5)(8,18,11,12,23)(15,20,22,21,16)",
+  "(1,24)(2,23)(3,12)(4,16)(5,18)(6,10)(7,20)(8,14)(9,21)(11,17)(13,22)(15,19)",
+].join(" ")
+
+pub const rubiks_cube: Text = [
+  "48 (1,3,8,6)(2,5,7,4)(9,33,25,17)(10,34,26,18)(11,35,27,19)",
+  "(9,11,16,14)(10,13,15,12)(1,17,41,40)(4,20,44,37)(6,22,46,35)",
+  "(17,19,24,22)(18,21,23,20)(6,25,43,16)(7,28,42,13)(8,30,41,11)",
+  "(25,27,32,30)(26,29,31,28)(3,38,43,19)(5,36,45,21)(8,33,48,24)",
+  "(33,35,40,38)(34,37,39,36)(3,9,46,32)(2,12,47,29)(1,14,48,27)",
+  "(41,43,48,46)(42,45,47,44)(14,22,30,38)(15,23,31,39)(16,24,32,40)",
+].join(" ")
+
+pub const factorial_30 = "265252859812191058636308480000000"
