@@ -25,3 +25,6 @@ pub const rubiks_cube: Text = [
 ].join(" ")
 
 pub const factorial_30 = "265252859812191058636308480000000"
+
+pub const factorial_60 =
+  "8320987112741390144276341183223364380754172606361245952449277696409600000000000000"

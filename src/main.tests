@@ -1,5 +1,6 @@
 // These tests run the real main on a simulated network and clock.
 import server/scenarios { checkpoint, send_sigterm, write_bytes }
+import ./known
 
 with scenarios
 
@@ -32,6 +33,21 @@ test "a group's orbits are listed in order" {
     expect send("a", "3 orbit {group} 6\n") == "3 ok 2,6\n"
     expect send("a", "4 orbit {group} 7\n")
       == "4 error bad-request a point is a number from 1 to 6\n"
+  })
+}
+
+test "an easy question overtakes one that waits for the chain" {
+  with_server(() => {
+    // The group is made in the same write, or its chain would be finished before the next one.
+    group = make_group("a", "1").trim_suffix("1") + "2"
+    lines = "1 group {known.symmetric(60)}\n2 size {group}\n3 orbits {group}\n4 status {group}\n"
+    expect send("a", lines) == """
+      1 ok {group}
+      3 ok {known.cycle(1, 60).trim_chars(ascii_set("()"))}
+      4 ok building
+      2 ok {known.factorial_60}
+
+      """
   })
 }
 

@@ -1,4 +1,6 @@
 // The lines that a client sends, and the replies that it gets. README.md describes them.
+import big { Nat }
+import ./group { Status }
 import ./notation { point_text }
 import ./perm { Degree, Point, max_degree }
 
@@ -11,16 +13,25 @@ pub type Handle = Text
 // Points and permutations are still text here, since their range depends on the handle's group.
 pub type Question =
   | group(degree: Degree, generators: List<Text>)
+  | status(Handle)
   | orbit(Handle, point: Text)
   | orbits(Handle)
+  | size(Handle)
+  | contains(Handle, perm: Text)
 
 pub type Request = ask(Id, Question) | malformed(Id, why: Text)
 
 pub type Refusal = bad_request(why: Text) | unknown_handle
 
-pub type Answer = handle(Handle) | orbits(List<List<Point>>) | refused(Refusal)
+pub type Answer =
+  | handle(Handle)
+  | status(Status)
+  | orbits(List<List<Point>>)
+  | size(Nat)
+  | is_member(Bool)
+  | refused(Refusal)
 
-pub type Reply = answer(Id, Answer)
+pub type Reply = answer(Id, Answer) | id_in_use(Id)
 
 type Malformed { why: Text }
 
@@ -34,8 +45,11 @@ pub fn parse_request(line: Str) -> Request? {
 fn parse_question(words: [Str]) -> Question {
   match words {
     ["group", degree, ..] => :group(parse_degree(degree), parse_generators(words[2..]))
+    ["status", handle] => :status(handle)
     ["orbit", handle, point] => :orbit(handle, point)
     ["orbits", handle] => :orbits(handle)
+    ["size", handle] => :size(handle)
+    ["contains", handle, perm] => :contains(handle, perm)
     else => fail Malformed { why: "unknown question, or the wrong number of arguments" }
   }
 }
@@ -59,13 +73,17 @@ fn parse_generators(words: [Str]) -> List<Text> {
 pub fn reply_text(reply: Reply) -> Text {
   match reply {
     :answer(id, answer) => "{id} {answer_text(answer)}"
+    :id_in_use(id) => "* error id-in-use {id}"
   }
 }
 
 fn answer_text(answer: Answer) -> Text {
   match answer {
     :handle(handle) => "ok {handle}"
+    :status(status) => "ok {status.name}"
     :orbits(orbits) => "ok {orbits.map(orbit => orbit.map(point_text).join(",")).join(" ")}"
+    :size(size) => "ok {size.decimal()}"
+    :is_member(is_member) => "ok {is_member}"
     :refused(refusal) => "error {refusal_text(refusal)}"
   }
 }

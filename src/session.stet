@@ -1,17 +1,25 @@
-// One connection's groups and questions. It uses no ports and never waits.
+// One connection's groups and open questions. It uses no ports and never waits: its owner passes it
+// each request, and calls `work` for as long as `has_work` is true.
+//
+// A chain's build belongs to its group, and not to any question. Questions only read the chain.
+import ./group { Group }
 import ./notation { NotationError, parse_perm, parse_point }
-import ./orbits { Orbits }
-import ./perm { Degree, Perm }
-import ./protocol { Answer, Handle, Question, Refusal, Reply, Request }
+import ./perm { Perm }
+import ./protocol { Answer, Handle, Id, Question, Refusal, Reply, Request }
 
-data Group { degree: Degree, generators: List<Perm>, orbits: Orbits }
+// What an open question will do with its group's chain.
+type Job = size | contains(Perm)
 
-fn Group.new(degree: Degree, take generators: List<Perm>) -> Group {
-  orbits = Orbits.new(degree, generators)
-  Group { degree, generators, orbits }
+type OpenQuestion { id: Id, handle: Handle, job: Job }
+
+type Outcome = answered(Answer) | opened(Handle, Job)
+
+pub type Session {
+  handle_prefix: Text,
+  groups_made: Size = 0,
+  groups: Map<Handle, Group> = Map(),
+  open: List<OpenQuestion> = [],  // in the order that they get their turns
 }
-
-pub type Session { handle_prefix: Text, groups_made: Size = 0, groups: Map<Handle, Group> = Map() }
 
 // Give each session a different prefix, so that a handle that a notebook kept from an earlier
 // connection is refused, and isn't taken for some other group.
@@ -19,30 +27,47 @@ pub fn Session.new(take handle_prefix: Text) -> Session { Session { handle_prefi
 
 pub fn Session.receive(edit self, request: Request) -> List<Reply> {
   match request {
-    :ask(id, question) => {
-      answer = @ask(question) catch e {
-        match e {
-          NotationError(mistake) => :refused(:bad_request("{mistake}"))
-          Refusal(refusal) => :refused(refusal)
-        }
-      }
-
-      [:answer(id, answer)]
-    }
+    // An error with this number would pass for the open question's answer.
+    :ask(id, _) | :malformed(id, _) if @position_of(id) is not none => [:id_in_use(id)]
+    :ask(id, question) => @ask(id, question)
     :malformed(id, why) => [:answer(id, :refused(:bad_request(why)))]
   }
 }
 
-fn Session.ask(edit self, question: Question) -> Answer {
+fn Session.position_of(self, id: Id) -> Int? { @open.find_where(question => question.id == id) }
+
+fn Session.ask(edit self, id: Id, question: Question) -> List<Reply> {
+  outcome = @begin(question) catch e {
+    match e {
+      NotationError(mistake) => :answered(:refused(:bad_request("{mistake}")))
+      Refusal(refusal) => :answered(:refused(refusal))
+    }
+  }
+
+  match take outcome {
+    :answered(answer) => [:answer(id, answer)]
+    :opened(handle, job) => @give_turn(OpenQuestion { id, handle, job })
+  }
+}
+
+// Answers a question that needs no chain, and works out the job of one that does.
+fn Session.begin(edit self, question: Question) -> Outcome {
   match question {
     :group(degree, texts) => {
-      :handle(@add_group(Group.new(degree, texts.map(text => parse_perm(text, degree)))))
+      group = Group.new(degree, texts.map(text => parse_perm(text, degree)))
+      :answered(:handle(@add_group(group)))
     }
+    :status(handle) => :answered(:status(@group(handle).status()))
     :orbit(handle, point) => {
       group = @group(handle)
-      :orbits([group.orbits.orbit_of(parse_point(point, group.degree))])
+      :answered(:orbits([group.orbits.orbit_of(parse_point(point, group.degree))]))
     }
-    :orbits(handle) => :orbits(@group(handle).orbits.all())
+    :orbits(handle) => :answered(:orbits(@group(handle).orbits.all()))
+    :size(handle) => {
+      _ = @group(handle)
+      :opened(handle, :size)
+    }
+    :contains(handle, perm) => :opened(handle, :contains(parse_perm(perm, @group(handle).degree)))
   }
 }
 
@@ -55,4 +80,38 @@ fn Session.add_group(edit self, take group: Group) -> Handle {
   handle = "{@handle_prefix}{@groups_made}"
   @groups[handle] = group
   handle
+}
+
+pub fn Session.has_work(self) -> Bool {
+  @build_count() > 0 or @open.any(question => @can_proceed(question))
+}
+
+// Shares `effort` among the unfinished chains, and then gives one question a turn.
+pub fn Session.work(edit self, effort: Size) -> List<Reply> {
+  build_count = @build_count()
+  if build_count > 0 {
+    for _, edit group in @groups { group.build(effort / build_count) }
+  }
+
+  position = @open.find_where(question => @can_proceed(question)) else return []
+  @give_turn(@open.remove(position))
+}
+
+fn Session.build_count(self) -> Size { @groups.count((_, group) => group.status() is :building) }
+
+fn Session.can_proceed(self, question: OpenQuestion) -> Bool {
+  @groups[question.handle].status() is not :building
+}
+
+// Answers a question that isn't in `open`, or else puts it at the back.
+fn Session.give_turn(edit self, take question: OpenQuestion) -> List<Reply> {
+  chain = @groups[question.handle].chain() else {
+    @open.push(question)
+    return []
+  }
+
+  match question.job {
+    :size => [:answer(question.id, :size(chain.size()))]
+    :contains(perm) => [:answer(question.id, :is_member(chain.contains(perm)))]
+  }
 }

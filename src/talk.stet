@@ -1,11 +1,16 @@
 // Handles one connection: it passes each line to the connection's session, and sends the replies.
 import codec
 import net
+import tasks
 import server/listener
-import ./protocol { parse_request, reply_text }
+import ./protocol { Reply, parse_request, reply_text }
 import ./session { Session }
 
 const max_line_size = 4 << 20
+const effort_per_slice = 2_000_000  // at most about a millisecond's work
+
+// Only its own connection changes a session, so there's never anything to be woken for.
+const never_woken = tasks.Notify.new()
 
 // A notebook may sit unused overnight, and it loses its groups if its connection ends.
 pub const options: listener.Options = listener.Options {
@@ -15,19 +20,30 @@ pub const options: listener.Options = listener.Options {
   files_per_connection: 0,
 }
 
+// Takes turns between reading a line and doing a slice of work, so that neither holds up the other.
 pub fn handle_connection(edit connection: listener.Connection) {
   var session = Session.new("g{codec.hex(Random.bytes(6))}-")
   loop {
     connection.mark_idle()
-    line = connection.read_line(max_line_size).utf8_lossy()
-    if line.is_blank() { continue }
+    if connection.read_line_or(max_line_size, never_woken, () => session.has_work()) is some(line) {
+      if line.trim().is_empty() { continue }
 
-    // The client may be speaking some other protocol, so it gets no second try.
-    request = parse_request(line)
-      else return connection.send("* closing a question begins with its number\n")
+      // The client may be speaking some other protocol, so it gets no second try.
+      request = parse_request(line.utf8_lossy())
+        else return connection.send("* closing a question begins with its number\n")
 
-    for reply in session.receive(request) { connection.send("{reply_text(reply)}\n") }
+      send_replies(edit connection, session.receive(request))
+    }
+
+    send_replies(edit connection, session.work(effort_per_slice))
+    if not tasks.yield_now() { fail listener.EndReason.draining }
   }
+}
+
+fn send_replies(edit connection: listener.Connection, replies: [Reply]) {
+  if replies.is_empty() { return }
+  connection.send(replies.map(reply => "{reply_text(reply)}\n").join(""))
+  connection.mark_idle()
 }
 
 // The listener calls this whenever a connection ends, unless handle_connection returned normally.
