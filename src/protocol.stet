@@ -13,38 +13,53 @@ pub type Handle = Text
 // Points and permutations are still text here, since their range depends on the handle's group.
 pub type Question =
   | group(degree: Degree, generators: List<Text>)
+  | release(Handle)
   | status(Handle)
   | orbit(Handle, point: Text)
   | orbits(Handle)
   | size(Handle)
   | contains(Handle, perm: Text)
 
-pub type Request = ask(Id, Question) | malformed(Id, why: Text)
+pub type Request =
+  | ask(Id, Question)
+  | cancel(Id)
+  | malformed_question(Id, why: Text)
+  | malformed_message(why: Text)
 
 pub type Refusal = bad_request(why: Text) | unknown_handle
 
 pub type Answer =
   | handle(Handle)
+  | released
   | status(Status)
   | orbits(List<List<Point>>)
   | size(Nat)
   | is_member(Bool)
+  | canceled
   | refused(Refusal)
 
-pub type Reply = answer(Id, Answer) | id_in_use(Id)
+// An Answer is the last line that its question gets.
+pub type Reply = answer(Id, Answer) | id_in_use(Id) | bad_message(why: Text)
 
 type Malformed { why: Text }
 
 // Returns none if the line isn't of this protocol at all.
 pub fn parse_request(line: Str) -> Request? {
   words = line.words().list()
-  id = try parse_count(try words.first())
-  :ask(id, parse_question(words[1..])) catch Malformed { why } { :malformed(id, why) }
+  match words {
+    ["cancel", word] if parse_count(word) is some(id) => :cancel(id)
+    ["cancel", ..] => :malformed_message("cancel takes a question's number")
+    else => {
+      id = try parse_count(try words.first())
+      :ask(id, parse_question(words[1..])) catch Malformed { why } { :malformed_question(id, why) }
+    }
+  }
 }
 
 fn parse_question(words: [Str]) -> Question {
   match words {
     ["group", degree, ..] => :group(parse_degree(degree), parse_generators(words[2..]))
+    ["release", handle] => :release(handle)
     ["status", handle] => :status(handle)
     ["orbit", handle, point] => :orbit(handle, point)
     ["orbits", handle] => :orbits(handle)
@@ -74,16 +89,19 @@ pub fn reply_text(reply: Reply) -> Text {
   match reply {
     :answer(id, answer) => "{id} {answer_text(answer)}"
     :id_in_use(id) => "* error id-in-use {id}"
+    :bad_message(why) => "* error bad-request {why}"
   }
 }
 
 fn answer_text(answer: Answer) -> Text {
   match answer {
     :handle(handle) => "ok {handle}"
+    :released => "ok"
     :status(status) => "ok {status.name}"
     :orbits(orbits) => "ok {orbits.map(orbit => orbit.map(point_text).join(",")).join(" ")}"
     :size(size) => "ok {size.decimal()}"
     :is_member(is_member) => "ok {is_member}"
+    :canceled => "canceled"
     :refused(refusal) => "error {refusal_text(refusal)}"
   }
 }

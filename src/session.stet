@@ -17,8 +17,9 @@ type Outcome = answered(Answer) | opened(Handle, Job)
 pub type Session {
   handle_prefix: Text,
   groups_made: Size = 0,
-  groups: Map<Handle, Group> = Map(),
-  open: List<OpenQuestion> = [],  // in the order that they get their turns
+  groups: Map<Handle, Group> = Map(),  // those that are held, or that an open question is about
+  held: Set<Handle> = Set(),           // the handles that the client may use
+  open: List<OpenQuestion> = [],       // in the order that they get their turns
 }
 
 // Give each session a different prefix, so that a handle that a notebook kept from an earlier
@@ -28,9 +29,11 @@ pub fn Session.new(take handle_prefix: Text) -> Session { Session { handle_prefi
 pub fn Session.receive(edit self, request: Request) -> List<Reply> {
   match request {
     // An error with this number would pass for the open question's answer.
-    :ask(id, _) | :malformed(id, _) if @position_of(id) is not none => [:id_in_use(id)]
+    :ask(id, _) | :malformed_question(id, _) if @position_of(id) is not none => [:id_in_use(id)]
     :ask(id, question) => @ask(id, question)
-    :malformed(id, why) => [:answer(id, :refused(:bad_request(why)))]
+    :cancel(id) => @cancel(id)
+    :malformed_question(id, why) => [:answer(id, :refused(:bad_request(why)))]
+    :malformed_message(why) => [:bad_message(why)]
   }
 }
 
@@ -57,6 +60,11 @@ fn Session.begin(edit self, question: Question) -> Outcome {
       group = Group.new(degree, texts.map(text => parse_perm(text, degree)))
       :answered(:handle(@add_group(group)))
     }
+    :release(handle) => {
+      if not @held.swap_remove(handle) { fail Refusal.unknown_handle }
+      @drop_if_unused(handle)
+      :answered(:released)
+    }
     :status(handle) => :answered(:status(@group(handle).status()))
     :orbit(handle, point) => {
       group = @group(handle)
@@ -72,14 +80,33 @@ fn Session.begin(edit self, question: Question) -> Outcome {
 }
 
 fn Session.group(self, handle: Str) -> read Group {
-  @groups.get(handle) else fail Refusal.unknown_handle
+  if not @held.has(handle) { fail Refusal.unknown_handle }
+  @groups[handle]
 }
 
 fn Session.add_group(edit self, take group: Group) -> Handle {
   @groups_made += 1
   handle = "{@handle_prefix}{@groups_made}"
   @groups[handle] = group
+  @held.add(handle)
   handle
+}
+
+fn Session.drop_if_unused(edit self, handle: Str) {
+  if @held.has(handle) or @open.any(question => question.handle == handle) { return }
+  @groups.swap_remove(handle)
+}
+
+// The answer may already be on its way, so it's no mistake to cancel a question that isn't open.
+fn Session.cancel(edit self, id: Id) -> List<Reply> {
+  position = @position_of(id) else return []
+  [@close(@open.remove(position), :canceled)]
+}
+
+// Ends a question that isn't in `open`.
+fn Session.close(edit self, question: OpenQuestion, take answer: Answer) -> Reply {
+  @drop_if_unused(question.handle)
+  :answer(question.id, answer)
 }
 
 pub fn Session.has_work(self) -> Bool {
@@ -110,8 +137,10 @@ fn Session.give_turn(edit self, take question: OpenQuestion) -> List<Reply> {
     return []
   }
 
-  match question.job {
-    :size => [:answer(question.id, :size(chain.size()))]
-    :contains(perm) => [:answer(question.id, :is_member(chain.contains(perm)))]
+  answer: Answer = match question.job {
+    :size => :size(chain.size())
+    :contains(perm) => :is_member(chain.contains(perm))
   }
+
+  [@close(question, answer)]
 }

@@ -68,3 +68,42 @@ test "a question that can't be answered is refused without waiting for the chain
     == ["1 error bad-request a point is a number from 1 to 11"]
   expect session.say("2 size g2") == ["2 error unknown-handle this connection holds no such group"]
 }
+
+test "canceling a question at any step of the build leaves the others their answers" {
+  var session = session_with([known.mathieu_11])
+  expect session.say("1 size g1") + session.say("2 size g1") + session.say("3 contains g1 ()") == []
+  for _ in 0..each(0..60) { expect session.work(0).is_empty() }
+  expect session.say("cancel 1") == ["1 canceled"]
+  expect session.settle() == ["2 ok 7920", "3 ok true"]
+}
+
+test "the build goes on when its only question is canceled" {
+  var session = session_with([known.mathieu_11])
+  expect session.say("1 size g1") + session.say("cancel 1") == ["1 canceled"]
+  expect session.settle() == []
+  expect session.say("1 size g1") == ["1 ok 7920"]
+}
+
+test "a cancel that crosses its question's answer is ignored" {
+  var session = session_with(["2 (1,2)"])
+  expect session.say("1 size g1") + session.settle() == ["1 ok 2"]
+  expect session.say("cancel 1") == []
+  expect session.say("cancel one") == ["* error bad-request cancel takes a question's number"]
+}
+
+test "a released group answers the questions that it has, and no new ones" {
+  var session = session_with([known.mathieu_11])
+  expect session.say("1 size g1") + session.say("2 release g1") == ["2 ok"]
+  expect session.say(each("3 size g1", "3 release g1"))[0].starts_with("3 error unknown-handle ")
+  expect session.settle() == ["1 ok 7920"]
+  expect session.groups.is_empty()
+  expect session.say("4 group 1") == ["4 ok g2"]
+}
+
+test "a build stops once nobody can ask about its group" {
+  var session = session_with([known.symmetric(1000)])
+  expect session.say("1 size g1") + session.say("2 release g1") == ["2 ok"]
+  expect session.has_work()
+  expect session.say("cancel 1") == ["1 canceled"]
+  expect not session.has_work()
+}
