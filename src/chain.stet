@@ -109,7 +109,7 @@ pub fn Builder.finish(take self) -> Chain {
   Chain { degree: @degree, levels: take @levels }
 }
 
-pub type Chain { degree: Degree, levels: List<Level> }
+pub type Chain { pub readonly degree: Degree, levels: List<Level> }
 
 // Returns the number of elements in the group.
 pub fn Chain.size(self) -> Nat {
@@ -121,4 +121,19 @@ pub fn Chain.size(self) -> Nat {
 pub fn Chain.contains(self, take perm: Perm) -> Bool {
   _ = sift(@levels, edit perm)
   perm.first_moved() is none
+}
+
+// Numbers the elements from 0, which is the identity, and returns none after the last. The number's
+// digits, in a radix that's each level's orbit size, choose one coset from each level.
+pub fn Chain.element(self, number: Int) -> Perm? {
+  require number >= 0
+
+  var element = Perm.identity(@degree), digits = number
+  for level in @levels {
+    digit = digits % level.cosets.size
+    digits /= level.cosets.size
+    if digit != 0 { element.then(level.cosets[digit].to_base) }
+  }
+
+  if digits == 0 { element.undo_then(Perm.identity(@degree)) } else { none }
 }

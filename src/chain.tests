@@ -38,4 +38,8 @@ test "a chain has just the generators' products, however the work is sliced" (
   chain = run_to_end(Builder.new(small_degree, generators), effort)
   expect chain.size().decimal() == "{elements.size}"
   for perm in plain.every_perm() { expect chain.contains(perm) == elements.has(perm.images) }
+
+  listed = List.filled_by(elements.size, number => chain.element(number)?.images else [])
+  expect listed.sorted() == elements.keys().sorted()
+  expect chain.element(elements.size) is none
 }

@@ -1,5 +1,5 @@
 // These tests run the real main on a simulated network and clock.
-import server/scenarios { checkpoint, send_sigterm, write_bytes }
+import server/scenarios { checkpoint, send_sigterm, wait, write_bytes }
 import ./known
 
 with scenarios
@@ -48,6 +48,15 @@ test "an easy question overtakes one that waits for the chain" {
       2 ok {known.factorial_60}
 
       """
+  })
+}
+
+test "elements arrive as credit is granted, even after a long pause" {
+  with_server(() => {
+    expect send("a", "2 elements {make_group("a", "3 (1,2,3)")} 1\n") == "2 element ()\n"
+    wait(8h)
+    expect send("a", "") == ""
+    expect send("a", "credit 2 5\n") == "2 element (1,2,3)\n2 element (1,3,2)\n2 ok 3\n"
   })
 }
 

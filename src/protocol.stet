@@ -1,8 +1,9 @@
 // The lines that a client sends, and the replies that it gets. README.md describes them.
 import big { Nat }
 import ./group { Status }
-import ./notation { point_text }
-import ./perm { Degree, Point, max_degree }
+import ./listing { Credit }
+import ./notation { perm_text, point_text }
+import ./perm { Degree, Perm, Point, max_degree }
 
 pub const max_generators = 1000
 
@@ -19,10 +20,12 @@ pub type Question =
   | orbits(Handle)
   | size(Handle)
   | contains(Handle, perm: Text)
+  | elements(Handle, Credit)
 
 pub type Request =
   | ask(Id, Question)
   | cancel(Id)
+  | credit(Id, Credit)
   | malformed_question(Id, why: Text)
   | malformed_message(why: Text)
 
@@ -35,11 +38,12 @@ pub type Answer =
   | orbits(List<List<Point>>)
   | size(Nat)
   | is_member(Bool)
+  | listed(count: Int)
   | canceled
   | refused(Refusal)
 
 // An Answer is the last line that its question gets.
-pub type Reply = answer(Id, Answer) | id_in_use(Id) | bad_message(why: Text)
+pub type Reply = answer(Id, Answer) | element(Id, Perm) | id_in_use(Id) | bad_message(why: Text)
 
 type Malformed { why: Text }
 
@@ -49,6 +53,10 @@ pub fn parse_request(line: Str) -> Request? {
   match words {
     ["cancel", word] if parse_count(word) is some(id) => :cancel(id)
     ["cancel", ..] => :malformed_message("cancel takes a question's number")
+    ["credit", word, amount]
+      if parse_count(word) is some(id) and parse_count(amount) is some(credit) =>
+        :credit(id, credit)
+    ["credit", ..] => :malformed_message("credit takes a question's number and a count")
     else => {
       id = try parse_count(try words.first())
       :ask(id, parse_question(words[1..])) catch Malformed { why } { :malformed_question(id, why) }
@@ -65,6 +73,7 @@ fn parse_question(words: [Str]) -> Question {
     ["orbits", handle] => :orbits(handle)
     ["size", handle] => :size(handle)
     ["contains", handle, perm] => :contains(handle, perm)
+    ["elements", handle, credit] => :elements(handle, parse_credit(credit))
     else => fail Malformed { why: "unknown question, or the wrong number of arguments" }
   }
 }
@@ -74,6 +83,10 @@ fn parse_count(word: Str) -> Id? { Id.of(try word.to_u64()) }
 fn parse_degree(word: Str) -> Degree {
   if parse_count(word) is some(count) and Degree.of(count) is some(degree) { return degree }
   fail Malformed { why: "a degree is a number from 1 to {max_degree}" }
+}
+
+fn parse_credit(word: Str) -> Credit {
+  parse_count(word) else fail Malformed { why: "credit is a number from 0 to {Int.max_value()}" }
 }
 
 fn parse_generators(words: [Str]) -> List<Text> {
@@ -88,6 +101,7 @@ fn parse_generators(words: [Str]) -> List<Text> {
 pub fn reply_text(reply: Reply) -> Text {
   match reply {
     :answer(id, answer) => "{id} {answer_text(answer)}"
+    :element(id, perm) => "{id} element {perm_text(perm)}"
     :id_in_use(id) => "* error id-in-use {id}"
     :bad_message(why) => "* error bad-request {why}"
   }
@@ -101,6 +115,7 @@ fn answer_text(answer: Answer) -> Text {
     :orbits(orbits) => "ok {orbits.map(orbit => orbit.map(point_text).join(",")).join(" ")}"
     :size(size) => "ok {size.decimal()}"
     :is_member(is_member) => "ok {is_member}"
+    :listed(count) => "ok {count}"
     :canceled => "canceled"
     :refused(refusal) => "error {refusal_text(refusal)}"
   }

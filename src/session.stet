@@ -3,12 +3,10 @@
 //
 // A chain's build belongs to its group, and not to any question. Questions only read the chain.
 import ./group { Group }
+import ./job { Job, Turn }
+import ./listing { Credit, Listing }
 import ./notation { NotationError, parse_perm, parse_point }
-import ./perm { Perm }
 import ./protocol { Answer, Handle, Id, Question, Refusal, Reply, Request }
-
-// What an open question will do with its group's chain.
-type Job = size | contains(Perm)
 
 type OpenQuestion { id: Id, handle: Handle, job: Job }
 
@@ -32,6 +30,7 @@ pub fn Session.receive(edit self, request: Request) -> List<Reply> {
     :ask(id, _) | :malformed_question(id, _) if @position_of(id) is not none => [:id_in_use(id)]
     :ask(id, question) => @ask(id, question)
     :cancel(id) => @cancel(id)
+    :credit(id, credit) => @grant(id, credit)
     :malformed_question(id, why) => [:answer(id, :refused(:bad_request(why)))]
     :malformed_message(why) => [:bad_message(why)]
   }
@@ -76,6 +75,10 @@ fn Session.begin(edit self, question: Question) -> Outcome {
       :opened(handle, :size)
     }
     :contains(handle, perm) => :opened(handle, :contains(parse_perm(perm, @group(handle).degree)))
+    :elements(handle, credit) => {
+      _ = @group(handle)
+      :opened(handle, :elements(Listing.new(credit)))
+    }
   }
 }
 
@@ -103,6 +106,17 @@ fn Session.cancel(edit self, id: Id) -> List<Reply> {
   [@close(@open.remove(position), :canceled)]
 }
 
+// Like a cancel, credit may cross its listing's last line.
+fn Session.grant(edit self, id: Id, credit: Credit) -> List<Reply> {
+  edit question = @open.first_where(each => each.id == id) else return []
+  if edit question.job is :elements(listing) {
+    if listing.grant(credit) { return [] }
+    return [:bad_message("listing {id} would have more than {Int.max_value()} credits in all")]
+  }
+
+  [:bad_message("question {id} isn't a listing")]
+}
+
 // Ends a question that isn't in `open`.
 fn Session.close(edit self, question: OpenQuestion, take answer: Answer) -> Reply {
   @drop_if_unused(question.handle)
@@ -127,20 +141,25 @@ pub fn Session.work(edit self, effort: Size) -> List<Reply> {
 fn Session.build_count(self) -> Size { @groups.count((_, group) => group.status() is :building) }
 
 fn Session.can_proceed(self, question: OpenQuestion) -> Bool {
+  if question.job is :elements(listing) and not listing.has_credit() { return false }
   @groups[question.handle].status() is not :building
 }
 
-// Answers a question that isn't in `open`, or else puts it at the back.
+// Does a slice of the job of a question that isn't in `open`. Unless that answers the question, it
+// goes to the back.
 fn Session.give_turn(edit self, take question: OpenQuestion) -> List<Reply> {
-  chain = @groups[question.handle].chain() else {
+  turn = if @groups[question.handle].chain() is some(chain) {
+    question.job.take_turn(chain)
+  } else {
+    Turn {}
+  }
+
+  var replies: List<Reply> = turn.elements.map(perm => :element(question.id, perm))
+  if turn.answer is some(answer) {
+    replies.push(@close(question, answer))
+  } else {
     @open.push(question)
-    return []
   }
 
-  answer: Answer = match question.job {
-    :size => :size(chain.size())
-    :contains(perm) => :is_member(chain.contains(perm))
-  }
-
-  [@close(question, answer)]
+  replies
 }

@@ -107,3 +107,44 @@ test "a build stops once nobody can ask about its group" {
   expect session.say("cancel 1") == ["1 canceled"]
   expect not session.has_work()
 }
+
+test "a listing goes only as far as its credit, and needs none to end" {
+  var session = session_with(["3 (1,2,3)"])
+  expect session.say("1 elements g1 0") + session.settle() == []
+  expect session.say("credit 1 2") + session.settle() == ["1 element ()", "1 element (1,2,3)"]
+  expect session.say("credit 1 1") + session.settle() == ["1 element (1,3,2)", "1 ok 3"]
+  expect session.say("credit 1 1") + session.settle() == []
+}
+
+test "credit that's granted during the build adds up" {
+  var session = session_with([known.symmetric(30)])
+  expect session.say("1 elements g1 2") + session.say("credit 1 3") == []
+  expect session.settle().size == 5
+}
+
+test "a complete listing has each element once" {
+  var session = session_with([known.mathieu_11])
+  lines = session.say("1 elements g1 9223372036854775807") + session.settle()
+  expect lines.last() == "1 ok 7920"
+  expect lines.size == 7921 and Set.of(lines).size == 7921
+}
+
+test "an endless listing takes turns with other questions, until it's canceled" {
+  var session = session_with([known.rubiks_cube])
+  expect session.say("1 elements g1 1000000000000") + session.say("2 size g1") == []
+  var lines = List<Text>()
+  while not lines.has("2 ok 43252003274489856000") {
+    lines.append(session.work(10_000).map(reply_text))
+    expect lines.size < 1000
+  }
+
+  expect session.say("cancel 1") + session.settle() == ["1 canceled"]
+}
+
+test "credit that makes no sense is refused, and changes nothing" {
+  var session = session_with(["2 (1,2)"])
+  expect session.say("1 elements g1 1") + session.say("2 size g1") == []
+  line = each("credit 1 -1", "credit 1", "credit 1 9223372036854775807", "credit 2 1")
+  expect session.say(line)[0].starts_with("* error bad-request ")
+  expect session.settle() == ["1 element ()", "2 ok 2"]
+}
