@@ -64,6 +64,11 @@ pub fn Builder.new(degree: Degree, take generators: List<Perm>) -> Builder {
   Builder { degree, unsifted: generators }
 }
 
+// Builds a chain whose first base is `point`, so that the later levels are that point's stabilizer.
+pub fn Builder.starting_at(point: Point, degree: Degree, take generators: List<Perm>) -> Builder {
+  Builder { degree, unsifted: generators, levels: [Level.new(degree, point)] }
+}
+
 pub fn Builder.is_finished(self) -> Bool { @unfinished == 0 and @unsifted.is_empty() }
 
 // Takes at least one step, and goes on until it has finished or moved about `effort` points.
@@ -136,4 +141,13 @@ pub fn Chain.element(self, number: Int) -> Perm? {
   }
 
   if digits == 0 { element.undo_then(Perm.identity(@degree)) } else { none }
+}
+
+// Becomes the chain of the subgroup that fixes the first base.
+pub fn Chain.drop_first_level(edit self) { _ = @levels.remove(0) }
+
+// Returns permutations that generate the group.
+pub fn Chain.generators(self) -> List<Perm> {
+  first = @levels.first() else return []
+  first.generators.map(generator => generator.perm.value)
 }

@@ -43,3 +43,18 @@ test "a chain has just the generators' products, however the work is sliced" (
   expect listed.sorted() == elements.keys().sorted()
   expect chain.element(elements.size) is none
 }
+
+test "a chain that starts at a point has that point's stabilizer below it" (
+  drawn: List<Swaps>,
+  point: plain.SmallPoint,
+) {
+  generators = drawn.map(swaps => perm_of(swaps))
+  elements = plain.closure(small_degree, generators.map(perm => perm.images))
+  expected = Set.of(elements.keys().filter(images => images[point] == point))
+
+  var chain = run_to_end(Builder.starting_at(point, small_degree, generators))
+  chain.drop_first_level()
+  expect chain.size().decimal() == "{expected.size}"
+  for perm in plain.every_perm() { expect chain.contains(perm) == expected.has(perm.images) }
+  expect plain.closure(small_degree, chain.generators().map(perm => perm.images)) == expected
+}

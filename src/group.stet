@@ -1,17 +1,39 @@
 // A group as the server holds it: its orbits from the start, and its chain once that's built.
 import ./chain { Builder, Chain }
 import ./orbits { Orbits }
-import ./perm { Degree, Perm }
+import ./perm { Degree, Perm, Point }
 
 type Progress = building(Builder) | finished(Chain)
 
 pub type Status = building | ready
 
-pub type Group { pub readonly degree: Degree, pub readonly orbits: Orbits, progress: Progress }
+pub type Group {
+  pub readonly degree: Degree,
+  pub readonly orbits: Orbits,
+  generators: List<Perm>,
+  progress: Progress,
+}
 
 pub fn Group.new(degree: Degree, take generators: List<Perm>) -> Group {
   orbits = Orbits.new(degree, generators)
-  Group { degree, orbits, progress: :building(Builder.new(degree, generators)) }
+  Group { degree, orbits, generators, progress: :building(Builder.new(degree, generators)) }
+}
+
+// Returns the same group, with a new build of its own whose first base is `point`.
+pub fn Group.rebased(self, point: Point) -> Group {
+  progress = Progress.building(Builder.starting_at(point, @degree, @generators))
+  Group { degree: @degree, orbits: @orbits, generators: @generators, progress }
+}
+
+// Turns a group from `rebased`, once its chain is finished, into the stabilizer of its point.
+pub fn Group.narrow_to_stabilizer(edit self) {
+  if edit @progress is :finished(chain) {
+    chain.drop_first_level()
+    @generators = chain.generators()
+    @orbits = Orbits.new(@degree, @generators)
+  } else {
+    panic("the chain isn't finished")
+  }
 }
 
 pub fn Group.status(self) -> Status {

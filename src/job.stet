@@ -7,21 +7,36 @@ import ./protocol { Answer }
 // In one turn, a listing writes permutations with about this many points in all.
 const points_per_batch = 20_000
 
-pub type Job = size | contains(Perm) | elements(Listing)
+pub type Job =
+  | size
+  | contains(Perm)
+  | elements(Listing)
+  | subgroup(generators: List<Perm>, checked: Size)
+  | stabilizer  // Its group was made for it alone, by `Group.rebased`.
 
-// What one turn of a job has to tell the client. A job with no answer yet needs another turn.
-pub data Turn { elements: List<Perm> = [], answer: Answer? = none }
+pub type Ending = answer(Answer) | make_subgroup(generators: List<Perm>) | make_stabilizer
+
+// What one turn of a job came to. A job with no ending yet needs another turn.
+pub data Turn { elements: List<Perm> = [], ending: Ending? = none }
 
 pub fn Job.take_turn(edit self, chain: Chain) -> Turn {
   match edit self {
-    :size => Turn { answer: :size(chain.size()) }
-    :contains(perm) => Turn { answer: :is_member(chain.contains(perm)) }
+    :size => Turn { ending: :answer(:size(chain.size())) }
+    :contains(perm) => Turn { ending: :answer(:is_member(chain.contains(perm))) }
     :elements(listing) => {
       elements = listing.next_batch(chain, points_per_batch / chain.degree)
-      Turn {
-        elements,
-        answer: if listing.is_complete(chain) { :listed(listing.sent) } else { none },
-      }
+      if not listing.is_complete(chain) { return Turn { elements } }
+      Turn { elements, ending: :answer(:listed(listing.sent)) }
     }
+    :subgroup(generators, checked) => {
+      if checked == generators.size { return Turn { ending: :make_subgroup(generators) } }
+      if not chain.contains(generators[checked]) {
+        return Turn { ending: :answer(:refused(:not_a_member(checked))) }
+      }
+
+      checked += 1
+      Turn {}
+    }
+    :stabilizer => Turn { ending: :make_stabilizer }
   }
 }

@@ -21,6 +21,8 @@ pub type Question =
   | size(Handle)
   | contains(Handle, perm: Text)
   | elements(Handle, Credit)
+  | subgroup(Handle, generators: List<Text>)
+  | stabilizer(Handle, point: Text)
 
 pub type Request =
   | ask(Id, Question)
@@ -29,7 +31,7 @@ pub type Request =
   | malformed_question(Id, why: Text)
   | malformed_message(why: Text)
 
-pub type Refusal = bad_request(why: Text) | unknown_handle
+pub type Refusal = bad_request(why: Text) | unknown_handle | not_a_member(position: Int)
 
 pub type Answer =
   | handle(Handle)
@@ -74,6 +76,8 @@ fn parse_question(words: [Str]) -> Question {
     ["size", handle] => :size(handle)
     ["contains", handle, perm] => :contains(handle, perm)
     ["elements", handle, credit] => :elements(handle, parse_credit(credit))
+    ["subgroup", handle, ..] => :subgroup(handle, parse_generators(words[2..]))
+    ["stabilizer", handle, point] => :stabilizer(handle, point)
     else => fail Malformed { why: "unknown question, or the wrong number of arguments" }
   }
 }
@@ -125,5 +129,6 @@ fn refusal_text(refusal: Refusal) -> Text {
   match refusal {
     :bad_request(why) => "bad-request {why}"
     :unknown_handle => "unknown-handle this connection holds no such group"
+    :not_a_member(position) => "not-a-member permutation {position + 1} isn't in the group"
   }
 }

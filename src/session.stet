@@ -3,7 +3,7 @@
 //
 // A chain's build belongs to its group, and not to any question. Questions only read the chain.
 import ./group { Group }
-import ./job { Job, Turn }
+import ./job { Ending, Job, Turn }
 import ./listing { Credit, Listing }
 import ./notation { NotationError, parse_perm, parse_point }
 import ./protocol { Answer, Handle, Id, Question, Refusal, Reply, Request }
@@ -57,7 +57,7 @@ fn Session.begin(edit self, question: Question) -> Outcome {
   match question {
     :group(degree, texts) => {
       group = Group.new(degree, texts.map(text => parse_perm(text, degree)))
-      :answered(:handle(@add_group(group)))
+      :answered(@hand_over(@add_group(group)))
     }
     :release(handle) => {
       if not @held.swap_remove(handle) { fail Refusal.unknown_handle }
@@ -79,6 +79,16 @@ fn Session.begin(edit self, question: Question) -> Outcome {
       _ = @group(handle)
       :opened(handle, :elements(Listing.new(credit)))
     }
+    :subgroup(handle, texts) => {
+      degree = @group(handle).degree
+      :opened(handle, :subgroup(texts.map(text => parse_perm(text, degree)), 0))
+    }
+
+    // The client doesn't hold the new group until it's finished, so a cancel drops only that one.
+    :stabilizer(handle, point) => {
+      group = @group(handle)
+      :opened(@add_group(group.rebased(parse_point(point, group.degree))), :stabilizer)
+    }
   }
 }
 
@@ -91,8 +101,12 @@ fn Session.add_group(edit self, take group: Group) -> Handle {
   @groups_made += 1
   handle = "{@handle_prefix}{@groups_made}"
   @groups[handle] = group
-  @held.add(handle)
   handle
+}
+
+fn Session.hand_over(edit self, take handle: Handle) -> Answer {
+  @held.add(handle)
+  :handle(handle)
 }
 
 fn Session.drop_if_unused(edit self, handle: Str) {
@@ -155,11 +169,23 @@ fn Session.give_turn(edit self, take question: OpenQuestion) -> List<Reply> {
   }
 
   var replies: List<Reply> = turn.elements.map(perm => :element(question.id, perm))
-  if turn.answer is some(answer) {
-    replies.push(@close(question, answer))
+  if take turn.ending is some(ending) {
+    replies.push(@close(question, @conclude(question.handle, ending)))
   } else {
     @open.push(question)
   }
 
   replies
+}
+
+fn Session.conclude(edit self, handle: Handle, take ending: Ending) -> Answer {
+  match take ending {
+    :answer(answer) => answer
+    :make_subgroup(generators) =>
+      @hand_over(@add_group(Group.new(@groups[handle].degree, generators)))
+    :make_stabilizer => {
+      @groups[handle].narrow_to_stabilizer()
+      @hand_over(handle)
+    }
+  }
 }

@@ -148,3 +148,35 @@ test "credit that makes no sense is refused, and changes nothing" {
   expect session.say(line)[0].starts_with("* error bad-request ")
   expect session.settle() == ["1 element ()", "2 ok 2"]
 }
+
+test "a subgroup is made only of members, and outlives its parent" {
+  var session = session_with(["4 (1,2,3) (2,3,4)"])
+  expect session.say("1 subgroup g1 (1,2)(3,4) (1,2)") == []
+  expect session.say("2 subgroup g1 (1,2)(3,4) (1,3)(2,4)") == []
+  expect session.say("3 release g1") == ["3 ok"]
+  expect session.settle() == ["1 error not-a-member permutation 2 isn't in the group", "2 ok g2"]
+  expect session.say("4 size g2") + session.settle() == ["4 ok 4"]
+  expect session.say("5 subgroup g2") == ["5 ok g3"]
+  expect session.say("6 size g3") + session.settle() == ["6 ok 1"]
+}
+
+test "the stabilizers of M24 are the smaller Mathieu groups" {
+  var session = session_with([known.mathieu_24])
+  for i, (point, size) in [(24, 10_200_960), (7, 443_520), (1, 20_160), (1, 20_160)] {
+    expect session.say("1 stabilizer g{i + 1} {point}") + session.settle() == ["1 ok g{i + 2}"]
+    expect session.say("2 size g{i + 2}") == ["2 ok {size}"]
+    expect session.say("3 orbit g{i + 2} {point}") == ["3 ok {point}"]
+  }
+
+  expect session.say("4 size g1") == ["4 ok 244823040"]
+}
+
+test "a stabilizer can't be used before it's finished, and a cancel drops only its own build" {
+  var session = session_with([known.mathieu_24])
+  expect session.say("1 stabilizer g1 5") + session.say("2 size g1") == []
+  expect session.work(100).is_empty()
+  expect session.say("3 orbits g2")[0].starts_with("3 error unknown-handle ")
+  expect session.say("cancel 1") == ["1 canceled"]
+  expect session.groups.keys() == ["g1"]
+  expect session.settle() == ["2 ok 244823040"]
+}
