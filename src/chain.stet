@@ -4,7 +4,7 @@
 // the subgroup that also fixes the base point of the level before it. A Builder works a slice at a
 // time and answers no questions. Only a Chain does, and only a finished Builder gives one.
 import big { Nat }
-import ./perm { Degree, Perm, Point }
+import ./perm { Degree, Perm, Point, perm_memory }
 
 // One point in the orbit of a level's base, and an element that takes it back to the base.
 type Coset { point: Point, to_base: Perm }
@@ -23,6 +23,13 @@ fn Level.new(degree: Degree, base: Point) -> Level {
   var coset_at = List<u16?>.filled(degree, none)
   coset_at[base] = 0
   Level { base, cosets: [Coset { point: base, to_base: Perm.identity(degree) }], coset_at }
+}
+
+// Levels share their generators. Each is counted in the last level that has it, where it reaches
+// at least one new point, so a level never has more of those than it has cosets.
+fn Level.memory(self, degree: Degree) -> Int {
+  perm_count = @cosets.size + min(@generators.size, @cosets.size)
+  perm_count * perm_memory(degree) + 32 * @generators.size + 4 * @coset_at.size
 }
 
 // Tries one generator on one coset. That either reaches a new point of the orbit, or gives a
@@ -71,6 +78,11 @@ pub fn Builder.starting_at(point: Point, degree: Degree, take generators: List<P
 
 pub fn Builder.is_finished(self) -> Bool { @unfinished == 0 and @unsifted.is_empty() }
 
+// About how many bytes the builder holds.
+pub fn Builder.memory(self) -> Int {
+  @unsifted.size * perm_memory(@degree) + @levels.sum(level => level.memory(@degree))
+}
+
 // Takes at least one step, and goes on until it has finished or moved about `effort` points.
 pub fn Builder.advance(edit self, effort: Size) {
   var spent = 0
@@ -115,6 +127,9 @@ pub fn Builder.finish(take self) -> Chain {
 }
 
 pub type Chain { pub readonly degree: Degree, levels: List<Level> }
+
+// About how many bytes the chain holds.
+pub fn Chain.memory(self) -> Int { @levels.sum(level => level.memory(@degree)) }
 
 // Returns the number of elements in the group.
 pub fn Chain.size(self) -> Nat {

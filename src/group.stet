@@ -1,11 +1,11 @@
 // A group as the server holds it: its orbits from the start, and its chain once that's built.
 import ./chain { Builder, Chain }
 import ./orbits { Orbits }
-import ./perm { Degree, Perm, Point }
+import ./perm { Degree, Perm, Point, perm_memory }
 
-type Progress = building(Builder) | finished(Chain)
+type Progress = building(Builder) | finished(Chain) | abandoned
 
-pub type Status = building | ready
+pub type Status = building | ready | abandoned
 
 pub type Group {
   pub readonly degree: Degree,
@@ -40,7 +40,19 @@ pub fn Group.status(self) -> Status {
   match @progress {
     :building(_) => :building
     :finished(_) => :ready
+    :abandoned => :abandoned
   }
+}
+
+// About how many bytes the group holds.
+pub fn Group.memory(self) -> Int {
+  chain_memory = match @progress {
+    :building(builder) => builder.memory()
+    :finished(chain) => chain.memory()
+    :abandoned => 0
+  }
+
+  (@generators.size + 1) * perm_memory(@degree) + chain_memory
 }
 
 // Returns none until the chain is finished.
@@ -56,4 +68,9 @@ pub fn Group.build(edit self, effort: Size) {
       @progress = :finished(replace(edit builder, Builder.new(@degree, [])).finish())
     }
   }
+}
+
+// Frees an unfinished chain. The group then answers only questions about orbits.
+pub fn Group.abandon_build(edit self) {
+  if @progress is :building(_) { @progress = :abandoned }
 }

@@ -1,7 +1,7 @@
 // The questions that need a finished chain, and what each does with it.
 import ./chain { Chain }
 import ./listing { Listing }
-import ./perm { Perm }
+import ./perm { Degree, Perm, perm_memory }
 import ./protocol { Answer }
 
 // In one turn, a listing writes permutations with about this many points in all.
@@ -18,6 +18,11 @@ pub type Ending = answer(Answer) | make_subgroup(generators: List<Perm>) | make_
 
 // What one turn of a job came to. A job with no ending yet needs another turn.
 pub data Turn { elements: List<Perm> = [], ending: Ending? = none }
+
+// About how many bytes the job holds, if that's more than the limit on open questions allows for.
+pub fn Job.memory(self, degree: Degree) -> Int {
+  if self is :subgroup(generators, _) { generators.size * perm_memory(degree) } else { 0 }
+}
 
 pub fn Job.take_turn(edit self, chain: Chain) -> Turn {
   match edit self {

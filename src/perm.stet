@@ -8,6 +8,9 @@ pub type Point = u16
 // `images[x]` is the point that x moves to.
 pub type Perm { pub readonly images: List<Point> }
 
+// About how many bytes one permutation takes, with its list and the allocator's overhead.
+pub fn perm_memory(degree: Degree) -> Int { 2 * degree + degree / 4 + 64 }
+
 pub fn Perm.identity(degree: Degree) -> Perm {
   Perm { images: List.filled_by(degree, x => Point(x)) }
 }

@@ -31,7 +31,13 @@ pub type Request =
   | malformed_question(Id, why: Text)
   | malformed_message(why: Text)
 
-pub type Refusal = bad_request(why: Text) | unknown_handle | not_a_member(position: Int)
+pub type Refusal =
+  | bad_request(why: Text)
+  | unknown_handle
+  | not_a_member(position: Int)
+  | too_many_groups
+  | too_many_questions
+  | out_of_memory
 
 pub type Answer =
   | handle(Handle)
@@ -130,5 +136,8 @@ fn refusal_text(refusal: Refusal) -> Text {
     :bad_request(why) => "bad-request {why}"
     :unknown_handle => "unknown-handle this connection holds no such group"
     :not_a_member(position) => "not-a-member permutation {position + 1} isn't in the group"
+    :too_many_groups => "too-many-groups release one first"
+    :too_many_questions => "too-many-questions finish or cancel one first"
+    :out_of_memory => "out-of-memory the group doesn't fit in the memory that's left"
   }
 }

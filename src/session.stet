@@ -12,8 +12,13 @@ type OpenQuestion { id: Id, handle: Handle, job: Job }
 
 type Outcome = answered(Answer) | opened(Handle, Job)
 
+pub const max_memory = 512 << 20
+
+pub data Quota { groups: Size = 1000, open_questions: Size = 1000, memory: Size = max_memory }
+
 pub type Session {
   handle_prefix: Text,
+  pub quota: Quota,  // Lowering it stops growth, but takes away no finished chain.
   groups_made: Size = 0,
   groups: Map<Handle, Group> = Map(),  // those that are held, or that an open question is about
   held: Set<Handle> = Set(),           // the handles that the client may use
@@ -22,7 +27,9 @@ pub type Session {
 
 // Give each session a different prefix, so that a handle that a notebook kept from an earlier
 // connection is refused, and isn't taken for some other group.
-pub fn Session.new(take handle_prefix: Text) -> Session { Session { handle_prefix } }
+pub fn Session.new(take handle_prefix: Text, quota: Quota = Quota {}) -> Session {
+  Session { handle_prefix, quota }
+}
 
 pub fn Session.receive(edit self, request: Request) -> List<Reply> {
   match request {
@@ -48,8 +55,21 @@ fn Session.ask(edit self, id: Id, question: Question) -> List<Reply> {
 
   match take outcome {
     :answered(answer) => [:answer(id, answer)]
-    :opened(handle, job) => @give_turn(OpenQuestion { id, handle, job })
+    :opened(handle, job) => @admit(OpenQuestion { id, handle, job })
   }
+}
+
+fn Session.admit(edit self, take question: OpenQuestion) -> List<Reply> {
+  if @open.size >= @quota.open_questions {
+    return [@close(question, :refused(:too_many_questions))]
+  }
+
+  memory = @job_memory(question)
+  if memory > 0 and not @has_room_for(memory) {
+    return [@close(question, :refused(:out_of_memory))]
+  }
+
+  @give_turn(question)
 }
 
 // Answers a question that needs no chain, and works out the job of one that does.
@@ -98,6 +118,8 @@ fn Session.group(self, handle: Str) -> read Group {
 }
 
 fn Session.add_group(edit self, take group: Group) -> Handle {
+  if @groups.size >= @quota.groups { fail Refusal.too_many_groups }
+  if not @has_room_for(group.memory()) { fail Refusal.out_of_memory }
   @groups_made += 1
   handle = "{@handle_prefix}{@groups_made}"
   @groups[handle] = group
@@ -146,6 +168,7 @@ pub fn Session.work(edit self, effort: Size) -> List<Reply> {
   build_count = @build_count()
   if build_count > 0 {
     for _, edit group in @groups { group.build(effort / build_count) }
+    if not @has_room_for(0) { @abandon_largest_build() }
   }
 
   position = @open.find_where(question => @can_proceed(question)) else return []
@@ -154,23 +177,42 @@ pub fn Session.work(edit self, effort: Size) -> List<Reply> {
 
 fn Session.build_count(self) -> Size { @groups.count((_, group) => group.status() is :building) }
 
+fn Session.has_room_for(self, bytes: Int) -> Bool {
+  var total = bytes + @open.sum(question => @job_memory(question))
+  for _, group in @groups { total += group.memory() }
+  total <= @quota.memory
+}
+
+fn Session.job_memory(self, question: OpenQuestion) -> Int {
+  question.job.memory(@groups[question.handle].degree)
+}
+
+fn Session.abandon_largest_build(edit self) {
+  building = @groups.keys().filter(handle => @groups[handle].status() is :building)
+  if building.max_by(handle => @groups[handle].memory()) is some(largest) {
+    @groups[largest].abandon_build()
+  }
+}
+
 fn Session.can_proceed(self, question: OpenQuestion) -> Bool {
-  if question.job is :elements(listing) and not listing.has_credit() { return false }
-  @groups[question.handle].status() is not :building
+  match @groups[question.handle].status() {
+    :building => false
+    :ready => if question.job is :elements(listing) { listing.has_credit() } else { true }
+    :abandoned => true
+  }
 }
 
 // Does a slice of the job of a question that isn't in `open`. Unless that answers the question, it
 // goes to the back.
 fn Session.give_turn(edit self, take question: OpenQuestion) -> List<Reply> {
-  turn = if @groups[question.handle].chain() is some(chain) {
-    question.job.take_turn(chain)
-  } else {
-    Turn {}
-  }
+  group = @groups[question.handle]
+  if group.status() is :abandoned { return [@close(question, :refused(:out_of_memory))] }
+  turn = if group.chain() is some(chain) { question.job.take_turn(chain) } else { Turn {} }
 
   var replies: List<Reply> = turn.elements.map(perm => :element(question.id, perm))
   if take turn.ending is some(ending) {
-    replies.push(@close(question, @conclude(question.handle, ending)))
+    answer = @conclude(question.handle, ending) catch refusal { :refused(refusal) }
+    replies.push(@close(question, answer))
   } else {
     @open.push(question)
   }

@@ -14,8 +14,8 @@ fn Session.settle(edit self) -> List<Text> {
 }
 
 // Returns a session that has made these groups, as g1, g2 and so on, and hasn't worked on them yet.
-fn session_with(descriptions: [Str]) -> Session {
-  var session = Session.new("g")
+fn session_with(descriptions: [Str], quota: Quota = Quota {}) -> Session {
+  var session = Session.new("g", quota)
   for i, description in descriptions {
     expect session.say("0 group {description}") == ["0 ok g{i + 1}"]
   }
@@ -179,4 +179,48 @@ test "a stabilizer can't be used before it's finished, and a cancel drops only i
   expect session.say("cancel 1") == ["1 canceled"]
   expect session.groups.keys() == ["g1"]
   expect session.settle() == ["2 ok 244823040"]
+}
+
+const out_of_memory = "error out-of-memory the group doesn't fit in the memory that's left"
+
+test "a chain that outgrows the quota is abandoned, and never gives a size" {
+  var session = session_with([known.symmetric(200), known.symmetric(30)], Quota { memory: 300_000 })
+  expect session.say("1 size g1") + session.say("2 elements g1 0") + session.say("3 size g2") == []
+  expect session.settle() == ["1 {out_of_memory}", "2 {out_of_memory}", "3 ok {known.factorial_30}"]
+  expect session.say("4 status g1") == ["4 ok abandoned"]
+  expect session.say("5 contains g1 ()") == ["5 {out_of_memory}"]
+  expect session.say("6 orbit g1 1")[0].ends_with(",199,200")
+}
+
+test "starting permutations count toward the memory quota" {
+  var session = session_with(["10000"], Quota { memory: 300_000 })
+  expect session.say("1 group 10000{" ()".repeat(20)}") == ["1 {out_of_memory}"]
+  expect session.say("2 subgroup g1{" ()".repeat(20)}") == ["2 {out_of_memory}"]
+}
+
+test "a session that's over its quota builds nothing more, but answers from the chains that it has" {
+  var session = session_with([known.mathieu_11])
+  expect session.settle() + session.say("1 group {known.symmetric(30)}") == ["1 ok g2"]
+  session.quota.memory = 0
+  expect session.say("2 size g2") + session.settle() == ["2 {out_of_memory}"]
+  expect session.say("3 group 1") == ["3 {out_of_memory}"]
+  expect session.say("4 contains g1 ()") == ["4 ok true"]
+}
+
+test "releasing a group makes room for another" {
+  var session = session_with(["2 (1,2)", "1"], Quota { groups: 2 })
+  line = each("1 group 1", "1 subgroup g1", "1 stabilizer g1 1")
+  expect session.say(line) + session.settle() == ["1 error too-many-groups release one first"]
+  expect session.say("2 release g2") == ["2 ok"]
+  expect session.say(line) + session.settle() == ["1 ok g3"]
+}
+
+test "with too many questions open, easy ones and cancels still get through" {
+  var session = session_with(["2 (1,2)"], Quota { open_questions: 1 })
+  expect session.say("1 elements g1 0") == []
+  expect session.say(each("2 size g1", "2 stabilizer g1 1"))
+    == ["2 error too-many-questions finish or cancel one first"]
+  expect session.groups.size == 1
+  expect session.say("3 orbits g1") + session.say("cancel 1") == ["3 ok 1,2", "1 canceled"]
+  expect session.say("2 size g1") + session.settle() == ["2 ok 2"]
 }

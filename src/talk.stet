@@ -1,12 +1,14 @@
 // Handles one connection: it passes each line to the connection's session, and sends the replies.
 import codec
 import net
+import runtime
 import tasks
 import server/listener
 import ./protocol { Reply, parse_request, reply_text }
-import ./session { Session }
+import ./session { Session, max_memory }
 
 const max_line_size = 4 << 20
+const assured_memory = 4 << 20  // A session may hold this much even when the server is short of it.
 const effort_per_slice = 2_000_000  // at most about a millisecond's work
 
 // Only its own connection changes a session, so there's never anything to be woken for.
@@ -18,6 +20,7 @@ pub const options: listener.Options = listener.Options {
   read_timeout: 60s,
   shutdown_timeout: 4s,
   files_per_connection: 0,
+  memory_per_connection: assured_memory,
 }
 
 // Takes turns between reading a line and doing a slice of work, so that neither holds up the other.
@@ -25,7 +28,9 @@ pub fn handle_connection(edit connection: listener.Connection) {
   var session = Session.new("g{codec.hex(Random.bytes(6))}-")
   loop {
     connection.mark_idle()
-    if connection.read_line_or(max_line_size, never_woken, () => session.has_work()) is some(line) {
+    input = connection.read_line_or(max_line_size, never_woken, () => session.has_work())
+    session.quota.memory = if is_memory_short() { assured_memory } else { max_memory }
+    if input is some(line) {
       if line.trim().is_empty() { continue }
 
       // The client may be speaking some other protocol, so it gets no second try.
@@ -38,6 +43,14 @@ pub fn handle_connection(edit connection: listener.Connection) {
     send_replies(edit connection, session.work(effort_per_slice))
     if not tasks.yield_now() { fail listener.EndReason.draining }
   }
+}
+
+// At three quarters of the process's limit the runtime ends large connections, with all of their
+// groups. Stopping well short of that costs a client only the chain that was growing.
+fn is_memory_short() -> Bool {
+  runtime.read(:memory) is some(used)
+    and runtime.read(:memory_limit) is some(limit)
+    and used > limit / 5 * 3
 }
 
 fn send_replies(edit connection: listener.Connection, replies: [Reply]) {
