@@ -1,5 +1,6 @@
 // These tests run the real main on a simulated network and clock.
-import server/scenarios { checkpoint, send_sigterm, wait, write_bytes }
+import tasks
+import server/scenarios { checkpoint, close, send_sigterm, wait, write_bytes }
 import ./known
 
 with scenarios
@@ -57,6 +58,29 @@ test "elements arrive as credit is granted, even after a long pause" {
     wait(8h)
     expect send("a", "") == ""
     expect send("a", "credit 2 5\n") == "2 element (1,2,3)\n2 element (1,3,2)\n2 ok 3\n"
+  })
+}
+
+// With `only: []` there are no faults, and just the order of the server's tasks changes.
+test "clients that ask at once each get their own answers, though one hangs up" {
+  with_server(() => {
+    replies = simulate(only: [], () => tasks.map_index(3, i => {
+      name = "client-{i}"
+      group = make_group(name, known.symmetric(i + 3))
+      if i == 0 { close(name) }
+      send(name, "2 elements {group} 0\n3 size {group}\ncancel 2\n")
+    }))
+
+    expect replies[0].starts_with("2 error unknown-handle ")
+    expect replies[1..] == ["3 ok 24\n2 canceled\n", "3 ok 120\n2 canceled\n"]
+  })
+}
+
+test "a request that arrives in pieces is answered once it's whole" {
+  with_server(() => {
+    group = make_group("a", known.mathieu_11)
+    expect send("a", "2 si") == ""
+    expect send("a", "ze {group}\n") == "2 ok 7920\n"
   })
 }
 

@@ -224,3 +224,12 @@ test "with too many questions open, easy ones and cancels still get through" {
   expect session.say("3 orbits g1") + session.say("cancel 1") == ["3 ok 1,2", "1 canceled"]
   expect session.say("2 size g1") + session.settle() == ["2 ok 2"]
 }
+
+test "no line makes a session panic" (words: List<Text>, kind: u8) {
+  starts = ["", "cancel", "credit 1", "2", "2 group", "2 group 3", "2 contains g1", "2 elements g1"]
+  var session = session_with(["3 (1,2,3)"])
+  expect session.say("1 elements g1 0") == []
+  request = parse_request("{starts[kind % starts.size]} {words.join(" ")}") else return
+  replies = session.receive(request).map(reply_text) + session.settle()
+  expect replies.all(line => not line.has('\n'))
+}
