@@ -1,0 +1,110 @@
+// Tries the built server for what a simulation can't show: real sockets, work that takes time, the
+// largest requests and the memory quota. PROGRAM is the server's path, and PORT is a free port.
+import big { Nat }
+import exec
+import net
+import settings
+import tasks
+import server/listener { Connection }
+
+fn check(is_true: Bool, what: Str) {
+  if not is_true { panic("expected {what}") }
+}
+
+fn with_client<E>(port: net.Port, talk: fn(edit Connection) fails E) {
+  socket = net.connect("127.0.0.1", port)
+  var connection = listener.wrap_outgoing(socket.id(), 60s)
+  talk(edit connection)
+}
+
+fn receive(edit connection: Connection) -> Text { connection.read_line(1 << 20).utf8_lossy() }
+
+fn ask(edit connection: Connection, lines: Str) -> Text {
+  connection.send("{lines}\n")
+  receive(edit connection)
+}
+
+fn make_group(edit connection: Connection, description: Str) -> Text {
+  reply = ask(edit connection, "0 group {description}")
+  reply.strip_prefix("0 ok ") else panic("no handle in {reply}")
+}
+
+fn points(count: Size) -> Text { List.filled_by(count, i => "{i + 1}").join(",") }
+
+fn symmetric(degree: Size) -> Text { "{degree} (1,2) ({points(degree)})" }
+
+fn factorial(n: Size) -> Text {
+  var product = Nat.from_u64(1)
+  for factor in 1..=n { product = product.mul(Nat.from_u64(u64(factor))) }
+  product.decimal()
+}
+
+// The first chain would take minutes, so everything here happens while it's being built.
+fn check_long_build(edit client: Connection) {
+  slow = make_group(edit client, symmetric(700))
+  check(
+    ask(edit client, "1 size {slow}\n2 orbits {slow}") == "2 ok {points(700)}",
+    "the orbits first",
+  )
+  quick = make_group(edit client, symmetric(100))
+  requests = "3 size {quick}\n4 size {quick}\ncancel 3"
+  check(ask(edit client, requests) == "3 canceled", "a cancel during the build")
+  check(receive(edit client) == "4 ok {factorial(100)}", "100 factorial")
+  check(ask(edit client, "cancel 1") == "1 canceled", "the slow question to be open still")
+}
+
+fn check_long_listing(edit client: Connection) {
+  client.send("1 elements {make_group(edit client, symmetric(9))} 1000\n")
+  var elements = Set<Text>()
+  loop {
+    line = receive(edit client)
+    check(elements.add(line.strip_prefix("1 element ") else break), "no element twice")
+    if elements.size % 1000 == 0 { client.send("credit 1 1000\n") }
+  }
+
+  check(elements.size == 362_880, "every element")
+}
+
+fn check_largest_requests(edit client: Connection) {
+  cycle = "({points(10_000)})"
+  cyclic = make_group(edit client, "10000{" {cycle}".repeat(80)}{" ()".repeat(920)}")
+  check(
+    ask(edit client, "1 contains {cyclic} {cycle}") == "1 ok true",
+    "a generator to be a member",
+  )
+  check(ask(edit client, "2 size {cyclic}") == "2 ok 10000", "a cyclic group's size")
+
+  huge = make_group(edit client, symmetric(10_000))
+  check(
+    ask(edit client, "3 size {huge}").starts_with("3 error out-of-memory "),
+    "the quota to hold",
+  )
+  check(ask(edit client, "4 size {cyclic}") == "4 ok 10000", "the other group to be unharmed")
+
+  too_many = "5 group 1{" ()".repeat(1001)}"
+  check(ask(edit client, too_many).starts_with("5 error bad-request "), "a limit on generators")
+  too_long = "6 group 1".pad_end((4 << 20) + 1)
+  check(ask(edit client, too_long).starts_with("* closing a line "), "a limit on a line's size")
+}
+
+fn check_size(edit client: Connection, degree: Size) {
+  group = make_group(edit client, symmetric(degree))
+  check(ask(edit client, "1 size {group}") == "1 ok {factorial(degree)}", "{degree} factorial")
+}
+
+fn main() {
+  program = Env.get("PROGRAM") else panic("PROGRAM isn't set")
+  port = settings.port("PORT") else panic("PORT isn't set")
+  command = exec.any_program(program, ["--listen", "127.0.0.1:{port}"])
+  :started(server) = exec.start(command, exec.Start { output: :pipe, error: :inherit })
+    else panic("the server didn't start")
+  check(Exec.stream(server, :output)?.next() is not none, "the server to listen")
+
+  with_client(port, client => check_long_listing(edit client))
+  with_client(port, client => check_largest_requests(edit client))
+  with_client(port, client => {
+    check_long_build(edit client)
+    tasks.each_index(50, i => with_client(port, other => check_size(edit other, i + 2)))
+    check(exec.stop(server, :term, 10s) is :exited(0), "a clean stop during a build")
+  })
+}
