@@ -1,4 +1,5 @@
 // Permutations of the points 0..degree. Clients count points from 1, and only notation.stet knows.
+part proofs/perm
 
 pub const max_degree = 10_000
 
@@ -7,19 +8,50 @@ pub type Point = u16
 
 // `images[x]` is the point that x moves to.
 pub type Perm { pub readonly images: List<Point> }
+  claim is_rearrangement(@images)
+
+spec fn is_rearrangement(images: [Point]) -> Bool {
+  images.size <= max_degree
+    and (every x in 0..images.size { images[x] < images.size })
+    and every x in 0..images.size {
+      every y in 0..images.size {
+        if images[x] == images[y] { x == y }
+      }
+    }
+}
+
+pub spec fn Perm.is_identity(self) -> Bool {
+  every x in 0..@images.size { @images[x] == x }
+}
+
+// True if `whole` does what `first` does and then what `second` does.
+pub spec fn is_product(first: Perm, second: Perm, whole: Perm) -> Bool {
+  first.images.size == whole.images.size
+    and second.images.size == whole.images.size
+    and every x in 0..whole.images.size { whole.images[x] == second.images[first.images[x]] }
+}
 
 // About how many bytes one permutation takes, with its list and the allocator's overhead.
 pub fn perm_memory(degree: Degree) -> Int { 2 * degree + degree / 4 + 64 }
 
 pub fn Perm.identity(degree: Degree) -> Perm {
+  claim result.images.size == degree and result.is_identity()
+
   Perm { images: List.filled_by(degree, x => Point(x)) }
 }
 
 // Exchanges the images of two points.
-pub fn Perm.swap(edit self, x: Point, y: Point) { @images.swap(x, y) }
+pub fn Perm.swap(edit self, x: Point, y: Point) {
+  claim @images.size == old @images.size
+
+  @images.swap(x, y)
+}
 
 // Returns none for the identity.
 pub fn Perm.first_moved(self) -> Point? {
+  claim (result is none) == @is_identity()
+  claim if result is some(x) { x < @images.size and @images[x] != x }
+
   for x, image in @images {
     if image != x { return Point(x) }
   }
@@ -30,6 +62,7 @@ pub fn Perm.first_moved(self) -> Point? {
 // Becomes the permutation that does what this one did, and then `next`.
 pub fn Perm.then(edit self, next: Perm) {
   require next.images.size == @images.size
+  claim is_product(old self, next, self)
 
   for edit image in @images { image = next.images[image] }
 }
@@ -37,8 +70,16 @@ pub fn Perm.then(edit self, next: Perm) {
 // Returns the permutation that undoes this one, and then does `next`.
 pub fn Perm.undo_then(self, next: Perm) -> Perm {
   require next.images.size == @images.size
+  claim is_product(self, result, next)
 
   var images = List.filled(@images.size, Point(0))
-  for x, image in @images { images[image] = next.images[x] }
+  for x, image in @images {
+    invariant images.size == @images.size
+    invariant every y in 0..x { images[@images[y]] == next.images[y] }
+
+    images[image] = next.images[x]
+  }
+
+  proof reaches_every_point(self)
   Perm { images }
 }
