@@ -9,12 +9,10 @@ import ./perm { Degree, Perm, Point, perm_memory }
 // One point in the orbit of a level's base, and an element that takes it back to the base.
 type Coset { point: Point, to_base: Perm }
 
-// The generator has been tried on the level's first `tried` cosets.
-type Generator { perm: Frozen<Perm>, tried: Size = 0 }
-
 type Level {
   base: Point,
-  generators: List<Generator> = [],
+  generators: List<Frozen<Perm>> = [],
+  tried: List<Size> = [],  // how many of the cosets each generator has been tried on
   cosets: List<Coset>,
   coset_at: List<u16?>,  // each point's position in `cosets`, if it's in the orbit
 }
@@ -32,26 +30,22 @@ fn Level.memory(self, degree: Degree) -> Int {
   perm_count * perm_memory(degree) + 32 * @generators.size + 4 * @coset_at.size
 }
 
-// Tries one generator on one coset. That either reaches a new point of the orbit, or gives a
-// Schreier generator: an element that fixes the base, which the later levels have to contain.
-fn Level.try_generator(edit self, index: Size) -> Perm? {
-  edit generator = @generators[index]
-  coset = @cosets[generator.tried]
-  generator.tried += 1
-  point = generator.perm.images[coset.point]
-  to_base = generator.perm.undo_then(coset.to_base)
-  if @coset_at[point] is some(known) { return to_base.undo_then(@cosets[known].to_base) }
-
-  @coset_at[point] = u16(@cosets.size)
-  @cosets.push(Coset { point, to_base })
-  none
+fn Level.add_generator(edit self, take generator: Frozen<Perm>) {
+  @generators.push(generator)
+  @tried.push(0)
 }
 
-// Makes `perm` fix each level's base in turn, by following it with one of that level's elements.
-// Returns the position of the first level where that can't be done, or else the number of levels.
-// A member of the levels' group ends as the identity.
-fn sift(levels: [Level], edit perm: Perm) -> Size {
-  for depth, level in levels {
+fn Level.add_coset(edit self, take coset: Coset) {
+  @coset_at[coset.point] = u16(@cosets.size)
+  @cosets.push(coset)
+}
+
+// Makes `perm` fix the base of each level from `first` on, by following it with one of that level's
+// elements. Returns the position of the level where that can't be done, or else the number of
+// levels. A member of their group ends as the identity.
+fn sift(levels: [Level], first: Size, edit perm: Perm) -> Size {
+  for depth in first..levels.size {
+    level = levels[depth]
     image = perm.images[level.base]
     if image == level.base { continue }
     perm.then(level.cosets[level.coset_at[image] else return depth].to_base)
@@ -62,26 +56,29 @@ fn sift(levels: [Level], edit perm: Perm) -> Size {
 
 pub type Builder {
   degree: Degree,
-  unsifted: List<Perm>,  // the group's generators that haven't been looked at yet
+  generators: List<Frozen<Perm>>,
+  included: Size = 0,  // how many of the generators the levels have taken in
   levels: List<Level> = [],
   unfinished: Size = 0,  // The levels after this many are a finished chain for their own group.
 }
 
-pub fn Builder.new(degree: Degree, take generators: List<Perm>) -> Builder {
-  Builder { degree, unsifted: generators }
+pub fn Builder.new(degree: Degree, take generators: List<Frozen<Perm>>) -> Builder {
+  Builder { degree, generators }
 }
 
 // Builds a chain whose first base is `point`, so that the later levels are that point's stabilizer.
-pub fn Builder.starting_at(point: Point, degree: Degree, take generators: List<Perm>) -> Builder {
-  Builder { degree, unsifted: generators, levels: [Level.new(degree, point)] }
+pub fn Builder.starting_at(
+  point: Point,
+  degree: Degree,
+  take generators: List<Frozen<Perm>>,
+) -> Builder {
+  Builder { degree, generators, levels: [Level.new(degree, point)] }
 }
 
-pub fn Builder.is_finished(self) -> Bool { @unfinished == 0 and @unsifted.is_empty() }
+pub fn Builder.is_finished(self) -> Bool { @unfinished == 0 and @included == @generators.size }
 
-// About how many bytes the builder holds.
-pub fn Builder.memory(self) -> Int {
-  @unsifted.size * perm_memory(@degree) + @levels.sum(level => level.memory(@degree))
-}
+// About how many bytes the levels hold.
+pub fn Builder.memory(self) -> Int { @levels.sum(level => level.memory(@degree)) }
 
 // Takes at least one step, and goes on until it has finished or moved about `effort` points.
 pub fn Builder.advance(edit self, effort: Size) {
@@ -95,40 +92,60 @@ pub fn Builder.advance(edit self, effort: Size) {
 // Works on the last unfinished level, so that whatever is sifted meets only finished ones.
 fn Builder.step(edit self) {
   if @unfinished == 0 {
-    if @unsifted.pop() is some(generator) { @include(generator) }
+    @include(@generators[@included].value)
+    @included += 1
     return
   }
 
-  edit level = @levels[@unfinished - 1]
-  index = level.generators.find_where(generator => generator.tried < level.cosets.size) else {
+  level = @levels[@unfinished - 1]
+  if level.tried.find_where(count => count < level.cosets.size) is some(index) {
+    @try_generator(@unfinished - 1, index)
+  } else {
     @unfinished -= 1
-    return
+  }
+}
+
+// Tries one of a level's generators on its next coset. That either reaches a new point of the
+// orbit, or gives a Schreier generator: an element that fixes the base, for the later levels.
+fn Builder.try_generator(edit self, depth: Size, index: Size) {
+  level = @levels[depth]
+  generator = level.generators[index]
+  coset = level.cosets[level.tried[index]]
+  point = generator.images[coset.point]
+  to_base = generator.undo_then(coset.to_base)
+  match level.coset_at[point] {
+    none => @levels[depth].add_coset(Coset { point, to_base })
+    some(known) => @include(to_base.undo_then(level.cosets[known].to_base))
   }
 
-  if level.try_generator(index) is some(element) { @include(element) }
+  @levels[depth].tried[index] += 1
 }
 
 // Adds an element to the group of the finished levels, unless it's there already. The levels that
 // gain a generator by that become unfinished.
 fn Builder.include(edit self, take element: Perm) {
-  last = @unfinished + sift(@levels[@unfinished..], edit element)
+  last = sift(@levels, @unfinished, edit element)
   moved = element.first_moved() else return
   if last == @levels.size { @levels.push(Level.new(@degree, moved)) }
 
-  perm = Frozen.of(element)
-  for edit level in @levels[@unfinished..=last] { level.generators.push(Generator { perm }) }
+  generator = Frozen.of(element)
+  for depth in @unfinished..last + 1 { @levels[depth].add_generator(generator) }
   @unfinished = last + 1
 }
 
 pub fn Builder.finish(take self) -> Chain {
   proved require @is_finished()
 
-  Chain { degree: @degree, levels: take @levels }
+  Chain { degree: @degree, generators: take @generators, levels: take @levels }
 }
 
-pub type Chain { pub readonly degree: Degree, levels: List<Level> }
+pub type Chain {
+  pub readonly degree: Degree,
+  pub readonly generators: List<Frozen<Perm>>,
+  levels: List<Level>,
+}
 
-// About how many bytes the chain holds.
+// About how many bytes the levels hold.
 pub fn Chain.memory(self) -> Int { @levels.sum(level => level.memory(@degree)) }
 
 // Returns the number of elements in the group.
@@ -139,7 +156,7 @@ pub fn Chain.size(self) -> Nat {
 }
 
 pub fn Chain.contains(self, take perm: Perm) -> Bool {
-  _ = sift(@levels, edit perm)
+  _ = sift(@levels, 0, edit perm)
   perm.first_moved() is none
 }
 
@@ -159,10 +176,7 @@ pub fn Chain.element(self, number: Int) -> Perm? {
 }
 
 // Becomes the chain of the subgroup that fixes the first base.
-pub fn Chain.drop_first_level(edit self) { _ = @levels.remove(0) }
-
-// Returns permutations that generate the group.
-pub fn Chain.generators(self) -> List<Perm> {
-  first = @levels.first() else return []
-  first.generators.map(generator => generator.perm.value)
+pub fn Chain.drop_first_level(edit self) {
+  _ = @levels.remove(0)
+  @generators = if @levels.is_empty() { [] } else { @levels[0].generators }
 }

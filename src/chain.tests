@@ -10,7 +10,7 @@ fn run_to_end(take builder: Builder, effort: Size = 1 << 20) -> Chain {
 fn chain_of(description: Str) -> Chain {
   words = description.words().list()
   degree = Degree(words[0].to_int() else panic("no degree"))
-  run_to_end(Builder.new(degree, words[1..].map(word => parse_perm(word, degree))))
+  run_to_end(Builder.new(degree, words[1..].map(word => Frozen.of(parse_perm(word, degree)))))
 }
 
 fn size_of(description: Str) -> Text { chain_of(description).size().decimal() }
@@ -33,7 +33,7 @@ test "a chain has just the generators' products, however the work is sliced" (
   drawn: List<Swaps>,
   effort: u8,
 ) {
-  generators = drawn.map(swaps => perm_of(swaps))
+  generators = drawn.map(swaps => Frozen.of(perm_of(swaps)))
   elements = plain.closure(small_degree, generators.map(perm => perm.images))
   chain = run_to_end(Builder.new(small_degree, generators), effort)
   expect chain.size().decimal() == "{elements.size}"
@@ -48,7 +48,7 @@ test "a chain that starts at a point has that point's stabilizer below it" (
   drawn: List<Swaps>,
   point: plain.SmallPoint,
 ) {
-  generators = drawn.map(swaps => perm_of(swaps))
+  generators = drawn.map(swaps => Frozen.of(perm_of(swaps)))
   elements = plain.closure(small_degree, generators.map(perm => perm.images))
   expected = Set.of(elements.keys().filter(images => images[point] == point))
 
@@ -56,5 +56,5 @@ test "a chain that starts at a point has that point's stabilizer below it" (
   chain.drop_first_level()
   expect chain.size().decimal() == "{expected.size}"
   for perm in plain.every_perm() { expect chain.contains(perm) == expected.has(perm.images) }
-  expect plain.closure(small_degree, chain.generators().map(perm => perm.images)) == expected
+  expect plain.closure(small_degree, chain.generators.map(perm => perm.images)) == expected
 }

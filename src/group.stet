@@ -10,11 +10,13 @@ pub type Status = building | ready | abandoned
 pub type Group {
   pub readonly degree: Degree,
   pub readonly orbits: Orbits,
-  generators: List<Perm>,
+  generators: List<Frozen<Perm>>,
   progress: Progress,
 }
 
-pub fn Group.new(degree: Degree, take generators: List<Perm>) -> Group {
+pub fn Group.new(degree: Degree, take perms: List<Perm>) -> Group {
+  var generators = List<Frozen<Perm>>()
+  for perm in take perms { generators.push(Frozen.of(perm)) }
   orbits = Orbits.new(degree, generators)
   Group { degree, orbits, generators, progress: :building(Builder.new(degree, generators)) }
 }
@@ -29,7 +31,7 @@ pub fn Group.rebased(self, point: Point) -> Group {
 pub fn Group.narrow_to_stabilizer(edit self) {
   if edit @progress is :finished(chain) {
     chain.drop_first_level()
-    @generators = chain.generators()
+    @generators = chain.generators
     @orbits = Orbits.new(@degree, @generators)
   } else {
     panic("the chain isn't finished")

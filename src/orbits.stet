@@ -4,7 +4,7 @@ import ./perm { Degree, Perm, Point }
 // `leaders[x]` is the smallest point in x's orbit.
 pub type Orbits { leaders: List<Point> }
 
-pub fn Orbits.new(degree: Degree, generators: [Perm]) -> Orbits {
+pub fn Orbits.new(degree: Degree, generators: [Frozen<Perm>]) -> Orbits {
   var leaders = List.filled_by(degree, x => Point(x)), unexplored = List<Point>()
   for leader in 0..degree {
     if leaders[leader] != leader { continue }
