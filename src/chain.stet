@@ -3,8 +3,13 @@
 // A chain is a list of levels. The first level's group is the whole group, and each later one's is
 // the subgroup that also fixes the base point of the level before it. A Builder works a slice at a
 // time and answers no questions. Only a Chain does, and only a finished Builder gives one.
+part proofs/levels
+
 import big { Nat }
-import ./perm { Degree, Perm, Point, perm_memory }
+import ./generated { generates, generates_all }
+import ./perm {
+  Degree, Perm, Point, is_product, perm_memory, product, quotient, reaches_every_point,
+}
 
 // One point in the orbit of a level's base, and an element that takes it back to the base.
 type Coset { point: Point, to_base: Perm }
@@ -16,11 +21,26 @@ type Level {
   cosets: List<Coset>,
   coset_at: List<u16?>,  // each point's position in `cosets`, if it's in the orbit
 }
+  claim @base < @coset_at.size and have_degree(@generators, @coset_at.size)
+  claim @tried.size == @generators.size and every count in @tried { count <= @cosets.size }
+  claim @cosets.size > 0 and @cosets[0].point == @base and @cosets[0].to_base.is_identity()
+  claim every position, coset in @cosets {
+    coset.point < @coset_at.size
+      and (@coset_at[coset.point] is some(found) and found == position)
+      and coset.to_base.images.size == @coset_at.size
+      and coset.to_base.images[coset.point] == @base
+      and generates(@generators, coset.to_base)
+  }
+  claim every point, entry in @coset_at {
+    if entry is some(position) { position < @cosets.size and @cosets[position].point == point }
+  }
 
 fn Level.new(degree: Degree, base: Point) -> Level {
   var coset_at = List<u16?>.filled(degree, none)
   coset_at[base] = 0
-  Level { base, cosets: [Coset { point: base, to_base: Perm.identity(degree) }], coset_at }
+  identity = Perm.identity(degree)
+  proof generated.has_identity([], identity)
+  Level { base, cosets: [Coset { point: base, to_base: identity }], coset_at }
 }
 
 // Levels share their generators. Each is counted in the last level that has it, where it reaches
@@ -31,11 +51,20 @@ fn Level.memory(self, degree: Degree) -> Int {
 }
 
 fn Level.add_generator(edit self, take generator: Frozen<Perm>) {
+  proved require generator.images.size == @coset_at.size
+  claim has_gained(old self, self, generator)
+
+  proof generated.more_generators(@generators, @generators + [generator])
   @generators.push(generator)
   @tried.push(0)
 }
 
 fn Level.add_coset(edit self, take coset: Coset) {
+  proved require coset.point < @coset_at.size and @coset_at[coset.point] is none
+  proved require coset.to_base.images.size == @coset_at.size
+  proved require coset.to_base.images[coset.point] == @base
+    and generates(@generators, coset.to_base)
+
   @coset_at[coset.point] = u16(@cosets.size)
   @cosets.push(coset)
 }
@@ -44,11 +73,22 @@ fn Level.add_coset(edit self, take coset: Coset) {
 // elements. Returns the position of the level where that can't be done, or else the number of
 // levels. A member of their group ends as the identity.
 fn sift(levels: [Level], first: Size, edit perm: Perm) -> Size {
+  proved require first <= levels.size and are_linked(levels, perm.images.size)
+  claim first <= result <= levels.size and is_sifted(levels, first, result, old perm, perm)
+  claim result == levels.size or levels[result].coset_at[perm.images[levels[result].base]] is none
+
+  proof sifting_starts(levels, first, perm)
   for depth in first..levels.size {
+    invariant is_sifted(levels, first, depth, old perm, perm)
+
     level = levels[depth]
     image = perm.images[level.base]
-    if image == level.base { continue }
-    perm.then(level.cosets[level.coset_at[image] else return depth].to_base)
+    spec before = perm
+    if image != level.base {
+      perm.then(level.cosets[level.coset_at[image] else return depth].to_base)
+    }
+
+    proof sifting_continues(levels, first, depth, old perm, before, perm)
   }
 
   levels.size
@@ -61,8 +101,15 @@ pub type Builder {
   levels: List<Level> = [],
   unfinished: Size = 0,  // The levels after this many are a finished chain for their own group.
 }
+  claim have_degree(@generators, @degree) and are_linked(@levels, @degree)
+  claim @unfinished <= @levels.size and are_all_tried(@levels, @unfinished)
+  claim generates_all(@generators, generators_at(@levels, 0))
+  claim @included <= @generators.size
+  claim every i in 0..@included { generates(generators_at(@levels, 0), @generators[i].value) }
 
 pub fn Builder.new(degree: Degree, take generators: List<Frozen<Perm>>) -> Builder {
+  require generators.all(generator => generator.images.size == degree)
+
   Builder { degree, generators }
 }
 
@@ -72,6 +119,8 @@ pub fn Builder.starting_at(
   degree: Degree,
   take generators: List<Frozen<Perm>>,
 ) -> Builder {
+  require generators.all(generator => generator.images.size == degree)
+
   Builder { degree, generators, levels: [Level.new(degree, point)] }
 }
 
@@ -91,7 +140,10 @@ pub fn Builder.advance(edit self, effort: Size) {
 
 // Works on the last unfinished level, so that whatever is sifted meets only finished ones.
 fn Builder.step(edit self) {
+  proved require not @is_finished()
+
   if @unfinished == 0 {
+    proof generated.has_generators(@generators)
     @include(@generators[@included].value)
     @included += 1
     return
@@ -108,28 +160,77 @@ fn Builder.step(edit self) {
 // Tries one of a level's generators on its next coset. That either reaches a new point of the
 // orbit, or gives a Schreier generator: an element that fixes the base, for the later levels.
 fn Builder.try_generator(edit self, depth: Size, index: Size) {
+  proved require depth + 1 == @unfinished and index < @levels[depth].tried.size
+  proved require @levels[depth].tried[index] < @levels[depth].cosets.size
+
+  spec before = @levels
   level = @levels[depth]
   generator = level.generators[index]
   coset = level.cosets[level.tried[index]]
   point = generator.images[coset.point]
   to_base = generator.undo_then(coset.to_base)
+  spec moved = quotient(coset.to_base, generator.value)
+  proof trying_splits(level, generators_at(@levels, depth + 1), coset, generator, to_base)
   match level.coset_at[point] {
     none => @levels[depth].add_coset(Coset { point, to_base })
     some(known) => @include(to_base.undo_then(level.cosets[known].to_base))
   }
 
+  prove splits(@levels[depth], generators_at(@levels, depth + 1), moved)
+  spec middle = @levels
   @levels[depth].tried[index] += 1
+  proof stays_linked(
+    before[depth],
+    generators_at(before, depth + 1),
+    middle[depth],
+    generators_at(middle, depth + 1),
+  )
+  prove is_linked(@levels[depth], generators_at(@levels, depth + 1))
 }
 
 // Adds an element to the group of the finished levels, unless it's there already. The levels that
 // gain a generator by that become unfinished.
 fn Builder.include(edit self, take element: Perm) {
+  proved require element.images.size == @degree
+  proved require if @unfinished == 0 {
+    generates(@generators, element)
+  } else {
+    belongs_below(@levels[@unfinished - 1], element)
+  }
+
+  claim generates(generators_at(@levels, old @unfinished), old element)
+  claim generators_at(old @levels, old @unfinished)
+    .is_prefix_of(generators_at(@levels, old @unfinished))
+  claim @unfinished >= old @unfinished
+  claim every depth in 0..old @unfinished { @levels[depth] == (old @levels)[depth] }
+
   last = sift(@levels, @unfinished, edit element)
+  proof residue_stands_in(@levels, @unfinished, last, old element, element, @generators)
   moved = element.first_moved() else return
   if last == @levels.size { @levels.push(Level.new(@degree, moved)) }
 
   generator = Frozen.of(element)
-  for depth in @unfinished..last + 1 { @levels[depth].add_generator(generator) }
+  spec before = @levels
+  prove are_linked(before, @degree)
+  for depth in @unfinished..last + 1 {
+    invariant have_gained(before, @levels, @unfinished, depth, generator)
+
+    @levels[depth].add_generator(generator)
+  }
+
+  proof gaining_keeps_links(before, @levels, @unfinished, last, generator)
+  proof generated.more_generators(generators_at(before, 0), generators_at(@levels, 0))
+  proof generated.more_generators(
+    generators_at(before, @unfinished),
+    generators_at(@levels, @unfinished),
+  )
+  proof generated.has_generators(generators_at(@levels, @unfinished))
+  proof generated.has_third(
+    generators_at(@levels, @unfinished),
+    old element,
+    quotient(old element, generator.value),
+    generator.value,
+  )
   @unfinished = last + 1
 }
 
@@ -144,6 +245,10 @@ pub type Chain {
   pub readonly generators: List<Frozen<Perm>>,
   levels: List<Level>,
 }
+  claim have_degree(@generators, @degree) and are_linked(@levels, @degree)
+  claim are_all_tried(@levels, 0)
+  claim generates_all(@generators, generators_at(@levels, 0))
+  claim generates_all(generators_at(@levels, 0), @generators)
 
 // About how many bytes the levels hold.
 pub fn Chain.memory(self) -> Int { @levels.sum(level => level.memory(@degree)) }
@@ -156,7 +261,13 @@ pub fn Chain.size(self) -> Nat {
 }
 
 pub fn Chain.contains(self, take perm: Perm) -> Bool {
+  require perm.images.size == @degree
+  claim if result { generates(@generators, old perm) }
+
+  spec given = perm
   _ = sift(@levels, 0, edit perm)
+  proof residue_stands_in(@levels, 0, 0, given, perm, @generators)
+  proof generated.has_subgroup(@generators, generators_at(@levels, 0))
   perm.first_moved() is none
 }
 
@@ -177,6 +288,12 @@ pub fn Chain.element(self, number: Int) -> Perm? {
 
 // Becomes the chain of the subgroup that fixes the first base.
 pub fn Chain.drop_first_level(edit self) {
+  spec before = @levels
   _ = @levels.remove(0)
+  prove every depth in 0..=@levels.size {
+    generators_at(@levels, depth) == generators_at(before, depth + 1)
+  }
+
+  proof generated.has_generators(generators_at(@levels, 0))
   @generators = if @levels.is_empty() { [] } else { @levels[0].generators }
 }

@@ -20,6 +20,8 @@ spec fn is_rearrangement(images: [Point]) -> Bool {
     }
 }
 
+pub spec fn Perm.fixes(self, x: Point) -> Bool { x < @images.size and @images[x] == x }
+
 pub spec fn Perm.is_identity(self) -> Bool {
   every x in 0..@images.size { @images[x] == x }
 }
@@ -29,6 +31,32 @@ pub spec fn is_product(first: Perm, second: Perm, whole: Perm) -> Bool {
   first.images.size == whole.images.size
     and second.images.size == whole.images.size
     and every x in 0..whole.images.size { whole.images[x] == second.images[first.images[x]] }
+}
+
+// Does `first` and then `second`.
+pub spec fn product(first: Perm, second: Perm) -> Perm {
+  opaque
+
+  claim if first.images.size == second.images.size { is_product(first, second, result) }
+
+  if first.images.size != second.images.size { return first }
+  Perm { images: first.images.map(image => second.images.get(image) else 0) }
+}
+
+// Undoes `first` and then does `second`.
+pub spec fn quotient(first: Perm, second: Perm) -> Perm {
+  opaque
+
+  claim if first.images.size == second.images.size { is_product(first, result, second) }
+
+  if first.images.size != second.images.size { return first }
+  proof reaches_every_point(first)
+  points = range_list(0, first.images.size)
+  Perm {
+    images: points.map(
+      x => second.images.get(first.images.find_where(image => image == x) else 0) else 0
+    ),
+  }
 }
 
 // About how many bytes one permutation takes, with its list and the allocator's overhead.
