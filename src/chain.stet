@@ -3,10 +3,10 @@
 // A chain is a list of levels. The first level's group is the whole group, and each later one's is
 // the subgroup that also fixes the base point of the level before it. A Builder works a slice at a
 // time and answers no questions. Only a Chain does, and only a finished Builder gives one.
-part proofs/levels
+part proofs/levels, proofs/schreier
 
 import big { Nat }
-import ./generated { generates, generates_all }
+import ./generated { Recipe, generates, generates_all, makes }
 import ./perm {
   Degree, Perm, Point, is_product, perm_memory, product, quotient, reaches_every_point,
 }
@@ -262,12 +262,13 @@ pub fn Chain.size(self) -> Nat {
 
 pub fn Chain.contains(self, take perm: Perm) -> Bool {
   require perm.images.size == @degree
-  claim if result { generates(@generators, old perm) }
+
+  // A permutation is called a member just when the generators can be combined to make it.
+  claim result == generates(@generators, old perm)
 
   spec given = perm
-  _ = sift(@levels, 0, edit perm)
-  proof residue_stands_in(@levels, 0, 0, given, perm, @generators)
-  proof generated.has_subgroup(@generators, generators_at(@levels, 0))
+  _end = sift(@levels, 0, edit perm)
+  proof sifting_decides(self, _end, given, perm)
   perm.first_moved() is none
 }
 

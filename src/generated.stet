@@ -147,3 +147,12 @@ proof fn recipe_keeps_fixed(generators: [Frozen<Perm>], point: Point, recipe: Re
     recipe_keeps_fixed(generators, point, second, done)
   }
 }
+
+pub proof fn only_identity(perm: Perm) {
+  require generates([], perm)
+  claim perm.is_identity()
+
+  prove every x in 0..perm.images.size { perm.images[x] == x } by {
+    keeps_fixed([], Point(x), perm)
+  }
+}
