@@ -3,12 +3,12 @@
 // A chain is a list of levels. The first level's group is the whole group, and each later one's is
 // the subgroup that also fixes the base point of the level before it. A Builder works a slice at a
 // time and answers no questions. Only a Chain does, and only a finished Builder gives one.
-part proofs/levels, proofs/schreier
+part proofs/levels, proofs/schreier, proofs/numbering
 
 import big { Nat }
 import ./generated { Recipe, generates, generates_all, makes }
 import ./perm {
-  Degree, Perm, Point, is_product, perm_memory, product, quotient, reaches_every_point,
+  Degree, Perm, Point, identity, is_product, perm_memory, product, quotient, reaches_every_point,
 }
 
 // One point in the orbit of a level's base, and an element that takes it back to the base.
@@ -38,9 +38,9 @@ type Level {
 fn Level.new(degree: Degree, base: Point) -> Level {
   var coset_at = List<u16?>.filled(degree, none)
   coset_at[base] = 0
-  identity = Perm.identity(degree)
-  proof generated.has_identity([], identity)
-  Level { base, cosets: [Coset { point: base, to_base: identity }], coset_at }
+  to_base = Perm.identity(degree)
+  proof generated.has_identity([], to_base)
+  Level { base, cosets: [Coset { point: base, to_base }], coset_at }
 }
 
 // Levels share their generators. Each is counted in the last level that has it, where it reaches
@@ -253,10 +253,50 @@ pub type Chain {
 // About how many bytes the levels hold.
 pub fn Chain.memory(self) -> Int { @levels.sum(level => level.memory(@degree)) }
 
+// True if `perm` is in the group, as its generators define it.
+pub spec fn Chain.has(self, perm: Perm) -> Bool {
+  perm.images.size == @degree and generates(@generators, perm)
+}
+
+pub spec fn Chain.count(self) -> Int { count_from(@levels, 0) }
+
+pub spec fn Chain.element_numbered(self, number: Int) -> Perm {
+  element_from(@levels, @degree, 0, number)
+}
+
+pub spec fn Chain.number_of(self, perm: Perm) -> Int { number_from(@levels, 0, perm) }
+
+// The numbers below `count` name every element of the group exactly once, and nothing else. So
+// `count` is the group's exact size.
+pub proof fn numbers_each_element_once(chain: Chain, number: Int, perm: Perm) {
+  claim if 0 <= number < chain.count() {
+    chain.has(chain.element_numbered(number))
+      and chain.number_of(chain.element_numbered(number)) == number
+  }
+
+  claim if chain.has(perm) {
+    0 <= chain.number_of(perm) < chain.count()
+      and chain.element_numbered(chain.number_of(perm)) == perm
+  }
+
+  generated.has_subgroup(chain.generators, generators_at(chain.levels, 0))
+  generated.has_subgroup(generators_at(chain.levels, 0), chain.generators)
+  element_has_degree(chain.levels, chain.degree, 0, number)
+  if 0 <= number < chain.count() { number_has_element(chain.levels, chain.degree, 0, number) }
+  if chain.has(perm) { element_has_number(chain.levels, chain.degree, 0, perm) }
+}
+
 // Returns the number of elements in the group.
 pub fn Chain.size(self) -> Nat {
+  claim result.value() == @count()
+
   var size = Nat.from_u64(1)
-  for level in @levels { size = size.mul(Nat.from_u64(u64(level.cosets.size))) }
+  for depth, level in reverse @levels {
+    invariant size.value() == count_from(@levels, depth)
+
+    size = size.mul(Nat.from_u64(u64(level.cosets.size)))
+  }
+
   size
 }
 
@@ -264,7 +304,7 @@ pub fn Chain.contains(self, take perm: Perm) -> Bool {
   require perm.images.size == @degree
 
   // A permutation is called a member just when the generators can be combined to make it.
-  claim result == generates(@generators, old perm)
+  claim result == @has(old perm)
 
   spec given = perm
   _end = sift(@levels, 0, edit perm)
@@ -276,15 +316,26 @@ pub fn Chain.contains(self, take perm: Perm) -> Bool {
 // digits, in a radix that's each level's orbit size, choose one coset from each level.
 pub fn Chain.element(self, number: Int) -> Perm? {
   require number >= 0
+  claim (result is none) == (number >= @count())
+  claim if result is some(perm) { perm == @element_numbered(number) }
 
-  var element = Perm.identity(@degree), digits = number
-  for level in @levels {
+  var inverse = Perm.identity(@degree), digits = number
+  proof element_has_degree(@levels, @degree, 0, number)
+  for depth, level in @levels {
+    invariant digits >= 0 and (number < @count()) == (digits < count_from(@levels, depth))
+    invariant is_product(
+      @element_numbered(number),
+      inverse,
+      element_from(@levels, @degree, depth, digits),
+    )
+
+    proof lowest_digit(@levels, @degree, depth, digits)
     digit = digits % level.cosets.size
     digits /= level.cosets.size
-    if digit != 0 { element.then(level.cosets[digit].to_base) }
+    if digit != 0 { inverse.then(level.cosets[digit].to_base) }
   }
 
-  if digits == 0 { element.undo_then(Perm.identity(@degree)) } else { none }
+  if digits == 0 { inverse.undo_then(Perm.identity(@degree)) } else { none }
 }
 
 // Becomes the chain of the subgroup that fixes the first base.

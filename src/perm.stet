@@ -33,6 +33,14 @@ pub spec fn is_product(first: Perm, second: Perm, whole: Perm) -> Bool {
     and every x in 0..whole.images.size { whole.images[x] == second.images[first.images[x]] }
 }
 
+pub spec fn identity(degree: Degree) -> Perm {
+  opaque
+
+  claim result.images.size == degree and result.is_identity()
+
+  Perm { images: range_list(0, degree).map(x => Point.of(x) else 0) }
+}
+
 // Does `first` and then `second`.
 pub spec fn product(first: Perm, second: Perm) -> Perm {
   opaque

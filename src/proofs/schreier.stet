@@ -26,10 +26,10 @@ proof fn every_member_splits(level: Level, next: [Frozen<Perm>], perm: Perm) {
     recipe_keeps_splitting(level, next, recipe, perm)
   }
 
-  identity = level.cosets[0].to_base
-  generated.has_identity(next, product(identity, identity))
-  prove splits(level, next, identity)
-  prove product(identity, perm) == perm
+  start = level.cosets[0].to_base
+  generated.has_identity(next, product(start, start))
+  prove splits(level, next, start)
+  prove product(start, perm) == perm
 }
 
 proof fn recipe_keeps_splitting(level: Level, next: [Frozen<Perm>], recipe: Recipe, step: Perm) {
