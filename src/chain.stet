@@ -95,8 +95,8 @@ fn sift(levels: [Level], first: Size, edit perm: Perm) -> Size {
 }
 
 pub type Builder {
-  degree: Degree,
-  generators: List<Frozen<Perm>>,
+  pub readonly degree: Degree,
+  pub readonly generators: List<Frozen<Perm>>,
   included: Size = 0,  // how many of the generators the levels have taken in
   levels: List<Level> = [],
   unfinished: Size = 0,  // The levels after this many are a finished chain for their own group.
@@ -124,6 +124,15 @@ pub fn Builder.starting_at(
   Builder { degree, generators, levels: [Level.new(degree, point)] }
 }
 
+pub spec fn Builder.first_base(self) -> Point? { @levels.first()?.base }
+
+// True if this is the same build as `earlier`, though it may have got further.
+pub spec fn Builder.continues(self, earlier: Builder) -> Bool {
+  @degree == earlier.degree
+    and @generators == earlier.generators
+    and (earlier.first_base() is none or @first_base() == earlier.first_base())
+}
+
 pub fn Builder.is_finished(self) -> Bool { @unfinished == 0 and @included == @generators.size }
 
 // About how many bytes the levels hold.
@@ -131,8 +140,12 @@ pub fn Builder.memory(self) -> Int { @levels.sum(level => level.memory(@degree))
 
 // Takes at least one step, and goes on until it has finished or moved about `effort` points.
 pub fn Builder.advance(edit self, effort: Size) {
+  claim @continues(old self)
+
   var spent = 0
   while spent <= effort and not @is_finished() {
+    invariant @continues(old self)
+
     spent += @degree * (@levels.size - @unfinished + 2)
     @step()
   }
@@ -141,6 +154,7 @@ pub fn Builder.advance(edit self, effort: Size) {
 // Works on the last unfinished level, so that whatever is sifted meets only finished ones.
 fn Builder.step(edit self) {
   proved require not @is_finished()
+  claim @continues(old self)
 
   if @unfinished == 0 {
     proof generated.has_generators(@generators)
@@ -162,6 +176,7 @@ fn Builder.step(edit self) {
 fn Builder.try_generator(edit self, depth: Size, index: Size) {
   proved require depth + 1 == @unfinished and index < @levels[depth].tried.size
   proved require @levels[depth].tried[index] < @levels[depth].cosets.size
+  claim @continues(old self)
 
   spec before = @levels
   level = @levels[depth]
@@ -201,7 +216,7 @@ fn Builder.include(edit self, take element: Perm) {
   claim generates(generators_at(@levels, old @unfinished), old element)
   claim generators_at(old @levels, old @unfinished)
     .is_prefix_of(generators_at(@levels, old @unfinished))
-  claim @unfinished >= old @unfinished
+  claim @continues(old self) and @unfinished >= old @unfinished
   claim every depth in 0..old @unfinished { @levels[depth] == (old @levels)[depth] }
 
   last = sift(@levels, @unfinished, edit element)
@@ -257,6 +272,8 @@ pub fn Chain.memory(self) -> Int { @levels.sum(level => level.memory(@degree)) }
 pub spec fn Chain.has(self, perm: Perm) -> Bool {
   perm.images.size == @degree and generates(@generators, perm)
 }
+
+pub spec fn Chain.first_base(self) -> Point? { @levels.first()?.base }
 
 pub spec fn Chain.count(self) -> Int { count_from(@levels, 0) }
 
@@ -340,7 +357,13 @@ pub fn Chain.element(self, number: Int) -> Perm? {
 
 // Becomes the chain of the subgroup that fixes the first base.
 pub fn Chain.drop_first_level(edit self) {
+  claim @degree == old @degree
+  claim if (old self).first_base() is some(base) {
+    every perm: Perm { @has(perm) == ((old self).has(perm) and perm.fixes(base)) }
+  }
+
   spec before = @levels
+  proof second_level_is_stabilizer(self)
   _ = @levels.remove(0)
   prove every depth in 0..=@levels.size {
     generators_at(@levels, depth) == generators_at(before, depth + 1)

@@ -1,5 +1,6 @@
 // A group as the server holds it: its orbits from the start, and its chain once that's built.
 import ./chain { Builder, Chain }
+import ./generated { generates }
 import ./orbits { Orbits }
 import ./perm { Degree, Perm, Point, perm_memory }
 
@@ -10,11 +11,33 @@ pub type Status = building | ready | abandoned
 pub type Group {
   pub readonly degree: Degree,
   pub readonly orbits: Orbits,
-  generators: List<Frozen<Perm>>,
+  pub readonly generators: List<Frozen<Perm>>,
   progress: Progress,
+}
+  // The chain is that of this group's own generators.
+  claim match @progress {
+    :building(builder) => builder.degree == @degree and builder.generators == @generators
+    :finished(chain) => chain.degree == @degree and chain.generators == @generators
+    :abandoned => true
+  }
+
+// True if the generators can be combined to make `perm`.
+pub spec fn Group.has(self, perm: Perm) -> Bool {
+  perm.images.size == @degree and generates(@generators, perm)
+}
+
+// True unless the group has a chain, finished or not, that starts at some other point.
+pub spec fn Group.starts_at(self, point: Point) -> Bool {
+  match @progress {
+    :building(builder) => builder.first_base() == point
+    :finished(chain) => chain.first_base() == point
+    :abandoned => true
+  }
 }
 
 pub fn Group.new(degree: Degree, take perms: List<Perm>) -> Group {
+  claim result.degree == degree and result.generators.map(generator => generator.value) == old perms
+
   var generators = List<Frozen<Perm>>()
   for perm in take perms { generators.push(Frozen.of(perm)) }
   orbits = Orbits.new(degree, generators)
@@ -23,12 +46,20 @@ pub fn Group.new(degree: Degree, take perms: List<Perm>) -> Group {
 
 // Returns the same group, with a new build of its own whose first base is `point`.
 pub fn Group.rebased(self, point: Point) -> Group {
+  claim result.degree == @degree and result.generators == @generators and result.starts_at(point)
+
   progress = Progress.building(Builder.starting_at(point, @degree, @generators))
   Group { degree: @degree, orbits: @orbits, generators: @generators, progress }
 }
 
 // Turns a group from `rebased`, once its chain is finished, into the stabilizer of its point.
 pub fn Group.narrow_to_stabilizer(edit self) {
+  claim every point: Point {
+    every perm: Perm {
+      if (old self).starts_at(point) { @has(perm) == ((old self).has(perm) and perm.fixes(point)) }
+    }
+  }
+
   if edit @progress is :finished(chain) {
     chain.drop_first_level()
     @generators = chain.generators
@@ -64,6 +95,11 @@ pub fn Group.chain(self) -> read Chain? {
 
 // Does a slice of the work on the chain, if there's any left.
 pub fn Group.build(edit self, effort: Size) {
+  claim @generators == old @generators
+  claim every point: Point {
+    if (old self).starts_at(point) { @starts_at(point) }
+  }
+
   if edit @progress is :building(builder) {
     builder.advance(effort)
     if builder.is_finished() {
