@@ -25,6 +25,25 @@ pub fn Job.memory(self, degree: Degree) -> Int {
 }
 
 pub fn Job.take_turn(edit self, chain: Chain) -> Turn {
+  claim if old self is :size {
+    result.ending is some(:answer(:size(size))) and size.value() == chain.count()
+  }
+
+  claim if old self is :contains(perm) {
+    result.ending is some(:answer(:is_member(is_member))) and is_member == chain.has(perm)
+  }
+
+  // A listing sends the next elements by number, and ends just when it has sent the last.
+  claim if old self is :elements(before) {
+    self is :elements(after)
+      and after.granted == before.granted
+      and after.sent == before.sent + result.elements.size
+      and (every i, perm in result.elements {
+        before.sent + i < chain.count() and perm == chain.element_numbered(before.sent + i)
+      })
+      and (result.ending is not none) == (after.sent >= chain.count())
+  }
+
   match edit self {
     :size => Turn { ending: :answer(:size(chain.size())) }
     :contains(perm) => Turn { ending: :answer(:is_member(chain.contains(perm))) }

@@ -31,7 +31,42 @@ pub fn Session.new(take handle_prefix: Text, quota: Quota = Quota {}) -> Session
   Session { handle_prefix, quota }
 }
 
+pub spec fn Session.open_count(self, id: Id) -> Int { @open.count(question => question.id == id) }
+
+// True if the request is a question with this number, and the number is free.
+pub spec fn Session.accepts(self, request: Request, id: Id) -> Bool {
+  request is :ask(asked, _) | :malformed_question(asked, _) and asked == id and @open_count(id) == 0
+}
+
+pub spec fn answer_count(replies: [Reply], id: Id) -> Int {
+  replies.count(reply => reply is :answer(answered, _) and answered == id)
+}
+
 pub fn Session.receive(edit self, request: Request) -> List<Reply> {
+  // A cancel ends its own question, and leaves every other one as it was, along with its group.
+  // It leaves the groups that the client holds alone too.
+  claim if request is :cancel(id) {
+    @held == old @held
+      and (every question in old @open {
+        question.id == id or @open.any(other => identical(other, question))
+      })
+      and (every question in @open {
+        identical(@groups.get(question.handle), (old @groups).get(question.handle))
+      })
+      and every handle in @held { identical(@groups.get(handle), (old @groups).get(handle)) }
+  }
+
+  // A question about orbits is answered at once.
+  claim if request is :ask(id, :orbit(_, _) | :orbits(_)) and (old self).open_count(id) == 0 {
+    result is [:answer(answered, _)] and answered == id
+  }
+
+  // No question is answered twice, or dropped without an answer.
+  claim every id: Id {
+    @open_count(id) + answer_count(result, id)
+      == (old self).open_count(id) + if (old self).accepts(request, id) { 1 } else { 0 }
+  }
+
   match request {
     // An error with this number would pass for the open question's answer.
     :ask(id, _) | :malformed_question(id, _) if @position_of(id) is not none => [:id_in_use(id)]
@@ -165,6 +200,11 @@ pub fn Session.has_work(self) -> Bool {
 
 // Shares `effort` among the unfinished chains, and then gives one question a turn.
 pub fn Session.work(edit self, effort: Size) -> List<Reply> {
+  // No question is answered twice, or dropped without an answer.
+  claim every id: Id {
+    @open_count(id) + answer_count(result, id) == (old self).open_count(id)
+  }
+
   build_count = @build_count()
   if build_count > 0 {
     for _, edit group in @groups { group.build(effort / build_count) }
@@ -205,6 +245,11 @@ fn Session.can_proceed(self, question: OpenQuestion) -> Bool {
 // Does a slice of the job of a question that isn't in `open`. Unless that answers the question, it
 // goes to the back.
 fn Session.give_turn(edit self, take question: OpenQuestion) -> List<Reply> {
+  claim every id: Id {
+    @open_count(id) + answer_count(result, id)
+      == (old self).open_count(id) + if id == (old question).id { 1 } else { 0 }
+  }
+
   group = @groups[question.handle]
   if group.status() is :abandoned { return [@close(question, :refused(:out_of_memory))] }
   turn = if group.chain() is some(chain) { question.job.take_turn(chain) } else { Turn {} }
