@@ -38,6 +38,8 @@ pub fn handle_connection(edit connection: listener.Connection) {
         else return connection.send("* closing a question begins with its number\n")
 
       send_replies(edit connection, session.receive(request))
+    } else if listener.is_draining() {
+      fail listener.EndReason.draining  // A build could go on for far longer than a shutdown may.
     }
 
     send_replies(edit connection, session.work(effort_per_slice))

@@ -105,6 +105,10 @@ fn main() {
   with_client(port, client => {
     check_long_build(edit client)
     tasks.each_index(50, i => with_client(port, other => check_size(edit other, i + 2)))
-    check(exec.stop(server, :term, 10s) is :exited(0), "a clean stop during a build")
+    client.send("5 half a line")
+    client.flush()
+    _ = tasks.sleep(100ms)
+    check(exec.stop(server, :term, 2500ms) is :exited(0), "a prompt stop during a build")
+    check(receive(edit client) == "* closing the server is shutting down", "a goodbye")
   })
 }
