@@ -79,6 +79,7 @@ fn sift(levels: [Level], first: Size, edit perm: Perm) -> Size {
 
   proof sifting_starts(levels, first, perm)
   for depth in first..levels.size {
+    // So far, the permutation has only been multiplied by members.
     invariant is_sifted(levels, first, depth, old perm, perm)
 
     level = levels[depth]
@@ -144,8 +145,6 @@ pub fn Builder.advance(edit self, effort: Size) {
 
   var spent = 0
   while spent <= effort and not @is_finished() {
-    invariant @continues(old self)
-
     spent += @degree * (@levels.size - @unfinished + 2)
     @step()
   }
@@ -297,7 +296,6 @@ pub proof fn numbers_each_element_once(chain: Chain, number: Int, perm: Perm) {
   }
 
   generated.has_subgroup(chain.generators, generators_at(chain.levels, 0))
-  generated.has_subgroup(generators_at(chain.levels, 0), chain.generators)
   element_has_degree(chain.levels, chain.degree, 0, number)
   if 0 <= number < chain.count() { number_has_element(chain.levels, chain.degree, 0, number) }
   if chain.has(perm) { element_has_number(chain.levels, chain.degree, 0, perm) }
@@ -308,11 +306,7 @@ pub fn Chain.size(self) -> Nat {
   claim result.value() == @count()
 
   var size = Nat.from_u64(1)
-  for depth, level in reverse @levels {
-    invariant size.value() == count_from(@levels, depth)
-
-    size = size.mul(Nat.from_u64(u64(level.cosets.size)))
-  }
+  for level in reverse @levels { size = size.mul(Nat.from_u64(u64(level.cosets.size))) }
 
   size
 }
@@ -362,12 +356,8 @@ pub fn Chain.drop_first_level(edit self) {
     every perm: Perm { @has(perm) == ((old self).has(perm) and perm.fixes(base)) }
   }
 
-  spec before = @levels
   proof second_level_is_stabilizer(self)
   _ = @levels.remove(0)
-  prove every depth in 0..=@levels.size {
-    generators_at(@levels, depth) == generators_at(before, depth + 1)
-  }
 
   proof generated.has_generators(generators_at(@levels, 0))
   @generators = if @levels.is_empty() { [] } else { @levels[0].generators }

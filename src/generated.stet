@@ -68,18 +68,19 @@ pub proof fn has_third(generators: [Frozen<Perm>], a: Perm, b: Perm, c: Perm) {
   claim if generates(generators, b) { generates(generators, a) == generates(generators, c) }
 
   identity = quotient(a, a)
-  reaches_every_point(a)
-  reaches_every_point(b)
   has_identity(generators, identity)
   a_inverse = quotient(a, identity)
   b_inverse = quotient(b, identity)
   c_inverse = quotient(c, identity)
+
+  // b undoes a and does c, and c undoes a's inverse and does b.
   if generates(generators, a) {
     has_quotient(generators, a, a_inverse, identity)
     if generates(generators, c) { has_quotient(generators, a, b, c) }
     if generates(generators, b) { has_quotient(generators, a_inverse, c, b) }
   }
 
+  // a undoes c's inverse and does b's inverse.
   if generates(generators, b) and generates(generators, c) {
     has_quotient(generators, b, b_inverse, identity)
     has_quotient(generators, c, c_inverse, identity)
@@ -106,7 +107,6 @@ proof fn follows_recipe(outer: [Frozen<Perm>], inner: [Frozen<Perm>], recipe: Re
   require generates_all(outer, inner), makes(recipe, inner, perm)
   claim generates(outer, perm)
 
-  if recipe is :identity { has_identity(outer, perm) }
   if recipe is :undo_then(undone, first, done, second) {
     follows_recipe(outer, inner, first, undone)
     follows_recipe(outer, inner, second, done)

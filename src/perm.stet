@@ -110,7 +110,6 @@ pub fn Perm.undo_then(self, next: Perm) -> Perm {
 
   var images = List.filled(@images.size, Point(0))
   for x, image in @images {
-    invariant images.size == @images.size
     invariant every y in 0..x { images[@images[y]] == next.images[y] }
 
     images[image] = next.images[x]

@@ -102,7 +102,6 @@ proof fn next_is_below(level: Level, next: [Frozen<Perm>], perm: Perm) {
 proof fn sifting_starts(levels: [Level], first: Size, perm: Perm) {
   claim is_sifted(levels, first, first, perm, perm)
 
-  reaches_every_point(perm)
   generated.has_identity(generators_at(levels, first), quotient(perm, perm))
 }
 
@@ -160,9 +159,6 @@ proof fn residue_stands_in(
 
   step = quotient(perm, residue)
   generated.has_third(generators_at(levels, first), perm, step, residue)
-  if residue.is_identity() {
-    generated.has_identity(generators_at(levels, first), residue)
-  }
 
   if first == 0 {
     generated.has_subgroup(given, generators_at(levels, 0))
@@ -194,9 +190,6 @@ proof fn stays_linked(
 
   generated.more_generators(level.generators, grown.generators)
   generated.more_generators(next, grown_next)
-  prove every perm: Perm {
-    if splits(level, next, perm) { splits(grown, grown_next, perm) }
-  }
 }
 
 proof fn gaining_keeps_links(
@@ -250,8 +243,4 @@ proof fn trying_splits(
   generated.has_generators(level.generators)
   generated.has_third(level.generators, generator.value, to_base, coset.to_base)
   generated.has_identity(next, product(moved, to_base))
-  if level.coset_at[point] is some(known) {
-    other = level.cosets[known].to_base
-    generated.has_third(level.generators, to_base, product(moved, other), other)
-  }
 }

@@ -57,9 +57,6 @@ proof fn lowest_digit(levels: [Level], degree: Degree, depth: Int, number: Int) 
     cosets[number % cosets.size].to_base,
     element_from(levels, degree, depth + 1, number / cosets.size),
   )
-
-  element_has_degree(levels, degree, depth + 1, number / cosets.size)
-  reaches_every_point(cosets[number % cosets.size].to_base)
 }
 
 proof fn number_has_element(levels: [Level], degree: Degree, depth: Int, number: Int) {
@@ -84,7 +81,6 @@ proof fn number_has_element(levels: [Level], degree: Degree, depth: Int, number:
     number_has_element(levels, degree, depth + 1, number / level.cosets.size)
     later_is_below(levels, depth, depth + 1, rest)
     generated.has_third(level.generators, element, coset.to_base, rest)
-    prove element.images[level.base] == coset.point
     prove product(element, coset.to_base) == rest
   }
 }
@@ -108,10 +104,7 @@ proof fn element_has_number(levels: [Level], degree: Degree, depth: Int, perm: P
     if level.coset_at[perm.images[level.base]] is some(digit) {
       rest = product(perm, level.cosets[digit].to_base)
       element_has_number(levels, degree, depth + 1, rest)
-      prove number == digit + level.cosets.size * number_from(levels, depth + 1, rest)
-      prove number % level.cosets.size == digit
       prove number / level.cosets.size == number_from(levels, depth + 1, rest)
-      lowest_digit(levels, degree, depth, number)
     }
   }
 }

@@ -28,7 +28,6 @@ proof fn every_member_splits(level: Level, next: [Frozen<Perm>], perm: Perm) {
 
   start = level.cosets[0].to_base
   generated.has_identity(next, product(start, start))
-  prove splits(level, next, start)
   prove product(start, perm) == perm
 }
 
@@ -36,12 +35,6 @@ proof fn recipe_keeps_splitting(level: Level, next: [Frozen<Perm>], recipe: Reci
   require is_finished(level, next), makes(recipe, level.generators, step)
   require step.images.size == level.coset_at.size
   claim keeps_splitting(level, next, step)
-
-  if recipe is :identity {
-    prove every perm: Perm {
-      if perm.images.size == step.images.size { product(perm, step) == perm }
-    }
-  }
 
   if recipe is :generator {
     prove every index, generator in level.generators {
@@ -60,7 +53,6 @@ proof fn recipe_keeps_splitting(level: Level, next: [Frozen<Perm>], recipe: Reci
       }
     } by {
       earlier = product(perm, quotient(undone, level.cosets[0].to_base))
-      reaches_every_point(undone)
       prove product(earlier, undone) == perm
       prove product(earlier, done) == product(perm, step)
     }
@@ -172,7 +164,6 @@ proof fn sifting_decides(chain: Chain, end: Size, perm: Perm, residue: Perm) {
   claim residue.is_identity() == generates(chain.generators, perm)
 
   residue_stands_in(levels, 0, end, perm, residue, chain.generators)
-  generated.has_subgroup(chain.generators, generators_at(levels, 0))
   generated.has_subgroup(generators_at(levels, 0), chain.generators)
   if generates(chain.generators, perm) {
     residue_is_member(levels, end, residue)
@@ -192,7 +183,6 @@ proof fn second_level_is_stabilizer(chain: Chain) {
     }
   } by {
     generated.has_subgroup(chain.generators, generators_at(levels, 0))
-    generated.has_subgroup(generators_at(levels, 0), chain.generators)
     if generates(generators_at(levels, 1), perm) {
       later_is_below(levels, 0, 1, perm)
     } else {
