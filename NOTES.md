@@ -14,3 +14,26 @@
 5. Canceling one question changes no other question's answer.
 6. A question about orbits is answered at once, however long the chain takes.
 7. Each question gets exactly one final answer.
+
+## Other rules
+- A handle has a random part, so one that's kept from an earlier connection is refused, and isn't
+  taken for another group. A connection never reuses a handle.
+- Questions that were asked before a `release` are still answered. The group is freed, and its build
+  stops, when the last of them ends. That's the way to stop a build that's taking too long.
+- A subgroup or a stabilizer is a group of its own, and outlives its parent. A stabilizer takes a
+  build of its own, which counts toward the quotas and which a cancel drops.
+- When a connection's groups outgrow its memory, its largest unfinished chain is abandoned. That
+  group still answers questions about orbits, and those that need its chain get `out-of-memory`.
+- Once the server has used three fifths of its memory, each connection may grow only to 4 MiB.
+- With 1,000 questions open, any other that needs a chain is refused, even if that chain is ready.
+- A connection's builds share its time equally, and its questions take turns.
+- A listing's order is the same each time for one handle, and begins with the identity. Its cycles
+  start at their smallest points, in order, and leave out fixed points.
+- Question numbers, and a listing's credit in all, go from 0 to 2^63 - 1. A listing may start with no
+  credit, and its last line needs none.
+- A point above the group's degree is an error, even in `contains`. So are cycles that overlap.
+- Blank lines are skipped. Any other line that doesn't begin with a number, `credit` or `cancel`
+  closes the connection.
+- A connection is closed after 24 hours with no input, even during a build, or after a minute in the
+  middle of a line or without reading what it's sent. So grant only the credit that you'll read soon.
+- Closing the sending side of a connection counts as hanging up, and drops its open questions.

@@ -23,6 +23,8 @@ type Level {
 }
   claim @base < @coset_at.size and have_degree(@generators, @coset_at.size)
   claim @tried.size == @generators.size and every count in @tried { count <= @cosets.size }
+
+  // The cosets are elements of the level's group, and `coset_at` is an exact index of them.
   claim @cosets.size > 0 and @cosets[0].point == @base and @cosets[0].to_base.is_identity()
   claim every position, coset in @cosets {
     coset.point < @coset_at.size
@@ -104,6 +106,8 @@ pub type Builder {
 }
   claim have_degree(@generators, @degree) and are_linked(@levels, @degree)
   claim @unfinished <= @levels.size and are_all_tried(@levels, @unfinished)
+
+  // The first level generates all that has been included, and nothing outside the group.
   claim generates_all(@generators, generators_at(@levels, 0))
   claim @included <= @generators.size
   claim every i in 0..@included { generates(generators_at(@levels, 0), @generators[i].value) }
@@ -260,6 +264,8 @@ pub type Chain {
   levels: List<Level>,
 }
   claim have_degree(@generators, @degree) and are_linked(@levels, @degree)
+
+  // A chain is always finished, and its first level generates exactly the group.
   claim are_all_tried(@levels, 0)
   claim generates_all(@generators, generators_at(@levels, 0))
   claim generates_all(generators_at(@levels, 0), @generators)
@@ -358,7 +364,6 @@ pub fn Chain.drop_first_level(edit self) {
 
   proof second_level_is_stabilizer(self)
   _ = @levels.remove(0)
-
   proof generated.has_generators(generators_at(@levels, 0))
   @generators = if @levels.is_empty() { [] } else { @levels[0].generators }
 }
