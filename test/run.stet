@@ -92,14 +92,34 @@ fn check_size(edit client: Connection, degree: Size) {
   check(ask(edit client, "1 size {group}") == "1 ok {factorial(degree)}", "{degree} factorial")
 }
 
-fn main() {
-  program = Env.get("PROGRAM") else panic("PROGRAM isn't set")
-  port = settings.port("PORT") else panic("PORT isn't set")
-  command = exec.any_program(program, ["--listen", "127.0.0.1:{port}"])
-  :started(server) = exec.start(command, exec.Start { output: :pipe, error: :inherit })
-    else panic("the server didn't start")
-  check(Exec.stream(server, :output)?.next() is not none, "the server to listen")
+// The server has less memory than one connection's quota, so it runs short first.
+fn check_memory_shortage(edit client: Connection) {
+  huge = make_group(edit client, symmetric(10_000))
+  check(ask(edit client, "1 size {huge}").starts_with("1 error out-of-memory "), "a refusal")
+  check_size(edit client, 50)
+}
 
+fn start_server(port: net.Port, memory: Setting) -> exec.Child {
+  program = Env.get("PROGRAM") else panic("PROGRAM isn't set")
+  command = exec.any_program(program, ["--listen", "127.0.0.1:{port}"])
+  limit = exec.EnvVar { name: "STET_MEMORY", value: memory }
+  :started(server) = exec.start(command, exec.Start {
+    output: :pipe,
+    error: :inherit,
+    settings: [limit],
+  }) else panic("the server didn't start")
+
+  check(Exec.stream(server, :output)?.next() is not none, "the server to listen")
+  server
+}
+
+fn main() {
+  port = settings.port("PORT") else panic("PORT isn't set")
+  small_server = start_server(port, "400M")
+  with_client(port, client => check_memory_shortage(edit client))
+  check(exec.stop(small_server, :term, 10s) is :exited(0), "a clean stop")
+
+  server = start_server(port, "2G")
   with_client(port, client => check_long_listing(edit client))
   with_client(port, client => check_largest_requests(edit client))
   with_client(port, client => {
