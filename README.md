@@ -67,8 +67,8 @@ connection may have 1,000 groups, 1,000 open questions and about 512 MiB of grou
 about 2 × DEGREE bytes for each point of each level's orbit. `STET_MEMORY=8G` limits the whole server.
 
 On one core, the symmetric group on 100 points takes under a second and the one on 200 points 2 to
-10 seconds. Doubling the points again costs 15 to 60 times as much. Listing all 3,628,800 elements
-on 10 points takes about 1.5 seconds.
+10 seconds, depending on the generators. The time grows with the fourth to sixth power of the points.
+Listing all 3,628,800 elements on 10 points takes about 1.5 seconds.
 
 ## What's proved, and what's tested
 Proved, for every group and however its build is sliced:
@@ -84,10 +84,11 @@ Proved, for every group and however its build is sliced:
   question about orbits gets its answer at once.
 
 Only tested: the orbits themselves; reading and writing lines; that each question and each grant of
-credit reaches the right group or listing; that `subgroup` refuses non-members; that every build
-ends and every question gets its turn; the quotas; and the network. The tests compare whole
-conversations with groups that are multiplied out by brute force, check known sizes such as M24's
-and Rubik's cube's, and run the built server on its largest requests.
+credit reaches the right group or listing, and that the results are passed on unchanged; that
+`subgroup` refuses non-members; that every build ends and every question gets its turn; the quotas;
+and the network. The tests compare whole conversations with groups that are multiplied out by brute
+force, check known sizes such as M24's and Rubik's cube's, and run the built server on its largest
+requests.
 
 Indexes and arithmetic that aren't proved safe are checked at run time. A failed check would end only
 its own connection.
