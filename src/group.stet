@@ -1,6 +1,6 @@
 // A group as the server holds it: its orbits from the start, and its chain once that's built.
 import ./chain { Builder, Chain }
-import ./generated { generates }
+import ./members { Members }
 import ./orbits { Orbits }
 import ./perm { Degree, Perm, Point, perm_memory }
 
@@ -14,17 +14,17 @@ pub type Group {
   pub readonly generators: List<Frozen<Perm>>,
   progress: Progress,
 }
-  // The chain is that of this group's own generators.
+  claim every generator in @generators { generator.images.size == @degree }
+
+  // The orbits and the chain are those of this group's own generators.
+  claim @orbits.are_of(Members { degree: @degree, generators: @generators })
   claim match @progress {
     :building(builder) => builder.degree == @degree and builder.generators == @generators
     :finished(chain) => chain.degree == @degree and chain.generators == @generators
     :abandoned => true
   }
 
-// True if the generators can be combined to make `perm`.
-pub spec fn Group.has(self, perm: Perm) -> Bool {
-  perm.images.size == @degree and generates(@generators, perm)
-}
+pub spec fn Group.members(self) -> Members { Members { degree: @degree, generators: @generators } }
 
 // True unless the group has a chain, finished or not, that starts at some other point.
 pub spec fn Group.starts_at(self, point: Point) -> Bool {
@@ -36,6 +36,7 @@ pub spec fn Group.starts_at(self, point: Point) -> Bool {
 }
 
 pub fn Group.new(degree: Degree, take perms: List<Perm>) -> Group {
+  require perms.all(perm => perm.images.size == degree)
   claim result.degree == degree and result.generators.map(generator => generator.value) == old perms
 
   var generators = List<Frozen<Perm>>()
@@ -56,7 +57,9 @@ pub fn Group.rebased(self, point: Point) -> Group {
 pub fn Group.narrow_to_stabilizer(edit self) {
   claim every point: Point {
     every perm: Perm {
-      if (old self).starts_at(point) { @has(perm) == ((old self).has(perm) and perm.fixes(point)) }
+      if (old self).starts_at(point) {
+        @members().has(perm) == ((old self).members().has(perm) and perm.fixes(point))
+      }
     }
   }
 

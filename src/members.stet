@@ -1,0 +1,34 @@
+// A group as a client thinks of it, and what makes an answer about it true. This is all proof code,
+// and knows nothing of how the server works its answers out.
+import ./generated { generates }
+import ./perm { Degree, Perm, Point }
+
+pub spec data Members { degree: Degree, generators: List<Frozen<Perm>> }
+
+// True if the generators can be combined to make `perm`.
+pub spec fn Members.has(self, perm: Perm) -> Bool {
+  perm.images.size == @degree and generates(@generators, perm)
+}
+
+// True if some member takes x to y.
+pub spec fn Members.takes(self, x: Int, y: Int) -> Bool {
+  opaque
+  0 <= x < @degree and any perm: Perm { @has(perm) and perm.images[x] == y }
+}
+
+// True if `points` are, in order, just those that the members take `point` to.
+pub spec fn Members.has_orbit(self, point: Point, points: [Point]) -> Bool {
+  opaque
+  (every i in 1..points.size { points[i - 1] < points[i] })
+    and every y: Point { points.has(y) == @takes(point, y) }
+}
+
+// True if `orbits` has each orbit once, in the order of their smallest points.
+pub spec fn Members.has_orbits(self, orbits: [List<Point>]) -> Bool {
+  opaque
+  (every orbit in orbits { orbit.size > 0 and @has_orbit(orbit[0], orbit) })
+    and (every i in 1..orbits.size { orbits[i - 1][0] < orbits[i][0] })
+    and every x in 0..@degree {
+      any orbit in orbits { orbit.has(Point(x)) }
+    }
+}
