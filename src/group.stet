@@ -26,6 +26,11 @@ pub type Group {
 
 pub spec fn Group.members(self) -> Members { Members { degree: @degree, generators: @generators } }
 
+// True if this is the same group as `earlier`, and only an unfinished build has changed.
+pub spec fn Group.continues(self, earlier: Group) -> Bool {
+  @members() == earlier.members() and (earlier.progress is :building(_) or identical(self, earlier))
+}
+
 // True unless the group has a chain, finished or not, that starts at some other point.
 pub spec fn Group.starts_at(self, point: Point) -> Bool {
   match @progress {
@@ -98,7 +103,7 @@ pub fn Group.chain(self) -> read Chain? {
 
 // Does a slice of the work on the chain, if there's any left.
 pub fn Group.build(edit self, effort: Size) {
-  claim @generators == old @generators
+  claim @continues(old self)
   claim every point: Point {
     if (old self).starts_at(point) { @starts_at(point) }
   }
@@ -113,5 +118,7 @@ pub fn Group.build(edit self, effort: Size) {
 
 // Frees an unfinished chain. The group then answers only questions about orbits.
 pub fn Group.abandon_build(edit self) {
+  claim @continues(old self)
+
   if @progress is :building(_) { @progress = :abandoned }
 }

@@ -2,6 +2,8 @@
 // each request, and calls `work` for as long as `has_work` is true.
 //
 // A chain's build belongs to its group, and not to any question. Questions only read the chain.
+part proofs/session
+
 import ./group { Group }
 import ./job { Ending, Job, Turn }
 import ./listing { Credit, Listing }
@@ -21,9 +23,21 @@ pub type Session {
   pub quota: Quota,  // Lowering it stops growth, but takes away no finished chain.
   groups_made: Size = 0,
   groups: Map<Handle, Group> = Map(),  // those that are held, or that an open question is about
-  held: Set<Handle> = Set(),           // the handles that the client may use
-  open: List<OpenQuestion> = [],       // in the order that they get their turns
+  held: Set<Handle> = Set(),  // the handles that the client may use
+  open: List<OpenQuestion> = [],  // in the order that they get their turns
+  given: ProofOnly<SpecSet<Handle>> = proof_only(SpecSet()),  // every handle that it has ever held
 }
+  claim every handle in @held { @groups.has(handle) and @given.has(handle) }
+
+  // The handles that are yet to be made are new.
+  claim every number: Size {
+    if number > @groups_made { is_unknown("{@handle_prefix}{number}", @groups, @given) }
+  }
+
+  claim every question in @open { has_its_group(question, @groups, @given) }
+  claim every j in 0..@open.size {
+    every i in 0..j { are_apart(@open[i], @open[j]) }
+  }
 
 // Give each session a different prefix, so that a handle that a notebook kept from an earlier
 // connection is refused, and isn't taken for some other group.
@@ -42,7 +56,37 @@ pub spec fn answer_count(replies: [Reply], id: Id) -> Int {
   replies.count(reply => reply is :answer(answered, _) and answered == id)
 }
 
+// The group that the client means by a handle, if it holds that handle.
+pub spec fn Session.named(self, handle: Handle) -> Group? {
+  if @held.has(handle) { @groups.get(handle) } else { none }
+}
+
+// True if the client has gained just the handles that `replies` give it, and never had them before.
+pub spec fn Session.has_given(self, before: Session, replies: [Reply]) -> Bool {
+  every handle: Handle {
+    if replies.last() is some(:answer(_, :handle(new))) and new == handle {
+      @held.has(handle) and not before.given.has(handle)
+    } else {
+      (before.held.has(handle) or not @held.has(handle))
+        and @given.has(handle) == before.given.has(handle)
+    }
+  }
+}
+
 pub fn Session.receive(edit self, request: Request) -> List<Reply> {
+  // No request changes the group that a handle names, except to release that handle.
+  claim every handle in old @held {
+    if request is :ask(id, :release(released))
+        and released == handle
+        and (old self).accepts(request, id) {
+      @named(handle) is none
+    } else {
+      identical(@named(handle), (old self).named(handle))
+    }
+  }
+
+  claim @has_given(old self, result)
+
   // A cancel ends its own question, and leaves every other one as it was, along with its group.
   // It leaves the groups that the client holds alone too.
   claim if request is :cancel(id) {
@@ -81,6 +125,8 @@ pub fn Session.receive(edit self, request: Request) -> List<Reply> {
 fn Session.position_of(self, id: Id) -> Int? { @open.find_where(question => question.id == id) }
 
 fn Session.ask(edit self, id: Id, question: Question) -> List<Reply> {
+  proved require every other in @open { other.id != id }
+
   outcome = @begin(question) catch e {
     match e {
       NotationError(mistake) => :answered(:refused(:bad_request("{mistake}")))
@@ -95,6 +141,8 @@ fn Session.ask(edit self, id: Id, question: Question) -> List<Reply> {
 }
 
 fn Session.admit(edit self, take question: OpenQuestion) -> List<Reply> {
+  proved require @can_open(question)
+
   if @open.size >= @quota.open_questions {
     return [@close(question, :refused(:too_many_questions))]
   }
@@ -162,7 +210,10 @@ fn Session.add_group(edit self, take group: Group) -> Handle {
 }
 
 fn Session.hand_over(edit self, take handle: Handle) -> Answer {
+  proved require @is_spare(handle)
+
   @held.add(handle)
+  @given = proof_only(@given.with_key(handle))
   :handle(handle)
 }
 
@@ -200,6 +251,13 @@ pub fn Session.has_work(self) -> Bool {
 
 // Shares `effort` among the unfinished chains, and then gives one question a turn.
 pub fn Session.work(edit self, effort: Size) -> List<Reply> {
+  // Each handle goes on naming the same group, and a finished chain stays as it is.
+  claim every handle in old @held {
+    @named(handle) is some(group) and group.continues((old @groups)[handle])
+  }
+
+  claim @has_given(old self, result)
+
   // No question is answered twice, or dropped without an answer.
   claim every id: Id {
     @open_count(id) + answer_count(result, id) == (old self).open_count(id)
@@ -245,6 +303,9 @@ fn Session.can_proceed(self, question: OpenQuestion) -> Bool {
 // Does a slice of the job of a question that isn't in `open`. Unless that answers the question, it
 // goes to the back.
 fn Session.give_turn(edit self, take question: OpenQuestion) -> List<Reply> {
+  proved require @can_open(question)
+  claim every handle in old @held { identical(@named(handle), (old self).named(handle)) }
+  claim @has_given(old self, result)
   claim every id: Id {
     @open_count(id) + answer_count(result, id)
       == (old self).open_count(id) + if id == (old question).id { 1 } else { 0 }
@@ -266,6 +327,8 @@ fn Session.give_turn(edit self, take question: OpenQuestion) -> List<Reply> {
 }
 
 fn Session.conclude(edit self, handle: Handle, take ending: Ending) -> Answer {
+  proved require if ending is :make_stabilizer { @is_spare(handle) }
+
   match take ending {
     :answer(answer) => answer
     :make_subgroup(generators) =>
