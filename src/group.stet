@@ -42,7 +42,7 @@ pub spec fn Group.starts_at(self, point: Point) -> Bool {
 
 pub fn Group.new(degree: Degree, take perms: List<Perm>) -> Group {
   require perms.all(perm => perm.images.size == degree)
-  claim result.degree == degree and result.generators.map(generator => generator.value) == old perms
+  claim result.members().are_generated_by(degree, old perms)
 
   var generators = List<Frozen<Perm>>()
   for perm in take perms { generators.push(Frozen.of(perm)) }

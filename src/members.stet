@@ -10,6 +10,10 @@ pub spec fn Members.has(self, perm: Perm) -> Bool {
   perm.images.size == @degree and generates(@generators, perm)
 }
 
+pub spec fn Members.are_generated_by(self, degree: Degree, perms: [Perm]) -> Bool {
+  @degree == degree and @generators.map(generator => generator.value) == perms
+}
+
 // True if some member takes x to y.
 pub spec fn Members.takes(self, x: Int, y: Int) -> Bool {
   opaque

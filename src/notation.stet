@@ -15,6 +15,9 @@ pub NotationError is Shown {
 }
 
 pub fn parse_point(text: Str, degree: Degree) -> Point {
+  claim never panics
+  claim if succeeds { result < degree }
+
   if text.parse_digits(10) is some(number) and 1 <= number <= degree { return Point(number - 1) }
   fail NotationError.not_a_point(degree)
 }
@@ -22,6 +25,10 @@ pub fn parse_point(text: Str, degree: Degree) -> Point {
 pub fn point_text(point: Point) -> Text { "{Int(point) + 1}" }
 
 pub fn parse_perm(text: Str, degree: Degree) -> Perm {
+  claim never panics
+  claim terminates
+  claim if succeeds { result.images.size == degree }
+
   var perm = Perm.identity(degree), is_used = List.filled(degree, false)
   if text == "()" { return perm }
 
@@ -44,6 +51,16 @@ pub fn parse_perm(text: Str, degree: Degree) -> Perm {
   }
 
   perm
+}
+
+pub fn parse_perms(texts: [Text], degree: Degree) -> List<Perm> {
+  claim never panics
+  claim terminates
+  claim if succeeds {
+    result.size == texts.size and every perm in result { perm.images.size == degree }
+  }
+
+  texts.map(text => parse_perm(text, degree))
 }
 
 // Each cycle starts at its smallest point, and the cycles are in the order of those points, so two

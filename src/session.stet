@@ -2,12 +2,14 @@
 // each request, and calls `work` for as long as `has_work` is true.
 //
 // A chain's build belongs to its group, and not to any question. Questions only read the chain.
-part proofs/session
+part promises, proofs/session
 
-import ./group { Group }
+import ./group { Group, Status }
 import ./job { Ending, Job, Turn }
 import ./listing { Credit, Listing }
-import ./notation { NotationError, parse_perm, parse_point }
+import ./members { Members }
+import ./notation { NotationError, parse_perm, parse_perms, parse_point }
+import ./perm { Degree, Perm, Point }
 import ./protocol { Answer, Handle, Id, Question, Refusal, Reply, Request }
 
 type OpenQuestion { id: Id, handle: Handle, job: Job }
@@ -45,34 +47,6 @@ pub fn Session.new(take handle_prefix: Text, quota: Quota = Quota {}) -> Session
   Session { handle_prefix, quota }
 }
 
-pub spec fn Session.open_count(self, id: Id) -> Int { @open.count(question => question.id == id) }
-
-// True if the request is a question with this number, and the number is free.
-pub spec fn Session.accepts(self, request: Request, id: Id) -> Bool {
-  request is :ask(asked, _) | :malformed_question(asked, _) and asked == id and @open_count(id) == 0
-}
-
-pub spec fn answer_count(replies: [Reply], id: Id) -> Int {
-  replies.count(reply => reply is :answer(answered, _) and answered == id)
-}
-
-// The group that the client means by a handle, if it holds that handle.
-pub spec fn Session.named(self, handle: Handle) -> Group? {
-  if @held.has(handle) { @groups.get(handle) } else { none }
-}
-
-// True if the client has gained just the handles that `replies` give it, and never had them before.
-pub spec fn Session.has_given(self, before: Session, replies: [Reply]) -> Bool {
-  every handle: Handle {
-    if replies.last() is some(:answer(_, :handle(new))) and new == handle {
-      @held.has(handle) and not before.given.has(handle)
-    } else {
-      (before.held.has(handle) or not @held.has(handle))
-        and @given.has(handle) == before.given.has(handle)
-    }
-  }
-}
-
 pub fn Session.receive(edit self, request: Request) -> List<Reply> {
   // No request changes the group that a handle names, except to release that handle.
   claim every handle in old @held {
@@ -86,6 +60,19 @@ pub fn Session.receive(edit self, request: Request) -> List<Reply> {
   }
 
   claim @has_given(old self, result)
+
+  // A question gets the response that's promised for it, given what its handle names now.
+  claim if request is :ask(id, question) and (old self).accepts(request, id) {
+    @has_responded(old self, id, question, result)
+  }
+
+  claim if request is :cancel(id) {
+    if (old self).open_count(id) == 0 {
+      result.is_empty()
+    } else {
+      only_answer(result, id) is some(:canceled)
+    }
+  }
 
   // A cancel ends its own question, and leaves every other one as it was, along with its group.
   // It leaves the groups that the client holds alone too.
@@ -126,6 +113,7 @@ fn Session.position_of(self, id: Id) -> Int? { @open.find_where(question => ques
 
 fn Session.ask(edit self, id: Id, question: Question) -> List<Reply> {
   proved require every other in @open { other.id != id }
+  claim @has_responded(old self, id, question, result)
 
   outcome = @begin(question) catch e {
     match e {
@@ -159,7 +147,7 @@ fn Session.admit(edit self, take question: OpenQuestion) -> List<Reply> {
 fn Session.begin(edit self, question: Question) -> Outcome {
   match question {
     :group(degree, texts) => {
-      group = Group.new(degree, texts.map(text => parse_perm(text, degree)))
+      group = Group.new(degree, parse_perms(texts, degree))
       :answered(@hand_over(@add_group(group)))
     }
     :release(handle) => {
@@ -182,10 +170,8 @@ fn Session.begin(edit self, question: Question) -> Outcome {
       _ = @group(handle)
       :opened(handle, :elements(Listing.new(credit)))
     }
-    :subgroup(handle, texts) => {
-      degree = @group(handle).degree
-      :opened(handle, :subgroup(texts.map(text => parse_perm(text, degree)), 0))
-    }
+    :subgroup(handle, texts) =>
+      :opened(handle, :subgroup(parse_perms(texts, @group(handle).degree), 0))
 
     // The client doesn't hold the new group until it's finished, so a cancel drops only that one.
     :stabilizer(handle, point) => {
