@@ -7,6 +7,7 @@ part proofs/levels, proofs/schreier, proofs/numbering
 
 import big { Nat }
 import ./generated { Recipe, generates, generates_all, makes }
+import ./members { Enumeration, Members }
 import ./perm {
   Degree, Perm, Point, identity, is_product, perm_memory, product, quotient, reaches_every_point,
 }
@@ -278,6 +279,8 @@ pub spec fn Chain.has(self, perm: Perm) -> Bool {
   perm.images.size == @degree and generates(@generators, perm)
 }
 
+pub spec fn Chain.members(self) -> Members { Members { degree: @degree, generators: @generators } }
+
 pub spec fn Chain.first_base(self) -> Point? { @levels.first()?.base }
 
 pub spec fn Chain.count(self) -> Int { count_from(@levels, 0) }
@@ -307,10 +310,33 @@ pub proof fn numbers_each_element_once(chain: Chain, number: Int, perm: Perm) {
   if chain.has(perm) { element_has_number(chain.levels, chain.degree, 0, perm) }
 }
 
+// True if `perms` are the chain's first elements, in the order of their numbers.
+pub spec fn Chain.begins_with(self, perms: [Perm]) -> Bool {
+  perms.size <= @count() and every number, perm in perms { perm == @element_numbered(number) }
+}
+
+pub proof fn lists_members(chain: Chain, perms: [Perm]) {
+  require chain.begins_with(perms), perms.size == chain.count()
+  claim chain.members().are_listed_by(perms)
+
+  prove every number, perm in perms { chain.has(perm) and chain.number_of(perm) == number } by {
+    numbers_each_element_once(chain, number, perm)
+  }
+
+  prove every perm: Perm {
+    if chain.has(perm) { perms.has(perm) }
+  } by {
+    numbers_each_element_once(chain, 0, perm)
+    prove perms[chain.number_of(perm)] == perm
+  }
+}
+
 // Returns the number of elements in the group.
 pub fn Chain.size(self) -> Nat {
   claim result.value() == @count()
+  claim @members().has_size(result.value())
 
+  proof counts_members(self)
   var size = Nat.from_u64(1)
   for level in reverse @levels { size = size.mul(Nat.from_u64(u64(level.cosets.size))) }
 

@@ -28,16 +28,24 @@ pub spec fn Group.members(self) -> Members { Members { degree: @degree, generato
 
 // True if this is the same group as `earlier`, and only an unfinished build has changed.
 pub spec fn Group.continues(self, earlier: Group) -> Bool {
-  @members() == earlier.members() and (earlier.progress is :building(_) or identical(self, earlier))
+  @members() == earlier.members()
+    and (earlier.progress is :building(_) or identical(self, earlier))
+    and every point: Point {
+      if earlier.starts_at(point) { @starts_at(point) }
+    }
+}
+
+pub spec fn Group.first_base(self) -> Point? {
+  match @progress {
+    :building(builder) => builder.first_base()
+    :finished(chain) => chain.first_base()
+    :abandoned => none
+  }
 }
 
 // True unless the group has a chain, finished or not, that starts at some other point.
 pub spec fn Group.starts_at(self, point: Point) -> Bool {
-  match @progress {
-    :building(builder) => builder.first_base() == point
-    :finished(chain) => chain.first_base() == point
-    :abandoned => true
-  }
+  @progress is :abandoned or @first_base() == point
 }
 
 pub fn Group.new(degree: Degree, take perms: List<Perm>) -> Group {
@@ -52,7 +60,9 @@ pub fn Group.new(degree: Degree, take perms: List<Perm>) -> Group {
 
 // Returns the same group, with a new build of its own whose first base is `point`.
 pub fn Group.rebased(self, point: Point) -> Group {
-  claim result.degree == @degree and result.generators == @generators and result.starts_at(point)
+  claim result.degree == @degree
+    and result.generators == @generators
+    and result.first_base() == point
 
   progress = Progress.building(Builder.starting_at(point, @degree, @generators))
   Group { degree: @degree, orbits: @orbits, generators: @generators, progress }
@@ -61,11 +71,7 @@ pub fn Group.rebased(self, point: Point) -> Group {
 // Turns a group from `rebased`, once its chain is finished, into the stabilizer of its point.
 pub fn Group.narrow_to_stabilizer(edit self) {
   claim every point: Point {
-    every perm: Perm {
-      if (old self).starts_at(point) {
-        @members().has(perm) == ((old self).members().has(perm) and perm.fixes(point))
-      }
-    }
+    if (old self).starts_at(point) { @members().are_stabilizer((old self).members(), point) }
   }
 
   if edit @progress is :finished(chain) {
@@ -104,9 +110,6 @@ pub fn Group.chain(self) -> read Chain? {
 // Does a slice of the work on the chain, if there's any left.
 pub fn Group.build(edit self, effort: Size) {
   claim @continues(old self)
-  claim every point: Point {
-    if (old self).starts_at(point) { @starts_at(point) }
-  }
 
   if edit @progress is :building(builder) {
     builder.advance(effort)

@@ -1,6 +1,8 @@
 // The questions that need a finished chain, and what each does with it.
 import ./chain { Chain }
+import ./group { Group }
 import ./listing { Listing }
+import ./pending { Pending }
 import ./perm { Degree, Perm, perm_memory }
 import ./protocol { Answer }
 
@@ -18,6 +20,31 @@ pub type Ending = answer(Answer) | make_subgroup(generators: List<Perm>) | make_
 
 // What one turn of a job came to. A job with no ending yet needs another turn.
 pub data Turn { elements: List<Perm> = [], ending: Ending? = none }
+
+// True if this job, done on `group`, is what `pending` asks for, and has been right so far.
+pub spec fn Job.serves(self, pending: Pending, group: Group) -> Bool {
+  opaque
+  pending.members == group.members() and match self {
+    :size => pending.wanted is :size
+    :contains(perm) => pending.wanted is :contains(asked) and asked == perm
+    :elements(_) => pending.wanted is :elements
+    :subgroup(generators, checked) => pending.wanted is :subgroup(asked)
+      and asked == generators
+      and checked <= generators.size
+      and every i in 0..checked { pending.members.has(generators[i]) }
+    :stabilizer => pending.wanted is :stabilizer(point) and group.starts_at(point)
+  }
+}
+
+// True if `pending` should end this way, when its job is done on `group`.
+pub spec fn Ending.suits(self, pending: Pending, group: Group) -> Bool {
+  pending.members == group.members() and match self {
+    :answer(answer) => answer is not :handle(_) and pending.is_answered_by(answer, none)
+    :make_subgroup(generators) =>
+      pending.wanted is :subgroup(asked) and asked == generators and pending.makes_group()
+    :make_stabilizer => pending.wanted is :stabilizer(point) and group.starts_at(point)
+  }
+}
 
 // About how many bytes the job holds, if that's more than the limit on open questions allows for.
 pub fn Job.memory(self, degree: Degree) -> Int {

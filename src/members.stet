@@ -14,6 +14,27 @@ pub spec fn Members.are_generated_by(self, degree: Degree, perms: [Perm]) -> Boo
   @degree == degree and @generators.map(generator => generator.value) == perms
 }
 
+// True if these are just the members of `whole` that fix the point.
+pub spec fn Members.are_stabilizer(self, whole: Members, point: Point) -> Bool {
+  opaque
+  @degree == whole.degree
+    and every perm: Perm { @has(perm) == (whole.has(perm) and perm.fixes(point)) }
+}
+
+// True if `perms` has every member exactly once, and nothing else.
+pub spec fn Members.are_listed_by(self, perms: [Perm]) -> Bool {
+  opaque
+  perms.all_distinct(perm => perm) and every perm: Perm { perms.has(perm) == @has(perm) }
+}
+
+// A list that may be longer than code's lists can be.
+pub spec data Enumeration { perms: List<Perm> }
+
+pub spec fn Members.has_size(self, size: Int) -> Bool {
+  opaque
+  any all: Enumeration { @are_listed_by(all.perms) and all.perms.size == size }
+}
+
 // True if some member takes x to y.
 pub spec fn Members.takes(self, x: Int, y: Int) -> Bool {
   opaque

@@ -17,6 +17,21 @@ pub spec fn Session.named(self, handle: Handle) -> Group? {
   if @held.has(handle) { @groups.get(handle) } else { none }
 }
 
+pub spec fn released_by(question: Question) -> Handle? {
+  if question is :release(handle) { handle } else { none }
+}
+
+// True if each handle that the client held names just what it did, apart from one that it released.
+pub spec fn Session.keeps_handles(self, before: Session, released: Handle?) -> Bool {
+  every handle in before.held {
+    if released == handle {
+      not @held.has(handle)
+    } else {
+      identical(@named(handle), before.named(handle))
+    }
+  }
+}
+
 // True if the client has gained just the handles that `replies` give it, and never had them before.
 pub spec fn Session.has_given(self, before: Session, replies: [Reply]) -> Bool {
   every handle: Handle {
@@ -36,7 +51,7 @@ pub spec type Meaning =
   | status(Status)
   | orbit(Members, Point)
   | orbits(Members)
-  | needs_chain
+  | pending(Pending)
 
 pub spec fn Session.subject(self, handle: Handle) -> Group fails Refusal {
   @named(handle) else fail Refusal.unknown_handle
@@ -53,8 +68,19 @@ pub spec fn Session.meaning(self, question: Question) -> Meaning fails NotationE
     :orbit(handle, text) =>
       :orbit(@subject(handle).members(), parse_point(text, @subject(handle).degree))
     :orbits(handle) => :orbits(@subject(handle).members())
-    else => :needs_chain
+    :size(handle) => @wanting(handle, :size)
+    :contains(handle, text) =>
+      @wanting(handle, :contains(parse_perm(text, @subject(handle).degree)))
+    :elements(handle, _) => @wanting(handle, :elements)
+    :subgroup(handle, texts) =>
+      @wanting(handle, :subgroup(parse_perms(texts, @subject(handle).degree)))
+    :stabilizer(handle, text) =>
+      @wanting(handle, :stabilizer(parse_point(text, @subject(handle).degree)))
   }
+}
+
+pub spec fn Session.wanting(self, handle: Handle, wanted: Wanted) -> Meaning fails Refusal {
+  :pending(Pending { handle, members: @subject(handle).members(), wanted })
 }
 
 // The answer, if `replies` are just one answer to this question.
@@ -86,7 +112,7 @@ pub spec fn Session.has_responded(
     :status(status) => answer is some(:status(said)) and said == status
     :orbit(members, point) => answer is some(:orbits([points])) and members.has_orbit(point, points)
     :orbits(members) => answer is some(:orbits(orbits)) and members.has_orbits(orbits)
-    :needs_chain => true
+    :pending(pending) => @has_admitted(before, id, pending, replies)
   }
 }
 
@@ -99,4 +125,61 @@ pub spec fn Session.members_given(self, answer: Answer) -> Members? {
 pub spec fn Session.has_no_room(self, answer: Answer) -> Bool {
   answer is :refused(:out_of_memory)
     or (answer is :refused(:too_many_groups) and @groups.size >= @quota.groups)
+}
+
+// What the open question with this number is waiting for.
+pub spec fn Session.pending(self, id: Id) -> Pending? {
+  if @open.first_where(question => question.id == id) is some(question) {
+    question.pending
+  } else {
+    none
+  }
+}
+
+pub spec fn is_about(request: Request, id: Id) -> Bool {
+  request is :cancel(about) | :credit(about, _) and about == id
+}
+
+pub spec fn Session.keeps_others(self, before: Session, id: Id) -> Bool {
+  every other: Id {
+    other == id or identical(@pending(other), before.pending(other))
+  }
+}
+
+// True if a new question has had its first turn, or else there was no room for it.
+pub spec fn Session.has_admitted(
+  self,
+  before: Session,
+  id: Id,
+  pending: Pending,
+  replies: [Reply],
+) -> Bool {
+  @has_served(before, id, pending, replies) or match only_answer(replies, id) {
+    some(:refused(:too_many_questions)) => before.open.size >= before.quota.open_questions
+    some(:refused(:out_of_memory)) => pending.wanted is :subgroup(_)
+    else => false
+  }
+}
+
+pub spec fn Session.is_ready(self, handle: Handle) -> Bool {
+  @groups.get(handle) is some(group) and group.status() is :ready
+}
+
+// True if `replies` are a turn of question `id`, which either ends it truly or leaves it waiting.
+pub spec fn Session.has_served(
+  self,
+  before: Session,
+  id: Id,
+  pending: Pending,
+  replies: [Reply],
+) -> Bool {
+  match replies.last() {
+    some(:answer(answered, answer)) => answered == id
+      and @pending(id) is none
+      and (pending.is_answered_by(answer, @members_given(answer))
+        or (answer is :refused(:out_of_memory) and not before.is_ready(pending.handle))
+        or (pending.makes_group() and before.has_no_room(answer)))
+    else => identical(@pending(id), some(pending))
+      and not (pending.wanted is :size | :contains(_) and before.is_ready(pending.handle))
+  }
 }

@@ -9,10 +9,11 @@ import ./job { Ending, Job, Turn }
 import ./listing { Credit, Listing }
 import ./members { Members }
 import ./notation { NotationError, parse_perm, parse_perms, parse_point }
+import ./pending { Pending, Wanted }
 import ./perm { Degree, Perm, Point }
 import ./protocol { Answer, Handle, Id, Question, Refusal, Reply, Request }
 
-type OpenQuestion { id: Id, handle: Handle, job: Job }
+type OpenQuestion { id: Id, handle: Handle, job: Job, pending: ProofOnly<Pending> }
 
 type Outcome = answered(Answer) | opened(Handle, Job)
 
@@ -49,14 +50,10 @@ pub fn Session.new(take handle_prefix: Text, quota: Quota = Quota {}) -> Session
 
 pub fn Session.receive(edit self, request: Request) -> List<Reply> {
   // No request changes the group that a handle names, except to release that handle.
-  claim every handle in old @held {
-    if request is :ask(id, :release(released))
-        and released == handle
-        and (old self).accepts(request, id) {
-      @named(handle) is none
-    } else {
-      identical(@named(handle), (old self).named(handle))
-    }
+  claim if request is :ask(id, question) and (old self).accepts(request, id) {
+    @keeps_handles(old self, released_by(question))
+  } else {
+    @keeps_handles(old self, none)
   }
 
   claim @has_given(old self, result)
@@ -64,6 +61,13 @@ pub fn Session.receive(edit self, request: Request) -> List<Reply> {
   // A question gets the response that's promised for it, given what its handle names now.
   claim if request is :ask(id, question) and (old self).accepts(request, id) {
     @has_responded(old self, id, question, result)
+  }
+
+  // A request has no effect on any open question but its own.
+  claim every id: Id {
+    (old self).accepts(request, id)
+      or is_about(request, id)
+      or identical(@pending(id), (old self).pending(id))
   }
 
   claim if request is :cancel(id) {
@@ -113,7 +117,9 @@ fn Session.position_of(self, id: Id) -> Int? { @open.find_where(question => ques
 
 fn Session.ask(edit self, id: Id, question: Question) -> List<Reply> {
   proved require every other in @open { other.id != id }
-  claim @has_responded(old self, id, question, result)
+  claim @has_responded(old self, id, question, result) and @keeps_others(old self, id)
+  claim @keeps_handles(old self, released_by(question)) and @has_given(old self, result)
+  claim @has_taken_on(old self, id, result)
 
   outcome = @begin(question) catch e {
     match e {
@@ -124,12 +130,17 @@ fn Session.ask(edit self, id: Id, question: Question) -> List<Reply> {
 
   match take outcome {
     :answered(answer) => [:answer(id, answer)]
-    :opened(handle, job) => @admit(OpenQuestion { id, handle, job })
+    :opened(handle, job) => {
+      spec pending = pending_for(question, handle, job, @groups[handle])
+      @admit(OpenQuestion { id, handle, job, pending: proof_only(pending) })
+    }
   }
 }
 
 fn Session.admit(edit self, take question: OpenQuestion) -> List<Reply> {
   proved require @can_open(question)
+  claim @has_admitted(old self, (old question).id, (old question).pending, result)
+  claim @keeps_others(old self, (old question).id)
 
   if @open.size >= @quota.open_questions {
     return [@close(question, :refused(:too_many_questions))]
@@ -237,6 +248,13 @@ pub fn Session.has_work(self) -> Bool {
 
 // Shares `effort` among the unfinished chains, and then gives one question a turn.
 pub fn Session.work(edit self, effort: Size) -> List<Reply> {
+  // All that's sent is for one open question, and is true of the group that it was asked about.
+  claim (result.is_empty() and identical(@open, old @open)) or any question in old @open {
+    (old self).pending(question.id) is some(pending)
+      and @has_served(old self, question.id, pending, result)
+      and @keeps_others(old self, question.id)
+  }
+
   // Each handle goes on naming the same group, and a finished chain stays as it is.
   claim every handle in old @held {
     @named(handle) is some(group) and group.continues((old @groups)[handle])
@@ -256,6 +274,7 @@ pub fn Session.work(edit self, effort: Size) -> List<Reply> {
   }
 
   position = @open.find_where(question => @can_proceed(question)) else return []
+  prove identical((old self).pending((old @open)[position].id), some((old @open)[position].pending))
   @give_turn(@open.remove(position))
 }
 
@@ -290,17 +309,14 @@ fn Session.can_proceed(self, question: OpenQuestion) -> Bool {
 // goes to the back.
 fn Session.give_turn(edit self, take question: OpenQuestion) -> List<Reply> {
   proved require @can_open(question)
-  claim every handle in old @held { identical(@named(handle), (old self).named(handle)) }
-  claim @has_given(old self, result)
-  claim every id: Id {
-    @open_count(id) + answer_count(result, id)
-      == (old self).open_count(id) + if id == (old question).id { 1 } else { 0 }
-  }
+  claim @has_served(old self, (old question).id, (old question).pending, result)
+  claim @keeps_others(old self, (old question).id)
+  claim @keeps_handles(old self, none) and @has_given(old self, result)
+  claim @has_taken_on(old self, (old question).id, result)
 
   group = @groups[question.handle]
   if group.status() is :abandoned { return [@close(question, :refused(:out_of_memory))] }
-  turn = if group.chain() is some(chain) { question.job.take_turn(chain) } else { Turn {} }
-
+  turn = question.take_turn(group)
   var replies: List<Reply> = turn.elements.map(perm => :element(question.id, perm))
   if take turn.ending is some(ending) {
     answer = @conclude(question.handle, ending) catch refusal { :refused(refusal) }
@@ -310,6 +326,18 @@ fn Session.give_turn(edit self, take question: OpenQuestion) -> List<Reply> {
   }
 
   replies
+}
+
+fn OpenQuestion.take_turn(edit self, group: Group) -> Turn {
+  proved require @job.serves(@pending, group)
+  claim @id == old @id and @handle == old @handle and identical(@pending, old @pending)
+  claim (@job is :stabilizer) == (old @job is :stabilizer)
+  claim (result.ending is some(:make_stabilizer))
+    == (@job is :stabilizer and group.status() is :ready)
+  claim @job.serves(@pending, group)
+  claim if result.ending is some(ending) { ending.suits(@pending, group) }
+
+  if group.chain() is some(chain) { @job.take_turn(chain) } else { Turn {} }
 }
 
 fn Session.conclude(edit self, handle: Handle, take ending: Ending) -> Answer {

@@ -108,3 +108,19 @@ proof fn element_has_number(levels: [Level], degree: Degree, depth: Int, perm: P
     }
   }
 }
+
+proof fn counts_members(chain: Chain) {
+  claim chain.members().has_size(chain.count())
+
+  all = Enumeration {
+    perms: range_list(0, chain.count()).map(number => chain.element_numbered(number)),
+  }
+
+  lists_members(chain, all.perms)
+  size_of_enumeration(chain.members(), all)
+}
+
+proof fn size_of_enumeration(members: Members, all: Enumeration) {
+  require members.are_listed_by(all.perms)
+  claim members.has_size(all.perms.size)
+}

@@ -16,7 +16,10 @@ spec fn has_its_group(
   groups: Map<Handle, Group>,
   given: SpecSet<Handle>,
 ) -> Bool {
-  groups.has(question.handle) and given.has(question.handle) == (question.job is not :stabilizer)
+  groups.has(question.handle)
+    and (question.job is :stabilizer or question.pending.handle == question.handle)
+    and question.job.serves(question.pending, groups[question.handle])
+    and given.has(question.handle) == (question.job is not :stabilizer)
 }
 
 // Two questions never share a number, or a group that one of them is going to change.
@@ -26,4 +29,26 @@ spec fn are_apart(a: OpenQuestion, b: OpenQuestion) -> Bool {
 
 spec fn Session.can_open(self, question: OpenQuestion) -> Bool {
   has_its_group(question, @groups, @given) and every other in @open { are_apart(other, question) }
+}
+
+// What a question that has just been given this job and this group is waiting for.
+spec fn pending_for(question: Question, handle: Handle, job: Job, group: Group) -> Pending {
+  wanted: Wanted = match job {
+    :size => :size
+    :contains(perm) => :contains(perm)
+    :elements(_) => :elements
+    :subgroup(generators, _) => :subgroup(generators)
+    :stabilizer => :stabilizer(group.first_base() else 0)
+  }
+
+  named = if question is :stabilizer(parent, _) { parent } else { handle }
+  Pending { handle: named, members: group.members(), wanted }
+}
+
+// True if question `asked` has been either opened or answered, and no other has been either.
+spec fn Session.has_taken_on(self, before: Session, asked: Id, replies: [Reply]) -> Bool {
+  every id: Id {
+    @open_count(id) + answer_count(replies, id)
+      == before.open_count(id) + if id == asked { 1 } else { 0 }
+  }
 }

@@ -1,0 +1,30 @@
+// An open question as its client sees it, and the answers that are true of it. This is all proof
+// code, and knows nothing of chains or jobs.
+import ./members { Members }
+import ./perm { Perm, Point }
+import ./protocol { Answer, Handle }
+
+pub spec type Wanted = size | contains(Perm) | elements | subgroup(List<Perm>) | stabilizer(Point)
+
+// `members` is the group that `handle` named when the question was asked.
+pub spec data Pending { handle: Handle, members: Members, wanted: Wanted }
+
+// If `answer` is a handle, `made` is the group that it names.
+pub spec fn Pending.is_answered_by(self, answer: Answer, made: Members?) -> Bool {
+  match @wanted {
+    :size => answer is :size(size) and @members.has_size(size.value())
+    :contains(perm) => answer is :is_member(is_member) and is_member == @members.has(perm)
+    :elements => answer is :listed(_)
+    :subgroup(perms) => match perms.find_where(perm => not @members.has(perm)) {
+      some(first) => answer is :refused(:not_a_member(position)) and position == first
+      none => made is some(subgroup) and subgroup.are_generated_by(@members.degree, perms)
+    }
+    :stabilizer(point) => made is some(stabilizer) and stabilizer.are_stabilizer(@members, point)
+  }
+}
+
+// True if the answer should be a handle to a new group.
+pub spec fn Pending.makes_group(self) -> Bool {
+  @wanted is :stabilizer(_)
+    or (@wanted is :subgroup(perms) and perms.all(perm => @members.has(perm)))
+}
