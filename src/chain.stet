@@ -316,15 +316,16 @@ pub spec fn Chain.begins_with(self, perms: [Perm]) -> Bool {
 }
 
 pub proof fn lists_members(chain: Chain, perms: [Perm]) {
-  require chain.begins_with(perms), perms.size == chain.count()
-  claim chain.members().are_listed_by(perms)
+  require chain.begins_with(perms)
+  claim chain.members().has_distinct(perms)
+  claim if perms.size == chain.count() { chain.members().are_listed_by(perms) }
 
   prove every number, perm in perms { chain.has(perm) and chain.number_of(perm) == number } by {
     numbers_each_element_once(chain, number, perm)
   }
 
   prove every perm: Perm {
-    if chain.has(perm) { perms.has(perm) }
+    if perms.size == chain.count() and chain.has(perm) { perms.has(perm) }
   } by {
     numbers_each_element_once(chain, 0, perm)
     prove perms[chain.number_of(perm)] == perm

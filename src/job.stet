@@ -24,16 +24,23 @@ pub data Turn { elements: List<Perm> = [], ending: Ending? = none }
 // True if this job, done on `group`, is what `pending` asks for, and has been right so far.
 pub spec fn Job.serves(self, pending: Pending, group: Group) -> Bool {
   opaque
-  pending.members == group.members() and match self {
-    :size => pending.wanted is :size
-    :contains(perm) => pending.wanted is :contains(asked) and asked == perm
-    :elements(_) => pending.wanted is :elements
-    :subgroup(generators, checked) => pending.wanted is :subgroup(asked)
-      and asked == generators
-      and checked <= generators.size
-      and every i in 0..checked { pending.members.has(generators[i]) }
-    :stabilizer => pending.wanted is :stabilizer(point) and group.starts_at(point)
-  }
+  pending.members == group.members()
+    and pending.has_sent_rightly()
+    and (self is :elements(_) or pending.credit == 0)
+    and match self {
+      :size => pending.wanted is :size
+      :contains(perm) => pending.wanted is :contains(asked) and asked == perm
+      :elements(listing) => pending.wanted is :elements
+        and listing.granted == pending.credit
+        and listing.sent == pending.sent.size
+        and (pending.sent.is_empty()
+          or (group.chain() is some(chain) and chain.begins_with(pending.sent)))
+      :subgroup(generators, checked) => pending.wanted is :subgroup(asked)
+        and asked == generators
+        and checked <= generators.size
+        and every i in 0..checked { pending.members.has(generators[i]) }
+      :stabilizer => pending.wanted is :stabilizer(point) and group.starts_at(point)
+    }
 }
 
 // True if `pending` should end this way, when its job is done on `group`.
@@ -69,6 +76,8 @@ pub fn Job.take_turn(edit self, chain: Chain) -> Turn {
         before.sent + i < chain.count() and perm == chain.element_numbered(before.sent + i)
       })
       and (result.ending is not none) == (after.sent >= chain.count())
+  } else {
+    result.elements.is_empty()
   }
 
   match edit self {

@@ -21,10 +21,18 @@ pub spec fn Members.are_stabilizer(self, whole: Members, point: Point) -> Bool {
     and every perm: Perm { @has(perm) == (whole.has(perm) and perm.fixes(point)) }
 }
 
+// True if `perms` are all members, and all different.
+pub spec fn Members.has_distinct(self, perms: [Perm]) -> Bool {
+  opaque
+  perms.all_distinct(perm => perm) and every perm in perms { @has(perm) }
+}
+
 // True if `perms` has every member exactly once, and nothing else.
 pub spec fn Members.are_listed_by(self, perms: [Perm]) -> Bool {
   opaque
-  perms.all_distinct(perm => perm) and every perm: Perm { perms.has(perm) == @has(perm) }
+  @has_distinct(perms) and every perm: Perm {
+    if @has(perm) { perms.has(perm) }
+  }
 }
 
 // A list that may be longer than code's lists can be.

@@ -6,15 +6,29 @@ import ./protocol { Answer, Handle }
 
 pub spec type Wanted = size | contains(Perm) | elements | subgroup(List<Perm>) | stabilizer(Point)
 
-// `members` is the group that `handle` named when the question was asked.
-pub spec data Pending { handle: Handle, members: Members, wanted: Wanted }
+pub spec data Pending {
+  handle: Handle,
+  members: Members,  // the group that the handle named when the question was asked
+  wanted: Wanted,
+  credit: Int = 0,        // all that the client has granted for this question
+  sent: List<Perm> = [],  // all the elements that it has been sent
+}
+
+pub spec fn Pending.after_sending(self, elements: [Perm]) -> Pending {
+  Pending { ..self, sent: @sent + elements }
+}
+
+// True if the client has been sent only members, none of them twice, and no more than it asked for.
+pub spec fn Pending.has_sent_rightly(self) -> Bool {
+  @sent.size <= @credit and @members.has_distinct(@sent)
+}
 
 // If `answer` is a handle, `made` is the group that it names.
 pub spec fn Pending.is_answered_by(self, answer: Answer, made: Members?) -> Bool {
   match @wanted {
     :size => answer is :size(size) and @members.has_size(size.value())
     :contains(perm) => answer is :is_member(is_member) and is_member == @members.has(perm)
-    :elements => answer is :listed(_)
+    :elements => answer is :listed(count) and count == @sent.size and @members.are_listed_by(@sent)
     :subgroup(perms) => match perms.find_where(perm => not @members.has(perm)) {
       some(first) => answer is :refused(:not_a_member(position)) and position == first
       none => made is some(subgroup) and subgroup.are_generated_by(@members.degree, perms)

@@ -68,19 +68,19 @@ pub spec fn Session.meaning(self, question: Question) -> Meaning fails NotationE
     :orbit(handle, text) =>
       :orbit(@subject(handle).members(), parse_point(text, @subject(handle).degree))
     :orbits(handle) => :orbits(@subject(handle).members())
-    :size(handle) => @wanting(handle, :size)
+    :size(handle) => :pending(@wanting(handle, :size))
     :contains(handle, text) =>
-      @wanting(handle, :contains(parse_perm(text, @subject(handle).degree)))
-    :elements(handle, _) => @wanting(handle, :elements)
+      :pending(@wanting(handle, :contains(parse_perm(text, @subject(handle).degree))))
+    :elements(handle, credit) => :pending(Pending { ..@wanting(handle, :elements), credit })
     :subgroup(handle, texts) =>
-      @wanting(handle, :subgroup(parse_perms(texts, @subject(handle).degree)))
+      :pending(@wanting(handle, :subgroup(parse_perms(texts, @subject(handle).degree))))
     :stabilizer(handle, text) =>
-      @wanting(handle, :stabilizer(parse_point(text, @subject(handle).degree)))
+      :pending(@wanting(handle, :stabilizer(parse_point(text, @subject(handle).degree))))
   }
 }
 
-pub spec fn Session.wanting(self, handle: Handle, wanted: Wanted) -> Meaning fails Refusal {
-  :pending(Pending { handle, members: @subject(handle).members(), wanted })
+pub spec fn Session.wanting(self, handle: Handle, wanted: Wanted) -> Pending fails Refusal {
+  Pending { handle, members: @subject(handle).members(), wanted }
 }
 
 // The answer, if `replies` are just one answer to this question.
@@ -165,21 +165,62 @@ pub spec fn Session.is_ready(self, handle: Handle) -> Bool {
   @groups.get(handle) is some(group) and group.status() is :ready
 }
 
-// True if `replies` are a turn of question `id`, which either ends it truly or leaves it waiting.
+pub spec fn elements_for(replies: [Reply], id: Id) -> [Perm] {
+  replies.filter_map(reply => if reply is :element(listing, perm) and listing == id {
+    perm
+  } else {
+    none
+  })
+}
+
+// True if `replies` are a turn of question `id`, which was waiting for `earlier`. A turn sends any
+// elements that are due, and then either ends the question or leaves it waiting.
 pub spec fn Session.has_served(
   self,
   before: Session,
   id: Id,
-  pending: Pending,
+  earlier: Pending,
   replies: [Reply],
 ) -> Bool {
-  match replies.last() {
+  elements = elements_for(replies, id)
+  pending = earlier.after_sending(elements)
+  pending.has_sent_rightly() and match replies.last() {
     some(:answer(answered, answer)) => answered == id
+      and replies.size == elements.size + 1
       and @pending(id) is none
-      and (pending.is_answered_by(answer, @members_given(answer))
-        or (answer is :refused(:out_of_memory) and not before.is_ready(pending.handle))
-        or (pending.makes_group() and before.has_no_room(answer)))
-    else => identical(@pending(id), some(pending))
-      and not (pending.wanted is :size | :contains(_) and before.is_ready(pending.handle))
+      and @has_ended(before, pending, answer)
+    else => replies.size == elements.size
+      and identical(@pending(id), some(pending))
+      and not (before.is_ready(pending.handle) and is_kept_waiting(pending, elements))
+  }
+}
+
+// True if the answer is a true one, or else refuses the question for want of room.
+pub spec fn Session.has_ended(self, before: Session, pending: Pending, answer: Answer) -> Bool {
+  pending.is_answered_by(answer, @members_given(answer))
+    or (answer is :refused(:out_of_memory) and not before.is_ready(pending.handle))
+    or (pending.makes_group() and before.has_no_room(answer))
+}
+
+// True if a turn that sent `elements`, and no answer, has done less than a finished chain allows.
+pub spec fn is_kept_waiting(pending: Pending, elements: [Perm]) -> Bool {
+  pending.wanted is :size | :contains(_)
+    or (elements.is_empty() and pending.sent.size < pending.credit)
+}
+
+// True if the credit has been added to listing `id`, or else refused or ignored with no effect.
+pub spec fn Session.has_granted(
+  self,
+  before: Session,
+  id: Id,
+  credit: Credit,
+  replies: [Reply],
+) -> Bool {
+  pending = before.pending(id) else return replies.is_empty() and @pending(id) is none
+  if pending.wanted is :elements and pending.credit + credit <= Int.max_value() {
+    replies.is_empty()
+      and identical(@pending(id), some(Pending { ..pending, credit: pending.credit + credit }))
+  } else {
+    replies is [:bad_message(_)] and identical(@pending(id), some(pending))
   }
 }

@@ -4,6 +4,7 @@
 // A chain's build belongs to its group, and not to any question. Questions only read the chain.
 part promises, proofs/session
 
+import ./chain { lists_members }
 import ./group { Group, Status }
 import ./job { Ending, Job, Turn }
 import ./listing { Credit, Listing }
@@ -61,6 +62,17 @@ pub fn Session.receive(edit self, request: Request) -> List<Reply> {
   // A question gets the response that's promised for it, given what its handle names now.
   claim if request is :ask(id, question) and (old self).accepts(request, id) {
     @has_responded(old self, id, question, result)
+  }
+
+  claim if request is :credit(id, credit) { @has_granted(old self, id, credit, result) }
+
+  // Any other line is turned down, and gets no elements and no true or false answer.
+  claim match request {
+    :ask(id, _) | :malformed_question(id, _) if (old self).open_count(id) > 0 =>
+      result is [:id_in_use(used)] and used == id
+    :malformed_question(id, _) => only_answer(result, id) is some(:refused(:bad_request(_)))
+    :malformed_message(_) => result is [:bad_message(_)]
+    else => true
   }
 
   // A request has no effect on any open question but its own.
@@ -227,9 +239,16 @@ fn Session.cancel(edit self, id: Id) -> List<Reply> {
 
 // Like a cancel, credit may cross its listing's last line.
 fn Session.grant(edit self, id: Id, credit: Credit) -> List<Reply> {
+  claim @has_granted(old self, id, credit, result) and @keeps_others(old self, id)
+
   edit question = @open.first_where(each => each.id == id) else return []
   if edit question.job is :elements(listing) {
-    if listing.grant(credit) { return [] }
+    if listing.grant(credit) {
+      question.pending =
+        proof_only(Pending { ..question.pending, credit: question.pending.credit + credit })
+      return []
+    }
+
     return [:bad_message("listing {id} would have more than {Int.max_value()} credits in all")]
   }
 
@@ -318,6 +337,7 @@ fn Session.give_turn(edit self, take question: OpenQuestion) -> List<Reply> {
   if group.status() is :abandoned { return [@close(question, :refused(:out_of_memory))] }
   turn = question.take_turn(group)
   var replies: List<Reply> = turn.elements.map(perm => :element(question.id, perm))
+  prove elements_for(replies, question.id) == turn.elements
   if take turn.ending is some(ending) {
     answer = @conclude(question.handle, ending) catch refusal { :refused(refusal) }
     replies.push(@close(question, answer))
@@ -330,14 +350,23 @@ fn Session.give_turn(edit self, take question: OpenQuestion) -> List<Reply> {
 
 fn OpenQuestion.take_turn(edit self, group: Group) -> Turn {
   proved require @job.serves(@pending, group)
-  claim @id == old @id and @handle == old @handle and identical(@pending, old @pending)
+  claim @id == old @id and @handle == old @handle
+  claim identical(@pending, (old @pending).after_sending(result.elements))
   claim (@job is :stabilizer) == (old @job is :stabilizer)
   claim (result.ending is some(:make_stabilizer))
     == (@job is :stabilizer and group.status() is :ready)
-  claim @job.serves(@pending, group)
-  claim if result.ending is some(ending) { ending.suits(@pending, group) }
+  claim @job.serves(@pending, group) and @pending.has_sent_rightly()
+  claim if result.ending is some(ending) {
+    ending.suits(@pending, group)
+  } else {
+    not (group.status() is :ready and is_kept_waiting(@pending, result.elements))
+  }
 
-  if group.chain() is some(chain) { @job.take_turn(chain) } else { Turn {} }
+  chain = group.chain() else return Turn {}
+  turn = @job.take_turn(chain)
+  @pending = proof_only(@pending.after_sending(turn.elements))
+  proof lists_members(chain, @pending.sent)
+  turn
 }
 
 fn Session.conclude(edit self, handle: Handle, take ending: Ending) -> Answer {

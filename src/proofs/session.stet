@@ -42,7 +42,8 @@ spec fn pending_for(question: Question, handle: Handle, job: Job, group: Group) 
   }
 
   named = if question is :stabilizer(parent, _) { parent } else { handle }
-  Pending { handle: named, members: group.members(), wanted }
+  credit = if job is :elements(listing) { listing.granted } else { 0 }
+  Pending { handle: named, members: group.members(), wanted, credit }
 }
 
 // True if question `asked` has been either opened or answered, and no other has been either.
