@@ -262,6 +262,11 @@ fn Session.close(edit self, question: OpenQuestion, take answer: Answer) -> Repl
 }
 
 pub fn Session.has_work(self) -> Bool {
+  // A session rests only if all of its open questions are listings that have used their credit.
+  claim result or every question in @open {
+    question.pending.wanted is :elements and question.pending.sent.size == question.pending.credit
+  }
+
   @build_count() > 0 or @open.any(question => @can_proceed(question))
 }
 
