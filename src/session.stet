@@ -6,7 +6,7 @@ part promises, proofs/session
 
 import ./chain { lists_members }
 import ./group { Group, Status }
-import ./job { Ending, Job, Turn }
+import ./job { Ending, Job, Turn, keeps_serving }
 import ./listing { Credit, Listing }
 import ./members { Members }
 import ./notation { NotationError, parse_perm, parse_perms, parse_point }
@@ -46,6 +46,8 @@ pub type Session {
 // Give each session a different prefix, so that a handle that a notebook kept from an earlier
 // connection is refused, and isn't taken for some other group.
 pub fn Session.new(take handle_prefix: Text, quota: Quota = Quota {}) -> Session {
+  claim result.held.is_empty() and result.open.is_empty()
+
   Session { handle_prefix, quota }
 }
 
@@ -153,6 +155,8 @@ fn Session.admit(edit self, take question: OpenQuestion) -> List<Reply> {
   proved require @can_open(question)
   claim @has_admitted(old self, (old question).id, (old question).pending, result)
   claim @keeps_others(old self, (old question).id)
+  claim @keeps_handles(old self, none) and @has_given(old self, result)
+  claim @has_taken_on(old self, (old question).id, result)
 
   if @open.size >= @quota.open_questions {
     return [@close(question, :refused(:too_many_questions))]
@@ -210,6 +214,8 @@ fn Session.group(self, handle: Str) -> read Group {
 }
 
 fn Session.add_group(edit self, take group: Group) -> Handle {
+  claim if succeeds { @is_spare(result) and not (old @groups).has(result) }
+
   if @groups.size >= @quota.groups { fail Refusal.too_many_groups }
   if not @has_room_for(group.memory()) { fail Refusal.out_of_memory }
   @groups_made += 1
@@ -291,15 +297,21 @@ pub fn Session.work(edit self, effort: Size) -> List<Reply> {
     @open_count(id) + answer_count(result, id) == (old self).open_count(id)
   }
 
-  build_count = @build_count()
-  if build_count > 0 {
-    for _, edit group in @groups { group.build(effort / build_count) }
-    if not @has_room_for(0) { @abandon_largest_build() }
-  }
-
+  @build_chains(effort)
   position = @open.find_where(question => @can_proceed(question)) else return []
-  prove identical((old self).pending((old @open)[position].id), some((old @open)[position].pending))
+  spec next = @open[position]
+  prove identical((old self).pending(next.id), some(next.pending))
   @give_turn(@open.remove(position))
+}
+
+fn Session.build_chains(edit self, effort: Size) {
+  claim @has_only_built(old self)
+
+  build_count = @build_count()
+  if build_count == 0 { return }
+  for _, edit group in @groups { group.build(effort / build_count) }
+  proof jobs_survive(@open, old @groups, @groups)
+  if not @has_room_for(0) { @abandon_largest_build() }
 }
 
 fn Session.build_count(self) -> Size { @groups.count((_, group) => group.status() is :building) }
@@ -315,9 +327,12 @@ fn Session.job_memory(self, question: OpenQuestion) -> Int {
 }
 
 fn Session.abandon_largest_build(edit self) {
+  claim @has_only_built(old self)
+
   building = @groups.keys().filter(handle => @groups[handle].status() is :building)
   if building.max_by(handle => @groups[handle].memory()) is some(largest) {
     @groups[largest].abandon_build()
+    proof jobs_survive(@open, old @groups, @groups)
   }
 }
 

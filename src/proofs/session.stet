@@ -53,3 +53,26 @@ spec fn Session.has_taken_on(self, before: Session, asked: Id, replies: [Reply])
       == before.open_count(id) + if id == asked { 1 } else { 0 }
   }
 }
+
+spec fn all_continue(groups: Map<Handle, Group>, later: Map<Handle, Group>) -> Bool {
+  later.size == groups.size
+    and every handle, group in groups { later.get(handle) is some(now) and now.continues(group) }
+}
+
+// True if nothing has changed but unfinished builds.
+spec fn Session.has_only_built(self, before: Session) -> Bool {
+  identical(self, Session { ..before, groups: @groups }) and all_continue(before.groups, @groups)
+}
+
+proof fn jobs_survive(open: [OpenQuestion], groups: Map<Handle, Group>, later: Map<Handle, Group>) {
+  require all_continue(groups, later)
+  require every question in open {
+    groups.has(question.handle) and question.job.serves(question.pending, groups[question.handle])
+  }
+
+  claim every question in open {
+    later.has(question.handle) and question.job.serves(question.pending, later[question.handle])
+  } by {
+    keeps_serving(question.job, question.pending, groups[question.handle], later[question.handle])
+  }
+}
