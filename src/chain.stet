@@ -8,9 +8,8 @@ part proofs/levels, proofs/schreier, proofs/numbering
 import big { Nat }
 import ./generated { Recipe, generates, generates_all, makes }
 import ./members { Enumeration, Members }
-import ./perm {
-  Degree, Perm, Point, identity, is_product, perm_memory, product, quotient, reaches_every_point,
-}
+import ./memory { add_memory, perm_memory }
+import ./perm { Degree, Perm, Point, identity, is_product, product, quotient, reaches_every_point }
 
 // One point in the orbit of a level's base, and an element that takes it back to the base.
 type Coset { point: Point, to_base: Perm }
@@ -39,6 +38,8 @@ type Level {
   }
 
 fn Level.new(degree: Degree, base: Point) -> Level {
+  proved require base < degree
+
   var coset_at = List<u16?>.filled(degree, none)
   coset_at[base] = 0
   to_base = Perm.identity(degree)
@@ -51,6 +52,12 @@ fn Level.new(degree: Degree, base: Point) -> Level {
 fn Level.memory(self, degree: Degree) -> Int {
   perm_count = @cosets.size + min(@generators.size, @cosets.size)
   perm_count * perm_memory(degree) + 32 * @generators.size + 4 * @coset_at.size
+}
+
+fn levels_memory(levels: [Level], degree: Degree) -> Int {
+  var total = 0
+  for level in levels { add_memory(edit total, level.memory(degree)) }
+  total
 }
 
 fn Level.add_generator(edit self, take generator: Frozen<Perm>) {
@@ -68,6 +75,7 @@ fn Level.add_coset(edit self, take coset: Coset) {
   proved require coset.to_base.images[coset.point] == @base
     and generates(@generators, coset.to_base)
 
+  proof pigeonhole_in_range(@cosets, known => Int(known.point), 0, @coset_at.size)
   @coset_at[coset.point] = u16(@cosets.size)
   @cosets.push(coset)
 }
@@ -126,6 +134,7 @@ pub fn Builder.starting_at(
   take generators: List<Frozen<Perm>>,
 ) -> Builder {
   require generators.all(generator => generator.images.size == degree)
+  proved require point < degree
 
   Builder { degree, generators, levels: [Level.new(degree, point)] }
 }
@@ -142,7 +151,7 @@ pub spec fn Builder.continues(self, earlier: Builder) -> Bool {
 pub fn Builder.is_finished(self) -> Bool { @unfinished == 0 and @included == @generators.size }
 
 // About how many bytes the levels hold.
-pub fn Builder.memory(self) -> Int { @levels.sum(level => level.memory(@degree)) }
+pub fn Builder.memory(self) -> Int { levels_memory(@levels, @degree) }
 
 // Takes at least one step, and goes on until it has finished or moved about `effort` points.
 pub fn Builder.advance(edit self, effort: Size) {
@@ -272,7 +281,7 @@ pub type Chain {
   claim generates_all(generators_at(@levels, 0), @generators)
 
 // About how many bytes the levels hold.
-pub fn Chain.memory(self) -> Int { @levels.sum(level => level.memory(@degree)) }
+pub fn Chain.memory(self) -> Int { levels_memory(@levels, @degree) }
 
 // True if `perm` is in the group, as its generators define it.
 pub spec fn Chain.has(self, perm: Perm) -> Bool {
@@ -384,6 +393,7 @@ pub fn Chain.element(self, number: Int) -> Perm? {
 
 // Becomes the chain of the subgroup that fixes the first base.
 pub fn Chain.drop_first_level(edit self) {
+  proved require @first_base() is not none
   claim @degree == old @degree
   claim if (old self).first_base() is some(base) {
     every perm: Perm { @has(perm) == ((old self).has(perm) and perm.fixes(base)) }

@@ -1,8 +1,9 @@
 // A group as the server holds it: its orbits from the start, and its chain once that's built.
 import ./chain { Builder, Chain }
 import ./members { Members }
+import ./memory { add_memory, perm_memory }
 import ./orbits { Orbits }
-import ./perm { Degree, Perm, Point, perm_memory }
+import ./perm { Degree, Perm, Point }
 
 type Progress = building(Builder) | finished(Chain) | abandoned
 
@@ -60,6 +61,7 @@ pub fn Group.new(degree: Degree, take perms: List<Perm>) -> Group {
 
 // Returns the same group, with a new build of its own whose first base is `point`.
 pub fn Group.rebased(self, point: Point) -> Group {
+  proved require point < @degree
   claim result.degree == @degree
     and result.generators == @generators
     and result.first_base() == point
@@ -70,6 +72,7 @@ pub fn Group.rebased(self, point: Point) -> Group {
 
 // Turns a group from `rebased`, once its chain is finished, into the stabilizer of its point.
 pub fn Group.narrow_to_stabilizer(edit self) {
+  proved require @status() is :ready and @first_base() is not none
   claim every point: Point {
     if (old self).starts_at(point) { @members().are_stabilizer((old self).members(), point) }
   }
@@ -79,7 +82,7 @@ pub fn Group.narrow_to_stabilizer(edit self) {
     @generators = chain.generators
     @orbits = Orbits.new(@degree, @generators)
   } else {
-    panic("the chain isn't finished")
+    never
   }
 }
 
@@ -93,13 +96,14 @@ pub fn Group.status(self) -> Status {
 
 // About how many bytes the group holds.
 pub fn Group.memory(self) -> Int {
-  chain_memory = match @progress {
+  var total = match @progress {
     :building(builder) => builder.memory()
     :finished(chain) => chain.memory()
     :abandoned => 0
   }
 
-  (@generators.size + 1) * perm_memory(@degree) + chain_memory
+  add_memory(edit total, (@generators.size + 1) * perm_memory(@degree))
+  total
 }
 
 // Returns none until the chain is finished.

@@ -2,8 +2,9 @@
 import ./chain { Chain }
 import ./group { Group }
 import ./listing { Listing }
+import ./memory { perm_memory }
 import ./pending { Pending }
-import ./perm { Degree, Perm, perm_memory }
+import ./perm { Degree, Perm }
 import ./protocol { Answer }
 
 // In one turn, a listing writes permutations with about this many points in all.
@@ -21,10 +22,21 @@ pub type Ending = answer(Answer) | make_subgroup(generators: List<Perm>) | make_
 // What one turn of a job came to. A job with no ending yet needs another turn.
 pub data Turn { elements: List<Perm> = [], ending: Ending? = none }
 
+// True if the job's permutations are of this many points.
+pub spec fn Job.fits(self, degree: Degree) -> Bool {
+  match self {
+    :contains(perm) => perm.images.size == degree
+    :subgroup(generators, checked) => checked <= generators.size
+      and every perm in generators { perm.images.size == degree }
+    :size | :elements(_) | :stabilizer => true
+  }
+}
+
 // True if this job, done on `group`, is what `pending` asks for, and has been right so far.
 pub spec fn Job.serves(self, pending: Pending, group: Group) -> Bool {
   opaque
-  pending.members == group.members()
+  @fits(group.degree)
+    and pending.members == group.members()
     and pending.has_sent_rightly()
     and (self is :elements(_) or pending.credit == 0)
     and match self {
@@ -37,7 +49,6 @@ pub spec fn Job.serves(self, pending: Pending, group: Group) -> Bool {
           or (group.chain() is some(chain) and chain.begins_with(pending.sent)))
       :subgroup(generators, checked) => pending.wanted is :subgroup(asked)
         and asked == generators
-        and checked <= generators.size
         and every i in 0..checked { pending.members.has(generators[i]) }
       :stabilizer => pending.wanted is :stabilizer(point) and group.starts_at(point)
     }
@@ -65,6 +76,7 @@ pub fn Job.memory(self, degree: Degree) -> Int {
 }
 
 pub fn Job.take_turn(edit self, chain: Chain) -> Turn {
+  proved require @fits(chain.degree)
   claim if old self is :size {
     result.ending is some(:answer(:size(size))) and size.value() == chain.count()
   }

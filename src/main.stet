@@ -3,6 +3,9 @@
 // Holds permutation groups for its clients, and answers questions about them. README.md describes
 // the protocol.
 
+// A panic would cost a client all of its groups and open questions.
+must only panic explicitly
+
 import cli
 import cores
 import net

@@ -10,6 +10,8 @@ pub type Orbits { leaders: List<Point> }
   claim @leaders.size <= max_degree
   claim every x, leader in @leaders { leader <= x and @leaders[leader] == leader }
 
+pub spec fn Orbits.has(self, point: Point) -> Bool { point < @leaders.size }
+
 // True if two points have the same leader just when a member takes one to the other.
 pub spec fn Orbits.are_of(self, members: Members) -> Bool {
   opaque
@@ -81,8 +83,9 @@ pub fn Orbits.new(degree: Degree, generators: [Frozen<Perm>]) -> Orbits {
 
 // Returns the orbit's points in order.
 pub fn Orbits.orbit_of(self, point: Point) -> List<Point> {
+  proved require @has(point)
   claim every members: Members {
-    if @are_of(members) and point < members.degree { members.has_orbit(point, result) }
+    if @are_of(members) { members.has_orbit(point, result) }
   }
 
   wanted = @leaders[point]

@@ -67,9 +67,6 @@ pub spec fn quotient(first: Perm, second: Perm) -> Perm {
   }
 }
 
-// About how many bytes one permutation takes, with its list and the allocator's overhead.
-pub fn perm_memory(degree: Degree) -> Int { 2 * degree + degree / 4 + 64 }
-
 pub fn Perm.identity(degree: Degree) -> Perm {
   claim result.images.size == degree and result.is_identity()
 

@@ -34,7 +34,7 @@ pub type Request =
 pub type Refusal =
   | bad_request(why: Text)
   | unknown_handle
-  | not_a_member(position: Int)
+  | not_a_member(position: Size)
   | too_many_groups
   | too_many_questions
   | out_of_memory

@@ -9,6 +9,7 @@ import ./group { Group, Status }
 import ./job { Ending, Job, Turn, keeps_serving }
 import ./listing { Credit, Listing }
 import ./members { Members }
+import ./memory { add_memory }
 import ./notation { NotationError, parse_perm, parse_perms, parse_point }
 import ./pending { Pending, Wanted }
 import ./perm { Degree, Perm, Point }
@@ -317,12 +318,15 @@ fn Session.build_chains(edit self, effort: Size) {
 fn Session.build_count(self) -> Size { @groups.count((_, group) => group.status() is :building) }
 
 fn Session.has_room_for(self, bytes: Int) -> Bool {
-  var total = bytes + @open.sum(question => @job_memory(question))
-  for _, group in @groups { total += group.memory() }
+  var total = bytes
+  for question in @open { add_memory(edit total, @job_memory(question)) }
+  for _, group in @groups { add_memory(edit total, group.memory()) }
   total <= @quota.memory
 }
 
 fn Session.job_memory(self, question: OpenQuestion) -> Int {
+  proved require @groups.has(question.handle)
+
   question.job.memory(@groups[question.handle].degree)
 }
 
@@ -337,6 +341,8 @@ fn Session.abandon_largest_build(edit self) {
 }
 
 fn Session.can_proceed(self, question: OpenQuestion) -> Bool {
+  proved require @groups.has(question.handle)
+
   match @groups[question.handle].status() {
     :building => false
     :ready => if question.job is :elements(listing) { listing.has_credit() } else { true }
@@ -390,7 +396,7 @@ fn OpenQuestion.take_turn(edit self, group: Group) -> Turn {
 }
 
 fn Session.conclude(edit self, handle: Handle, take ending: Ending) -> Answer {
-  proved require if ending is :make_stabilizer { @is_spare(handle) }
+  proved require @can_conclude(handle, ending)
 
   match take ending {
     :answer(answer) => answer

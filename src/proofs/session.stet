@@ -76,3 +76,12 @@ proof fn jobs_survive(open: [OpenQuestion], groups: Map<Handle, Group>, later: M
     keeps_serving(question.job, question.pending, groups[question.handle], later[question.handle])
   }
 }
+
+spec fn Session.can_conclude(self, handle: Handle, ending: Ending) -> Bool {
+  @groups.get(handle) is some(group) and match ending {
+    :answer(_) => true
+    :make_subgroup(generators) => every perm in generators { perm.images.size == group.degree }
+    :make_stabilizer =>
+      @is_spare(handle) and group.status() is :ready and group.first_base() is not none
+  }
+}
