@@ -103,6 +103,14 @@ test "a mistake in a question is explained, and the connection stays open" {
   })
 }
 
+test "blank lines don't hold up a build" {
+  with_server(() => {
+    group = make_group("a", "1").trim_suffix("1") + "2"
+    lines = "1 group {known.symmetric(60)}\n2 size {group}\n{"\n".repeat(1000)}3 status {group}\n"
+    expect send("a", lines) == "1 ok {group}\n2 ok {known.factorial_60}\n3 ok ready\n"
+  })
+}
+
 test "a line that isn't of this protocol closes the connection" {
   with_server(() => {
     reply = write_bytes("a", "hello there\n1 group 3\n", 1s)

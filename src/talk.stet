@@ -30,15 +30,13 @@ pub fn handle_connection(edit connection: listener.Connection) {
     connection.mark_idle()
     input = connection.read_line_or(max_line_size, never_woken, () => session.has_work())
     session.quota.memory = if is_memory_short() { assured_memory } else { max_memory }
-    if input is some(line) {
-      if line.trim().is_empty() { continue }
-
+    if input is some(line) and not line.trim().is_empty() {
       // The client may be speaking some other protocol, so it gets no second try.
       request = parse_request(line.utf8_lossy())
         else return connection.send("* closing a question begins with its number\n")
 
       send_replies(edit connection, session.receive(request))
-    } else if listener.is_draining() {
+    } else if input is none and listener.is_draining() {
       fail listener.EndReason.draining  // A build could go on for far longer than a shutdown may.
     }
 
