@@ -1,8 +1,7 @@
 // Runs whole conversations with a session, and checks each line against plain.tests.
-import ./notation { parse_perm, perm_text }
 import ./plain { Images, SmallPoint, Swaps, perm_of, small_degree }
 import ./protocol { parse_request, reply_text }
-import ./session { Session }
+import ./session { Quota, Session }
 
 type Number = Int where 0 <= it < 4  // With so few, steps often name the same question.
 
@@ -10,14 +9,17 @@ type Ask =
   | size
   | contains(Swaps)
   | orbit(SmallPoint)
+  | orbits
   | elements(credit: u8)
-  | subgroup(Swaps)
+  | subgroup(List<Swaps>)
+  | subgroup_of_members(positions: List<u16>)  // Drawn permutations are seldom all members.
   | stabilizer(SmallPoint)
   | release
 
 type Step =
   | group(List<Swaps>)
   | ask(Number, which_group: u8, Ask)
+  | ask_released(which_handle: u8)
   | cancel(Number)
   | credit(Number, u8)
   | work(effort: u8)
@@ -26,19 +28,23 @@ type Step =
 type Expected =
   | line(Text)
   | handle(elements: Set<Images>)
-  | listing(unsent: Set<Images>, credit: Int, size: Int)
+  | listing(handle: Text, unsent: Set<Text>, credit: Int, size: Int)
 
 // A client that knows what its groups' elements are, and so what each open question has to get.
 type Client {
-  session: Session = Session.new("g"),
+  session: Session,
   groups: Map<Text, Set<Images>> = Map(),
+  released: List<Text> = [],
+  orders: Map<Text, List<Text>> = Map(),  // as far as any listing of each handle has got
   open: Map<Int, Expected> = Map(),
 }
 
+fn Client.say(edit self, line: Str) -> List<Text> {
+  @session.receive(parse_request(line) else panic("not a request: {line}")).map(reply_text)
+}
+
 fn Client.send(edit self, line: Str) {
-  for reply in @session.receive(parse_request(line) else panic("not a request: {line}")) {
-    @check(reply_text(reply))
-  }
+  for reply in @say(line) { @check(reply) }
 }
 
 fn Client.work(edit self, effort: Size) {
@@ -53,20 +59,37 @@ fn Client.check(edit self, line: Str) {
     :line(expected) => { expect text == expected }
     :handle(elements) => {
       handle = text.strip_prefix("ok ") else panic("no handle: {line}")
-      expect not @groups.has(handle)
+      expect not @groups.has(handle) and not @released.has(handle)
       @groups[handle] = elements
     }
-    :listing(unsent, credit, size) => {
+    :listing(handle, unsent, credit, size) => {
       element = text.strip_prefix("element ") else {
         expect unsent.is_empty() and text == "ok {size}"
         return
       }
 
+      edit order = @orders.get_or_insert(handle, ["()"])
+      position = size - unsent.size
+      if position == order.size { order.push(element) }
+      expect order[position] == element
+
       var left = unsent
-      expect credit > 0 and left.swap_remove(parse_perm(element, small_degree).images)
-      @open[id] = :listing(left, credit - 1, size)
+      expect credit > 0 and left.swap_remove(element)
+      @open[id] = :listing(handle, left, credit - 1, size)
     }
   }
+}
+
+fn orbit_text(elements: Set<Images>, point: Int) -> Text {
+  plain.orbit(elements, SmallPoint(point)).map(x => "{x + 1}").join(",")
+}
+
+fn subgroup_question(handle: Str, elements: Set<Images>, perms: [Images]) -> (Text, Expected) {
+  line = "subgroup {handle} {perms.map(plain.cycles_text).join(" ")}"
+  stranger = perms.find_where(perm => not elements.has(perm))
+    else return (line, :handle(plain.closure(small_degree, perms)))
+
+  (line, :line("error not-a-member permutation {stranger + 1} isn't in the group"))
 }
 
 fn Client.ask(edit self, id: Int, handle: Text, ask: Ask) {
@@ -74,23 +97,23 @@ fn Client.ask(edit self, id: Int, handle: Text, ask: Ask) {
   (line, expected): (Text, Expected) = match ask {
     :size => ("size {handle}", :line("ok {elements.size}"))
     :contains(swaps) => {
-      perm = perm_of(swaps)
-      ("contains {handle} {perm_text(perm)}", :line("ok {elements.has(perm.images)}"))
+      perm = perm_of(swaps).images
+      ("contains {handle} {plain.cycles_text(perm)}", :line("ok {elements.has(perm)}"))
     }
-    :orbit(point) => {
-      orbit = plain.orbit(elements, point).map(x => "{x + 1}").join(",")
-      ("orbit {handle} {point + 1}", :line("ok {orbit}"))
+    :orbit(point) => ("orbit {handle} {point + 1}", :line("ok {orbit_text(elements, point)}"))
+    :orbits => {
+      orbits = Set.of(List.filled_by(small_degree, point => orbit_text(elements, point)))
+      ("orbits {handle}", :line("ok {orbits.keys().join(" ")}"))
     }
-    :elements(credit) => ("elements {handle} {credit}", :listing(elements, credit, elements.size))
-    :subgroup(swaps) => {
-      perm = perm_of(swaps)
-      outcome: Expected = if elements.has(perm.images) {
-        :handle(plain.closure(small_degree, [perm.images]))
-      } else {
-        :line("error not-a-member permutation 1 isn't in the group")
-      }
-
-      ("subgroup {handle} {perm_text(perm)}", outcome)
+    :elements(credit) => {
+      texts = Set.of(elements.map(plain.cycles_text))
+      ("elements {handle} {credit}", :listing(handle, texts, credit, elements.size))
+    }
+    :subgroup(drawn) =>
+      subgroup_question(handle, elements, drawn.map(swaps => perm_of(swaps).images))
+    :subgroup_of_members(positions) => {
+      members = elements.keys()
+      subgroup_question(handle, elements, positions.map(at => members[at % members.size]))
     }
     :stabilizer(point) => {
       fixing = Set.of(elements.keys().filter(images => images[point] == point))
@@ -99,15 +122,24 @@ fn Client.ask(edit self, id: Int, handle: Text, ask: Ask) {
     :release => ("release {handle}", :line("ok"))
   }
 
-  if ask is :release { @groups.swap_remove(handle) }
+  if @open.has(id) {
+    expect @say("{id} {line}") == ["* error id-in-use {id}"]
+    return
+  }
+
+  if ask is :release {
+    @groups.swap_remove(handle)
+    @released.push(handle)
+  }
+
   @open[id] = expected
   @send("{id} {line}")
-  if ask is :orbit(_) | :release { expect not @open.has(id) }
+  if ask is :orbit(_) | :orbits | :release { expect not @open.has(id) }
 }
 
 fn Client.grant(edit self, id: Int, amount: Int) {
   match edit (@open.get(id) else return @send("credit {id} {amount}")) {
-    :listing(_, credit, _) => credit += amount
+    :listing(_, _, credit, _) => credit += amount
     :line(_) | :handle(_) => return
   }
 
@@ -117,19 +149,24 @@ fn Client.grant(edit self, id: Int, amount: Int) {
 // Once the session has nothing to do, only listings that are out of credit may still be open.
 fn Client.settle(edit self) {
   while @session.has_work() { @work(1000) }
-  expect @open.all((_, expected) => expected is :listing(unsent, 0, _) and not unsent.is_empty())
+  expect @open.all((_, expected) => expected is :listing(_, unsent, 0, _) and not unsent.is_empty())
 }
 
 fn Client.take_step(edit self, step: Step) {
   match step {
     :group(drawn) => {
-      perms = drawn.map(swaps => perm_of(swaps))
-      @open[9] = :handle(plain.closure(small_degree, perms.map(perm => perm.images)))
-      @send("9 group {small_degree} {perms.map(perm_text).join(" ")}")
+      perms = drawn.map(swaps => perm_of(swaps).images)
+      @open[9] = :handle(plain.closure(small_degree, perms))
+      @send("9 group {small_degree} {perms.map(plain.cycles_text).join(" ")}")
       expect not @open.has(9)
     }
-    :ask(id, which, ask) => if not @open.has(id) and not @groups.is_empty() {
+    :ask(id, which, ask) => if not @groups.is_empty() {
       @ask(id, @groups.key_at(which % @groups.size), ask)
+    }
+    :ask_released(which) => if not @released.is_empty() {
+      @open[9] = :line("error unknown-handle this connection holds no such group")
+      @send("9 size {@released[which % @released.size]}")
+      expect not @open.has(9)
     }
     :cancel(id) => {
       if @open.has(id) { @open[id] = :line("canceled") }
@@ -146,7 +183,9 @@ test "every question gets its own right answer once, whatever else is asked or c
   first: List<Swaps>,
   steps: List<Step>,
 ) {
-  var client = Client {}
+  // No step makes more than one group.
+  room = steps.size + 1
+  var client = Client { session: Session.new("g", Quota { groups: room }) }
   client.take_step(:group(first))
   for step in steps { client.take_step(step) }
 
@@ -154,4 +193,9 @@ test "every question gets its own right answer once, whatever else is asked or c
   for id in client.open.keys() { client.grant(id, 720) }
   client.settle()
   expect client.open.is_empty()
+
+  // Releasing every handle gives back all of the room, so no group was left behind.
+  for handle in client.groups.keys() { client.ask(0, handle, :release) }
+  for _ in 0..room { client.take_step(:group([])) }
+  expect client.say("0 group 1") == ["0 error too-many-groups release one first"]
 }

@@ -24,6 +24,22 @@ pub fn orbit(elements: Set<Images>, point: Point) -> List<Point> {
   Set.of(elements.map(element => element[point])).keys().sorted()
 }
 
+// Writes each cycle from its smallest point, in order, and leaves out the fixed points.
+pub fn cycles_text(images: Images) -> Text {
+  var text = ""
+  for first in 0..images.size {
+    var cycle: List<Int> = [first]
+    while images[cycle[cycle.size - 1]] != first { cycle.push(images[cycle[cycle.size - 1]]) }
+    if cycle.size > 1 and cycle.min() == first {
+      text.add("({cycle.map(x => "{x + 1}").join(",")})")
+    }
+  }
+
+  if text.is_empty() { "()" } else { text }
+}
+
+expect cycles_text([2, 1, 3, 0, 5, 4]) == "(1,3,4)(5,6)"
+
 // Tests draw a permutation as a list of swaps. A short list makes one that moves few points, so
 // they meet small and intransitive groups as well as symmetric ones.
 pub const small_degree = 6
