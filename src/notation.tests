@@ -1,3 +1,5 @@
+import ./plain
+
 expect parse_perm("(1,2,3)(4,5)", 6).images == [1, 2, 0, 4, 3, 5]
 expect parse_perm("()", 2).images == [0, 1]
 expect perm_text(parse_perm("(5,4)(6)(3,1,2)", 6)) == "(1,2,3)(4,5)"
@@ -25,5 +27,20 @@ type SmallPoint = u16 where it < 12
 test "a permutation reads back as it was written" (swaps: List<(SmallPoint, SmallPoint)>) {
   var perm = Perm.identity(12)
   for (x, y) in swaps { perm.swap(x, y) }
+  expect perm_text(perm) == plain.cycles_text(perm.images)
   expect parse_perm(perm_text(perm), 12) == perm
+}
+
+test "a cycle moves each point to the next, whatever order its points and cycles are in" (
+  drawn: List<SmallPoint>,
+  length: u8,
+) {
+  cycles = Set.of(drawn).keys().chunks(length % 12 + 1).list()
+  var images = List.filled_by(12, x => Point(x))
+  for cycle in cycles {
+    for i, point in cycle { images[point] = cycle[(i + 1) % cycle.size] }
+  }
+
+  text = cycles.map(cycle => cycle.map(point => "{point + 1}").join(",")).join(")(")
+  expect parse_perm("({text})", 12).images == images
 }
