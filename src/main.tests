@@ -119,6 +119,42 @@ test "a line that isn't of this protocol closes the connection" {
   })
 }
 
+const too_silent = "* closing the connection was silent for too long\n"
+
+test "a connection keeps its groups for 24 hours after its last input" {
+  with_server(() => {
+    group = make_group("a", "3 (1,2)")
+    wait(24h - 1m)
+    expect send("a", "2 size {group}\n") == "2 ok 2\n"
+    wait(24h - 1m)
+    expect send("a", "") == ""
+    wait(2m)
+    expect send("a", "") == too_silent
+  })
+}
+
+test "half a line may wait for a minute" {
+  with_server(() => {
+    expect send("a", "2 size {make_group("a", "3")}") == ""
+    wait(55s)
+    expect send("a", "") == ""
+    wait(10s)
+    expect send("a", "") == too_silent
+  })
+}
+
+test "a client that stops reading has a minute to catch up, and holds up no other" {
+  with_server(() => {
+    (pause, is_in_time) = each((50s, true), (70s, false))
+    _ = write_bytes("a", "2 elements {make_group("a", known.mathieu_11)} 7920\n", 0s)
+    expect send("b", "2 size {make_group("b", "3 (1,2)")}\n") == "2 ok 2\n"
+    wait(pause)
+    reply = write_bytes("a", "", 1s)
+    expect reply.bytes().ends_with("2 ok 7920\n") == is_in_time
+    expect reply.is_closed() == not is_in_time
+  })
+}
+
 test "a shutdown tells an idle client, and doesn't wait for it" {
   with_server(() => {
     _ = make_group("a", "3")

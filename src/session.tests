@@ -225,6 +225,64 @@ test "with too many questions open, easy ones and cancels still get through" {
   expect session.say("2 size g1") + session.settle() == ["2 ok 2"]
 }
 
+test "a connection may have 1,000 groups and 1,000 open questions" {
+  var session = session_with(List.filled(1000, "1"))
+  expect session.say("0 group 1") == ["0 error too-many-groups release one first"]
+  for id in 1..=1000 { expect session.say("{id} elements g1 0") == [] }
+  expect session.settle() + session.say("0 size g1")
+    == ["0 error too-many-questions finish or cancel one first"]
+}
+
+test "a question's permutations and its stabilizer hold memory until it's canceled" {
+  line = each("subgroup g1{" ()".repeat(3)}", "stabilizer g1 1")
+  var session = session_with(["10000 (1,2)"], Quota { memory: 160_000 })
+  expect session.say("1 {line}") == []
+  expect session.say("2 {line}") == ["2 {out_of_memory}"]
+  expect session.say("cancel 1") + session.say("2 {line}") == ["1 canceled"]
+}
+
+test "a finished chain holds memory until its group is released" {
+  description = "300 {known.cycle(1, 300)}"
+  var session = session_with([description], Quota { memory: 300_000 })
+  expect session.say("1 size g1") + session.settle() == ["1 ok 300"]
+  expect session.say("2 group {description}") + session.say("3 size g2") + session.settle()
+    == ["2 ok g2", "3 {out_of_memory}"]
+  expect session.say("4 release g1") + session.say("5 group {description}") == ["4 ok", "5 ok g3"]
+  expect session.say("6 size g3") + session.settle() == ["6 ok 300"]
+}
+
+// Returns how many slices of work it takes to finish the chains.
+fn slices_to_build(descriptions: [Str]) -> Int {
+  var session = session_with(descriptions), slices = 0
+  while session.has_work() {
+    expect session.work(10_000).is_empty()
+    slices += 1
+
+    // These groups are all the same, so none may be finished before another.
+    expect Set.of(session.groups.map((_, group) => group.status())).size == 1
+  }
+
+  slices
+}
+
+test "builds share a slice equally, so that more of them don't delay the next line" {
+  expect slices_to_build(List.filled(4, known.mathieu_24)) > 3 * slices_to_build([known.mathieu_24])
+}
+
+test "listings take turns, and one that has no credit holds up no other" {
+  var session = session_with([known.rubiks_cube])
+  for id, credit in [0, 1_000_000, 1_000_000, 1_000_000] {
+    expect session.say("{id} elements g1 {credit}") == []
+  }
+
+  var turns = List<Id>()
+  while turns.size < 7 {
+    if session.work(10_000).first() is some(:element(id, _)) { turns.push(id) }
+  }
+
+  expect turns == [1, 2, 3, 1, 2, 3, 1]
+}
+
 test "no line makes a session panic" (words: List<Text>, kind: u8) {
   starts = ["", "cancel", "credit 1", "2", "2 group", "2 group 3", "2 contains g1", "2 elements g1"]
   var session = session_with(["3 (1,2,3)"])
