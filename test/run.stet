@@ -53,6 +53,15 @@ fn check_long_build(edit client: Connection) {
   check(ask(edit client, "cancel 1") == "1 canceled", "the slow question to be open still")
 }
 
+// The chain would take far longer than this client waits, so the server has to notice during it.
+fn check_hanging_up(edit client: Connection) {
+  client.send("1 size {make_group(edit client, symmetric(700))}\n")
+  client.flush()
+  Net.shutdown(client.socket)
+  line = receive(edit client) catch :closed { return }
+  panic("expected the server to hang up too, and not to send {line}")
+}
+
 fn check_long_listing(edit client: Connection) {
   client.send("1 elements {make_group(edit client, symmetric(9))} 1000\n")
   var elements = Set<Text>()
@@ -120,6 +129,7 @@ fn main() {
   check(exec.stop(small_server, :term, 10s) is :exited(0), "a clean stop")
 
   server = start_server(port, "2G")
+  with_client(port, client => check_hanging_up(edit client))
   with_client(port, client => check_long_listing(edit client))
   with_client(port, client => check_largest_requests(edit client))
   with_client(port, client => {
