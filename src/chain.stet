@@ -88,7 +88,6 @@ fn sift(levels: [Level], first: Size, edit perm: Perm) -> Size {
   claim first <= result <= levels.size and is_sifted(levels, first, result, old perm, perm)
   claim result == levels.size or levels[result].coset_at[perm.images[levels[result].base]] is none
 
-  proof sifting_starts(levels, first, perm)
   for depth in first..levels.size {
     // So far, the permutation has only been multiplied by members.
     invariant is_sifted(levels, first, depth, old perm, perm)
@@ -337,7 +336,6 @@ pub proof fn lists_members(chain: Chain, perms: [Perm]) {
     if perms.size == chain.count() and chain.has(perm) { perms.has(perm) }
   } by {
     numbers_each_element_once(chain, 0, perm)
-    prove perms[chain.number_of(perm)] == perm
   }
 }
 

@@ -54,12 +54,6 @@ pub spec fn Job.serves(self, pending: Pending, group: Group) -> Bool {
     }
 }
 
-// Work on a group's chain doesn't disturb the jobs that are waiting for it.
-pub proof fn keeps_serving(job: Job, pending: Pending, group: Group, later: Group) {
-  require job.serves(pending, group), later.continues(group)
-  claim job.serves(pending, later)
-}
-
 // True if `pending` should end this way, when its job is done on `group`.
 pub spec fn Ending.suits(self, pending: Pending, group: Group) -> Bool {
   pending.members == group.members() and match self {

@@ -30,22 +30,14 @@ pub fn Orbits.new(degree: Degree, generators: [Frozen<Perm>]) -> Orbits {
   proof stays_put(members)
   for leader in 0..degree {
     invariant unexplored.is_empty() and are_leaders_below(leaders, members, leader)
+
+    // The orbits that have been found so far are whole.
     invariant are_closed_below(leaders, generators, leader)
 
-    if leaders[leader] != leader {
-      prove every x in 0..degree { leaders[x] != leader }
-      continue
-    }
+    if leaders[leader] != leader { continue }
 
     unexplored.push(Point(leader))
     while unexplored.pop() is some(point) {
-      invariant are_leaders_below(leaders, members, leader + 1) and leaders[leader] == leader
-      invariant are_closed_below(leaders, generators, leader)
-      invariant every x in unexplored { x < degree and leaders[x] == leader }
-      invariant every x in 0..degree {
-        leaders[x] != leader or unexplored.has(Point(x)) or is_explored(leaders, generators, x)
-      }
-
       for done, generator in generators {
         invariant are_leaders_below(leaders, members, leader + 1) and leaders[leader] == leader
         invariant are_closed_below(leaders, generators, leader)
@@ -62,7 +54,6 @@ pub fn Orbits.new(degree: Degree, generators: [Frozen<Perm>]) -> Orbits {
         image = generator.images[point]
         if leaders[image] == leader { continue }
         proof generator_takes(members, generator, leader, point)
-        prove leaders[image] == image and image > leader
         leaders[image] = Point(leader)
         unexplored.push(image)
       }

@@ -6,7 +6,7 @@ part promises, proofs/session
 
 import ./chain { lists_members }
 import ./group { Group, Status }
-import ./job { Ending, Job, Turn, keeps_serving }
+import ./job { Ending, Job, Turn }
 import ./listing { Credit, Listing }
 import ./members { Members }
 import ./memory { add_memory }

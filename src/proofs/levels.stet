@@ -99,12 +99,6 @@ proof fn next_is_below(level: Level, next: [Frozen<Perm>], perm: Perm) {
   generated.keeps_fixed(next, level.base, perm)
 }
 
-proof fn sifting_starts(levels: [Level], first: Size, perm: Perm) {
-  claim is_sifted(levels, first, first, perm, perm)
-
-  generated.has_identity(generators_at(levels, first), quotient(perm, perm))
-}
-
 proof fn sifting_continues(
   levels: [Level],
   first: Size,

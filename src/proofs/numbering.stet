@@ -117,10 +117,4 @@ proof fn counts_members(chain: Chain) {
   }
 
   lists_members(chain, all.perms)
-  size_of_enumeration(chain.members(), all)
-}
-
-proof fn size_of_enumeration(members: Members, all: Enumeration) {
-  require members.are_listed_by(all.perms)
-  claim members.has_size(all.perms.size)
 }

@@ -34,15 +34,9 @@ spec fn is_led_by(points: [Point], leaders: [Point], leader: Point, end: Int) ->
   }
 }
 
-proof fn member_takes(members: Members, perm: Perm, x: Int) {
-  require members.has(perm), 0 <= x < members.degree
-  claim members.takes(x, perm.images[x])
-}
-
 proof fn stays_put(members: Members) {
   claim every x in 0..members.degree { members.takes(x, x) } by {
     generated.has_identity(members.generators, identity(members.degree))
-    member_takes(members, identity(members.degree), x)
   }
 }
 
@@ -56,7 +50,6 @@ proof fn generator_takes(members: Members, generator: Frozen<Perm>, x: Int, y: P
     if members.has(perm) and perm.images[x] == y { members.takes(x, generator.images[y]) }
   } by {
     generated.has_third(members.generators, perm, generator.value, product(perm, generator.value))
-    member_takes(members, product(perm, generator.value), x)
   }
 }
 
@@ -75,7 +68,6 @@ proof fn takes_between(members: Members, leader: Int, x: Int, y: Int) {
     }
   } by {
     generated.has_third(members.generators, to_x, quotient(to_x, to_y), to_y)
-    member_takes(members, quotient(to_x, to_y), x)
   }
 }
 
@@ -88,7 +80,6 @@ proof fn is_not_entered(leaders: [Point], perm: Perm, leader: Int) {
   points = range_list(0, leaders.size).filter(x => leaders[x] == leader)
   prove every x in points { 0 <= x < leaders.size and leaders[x] == leader }
   prove every x in 0..leaders.size { leaders[x] != leader or points.has(x) }
-  prove points.all_distinct(x => x)
   pigeonhole(points, x => Int(perm.images.get(x) else 0), points)
   prove every image in perm.images {
     if leaders[image] == leader { points.has(image) }
