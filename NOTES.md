@@ -14,6 +14,7 @@
 5. Canceling one question changes no other question's answer.
 6. A question about orbits is answered at once, however long the chain takes.
 7. Each question gets exactly one final answer.
+8. A handle names the same group until I release it, and every answer is about that group.
 
 ## Other rules
 - A handle has a random part, so one that's kept from an earlier connection is refused, and isn't

@@ -71,33 +71,54 @@ On one core, the symmetric group on 100 points takes under a second and the one 
 Listing all 3,628,800 elements on 10 points takes about 1.5 seconds.
 
 ## What's proved, and what's tested
-Proved, for every group and however its build is sliced:
-- A finished chain calls a permutation a member just when the starting permutations and their
-  inverses can be combined to make it.
-- A size is the exact number of those members, and only a finished chain can give one.
-- The numbers below the size name each member exactly once. A listing goes through those numbers in
-  order, ends just when it has sent the last, and never gets ahead of its credit.
-- Narrowing a chain to a stabilizer keeps just the members that fix the point.
-- A cancel leaves every other open question, those questions' groups and every group that the client
-  holds exactly as they were.
-- No question gets two final answers, or is dropped without one while its connection lasts. A
-  question about orbits gets its answer at once.
+The proofs start at a request that has been parsed, and end at replies that are yet to be written.
+They hold for any order of requests, and however the builds are sliced. A *member* is a permutation
+that the starting permutations and their inverses can be combined to make.
 
-Only tested: the orbits themselves; reading and writing lines; that each question and each grant of
-credit reaches the right group or listing, and that the results are passed on unchanged; that
-`subgroup` refuses non-members; that every build ends and every question gets its turn; the quotas;
-and the network. The tests compare whole conversations with groups that are multiplied out by brute
-force, check known sizes such as M24's and Rubik's cube's, and run the built server on its largest
-requests.
+Proved, of the group that a question's handle named when it was asked:
+- A size is the exact number of members, and only a finished chain can give one.
+- `contains` says true just for the members.
+- An orbit has just the points that the members take its point to, in order, and `orbits` has each
+  orbit once. Both are answered at once, and refused only for an unknown handle or a bad point.
+- A listing sends only members, none twice, and never more than the credit that was sent for its
+  number. If it ends with `ok COUNT`, it has sent every member, and COUNT is how many it sent.
+- `subgroup` gives a handle only if its permutations are all members, and says `not-a-member` only
+  of the first that isn't. Its handle, like that of `group`, names the group that they generate.
+- The handle from `stabilizer` names just the members that fix the point.
 
-Indexes and arithmetic that aren't proved safe are checked at run time. A failed check would end only
-its own connection.
+Proved, of a connection:
+- A handle names the same group until it's released, and is never given twice. While it's held, a
+  finished chain stays finished.
+- A cancel ends its question with `canceled`. It leaves every other open question, those questions'
+  groups and every group that the client holds exactly as they were.
+- No question gets two final answers, or is dropped without one while its connection lasts. Work
+  stops only when every open question is a listing that has used its credit.
+- A question with a free number, a held handle and valid arguments gets no error but `not-a-member`,
+  `out-of-memory`, or `too-many-…` when that quota is full.
+- Once a chain is finished, its `size`, `contains` and `elements` never get `out-of-memory`. The first
+  two are answered in one turn, and a listing that has credit sends something or ends in each.
+- No index, lookup or arithmetic in src/ can panic, apart from counters that would have to pass
+  2^56, and a run-time check that memory adds up to less than 2^63 bytes. That leaves out the
+  libraries, and the process running out of memory.
+
+Only tested:
+- Reading and writing lines and cycles. The claims take a permutation to be whatever `parse_perm`
+  reads, and assume that it returns, as it must have for there to be a reply.
+- That every build ends, that every question gets its turn, and that the turns are fair.
+- That the quotas are enforced, that groups are freed, and when memory runs out. The proofs allow
+  `out-of-memory` for any question that makes a group or waits for an unfinished chain.
+- The order of a listing, that a handle from another connection is refused, the time limits and the
+  network. The 24 hours are tested only on a connection that has no build under way.
+
+The tests compare whole conversations with groups that are multiplied out by brute force, check known
+sizes such as M24's and Rubik's cube's, and run the built server on its largest requests.
 
 ## The code
 | In src/ | Has |
 |-|-|
 | main, talk | the listener, and each connection's loop of reading a line and working a slice |
 | protocol, notation | requests and replies, and cycle notation |
-| session, job, listing | a connection's handles, open questions and quota, with no I/O |
+| session, job, listing, memory | a connection's handles, open questions and quota, with no I/O |
 | group, orbits, chain, perm | the group theory |
-| generated, proofs/ | the definition of a generated group, and the proof that chains meet it |
+| generated, members, pending, promises | for proofs: what a group is, and which replies are true |
+| proofs/ | the lemmas |

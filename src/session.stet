@@ -2,6 +2,7 @@
 // each request, and calls `work` for as long as `has_work` is true.
 //
 // A chain's build belongs to its group, and not to any question. Questions only read the chain.
+// The terms that the claims use are defined in promises.stet.
 part promises, proofs/session
 
 import ./chain { lists_members }
@@ -15,6 +16,7 @@ import ./pending { Pending, Wanted }
 import ./perm { Degree, Perm, Point }
 import ./protocol { Answer, Handle, Id, Question, Refusal, Reply, Request }
 
+// `pending` records what the client asked and has been sent. Only proofs keep it.
 type OpenQuestion { id: Id, handle: Handle, job: Job, pending: ProofOnly<Pending> }
 
 type Outcome = answered(Answer) | opened(Handle, Job)
@@ -39,6 +41,7 @@ pub type Session {
     if number > @groups_made { is_unknown("{@handle_prefix}{number}", @groups, @given) }
   }
 
+  // Each open question's job is what the client asked for, on the group that it asked about.
   claim every question in @open { has_its_group(question, @groups, @given) }
   claim every j in 0..@open.size {
     every i in 0..j { are_apart(@open[i], @open[j]) }
@@ -60,6 +63,7 @@ pub fn Session.receive(edit self, request: Request) -> List<Reply> {
     @keeps_handles(old self, none)
   }
 
+  // The client holds only the handles that it was sent, and is never sent one twice.
   claim @has_given(old self, result)
 
   // A question gets the response that's promised for it, given what its handle names now.
@@ -67,9 +71,10 @@ pub fn Session.receive(edit self, request: Request) -> List<Reply> {
     @has_responded(old self, id, question, result)
   }
 
+  // Credit goes to the listing that it names.
   claim if request is :credit(id, credit) { @has_granted(old self, id, credit, result) }
 
-  // Any other line is turned down, and gets no elements and no true or false answer.
+  // A faulty line, or a question whose number is in use, gets just an error.
   claim match request {
     :ask(id, _) | :malformed_question(id, _) if (old self).open_count(id) > 0 =>
       result is [:id_in_use(used)] and used == id
@@ -85,6 +90,7 @@ pub fn Session.receive(edit self, request: Request) -> List<Reply> {
       or identical(@pending(id), (old self).pending(id))
   }
 
+  // A cancel always ends its question, if that's open.
   claim if request is :cancel(id) {
     if (old self).open_count(id) == 0 {
       result.is_empty()
@@ -93,7 +99,7 @@ pub fn Session.receive(edit self, request: Request) -> List<Reply> {
     }
   }
 
-  // A cancel ends its own question, and leaves every other one as it was, along with its group.
+  // A cancel leaves every other question as it was, along with its group.
   // It leaves the groups that the client holds alone too.
   claim if request is :cancel(id) {
     @held == old @held
@@ -374,6 +380,7 @@ fn Session.give_turn(edit self, take question: OpenQuestion) -> List<Reply> {
   replies
 }
 
+// Does a slice of the job, unless its chain isn't finished.
 fn OpenQuestion.take_turn(edit self, group: Group) -> Turn {
   proved require @job.serves(@pending, group)
   claim @id == old @id and @handle == old @handle
