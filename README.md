@@ -95,8 +95,8 @@ Proved, of a connection:
   stops only when every open question is a listing that has used its credit.
 - A question with a free number, a held handle and valid arguments gets no error but `not-a-member`,
   `out-of-memory`, or `too-many-…` when that quota is full.
-- Once a chain is finished, its `size`, `contains` and `elements` never get `out-of-memory`. The first
-  two are answered in one turn, and a listing that has credit sends something or ends in each.
+- Once a chain is finished, its `size`, `contains` and `elements` never get `out-of-memory`. The
+  first two are answered in one turn, and a listing that has credit sends something or ends in each.
 - No index, lookup or arithmetic in src/ can panic, apart from counters that would have to pass
   2^56, and a run-time check that memory adds up to less than 2^63 bytes. That leaves out the
   libraries, and the process running out of memory.
@@ -110,8 +110,8 @@ Only tested:
 - The order of a listing, that a handle from another connection is refused, the time limits and the
   network. The 24 hours are tested only on a connection that has no build under way.
 
-The tests compare whole conversations with groups that are multiplied out by brute force, check known
-sizes such as M24's and Rubik's cube's, and run the built server on its largest requests.
+The tests compare whole conversations with groups that are multiplied out by brute force, check
+known sizes such as M24's and Rubik's cube's, and run the built server on its largest requests.
 
 ## The code
 | In src/ | Has |
