@@ -62,6 +62,15 @@ fn check_hanging_up(edit client: Connection) {
   panic("expected the server to hang up too, and not to send {line}")
 }
 
+// Each blank line is followed by a slice of the build, so they take many seconds in all.
+fn check_prompt_reply(edit client: Connection) {
+  slow = make_group(edit client, symmetric(700))
+  start = Clock.monotonic()
+  reply = ask(edit client, "1 orbits {slow}{"\n".repeat(60_000)}")
+  check(reply == "1 ok {points(700)}", "the orbits")
+  check(Clock.monotonic() - start < 3s, "a reply not to wait for the lines after its question")
+}
+
 fn check_long_listing(edit client: Connection) {
   client.send("1 elements {make_group(edit client, symmetric(9))} 1000\n")
   var elements = Set<Text>()
@@ -127,6 +136,10 @@ fn main() {
   small_server = start_server(port, "400M")
   with_client(port, client => check_memory_shortage(edit client))
   check(exec.stop(small_server, :term, 10s) is :exited(0), "a clean stop")
+
+  busy_server = start_server(port, "2G")
+  with_client(port, client => check_prompt_reply(edit client))
+  _ = exec.stop(busy_server, :kill, 10s)
 
   server = start_server(port, "2G")
   with_client(port, client => check_hanging_up(edit client))
