@@ -25,6 +25,10 @@ pub const options: listener.Options = listener.Options {
 
 // Takes turns between reading a line and doing a slice of work, so that neither holds up the other.
 pub fn handle_connection(edit connection: listener.Connection) {
+  // No reply is left in the listener's buffer while the session does something else.
+  claim before Session.receive(_, _) { has_flushed_replies() }
+  claim before Session.work(_, _) { has_flushed_replies() }
+
   var session = Session.new("g{codec.hex(Random.bytes(6))}-")
   loop {
     connection.mark_idle()
@@ -43,6 +47,10 @@ pub fn handle_connection(edit connection: listener.Connection) {
     send_replies(edit connection, session.work(effort_per_slice))
     if not tasks.yield_now() { fail listener.EndReason.draining }
   }
+}
+
+spec fn has_flushed_replies() -> Bool {
+  after listener.Connection.send returned _ { listener.Connection.flush returned _ }
 }
 
 // At three quarters of the process's limit the runtime ends large connections, with all of their
