@@ -64,6 +64,7 @@ fn is_memory_short() -> Bool {
 fn send_replies(edit connection: listener.Connection, replies: [Reply]) {
   if replies.is_empty() { return }
   connection.send(replies.map(reply => "{reply_text(reply)}\n").join(""))
+  connection.flush()  // Or else they'd wait for every line that has already arrived.
   connection.mark_idle()
 }
 
