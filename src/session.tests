@@ -251,6 +251,16 @@ test "a finished chain holds memory until its group is released" {
   expect session.say("6 size g3") + session.settle() == ["6 ok 300"]
 }
 
+test "a question that's asked and then canceled doesn't cost its group the chain" {
+  line = each("stabilizer g1 1", "subgroup g1{" ()".repeat(300)}")
+  var session = session_with(["300 {known.cycle(1, 300)}"], Quota { memory: 300_000 })
+  var lines = session.say("1 size g1") + session.say("2 {line}")
+  for _ in 0..40 { lines.append(session.work(10_000).map(reply_text)) }
+  lines.append(session.say("cancel 2") + session.settle())
+  expect lines.has("1 ok 300")
+  expect session.say("3 status g1") == ["3 ok ready"]
+}
+
 // Returns how many slices of work it takes to finish the chains.
 fn slices_to_build(descriptions: [Str]) -> Int {
   var session = session_with(descriptions), slices = 0
