@@ -261,6 +261,57 @@ test "a question that's asked and then canceled doesn't cost its group the chain
   expect session.say("3 status g1") == ["3 ok ready"]
 }
 
+// What a client may do with a group while its chain is being built.
+type Meddling =
+  | stabilizer(u8)
+  | subgroup(perm_count: u8)
+  | contains(times: u8)
+  | cancel(which: u8)
+  | work(slices: u8)
+
+// Returns the lines that the session sends meanwhile. The questions are numbered from 100.
+fn Session.meddle(edit self, handle: Str, steps: [Meddling]) -> List<Text> {
+  var lines = List<Text>(), asked = 0
+  for step in steps {
+    var questions = List<Text>()
+    match step {
+      :stabilizer(point) => questions.push("stabilizer {handle} {Int(point) + 1}")
+      :subgroup(perm_count) => questions.push("subgroup {handle}{" ()".repeat(perm_count)}")
+      :contains(times) => questions.grow_by(times, "contains {handle} ()")
+      :cancel(which) => lines.append(@say("cancel {100 + which % (asked + 1)}"))
+      :work(slices) => for _ in 0..slices { lines.append(@work(0).map(reply_text)) }
+    }
+
+    for question in questions {
+      lines.append(@say("{100 + asked} {question}"))
+      asked += 1
+    }
+  }
+
+  lines
+}
+
+test "a chain that fits is finished, whatever is asked or canceled meanwhile" (
+  steps: List<Meddling>,
+) {
+  description = "300 {known.cycle(1, 300)}"
+  var session = session_with([description, description], Quota { memory: 460_000 })
+  expect session.say("1 size g1") + session.say("2 size g2") == []
+  expect session.say("3 release g2") == ["3 ok"]
+  lines = session.meddle("g1", steps) + session.settle()
+  expect lines.has("1 ok 300") and lines.has("2 ok 300")
+  expect session.open.is_empty()
+}
+
+test "a chain that doesn't fit costs no small question its answer" {
+  var session = session_with([known.symmetric(1000), known.mathieu_24], Quota { memory: 300_000 })
+  expect session.say("1 size g1") == []
+  var lines = session.say("2 stabilizer g2 1") + session.say("3 subgroup g2 ()")
+  while lines.is_empty() { lines.append(session.work(0).map(reply_text)) }
+  expect lines == ["1 {out_of_memory}"]
+  expect session.settle().sorted() == ["2 ok g3", "3 ok g4"]
+}
+
 // Returns how many slices of work it takes to finish the chains.
 fn slices_to_build(descriptions: [Str]) -> Int {
   var session = session_with(descriptions), slices = 0
