@@ -25,6 +25,8 @@
   build of its own, which counts toward the quotas and which a cancel drops.
 - When a connection's groups outgrow its memory, its largest unfinished chain is abandoned. That
   group still answers questions about orbits, and those that need its chain get `out-of-memory`.
+- What open questions hold, such as a stabilizer's build, never counts against a chain. It may take
+  the connection an eighth over its memory, and then the one that holds most gets `out-of-memory`.
 - Once the server has used three fifths of its memory, each connection may grow only to 4 MiB.
 - With 1,000 questions open, any other that needs a chain is refused, even if that chain is ready.
 - A connection's builds share its time equally, and its questions take turns.

@@ -21,6 +21,9 @@ type OpenQuestion { id: Id, handle: Handle, job: Job, pending: ProofOnly<Pending
 
 type Outcome = answered(Answer) | opened(Handle, Job)
 
+// What has to give up its memory before the builds can go on.
+type Burden = build(Handle) | question(position: Size)
+
 pub const max_memory = 512 << 20
 
 pub data Quota { groups: Size = 1000, open_questions: Size = 1000, memory: Size = max_memory }
@@ -283,7 +286,8 @@ pub fn Session.has_work(self) -> Bool {
   @build_count() > 0 or @open.any(question => @can_proceed(question))
 }
 
-// Shares `effort` among the unfinished chains, and then gives one question a turn.
+// Shares `effort` among the unfinished chains, and then gives one question a turn. If the
+// builds have outgrown the quota, it makes room instead.
 pub fn Session.work(edit self, effort: Size) -> List<Reply> {
   // All that's sent is for one open question, and is true of the group that it was asked about.
   claim (result.is_empty() and identical(@open, old @open)) or any question in old @open {
@@ -304,11 +308,37 @@ pub fn Session.work(edit self, effort: Size) -> List<Reply> {
     @open_count(id) + answer_count(result, id) == (old self).open_count(id)
   }
 
-  @build_chains(effort)
-  position = @open.find_where(question => @can_proceed(question)) else return []
+  position = match take @burden() {
+    none => {
+      @build_chains(effort)
+      @open.find_where(question => @can_proceed(question)) else return []
+    }
+    some(:build(handle)) => {
+      @abandon_build(handle)
+      return []
+    }
+    some(:question(heaviest)) => heaviest
+  }
+
   spec next = @open[position]
   prove identical((old self).pending(next.id), some(next.pending))
-  @give_turn(@open.remove(position))
+  @serve_or_refuse(@open.remove(position))
+}
+
+// A question that's picked while its chain is unfinished was picked for the memory that it holds.
+fn Session.serve_or_refuse(edit self, take question: OpenQuestion) -> List<Reply> {
+  proved require @can_open(question)
+  claim @has_served(old self, (old question).id, (old question).pending, result)
+  claim @keeps_others(old self, (old question).id)
+  claim @keeps_handles(old self, none) and @has_given(old self, result)
+  claim @has_taken_on(old self, (old question).id, result)
+
+  prove (question.job is :stabilizer) == (question.pending.wanted is :stabilizer(_))
+  if @groups[question.handle].status() is :building {
+    return [@close(question, :refused(:out_of_memory))]
+  }
+
+  @give_turn(question)
 }
 
 fn Session.build_chains(edit self, effort: Size) {
@@ -318,16 +348,21 @@ fn Session.build_chains(edit self, effort: Size) {
   if build_count == 0 { return }
   for _, edit group in @groups { group.build(effort / build_count) }
   proof jobs_survive(@open, old @groups, @groups)
-  if not @has_room_for(0) { @abandon_largest_build() }
 }
 
 fn Session.build_count(self) -> Size { @groups.count((_, group) => group.status() is :building) }
 
 fn Session.has_room_for(self, bytes: Int) -> Bool {
-  var total = bytes
+  var total = @memory()
+  add_memory(edit total, bytes)
+  total <= @quota.memory
+}
+
+fn Session.memory(self) -> Int {
+  var total = 0
   for question in @open { add_memory(edit total, @job_memory(question)) }
   for _, group in @groups { add_memory(edit total, group.memory()) }
-  total <= @quota.memory
+  total
 }
 
 fn Session.job_memory(self, question: OpenQuestion) -> Int {
@@ -336,14 +371,60 @@ fn Session.job_memory(self, question: OpenQuestion) -> Int {
   question.job.memory(@groups[question.handle].degree)
 }
 
-fn Session.abandon_largest_build(edit self) {
+// The memory that's held for this question alone.
+fn Session.question_memory(self, question: OpenQuestion) -> Int {
+  proved require @groups.has(question.handle)
+
+  if question.job is :stabilizer {
+    @groups[question.handle].memory()
+  } else {
+    @job_memory(question)
+  }
+}
+
+// The groups that the client was given handles to, which leaves out stabilizers that are under way.
+fn Session.client_handles(self) -> List<Handle> {
+  stabilizers = Set.of(@open.filter_map(question => if question.job is :stabilizer {
+    question.handle
+  } else {
+    none
+  }))
+
+  @groups.keys().filter(handle => not stabilizers.has(handle))
+}
+
+fn Session.client_memory(self) -> Int {
+  var total = 0
+  for handle in @client_handles() { add_memory(edit total, @groups[handle].memory()) }
+  total
+}
+
+// A refused question can be asked again, but an abandoned chain is lost to every question. So what
+// the questions hold never counts against a chain.
+fn Session.burden(self) -> Burden? {
+  if @build_count() == 0 { return none }
+  memory = @memory()
+  if memory <= @quota.memory { return none }
+
+  if @client_memory() > @quota.memory {
+    building = @client_handles().filter(handle => @groups[handle].status() is :building)
+    if building.max_by(handle => @groups[handle].memory()) is some(largest) {
+      return :build(largest)
+    }
+  }
+
+  // Without this margin, a chain that will never fit would push out every question on its way up.
+  if memory <= @quota.memory + @quota.memory / 8 { return none }
+  heaviest = try @open.find_max_by(question => @question_memory(question))
+  :question(heaviest)
+}
+
+fn Session.abandon_build(edit self, handle: Handle) {
+  proved require @groups.has(handle)
   claim @has_only_built(old self)
 
-  building = @groups.keys().filter(handle => @groups[handle].status() is :building)
-  if building.max_by(handle => @groups[handle].memory()) is some(largest) {
-    @groups[largest].abandon_build()
-    proof jobs_survive(@open, old @groups, @groups)
-  }
+  @groups[handle].abandon_build()
+  proof jobs_survive(@open, old @groups, @groups)
 }
 
 fn Session.can_proceed(self, question: OpenQuestion) -> Bool {
