@@ -114,6 +114,7 @@ pub fn Group.chain(self) -> read Chain? {
 // Does a slice of the work on the chain, if there's any left.
 pub fn Group.build(edit self, effort: Size) {
   claim @continues(old self)
+  claim (@status() is :abandoned) == ((old self).status() is :abandoned)
 
   if edit @progress is :building(builder) {
     builder.advance(effort)

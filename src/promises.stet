@@ -165,6 +165,16 @@ pub spec fn Session.is_ready(self, handle: Handle) -> Bool {
   @groups.get(handle) is some(group) and group.status() is :ready
 }
 
+pub spec fn Session.is_abandoned(self, handle: Handle) -> Bool {
+  @groups.get(handle) is some(group) and group.status() is :abandoned
+}
+
+pub spec fn Session.abandons_nothing(self, before: Session) -> Bool {
+  every handle: Handle {
+    if @is_abandoned(handle) { before.is_abandoned(handle) }
+  }
+}
+
 pub spec fn elements_for(replies: [Reply], id: Id) -> [Perm] {
   replies.filter_map(reply => if reply is :element(listing, perm) and listing == id {
     perm
@@ -198,8 +208,17 @@ pub spec fn Session.has_served(
 // True if the answer is a true one, or else refuses the question for want of room.
 pub spec fn Session.has_ended(self, before: Session, pending: Pending, answer: Answer) -> Bool {
   pending.is_answered_by(answer, @members_given(answer))
-    or (answer is :refused(:out_of_memory) and not before.is_ready(pending.handle))
+    or (answer is :refused(:out_of_memory) and before.may_lack_memory_for(pending))
     or (pending.makes_group() and before.has_no_room(answer))
+}
+
+// A size or a listing holds no memory of its own, so it waits for as long as its chain is kept.
+pub spec fn Session.may_lack_memory_for(self, pending: Pending) -> Bool {
+  if pending.wanted is :size | :elements {
+    @is_abandoned(pending.handle)
+  } else {
+    not @is_ready(pending.handle)
+  }
 }
 
 // True if a turn that sent `elements`, and no answer, has done less than a finished chain allows.

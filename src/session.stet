@@ -66,6 +66,9 @@ pub fn Session.receive(edit self, request: Request) -> List<Reply> {
     @keeps_handles(old self, none)
   }
 
+  // No request costs any group its chain, even one that has been released.
+  claim @abandons_nothing(old self)
+
   // The client holds only the handles that it was sent, and is never sent one twice.
   claim @has_given(old self, result)
 
@@ -144,6 +147,7 @@ fn Session.ask(edit self, id: Id, question: Question) -> List<Reply> {
   claim @has_responded(old self, id, question, result) and @keeps_others(old self, id)
   claim @keeps_handles(old self, released_by(question)) and @has_given(old self, result)
   claim @has_taken_on(old self, id, result)
+  claim @abandons_nothing(old self)
 
   outcome = @begin(question) catch e {
     match e {
@@ -167,6 +171,7 @@ fn Session.admit(edit self, take question: OpenQuestion) -> List<Reply> {
   claim @keeps_others(old self, (old question).id)
   claim @keeps_handles(old self, none) and @has_given(old self, result)
   claim @has_taken_on(old self, (old question).id, result)
+  claim @abandons_nothing(old self)
 
   if @open.size >= @quota.open_questions {
     return [@close(question, :refused(:too_many_questions))]
@@ -301,6 +306,9 @@ pub fn Session.work(edit self, effort: Size) -> List<Reply> {
     @named(handle) is some(group) and group.continues((old @groups)[handle])
   }
 
+  // A chain is given up only if the client's own groups are over the quota, whatever it has asked.
+  claim @abandons_nothing(old self) or (old self).client_memory() > old @quota.memory
+
   claim @has_given(old self, result)
 
   // No question is answered twice, or dropped without an answer.
@@ -328,10 +336,12 @@ pub fn Session.work(edit self, effort: Size) -> List<Reply> {
 // A question that's picked while its chain is unfinished was picked for the memory that it holds.
 fn Session.serve_or_refuse(edit self, take question: OpenQuestion) -> List<Reply> {
   proved require @can_open(question)
+  proved require @can_proceed(question) or question.job is not :size | :elements(_)
   claim @has_served(old self, (old question).id, (old question).pending, result)
   claim @keeps_others(old self, (old question).id)
   claim @keeps_handles(old self, none) and @has_given(old self, result)
   claim @has_taken_on(old self, (old question).id, result)
+  claim @abandons_nothing(old self)
 
   prove (question.job is :stabilizer) == (question.pending.wanted is :stabilizer(_))
   if @groups[question.handle].status() is :building {
@@ -342,7 +352,7 @@ fn Session.serve_or_refuse(edit self, take question: OpenQuestion) -> List<Reply
 }
 
 fn Session.build_chains(edit self, effort: Size) {
-  claim @has_only_built(old self)
+  claim @has_only_built(old self) and @abandons_nothing(old self)
 
   build_count = @build_count()
   if build_count == 0 { return }
@@ -402,6 +412,13 @@ fn Session.client_memory(self) -> Int {
 // A refused question can be asked again, but an abandoned chain is lost to every question. So what
 // the questions hold never counts against a chain.
 fn Session.burden(self) -> Burden? {
+  claim match result {
+    some(:build(handle)) => @groups.has(handle) and @client_memory() > @quota.memory
+    some(:question(position)) =>
+      position < @open.size and @open[position].job is not :size | :elements(_)
+    none => true
+  }
+
   if @build_count() == 0 { return none }
   memory = @memory()
   if memory <= @quota.memory { return none }
@@ -416,7 +433,7 @@ fn Session.burden(self) -> Burden? {
   // Without this margin, a chain that will never fit would push out every question on its way up.
   if memory <= @quota.memory + @quota.memory / 8 { return none }
   heaviest = try @open.find_max_by(question => @question_memory(question))
-  :question(heaviest)
+  if @question_memory(@open[heaviest]) > 0 { :question(heaviest) } else { none }
 }
 
 fn Session.abandon_build(edit self, handle: Handle) {
@@ -445,6 +462,7 @@ fn Session.give_turn(edit self, take question: OpenQuestion) -> List<Reply> {
   claim @keeps_others(old self, (old question).id)
   claim @keeps_handles(old self, none) and @has_given(old self, result)
   claim @has_taken_on(old self, (old question).id, result)
+  claim @abandons_nothing(old self)
 
   group = @groups[question.handle]
   if group.status() is :abandoned { return [@close(question, :refused(:out_of_memory))] }
