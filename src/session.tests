@@ -1,3 +1,4 @@
+import tasks
 import ./known
 import ./protocol { parse_request, reply_text }
 
@@ -310,6 +311,38 @@ test "a chain that doesn't fit costs no small question its answer" {
   while lines.is_empty() { lines.append(session.work(0).map(reply_text)) }
   expect lines == ["1 {out_of_memory}"]
   expect session.settle().sorted() == ["2 ok g3", "3 ok g4"]
+}
+
+// The test fails if `work` really takes more than 4 MiB, whatever a session has counted.
+fn in_little_memory(work: concurrent fn()) {
+  tasks.isolated(limits: tasks.Limits { memory: 4 << 20 }, work)
+}
+
+test "permutations that are over the quota are refused before they fill the memory" {
+  line = each("group 10000", "subgroup g1")
+  in_little_memory(() => {
+    var session = session_with(["10000"], Quota { memory: 1 << 20 })
+    expect session.say("1 {line}{" ()".repeat(1000)}") == ["1 {out_of_memory}"]
+    expect session.say("2 {line}{" ()".repeat(999)} (0)")[0].starts_with("2 error bad-request ")
+  })
+}
+
+test "membership questions count toward the quota while they wait" {
+  in_little_memory(() => {
+    var session = session_with(["10000 (1,2)"], Quota { memory: 1 << 20 })
+    var lines = List<Text>()
+    for id in 0..1000 { lines.append(session.say("{id} contains g1 ()")) }
+    lines.append(session.settle())
+    expect lines.size == 1000 and lines.has("30 ok true") and lines.has("60 {out_of_memory}")
+  })
+}
+
+test "a line of very many words is refused before they fill the memory" {
+  in_little_memory(() => {
+    var session = session_with([])
+    expect session.say("1 group 1{" a".repeat(500_000)}")
+      == ["1 error bad-request a group may have at most 1000 starting permutations"]
+  })
 }
 
 // Returns how many slices of work it takes to finish the chains.
