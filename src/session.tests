@@ -345,6 +345,33 @@ test "a line of very many words is refused before they fill the memory" {
   })
 }
 
+table Verb   | start: Str        | takes_many: Bool {
+  group      | "group 10000"     | true
+  subgroup   | "subgroup g1"     | true
+  contains   | "contains g1 ()"  | false
+  stabilizer | "stabilizer g1 1" | false
+  elements   | "elements g1 0"   | false
+  size       | "size g1"         | false
+}
+
+// A burst is `count` questions, or else one question with that many permutations.
+type Burst { verb: Verb, count: u8, is_one_line: Bool, slices_after: u8 }
+
+test "whatever is asked, a session really takes little more than its quota" (bursts: [Burst; 3]) {
+  in_little_memory(() => {
+    var session = session_with(["10000 (1,2) (1,2,3,4)"], Quota { memory: 1 << 20 }), id = 0
+    for Burst { verb, count, is_one_line, slices_after } in bursts {
+      perm_count = if not verb.takes_many { 0 } else if is_one_line { Int(count) } else { 1 }
+      for _ in 0..if is_one_line { 1 } else { Int(count) } {
+        id += 1
+        _ = session.say("{id} {verb.start}{" (1,2)".repeat(perm_count)}")
+      }
+
+      for _ in 0..slices_after { _ = session.work(10_000) }
+    }
+  })
+}
+
 // Returns how many slices of work it takes to finish the chains.
 fn slices_to_build(descriptions: [Str]) -> Int {
   var session = session_with(descriptions), slices = 0
