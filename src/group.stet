@@ -51,7 +51,7 @@ pub spec fn Group.starts_at(self, point: Point) -> Bool {
 
 pub fn Group.new(degree: Degree, take perms: List<Perm>) -> Group {
   require perms.all(perm => perm.images.size == degree)
-  claim result.members().are_generated_by(degree, old perms)
+  claim result.members().are_generated_by(degree, old perms) and result.status() is :building
 
   var generators = List<Frozen<Perm>>()
   for perm in take perms { generators.push(Frozen.of(perm)) }
@@ -65,6 +65,7 @@ pub fn Group.rebased(self, point: Point) -> Group {
   claim result.degree == @degree
     and result.generators == @generators
     and result.first_base() == point
+    and result.status() is :building
 
   progress = Progress.building(Builder.starting_at(point, @degree, @generators))
   Group { degree: @degree, orbits: @orbits, generators: @generators, progress }

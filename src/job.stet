@@ -64,9 +64,13 @@ pub spec fn Ending.suits(self, pending: Pending, group: Group) -> Bool {
   }
 }
 
-// About how many bytes the job holds, if that's more than the limit on open questions allows for.
+// About how many bytes the job's permutations hold.
 pub fn Job.memory(self, degree: Degree) -> Int {
-  if self is :subgroup(generators, _) { generators.size * perm_memory(degree) } else { 0 }
+  match self {
+    :contains(_) => perm_memory(degree)
+    :subgroup(generators, _) => generators.size * perm_memory(degree)
+    :size | :elements(_) | :stabilizer => 0
+  }
 }
 
 pub fn Job.take_turn(edit self, chain: Chain) -> Turn {

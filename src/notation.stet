@@ -53,14 +53,32 @@ pub fn parse_perm(text: Str, degree: Degree) -> Perm {
   perm
 }
 
+spec fn is_perm(text: Str, degree: Degree) -> Bool {
+  _ = parse_perm(text, degree) catch _ { return false }
+  true
+}
+
+pub spec fn are_perms(texts: [Text], degree: Degree) -> Bool {
+  opaque
+  every text in texts { is_perm(text, degree) }
+}
+
 pub fn parse_perms(texts: [Text], degree: Degree) -> List<Perm> {
   claim never panics
   claim terminates
+  claim succeeds == are_perms(texts, degree)
   claim if succeeds {
     result.size == texts.size and every perm in result { perm.images.size == degree }
   }
 
   texts.map(text => parse_perm(text, degree))
+}
+
+// Fails as `parse_perms` does, but holds only one permutation at a time.
+pub fn check_perms(texts: [Text], degree: Degree) {
+  claim succeeds == are_perms(texts, degree)
+
+  for text in texts { _ = parse_perm(text, degree) }
 }
 
 // Each cycle starts at its smallest point, and the cycles are in the order of those points, so two

@@ -83,6 +83,15 @@ pub spec fn Session.wanting(self, handle: Handle, wanted: Wanted) -> Pending fai
   Pending { handle, members: @subject(handle).members(), wanted }
 }
 
+// Returns none unless the question has a list of permutations, and their degree is known.
+pub spec fn Session.has_valid_perms(self, question: Question) -> Bool? {
+  match question {
+    :group(degree, texts) => are_perms(texts, degree)
+    :subgroup(handle, texts) => are_perms(texts, (try @named(handle)).degree)
+    else => none
+  }
+}
+
 // The answer, if `replies` are just one answer to this question.
 pub spec fn only_answer(replies: [Reply], id: Id) -> Answer? {
   if replies is [:answer(answered, answer)] and answered == id { answer } else { none }
@@ -97,6 +106,13 @@ pub spec fn Session.has_responded(
   replies: [Reply],
 ) -> Bool {
   answer = only_answer(replies, id)
+
+  // These two refusals come before the list of permutations is made, since it may not fit.
+  if before.has_valid_perms(question) is some(is_valid) {
+    if not is_valid { return answer is some(:refused(:bad_request(_))) }
+    if answer is some(:refused(:out_of_memory)) { return true }
+  }
+
   meaning = before.meaning(question) catch e {
     return match e {
       NotationError(_) => answer is some(:refused(:bad_request(_)))

@@ -6,6 +6,7 @@ import ./notation { perm_text, point_text }
 import ./perm { Degree, Perm, Point, max_degree }
 
 pub const max_generators = 1000
+const max_words = max_generators + 3  // as in `N group DEGREE PERM…`
 
 // The client numbers each question, and every reply to it begins with that number.
 pub type Id = Int where it >= 0
@@ -57,7 +58,7 @@ type Malformed { why: Text }
 
 // Returns none if the line isn't of this protocol at all.
 pub fn parse_request(line: Str) -> Request? {
-  words = line.words().list()
+  words = first_words(line, max_words + 1)  // One too many is enough to refuse it.
   match words {
     ["cancel", word] if parse_count(word) is some(id) => :cancel(id)
     ["cancel", ..] => :malformed_message("cancel takes a question's number")
@@ -70,6 +71,16 @@ pub fn parse_request(line: Str) -> Request? {
       :ask(id, parse_question(words[1..])) catch Malformed { why } { :malformed_question(id, why) }
     }
   }
+}
+
+fn first_words(line: Str, count: Size) -> List<Str> {
+  var words = List<Str>()
+  for word in line.words() {
+    if words.size == count { break }
+    words.push(word)
+  }
+
+  words
 }
 
 fn parse_question(words: [Str]) -> Question {

@@ -10,8 +10,8 @@ import ./group { Group, Status }
 import ./job { Ending, Job, Turn }
 import ./listing { Credit, Listing }
 import ./members { Members }
-import ./memory { add_memory }
-import ./notation { NotationError, parse_perm, parse_perms, parse_point }
+import ./memory { add_memory, perm_memory }
+import ./notation { NotationError, are_perms, check_perms, parse_perm, parse_perms, parse_point }
 import ./pending { Pending, Wanted }
 import ./perm { Degree, Perm, Point }
 import ./protocol { Answer, Handle, Id, Question, Refusal, Reply, Request }
@@ -178,7 +178,8 @@ fn Session.admit(edit self, take question: OpenQuestion) -> List<Reply> {
   }
 
   memory = @job_memory(question)
-  if memory > 0 and not @has_room_for(memory) {
+  ends_at_once = question.job is :contains(_) and @can_proceed(question)
+  if memory > 0 and not ends_at_once and not @has_room_for(memory) {
     return [@close(question, :refused(:out_of_memory))]
   }
 
@@ -187,8 +188,11 @@ fn Session.admit(edit self, take question: OpenQuestion) -> List<Reply> {
 
 // Answers a question that needs no chain, and works out the job of one that does.
 fn Session.begin(edit self, question: Question) -> Outcome {
+  claim @abandons_nothing(old self) and @keeps_handles(old self, released_by(question))
+
   match question {
     :group(degree, texts) => {
+      @check_room_for_perms(texts, degree)
       group = Group.new(degree, parse_perms(texts, degree))
       :answered(@hand_over(@add_group(group)))
     }
@@ -212,8 +216,11 @@ fn Session.begin(edit self, question: Question) -> Outcome {
       _ = @group(handle)
       :opened(handle, :elements(Listing.new(credit)))
     }
-    :subgroup(handle, texts) =>
-      :opened(handle, :subgroup(parse_perms(texts, @group(handle).degree), 0))
+    :subgroup(handle, texts) => {
+      degree = @group(handle).degree
+      @check_room_for_perms(texts, degree)
+      :opened(handle, :subgroup(parse_perms(texts, degree), 0))
+    }
 
     // The client doesn't hold the new group until it's finished, so a cancel drops only that one.
     :stabilizer(handle, point) => {
@@ -226,6 +233,13 @@ fn Session.begin(edit self, question: Question) -> Outcome {
 fn Session.group(self, handle: Str) -> read Group {
   if not @held.has(handle) { fail Refusal.unknown_handle }
   @groups[handle]
+}
+
+// A permutation may take thousands of times the memory of its text, so the quota comes first.
+fn Session.check_room_for_perms(self, texts: [Text], degree: Degree) {
+  if @has_room_for(texts.size * perm_memory(degree)) { return }
+  check_perms(texts, degree)
+  fail Refusal.out_of_memory
 }
 
 fn Session.add_group(edit self, take group: Group) -> Handle {
