@@ -117,6 +117,15 @@ fn check_memory_shortage(edit client: Connection) {
   check_size(edit client, 50)
 }
 
+// This client holds about 10 MB, and its build outlasts the other client's shortage.
+fn check_bystander(edit client: Connection, port: net.Port) {
+  cyclic = make_group(edit client, "2000 ({points(2000)})")
+  check(ask(edit client, "1 size {cyclic}") == "1 ok 2000", "a cyclic group's size")
+  slow = make_group(edit client, symmetric(300))
+  with_client(port, other => check_memory_shortage(edit other))
+  check(ask(edit client, "2 status {slow}") == "2 ok building", "a small client to keep its build")
+}
+
 fn start_server(port: net.Port, memory: Setting) -> exec.Child {
   program = Env.get("PROGRAM") else panic("PROGRAM isn't set")
   command = exec.any_program(program, ["--listen", "127.0.0.1:{port}"])
@@ -134,7 +143,7 @@ fn start_server(port: net.Port, memory: Setting) -> exec.Child {
 fn main() {
   port = settings.port("PORT") else panic("PORT isn't set")
   small_server = start_server(port, "400M")
-  with_client(port, client => check_memory_shortage(edit client))
+  with_client(port, client => check_bystander(edit client, port))
   check(exec.stop(small_server, :term, 10s) is :exited(0), "a clean stop")
 
   busy_server = start_server(port, "2G")
