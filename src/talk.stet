@@ -33,7 +33,7 @@ pub fn handle_connection(edit connection: listener.Connection) {
   loop {
     connection.mark_idle()
     input = connection.read_line_or(max_line_size, never_woken, () => session.has_work())
-    session.quota.memory = if is_memory_short() { assured_memory } else { max_memory }
+    session.quota.memory = current_quota()
     if input is some(line) and not line.trim().is_empty() {
       // The client may be speaking some other protocol, so it gets no second try.
       request = parse_request(line.utf8_lossy())
@@ -55,10 +55,27 @@ spec fn has_flushed_replies() -> Bool {
 
 // At three quarters of the process's limit the runtime ends large connections, with all of their
 // groups. Stopping well short of that costs a client only the chain that was growing.
-fn is_memory_short() -> Bool {
-  runtime.read(:memory) is some(used)
-    and runtime.read(:memory_limit) is some(limit)
-    and used > limit / 5 * 3
+fn current_quota() -> Size {
+  used = runtime.read(:memory) else return max_memory
+  limit = runtime.read(:memory_limit) else return max_memory
+  quota_for((limit / 5 * 3).checked_sub(used) else panic("no machine holds 2^63 bytes"))
+}
+
+// How much each session may hold while the server has `room` bytes to spare.
+fn quota_for(room: Int) -> Size {
+  claim assured_memory <= result <= max_memory
+  claim if room < 0 { result == assured_memory }
+  claim if room >= max_memory { result == max_memory }
+
+  if room < 0 { assured_memory } else { max_memory }
+}
+
+// A session that's within its quota can't push one of half its size over the quota, even if it
+// grows by an eighth before the server's memory is measured again.
+claim every room: Size {
+  every large: Size {
+    if large <= quota_for(room) { large / 2 <= quota_for(room - large / 8) }
+  }
 }
 
 fn send_replies(edit connection: listener.Connection, replies: [Reply]) {
