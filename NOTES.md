@@ -27,7 +27,8 @@
   group still answers questions about orbits, and those that need its chain get `out-of-memory`.
 - What open questions hold, such as a stabilizer's build, never counts against a chain. It may take
   the connection an eighth over its memory, and then the one that holds most gets `out-of-memory`.
-- Once the server has used three fifths of its memory, each connection may grow only to 4 MiB.
+- The server gives three fifths of its memory to groups. A connection's memory is at most four times
+  what's left of that, so the largest give up their builds first. It's never less than 4 MiB.
 - With 1,000 questions open, any other that needs a chain is refused, even if that chain is ready.
 - A connection's builds share its time equally, and its questions take turns.
 - A listing's order is the same each time for one handle, and begins with the identity. Its cycles

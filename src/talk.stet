@@ -61,13 +61,14 @@ fn current_quota() -> Size {
   quota_for((limit / 5 * 3).checked_sub(used) else panic("no machine holds 2^63 bytes"))
 }
 
-// How much each session may hold while the server has `room` bytes to spare.
+// How much each session may hold while the server has `room` bytes to spare. It falls gradually, so
+// that the largest session is the first to give up a build.
 fn quota_for(room: Int) -> Size {
   claim assured_memory <= result <= max_memory
   claim if room < 0 { result == assured_memory }
   claim if room >= max_memory { result == max_memory }
 
-  if room < 0 { assured_memory } else { max_memory }
+  4 * room.clamp(assured_memory / 4, max_memory / 4)
 }
 
 // A session that's within its quota can't push one of half its size over the quota, even if it
