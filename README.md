@@ -35,7 +35,8 @@ of disjoint cycles, such as `(1,2,3)(4,5)`, and the identity is `()`.
 
 Begin each question with a number N of your choosing. You can ask more before the answers come, and
 they may come in any order. A question's last line is `N ok …`, `N error CODE …` or `N canceled`,
-and then its number is free again.
+and then its number is free again. Keep reading as you ask: the server doesn't read while its replies
+are backed up, and hangs up after a minute of that.
 
 | Question | Answer | Waits for a chain |
 |-|-|-|
@@ -65,6 +66,7 @@ Handles last until they're released or their connection ends. NOTES.md has the f
 A group may have 10,000 points and 1,000 starting permutations, and a line may have 4 MiB. Each
 connection may have 1,000 groups, 1,000 open questions and about 512 MiB of groups. A chain takes
 about 2 × DEGREE bytes for each point of each level's orbit. `STET_MEMORY=8G` limits the whole server.
+Give it at least 200 MB for each core, since reading the largest request takes about 30 MB.
 
 On one core, the symmetric group on 100 points takes under a second and the one on 200 points 2 to
 10 seconds, depending on the generators. The time grows with the fourth to sixth power of the points.
@@ -91,6 +93,8 @@ Proved, of a connection:
   finished chain stays finished.
 - A cancel ends its question with `canceled`. It leaves every other open question, those questions'
   groups and every group that the client holds exactly as they were.
+- No request abandons a chain, even a released group's. A build is abandoned only while the client's
+  own groups are over its memory, and only then can its `size` or `elements` get `out-of-memory`.
 - No question gets two final answers, or is dropped without one while its connection lasts. Work
   stops only when every open question is a listing that has used its credit.
 - A question with a free number, a held handle and valid arguments gets no error but `not-a-member`,
@@ -101,12 +105,19 @@ Proved, of a connection:
   2^56, and a run-time check that memory adds up to less than 2^63 bytes. That leaves out the
   libraries, and the process running out of memory.
 
+Proved, of the code around a session:
+- Whatever is sent is flushed to the socket before the next request or slice of work.
+- The formula for a connection's memory lets one that's within it grow by an eighth, without pushing
+  one of half its size over. Measuring the server's memory, and applying the formula, are only tested.
+
 Only tested:
 - Reading and writing lines and cycles. The claims take a permutation to be whatever `parse_perm`
   reads, and assume that it returns, as it must have for there to be a reply.
-- That every build ends, that every question gets its turn, and that the turns are fair.
-- That the quotas are enforced, that groups are freed, and when memory runs out. The proofs allow
-  `out-of-memory` for any question that makes a group or waits for an unfinished chain.
+- That every build, `subgroup` and `stabilizer` ends, that every question gets its turn, that the
+  turns are fair, and that a session with nothing to do rests.
+- That the quotas are enforced, that groups are freed, and how memory is counted, including which of
+  it is the client's own groups'. The proofs allow `out-of-memory` for any question that makes a
+  group, and for a `contains` that waits for its chain.
 - The order of a listing, that a handle from another connection is refused, the time limits and the
   network. The 24 hours are tested only on a connection that has no build under way.
 
