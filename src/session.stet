@@ -357,7 +357,6 @@ fn Session.serve_or_refuse(edit self, take question: OpenQuestion) -> List<Reply
   claim @has_taken_on(old self, (old question).id, result)
   claim @abandons_nothing(old self)
 
-  prove (question.job is :stabilizer) == (question.pending.wanted is :stabilizer(_))
   if @groups[question.handle].status() is :building {
     return [@close(question, :refused(:out_of_memory))]
   }
@@ -455,7 +454,6 @@ fn Session.abandon_build(edit self, handle: Handle) {
   claim @has_only_built(old self)
 
   @groups[handle].abandon_build()
-  proof jobs_survive(@open, old @groups, @groups)
 }
 
 fn Session.can_proceed(self, question: OpenQuestion) -> Bool {

@@ -81,9 +81,6 @@ proof fn is_not_entered(leaders: [Point], perm: Perm, leader: Int) {
   prove every x in points { 0 <= x < leaders.size and leaders[x] == leader }
   prove every x in 0..leaders.size { leaders[x] != leader or points.has(x) }
   pigeonhole(points, x => Int(perm.images.get(x) else 0), points)
-  prove every image in perm.images {
-    if leaders[image] == leader { points.has(image) }
-  }
 }
 
 proof fn recipe_keeps_leaders(
