@@ -4,7 +4,10 @@
 - **Should a group be shared between notebooks, or outlive its connection?** The spec doesn't say.
   Today a handle belongs to the connection that made it, and nothing is saved.
 - **Should callers sign in?** The spec names no accounts, so anyone who can reach the port may use
-  the server, within a quota for each connection.
+  the server, within a quota for each connection. A caller with many connections can fill its memory.
+- **Should a client that's waiting for an answer count as idle?** Today it's cut off 24 hours after
+  its last input, even during its build or its listing, unless it sends a blank line now and then.
+  Counting from the last work instead would let a client that has vanished keep a core busy.
 
 ## Rules that must always hold
 1. A size is the exact number of elements in my group, and never comes from an unfinished chain.

@@ -94,7 +94,7 @@ Proved, of a connection:
 - A cancel ends its question with `canceled`. It leaves every other open question, those questions'
   groups and every group that the client holds exactly as they were.
 - No request abandons a chain, even a released group's. A build is abandoned only while the client's
-  own groups are over its memory, and only then can its `size` or `elements` get `out-of-memory`.
+  own groups are over its memory. `size` and `elements` get `out-of-memory` only if theirs was.
 - No question gets two final answers, or is dropped without one while its connection lasts. Work
   stops only when every open question is a listing that has used its credit.
 - A question with a free number, a held handle and valid arguments gets no error but `not-a-member`,
