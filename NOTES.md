@@ -1,13 +1,7 @@
 # Notes
 
 ## Open questions
-- **Should a group be shared between notebooks, or outlive its connection?** The spec doesn't say.
-  Today a handle belongs to the connection that made it, and nothing is saved.
-- **Should callers sign in?** The spec names no accounts, so anyone who can reach the port may use
-  the server, within a quota for each connection. A caller with many connections can fill its memory.
-- **Should a client that's waiting for an answer count as idle?** Today it's cut off 24 hours after
-  its last input, even during its build or its listing, unless it sends a blank line now and then.
-  Counting from the last work instead would let a client that has vanished keep a core busy.
+None.
 
 ## Rules that must always hold
 1. A size is the exact number of elements in my group, and never comes from an unfinished chain.
@@ -18,18 +12,30 @@
 6. A question about orbits is answered at once, however long the chain takes.
 7. Each question gets exactly one final answer.
 8. A handle names the same group until I release it, and every answer is about that group.
+9. A handle from `closure`, `derived` or `stabilizer` names exactly that subgroup from the moment I
+   get it, never just the part found so far.
+10. `within` and `normal` say true just when it's so, of the groups that I named when I asked.
+11. A handle's generators make all of its group, and nothing more.
 
 ## Other rules
 - A handle has a random part, so one that's kept from an earlier connection is refused, and isn't
   taken for another group. A connection never reuses a handle.
 - Questions that were asked before a `release` are still answered. The group is freed, and its build
   stops, when the last of them ends. That's the way to stop a build that's taking too long.
-- A subgroup or a stabilizer is a group of its own, and outlives its parent. A stabilizer takes a
-  build of its own, which counts toward the quotas and which a cancel drops.
+- Every subgroup is a group of its own, with a new handle and its parent's degree, and outlives its
+  parent. `stabilizer`, `closure` and `derived` each take a build of their own, which counts toward
+  the quotas and which a cancel drops.
+- A stabilizer counts as one of the 1,000 groups from when it's asked for. Any other subgroup counts
+  from when it has been found, so that's when it may get `too-many-groups`.
+- `closure` and `derived` need their parent's chain, and `normal` needs both chains, so they get
+  `out-of-memory` once one is abandoned. `stabilizer` needs only its own.
+- A stabilizer's points are limited only by the size of a line. `closure` takes 1,000 permutations.
 - When a connection's groups outgrow its memory, its largest unfinished chain is abandoned. That
   group still answers questions about orbits, and those that need its chain get `out-of-memory`.
 - What open questions hold, such as a stabilizer's build, never counts against a chain. It may take
   the connection an eighth over its memory, and then the one that holds most gets `out-of-memory`.
+- A released group that only `closure`, `derived`, `within` or `normal` still needs counts as held by
+  those questions. `within A B` holds just A's generators, so it doesn't keep A's build going.
 - The server gives three fifths of its memory to groups. A connection's memory is at most four times
   what's left of that, so the largest give up their builds first. It's never less than 4 MiB.
 - With 1,000 questions open, any other that needs a chain is refused, even if that chain is ready.
