@@ -43,6 +43,7 @@ are backed up, and hangs up after a minute of that.
 | `N group DEGREE PERM…` | `N ok HANDLE` | no |
 | `N orbit HANDLE POINT` | `N ok 1,3,5` | no |
 | `N orbits HANDLE` | `N ok 1,3,5 2,6 4` | no |
+| `N generators HANDLE` | `N ok PERM…` | no |
 | `N status HANDLE` | `N ok building`, `N ok ready` or `N ok abandoned` | no |
 | `N release HANDLE` | `N ok` | no |
 | `N size HANDLE` | `N ok 7920`, with as many digits as it takes | yes |
@@ -50,6 +51,9 @@ are backed up, and hangs up after a minute of that.
 | `N subgroup HANDLE PERM…` | `N ok HANDLE`, if they're all members | yes |
 | `N stabilizer HANDLE POINT` | `N ok HANDLE`, for the elements that fix the point | yes |
 | `N elements HANDLE CREDIT` | `N element PERM` for each credit, and after the last, `N ok COUNT` | yes |
+
+A handle from `group` or `subgroup` has the generators that were sent, in order, with any repeats and
+identities. Any other has some list that generates exactly its group, which is the same each time.
 
 Two more messages are about a question that's open. They're ignored if it has already ended.
 - `credit N COUNT` lets listing N send that many more elements.

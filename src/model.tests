@@ -1,4 +1,5 @@
 // Runs whole conversations with a session, and checks each line against plain.tests.
+import ./notation { parse_perm }
 import ./plain { Images, SmallPoint, Swaps, perm_of, small_degree }
 import ./protocol { parse_request, reply_text }
 import ./session { Quota, Session }
@@ -20,6 +21,7 @@ type Step =
   | group(List<Swaps>)
   | ask(Number, which_group: u8, Ask)
   | ask_released(which_handle: u8)
+  | read_generators(which_group: u8)
   | cancel(Number)
   | credit(Number, u8)
   | work(effort: u8)
@@ -35,7 +37,8 @@ type Client {
   session: Session,
   groups: Map<Text, Set<Images>> = Map(),
   released: List<Text> = [],
-  orders: Map<Text, List<Text>> = Map(),  // as far as any listing of each handle has got
+  orders: Map<Text, List<Text>> = Map(),      // as far as any listing of each handle has got
+  generators: Map<Text, List<Text>> = Map(),  // the first reply that each handle gave
   open: Map<Int, Expected> = Map(),
 }
 
@@ -137,6 +140,16 @@ fn Client.ask(edit self, id: Int, handle: Text, ask: Ask) {
   if ask is :orbit(_) | :orbits | :release { expect not @open.has(id) }
 }
 
+fn Client.read_generators(edit self, handle: Text) {
+  lines = @say("9 generators {handle}")
+  expect lines.size == 1 and lines == @generators.get_or_insert(handle, lines)
+
+  words = lines[0].words().list()
+  expect words is ["9", "ok", ..]
+  perms = words[2..].map(word => parse_perm(word, small_degree).images)
+  expect plain.closure(small_degree, perms) == @groups[handle]
+}
+
 fn Client.grant(edit self, id: Int, amount: Int) {
   match edit (@open.get(id) else return @send("credit {id} {amount}")) {
     :listing(_, _, credit, _) => credit += amount
@@ -168,6 +181,9 @@ fn Client.take_step(edit self, step: Step) {
       @send("9 size {@released[which % @released.size]}")
       expect not @open.has(9)
     }
+    :read_generators(which) => if not @groups.is_empty() {
+      @read_generators(@groups.key_at(which % @groups.size))
+    }
     :cancel(id) => {
       if @open.has(id) { @open[id] = :line("canceled") }
       @send("cancel {id}")
@@ -193,6 +209,7 @@ test "every question gets its own right answer once, whatever else is asked or c
   for id in client.open.keys() { client.grant(id, 720) }
   client.settle()
   expect client.open.is_empty()
+  for handle in client.groups.keys() { client.read_generators(handle) }
 
   // Releasing every handle gives back all of the room, so no group was left behind.
   for handle in client.groups.keys() { client.ask(0, handle, :release) }

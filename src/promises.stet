@@ -51,6 +51,7 @@ pub spec type Meaning =
   | status(Status)
   | orbit(Members, Point)
   | orbits(Members)
+  | generators(Members)
   | pending(Pending)
 
 pub spec fn Session.subject(self, handle: Handle) -> Group fails Refusal {
@@ -68,6 +69,7 @@ pub spec fn Session.meaning(self, question: Question) -> Meaning fails NotationE
     :orbit(handle, text) =>
       :orbit(@subject(handle).members(), parse_point(text, @subject(handle).degree))
     :orbits(handle) => :orbits(@subject(handle).members())
+    :generators(handle) => :generators(@subject(handle).members())
     :size(handle) => :pending(@wanting(handle, :size))
     :contains(handle, text) =>
       :pending(@wanting(handle, :contains(parse_perm(text, @subject(handle).degree))))
@@ -128,6 +130,7 @@ pub spec fn Session.has_responded(
     :status(status) => answer is some(:status(said)) and said == status
     :orbit(members, point) => answer is some(:orbits([points])) and members.has_orbit(point, points)
     :orbits(members) => answer is some(:orbits(orbits)) and members.has_orbits(orbits)
+    :generators(members) => answer is some(:generators(given)) and given == members.generators
     :pending(pending) => @has_admitted(before, id, pending, replies)
   }
 }

@@ -19,6 +19,7 @@ pub type Question =
   | status(Handle)
   | orbit(Handle, point: Text)
   | orbits(Handle)
+  | generators(Handle)
   | size(Handle)
   | contains(Handle, perm: Text)
   | elements(Handle, Credit)
@@ -45,6 +46,7 @@ pub type Answer =
   | released
   | status(Status)
   | orbits(List<List<Point>>)
+  | generators(List<Frozen<Perm>>)
   | size(Nat)
   | is_member(Bool)
   | listed(count: Int)
@@ -90,6 +92,7 @@ fn parse_question(words: [Str]) -> Question {
     ["status", handle] => :status(handle)
     ["orbit", handle, point] => :orbit(handle, point)
     ["orbits", handle] => :orbits(handle)
+    ["generators", handle] => :generators(handle)
     ["size", handle] => :size(handle)
     ["contains", handle, perm] => :contains(handle, perm)
     ["elements", handle, credit] => :elements(handle, parse_credit(credit))
@@ -134,6 +137,7 @@ fn answer_text(answer: Answer) -> Text {
     :released => "ok"
     :status(status) => "ok {status.name}"
     :orbits(orbits) => "ok {orbits.map(orbit => orbit.map(point_text).join(",")).join(" ")}"
+    :generators(generators) => "ok{generators.map(perm => " {perm_text(perm.value)}").join("")}"
     :size(size) => "ok {size.decimal()}"
     :is_member(is_member) => "ok {is_member}"
     :listed(count) => "ok {count}"

@@ -4,6 +4,7 @@ test "each question has its arguments in the order that the README gives" {
   expect parse_request("7 group 3 (1,2) ()") == :ask(7, :group(3, ["(1,2)", "()"]))
   expect parse_request("7 orbit g 2") == :ask(7, :orbit("g", "2"))
   expect parse_request("7 orbits g") == :ask(7, :orbits("g"))
+  expect parse_request("7 generators g") == :ask(7, :generators("g"))
   expect parse_request("7 status g") == :ask(7, :status("g"))
   expect parse_request("7 release g") == :ask(7, :release("g"))
   expect parse_request("7 size g") == :ask(7, :size("g"))
@@ -23,6 +24,7 @@ test "a question with a word too many or too few is refused, and isn't taken for
     "stabilizer g 1",
     "size g",
     "orbits g",
+    "generators g",
     "status g",
     "release g",
   )

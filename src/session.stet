@@ -118,8 +118,9 @@ pub fn Session.receive(edit self, request: Request) -> List<Reply> {
       and every handle in @held { identical(@groups.get(handle), (old @groups).get(handle)) }
   }
 
-  // A question about orbits is answered at once.
-  claim if request is :ask(id, :orbit(_, _) | :orbits(_)) and (old self).open_count(id) == 0 {
+  // A question about orbits or generators is answered at once.
+  claim if request is :ask(id, :orbit(_, _) | :orbits(_) | :generators(_))
+      and (old self).open_count(id) == 0 {
     result is [:answer(answered, _)] and answered == id
   }
 
@@ -207,6 +208,7 @@ fn Session.begin(edit self, question: Question) -> Outcome {
       :answered(:orbits([group.orbits.orbit_of(parse_point(point, group.degree))]))
     }
     :orbits(handle) => :answered(:orbits(@group(handle).orbits.all()))
+    :generators(handle) => :answered(:generators(@group(handle).generators))
     :size(handle) => {
       _ = @group(handle)
       :opened(handle, :size)

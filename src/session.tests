@@ -182,6 +182,16 @@ test "a stabilizer can't be used before it's finished, and a cancel drops only i
   expect session.settle() == ["2 ok 244823040"]
 }
 
+test "a group's generators are those that were sent, and need no chain" {
+  var session = session_with(["5 (5,4)(3,1,2) () (1,2) (2,1)", "5"])
+  expect session.say("1 generators g1") == ["1 ok (1,2,3)(4,5) () (1,2) (1,2)"]
+  expect session.say("2 generators g2") == ["2 ok"]
+
+  expect session.say("3 subgroup g1 (2,1) () (1,2)") + session.settle() == ["3 ok g3"]
+  expect session.say("4 generators g3") == ["4 ok (1,2) () (1,2)"]
+  expect session.say("5 generators g1") == ["5 ok (1,2,3)(4,5) () (1,2) (1,2)"]
+}
+
 const out_of_memory = "error out-of-memory the group doesn't fit in the memory that's left"
 
 test "a chain that outgrows the quota is abandoned, and never gives a size" {
@@ -191,6 +201,7 @@ test "a chain that outgrows the quota is abandoned, and never gives a size" {
   expect session.say("4 status g1") == ["4 ok abandoned"]
   expect session.say("5 contains g1 ()") == ["5 {out_of_memory}"]
   expect session.say("6 orbit g1 1")[0].ends_with(",199,200")
+  expect session.say("7 generators g1") == ["7 ok (1,2) {known.cycle(1, 200)}"]
 }
 
 test "starting permutations count toward the memory quota" {
