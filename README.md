@@ -49,7 +49,7 @@ are backed up, and hangs up after a minute of that.
 | `N size HANDLE` | `N ok 7920`, with as many digits as it takes | yes |
 | `N contains HANDLE PERM` | `N ok true` or `N ok false` | yes |
 | `N subgroup HANDLE PERM…` | `N ok HANDLE`, if they're all members | yes |
-| `N stabilizer HANDLE POINT` | `N ok HANDLE`, for the elements that fix the point | yes |
+| `N stabilizer HANDLE POINT…` | `N ok HANDLE`, for the elements that fix every one of the points | yes |
 | `N elements HANDLE CREDIT` | `N element PERM` for each credit, and after the last, `N ok COUNT` | yes |
 
 A handle from `group` or `subgroup` has the generators that were sent, in order, with any repeats and

@@ -3,7 +3,7 @@
 // A chain is a list of levels. The first level's group is the whole group, and each later one's is
 // the subgroup that also fixes the base point of the level before it. A Builder works a slice at a
 // time and answers no questions. Only a Chain does, and only a finished Builder gives one.
-part proofs/levels, proofs/schreier, proofs/numbering
+part proofs/levels, proofs/schreier, proofs/numbering, proofs/lead
 
 import big { Nat }
 import ./generated { Recipe, generates, generates_all, makes }
@@ -37,14 +37,15 @@ type Level {
     if entry is some(position) { position < @cosets.size and @cosets[position].point == point }
   }
 
-fn Level.new(degree: Degree, base: Point) -> Level {
-  proved require base < degree
+fn Level.new(degree: Degree, base: Point, take generators: List<Frozen<Perm>> = []) -> Level {
+  proved require base < degree and have_degree(generators, degree)
 
   var coset_at = List<u16?>.filled(degree, none)
   coset_at[base] = 0
   to_base = Perm.identity(degree)
-  proof generated.has_identity([], to_base)
-  Level { base, cosets: [Coset { point: base, to_base }], coset_at }
+  proof generated.has_identity(generators, to_base)
+  tried = List<Size>.filled(generators.size, 0)
+  Level { base, generators, tried, cosets: [Coset { point: base, to_base }], coset_at }
 }
 
 // Levels share their generators. Each is counted in the last level that has it, where it reaches
@@ -54,8 +55,8 @@ fn Level.memory(self, degree: Degree) -> Int {
   perm_count * perm_memory(degree) + 32 * @generators.size + 4 * @coset_at.size
 }
 
-fn levels_memory(levels: [Level], degree: Degree) -> Int {
-  var total = 0
+fn levels_memory(levels: [Level], lead: Lead, degree: Degree) -> Int {
+  var total = 2 * lead.points.size
   for level in levels { add_memory(edit total, level.memory(degree)) }
   total
 }
@@ -105,14 +106,21 @@ fn sift(levels: [Level], first: Size, edit perm: Perm) -> Size {
   levels.size
 }
 
+// Points that come before any other as bases. The first `depth` levels have one each, and the rest
+// fix them all. A point gets a level only once it needs one, since a level for each of 10,000
+// points would outgrow the quota, however small the group.
+type Lead { points: List<Point> = [], depth: Size = 0 }
+
 pub type Builder {
   pub readonly degree: Degree,
   pub readonly generators: List<Frozen<Perm>>,
   included: Size = 0,  // how many of the generators the levels have taken in
   levels: List<Level> = [],
   unfinished: Size = 0,  // The levels after this many are a finished chain for their own group.
+  lead: Lead = Lead {},
 }
   claim have_degree(@generators, @degree) and are_linked(@levels, @degree)
+  claim @lead.fits(@levels, @degree)
   claim @unfinished <= @levels.size and are_all_tried(@levels, @unfinished)
 
   // The first level generates all that has been included, and nothing outside the group.
@@ -126,31 +134,32 @@ pub fn Builder.new(degree: Degree, take generators: List<Frozen<Perm>>) -> Build
   Builder { degree, generators }
 }
 
-// Builds a chain whose first base is `point`, so that the later levels are that point's stabilizer.
+// Builds a chain whose first bases are among `points`, so that the later levels are their
+// stabilizer.
 pub fn Builder.starting_at(
-  point: Point,
+  take points: List<Point>,
   degree: Degree,
   take generators: List<Frozen<Perm>>,
 ) -> Builder {
   require generators.all(generator => generator.images.size == degree)
-  proved require point < degree
+  proved require every point in points { point < degree }
 
-  Builder { degree, generators, levels: [Level.new(degree, point)] }
+  Builder { degree, generators, lead: Lead { points } }
 }
 
-pub spec fn Builder.first_base(self) -> Point? { @levels.first()?.base }
+pub spec fn Builder.leading_points(self) -> [Point] { @lead.points }
 
 // True if this is the same build as `earlier`, though it may have got further.
 pub spec fn Builder.continues(self, earlier: Builder) -> Bool {
   @degree == earlier.degree
     and @generators == earlier.generators
-    and (earlier.first_base() is none or @first_base() == earlier.first_base())
+    and @leading_points() == earlier.leading_points()
 }
 
 pub fn Builder.is_finished(self) -> Bool { @unfinished == 0 and @included == @generators.size }
 
 // About how many bytes the levels hold.
-pub fn Builder.memory(self) -> Int { levels_memory(@levels, @degree) }
+pub fn Builder.memory(self) -> Int { levels_memory(@levels, @lead, @degree) }
 
 // Takes at least one step, and goes on until it has finished or moved about `effort` points.
 pub fn Builder.advance(edit self, effort: Size) {
@@ -231,9 +240,10 @@ fn Builder.include(edit self, take element: Perm) {
   claim @continues(old self) and @unfinished >= old @unfinished
   claim every depth in 0..old @unfinished { @levels[depth] == (old @levels)[depth] }
 
-  last = sift(@levels, @unfinished, edit element)
-  proof residue_stands_in(@levels, @unfinished, last, old element, element, @generators)
+  end = sift(@levels, @unfinished, edit element)
+  proof residue_stands_in(@levels, @unfinished, end, old element, element, @generators)
   moved = element.first_moved() else return
+  last = extend_lead(edit @lead, edit @levels, @degree, end, element)
   if last == @levels.size { @levels.push(Level.new(@degree, moved)) }
 
   generator = Frozen.of(element)
@@ -261,18 +271,39 @@ fn Builder.include(edit self, take element: Perm) {
   @unfinished = last + 1
 }
 
+// Returns the last level that gains `residue`, which was sifted as far as `end`. If it has passed
+// the leading levels and still moves a leading point, that's a new level for that point.
+fn extend_lead(
+  edit lead: Lead,
+  edit levels: List<Level>,
+  degree: Degree,
+  end: Size,
+  residue: Perm,
+) -> Size {
+  proved require lead.fits(levels, degree) and residue.images.size == degree
+
+  if end < lead.depth { return end }
+  point = lead.points.first_where(each => residue.images[each] != each) else return end
+  inherited: List<Frozen<Perm>> = levels.get(lead.depth)?.generators else []
+  levels.insert(lead.depth, Level.new(degree, point, inherited))
+  lead.depth += 1
+  lead.depth - 1
+}
+
 pub fn Builder.finish(take self) -> Chain {
   proved require @is_finished()
 
-  Chain { degree: @degree, generators: take @generators, levels: take @levels }
+  Chain { degree: @degree, generators: take @generators, levels: take @levels, lead: take @lead }
 }
 
 pub type Chain {
   pub readonly degree: Degree,
   pub readonly generators: List<Frozen<Perm>>,
   levels: List<Level>,
+  lead: Lead,
 }
   claim have_degree(@generators, @degree) and are_linked(@levels, @degree)
+  claim @lead.fits(@levels, @degree)
 
   // A chain is always finished, and its first level generates exactly the group.
   claim are_all_tried(@levels, 0)
@@ -280,7 +311,7 @@ pub type Chain {
   claim generates_all(generators_at(@levels, 0), @generators)
 
 // About how many bytes the levels hold.
-pub fn Chain.memory(self) -> Int { levels_memory(@levels, @degree) }
+pub fn Chain.memory(self) -> Int { levels_memory(@levels, @lead, @degree) }
 
 // True if `perm` is in the group, as its generators define it.
 pub spec fn Chain.has(self, perm: Perm) -> Bool {
@@ -289,7 +320,7 @@ pub spec fn Chain.has(self, perm: Perm) -> Bool {
 
 pub spec fn Chain.members(self) -> Members { Members { degree: @degree, generators: @generators } }
 
-pub spec fn Chain.first_base(self) -> Point? { @levels.first()?.base }
+pub spec fn Chain.leading_points(self) -> [Point] { @lead.points }
 
 pub spec fn Chain.count(self) -> Int { count_from(@levels, 0) }
 
@@ -389,16 +420,13 @@ pub fn Chain.element(self, number: Int) -> Perm? {
   if digits == 0 { inverse.undo_then(Perm.identity(@degree)) } else { none }
 }
 
-// Becomes the chain of the subgroup that fixes the first base.
-pub fn Chain.drop_first_level(edit self) {
-  proved require @first_base() is not none
-  claim @degree == old @degree
-  claim if (old self).first_base() is some(base) {
-    every perm: Perm { @has(perm) == ((old self).has(perm) and perm.fixes(base)) }
-  }
+// Becomes the chain of the subgroup that fixes the leading points.
+pub fn Chain.drop_leading_levels(edit self) {
+  claim @members().are_stabilizer((old self).members(), (old self).leading_points())
 
-  proof second_level_is_stabilizer(self)
-  _ = @levels.remove(0)
+  proof rest_is_stabilizer(self)
+  @levels.remove_range(0, @lead.depth)
+  @lead = Lead {}
   proof generated.has_generators(generators_at(@levels, 0))
   @generators = if @levels.is_empty() { [] } else { @levels[0].generators }
 }

@@ -44,16 +44,16 @@ test "a chain has just the generators' products, however the work is sliced" (
   expect chain.element(elements.size) is none
 }
 
-test "a chain that starts at a point has that point's stabilizer below it" (
+test "a chain that starts at some points has their stabilizer below them" (
   drawn: List<Swaps>,
-  point: plain.SmallPoint,
+  points: List<plain.SmallPoint>,
 ) {
   generators = drawn.map(swaps => Frozen.of(perm_of(swaps)))
   elements = plain.closure(small_degree, generators.map(perm => perm.images))
-  expected = Set.of(elements.keys().filter(images => images[point] == point))
+  expected = Set.of(elements.keys().filter(images => points.all(x => images[x] == x)))
 
-  var chain = run_to_end(Builder.starting_at(point, small_degree, generators))
-  chain.drop_first_level()
+  var chain = run_to_end(Builder.starting_at(points.map(x => Point(x)), small_degree, generators))
+  chain.drop_leading_levels()
   expect chain.size().decimal() == "{expected.size}"
   for perm in plain.every_perm() { expect chain.contains(perm) == expected.has(perm.images) }
   expect plain.closure(small_degree, chain.generators.map(perm => perm.images)) == expected

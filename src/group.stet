@@ -31,22 +31,20 @@ pub spec fn Group.members(self) -> Members { Members { degree: @degree, generato
 pub spec fn Group.continues(self, earlier: Group) -> Bool {
   @members() == earlier.members()
     and (earlier.progress is :building(_) or identical(self, earlier))
-    and every point: Point {
-      if earlier.starts_at(point) { @starts_at(point) }
-    }
+    and @starts_at(earlier.leading_points())
 }
 
-pub spec fn Group.first_base(self) -> Point? {
+pub spec fn Group.leading_points(self) -> [Point] {
   match @progress {
-    :building(builder) => builder.first_base()
-    :finished(chain) => chain.first_base()
-    :abandoned => none
+    :building(builder) => builder.leading_points()
+    :finished(chain) => chain.leading_points()
+    :abandoned => []
   }
 }
 
-// True unless the group has a chain, finished or not, that starts at some other point.
-pub spec fn Group.starts_at(self, point: Point) -> Bool {
-  @progress is :abandoned or @first_base() == point
+// True unless the group has a chain, finished or not, that starts at some other points.
+pub spec fn Group.starts_at(self, points: [Point]) -> Bool {
+  @progress is :abandoned or @leading_points() == points
 }
 
 pub fn Group.new(degree: Degree, take perms: List<Perm>) -> Group {
@@ -59,27 +57,25 @@ pub fn Group.new(degree: Degree, take perms: List<Perm>) -> Group {
   Group { degree, orbits, generators, progress: :building(Builder.new(degree, generators)) }
 }
 
-// Returns the same group, with a new build of its own whose first base is `point`.
-pub fn Group.rebased(self, point: Point) -> Group {
-  proved require point < @degree
+// Returns the same group, with a new build of its own whose first bases are among `points`.
+pub fn Group.rebased(self, points: List<Point>) -> Group {
+  proved require every point in points { point < @degree }
   claim result.degree == @degree
     and result.generators == @generators
-    and result.first_base() == point
+    and result.leading_points() == points
     and result.status() is :building
 
-  progress = Progress.building(Builder.starting_at(point, @degree, @generators))
+  progress = Progress.building(Builder.starting_at(points, @degree, @generators))
   Group { degree: @degree, orbits: @orbits, generators: @generators, progress }
 }
 
-// Turns a group from `rebased`, once its chain is finished, into the stabilizer of its point.
+// Turns a group from `rebased`, once its chain is finished, into the stabilizer of its points.
 pub fn Group.narrow_to_stabilizer(edit self) {
-  proved require @status() is :ready and @first_base() is not none
-  claim every point: Point {
-    if (old self).starts_at(point) { @members().are_stabilizer((old self).members(), point) }
-  }
+  proved require @status() is :ready
+  claim @members().are_stabilizer((old self).members(), (old self).leading_points())
 
   if edit @progress is :finished(chain) {
-    chain.drop_first_level()
+    chain.drop_leading_levels()
     @generators = chain.generators
     @orbits = Orbits.new(@degree, @generators)
   } else {

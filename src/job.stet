@@ -50,7 +50,7 @@ pub spec fn Job.serves(self, pending: Pending, group: Group) -> Bool {
       :subgroup(generators, checked) => pending.wanted is :subgroup(asked)
         and asked == generators
         and every i in 0..checked { pending.members.has(generators[i]) }
-      :stabilizer => pending.wanted is :stabilizer(point) and group.starts_at(point)
+      :stabilizer => pending.wanted is :stabilizer(points) and group.starts_at(points)
     }
 }
 
@@ -60,7 +60,7 @@ pub spec fn Ending.suits(self, pending: Pending, group: Group) -> Bool {
     :answer(answer) => answer is not :handle(_) and pending.is_answered_by(answer, none)
     :make_subgroup(generators) =>
       pending.wanted is :subgroup(asked) and asked == generators and pending.makes_group()
-    :make_stabilizer => pending.wanted is :stabilizer(point) and group.starts_at(point)
+    :make_stabilizer => pending.wanted is :stabilizer(points) and group.starts_at(points)
   }
 }
 

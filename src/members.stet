@@ -14,11 +14,11 @@ pub spec fn Members.are_generated_by(self, degree: Degree, perms: [Perm]) -> Boo
   @degree == degree and @generators.map(generator => generator.value) == perms
 }
 
-// True if these are just the members of `whole` that fix the point.
-pub spec fn Members.are_stabilizer(self, whole: Members, point: Point) -> Bool {
+// True if these are just the members of `whole` that fix every one of the points.
+pub spec fn Members.are_stabilizer(self, whole: Members, points: [Point]) -> Bool {
   opaque
   @degree == whole.degree
-    and every perm: Perm { @has(perm) == (whole.has(perm) and perm.fixes(point)) }
+    and every perm: Perm { @has(perm) == (whole.has(perm) and perm.fixes_all(points)) }
 }
 
 // True if `perms` are all members, and all different.

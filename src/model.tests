@@ -14,7 +14,7 @@ type Ask =
   | elements(credit: u8)
   | subgroup(List<Swaps>)
   | subgroup_of_members(positions: List<u16>)  // Drawn permutations are seldom all members.
-  | stabilizer(SmallPoint)
+  | stabilizer(SmallPoint, others: List<SmallPoint>)
   | release
 
 type Step =
@@ -118,9 +118,10 @@ fn Client.ask(edit self, id: Int, handle: Text, ask: Ask) {
       members = elements.keys()
       subgroup_question(handle, elements, positions.map(at => members[at % members.size]))
     }
-    :stabilizer(point) => {
-      fixing = Set.of(elements.keys().filter(images => images[point] == point))
-      ("stabilizer {handle} {point + 1}", :handle(fixing))
+    :stabilizer(point, others) => {
+      points = others + [point]
+      fixing = Set.of(elements.keys().filter(images => points.all(x => images[x] == x)))
+      ("stabilizer {handle} {points.map(x => "{x + 1}").join(" ")}", :handle(fixing))
     }
     :release => ("release {handle}", :line("ok"))
   }

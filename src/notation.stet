@@ -22,6 +22,25 @@ pub fn parse_point(text: Str, degree: Degree) -> Point {
   fail NotationError.not_a_point(degree)
 }
 
+// Reads a point from each word, and returns them in order, without repeats.
+pub fn parse_points(text: Str, degree: Degree) -> List<Point> {
+  claim never panics
+  claim terminates
+  claim if succeeds {
+    every point in result { point < degree }
+  }
+
+  var is_named = List.filled(degree, false)
+  for word in text.words() { is_named[parse_point(word, degree)] = true }
+
+  var points = List<Point>()
+  for x in 0..degree {
+    if is_named[x] { points.push(Point(x)) }
+  }
+
+  points
+}
+
 pub fn point_text(point: Point) -> Text { "{Int(point) + 1}" }
 
 pub fn parse_perm(text: Str, degree: Degree) -> Perm {

@@ -4,7 +4,12 @@ import ./members { Members }
 import ./perm { Perm, Point }
 import ./protocol { Answer, Handle }
 
-pub spec type Wanted = size | contains(Perm) | elements | subgroup(List<Perm>) | stabilizer(Point)
+pub spec type Wanted =
+  | size
+  | contains(Perm)
+  | elements
+  | subgroup(List<Perm>)
+  | stabilizer(List<Point>)
 
 pub spec data Pending {
   handle: Handle,
@@ -33,7 +38,7 @@ pub spec fn Pending.is_answered_by(self, answer: Answer, made: Members?) -> Bool
       some(first) => answer is :refused(:not_a_member(position)) and position == first
       none => made is some(subgroup) and subgroup.are_generated_by(@members.degree, perms)
     }
-    :stabilizer(point) => made is some(stabilizer) and stabilizer.are_stabilizer(@members, point)
+    :stabilizer(points) => made is some(stabilizer) and stabilizer.are_stabilizer(@members, points)
   }
 }
 

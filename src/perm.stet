@@ -22,6 +22,11 @@ spec fn is_rearrangement(images: [Point]) -> Bool {
 
 pub spec fn Perm.fixes(self, x: Point) -> Bool { x < @images.size and @images[x] == x }
 
+pub spec fn Perm.fixes_all(self, points: [Point]) -> Bool {
+  opaque
+  every point in points { @fixes(point) }
+}
+
 pub spec fn Perm.is_identity(self) -> Bool {
   every x in 0..@images.size { @images[x] == x }
 }

@@ -77,7 +77,7 @@ pub spec fn Session.meaning(self, question: Question) -> Meaning fails NotationE
     :subgroup(handle, texts) =>
       :pending(@wanting(handle, :subgroup(parse_perms(texts, @subject(handle).degree))))
     :stabilizer(handle, text) =>
-      :pending(@wanting(handle, :stabilizer(parse_point(text, @subject(handle).degree))))
+      :pending(@wanting(handle, :stabilizer(parse_points(text, @subject(handle).degree))))
   }
 }
 

@@ -24,7 +24,7 @@ pub type Question =
   | contains(Handle, perm: Text)
   | elements(Handle, Credit)
   | subgroup(Handle, generators: List<Text>)
-  | stabilizer(Handle, point: Text)
+  | stabilizer(Handle, points: Text)  // There may be too many to hold as separate words.
 
 pub type Request =
   | ask(Id, Question)
@@ -70,7 +70,9 @@ pub fn parse_request(line: Str) -> Request? {
     ["credit", ..] => :malformed_message("credit takes a question's number and a count")
     else => {
       id = try parse_count(try words.first())
-      :ask(id, parse_question(words[1..])) catch Malformed { why } { :malformed_question(id, why) }
+      :ask(id, parse_question(words[1..], line)) catch Malformed { why } {
+        :malformed_question(id, why)
+      }
     }
   }
 }
@@ -85,7 +87,14 @@ fn first_words(line: Str, count: Size) -> List<Str> {
   words
 }
 
-fn parse_question(words: [Str]) -> Question {
+fn after_words(line: Str, count: Size) -> Str {
+  var rest = line.trim()
+  for word in first_words(line, count) { rest = rest.trim_prefix(word).trim_start() }
+  rest
+}
+
+// `words` are the line's first few after its number.
+fn parse_question(words: [Str], line: Str) -> Question {
   match words {
     ["group", degree, ..] => :group(parse_degree(degree), parse_generators(words[2..]))
     ["release", handle] => :release(handle)
@@ -97,7 +106,7 @@ fn parse_question(words: [Str]) -> Question {
     ["contains", handle, perm] => :contains(handle, perm)
     ["elements", handle, credit] => :elements(handle, parse_credit(credit))
     ["subgroup", handle, ..] => :subgroup(handle, parse_generators(words[2..]))
-    ["stabilizer", handle, point] => :stabilizer(handle, point)
+    ["stabilizer", handle, _, ..] => :stabilizer(handle, after_words(line, 3))
     else => fail Malformed { why: "unknown question, or the wrong number of arguments" }
   }
 }

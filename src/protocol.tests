@@ -21,7 +21,6 @@ test "a question with a word too many or too few is refused, and isn't taken for
     "orbit g 1",
     "contains g ()",
     "elements g 1",
-    "stabilizer g 1",
     "size g",
     "orbits g",
     "generators g",
@@ -30,6 +29,11 @@ test "a question with a word too many or too few is refused, and isn't taken for
   )
   expect parse_request("7 {line} 1") is some(:malformed_question(7, _))
   expect parse_request("7 {line.cut_last(' ').0}") is some(:malformed_question(7, _))
+}
+
+test "a stabilizer takes the rest of its line as points, and needs at least one" {
+  expect parse_request(" 7\tstabilizer  7 7 1\t2\r") == :ask(7, :stabilizer("7", "7 1\t2"))
+  expect parse_request("7 stabilizer g ") is some(:malformed_question(7, _))
 }
 
 expect parse_request(each("cancel", "cancel 7 1", "credit 7", "credit 7 1 1"))

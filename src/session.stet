@@ -11,7 +11,9 @@ import ./job { Ending, Job, Turn }
 import ./listing { Credit, Listing }
 import ./members { Members }
 import ./memory { add_memory, perm_memory }
-import ./notation { NotationError, are_perms, check_perms, parse_perm, parse_perms, parse_point }
+import ./notation {
+  NotationError, are_perms, check_perms, parse_perm, parse_perms, parse_point, parse_points,
+}
 import ./pending { Pending, Wanted }
 import ./perm { Degree, Perm, Point }
 import ./protocol { Answer, Handle, Id, Question, Refusal, Reply, Request }
@@ -225,9 +227,9 @@ fn Session.begin(edit self, question: Question) -> Outcome {
     }
 
     // The client doesn't hold the new group until it's finished, so a cancel drops only that one.
-    :stabilizer(handle, point) => {
+    :stabilizer(handle, points) => {
       group = @group(handle)
-      :opened(@add_group(group.rebased(parse_point(point, group.degree))), :stabilizer)
+      :opened(@add_group(group.rebased(parse_points(points, group.degree))), :stabilizer)
     }
   }
 }

@@ -14,6 +14,13 @@ fn Session.settle(edit self) -> List<Text> {
   lines
 }
 
+// Asks one question, lets the session finish its work, and returns what follows the answer's `ok`.
+fn Session.answer_to(edit self, question: Str) -> Text {
+  lines = @say("0 {question}") + @settle()
+  expect lines.size == 1
+  (lines[0].strip_prefix("0 ok") else panic("{question} got {lines[0]}")).trim()
+}
+
 // Returns a session that has made these groups, as g1, g2 and so on, and hasn't worked on them yet.
 fn session_with(descriptions: [Str], quota: Quota = Quota {}) -> Session {
   var session = Session.new("g", quota)
@@ -172,6 +179,26 @@ test "the stabilizers of M24 are the smaller Mathieu groups" {
   expect session.say("4 size g1") == ["4 ok 244823040"]
 }
 
+test "a stabilizer fixes all of its points, whatever their order or repeats" {
+  var session = session_with([known.mathieu_11])
+  two_fixed = session.answer_to("stabilizer g1 {each("1 2", "2 1 2")}")
+  expect session.answer_to("size {two_fixed}") == "72"
+  expect session.answer_to("orbits {two_fixed}") == "1 2 3,4,5,6,7,8,9,10,11"
+  for (points, size) in [("1 2 3", "8"), ("1 2 3 4 5", "1")] {
+    stabilizer = session.answer_to("stabilizer g1 {points}")
+    expect session.answer_to("size {stabilizer}") == size
+  }
+}
+
+test "every point of a stabilizer is read, however many there are" {
+  var session = session_with([known.mathieu_11])
+  start = "stabilizer g1{" 1".repeat(each(1, 5000))}"
+  expect session.say("1 {start} {each("12", "0", "x")}")
+    == ["1 error bad-request a point is a number from 1 to 11"]
+  expect session.answer_to("{start} 2") == "g2"
+  expect session.answer_to("size g2") == "72"
+}
+
 test "a stabilizer can't be used before it's finished, and a cancel drops only its own build" {
   var session = session_with([known.mathieu_24])
   expect session.say("1 stabilizer g1 5") + session.say("2 size g1") == []
@@ -247,7 +274,7 @@ test "a connection may have 1,000 groups and 1,000 open questions" {
 
 test "a question's permutations and its stabilizer hold memory until it's canceled" {
   line = each("subgroup g1{" ()".repeat(3)}", "stabilizer g1 1")
-  var session = session_with(["10000 (1,2)"], Quota { memory: 160_000 })
+  var session = session_with(["10000 (1,2)"], Quota { memory: 130_000 })
   expect session.say("1 {line}") == []
   expect session.say("2 {line}") == ["2 {out_of_memory}"]
   expect session.say("cancel 1") + session.say("2 {line}") == ["1 canceled"]
@@ -353,6 +380,15 @@ test "a line of very many words is refused before they fill the memory" {
     var session = session_with([])
     expect session.say("1 group 1{" a".repeat(500_000)}")
       == ["1 error bad-request a group may have at most 1000 starting permutations"]
+  })
+}
+
+test "fixing thousands of points of a small group takes little memory" {
+  points = List.filled_by(9997, i => " {i + 4}").join("")
+  in_little_memory(() => {
+    var session = session_with(["10000 (1,2) (1,2,3,10000)"], Quota { memory: 1 << 20 })
+    expect session.answer_to("stabilizer g1{points}{" 4".repeat(300_000)}") == "g2"
+    expect session.answer_to("size g2") == "6"
   })
 }
 

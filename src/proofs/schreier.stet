@@ -174,19 +174,3 @@ proof fn sifting_decides(chain: Chain, end: Size, perm: Perm, residue: Perm) {
     }
   }
 }
-
-proof fn second_level_is_stabilizer(chain: Chain) {
-  spec levels = chain.levels
-  claim every perm: Perm {
-    if levels.size > 0 and perm.images.size == chain.degree {
-      generates(generators_at(levels, 1), perm) == (chain.has(perm) and perm.fixes(levels[0].base))
-    }
-  } by {
-    generated.has_subgroup(chain.generators, generators_at(levels, 0))
-    if generates(generators_at(levels, 1), perm) {
-      later_is_below(levels, 0, 1, perm)
-    } else {
-      residue_is_member(levels, 1, perm)
-    }
-  }
-}

@@ -38,7 +38,7 @@ spec fn pending_for(question: Question, handle: Handle, job: Job, group: Group) 
     :contains(perm) => :contains(perm)
     :elements(_) => :elements
     :subgroup(generators, _) => :subgroup(generators)
-    :stabilizer => :stabilizer(group.first_base() else 0)
+    :stabilizer => :stabilizer(group.leading_points())
   }
 
   named = if question is :stabilizer(parent, _) { parent } else { handle }
@@ -80,7 +80,6 @@ spec fn Session.can_conclude(self, handle: Handle, ending: Ending) -> Bool {
   @groups.get(handle) is some(group) and match ending {
     :answer(_) => true
     :make_subgroup(generators) => every perm in generators { perm.images.size == group.degree }
-    :make_stabilizer =>
-      @is_spare(handle) and group.status() is :ready and group.first_base() is not none
+    :make_stabilizer => @is_spare(handle) and group.status() is :ready
   }
 }
