@@ -48,9 +48,12 @@ are backed up, and hangs up after a minute of that.
 | `N release HANDLE` | `N ok` | no |
 | `N size HANDLE` | `N ok 7920`, with as many digits as it takes | yes |
 | `N contains HANDLE PERM` | `N ok true` or `N ok false` | yes |
+| `N within A B` | `N ok true` if every element of A is in B, or else `N ok false` | B's |
 | `N subgroup HANDLE PERM…` | `N ok HANDLE`, if they're all members | yes |
 | `N stabilizer HANDLE POINT…` | `N ok HANDLE`, for the elements that fix every one of the points | yes |
 | `N elements HANDLE CREDIT` | `N element PERM` for each credit, and after the last, `N ok COUNT` | yes |
+
+A and B are any two handles of the same degree, or the same handle twice.
 
 A handle from `group` or `subgroup` has the generators that were sent, in order, with any repeats and
 identities. Any other has some list that generates exactly its group, which is the same each time.

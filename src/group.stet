@@ -12,20 +12,22 @@ pub type Status = building | ready | abandoned
 pub type Group {
   pub readonly degree: Degree,
   pub readonly orbits: Orbits,
-  pub readonly generators: List<Frozen<Perm>>,
+  pub readonly generators: Frozen<List<Frozen<Perm>>>,  // `within` shares the whole list.
   progress: Progress,
 }
-  claim every generator in @generators { generator.images.size == @degree }
+  claim every generator in @generators.value { generator.images.size == @degree }
 
   // The orbits and the chain are those of this group's own generators.
-  claim @orbits.are_of(Members { degree: @degree, generators: @generators })
+  claim @orbits.are_of(Members { degree: @degree, generators: @generators.value })
   claim match @progress {
-    :building(builder) => builder.degree == @degree and builder.generators == @generators
-    :finished(chain) => chain.degree == @degree and chain.generators == @generators
+    :building(builder) => builder.degree == @degree and builder.generators == @generators.value
+    :finished(chain) => chain.degree == @degree and chain.generators == @generators.value
     :abandoned => true
   }
 
-pub spec fn Group.members(self) -> Members { Members { degree: @degree, generators: @generators } }
+pub spec fn Group.members(self) -> Members {
+  Members { degree: @degree, generators: @generators.value }
+}
 
 // True if this is the same group as `earlier`, and only an unfinished build has changed.
 pub spec fn Group.continues(self, earlier: Group) -> Bool {
@@ -54,7 +56,8 @@ pub fn Group.new(degree: Degree, take perms: List<Perm>) -> Group {
   var generators = List<Frozen<Perm>>()
   for perm in take perms { generators.push(Frozen.of(perm)) }
   orbits = Orbits.new(degree, generators)
-  Group { degree, orbits, generators, progress: :building(Builder.new(degree, generators)) }
+  progress = Progress.building(Builder.new(degree, generators))
+  Group { degree, orbits, generators: Frozen.of(generators), progress }
 }
 
 // Returns the same group, with a new build of its own whose first bases are among `points`.
@@ -65,7 +68,7 @@ pub fn Group.rebased(self, points: List<Point>) -> Group {
     and result.leading_points() == points
     and result.status() is :building
 
-  progress = Progress.building(Builder.starting_at(points, @degree, @generators))
+  progress = Progress.building(Builder.starting_at(points, @degree, @generators.value))
   Group { degree: @degree, orbits: @orbits, generators: @generators, progress }
 }
 
@@ -76,8 +79,8 @@ pub fn Group.narrow_to_stabilizer(edit self) {
 
   if edit @progress is :finished(chain) {
     chain.drop_leading_levels()
-    @generators = chain.generators
-    @orbits = Orbits.new(@degree, @generators)
+    @generators = Frozen.of(chain.generators)
+    @orbits = Orbits.new(@degree, chain.generators)
   } else {
     never
   }

@@ -2,10 +2,11 @@
 import ./chain { Chain }
 import ./group { Group }
 import ./listing { Listing }
+import ./members { Members }
 import ./memory { perm_memory }
 import ./pending { Pending }
 import ./perm { Degree, Perm }
-import ./protocol { Answer }
+import ./protocol { Answer, Handle }
 
 // In one turn, a listing writes permutations with about this many points in all.
 const points_per_batch = 20_000
@@ -13,6 +14,7 @@ const points_per_batch = 20_000
 pub type Job =
   | size
   | contains(Perm)
+  | within(inner: Handle, generators: Frozen<List<Frozen<Perm>>>, checked: Size)
   | elements(Listing)
   | subgroup(generators: List<Perm>, checked: Size)
   | stabilizer  // Its group was made for it alone, by `Group.rebased`.
@@ -28,6 +30,8 @@ pub spec fn Job.fits(self, degree: Degree) -> Bool {
     :contains(perm) => perm.images.size == degree
     :subgroup(generators, checked) => checked <= generators.size
       and every perm in generators { perm.images.size == degree }
+    :within(_, generators, checked) => checked <= generators.size
+      and every perm in generators.value { perm.images.size == degree }
     :size | :elements(_) | :stabilizer => true
   }
 }
@@ -42,6 +46,9 @@ pub spec fn Job.serves(self, pending: Pending, group: Group) -> Bool {
     and match self {
       :size => pending.wanted is :size
       :contains(perm) => pending.wanted is :contains(asked) and asked == perm
+      :within(_, generators, checked) => pending.wanted is :within(inner)
+        and inner == Members { degree: group.degree, generators: generators.value }
+        and every i in 0..checked { pending.members.has(generators.value[i].value) }
       :elements(listing) => pending.wanted is :elements
         and listing.granted == pending.credit
         and listing.sent == pending.sent.size
@@ -69,7 +76,16 @@ pub fn Job.memory(self, degree: Degree) -> Int {
   match self {
     :contains(_) => perm_memory(degree)
     :subgroup(generators, _) => generators.size * perm_memory(degree)
+    :within(_, generators, _) => generators.size * perm_memory(degree)
     :size | :elements(_) | :stabilizer => 0
+  }
+}
+
+// True if a group that the client doesn't hold counts as this job's memory, and not the client's.
+pub fn Job.pays_for_groups(self) -> Bool {
+  match self {
+    :size | :contains(_) | :elements(_) | :subgroup(_, _) => false
+    :stabilizer | :within(_, _, _) => true
   }
 }
 
@@ -80,7 +96,7 @@ pub fn Job.take_turn(edit self, chain: Chain) -> Turn {
   }
 
   claim if old self is :contains(perm) {
-    result.ending is some(:answer(:is_member(is_member))) and is_member == chain.has(perm)
+    result.ending is some(:answer(:verdict(is_member))) and is_member == chain.has(perm)
   }
 
   // A listing sends the next elements by number, and ends just when it has sent the last.
@@ -98,7 +114,13 @@ pub fn Job.take_turn(edit self, chain: Chain) -> Turn {
 
   match edit self {
     :size => Turn { ending: :answer(:size(chain.size())) }
-    :contains(perm) => Turn { ending: :answer(:is_member(chain.contains(perm))) }
+    :contains(perm) => Turn { ending: :answer(:verdict(chain.contains(perm))) }
+    :within(_, generators, checked) => {
+      generator = generators.get(checked) else return Turn { ending: :answer(:verdict(true)) }
+      if not chain.contains(generator.value) { return Turn { ending: :answer(:verdict(false)) } }
+      checked += 1
+      Turn {}
+    }
     :elements(listing) => {
       elements = listing.next_batch(chain, points_per_batch / chain.degree)
       if not listing.is_complete(chain) { return Turn { elements } }

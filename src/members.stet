@@ -14,6 +14,13 @@ pub spec fn Members.are_generated_by(self, degree: Degree, perms: [Perm]) -> Boo
   @degree == degree and @generators.map(generator => generator.value) == perms
 }
 
+pub spec fn Members.are_within(self, whole: Members) -> Bool {
+  opaque
+  @degree == whole.degree and every perm: Perm {
+    if @has(perm) { whole.has(perm) }
+  }
+}
+
 // True if these are just the members of `whole` that fix every one of the points.
 pub spec fn Members.are_stabilizer(self, whole: Members, points: [Point]) -> Bool {
   opaque

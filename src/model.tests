@@ -9,6 +9,7 @@ type Number = Int where 0 <= it < 4  // With so few, steps often name the same q
 type Ask =
   | size
   | contains(Swaps)
+  | within(which_outer: u8)
   | orbit(SmallPoint)
   | orbits
   | elements(credit: u8)
@@ -102,6 +103,10 @@ fn Client.ask(edit self, id: Int, handle: Text, ask: Ask) {
     :contains(swaps) => {
       perm = perm_of(swaps).images
       ("contains {handle} {plain.cycles_text(perm)}", :line("ok {elements.has(perm)}"))
+    }
+    :within(which) => {
+      outer = @groups.key_at(which % @groups.size)
+      ("within {handle} {outer}", :line("ok {@groups[outer].has_all(elements)}"))
     }
     :orbit(point) => ("orbit {handle} {point + 1}", :line("ok {orbit_text(elements, point)}"))
     :orbits => {

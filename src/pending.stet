@@ -7,6 +7,7 @@ import ./protocol { Answer, Handle }
 pub spec type Wanted =
   | size
   | contains(Perm)
+  | within(inner: Members)
   | elements
   | subgroup(List<Perm>)
   | stabilizer(List<Point>)
@@ -32,7 +33,8 @@ pub spec fn Pending.has_sent_rightly(self) -> Bool {
 pub spec fn Pending.is_answered_by(self, answer: Answer, made: Members?) -> Bool {
   match @wanted {
     :size => answer is :size(size) and @members.has_size(size.value())
-    :contains(perm) => answer is :is_member(is_member) and is_member == @members.has(perm)
+    :contains(perm) => answer is :verdict(is_member) and is_member == @members.has(perm)
+    :within(inner) => answer is :verdict(is_within) and is_within == inner.are_within(@members)
     :elements => answer is :listed(count) and count == @sent.size and @members.are_listed_by(@sent)
     :subgroup(perms) => match perms.find_where(perm => not @members.has(perm)) {
       some(first) => answer is :refused(:not_a_member(position)) and position == first

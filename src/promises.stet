@@ -58,6 +58,12 @@ pub spec fn Session.subject(self, handle: Handle) -> Group fails Refusal {
   @named(handle) else fail Refusal.unknown_handle
 }
 
+// The first of two groups that a question compares.
+pub spec fn Session.compared(self, inner: Handle, outer: Handle) -> Members fails Refusal {
+  if @subject(inner).degree != @subject(outer).degree { fail Refusal.different_degrees }
+  @subject(inner).members()
+}
+
 pub spec fn Session.meaning(self, question: Question) -> Meaning fails NotationError | Refusal {
   match question {
     :group(degree, texts) => :new_group(degree, parse_perms(texts, degree))
@@ -73,6 +79,7 @@ pub spec fn Session.meaning(self, question: Question) -> Meaning fails NotationE
     :size(handle) => :pending(@wanting(handle, :size))
     :contains(handle, text) =>
       :pending(@wanting(handle, :contains(parse_perm(text, @subject(handle).degree))))
+    :within(inner, outer) => :pending(@wanting(outer, :within(@compared(inner, outer))))
     :elements(handle, credit) => :pending(Pending { ..@wanting(handle, :elements), credit })
     :subgroup(handle, texts) =>
       :pending(@wanting(handle, :subgroup(parse_perms(texts, @subject(handle).degree))))
@@ -118,7 +125,7 @@ pub spec fn Session.has_responded(
   meaning = before.meaning(question) catch e {
     return match e {
       NotationError(_) => answer is some(:refused(:bad_request(_)))
-      Refusal(_) => answer is some(:refused(:unknown_handle))
+      Refusal(refusal) => answer is some(:refused(said)) and said == refusal
     }
   }
 

@@ -22,6 +22,7 @@ pub type Question =
   | generators(Handle)
   | size(Handle)
   | contains(Handle, perm: Text)
+  | within(inner: Handle, outer: Handle)
   | elements(Handle, Credit)
   | subgroup(Handle, generators: List<Text>)
   | stabilizer(Handle, points: Text)  // There may be too many to hold as separate words.
@@ -36,6 +37,7 @@ pub type Request =
 pub type Refusal =
   | bad_request(why: Text)
   | unknown_handle
+  | different_degrees
   | not_a_member(position: Size)
   | too_many_groups
   | too_many_questions
@@ -48,7 +50,7 @@ pub type Answer =
   | orbits(List<List<Point>>)
   | generators(List<Frozen<Perm>>)
   | size(Nat)
-  | is_member(Bool)
+  | verdict(Bool)
   | listed(count: Int)
   | canceled
   | refused(Refusal)
@@ -104,6 +106,7 @@ fn parse_question(words: [Str], line: Str) -> Question {
     ["generators", handle] => :generators(handle)
     ["size", handle] => :size(handle)
     ["contains", handle, perm] => :contains(handle, perm)
+    ["within", inner, outer] => :within(inner, outer)
     ["elements", handle, credit] => :elements(handle, parse_credit(credit))
     ["subgroup", handle, ..] => :subgroup(handle, parse_generators(words[2..]))
     ["stabilizer", handle, _, ..] => :stabilizer(handle, after_words(line, 3))
@@ -148,7 +151,7 @@ fn answer_text(answer: Answer) -> Text {
     :orbits(orbits) => "ok {orbits.map(orbit => orbit.map(point_text).join(",")).join(" ")}"
     :generators(generators) => "ok{generators.map(perm => " {perm_text(perm.value)}").join("")}"
     :size(size) => "ok {size.decimal()}"
-    :is_member(is_member) => "ok {is_member}"
+    :verdict(is_true) => "ok {is_true}"
     :listed(count) => "ok {count}"
     :canceled => "canceled"
     :refused(refusal) => "error {refusal_text(refusal)}"
@@ -159,6 +162,7 @@ fn refusal_text(refusal: Refusal) -> Text {
   match refusal {
     :bad_request(why) => "bad-request {why}"
     :unknown_handle => "unknown-handle this connection holds no such group"
+    :different_degrees => "bad-request the two groups have different degrees"
     :not_a_member(position) => "not-a-member permutation {position + 1} isn't in the group"
     :too_many_groups => "too-many-groups release one first"
     :too_many_questions => "too-many-questions finish or cancel one first"

@@ -216,6 +216,12 @@ fn Session.begin(edit self, question: Question) -> Outcome {
       :opened(handle, :size)
     }
     :contains(handle, perm) => :opened(handle, :contains(parse_perm(perm, @group(handle).degree)))
+
+    // It keeps only the inner group's generators, so releasing that group still stops its build.
+    :within(inner, outer) => {
+      @check_comparable(inner, outer)
+      :opened(outer, :within(inner, @group(inner).generators, 0))
+    }
     :elements(handle, credit) => {
       _ = @group(handle)
       :opened(handle, :elements(Listing.new(credit)))
@@ -237,6 +243,10 @@ fn Session.begin(edit self, question: Question) -> Outcome {
 fn Session.group(self, handle: Str) -> read Group {
   if not @held.has(handle) { fail Refusal.unknown_handle }
   @groups[handle]
+}
+
+fn Session.check_comparable(self, inner: Str, outer: Str) {
+  if @group(inner).degree != @group(outer).degree { fail Refusal.different_degrees }
 }
 
 // A permutation may take thousands of times the memory of its text, so the quota comes first.
@@ -395,29 +405,37 @@ fn Session.memory(self) -> Int {
 fn Session.job_memory(self, question: OpenQuestion) -> Int {
   proved require @groups.has(question.handle)
 
+  // These generators are counted with their group, for as long as the client holds that.
+  if question.job is :within(inner, _, _) and @held.has(inner) { return 0 }
   question.job.memory(@groups[question.handle].degree)
 }
 
-// The memory that's held for this question alone.
-fn Session.question_memory(self, question: OpenQuestion) -> Int {
+// The memory that this question holds, apart from the client's own groups.
+fn Session.question_memory(self, question: OpenQuestion, client_handles: Set<Handle>) -> Int {
   proved require @groups.has(question.handle)
 
-  if question.job is :stabilizer {
-    @groups[question.handle].memory()
-  } else {
-    @job_memory(question)
+  var total = @job_memory(question)
+  if not client_handles.has(question.handle) {
+    add_memory(edit total, @groups[question.handle].memory())
   }
+
+  total
 }
 
-// The groups that the client was given handles to, which leaves out stabilizers that are under way.
-fn Session.client_handles(self) -> List<Handle> {
-  stabilizers = Set.of(@open.filter_map(question => if question.job is :stabilizer {
-    question.handle
-  } else {
-    none
-  }))
+// The groups that the client holds, and those that are kept for a job that doesn't pay for them.
+fn Session.client_handles(self) -> Set<Handle> {
+  claim every handle in result { @groups.has(handle) }
+  claim every handle in @held { result.has(handle) }
+  claim every question in @open {
+    question.job.pays_for_groups() or result.has(question.handle)
+  }
 
-  @groups.keys().filter(handle => not stabilizers.has(handle))
+  var handles = @held
+  for question in @open {
+    if not question.job.pays_for_groups() { handles.add(question.handle) }
+  }
+
+  handles
 }
 
 fn Session.client_memory(self) -> Int {
@@ -440,8 +458,9 @@ fn Session.burden(self) -> Burden? {
   memory = @memory()
   if memory <= @quota.memory { return none }
 
+  client_handles = @client_handles()
   if @client_memory() > @quota.memory {
-    building = @client_handles().filter(handle => @groups[handle].status() is :building)
+    building = client_handles.keys().filter(handle => @groups[handle].status() is :building)
     if building.max_by(handle => @groups[handle].memory()) is some(largest) {
       return :build(largest)
     }
@@ -449,8 +468,8 @@ fn Session.burden(self) -> Burden? {
 
   // Without this margin, a chain that will never fit would push out every question on its way up.
   if memory <= @quota.memory + @quota.memory / 8 { return none }
-  heaviest = try @open.find_max_by(question => @question_memory(question))
-  if @question_memory(@open[heaviest]) > 0 { :question(heaviest) } else { none }
+  heaviest = try @open.find_max_by(question => @question_memory(question, client_handles))
+  if @question_memory(@open[heaviest], client_handles) > 0 { :question(heaviest) } else { none }
 }
 
 fn Session.abandon_build(edit self, handle: Handle) {

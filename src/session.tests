@@ -459,3 +459,60 @@ test "no line makes a session panic" (words: List<Text>, kind: u8) {
   replies = session.receive(request).map(reply_text) + session.settle()
   expect replies.all(line => not line.has('\n'))
 }
+
+const klein_four = "4 (1,2)(3,4) (1,3)(2,4)"
+
+test "a group is within another just when all of its elements are" {
+  var session = session_with([known.symmetric(4), "4 (1,2)(3,4)", klein_four, "4"])
+  expect session.answer_to("within {each("g2 g1", "g2 g3", "g1 g1", "g4 g2")}") == "true"
+  expect session.answer_to("within {each("g1 g3", "g3 g2", "g2 g4")}") == "false"
+}
+
+test "a stabilizer's generators make the same group again" {
+  var session = session_with([known.mathieu_11])
+  expect session.answer_to("stabilizer g1 1 2") == "g2"
+  generators = session.answer_to("generators g2")
+  expect session.answer_to("group 11 {generators}") == "g3"
+  expect session.answer_to("size g3") == "72"
+  expect session.answer_to(each("within g2 g3", "within g3 g2")) == "true"
+}
+
+test "only two held groups of the same degree can be compared" {
+  verb = "within"
+  var session = session_with([known.symmetric(4), "3 (1,2)"])
+  expect session.say("1 {verb} {each("g2 g1", "g1 g2")}")
+    == ["1 error bad-request the two groups have different degrees"]
+  expect session.say("2 {verb} {each("g1 g3", "g3 g1")}")[0].starts_with("2 error unknown-handle ")
+}
+
+test "within needs only its second group's chain" {
+  var session = session_with([known.symmetric(200), "200 (1,2)"], Quota { memory: 300_000 })
+  var lines = session.say("1 within g1 g2")
+  while lines.is_empty() { lines = session.work(0).map(reply_text) }
+  expect lines + session.say("2 status g1") == ["1 ok false", "2 ok building"]
+
+  expect session.say("3 within g2 g1") + session.settle() == ["3 {out_of_memory}"]
+  expect session.answer_to("status g1") == "abandoned"
+  session.quota.memory = 0
+  expect session.answer_to("within g1 g2") == "false"
+}
+
+test "within keeps a released group's generators, which count toward the quota, and not its build" {
+  large = "{known.symmetric(1000)}{" ()".repeat(100)}"
+  var session = session_with([large, "1000 (1,2)"], Quota { memory: 300_000 })
+  expect session.say("1 within g1 g2") + session.say("2 release g1") == ["2 ok"]
+  expect session.groups.keys() == ["g2"]
+  expect session.say("3 group {large}") == ["3 {out_of_memory}"]
+  expect session.settle() + session.say("3 group {large}") == ["1 ok false", "3 ok g3"]
+}
+
+test "a question that pays for a released group is refused before it costs another its chain" {
+  line = "within g2 g2"
+  var session = session_with(["300 {known.cycle(1, 300)}", "290 {known.cycle(1, 290)}"], Quota {
+    memory: 250_000,
+  })
+
+  expect session.say("1 size g1") + session.say("2 {line}") + session.say("3 release g2")
+    == ["3 ok"]
+  expect session.settle() == ["2 {out_of_memory}", "1 ok 300"]
+}

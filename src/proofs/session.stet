@@ -36,6 +36,8 @@ spec fn pending_for(question: Question, handle: Handle, job: Job, group: Group) 
   wanted: Wanted = match job {
     :size => :size
     :contains(perm) => :contains(perm)
+    :within(_, generators, _) =>
+      :within(Members { degree: group.degree, generators: generators.value })
     :elements(_) => :elements
     :subgroup(generators, _) => :subgroup(generators)
     :stabilizer => :stabilizer(group.leading_points())
