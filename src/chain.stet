@@ -382,6 +382,17 @@ pub fn Chain.size(self) -> Nat {
   size
 }
 
+// Generators of the same group, which leave out any starting permutation that the earlier ones
+// make.
+pub fn Chain.essential_generators(self) -> [Frozen<Perm>] {
+  claim @members().are_made_by(result)
+
+  if @levels.is_empty() { [] } else { @levels[0].generators }
+}
+
+// About how many points `contains` may move.
+pub fn Chain.sifting_effort(self) -> Int { @degree * (@levels.size + 2) }
+
 pub fn Chain.contains(self, take perm: Perm) -> Bool {
   require perm.images.size == @degree
 

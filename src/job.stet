@@ -4,6 +4,7 @@ import ./group { Group }
 import ./listing { Listing }
 import ./members { Members }
 import ./memory { perm_memory }
+import ./normal { NormalityCheck }
 import ./pending { Pending }
 import ./perm { Degree, Perm }
 import ./protocol { Answer, Handle }
@@ -15,6 +16,7 @@ pub type Job =
   | size
   | contains(Perm)
   | within(inner: Handle, generators: Frozen<List<Frozen<Perm>>>, checked: Size)
+  | normal(inner: Handle, check: NormalityCheck)
   | elements(Listing)
   | subgroup(generators: List<Perm>, checked: Size)
   | stabilizer  // Its group was made for it alone, by `Group.rebased`.
@@ -32,12 +34,12 @@ pub spec fn Job.fits(self, degree: Degree) -> Bool {
       and every perm in generators { perm.images.size == degree }
     :within(_, generators, checked) => checked <= generators.size
       and every perm in generators.value { perm.images.size == degree }
-    :size | :elements(_) | :stabilizer => true
+    :size | :normal(_, _) | :elements(_) | :stabilizer => true
   }
 }
 
-// True if this job, done on `group`, is what `pending` asks for, and has been right so far.
-pub spec fn Job.serves(self, pending: Pending, group: Group) -> Bool {
+// True if this job, done on these groups, is what `pending` asks for, and has been right so far.
+pub spec fn Job.serves(self, pending: Pending, group: Group, inner_group: Group) -> Bool {
   opaque
   @fits(group.degree)
     and pending.members == group.members()
@@ -49,6 +51,14 @@ pub spec fn Job.serves(self, pending: Pending, group: Group) -> Bool {
       :within(_, generators, checked) => pending.wanted is :within(inner)
         and inner == Members { degree: group.degree, generators: generators.value }
         and every i in 0..checked { pending.members.has(generators.value[i].value) }
+      :normal(handle, check) => pending.wanted is :normal(named, inner)
+        and named == handle
+        and inner == inner_group.members()
+        and inner.degree == group.degree
+        and (check.is_new()
+          or (inner_group.chain() is some(inner_chain)
+            and group.chain() is some(chain)
+            and check.is_passing(inner_chain, chain)))
       :elements(listing) => pending.wanted is :elements
         and listing.granted == pending.credit
         and listing.sent == pending.sent.size
@@ -77,7 +87,7 @@ pub fn Job.memory(self, degree: Degree) -> Int {
     :contains(_) => perm_memory(degree)
     :subgroup(generators, _) => generators.size * perm_memory(degree)
     :within(_, generators, _) => generators.size * perm_memory(degree)
-    :size | :elements(_) | :stabilizer => 0
+    :size | :normal(_, _) | :elements(_) | :stabilizer => 0
   }
 }
 
@@ -85,12 +95,20 @@ pub fn Job.memory(self, degree: Degree) -> Int {
 pub fn Job.pays_for_groups(self) -> Bool {
   match self {
     :size | :contains(_) | :elements(_) | :subgroup(_, _) => false
-    :stabilizer | :within(_, _, _) => true
+    :stabilizer | :within(_, _, _) | :normal(_, _) => true
   }
 }
 
-pub fn Job.take_turn(edit self, chain: Chain) -> Turn {
+// True if the job may go on for long after its chains are finished, holding memory all the while.
+pub fn Job.is_lengthy(self) -> Bool { self is :normal(_, _) }
+
+// Only `normal` looks at `inner`, which is the chain of its first group.
+pub fn Job.take_turn(edit self, chain: Chain, inner: Chain, effort: Size) -> Turn {
   proved require @fits(chain.degree)
+  proved require if self is :normal(_, check) {
+    inner.degree == chain.degree and (check.is_new() or check.is_passing(inner, chain))
+  }
+
   claim if old self is :size {
     result.ending is some(:answer(:size(size))) and size.value() == chain.count()
   }
@@ -120,6 +138,10 @@ pub fn Job.take_turn(edit self, chain: Chain) -> Turn {
       if not chain.contains(generator.value) { return Turn { ending: :answer(:verdict(false)) } }
       checked += 1
       Turn {}
+    }
+    :normal(_, check) => {
+      is_normal = check.advance(inner, chain, effort) else return Turn {}
+      Turn { ending: :answer(:verdict(is_normal)) }
     }
     :elements(listing) => {
       elements = listing.next_batch(chain, points_per_batch / chain.degree)

@@ -1,7 +1,7 @@
 // A group as a client thinks of it, and what makes an answer about it true. This is all proof code,
 // and knows nothing of how the server works its answers out.
-import ./generated { generates }
-import ./perm { Degree, Perm, Point }
+import ./generated { generates, generates_all }
+import ./perm { Degree, Perm, Point, conjugate }
 
 pub spec data Members { degree: Degree, generators: List<Frozen<Perm>> }
 
@@ -14,10 +14,24 @@ pub spec fn Members.are_generated_by(self, degree: Degree, perms: [Perm]) -> Boo
   @degree == degree and @generators.map(generator => generator.value) == perms
 }
 
+// True if `perms` generate this same group.
+pub spec fn Members.are_made_by(self, perms: [Frozen<Perm>]) -> Bool {
+  (every perm in perms { @has(perm.value) }) and generates_all(perms, @generators)
+}
+
 pub spec fn Members.are_within(self, whole: Members) -> Bool {
   opaque
   @degree == whole.degree and every perm: Perm {
     if @has(perm) { whole.has(perm) }
+  }
+}
+
+pub spec fn Members.are_normal_in(self, whole: Members) -> Bool {
+  opaque
+  @are_within(whole) and every perm: Perm {
+    every by: Perm {
+      if @has(perm) and whole.has(by) { @has(conjugate(perm, by)) }
+    }
   }
 }
 

@@ -10,6 +10,7 @@ type Ask =
   | size
   | contains(Swaps)
   | within(which_outer: u8)
+  | normal(which_outer: u8)
   | orbit(SmallPoint)
   | orbits
   | elements(credit: u8)
@@ -107,6 +108,10 @@ fn Client.ask(edit self, id: Int, handle: Text, ask: Ask) {
     :within(which) => {
       outer = @groups.key_at(which % @groups.size)
       ("within {handle} {outer}", :line("ok {@groups[outer].has_all(elements)}"))
+    }
+    :normal(which) => {
+      outer = @groups.key_at(which % @groups.size)
+      ("normal {handle} {outer}", :line("ok {plain.is_normal(elements, @groups[outer])}"))
     }
     :orbit(point) => ("orbit {handle} {point + 1}", :line("ok {orbit_text(elements, point)}"))
     :orbits => {

@@ -8,6 +8,7 @@ pub spec type Wanted =
   | size
   | contains(Perm)
   | within(inner: Members)
+  | normal(handle: Handle, inner: Members)
   | elements
   | subgroup(List<Perm>)
   | stabilizer(List<Point>)
@@ -35,6 +36,8 @@ pub spec fn Pending.is_answered_by(self, answer: Answer, made: Members?) -> Bool
     :size => answer is :size(size) and @members.has_size(size.value())
     :contains(perm) => answer is :verdict(is_member) and is_member == @members.has(perm)
     :within(inner) => answer is :verdict(is_within) and is_within == inner.are_within(@members)
+    :normal(_, inner) =>
+      answer is :verdict(is_normal) and is_normal == inner.are_normal_in(@members)
     :elements => answer is :listed(count) and count == @sent.size and @members.are_listed_by(@sent)
     :subgroup(perms) => match perms.find_where(perm => not @members.has(perm)) {
       some(first) => answer is :refused(:not_a_member(position)) and position == first

@@ -72,6 +72,12 @@ pub spec fn quotient(first: Perm, second: Perm) -> Perm {
   }
 }
 
+// Undoes `by`, does `perm`, and then does `by`.
+pub spec fn conjugate(perm: Perm, by: Perm) -> Perm {
+  opaque
+  quotient(by, product(perm, by))
+}
+
 pub fn Perm.identity(degree: Degree) -> Perm {
   claim result.images.size == degree and result.is_identity()
 
@@ -119,4 +125,13 @@ pub fn Perm.undo_then(self, next: Perm) -> Perm {
 
   proof reaches_every_point(self)
   Perm { images }
+}
+
+pub fn Perm.conjugated_by(self, by: Perm) -> Perm {
+  require by.images.size == @images.size
+  claim result == conjugate(self, by) and result.images.size == @images.size
+
+  var followed = copy self
+  followed.then(by)
+  by.undo_then(followed)
 }

@@ -20,6 +20,27 @@ pub fn closure(degree: Degree, generators: [Images]) -> Set<Images> {
   seen
 }
 
+// Returns `perm` with each of its points renamed as `by` says.
+fn conjugate(perm: Images, by: Images) -> Images {
+  var renamed = perm
+  for x, image in perm { renamed[by[x]] = by[image] }
+  renamed
+}
+
+// Returns the conjugates of `perms` by every element of `whole`.
+fn conjugates(perms: [Images], whole: Set<Images>) -> Set<Images> {
+  var found = Set<Images>()
+  for perm in perms {
+    if not found.has(perm) { found.extend(whole.map(by => conjugate(perm, by))) }
+  }
+
+  found
+}
+
+pub fn is_normal(inner: Set<Images>, whole: Set<Images>) -> Bool {
+  whole.has_all(inner) and conjugates(inner.keys(), whole) == inner
+}
+
 pub fn orbit(elements: Set<Images>, point: Point) -> List<Point> {
   Set.of(elements.map(element => element[point])).keys().sorted()
 }

@@ -80,6 +80,7 @@ pub spec fn Session.meaning(self, question: Question) -> Meaning fails NotationE
     :contains(handle, text) =>
       :pending(@wanting(handle, :contains(parse_perm(text, @subject(handle).degree))))
     :within(inner, outer) => :pending(@wanting(outer, :within(@compared(inner, outer))))
+    :normal(inner, outer) => :pending(@wanting(outer, :normal(inner, @compared(inner, outer))))
     :elements(handle, credit) => :pending(Pending { ..@wanting(handle, :elements), credit })
     :subgroup(handle, texts) =>
       :pending(@wanting(handle, :subgroup(parse_perms(texts, @subject(handle).degree))))
@@ -240,11 +241,15 @@ pub spec fn Session.has_ended(self, before: Session, pending: Pending, answer: A
 
 // A size or a listing holds no memory of its own, so it waits for as long as its chain is kept.
 pub spec fn Session.may_lack_memory_for(self, pending: Pending) -> Bool {
-  if pending.wanted is :size | :elements {
-    @is_abandoned(pending.handle)
-  } else {
-    not @is_ready(pending.handle)
+  match pending.wanted {
+    :size | :elements => @is_abandoned(pending.handle)
+    :normal(inner, _) => not (@holds_ready(inner) and @holds_ready(pending.handle))
+    :contains(_) | :within(_) | :subgroup(_) | :stabilizer(_) => not @is_ready(pending.handle)
   }
+}
+
+pub spec fn Session.holds_ready(self, handle: Handle) -> Bool {
+  @held.has(handle) and @is_ready(handle)
 }
 
 // True if a turn that sent `elements`, and no answer, has done less than a finished chain allows.

@@ -23,6 +23,7 @@ pub type Question =
   | size(Handle)
   | contains(Handle, perm: Text)
   | within(inner: Handle, outer: Handle)
+  | normal(inner: Handle, outer: Handle)
   | elements(Handle, Credit)
   | subgroup(Handle, generators: List<Text>)
   | stabilizer(Handle, points: Text)  // There may be too many to hold as separate words.
@@ -107,6 +108,7 @@ fn parse_question(words: [Str], line: Str) -> Question {
     ["size", handle] => :size(handle)
     ["contains", handle, perm] => :contains(handle, perm)
     ["within", inner, outer] => :within(inner, outer)
+    ["normal", inner, outer] => :normal(inner, outer)
     ["elements", handle, credit] => :elements(handle, parse_credit(credit))
     ["subgroup", handle, ..] => :subgroup(handle, parse_generators(words[2..]))
     ["stabilizer", handle, _, ..] => :stabilizer(handle, after_words(line, 3))

@@ -10,6 +10,7 @@ test "each question has its arguments in the order that the README gives" {
   expect parse_request("7 size g") == :ask(7, :size("g"))
   expect parse_request("7 contains g (1,2)") == :ask(7, :contains("g", "(1,2)"))
   expect parse_request("7 within g h") == :ask(7, :within("g", "h"))
+  expect parse_request("7 normal g h") == :ask(7, :normal("g", "h"))
   expect parse_request("7 subgroup g (1,2) ()") == :ask(7, :subgroup("g", ["(1,2)", "()"]))
   expect parse_request("7 stabilizer g 2") == :ask(7, :stabilizer("g", "2"))
   expect parse_request("7 elements g 5") == :ask(7, :elements("g", 5))
@@ -22,6 +23,7 @@ test "a question with a word too many or too few is refused, and isn't taken for
     "orbit g 1",
     "contains g ()",
     "within g h",
+    "normal g h",
     "elements g 1",
     "size g",
     "orbits g",

@@ -11,6 +11,7 @@ import ./job { Ending, Job, Turn }
 import ./listing { Credit, Listing }
 import ./members { Members }
 import ./memory { add_memory, perm_memory }
+import ./normal { NormalityCheck }
 import ./notation {
   NotationError, are_perms, check_perms, parse_perm, parse_perms, parse_point, parse_points,
 }
@@ -20,6 +21,13 @@ import ./protocol { Answer, Handle, Id, Question, Refusal, Reply, Request }
 
 // `pending` records what the client asked and has been sent. Only proofs keep it.
 type OpenQuestion { id: Id, handle: Handle, job: Job, pending: ProofOnly<Pending> }
+
+// `normal` needs a second group's chain. For any other question, this is its only handle.
+fn OpenQuestion.inner_handle(self) -> read Handle {
+  if @job is :normal(inner, _) { inner } else { @handle }
+}
+
+fn OpenQuestion.needs(self, handle: Str) -> Bool { @handle == handle or @inner_handle() == handle }
 
 type Outcome = answered(Answer) | opened(Handle, Job)
 
@@ -162,7 +170,7 @@ fn Session.ask(edit self, id: Id, question: Question) -> List<Reply> {
   match take outcome {
     :answered(answer) => [:answer(id, answer)]
     :opened(handle, job) => {
-      spec pending = pending_for(question, handle, job, @groups[handle])
+      spec pending = @pending_for(question, handle, job, @groups[handle])
       @admit(OpenQuestion { id, handle, job, pending: proof_only(pending) })
     }
   }
@@ -186,7 +194,7 @@ fn Session.admit(edit self, take question: OpenQuestion) -> List<Reply> {
     return [@close(question, :refused(:out_of_memory))]
   }
 
-  @give_turn(question)
+  @give_turn(question, effort: 0)
 }
 
 // Answers a question that needs no chain, and works out the job of one that does.
@@ -221,6 +229,10 @@ fn Session.begin(edit self, question: Question) -> Outcome {
     :within(inner, outer) => {
       @check_comparable(inner, outer)
       :opened(outer, :within(inner, @group(inner).generators, 0))
+    }
+    :normal(inner, outer) => {
+      @check_comparable(inner, outer)
+      :opened(outer, :normal(inner, NormalityCheck.new()))
     }
     :elements(handle, credit) => {
       _ = @group(handle)
@@ -276,7 +288,7 @@ fn Session.hand_over(edit self, take handle: Handle) -> Answer {
 }
 
 fn Session.drop_if_unused(edit self, handle: Str) {
-  if @held.has(handle) or @open.any(question => question.handle == handle) { return }
+  if @held.has(handle) or @open.any(question => question.needs(handle)) { return }
   @groups.swap_remove(handle)
 }
 
@@ -307,6 +319,7 @@ fn Session.grant(edit self, id: Id, credit: Credit) -> List<Reply> {
 // Ends a question that isn't in `open`.
 fn Session.close(edit self, question: OpenQuestion, take answer: Answer) -> Reply {
   @drop_if_unused(question.handle)
+  if question.job is :normal(inner, _) { @drop_if_unused(inner) }
   :answer(question.id, answer)
 }
 
@@ -344,7 +357,8 @@ pub fn Session.work(edit self, effort: Size) -> List<Reply> {
     @open_count(id) + answer_count(result, id) == (old self).open_count(id)
   }
 
-  position = match take @burden() {
+  burden = @burden()
+  position = match burden {
     none => {
       @build_chains(effort)
       @open.find_where(question => @can_proceed(question)) else return []
@@ -358,24 +372,29 @@ pub fn Session.work(edit self, effort: Size) -> List<Reply> {
 
   spec next = @open[position]
   prove identical((old self).pending(next.id), some(next.pending))
-  @serve_or_refuse(@open.remove(position))
+  @serve_or_refuse(@open.remove(position), burden is not none, effort)
 }
 
-// A question that's picked while its chain is unfinished was picked for the memory that it holds.
-fn Session.serve_or_refuse(edit self, take question: OpenQuestion) -> List<Reply> {
+// A question that was picked for the memory that it holds is refused, unless it's about to end.
+fn Session.serve_or_refuse(
+  edit self,
+  take question: OpenQuestion,
+  is_burden: Bool,
+  effort: Size,
+) -> List<Reply> {
   proved require @can_open(question)
-  proved require @can_proceed(question) or question.job is not :size | :elements(_)
+  proved require not is_burden or may_hold_memory(question, @held)
   claim @has_served(old self, (old question).id, (old question).pending, result)
   claim @keeps_others(old self, (old question).id)
   claim @keeps_handles(old self, none) and @has_given(old self, result)
   claim @has_taken_on(old self, (old question).id, result)
   claim @abandons_nothing(old self)
 
-  if @groups[question.handle].status() is :building {
+  if is_burden and (@chain_status(question) is :building or question.job.is_lengthy()) {
     return [@close(question, :refused(:out_of_memory))]
   }
 
-  @give_turn(question)
+  @give_turn(question, effort)
 }
 
 fn Session.build_chains(edit self, effort: Size) {
@@ -412,11 +431,14 @@ fn Session.job_memory(self, question: OpenQuestion) -> Int {
 
 // The memory that this question holds, apart from the client's own groups.
 fn Session.question_memory(self, question: OpenQuestion, client_handles: Set<Handle>) -> Int {
-  proved require @groups.has(question.handle)
+  proved require has_groups(question, @groups)
 
   var total = @job_memory(question)
-  if not client_handles.has(question.handle) {
-    add_memory(edit total, @groups[question.handle].memory())
+  outer = question.handle
+  inner = question.inner_handle()
+  if not client_handles.has(outer) { add_memory(edit total, @groups[outer].memory()) }
+  if inner != outer and not client_handles.has(inner) {
+    add_memory(edit total, @groups[inner].memory())
   }
 
   total
@@ -449,8 +471,7 @@ fn Session.client_memory(self) -> Int {
 fn Session.burden(self) -> Burden? {
   claim match result {
     some(:build(handle)) => @groups.has(handle) and @client_memory() > @quota.memory
-    some(:question(position)) =>
-      position < @open.size and @open[position].job is not :size | :elements(_)
+    some(:question(position)) => position < @open.size and may_hold_memory(@open[position], @held)
     none => true
   }
 
@@ -479,10 +500,20 @@ fn Session.abandon_build(edit self, handle: Handle) {
   @groups[handle].abandon_build()
 }
 
-fn Session.can_proceed(self, question: OpenQuestion) -> Bool {
-  proved require @groups.has(question.handle)
+// The worse status of the one or two chains that the question needs.
+fn Session.chain_status(self, question: OpenQuestion) -> Status {
+  proved require has_groups(question, @groups)
 
-  match @groups[question.handle].status() {
+  status = @groups[question.handle].status()
+  :normal(inner, _) = question.job else return status
+  inner_status = @groups[inner].status()
+  if status is :abandoned or inner_status is :ready { status } else { inner_status }
+}
+
+fn Session.can_proceed(self, question: OpenQuestion) -> Bool {
+  proved require has_groups(question, @groups)
+
+  match @chain_status(question) {
     :building => false
     :ready => if question.job is :elements(listing) { listing.has_credit() } else { true }
     :abandoned => true
@@ -491,7 +522,7 @@ fn Session.can_proceed(self, question: OpenQuestion) -> Bool {
 
 // Does a slice of the job of a question that isn't in `open`. Unless that answers the question, it
 // goes to the back.
-fn Session.give_turn(edit self, take question: OpenQuestion) -> List<Reply> {
+fn Session.give_turn(edit self, take question: OpenQuestion, effort: Size) -> List<Reply> {
   proved require @can_open(question)
   claim @has_served(old self, (old question).id, (old question).pending, result)
   claim @keeps_others(old self, (old question).id)
@@ -499,9 +530,8 @@ fn Session.give_turn(edit self, take question: OpenQuestion) -> List<Reply> {
   claim @has_taken_on(old self, (old question).id, result)
   claim @abandons_nothing(old self)
 
-  group = @groups[question.handle]
-  if group.status() is :abandoned { return [@close(question, :refused(:out_of_memory))] }
-  turn = question.take_turn(group)
+  if @chain_status(question) is :abandoned { return [@close(question, :refused(:out_of_memory))] }
+  turn = question.take_turn(@groups[question.handle], @groups[question.inner_handle()], effort)
   var replies: List<Reply> = turn.elements.map(perm => :element(question.id, perm))
   prove elements_for(replies, question.id) == turn.elements
   if take turn.ending is some(ending) {
@@ -514,15 +544,16 @@ fn Session.give_turn(edit self, take question: OpenQuestion) -> List<Reply> {
   replies
 }
 
-// Does a slice of the job, unless its chain isn't finished.
-fn OpenQuestion.take_turn(edit self, group: Group) -> Turn {
-  proved require @job.serves(@pending, group)
-  claim @id == old @id and @handle == old @handle
+// Does a slice of the job, unless one of its chains isn't finished.
+fn OpenQuestion.take_turn(edit self, group: Group, inner: Group, effort: Size) -> Turn {
+  proved require @job.serves(@pending, group, inner)
+  proved require @job is :normal(_, _) or identical(inner, group)
+  claim @id == old @id and @handle == old @handle and @inner_handle() == (old self).inner_handle()
   claim identical(@pending, (old @pending).after_sending(result.elements))
   claim (@job is :stabilizer) == (old @job is :stabilizer)
   claim (result.ending is some(:make_stabilizer))
     == (@job is :stabilizer and group.status() is :ready)
-  claim @job.serves(@pending, group) and @pending.has_sent_rightly()
+  claim @job.serves(@pending, group, inner) and @pending.has_sent_rightly()
   claim if result.ending is some(ending) {
     ending.suits(@pending, group)
   } else {
@@ -530,7 +561,8 @@ fn OpenQuestion.take_turn(edit self, group: Group) -> Turn {
   }
 
   chain = group.chain() else return Turn {}
-  turn = @job.take_turn(chain)
+  inner_chain = inner.chain() else return Turn {}
+  turn = @job.take_turn(chain, inner_chain, effort)
   @pending = proof_only(@pending.after_sending(turn.elements))
   proof lists_members(chain, @pending.sent)
   turn

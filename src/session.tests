@@ -478,7 +478,7 @@ test "a stabilizer's generators make the same group again" {
 }
 
 test "only two held groups of the same degree can be compared" {
-  verb = "within"
+  verb = each("within", "normal")
   var session = session_with([known.symmetric(4), "3 (1,2)"])
   expect session.say("1 {verb} {each("g2 g1", "g1 g2")}")
     == ["1 error bad-request the two groups have different degrees"]
@@ -507,7 +507,7 @@ test "within keeps a released group's generators, which count toward the quota, 
 }
 
 test "a question that pays for a released group is refused before it costs another its chain" {
-  line = "within g2 g2"
+  line = each("within g2 g2", "normal g2 g2")
   var session = session_with(["300 {known.cycle(1, 300)}", "290 {known.cycle(1, 290)}"], Quota {
     memory: 250_000,
   })
@@ -515,4 +515,35 @@ test "a question that pays for a released group is refused before it costs anoth
   expect session.say("1 size g1") + session.say("2 {line}") + session.say("3 release g2")
     == ["3 ok"]
   expect session.settle() == ["2 {out_of_memory}", "1 ok 300"]
+}
+
+test "a normal subgroup of a normal subgroup needn't be normal, and nor is a group outside" {
+  var session = session_with([known.symmetric(4), "4 (1,2)(3,4)", klein_four, "4 (1,2)", "4 (3,4)"])
+  expect session.answer_to("normal {each("g2 g3", "g3 g1", "g1 g1")}") == "true"
+  expect session.answer_to("normal {each("g2 g1", "g4 g5", "g1 g3")}") == "false"
+}
+
+test "a comparison is answered whenever its groups are released, and then frees them" {
+  var session = session_with([klein_four, known.symmetric(4)])
+  var lines = session.say("1 {each("within", "normal")} g1 g2")
+  for _ in 0..each(0..50) { lines.append(session.work(0).map(reply_text)) }
+  expect session.say("2 release g1") + session.say("3 release g2") == ["2 ok", "3 ok"]
+  expect lines + session.settle() == ["1 ok true"]
+  expect session.groups.is_empty()
+}
+
+test "normal is refused if either chain is abandoned" {
+  var session = session_with([known.symmetric(200), "200"], Quota { memory: 300_000 })
+  expect session.say("1 normal {each("g1 g2", "g2 g1")}") + session.settle()
+    == ["1 {out_of_memory}"]
+}
+
+test "normal gives up a released group's finished chain when a build needs the room" {
+  description = "300 {known.cycle(1, 300)}"
+  var session = session_with([description, description], Quota { memory: 1 << 20 })
+  expect session.settle() + session.say("1 normal g1 g2") == []
+  expect session.say("2 release {each("g1", "g2")}") + session.say("3 group 2 (1,2)")
+    == ["2 ok", "3 ok g3"]
+  session.quota.memory = 300_000
+  expect session.say("4 size g3") + session.settle() == ["1 {out_of_memory}", "4 ok 2"]
 }

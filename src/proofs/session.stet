@@ -10,16 +10,29 @@ spec fn Session.is_spare(self, handle: Handle) -> Bool {
   @groups.has(handle) and not @given.has(handle) and every other in @open { other.handle != handle }
 }
 
+spec fn has_groups(question: OpenQuestion, groups: Map<Handle, Group>) -> Bool {
+  groups.has(question.handle) and groups.has(question.inner_handle())
+}
+
+spec fn is_served(question: OpenQuestion, groups: Map<Handle, Group>) -> Bool {
+  has_groups(question, groups)
+    and question.job.serves(
+      question.pending,
+      groups[question.handle],
+      groups[question.inner_handle()],
+    )
+}
+
 // A stabilizer's group isn't the client's yet, and any other question's is or was.
 spec fn has_its_group(
   question: OpenQuestion,
   groups: Map<Handle, Group>,
   given: SpecSet<Handle>,
 ) -> Bool {
-  groups.has(question.handle)
+  is_served(question, groups)
     and (question.job is :stabilizer or question.pending.handle == question.handle)
-    and question.job.serves(question.pending, groups[question.handle])
     and given.has(question.handle) == (question.job is not :stabilizer)
+    and given.has(question.inner_handle()) == (question.job is not :stabilizer)
 }
 
 // Two questions never share a number, or a group that one of them is going to change.
@@ -32,12 +45,19 @@ spec fn Session.can_open(self, question: OpenQuestion) -> Bool {
 }
 
 // What a question that has just been given this job and this group is waiting for.
-spec fn pending_for(question: Question, handle: Handle, job: Job, group: Group) -> Pending {
+spec fn Session.pending_for(
+  self,
+  question: Question,
+  handle: Handle,
+  job: Job,
+  group: Group,
+) -> Pending {
   wanted: Wanted = match job {
     :size => :size
     :contains(perm) => :contains(perm)
     :within(_, generators, _) =>
       :within(Members { degree: group.degree, generators: generators.value })
+    :normal(inner, _) => :normal(inner, (@groups.get(inner) else group).members())
     :elements(_) => :elements
     :subgroup(generators, _) => :subgroup(generators)
     :stabilizer => :stabilizer(group.leading_points())
@@ -69,13 +89,9 @@ spec fn Session.has_only_built(self, before: Session) -> Bool {
 // Work on the chains doesn't disturb the jobs that are waiting for them.
 proof fn jobs_survive(open: [OpenQuestion], groups: Map<Handle, Group>, later: Map<Handle, Group>) {
   require all_continue(groups, later)
-  require every question in open {
-    groups.has(question.handle) and question.job.serves(question.pending, groups[question.handle])
-  }
+  require every question in open { is_served(question, groups) }
 
-  claim every question in open {
-    later.has(question.handle) and question.job.serves(question.pending, later[question.handle])
-  }
+  claim every question in open { is_served(question, later) }
 }
 
 spec fn Session.can_conclude(self, handle: Handle, ending: Ending) -> Bool {
@@ -83,5 +99,13 @@ spec fn Session.can_conclude(self, handle: Handle, ending: Ending) -> Bool {
     :answer(_) => true
     :make_subgroup(generators) => every perm in generators { perm.images.size == group.degree }
     :make_stabilizer => @is_spare(handle) and group.status() is :ready
+  }
+}
+
+spec fn may_hold_memory(question: OpenQuestion, held: Set<Handle>) -> Bool {
+  match question.job {
+    :size | :elements(_) => false
+    :normal(inner, _) => not (held.has(inner) and held.has(question.handle))
+    else => true
   }
 }
