@@ -172,6 +172,21 @@ pub fn Builder.advance(edit self, effort: Size) {
   }
 }
 
+// About how many points `extend` may move.
+pub fn Builder.sifting_effort(self) -> Int { @degree * (@levels.size + 2) }
+
+// Makes `perm` one of the generators, unless it's in their group already.
+pub fn Builder.extend(edit self, take perm: Perm) {
+  proved require @is_finished() and perm.images.size == @degree
+  claim @degree == old @degree and generates(@generators, old perm)
+  claim @generators == old @generators or @generators == old @generators + [Frozen.of(old perm)]
+
+  var residue = copy perm
+  _end = sift(@levels, 0, edit residue)
+  if residue.first_moved() is none { return }
+  @generators.push(Frozen.of(perm))
+}
+
 // Works on the last unfinished level, so that whatever is sifted meets only finished ones.
 fn Builder.step(edit self) {
   proved require not @is_finished()

@@ -60,6 +60,14 @@ pub fn Group.new(degree: Degree, take perms: List<Perm>) -> Group {
   Group { degree, orbits, generators: Frozen.of(generators), progress }
 }
 
+pub fn Group.from_chain(take chain: Chain) -> Group {
+  claim result.members() == (old chain).members() and result.status() is :ready
+
+  orbits = Orbits.new(chain.degree, chain.generators)
+  generators = Frozen.of(chain.generators)
+  Group { degree: chain.degree, orbits, generators, progress: :finished(chain) }
+}
+
 // Returns the same group, with a new build of its own whose first bases are among `points`.
 pub fn Group.rebased(self, points: List<Point>) -> Group {
   proved require every point in points { point < @degree }

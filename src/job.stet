@@ -4,7 +4,7 @@ import ./group { Group }
 import ./listing { Listing }
 import ./members { Members }
 import ./memory { perm_memory }
-import ./normal { NormalityCheck }
+import ./normal { Closure, NormalityCheck }
 import ./pending { Pending }
 import ./perm { Degree, Perm }
 import ./protocol { Answer, Handle }
@@ -19,9 +19,15 @@ pub type Job =
   | normal(inner: Handle, check: NormalityCheck)
   | elements(Listing)
   | subgroup(generators: List<Perm>, checked: Size)
-  | stabilizer  // Its group was made for it alone, by `Group.rebased`.
+  | closure(perms: List<Perm>, checked: Size)
+  | closing(Closure)  // what `closure` becomes once its permutations have been checked
+  | stabilizer        // Its group was made for it alone, by `Group.rebased`.
 
-pub type Ending = answer(Answer) | make_subgroup(generators: List<Perm>) | make_stabilizer
+pub type Ending =
+  | answer(Answer)
+  | make_subgroup(generators: List<Perm>)
+  | make_closure(Chain)
+  | make_stabilizer
 
 // What one turn of a job came to. A job with no ending yet needs another turn.
 pub data Turn { elements: List<Perm> = [], ending: Ending? = none }
@@ -30,11 +36,11 @@ pub data Turn { elements: List<Perm> = [], ending: Ending? = none }
 pub spec fn Job.fits(self, degree: Degree) -> Bool {
   match self {
     :contains(perm) => perm.images.size == degree
-    :subgroup(generators, checked) => checked <= generators.size
+    :subgroup(generators, checked) | :closure(generators, checked) => checked <= generators.size
       and every perm in generators { perm.images.size == degree }
     :within(_, generators, checked) => checked <= generators.size
       and every perm in generators.value { perm.images.size == degree }
-    :size | :normal(_, _) | :elements(_) | :stabilizer => true
+    :size | :normal(_, _) | :elements(_) | :closing(_) | :stabilizer => true
   }
 }
 
@@ -67,6 +73,11 @@ pub spec fn Job.serves(self, pending: Pending, group: Group, inner_group: Group)
       :subgroup(generators, checked) => pending.wanted is :subgroup(asked)
         and asked == generators
         and every i in 0..checked { pending.members.has(generators[i]) }
+      :closure(perms, checked) => pending.wanted is :closure(asked)
+        and asked == perms
+        and every i in 0..checked { pending.members.has(perms[i]) }
+      :closing(closure) =>
+        pending.wanted is :closure(asked) and closure.is_of(pending.members, asked)
       :stabilizer => pending.wanted is :stabilizer(points) and group.starts_at(points)
     }
 }
@@ -77,6 +88,9 @@ pub spec fn Ending.suits(self, pending: Pending, group: Group) -> Bool {
     :answer(answer) => answer is not :handle(_) and pending.is_answered_by(answer, none)
     :make_subgroup(generators) =>
       pending.wanted is :subgroup(asked) and asked == generators and pending.makes_group()
+    :make_closure(chain) => pending.wanted is :closure(asked)
+      and chain.members().are_closure(pending.members, asked)
+      and pending.makes_group()
     :make_stabilizer => pending.wanted is :stabilizer(points) and group.starts_at(points)
   }
 }
@@ -85,7 +99,8 @@ pub spec fn Ending.suits(self, pending: Pending, group: Group) -> Bool {
 pub fn Job.memory(self, degree: Degree) -> Int {
   match self {
     :contains(_) => perm_memory(degree)
-    :subgroup(generators, _) => generators.size * perm_memory(degree)
+    :subgroup(perms, _) | :closure(perms, _) => perms.size * perm_memory(degree)
+    :closing(closure) => closure.memory()
     :within(_, generators, _) => generators.size * perm_memory(degree)
     :size | :normal(_, _) | :elements(_) | :stabilizer => 0
   }
@@ -95,12 +110,12 @@ pub fn Job.memory(self, degree: Degree) -> Int {
 pub fn Job.pays_for_groups(self) -> Bool {
   match self {
     :size | :contains(_) | :elements(_) | :subgroup(_, _) => false
-    :stabilizer | :within(_, _, _) | :normal(_, _) => true
+    :stabilizer | :within(_, _, _) | :normal(_, _) | :closure(_, _) | :closing(_) => true
   }
 }
 
 // True if the job may go on for long after its chains are finished, holding memory all the while.
-pub fn Job.is_lengthy(self) -> Bool { self is :normal(_, _) }
+pub fn Job.is_lengthy(self) -> Bool { self is :normal(_, _) | :closure(_, _) | :closing(_) }
 
 // Only `normal` looks at `inner`, which is the chain of its first group.
 pub fn Job.take_turn(edit self, chain: Chain, inner: Chain, effort: Size) -> Turn {
@@ -157,6 +172,18 @@ pub fn Job.take_turn(edit self, chain: Chain, inner: Chain, effort: Size) -> Tur
       checked += 1
       Turn {}
     }
+    :closure(perms, checked) => {
+      if checked == perms.size {
+        self = :closing(Closure.new(chain, replace(edit perms, [])))
+      } else if chain.contains(perms[checked]) {
+        checked += 1
+      } else {
+        return Turn { ending: :answer(:refused(:not_a_member(checked))) }
+      }
+
+      Turn {}
+    }
+    :closing(closure) => Turn { ending: :make_closure(closure.advance(effort) else return Turn {}) }
     :stabilizer => Turn { ending: :make_stabilizer }
   }
 }

@@ -35,6 +35,18 @@ pub spec fn Members.are_normal_in(self, whole: Members) -> Bool {
   }
 }
 
+pub spec fn Members.has_all(self, perms: [Perm]) -> Bool {
+  every perm in perms { @has(perm) }
+}
+
+// True if these are the smallest normal subgroup of `whole` that has `perms`.
+pub spec fn Members.are_closure(self, whole: Members, perms: [Perm]) -> Bool {
+  opaque
+  @are_normal_in(whole) and @has_all(perms) and every other: Members {
+    if other.are_normal_in(whole) and other.has_all(perms) { @are_within(other) }
+  }
+}
+
 // True if these are just the members of `whole` that fix every one of the points.
 pub spec fn Members.are_stabilizer(self, whole: Members, points: [Point]) -> Bool {
   opaque

@@ -6,6 +6,8 @@ import ./session { Quota, Session }
 
 type Number = Int where 0 <= it < 4  // With so few, steps often name the same question.
 
+type Verb = subgroup | closure
+
 type Ask =
   | size
   | contains(Swaps)
@@ -14,8 +16,8 @@ type Ask =
   | orbit(SmallPoint)
   | orbits
   | elements(credit: u8)
-  | subgroup(List<Swaps>)
-  | subgroup_of_members(positions: List<u16>)  // Drawn permutations are seldom all members.
+  | subgroup(Verb, List<Swaps>)
+  | subgroup_of_members(Verb, positions: List<u16>)  // Drawn permutations are seldom all members.
   | stabilizer(SmallPoint, others: List<SmallPoint>)
   | release
 
@@ -89,12 +91,21 @@ fn orbit_text(elements: Set<Images>, point: Int) -> Text {
   plain.orbit(elements, SmallPoint(point)).map(x => "{x + 1}").join(",")
 }
 
-fn subgroup_question(handle: Str, elements: Set<Images>, perms: [Images]) -> (Text, Expected) {
-  line = "subgroup {handle} {perms.map(plain.cycles_text).join(" ")}"
-  stranger = perms.find_where(perm => not elements.has(perm))
-    else return (line, :handle(plain.closure(small_degree, perms)))
+fn subgroup_question(
+  verb: Verb,
+  handle: Str,
+  elements: Set<Images>,
+  perms: [Images],
+) -> (Text, Expected) {
+  line = "{verb.name} {handle} {perms.map(plain.cycles_text).join(" ")}"
+  if perms.find_where(perm => not elements.has(perm)) is some(stranger) {
+    return (line, :line("error not-a-member permutation {stranger + 1} isn't in the group"))
+  }
 
-  (line, :line("error not-a-member permutation {stranger + 1} isn't in the group"))
+  match verb {
+    :subgroup => (line, :handle(plain.closure(small_degree, perms)))
+    :closure => (line, :handle(plain.normal_closure(perms, elements)))
+  }
 }
 
 fn Client.ask(edit self, id: Int, handle: Text, ask: Ask) {
@@ -122,11 +133,11 @@ fn Client.ask(edit self, id: Int, handle: Text, ask: Ask) {
       texts = Set.of(elements.map(plain.cycles_text))
       ("elements {handle} {credit}", :listing(handle, texts, credit, elements.size))
     }
-    :subgroup(drawn) =>
-      subgroup_question(handle, elements, drawn.map(swaps => perm_of(swaps).images))
-    :subgroup_of_members(positions) => {
+    :subgroup(verb, drawn) =>
+      subgroup_question(verb, handle, elements, drawn.map(swaps => perm_of(swaps).images))
+    :subgroup_of_members(verb, positions) => {
       members = elements.keys()
-      subgroup_question(handle, elements, positions.map(at => members[at % members.size]))
+      subgroup_question(verb, handle, elements, positions.map(at => members[at % members.size]))
     }
     :stabilizer(point, others) => {
       points = others + [point]

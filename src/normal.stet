@@ -1,7 +1,8 @@
 // Normal subgroups. The work here is on pairs of generators, of which there may be a million, so
 // it's done a slice at a time.
-import ./chain { Chain }
+import ./chain { Builder, Chain }
 import ./members { Members }
+import ./memory { add_memory, perm_memory }
 import ./perm { Perm, conjugate }
 
 // How far a walk through pairs has got, a row at a time.
@@ -66,4 +67,99 @@ pub fn NormalityCheck.advance(edit self, inner: Chain, outer: Chain, effort: Siz
   }
 
   none
+}
+
+// Finds the smallest normal subgroup of `whole` that has the seeds. It adds the seeds to a group,
+// and the conjugates of each new generator, until nothing is new. The part found so far is never
+// shown.
+pub type Closure {
+  whole: ProofOnly<Members>,
+  conjugators: List<Frozen<Perm>>,
+  seeds: List<Perm>,
+  found: Builder,
+  seeded: Size = 0,
+  conjugated: Cursor = Cursor {},
+}
+  claim @found.degree == @whole.degree and @whole.are_made_by(@conjugators)
+  claim @whole.has_all(@seeds)
+
+pub fn Closure.new(whole: Chain, take seeds: List<Perm>) -> Closure {
+  proved require whole.members().has_all(seeds)
+  claim result.is_of(whole.members(), old seeds)
+
+  Closure {
+    whole: proof_only(whole.members()),
+    conjugators: whole.essential_generators(),
+    seeds,
+    found: Builder.new(whole.degree, []),
+  }
+}
+
+pub spec fn Closure.is_of(self, whole: Members, seeds: [Perm]) -> Bool {
+  @whole == whole and @seeds == seeds
+}
+
+// True if `members` are the subgroup that this is looking for.
+pub spec fn Closure.seeks(self, members: Members) -> Bool { members.are_closure(@whole, @seeds) }
+
+// About how many bytes it holds. It shares the conjugators with the whole group's chain.
+pub fn Closure.memory(self) -> Int {
+  var total = @found.memory()
+  add_memory(edit total, 8 * @conjugators.size)
+  add_memory(edit total, @seeds.size * perm_memory(@found.degree))
+  add_memory(edit total, @found.generators.size * perm_memory(@found.degree))
+  total
+}
+
+// Takes at least one step, and returns none if it moves about `effort` points without finishing.
+pub fn Closure.advance(edit self, effort: Size) -> Chain? {
+  claim @is_of(old @whole, old @seeds)
+  claim if result is some(chain) { @seeks(chain.members()) }
+
+  var spent = 0
+  while spent <= effort {
+    if not @found.is_finished() {
+      @found.advance(effort - spent)
+      return none
+    }
+
+    if not (@add_next_seed() or @add_next_conjugate()) { return @take_chain() }
+    spent += @found.sifting_effort()
+  }
+
+  none
+}
+
+// Returns false if there are no more.
+fn Closure.add_next_seed(edit self) -> Bool {
+  proved require @found.is_finished()
+
+  @found.extend(@seeds.get(@seeded) else return false)
+  @seeded += 1
+  true
+}
+
+// Returns false if there are no more.
+fn Closure.add_next_conjugate(edit self) -> Bool {
+  proved require @found.is_finished()
+
+  perm = @found.generators.get(@conjugated.row) else return false
+  if @conjugators.get(@conjugated.column) is some(by) {
+    @found.extend(perm.conjugated_by(by.value))
+    @conjugated.column += 1
+  } else {
+    @conjugated.next_row()
+  }
+
+  true
+}
+
+// The chain may be too large to copy, so this leaves the search as it was at the start.
+fn Closure.take_chain(edit self) -> Chain {
+  proved require @found.is_finished()
+
+  @seeded = 0
+  @conjugated = Cursor {}
+  empty = Builder.new(@found.degree, [])
+  replace(edit @found, empty).finish()
 }

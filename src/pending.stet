@@ -11,6 +11,7 @@ pub spec type Wanted =
   | normal(handle: Handle, inner: Members)
   | elements
   | subgroup(List<Perm>)
+  | closure(List<Perm>)
   | stabilizer(List<Point>)
 
 pub spec data Pending {
@@ -43,6 +44,10 @@ pub spec fn Pending.is_answered_by(self, answer: Answer, made: Members?) -> Bool
       some(first) => answer is :refused(:not_a_member(position)) and position == first
       none => made is some(subgroup) and subgroup.are_generated_by(@members.degree, perms)
     }
+    :closure(perms) => match perms.find_where(perm => not @members.has(perm)) {
+      some(first) => answer is :refused(:not_a_member(position)) and position == first
+      none => made is some(closure) and closure.are_closure(@members, perms)
+    }
     :stabilizer(points) => made is some(stabilizer) and stabilizer.are_stabilizer(@members, points)
   }
 }
@@ -50,5 +55,5 @@ pub spec fn Pending.is_answered_by(self, answer: Answer, made: Members?) -> Bool
 // True if the answer should be a handle to a new group.
 pub spec fn Pending.makes_group(self) -> Bool {
   @wanted is :stabilizer(_)
-    or (@wanted is :subgroup(perms) and perms.all(perm => @members.has(perm)))
+    or (@wanted is :subgroup(perms) | :closure(perms) and perms.all(perm => @members.has(perm)))
 }

@@ -41,6 +41,22 @@ pub fn is_normal(inner: Set<Images>, whole: Set<Images>) -> Bool {
   whole.has_all(inner) and conjugates(inner.keys(), whole) == inner
 }
 
+// The same as `closure`, but quicker when most of the permutations are products of the others.
+fn generated_by(perms: Set<Images>) -> Set<Images> {
+  var generators = List<Images>(), elements = closure(small_degree, [])
+  for perm in perms {
+    if elements.has(perm) { continue }
+    generators.push(perm)
+    elements = closure(small_degree, generators)
+  }
+
+  elements
+}
+
+pub fn normal_closure(perms: [Images], whole: Set<Images>) -> Set<Images> {
+  generated_by(conjugates(perms, whole))
+}
+
 pub fn orbit(elements: Set<Images>, point: Point) -> List<Point> {
   Set.of(elements.map(element => element[point])).keys().sorted()
 }

@@ -84,6 +84,8 @@ pub spec fn Session.meaning(self, question: Question) -> Meaning fails NotationE
     :elements(handle, credit) => :pending(Pending { ..@wanting(handle, :elements), credit })
     :subgroup(handle, texts) =>
       :pending(@wanting(handle, :subgroup(parse_perms(texts, @subject(handle).degree))))
+    :closure(handle, texts) =>
+      :pending(@wanting(handle, :closure(parse_perms(texts, @subject(handle).degree))))
     :stabilizer(handle, text) =>
       :pending(@wanting(handle, :stabilizer(parse_points(text, @subject(handle).degree))))
   }
@@ -97,7 +99,8 @@ pub spec fn Session.wanting(self, handle: Handle, wanted: Wanted) -> Pending fai
 pub spec fn Session.has_valid_perms(self, question: Question) -> Bool? {
   match question {
     :group(degree, texts) => are_perms(texts, degree)
-    :subgroup(handle, texts) => are_perms(texts, (try @named(handle)).degree)
+    :subgroup(handle, texts) | :closure(handle, texts) =>
+      are_perms(texts, (try @named(handle)).degree)
     else => none
   }
 }
@@ -183,7 +186,7 @@ pub spec fn Session.has_admitted(
 ) -> Bool {
   @has_served(before, id, pending, replies) or match only_answer(replies, id) {
     some(:refused(:too_many_questions)) => before.open.size >= before.quota.open_questions
-    some(:refused(:out_of_memory)) => pending.wanted is :subgroup(_)
+    some(:refused(:out_of_memory)) => pending.wanted is :subgroup(_) | :closure(_)
     else => false
   }
 }
@@ -245,6 +248,7 @@ pub spec fn Session.may_lack_memory_for(self, pending: Pending) -> Bool {
     :size | :elements => @is_abandoned(pending.handle)
     :normal(inner, _) => not (@holds_ready(inner) and @holds_ready(pending.handle))
     :contains(_) | :within(_) | :subgroup(_) | :stabilizer(_) => not @is_ready(pending.handle)
+    :closure(_) => true
   }
 }
 

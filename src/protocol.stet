@@ -26,6 +26,7 @@ pub type Question =
   | normal(inner: Handle, outer: Handle)
   | elements(Handle, Credit)
   | subgroup(Handle, generators: List<Text>)
+  | closure(Handle, perms: List<Text>)
   | stabilizer(Handle, points: Text)  // There may be too many to hold as separate words.
 
 pub type Request =
@@ -111,6 +112,7 @@ fn parse_question(words: [Str], line: Str) -> Question {
     ["normal", inner, outer] => :normal(inner, outer)
     ["elements", handle, credit] => :elements(handle, parse_credit(credit))
     ["subgroup", handle, ..] => :subgroup(handle, parse_generators(words[2..]))
+    ["closure", handle, ..] => :closure(handle, parse_generators(words[2..]))
     ["stabilizer", handle, _, ..] => :stabilizer(handle, after_words(line, 3))
     else => fail Malformed { why: "unknown question, or the wrong number of arguments" }
   }

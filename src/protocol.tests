@@ -12,6 +12,7 @@ test "each question has its arguments in the order that the README gives" {
   expect parse_request("7 within g h") == :ask(7, :within("g", "h"))
   expect parse_request("7 normal g h") == :ask(7, :normal("g", "h"))
   expect parse_request("7 subgroup g (1,2) ()") == :ask(7, :subgroup("g", ["(1,2)", "()"]))
+  expect parse_request("7 closure g (1,2) ()") == :ask(7, :closure("g", ["(1,2)", "()"]))
   expect parse_request("7 stabilizer g 2") == :ask(7, :stabilizer("g", "2"))
   expect parse_request("7 elements g 5") == :ask(7, :elements("g", 5))
   expect parse_request("credit 7 5") == :credit(7, 5)
@@ -62,9 +63,9 @@ test "a group may have 10,000 points and 1,000 starting permutations, and no mor
   expect parse_request("7 group 10000") == :ask(7, :group(10_000, []))
   expect parse_request("7 group 10001") is some(:malformed_question(7, _))
 
-  start = each("7 group 1", "7 subgroup g")
+  start = each("7 group 1", "7 subgroup g", "7 closure g")
   expect parse_request("{start}{" ()".repeat(1000)}")
-      is some(:ask(7, :group(_, perms) | :subgroup(_, perms)))
+      is some(:ask(7, :group(_, perms) | :subgroup(_, perms) | :closure(_, perms)))
     and perms.size == 1000
   expect parse_request("{start}{" ()".repeat(1001)}") is some(:malformed_question(7, _))
 }

@@ -243,6 +243,11 @@ fn Session.begin(edit self, question: Question) -> Outcome {
       @check_room_for_perms(texts, degree)
       :opened(handle, :subgroup(parse_perms(texts, degree), 0))
     }
+    :closure(handle, texts) => {
+      degree = @group(handle).degree
+      @check_room_for_perms(texts, degree)
+      :opened(handle, :closure(parse_perms(texts, degree), 0))
+    }
 
     // The client doesn't hold the new group until it's finished, so a cancel drops only that one.
     :stabilizer(handle, points) => {
@@ -475,7 +480,8 @@ fn Session.burden(self) -> Burden? {
     none => true
   }
 
-  if @build_count() == 0 { return none }
+  is_growing = @build_count() > 0 or @open.any(question => question.job is :closing(_))
+  if not is_growing { return none }
   memory = @memory()
   if memory <= @quota.memory { return none }
 
@@ -575,6 +581,7 @@ fn Session.conclude(edit self, handle: Handle, take ending: Ending) -> Answer {
     :answer(answer) => answer
     :make_subgroup(generators) =>
       @hand_over(@add_group(Group.new(@groups[handle].degree, generators)))
+    :make_closure(chain) => @hand_over(@add_group(Group.from_chain(chain)))
     :make_stabilizer => {
       @groups[handle].narrow_to_stabilizer()
       @hand_over(handle)

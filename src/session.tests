@@ -248,7 +248,7 @@ test "a session that's over its quota builds nothing more, but answers from the 
 
 test "releasing a group makes room for another" {
   var session = session_with(["2 (1,2)", "1"], Quota { groups: 2 })
-  line = each("1 group 1", "1 subgroup g1", "1 stabilizer g1 1")
+  line = each("1 group 1", "1 subgroup g1", "1 closure g1", "1 stabilizer g1 1")
   expect session.say(line) + session.settle() == ["1 error too-many-groups release one first"]
   expect session.say("2 release g2") == ["2 ok"]
   expect session.say(line) + session.settle() == ["1 ok g3"]
@@ -357,7 +357,7 @@ fn in_little_memory(work: concurrent fn()) {
 }
 
 test "permutations that are over the quota are refused before they fill the memory" {
-  line = each("group 10000", "subgroup g1")
+  line = each("group 10000", "subgroup g1", "closure g1")
   in_little_memory(() => {
     var session = session_with(["10000"], Quota { memory: 1 << 20 })
     expect session.say("1 {line}{" ()".repeat(1000)}") == ["1 {out_of_memory}"]
@@ -507,7 +507,7 @@ test "within keeps a released group's generators, which count toward the quota, 
 }
 
 test "a question that pays for a released group is refused before it costs another its chain" {
-  line = each("within g2 g2", "normal g2 g2")
+  line = each("within g2 g2", "normal g2 g2", "closure g2")
   var session = session_with(["300 {known.cycle(1, 300)}", "290 {known.cycle(1, 290)}"], Quota {
     memory: 250_000,
   })
@@ -546,4 +546,43 @@ test "normal gives up a released group's finished chain when a build needs the r
     == ["2 ok", "3 ok g3"]
   session.quota.memory = 300_000
   expect session.say("4 size g3") + session.settle() == ["1 {out_of_memory}", "4 ok 2"]
+}
+
+test "a closure is the smallest normal subgroup that has its permutations" {
+  (perms, size) = each(("(1,2)(3,4)", "4"), ("(1,2,3)", "12"), ("(1,2)", "24"), ("", "1"))
+  var session = session_with([known.symmetric(4)])
+  expect session.say("1 closure g1 {perms}") + session.say("2 release g1") == ["2 ok"]
+  expect session.settle() + session.say("3 size g2") == ["1 ok g2", "3 ok {size}"]
+  expect session.groups.keys() == ["g2"]
+}
+
+test "a closure is made only of members" {
+  var session = session_with(["4 (1,2,3,4) (1,3)"])
+  expect session.answer_to("closure g1 (1,3)") == "g2"
+  expect session.say("1 size g2") + session.say("2 orbits g2") == ["1 ok 4", "2 ok 1,3 2,4"]
+  expect session.say("3 closure g1 (1,3) (1,2)") + session.settle()
+    == ["3 error not-a-member permutation 2 isn't in the group"]
+}
+
+const wreath = "16 (1,2) (1,3,5,7,9,11,13,15)(2,4,6,8,10,12,14,16)"
+
+test "a closure can't be used before its handle arrives, and then it's whole" {
+  var session = session_with([wreath]), lines = session.say("1 closure g1 (1,2)")
+  while lines.is_empty() {
+    expect session.say("2 orbits g2")[0].starts_with("2 error unknown-handle ")
+    lines = session.work(0).map(reply_text)
+  }
+
+  expect lines == ["1 ok g2"]
+  expect session.say("2 orbits g2") == ["2 ok 1,2 3,4 5,6 7,8 9,10 11,12 13,14 15,16"]
+  expect session.say("3 size g2") + session.say("4 size g1") == ["3 ok 256", "4 ok 2048"]
+}
+
+test "a closure that outgrows the quota is refused, even with no other build under way" {
+  in_little_memory(() => {
+    cycle = known.cycle(1, 1100)
+    var session = session_with(["1100 {cycle}"], Quota { memory: 2_900_000 })
+    expect session.settle() + session.say("1 closure g1 {cycle}") == []
+    expect session.settle() + session.say("2 size g1") == ["1 {out_of_memory}", "2 ok 1100"]
+  })
 }

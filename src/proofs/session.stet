@@ -60,6 +60,8 @@ spec fn Session.pending_for(
     :normal(inner, _) => :normal(inner, (@groups.get(inner) else group).members())
     :elements(_) => :elements
     :subgroup(generators, _) => :subgroup(generators)
+    :closure(perms, _) => :closure(perms)
+    :closing(_) => :closure([])  // No question starts as this.
     :stabilizer => :stabilizer(group.leading_points())
   }
 
@@ -96,7 +98,7 @@ proof fn jobs_survive(open: [OpenQuestion], groups: Map<Handle, Group>, later: M
 
 spec fn Session.can_conclude(self, handle: Handle, ending: Ending) -> Bool {
   @groups.get(handle) is some(group) and match ending {
-    :answer(_) => true
+    :answer(_) | :make_closure(_) => true
     :make_subgroup(generators) => every perm in generators { perm.images.size == group.degree }
     :make_stabilizer => @is_spare(handle) and group.status() is :ready
   }
