@@ -52,6 +52,7 @@ are backed up, and hangs up after a minute of that.
 | `N normal A B` | `N ok true` if A is within B and is normal in it, or else `N ok false` | both |
 | `N subgroup HANDLE PERM…` | `N ok HANDLE`, if they're all members | yes |
 | `N closure HANDLE PERM…` | `N ok HANDLE`, for the smallest normal subgroup that has them, if they're all members | yes |
+| `N derived HANDLE` | `N ok HANDLE`, for the subgroup that all the commutators generate | yes |
 | `N stabilizer HANDLE POINT…` | `N ok HANDLE`, for the elements that fix every one of the points | yes |
 | `N elements HANDLE CREDIT` | `N element PERM` for each credit, and after the last, `N ok COUNT` | yes |
 

@@ -4,7 +4,7 @@ import ./group { Group }
 import ./listing { Listing }
 import ./members { Members }
 import ./memory { perm_memory }
-import ./normal { Closure, NormalityCheck }
+import ./normal { Closure, NormalityCheck, Seeds }
 import ./pending { Pending }
 import ./perm { Degree, Perm }
 import ./protocol { Answer, Handle }
@@ -20,7 +20,8 @@ pub type Job =
   | elements(Listing)
   | subgroup(generators: List<Perm>, checked: Size)
   | closure(perms: List<Perm>, checked: Size)
-  | closing(Closure)  // what `closure` becomes once its permutations have been checked
+  | derived
+  | closing(Closure)  // what `closure` and `derived` become, once their search can start
   | stabilizer        // Its group was made for it alone, by `Group.rebased`.
 
 pub type Ending =
@@ -40,7 +41,15 @@ pub spec fn Job.fits(self, degree: Degree) -> Bool {
       and every perm in generators { perm.images.size == degree }
     :within(_, generators, checked) => checked <= generators.size
       and every perm in generators.value { perm.images.size == degree }
-    :size | :normal(_, _) | :elements(_) | :closing(_) | :stabilizer => true
+    :size | :normal(_, _) | :elements(_) | :derived | :closing(_) | :stabilizer => true
+  }
+}
+
+spec fn seeds_for(pending: Pending) -> Seeds? {
+  match pending.wanted {
+    :closure(perms) => :listed(perms)
+    :derived => :commutators
+    else => none
   }
 }
 
@@ -76,8 +85,9 @@ pub spec fn Job.serves(self, pending: Pending, group: Group, inner_group: Group)
       :closure(perms, checked) => pending.wanted is :closure(asked)
         and asked == perms
         and every i in 0..checked { pending.members.has(perms[i]) }
+      :derived => pending.wanted is :derived
       :closing(closure) =>
-        pending.wanted is :closure(asked) and closure.is_of(pending.members, asked)
+        seeds_for(pending) is some(seeds) and closure.is_of(pending.members, seeds)
       :stabilizer => pending.wanted is :stabilizer(points) and group.starts_at(points)
     }
 }
@@ -88,8 +98,8 @@ pub spec fn Ending.suits(self, pending: Pending, group: Group) -> Bool {
     :answer(answer) => answer is not :handle(_) and pending.is_answered_by(answer, none)
     :make_subgroup(generators) =>
       pending.wanted is :subgroup(asked) and asked == generators and pending.makes_group()
-    :make_closure(chain) => pending.wanted is :closure(asked)
-      and chain.members().are_closure(pending.members, asked)
+    :make_closure(chain) => seeds_for(pending) is some(seeds)
+      and seeds.grow_into(chain.members(), pending.members)
       and pending.makes_group()
     :make_stabilizer => pending.wanted is :stabilizer(points) and group.starts_at(points)
   }
@@ -102,7 +112,7 @@ pub fn Job.memory(self, degree: Degree) -> Int {
     :subgroup(perms, _) | :closure(perms, _) => perms.size * perm_memory(degree)
     :closing(closure) => closure.memory()
     :within(_, generators, _) => generators.size * perm_memory(degree)
-    :size | :normal(_, _) | :elements(_) | :stabilizer => 0
+    :size | :normal(_, _) | :elements(_) | :derived | :stabilizer => 0
   }
 }
 
@@ -110,12 +120,14 @@ pub fn Job.memory(self, degree: Degree) -> Int {
 pub fn Job.pays_for_groups(self) -> Bool {
   match self {
     :size | :contains(_) | :elements(_) | :subgroup(_, _) => false
-    :stabilizer | :within(_, _, _) | :normal(_, _) | :closure(_, _) | :closing(_) => true
+    :stabilizer | :within(_, _, _) | :normal(_, _) | :closure(_, _) | :derived | :closing(_) => true
   }
 }
 
 // True if the job may go on for long after its chains are finished, holding memory all the while.
-pub fn Job.is_lengthy(self) -> Bool { self is :normal(_, _) | :closure(_, _) | :closing(_) }
+pub fn Job.is_lengthy(self) -> Bool {
+  self is :normal(_, _) | :closure(_, _) | :derived | :closing(_)
+}
 
 // Only `normal` looks at `inner`, which is the chain of its first group.
 pub fn Job.take_turn(edit self, chain: Chain, inner: Chain, effort: Size) -> Turn {
@@ -174,13 +186,17 @@ pub fn Job.take_turn(edit self, chain: Chain, inner: Chain, effort: Size) -> Tur
     }
     :closure(perms, checked) => {
       if checked == perms.size {
-        self = :closing(Closure.new(chain, replace(edit perms, [])))
+        self = :closing(Closure.new(chain, :listed(replace(edit perms, []))))
       } else if chain.contains(perms[checked]) {
         checked += 1
       } else {
         return Turn { ending: :answer(:refused(:not_a_member(checked))) }
       }
 
+      Turn {}
+    }
+    :derived => {
+      self = :closing(Closure.new(chain, :commutators))
       Turn {}
     }
     :closing(closure) => Turn { ending: :make_closure(closure.advance(effort) else return Turn {}) }

@@ -28,3 +28,6 @@ pub const factorial_30 = "265252859812191058636308480000000"
 
 pub const factorial_60 =
   "8320987112741390144276341183223364380754172606361245952449277696409600000000000000"
+
+pub const half_factorial_61 =
+  "253790106938612399400428406088312613613002264494018001549702969740492800000000000000"

@@ -1,7 +1,7 @@
 // A group as a client thinks of it, and what makes an answer about it true. This is all proof code,
 // and knows nothing of how the server works its answers out.
 import ./generated { generates, generates_all }
-import ./perm { Degree, Perm, Point, conjugate }
+import ./perm { Degree, Perm, Point, commutator, conjugate }
 
 pub spec data Members { degree: Degree, generators: List<Frozen<Perm>> }
 
@@ -44,6 +44,23 @@ pub spec fn Members.are_closure(self, whole: Members, perms: [Perm]) -> Bool {
   opaque
   @are_normal_in(whole) and @has_all(perms) and every other: Members {
     if other.are_normal_in(whole) and other.has_all(perms) { @are_within(other) }
+  }
+}
+
+pub spec fn Members.has_commutators_of(self, whole: Members) -> Bool {
+  opaque
+  every a: Perm {
+    every b: Perm {
+      if whole.has(a) and whole.has(b) { @has(commutator(a, b)) }
+    }
+  }
+}
+
+// True if these are the smallest subgroup of `whole` that has the commutator of each of its pairs.
+pub spec fn Members.are_derived(self, whole: Members) -> Bool {
+  opaque
+  @are_within(whole) and @has_commutators_of(whole) and every other: Members {
+    if other.are_within(whole) and other.has_commutators_of(whole) { @are_within(other) }
   }
 }
 

@@ -19,6 +19,7 @@ type Ask =
   | subgroup(Verb, List<Swaps>)
   | subgroup_of_members(Verb, positions: List<u16>)  // Drawn permutations are seldom all members.
   | stabilizer(SmallPoint, others: List<SmallPoint>)
+  | derived
   | release
 
 type Step =
@@ -144,6 +145,7 @@ fn Client.ask(edit self, id: Int, handle: Text, ask: Ask) {
       fixing = Set.of(elements.keys().filter(images => points.all(x => images[x] == x)))
       ("stabilizer {handle} {points.map(x => "{x + 1}").join(" ")}", :handle(fixing))
     }
+    :derived => ("derived {handle}", :handle(plain.derived(elements)))
     :release => ("release {handle}", :line("ok"))
   }
 

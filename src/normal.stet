@@ -69,22 +69,33 @@ pub fn NormalityCheck.advance(edit self, inner: Chain, outer: Chain, effort: Siz
   none
 }
 
+// The commutators of a group's generators are the seeds of its derived subgroup.
+pub type Seeds = listed(List<Perm>) | commutators
+
+// True if `members` are the subgroup of `whole` that's meant to grow from these seeds.
+pub spec fn Seeds.grow_into(self, members: Members, whole: Members) -> Bool {
+  match self {
+    :listed(perms) => members.are_closure(whole, perms)
+    :commutators => members.are_derived(whole)
+  }
+}
+
 // Finds the smallest normal subgroup of `whole` that has the seeds. It adds the seeds to a group,
 // and the conjugates of each new generator, until nothing is new. The part found so far is never
 // shown.
 pub type Closure {
   whole: ProofOnly<Members>,
   conjugators: List<Frozen<Perm>>,
-  seeds: List<Perm>,
+  seeds: Seeds,
   found: Builder,
-  seeded: Size = 0,
+  seeded: Cursor = Cursor {},
   conjugated: Cursor = Cursor {},
 }
   claim @found.degree == @whole.degree and @whole.are_made_by(@conjugators)
-  claim @whole.has_all(@seeds)
+  claim if @seeds is :listed(perms) { @whole.has_all(perms) }
 
-pub fn Closure.new(whole: Chain, take seeds: List<Perm>) -> Closure {
-  proved require whole.members().has_all(seeds)
+pub fn Closure.new(whole: Chain, take seeds: Seeds) -> Closure {
+  proved require if seeds is :listed(perms) { whole.members().has_all(perms) }
   claim result.is_of(whole.members(), old seeds)
 
   Closure {
@@ -95,18 +106,18 @@ pub fn Closure.new(whole: Chain, take seeds: List<Perm>) -> Closure {
   }
 }
 
-pub spec fn Closure.is_of(self, whole: Members, seeds: [Perm]) -> Bool {
+pub spec fn Closure.is_of(self, whole: Members, seeds: Seeds) -> Bool {
   @whole == whole and @seeds == seeds
 }
-
-// True if `members` are the subgroup that this is looking for.
-pub spec fn Closure.seeks(self, members: Members) -> Bool { members.are_closure(@whole, @seeds) }
 
 // About how many bytes it holds. It shares the conjugators with the whole group's chain.
 pub fn Closure.memory(self) -> Int {
   var total = @found.memory()
   add_memory(edit total, 8 * @conjugators.size)
-  add_memory(edit total, @seeds.size * perm_memory(@found.degree))
+  if @seeds is :listed(perms) {
+    add_memory(edit total, perms.size * perm_memory(@found.degree))
+  }
+
   add_memory(edit total, @found.generators.size * perm_memory(@found.degree))
   total
 }
@@ -114,7 +125,7 @@ pub fn Closure.memory(self) -> Int {
 // Takes at least one step, and returns none if it moves about `effort` points without finishing.
 pub fn Closure.advance(edit self, effort: Size) -> Chain? {
   claim @is_of(old @whole, old @seeds)
-  claim if result is some(chain) { @seeks(chain.members()) }
+  claim if result is some(chain) { @seeds.grow_into(chain.members(), @whole) }
 
   var spent = 0
   while spent <= effort {
@@ -134,8 +145,20 @@ pub fn Closure.advance(edit self, effort: Size) -> Chain? {
 fn Closure.add_next_seed(edit self) -> Bool {
   proved require @found.is_finished()
 
-  @found.extend(@seeds.get(@seeded) else return false)
-  @seeded += 1
+  if @seeds is :listed(perms) {
+    @found.extend(perms.get(@seeded.row) else return false)
+    @seeded.next_row()
+    return true
+  }
+
+  first = @conjugators.get(@seeded.row) else return false
+  if @seeded.column < @seeded.row {
+    @found.extend(first.commutator_with(@conjugators[@seeded.column].value))
+    @seeded.column += 1
+  } else {
+    @seeded.next_row()
+  }
+
   true
 }
 
@@ -158,7 +181,7 @@ fn Closure.add_next_conjugate(edit self) -> Bool {
 fn Closure.take_chain(edit self) -> Chain {
   proved require @found.is_finished()
 
-  @seeded = 0
+  @seeded = Cursor {}
   @conjugated = Cursor {}
   empty = Builder.new(@found.degree, [])
   replace(edit @found, empty).finish()

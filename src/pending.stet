@@ -12,6 +12,7 @@ pub spec type Wanted =
   | elements
   | subgroup(List<Perm>)
   | closure(List<Perm>)
+  | derived
   | stabilizer(List<Point>)
 
 pub spec data Pending {
@@ -48,12 +49,13 @@ pub spec fn Pending.is_answered_by(self, answer: Answer, made: Members?) -> Bool
       some(first) => answer is :refused(:not_a_member(position)) and position == first
       none => made is some(closure) and closure.are_closure(@members, perms)
     }
+    :derived => made is some(derived) and derived.are_derived(@members)
     :stabilizer(points) => made is some(stabilizer) and stabilizer.are_stabilizer(@members, points)
   }
 }
 
 // True if the answer should be a handle to a new group.
 pub spec fn Pending.makes_group(self) -> Bool {
-  @wanted is :stabilizer(_)
+  @wanted is :derived | :stabilizer(_)
     or (@wanted is :subgroup(perms) | :closure(perms) and perms.all(perm => @members.has(perm)))
 }

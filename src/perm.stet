@@ -78,6 +78,12 @@ pub spec fn conjugate(perm: Perm, by: Perm) -> Perm {
   quotient(by, product(perm, by))
 }
 
+// Undoes `a`, undoes `b`, does `a`, and then does `b`.
+pub spec fn commutator(a: Perm, b: Perm) -> Perm {
+  opaque
+  quotient(a, conjugate(a, b))
+}
+
 pub fn Perm.identity(degree: Degree) -> Perm {
   claim result.images.size == degree and result.is_identity()
 
@@ -134,4 +140,11 @@ pub fn Perm.conjugated_by(self, by: Perm) -> Perm {
   var followed = copy self
   followed.then(by)
   by.undo_then(followed)
+}
+
+pub fn Perm.commutator_with(self, other: Perm) -> Perm {
+  require other.images.size == @images.size
+  claim result == commutator(self, other) and result.images.size == @images.size
+
+  @undo_then(@conjugated_by(other))
 }

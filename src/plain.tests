@@ -57,6 +57,23 @@ pub fn normal_closure(perms: [Images], whole: Set<Images>) -> Set<Images> {
   generated_by(conjugates(perms, whole))
 }
 
+// A commutator undoes an element and then does one of its conjugates. So one element of each class
+// of conjugates is enough, if the commutators' own conjugates are then added.
+pub fn derived(whole: Set<Images>) -> Set<Images> {
+  var seen = Set<Images>(), commutators = List<Images>()
+  for element in whole {
+    if seen.has(element) { continue }
+    for other in conjugates([element], whole) {
+      seen.add(other)
+      var commutator = other
+      for x, image in element { commutator[image] = other[x] }
+      commutators.push(commutator)
+    }
+  }
+
+  normal_closure(commutators, whole)
+}
+
 pub fn orbit(elements: Set<Images>, point: Point) -> List<Point> {
   Set.of(elements.map(element => element[point])).keys().sorted()
 }

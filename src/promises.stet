@@ -86,6 +86,7 @@ pub spec fn Session.meaning(self, question: Question) -> Meaning fails NotationE
       :pending(@wanting(handle, :subgroup(parse_perms(texts, @subject(handle).degree))))
     :closure(handle, texts) =>
       :pending(@wanting(handle, :closure(parse_perms(texts, @subject(handle).degree))))
+    :derived(handle) => :pending(@wanting(handle, :derived))
     :stabilizer(handle, text) =>
       :pending(@wanting(handle, :stabilizer(parse_points(text, @subject(handle).degree))))
   }
@@ -248,7 +249,7 @@ pub spec fn Session.may_lack_memory_for(self, pending: Pending) -> Bool {
     :size | :elements => @is_abandoned(pending.handle)
     :normal(inner, _) => not (@holds_ready(inner) and @holds_ready(pending.handle))
     :contains(_) | :within(_) | :subgroup(_) | :stabilizer(_) => not @is_ready(pending.handle)
-    :closure(_) => true
+    :closure(_) | :derived => true
   }
 }
 

@@ -27,6 +27,7 @@ pub type Question =
   | elements(Handle, Credit)
   | subgroup(Handle, generators: List<Text>)
   | closure(Handle, perms: List<Text>)
+  | derived(Handle)
   | stabilizer(Handle, points: Text)  // There may be too many to hold as separate words.
 
 pub type Request =
@@ -113,6 +114,7 @@ fn parse_question(words: [Str], line: Str) -> Question {
     ["elements", handle, credit] => :elements(handle, parse_credit(credit))
     ["subgroup", handle, ..] => :subgroup(handle, parse_generators(words[2..]))
     ["closure", handle, ..] => :closure(handle, parse_generators(words[2..]))
+    ["derived", handle] => :derived(handle)
     ["stabilizer", handle, _, ..] => :stabilizer(handle, after_words(line, 3))
     else => fail Malformed { why: "unknown question, or the wrong number of arguments" }
   }

@@ -13,6 +13,7 @@ test "each question has its arguments in the order that the README gives" {
   expect parse_request("7 normal g h") == :ask(7, :normal("g", "h"))
   expect parse_request("7 subgroup g (1,2) ()") == :ask(7, :subgroup("g", ["(1,2)", "()"]))
   expect parse_request("7 closure g (1,2) ()") == :ask(7, :closure("g", ["(1,2)", "()"]))
+  expect parse_request("7 derived g") == :ask(7, :derived("g"))
   expect parse_request("7 stabilizer g 2") == :ask(7, :stabilizer("g", "2"))
   expect parse_request("7 elements g 5") == :ask(7, :elements("g", 5))
   expect parse_request("credit 7 5") == :credit(7, 5)
@@ -26,6 +27,7 @@ test "a question with a word too many or too few is refused, and isn't taken for
     "within g h",
     "normal g h",
     "elements g 1",
+    "derived g",
     "size g",
     "orbits g",
     "generators g",

@@ -248,6 +248,10 @@ fn Session.begin(edit self, question: Question) -> Outcome {
       @check_room_for_perms(texts, degree)
       :opened(handle, :closure(parse_perms(texts, degree), 0))
     }
+    :derived(handle) => {
+      _ = @group(handle)
+      :opened(handle, :derived)
+    }
 
     // The client doesn't hold the new group until it's finished, so a cancel drops only that one.
     :stabilizer(handle, points) => {

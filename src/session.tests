@@ -248,7 +248,7 @@ test "a session that's over its quota builds nothing more, but answers from the 
 
 test "releasing a group makes room for another" {
   var session = session_with(["2 (1,2)", "1"], Quota { groups: 2 })
-  line = each("1 group 1", "1 subgroup g1", "1 closure g1", "1 stabilizer g1 1")
+  line = each("1 group 1", "1 subgroup g1", "1 closure g1", "1 derived g1", "1 stabilizer g1 1")
   expect session.say(line) + session.settle() == ["1 error too-many-groups release one first"]
   expect session.say("2 release g2") == ["2 ok"]
   expect session.say(line) + session.settle() == ["1 ok g3"]
@@ -257,8 +257,16 @@ test "releasing a group makes room for another" {
 test "with too many questions open, easy ones and cancels still get through" {
   var session = session_with(["2 (1,2)"], Quota { open_questions: 1 })
   expect session.say("1 elements g1 0") == []
-  expect session.say(each("2 size g1", "2 stabilizer g1 1"))
-    == ["2 error too-many-questions finish or cancel one first"]
+  expect session.say(
+    each(
+      "2 size g1",
+      "2 stabilizer g1 1",
+      "2 closure g1",
+      "2 derived g1",
+      "2 within g1 g1",
+      "2 normal g1 g1",
+    )
+  ) == ["2 error too-many-questions finish or cancel one first"]
   expect session.groups.size == 1
   expect session.say("3 orbits g1") + session.say("cancel 1") == ["3 ok 1,2", "1 canceled"]
   expect session.say("2 size g1") + session.settle() == ["2 ok 2"]
@@ -304,6 +312,9 @@ test "a question that's asked and then canceled doesn't cost its group the chain
 type Meddling =
   | stabilizer(u8)
   | subgroup(perm_count: u8)
+  | closure(perm_count: u8)
+  | derived
+  | compare
   | contains(times: u8)
   | cancel(which: u8)
   | work(slices: u8)
@@ -316,6 +327,10 @@ fn Session.meddle(edit self, handle: Str, steps: [Meddling]) -> List<Text> {
     match step {
       :stabilizer(point) => questions.push("stabilizer {handle} {Int(point) + 1}")
       :subgroup(perm_count) => questions.push("subgroup {handle}{" ()".repeat(perm_count)}")
+      :closure(perm_count) =>
+        questions.push("closure {handle} {known.cycle(1, 300)}{" ()".repeat(perm_count)}")
+      :derived => questions.push("derived {handle}")
+      :compare => questions = ["within {handle} {handle}", "normal {handle} {handle}"]
       :contains(times) => questions.grow_by(times, "contains {handle} ()")
       :cancel(which) => lines.append(@say("cancel {100 + which % (asked + 1)}"))
       :work(slices) => for _ in 0..slices { lines.append(@work(0).map(reply_text)) }
@@ -395,6 +410,10 @@ test "fixing thousands of points of a small group takes little memory" {
 table Verb   | start: Str        | takes_many: Bool {
   group      | "group 10000"     | true
   subgroup   | "subgroup g1"     | true
+  closure    | "closure g1"      | true
+  derived    | "derived g1"      | false
+  within     | "within g1 g1"    | false
+  normal     | "normal g1 g1"    | false
   contains   | "contains g1 ()"  | false
   stabilizer | "stabilizer g1 1" | false
   elements   | "elements g1 0"   | false
@@ -507,7 +526,7 @@ test "within keeps a released group's generators, which count toward the quota, 
 }
 
 test "a question that pays for a released group is refused before it costs another its chain" {
-  line = each("within g2 g2", "normal g2 g2", "closure g2")
+  line = each("within g2 g2", "normal g2 g2", "closure g2", "derived g2")
   var session = session_with(["300 {known.cycle(1, 300)}", "290 {known.cycle(1, 290)}"], Quota {
     memory: 250_000,
   })
@@ -585,4 +604,83 @@ test "a closure that outgrows the quota is refused, even with no other build und
     expect session.settle() + session.say("1 closure g1 {cycle}") == []
     expect session.settle() + session.say("2 size g1") == ["1 {out_of_memory}", "2 ok 1100"]
   })
+}
+
+test "S4's derived series ends at the trivial group, and each step gives a new handle" {
+  var session = session_with([known.symmetric(4)])
+  for i, size in [12, 4, 1, 1] {
+    expect session.answer_to("derived g{i + 1}") == "g{i + 2}"
+    expect session.say("1 size g{i + 2}") == ["1 ok {size}"]
+  }
+
+  expect session.answer_to("orbits g4") == "1 2 3 4"
+  expect session.say("2 elements g3 9").sorted().map(line => line.trim_prefix("2 element "))
+    == ["()", "(1,2)(3,4)", "(1,3)(2,4)", "(1,4)(2,3)", "2 ok 4"]
+}
+
+test "a derived subgroup has more than its generators' commutators make" {
+  var session = session_with([wreath])
+  expect session.answer_to("derived g1") == "g2"
+  expect session.answer_to("size g2") == "128"
+}
+
+test "the moves of a Rubik's cube that leave its corners alone are a normal subgroup" {
+  var session = session_with([known.rubiks_cube])
+  for i in 1..=2 {
+    expect session.answer_to("derived g{i}") == "g{i + 1}"
+    expect session.answer_to("size g{i + 1}") == "21626001637244928000"
+  }
+
+  corners = List.filled_by(24, i => "{i / 4 * 8 + [1, 3, 6, 8][i % 4]}")
+  expect session.answer_to("stabilizer g1 {corners.join(" ")}") == "g4"
+  expect session.answer_to("size g4") == "490497638400"
+  expect session.answer_to("normal g4 g1") == "true"
+  expect session.answer_to("within g4 g2") == "true"
+  expect session.answer_to("stabilizer g1 1") == "g5"
+  expect session.answer_to("normal g5 g1") == "false"
+}
+
+test "questions about two building groups outlast a cancel and both releases" {
+  var session = session_with(["61 (1,2,3) {known.cycle(1, 61)}", known.symmetric(61)])
+  for line in ["1 normal g1 g2", "2 within g2 g1", "3 derived g2", "4 derived g2"] {
+    expect session.say(line) == []
+  }
+
+  expect session.say("cancel 3") + session.say("5 release g1") + session.say("6 release g2")
+    == ["3 canceled", "5 ok", "6 ok"]
+  expect session.settle().sorted() == ["1 ok true", "2 ok false", "4 ok g3"]
+  expect session.answer_to("size g3") == known.half_factorial_61
+  expect session.groups.keys() == ["g3"]
+}
+
+test "canceling a search or a comparison at any step leaves its twin the right answer" {
+  (question, answer) = each(
+    ("derived g1", "g2"),
+    ("closure g1 (1,2,3)", "g2"),
+    ("normal g1 g1", "true"),
+    ("within g1 g1", "true"),
+  )
+  var session = session_with(["5 (1,2) (2,3) (3,4) (4,5){" ()".repeat(20)}"])
+  expect session.settle() + session.say("1 {question}") + session.say("2 {question}") == []
+  for _ in 0..each(0..38) { expect session.work(0).is_empty() }
+  expect session.say("cancel 1") + session.settle() == ["1 canceled", "2 ok {answer}"]
+  if answer == "g2" { expect session.answer_to("size g2") == "60" }
+  expect session.answer_to("size g1") == "120"
+}
+
+test "work on many pairs of generators takes turns with other questions" {
+  swaps = List.filled_by(60, i => known.cycle(2 * i + 1, 2 * i + 2)).join(" ")
+  var session = session_with(["120 {swaps}"])
+  question = each("derived g1", "closure g1 {swaps}", "normal g1 g1", "within g1 g1")
+  expect session.settle() + session.say("1 {question}") == []
+  expect session.say("2 group 3 (1,2,3)") + session.say("3 size g2") == ["2 ok g2"]
+
+  var lines = List<Text>(), slices = 0
+  while session.has_work() {
+    lines.append(session.work(120).map(reply_text))  // That's enough for just one permutation.
+    slices += 1
+  }
+
+  expect lines.size == 2 and lines[0] == "3 ok 3" and lines[1].starts_with("1 ok ")
+  expect slices >= if question.starts_with("within") { 60 } else { 60 * 59 / 2 }
 }

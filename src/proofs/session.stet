@@ -61,7 +61,7 @@ spec fn Session.pending_for(
     :elements(_) => :elements
     :subgroup(generators, _) => :subgroup(generators)
     :closure(perms, _) => :closure(perms)
-    :closing(_) => :closure([])  // No question starts as this.
+    :derived | :closing(_) => :derived  // No question starts as `closing`.
     :stabilizer => :stabilizer(group.leading_points())
   }
 
