@@ -147,6 +147,10 @@ pub fn Builder.starting_at(
   Builder { degree, generators, lead: Lead { points } }
 }
 
+pub spec fn Builder.members(self) -> Members {
+  Members { degree: @degree, generators: @generators }
+}
+
 pub spec fn Builder.leading_points(self) -> [Point] { @lead.points }
 
 // True if this is the same build as `earlier`, though it may have got further.
@@ -183,8 +187,12 @@ pub fn Builder.extend(edit self, take perm: Perm) {
 
   var residue = copy perm
   _end = sift(@levels, 0, edit residue)
+  proof residue_stands_in(@levels, 0, _end, perm, residue, @generators)
+  proof generated.has_subgroup(@generators, generators_at(@levels, 0))
   if residue.first_moved() is none { return }
   @generators.push(Frozen.of(perm))
+  proof generated.more_generators(old @generators, @generators)
+  proof generated.has_generators(@generators)
 }
 
 // Works on the last unfinished level, so that whatever is sifted meets only finished ones.
@@ -258,6 +266,10 @@ fn Builder.include(edit self, take element: Perm) {
   end = sift(@levels, @unfinished, edit element)
   proof residue_stands_in(@levels, @unfinished, end, old element, element, @generators)
   moved = element.first_moved() else return
+  prove if @lead.depth < @unfinished { element.fixes_all(@lead.points) } by {
+    later_fixes_lead(@lead, @levels, @degree, @unfinished - 1, element)
+  }
+
   last = extend_lead(edit @lead, edit @levels, @degree, end, element)
   if last == @levels.size { @levels.push(Level.new(@degree, moved)) }
 
@@ -295,12 +307,23 @@ fn extend_lead(
   end: Size,
   residue: Perm,
 ) -> Size {
-  proved require lead.fits(levels, degree) and residue.images.size == degree
+  proved require lead.fits(levels, degree)
+    and are_linked(levels, degree)
+    and residue.images.size == degree
+  claim lead.fits(levels, degree) and are_linked(levels, degree) and lead.points == old lead.points
+  claim if end < old lead.depth or residue.fixes_all(lead.points) {
+    result == end and levels == old levels and lead.depth == old lead.depth
+  } else {
+    result == old lead.depth
+      and lead.depth == result + 1
+      and has_new_level(old levels, levels, result)
+  }
 
   if end < lead.depth { return end }
   point = lead.points.first_where(each => residue.images[each] != each) else return end
   inherited: List<Frozen<Perm>> = levels.get(lead.depth)?.generators else []
   levels.insert(lead.depth, Level.new(degree, point, inherited))
+  proof new_level_is_linked(old levels, levels, lead.depth, degree)
   lead.depth += 1
   lead.depth - 1
 }

@@ -2,9 +2,9 @@
 import ./chain { Chain }
 import ./group { Group }
 import ./listing { Listing }
-import ./members { Members }
+import ./members { Members, generators_decide_within }
 import ./memory { perm_memory }
-import ./normal { Closure, NormalityCheck, Seeds }
+import ./normal { Closure, NormalityCheck }
 import ./pending { Pending }
 import ./perm { Degree, Perm }
 import ./protocol { Answer, Handle }
@@ -45,14 +45,6 @@ pub spec fn Job.fits(self, degree: Degree) -> Bool {
   }
 }
 
-spec fn seeds_for(pending: Pending) -> Seeds? {
-  match pending.wanted {
-    :closure(perms) => :listed(perms)
-    :derived => :commutators
-    else => none
-  }
-}
-
 // True if this job, done on these groups, is what `pending` asks for, and has been right so far.
 pub spec fn Job.serves(self, pending: Pending, group: Group, inner_group: Group) -> Bool {
   opaque
@@ -86,8 +78,10 @@ pub spec fn Job.serves(self, pending: Pending, group: Group, inner_group: Group)
         and asked == perms
         and every i in 0..checked { pending.members.has(perms[i]) }
       :derived => pending.wanted is :derived
-      :closing(closure) =>
-        seeds_for(pending) is some(seeds) and closure.is_of(pending.members, seeds)
+      :closing(closure) => closure.whole == pending.members and match closure.seeds {
+        :listed(perms) => pending.wanted is :closure(asked) and asked == perms
+        :commutators => pending.wanted is :derived
+      }
       :stabilizer => pending.wanted is :stabilizer(points) and group.starts_at(points)
     }
 }
@@ -98,9 +92,11 @@ pub spec fn Ending.suits(self, pending: Pending, group: Group) -> Bool {
     :answer(answer) => answer is not :handle(_) and pending.is_answered_by(answer, none)
     :make_subgroup(generators) =>
       pending.wanted is :subgroup(asked) and asked == generators and pending.makes_group()
-    :make_closure(chain) => seeds_for(pending) is some(seeds)
-      and seeds.grow_into(chain.members(), pending.members)
-      and pending.makes_group()
+    :make_closure(chain) => pending.makes_group() and match pending.wanted {
+      :closure(perms) => chain.members().are_closure(pending.members, perms)
+      :derived => chain.members().are_derived(pending.members)
+      else => false
+    }
     :make_stabilizer => pending.wanted is :stabilizer(points) and group.starts_at(points)
   }
 }
@@ -136,6 +132,10 @@ pub fn Job.take_turn(edit self, chain: Chain, inner: Chain, effort: Size) -> Tur
     inner.degree == chain.degree and (check.is_new() or check.is_passing(inner, chain))
   }
 
+  proved require if self is :closure(perms, checked) {
+    every i in 0..checked { chain.has(perms[i]) }
+  }
+
   claim if old self is :size {
     result.ending is some(:answer(:size(size))) and size.value() == chain.count()
   }
@@ -161,6 +161,8 @@ pub fn Job.take_turn(edit self, chain: Chain, inner: Chain, effort: Size) -> Tur
     :size => Turn { ending: :answer(:size(chain.size())) }
     :contains(perm) => Turn { ending: :answer(:verdict(chain.contains(perm))) }
     :within(_, generators, checked) => {
+      spec members = Members { degree: chain.degree, generators: generators.value }
+      proof generators_decide_within(members, chain.members())
       generator = generators.get(checked) else return Turn { ending: :answer(:verdict(true)) }
       if not chain.contains(generator.value) { return Turn { ending: :answer(:verdict(false)) } }
       checked += 1

@@ -115,3 +115,15 @@ pub spec fn Members.has_orbits(self, orbits: [List<Point>]) -> Bool {
       any orbit in orbits { orbit.has(Point(x)) }
     }
 }
+
+// A group is within another just when its generators are.
+pub proof fn generators_decide_within(inner: Members, whole: Members) {
+  require inner.degree == whole.degree
+  require every generator in inner.generators { generator.images.size == inner.degree }
+  claim inner.are_within(whole) == generates_all(whole.generators, inner.generators)
+
+  generated.has_generators(inner.generators)
+  if generates_all(whole.generators, inner.generators) {
+    generated.has_subgroup(whole.generators, inner.generators)
+  }
+}

@@ -1,9 +1,15 @@
 // Normal subgroups. The work here is on pairs of generators, of which there may be a million, so
 // it's done a slice at a time.
-import ./chain { Builder, Chain }
+part proofs/normal
+
+import ./chain { Builder, Chain, lists_members }
+import ./generated { Recipe, generates, makes }
 import ./members { Members }
 import ./memory { add_memory, perm_memory }
-import ./perm { Perm, conjugate }
+import ./perm {
+  Perm, commutator, commutator_with_product, commutators_cancel, conjugate, conjugate_by_product,
+  conjugate_of_product, conjugate_with_identity, conjugates_differ, product,
+}
 
 // How far a walk through pairs has got, a row at a time.
 type Cursor { row: Size = 0, column: Size = 0 }
@@ -54,7 +60,18 @@ pub fn NormalityCheck.advance(edit self, inner: Chain, outer: Chain, effort: Siz
 
   var spent = 0
   while spent <= effort {
-    perm = inner.essential_generators().get(@cursor.row) else return true
+    invariant @is_passing(inner, outer)
+
+    perm = inner.essential_generators().get(@cursor.row) else {
+      proof generators_show_normality(
+        inner,
+        inner.essential_generators(),
+        outer.members(),
+        outer.essential_generators(),
+      )
+      return true
+    }
+
     if outer.essential_generators().get(@cursor.column) is some(by) {
       if not inner.contains(perm.conjugated_by(by.value)) { return false }
       spent += inner.sifting_effort()
@@ -84,9 +101,9 @@ pub spec fn Seeds.grow_into(self, members: Members, whole: Members) -> Bool {
 // and the conjugates of each new generator, until nothing is new. The part found so far is never
 // shown.
 pub type Closure {
-  whole: ProofOnly<Members>,
+  pub readonly whole: ProofOnly<Members>,
   conjugators: List<Frozen<Perm>>,
-  seeds: Seeds,
+  pub readonly seeds: Seeds,
   found: Builder,
   seeded: Cursor = Cursor {},
   conjugated: Cursor = Cursor {},
@@ -94,9 +111,15 @@ pub type Closure {
   claim @found.degree == @whole.degree and @whole.are_made_by(@conjugators)
   claim if @seeds is :listed(perms) { @whole.has_all(perms) }
 
+  // Nothing is added unless it has to be, and nothing that the cursors have passed is missing.
+  claim every generator in @found.generators { @seeds.force(generator.value, @whole) }
+  claim @seeded.has_seeded(@found.members(), @seeds, @conjugators)
+  claim @conjugated.has_conjugated(@found.members(), @found.generators, @conjugators)
+  claim not @conjugated.has_passed(@found.generators.size, 0)
+
 pub fn Closure.new(whole: Chain, take seeds: Seeds) -> Closure {
   proved require if seeds is :listed(perms) { whole.members().has_all(perms) }
-  claim result.is_of(whole.members(), old seeds)
+  claim result.whole == whole.members() and result.seeds == old seeds
 
   Closure {
     whole: proof_only(whole.members()),
@@ -104,10 +127,6 @@ pub fn Closure.new(whole: Chain, take seeds: Seeds) -> Closure {
     seeds,
     found: Builder.new(whole.degree, []),
   }
-}
-
-pub spec fn Closure.is_of(self, whole: Members, seeds: Seeds) -> Bool {
-  @whole == whole and @seeds == seeds
 }
 
 // About how many bytes it holds. It shares the conjugators with the whole group's chain.
@@ -124,7 +143,7 @@ pub fn Closure.memory(self) -> Int {
 
 // Takes at least one step, and returns none if it moves about `effort` points without finishing.
 pub fn Closure.advance(edit self, effort: Size) -> Chain? {
-  claim @is_of(old @whole, old @seeds)
+  claim @whole == old @whole and @seeds == old @seeds
   claim if result is some(chain) { @seeds.grow_into(chain.members(), @whole) }
 
   var spent = 0
@@ -134,7 +153,12 @@ pub fn Closure.advance(edit self, effort: Size) -> Chain? {
       return none
     }
 
-    if not (@add_next_seed() or @add_next_conjugate()) { return @take_chain() }
+    if not (@add_next_seed() or @add_next_conjugate()) {
+      chain = @take_chain()
+      proof search_is_over(chain, @whole, @conjugators, @seeds)
+      return chain
+    }
+
     spent += @found.sifting_effort()
   }
 
@@ -146,14 +170,16 @@ fn Closure.add_next_seed(edit self) -> Bool {
   proved require @found.is_finished()
 
   if @seeds is :listed(perms) {
-    @found.extend(perms.get(@seeded.row) else return false)
+    @add(perms.get(@seeded.row) else return false)
     @seeded.next_row()
     return true
   }
 
   first = @conjugators.get(@seeded.row) else return false
   if @seeded.column < @seeded.row {
-    @found.extend(first.commutator_with(@conjugators[@seeded.column].value))
+    second = @conjugators[@seeded.column]
+    proof has_conjugate(@whole, first.value, second.value)
+    @add(first.commutator_with(second.value))
     @seeded.column += 1
   } else {
     @seeded.next_row()
@@ -168,13 +194,23 @@ fn Closure.add_next_conjugate(edit self) -> Bool {
 
   perm = @found.generators.get(@conjugated.row) else return false
   if @conjugators.get(@conjugated.column) is some(by) {
-    @found.extend(perm.conjugated_by(by.value))
+    proof has_conjugate(@whole, perm.value, by.value)
+    @add(perm.conjugated_by(by.value))
     @conjugated.column += 1
   } else {
     @conjugated.next_row()
   }
 
   true
+}
+
+fn Closure.add(edit self, take perm: Perm) {
+  proved require @found.is_finished() and @seeds.force(perm, @whole)
+  claim identical(self, Closure { ..old self, found: @found })
+  claim @found.members().has(old perm) and (old @found.generators).is_prefix_of(@found.generators)
+
+  @found.extend(perm)
+  proof generated.more_generators(old @found.generators, @found.generators)
 }
 
 // The chain may be too large to copy, so this leaves the search as it was at the start.

@@ -75,12 +75,18 @@ pub spec fn quotient(first: Perm, second: Perm) -> Perm {
 // Undoes `by`, does `perm`, and then does `by`.
 pub spec fn conjugate(perm: Perm, by: Perm) -> Perm {
   opaque
+
+  claim if perm.images.size == by.images.size { result.images.size == by.images.size }
+
   quotient(by, product(perm, by))
 }
 
 // Undoes `a`, undoes `b`, does `a`, and then does `b`.
 pub spec fn commutator(a: Perm, b: Perm) -> Perm {
   opaque
+
+  claim if a.images.size == b.images.size { is_product(a, result, conjugate(a, b)) }
+
   quotient(a, conjugate(a, b))
 }
 
@@ -139,6 +145,7 @@ pub fn Perm.conjugated_by(self, by: Perm) -> Perm {
 
   var followed = copy self
   followed.then(by)
+  proof reaches_every_point(by)
   by.undo_then(followed)
 }
 
@@ -146,5 +153,6 @@ pub fn Perm.commutator_with(self, other: Perm) -> Perm {
   require other.images.size == @images.size
   claim result == commutator(self, other) and result.images.size == @images.size
 
+  proof reaches_every_point(self)
   @undo_then(@conjugated_by(other))
 }

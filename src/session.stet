@@ -115,7 +115,7 @@ pub fn Session.receive(edit self, request: Request) -> List<Reply> {
     }
   }
 
-  // A cancel leaves every other question as it was, along with its group.
+  // A cancel leaves every other question as it was, along with its groups.
   // It leaves the groups that the client holds alone too.
   claim if request is :cancel(id) {
     @held == old @held
@@ -123,7 +123,9 @@ pub fn Session.receive(edit self, request: Request) -> List<Reply> {
         question.id == id or @open.any(other => identical(other, question))
       })
       and (every question in @open {
-        identical(@groups.get(question.handle), (old @groups).get(question.handle))
+        every handle in [question.handle, question.inner_handle()] {
+          identical(@groups.get(handle), (old @groups).get(handle))
+        }
       })
       and every handle in @held { identical(@groups.get(handle), (old @groups).get(handle)) }
   }
@@ -171,6 +173,7 @@ fn Session.ask(edit self, id: Id, question: Question) -> List<Reply> {
     :answered(answer) => [:answer(id, answer)]
     :opened(handle, job) => {
       spec pending = @pending_for(question, handle, job, @groups[handle])
+      prove (old self).means(question, pending)  // Without this, the proof takes ten times as long.
       @admit(OpenQuestion { id, handle, job, pending: proof_only(pending) })
     }
   }
@@ -178,6 +181,7 @@ fn Session.ask(edit self, id: Id, question: Question) -> List<Reply> {
 
 fn Session.admit(edit self, take question: OpenQuestion) -> List<Reply> {
   proved require @can_open(question)
+  proved require if question.job is :within(inner, _, _) { @held.has(inner) }
   claim @has_admitted(old self, (old question).id, (old question).pending, result)
   claim @keeps_others(old self, (old question).id)
   claim @keeps_handles(old self, none) and @has_given(old self, result)
@@ -327,6 +331,8 @@ fn Session.grant(edit self, id: Id, credit: Credit) -> List<Reply> {
 
 // Ends a question that isn't in `open`.
 fn Session.close(edit self, question: OpenQuestion, take answer: Answer) -> Reply {
+  claim @has_only_dropped(old self)
+
   @drop_if_unused(question.handle)
   if question.job is :normal(inner, _) { @drop_if_unused(inner) }
   :answer(question.id, answer)
@@ -545,8 +551,7 @@ fn Session.give_turn(edit self, take question: OpenQuestion, effort: Size) -> Li
   var replies: List<Reply> = turn.elements.map(perm => :element(question.id, perm))
   prove elements_for(replies, question.id) == turn.elements
   if take turn.ending is some(ending) {
-    answer = @conclude(question.handle, ending) catch refusal { :refused(refusal) }
-    replies.push(@close(question, answer))
+    replies.push(@finish(question, ending))
   } else {
     @open.push(question)
   }
@@ -578,8 +583,29 @@ fn OpenQuestion.take_turn(edit self, group: Group, inner: Group, effort: Size) -
   turn
 }
 
+// Ends a question that isn't in `open`, as its job has decided.
+fn Session.finish(edit self, question: OpenQuestion, take ending: Ending) -> Reply {
+  proved require @can_open(question) and ending.suits(question.pending, @groups[question.handle])
+  proved require @can_conclude(question.handle, ending)
+  claim result is :answer(id, answer)
+    and id == question.id
+    and @has_ended(old self, question.pending, answer)
+  claim identical(@open, old @open)
+  claim @keeps_handles(old self, none) and @has_given(old self, [result])
+  claim @abandons_nothing(old self)
+
+  answer = @conclude(question.handle, ending) catch refusal { :refused(refusal) }
+  @close(question, answer)
+}
+
 fn Session.conclude(edit self, handle: Handle, take ending: Ending) -> Answer {
   proved require @can_conclude(handle, ending)
+  claim @abandons_nothing(old self)
+  claim if succeeds {
+    @has_given(old self, [:answer(0, result)])
+  } else {
+    identical(self, old self)
+  }
 
   match take ending {
     :answer(answer) => answer

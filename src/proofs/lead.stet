@@ -38,3 +38,22 @@ proof fn rest_is_stabilizer(chain: Chain) {
     }
   }
 }
+
+// A level has been put in at `at`, with the generators of the one that was there.
+spec fn has_new_level(before: [Level], after: [Level], at: Size) -> Bool {
+  at <= before.size
+    and after.size == before.size + 1
+    and after[at].generators == generators_at(before, at)
+    and (every depth in 0..at { after[depth] == before[depth] })
+    and every depth in at + 1..after.size { after[depth] == before[depth - 1] }
+}
+
+proof fn new_level_is_linked(before: [Level], after: [Level], at: Size, degree: Degree) {
+  require are_linked(before, degree), has_new_level(before, after, at)
+  require after[at].coset_at.size == degree, every count in after[at].tried { count == 0 }
+  require every generator in after[at].generators { generator.fixes(after[at].base) }
+  claim are_linked(after, degree)
+
+  generated.has_generators(after[at].generators)
+  prove is_linked(after[at], generators_at(after, at + 1))
+}

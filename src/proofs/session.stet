@@ -70,6 +70,11 @@ spec fn Session.pending_for(
   Pending { handle: named, members: group.members(), wanted, credit }
 }
 
+spec fn Session.means(self, question: Question, pending: Pending) -> Bool {
+  meaning = @meaning(question) catch _ { return false }
+  meaning is :pending(meant) and identical(meant, pending)
+}
+
 // True if question `asked` has been either opened or answered, and no other has been either.
 spec fn Session.has_taken_on(self, before: Session, asked: Id, replies: [Reply]) -> Bool {
   every id: Id {
@@ -88,6 +93,13 @@ spec fn Session.has_only_built(self, before: Session) -> Bool {
   identical(self, Session { ..before, groups: @groups }) and all_continue(before.groups, @groups)
 }
 
+// True if nothing has changed, except that some groups may be gone.
+spec fn Session.has_only_dropped(self, before: Session) -> Bool {
+  identical(self, Session { ..before, groups: @groups }) and every handle: Handle {
+    if @groups.has(handle) { identical(@groups.get(handle), before.groups.get(handle)) }
+  }
+}
+
 // Work on the chains doesn't disturb the jobs that are waiting for them.
 proof fn jobs_survive(open: [OpenQuestion], groups: Map<Handle, Group>, later: Map<Handle, Group>) {
   require all_continue(groups, later)
@@ -98,7 +110,8 @@ proof fn jobs_survive(open: [OpenQuestion], groups: Map<Handle, Group>, later: M
 
 spec fn Session.can_conclude(self, handle: Handle, ending: Ending) -> Bool {
   @groups.get(handle) is some(group) and match ending {
-    :answer(_) | :make_closure(_) => true
+    :answer(answer) => answer is not :handle(_)
+    :make_closure(_) => true
     :make_subgroup(generators) => every perm in generators { perm.images.size == group.degree }
     :make_stabilizer => @is_spare(handle) and group.status() is :ready
   }
