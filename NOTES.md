@@ -38,6 +38,7 @@ None.
   those questions. `within A B` holds just A's generators, so it doesn't keep A's build going.
 - The server gives three fifths of its memory to groups. A connection's memory is at most four times
   what's left of that, so the largest give up their builds first. It's never less than 4 MiB.
+  A chain is judged by the memory that its connection would have if its questions held nothing.
 - With 1,000 questions open, any other that needs a chain is refused, even if that chain is ready.
 - A connection's builds share its time equally, and its questions take turns.
 - A listing's order is the same each time for one handle, and begins with the identity. Its cycles

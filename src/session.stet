@@ -36,7 +36,12 @@ type Burden = build(Handle) | question(position: Size)
 
 pub const max_memory = 512 << 20
 
-pub data Quota { groups: Size = 1000, open_questions: Size = 1000, memory: Size = max_memory }
+pub data Quota {
+  groups: Size = 1000,
+  open_questions: Size = 1000,
+  memory: Size = max_memory,
+  squeeze: u8 = 0,  // Below `max_memory`, each byte that's held lowers `memory` by this many.
+}
 
 pub type Session {
   handle_prefix: Text,
@@ -481,6 +486,16 @@ fn Session.client_memory(self) -> Int {
   total
 }
 
+// True if the client's own groups would be over the quota even if its questions held nothing.
+fn Session.is_client_over_quota(self, total_memory: Int) -> Bool {
+  claim if result { @client_memory() > @quota.memory }
+
+  own = @client_memory()
+  if own <= @quota.memory { return false }
+  squeezed_out = i128(@quota.squeeze) * (i128(total_memory) - own)
+  own > max_memory or own - @quota.memory > squeezed_out
+}
+
 // A refused question can be asked again, but an abandoned chain is lost to every question. So what
 // the questions hold never counts against a chain.
 fn Session.burden(self) -> Burden? {
@@ -496,7 +511,7 @@ fn Session.burden(self) -> Burden? {
   if memory <= @quota.memory { return none }
 
   client_handles = @client_handles()
-  if @client_memory() > @quota.memory {
+  if @is_client_over_quota(memory) {
     building = client_handles.keys().filter(handle => @groups[handle].status() is :building)
     if building.max_by(handle => @groups[handle].memory()) is some(largest) {
       return :build(largest)

@@ -684,3 +684,15 @@ test "work on many pairs of generators takes turns with other questions" {
   expect lines.size == 2 and lines[0] == "3 ok 3" and lines[1].starts_with("1 ok ")
   expect slices >= if question.starts_with("within") { 60 } else { 60 * 59 / 2 }
 }
+
+test "a question that lowers the quota of a server that's short of memory costs no chain" {
+  line = each("closure g1", "subgroup g1") + " ()".repeat(each(10, 30, 100, 300))
+  var session = session_with(["300 {known.cycle(1, 300)}"], Quota { squeeze: 4 })
+  var lines = session.say("1 size g1") + session.say("2 {line}")
+  while session.has_work() {
+    session.quota.memory = 4 * (285_000 - session.memory())
+    lines.append(session.work(0).map(reply_text))
+  }
+
+  expect lines.size == 2 and lines.has("1 ok 300")
+}

@@ -5,10 +5,11 @@ import runtime
 import tasks
 import server/listener
 import ./protocol { Reply, parse_request, reply_text }
-import ./session { Session, max_memory }
+import ./session { Quota, Session, max_memory }
 
 const max_line_size = 4 << 20
 const assured_memory = 4 << 20  // A session may hold this much even when the server is short of it.
+const squeeze = 4  // A session may hold this many times what the server has to spare.
 const effort_per_slice = 2_000_000  // at most about a millisecond's work
 
 // Only its own connection changes a session, so there's never anything to be woken for.
@@ -29,7 +30,7 @@ pub fn handle_connection(edit connection: listener.Connection) {
   claim before Session.receive(_, _) { has_flushed_replies() }
   claim before Session.work(_, _) { has_flushed_replies() }
 
-  var session = Session.new("g{codec.hex(Random.bytes(6))}-")
+  var session = Session.new("g{codec.hex(Random.bytes(6))}-", Quota { squeeze })
   loop {
     connection.mark_idle()
     input = connection.read_line_or(max_line_size, never_woken, () => session.has_work())
@@ -68,7 +69,7 @@ fn quota_for(room: Int) -> Size {
   claim if room < 0 { result == assured_memory }
   claim if room >= max_memory { result == max_memory }
 
-  4 * room.clamp(assured_memory / 4, max_memory / 4)
+  squeeze * room.clamp(assured_memory / squeeze, max_memory / squeeze)
 }
 
 // A session that's within its quota can't push one of half its size over the quota, even if it

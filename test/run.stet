@@ -126,6 +126,15 @@ fn check_bystander(edit client: Connection, port: net.Port) {
   check(ask(edit client, "2 status {slow}") == "2 ok building", "a small client to keep its build")
 }
 
+// The chain only just fits, and what the question holds lowers the quota by far more than is spare.
+fn check_tight_fit(edit client: Connection) {
+  cyclic = make_group(edit client, "9400 ({points(9400)})")
+  reply = ask(edit client, "1 closure {cyclic}{" ()".repeat(1000)}\n2 size {cyclic}")
+  check(reply.starts_with("1 error out-of-memory "), "the question to give way")
+  check(receive(edit client) == "2 ok 9400", "the chain to be finished")
+  check(ask(edit client, "3 release {cyclic}") == "3 ok", "a release")
+}
+
 fn start_server(port: net.Port, memory: Setting) -> exec.Child {
   program = Env.get("PROGRAM") else panic("PROGRAM isn't set")
   command = exec.any_program(program, ["--listen", "127.0.0.1:{port}"])
@@ -143,6 +152,7 @@ fn start_server(port: net.Port, memory: Setting) -> exec.Child {
 fn main() {
   port = settings.port("PORT") else panic("PORT isn't set")
   small_server = start_server(port, "400M")
+  with_client(port, client => check_tight_fit(edit client))
   with_client(port, client => check_bystander(edit client, port))
   check(exec.stop(small_server, :term, 10s) is :exited(0), "a clean stop")
 
