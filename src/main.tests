@@ -37,6 +37,13 @@ test "a group's orbits are listed in order" {
   })
 }
 
+test "a group's generators arrive as one line, however many writes they take" {
+  perms = List.filled_by(each(0, 1, 4, 9), i => " (1,{i + 2})").join("")
+  with_server(() => {
+    expect send("a", "2 generators {make_group("a", "10{perms}")}\n") == "2 ok{perms}\n"
+  })
+}
+
 test "an easy question overtakes one that waits for the chain" {
   with_server(() => {
     // The group is made in the same write, or its chain would be finished before the next one.

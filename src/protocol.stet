@@ -155,13 +155,18 @@ fn answer_text(answer: Answer) -> Text {
     :released => "ok"
     :status(status) => "ok {status.name}"
     :orbits(orbits) => "ok {orbits.map(orbit => orbit.map(point_text).join(",")).join(" ")}"
-    :generators(generators) => "ok{generators.map(perm => " {perm_text(perm.value)}").join("")}"
+    :generators(generators) => "ok{generators_text(generators)}"
     :size(size) => "ok {size.decimal()}"
     :verdict(is_true) => "ok {is_true}"
     :listed(count) => "ok {count}"
     :canceled => "canceled"
     :refused(refusal) => "error {refusal_text(refusal)}"
   }
+}
+
+// Each permutation has a space before it.
+pub fn generators_text(generators: [Frozen<Perm>]) -> Text {
+  generators.map(perm => " {perm_text(perm.value)}").join("")
 }
 
 fn refusal_text(refusal: Refusal) -> Text {

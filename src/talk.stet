@@ -4,12 +4,13 @@ import net
 import runtime
 import tasks
 import server/listener
-import ./protocol { Reply, parse_request, reply_text }
+import ./protocol { Reply, generators_text, parse_request, reply_text }
 import ./session { Quota, Session, max_memory }
 
 const max_line_size = 4 << 20
 const assured_memory = 4 << 20  // A session may hold this much even when the server is short of it.
 const squeeze = 4  // A session may hold this many times what the server has to spare.
+const generators_per_write = 4  // at most about 200 KB
 const effort_per_slice = 2_000_000  // at most about a millisecond's work
 
 // Only its own connection changes a session, so there's never anything to be woken for.
@@ -82,7 +83,15 @@ claim every room: Size {
 
 fn send_replies(edit connection: listener.Connection, replies: [Reply]) {
   if replies.is_empty() { return }
-  connection.send(replies.map(reply => "{reply_text(reply)}\n").join(""))
+  if replies is [:answer(id, :generators(generators))] {
+    // A subgroup's generators may take half as much memory as its chain, once they're text.
+    connection.send(reply_text(:answer(id, :generators([]))))
+    for piece in generators.chunks(generators_per_write) { connection.send(generators_text(piece)) }
+    connection.send("\n")
+  } else {
+    connection.send(replies.map(reply => "{reply_text(reply)}\n").join(""))
+  }
+
   connection.flush()  // Or else they'd wait for every line that has already arrived.
   connection.mark_idle()
 }
