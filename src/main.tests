@@ -140,6 +140,16 @@ test "a connection keeps its groups for 24 hours after its last input" {
   })
 }
 
+test "a blank line keeps a connection alive" {
+  with_server(() => {
+    group = make_group("a", "3 (1,2)")
+    wait(23h)
+    expect send("a", "\n") == ""
+    wait(23h)
+    expect send("a", "2 size {group}\n") == "2 ok 2\n"
+  })
+}
+
 test "half a line may wait for a minute" {
   with_server(() => {
     expect send("a", "2 size {make_group("a", "3")}") == ""

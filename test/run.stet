@@ -17,16 +17,20 @@ fn with_client<E>(port: net.Port, talk: fn(edit Connection) fails E) {
   talk(edit connection)
 }
 
-fn receive(edit connection: Connection) -> Text { connection.read_line(1 << 20).utf8_lossy() }
+fn receive(edit connection: Connection) -> Text { connection.read_line(4 << 20).utf8_lossy() }
 
 fn ask(edit connection: Connection, lines: Str) -> Text {
   connection.send("{lines}\n")
   receive(edit connection)
 }
 
-fn make_group(edit connection: Connection, description: Str) -> Text {
-  reply = ask(edit connection, "0 group {description}")
+fn ask_for_handle(edit connection: Connection, question: Str) -> Text {
+  reply = ask(edit connection, "0 {question}")
   reply.strip_prefix("0 ok ") else panic("no handle in {reply}")
+}
+
+fn make_group(edit connection: Connection, description: Str) -> Text {
+  ask_for_handle(edit connection, "group {description}")
 }
 
 fn points(count: Size) -> Text { List.filled_by(count, i => "{i + 1}").join(",") }
@@ -105,6 +109,40 @@ fn check_largest_requests(edit client: Connection) {
   check(ask(edit client, too_long).starts_with("* closing a line "), "a limit on a line's size")
 }
 
+fn check_largest_subgroups(edit client: Connection) {
+  cycle = "({points(10_000)})"
+  perms = "{" {cycle}".repeat(80)}{" ()".repeat(920)}"
+  cyclic = make_group(edit client, "10000{perms}")
+  check(ask(edit client, "1 generators {cyclic}") == "1 ok{perms}", "the generators that were sent")
+
+  every_point = " {points(10_000).replace(",", " ")}".repeat(80)
+  trivial = ask_for_handle(edit client, "stabilizer {cyclic}{every_point}")
+  check(ask(edit client, "2 size {trivial}") == "2 ok 1", "only the identity to fix every point")
+
+  closure = ask_for_handle(edit client, "closure {cyclic}{perms}")
+  check(ask(edit client, "3 within {cyclic} {closure}") == "3 ok true", "the whole group")
+  check(ask(edit client, "4 normal {closure} {cyclic}") == "4 ok true", "a closure to be normal")
+}
+
+// Each line is followed by one slice of work, and each long question takes dozens of those.
+fn check_many_generators(edit client: Connection) {
+  swaps = List.filled_by(1000, i => "({i % 400 + 1},{i % 400 + 401})").join(" ")
+  group = make_group(edit client, "800 {swaps}")
+  small = make_group(edit client, symmetric(3))
+  check(ask(edit client, "1 contains {group} ()") == "1 ok true", "the chain to be finished")
+  others = "3 orbit {group} 1\n4 within {small} {small}{"\n".repeat(10)}cancel 2"
+  for question in [
+    "derived {group}",
+    "closure {group} {swaps}",
+    "normal {group} {group}",
+    "within {group} {group}",
+  ] {
+    check(ask(edit client, "2 {question}\n{others}") == "3 ok 1,401", "the orbit first")
+    check(receive(edit client) == "4 ok true", "a short question to get its turns")
+    check(receive(edit client) == "2 canceled", "the long question to be open still")
+  }
+}
+
 fn check_size(edit client: Connection, degree: Size) {
   group = make_group(edit client, symmetric(degree))
   check(ask(edit client, "1 size {group}") == "1 ok {factorial(degree)}", "{degree} factorial")
@@ -128,10 +166,10 @@ fn check_bystander(edit client: Connection, port: net.Port) {
 
 // The chain only just fits, and what the question holds lowers the quota by far more than is spare.
 fn check_tight_fit(edit client: Connection) {
-  cyclic = make_group(edit client, "9400 ({points(9400)})")
+  cyclic = make_group(edit client, "9200 ({points(9200)})")
   reply = ask(edit client, "1 closure {cyclic}{" ()".repeat(1000)}\n2 size {cyclic}")
   check(reply.starts_with("1 error out-of-memory "), "the question to give way")
-  check(receive(edit client) == "2 ok 9400", "the chain to be finished")
+  check(receive(edit client) == "2 ok 9200", "the chain to be finished")
   check(ask(edit client, "3 release {cyclic}") == "3 ok", "a release")
 }
 
@@ -164,6 +202,8 @@ fn main() {
   with_client(port, client => check_hanging_up(edit client))
   with_client(port, client => check_long_listing(edit client))
   with_client(port, client => check_largest_requests(edit client))
+  with_client(port, client => check_largest_subgroups(edit client))
+  with_client(port, client => check_many_generators(edit client))
   with_client(port, client => {
     check_long_build(edit client)
     tasks.each_index(50, i => with_client(port, other => check_size(edit other, i + 2)))
