@@ -144,6 +144,7 @@ pub spec fn Session.has_responded(
     :orbits(members) => answer is some(:orbits(orbits)) and members.has_orbits(orbits)
     :generators(members) => answer is some(:generators(given)) and given == members.generators
     :pending(pending) => @has_admitted(before, id, pending, replies)
+      or (pending.wanted is :stabilizer(_) and answer is some(given) and before.has_no_room(given))
   }
 }
 
@@ -238,6 +239,9 @@ pub spec fn Session.has_served(
 
 // True if the answer is a true one, or else refuses the question for want of room.
 pub spec fn Session.has_ended(self, before: Session, pending: Pending, answer: Answer) -> Bool {
+  // A stabilizer has counted as a group since it was asked for.
+  if pending.wanted is :stabilizer(_) and answer is :refused(:too_many_groups) { return false }
+
   pending.is_answered_by(answer, @members_given(answer))
     or (answer is :refused(:out_of_memory) and before.may_lack_memory_for(pending))
     or (pending.makes_group() and before.has_no_room(answer))

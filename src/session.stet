@@ -175,11 +175,18 @@ fn Session.ask(edit self, id: Id, question: Question) -> List<Reply> {
   }
 
   match take outcome {
-    :answered(answer) => [:answer(id, answer)]
+    :answered(answer) => {
+      prove @has_responded(old self, id, question, [:answer(id, answer)]) by { cases question }
+      [:answer(id, answer)]
+    }
     :opened(handle, job) => {
       spec pending = @pending_for(question, handle, job, @groups[handle])
-      prove (old self).means(question, pending)  // Without this, the proof takes ten times as long.
-      @admit(OpenQuestion { id, handle, job, pending: proof_only(pending) })
+      spec begun = self
+      replies = @admit(OpenQuestion { id, handle, job, pending: proof_only(pending) })
+
+      // Without this step, the proof takes over a minute.
+      proof admitting_responds(old self, begun, self, id, question, pending, replies)
+      replies
     }
   }
 }
@@ -209,6 +216,13 @@ fn Session.admit(edit self, take question: OpenQuestion) -> List<Reply> {
 // Answers a question that needs no chain, and works out the job of one that does.
 fn Session.begin(edit self, question: Question) -> Outcome {
   claim @abandons_nothing(old self) and @keeps_handles(old self, released_by(question))
+  claim if succeeds and result is :opened(handle, job) {
+    pending = @pending_for(question, handle, job, @groups[handle])
+    (old self).means(question, pending) and @is_set_for(old self, pending)
+  }
+
+  claim if succeeds and result is :answered(answer) { @has_given(old self, [:answer(0, answer)]) }
+  claim if fails { identical(self, old self) }
 
   match question {
     :group(degree, texts) => {

@@ -72,7 +72,33 @@ spec fn Session.pending_for(
 
 spec fn Session.means(self, question: Question, pending: Pending) -> Bool {
   meaning = @meaning(question) catch _ { return false }
-  meaning is :pending(meant) and identical(meant, pending)
+  meaning is :pending(meant) and identical(meant, pending) and @has_valid_perms(question) != false
+}
+
+// True if nothing that the answer depends on has changed, though a stabilizer has gained its group.
+spec fn Session.is_set_for(self, before: Session, pending: Pending) -> Bool {
+  identical(self, Session { ..before, groups: @groups, groups_made: @groups_made })
+    and if pending.wanted is :stabilizer(_) {
+      @is_ready(pending.handle) == before.is_ready(pending.handle)
+    } else {
+      identical(self, before)
+    }
+}
+
+proof fn admitting_responds(
+  before: Session,
+  begun: Session,
+  after: Session,
+  id: Id,
+  question: Question,
+  pending: Pending,
+  replies: [Reply],
+) {
+  require before.means(question, pending), begun.is_set_for(before, pending)
+  require after.has_admitted(begun, id, pending, replies)
+  claim after.has_responded(before, id, question, replies)
+
+  prove after.has_admitted(before, id, pending, replies)  // This keeps the proof quick.
 }
 
 // True if question `asked` has been either opened or answered, and no other has been either.
