@@ -70,17 +70,23 @@ The error codes are `bad-request`, `unknown-handle`, `not-a-member`, `too-many-g
 with `*` answers no question. It's `* error id-in-use N`, `* error bad-request …` for a faulty
 `credit` or `cancel`, or `* closing …` just before the server hangs up.
 
-Handles last until they're released or their connection ends. NOTES.md has the finer rules.
+Handles belong to their connection, and last until they're released or it ends. The server closes a
+connection 24 hours after the client's last input, even if it's waiting for an answer. A blank line
+counts as input, so send one now and then to keep a connection alive. NOTES.md has the finer rules.
 
 ## Limits and speed
-A group may have 10,000 points and 1,000 starting permutations, and a line may have 4 MiB. Each
+A group may have 10,000 points, and a line that a client sends 1,000 permutations and 4 MiB. Each
 connection may have 1,000 groups, 1,000 open questions and about 512 MiB of groups. A chain takes
 about 2 × DEGREE bytes for each point of each level's orbit. `STET_MEMORY=8G` limits the whole server.
 Give it at least 200 MB for each core, since reading the largest request takes about 30 MB.
 
 On one core, the symmetric group on 100 points takes under a second and the one on 200 points 2 to
-10 seconds, depending on the generators. The time grows with the fourth to sixth power of the points.
+20 seconds, depending on the generators. The time grows with the fourth to sixth power of the points.
 Listing all 3,628,800 elements on 10 points takes about 1.5 seconds.
+
+`stabilizer`, `closure` and `derived` each take a build. In that group on 200 points, fixing twenty
+points takes about 3 seconds, as fixing one does. Its derived subgroup takes 4, and the derived
+subgroup of that, whose generators suit the algorithm less well, about 35.
 
 ## What's proved, and what's tested
 The proofs start at a request that has been parsed, and end at replies that are yet to be written.
@@ -96,7 +102,14 @@ Proved, of the group that a question's handle named when it was asked:
   number. If it ends with `ok COUNT`, it has sent every member, and COUNT is how many it sent.
 - `subgroup` gives a handle only if its permutations are all members, and says `not-a-member` only
   of the first that isn't. Its handle, like that of `group`, names the group that they generate.
-- The handle from `stabilizer` names just the members that fix the point.
+- The handle from `stabilizer` names just the members that fix all of the points.
+- The handle from `closure` names the smallest normal subgroup that has its permutations, and it
+  refuses non-members as `subgroup` does. The handle from `derived` names the smallest subgroup that
+  has the commutator of every pair of members. All of these hold from the moment the handle is sent.
+- `within` says true just when every member of A is one of B. `normal` says true just when that's so,
+  and A also has the conjugate of each of its members by each member of B.
+- `generators` is answered at once, with permutations that make just the members, and the same ones
+  each time. After `group` or `subgroup`, they're those that were sent, in order.
 
 Proved, of a connection:
 - A handle names the same group until it's released, and is never given twice. While it's held, a
@@ -111,6 +124,8 @@ Proved, of a connection:
   `out-of-memory`, or `too-many-…` when that quota is full.
 - Once a chain is finished, its `size`, `contains` and `elements` never get `out-of-memory`. The
   first two are answered in one turn, and a listing that has credit sends something or ends in each.
+- `within` never gets `out-of-memory` once B's chain is finished, whatever has become of A's. Nor does
+  `normal` while both chains are finished and both handles are held.
 - No index, lookup or arithmetic in src/ can panic, apart from counters that would have to pass
   2^56, and a run-time check that memory adds up to less than 2^63 bytes. That leaves out the
   libraries, and the process running out of memory.
@@ -121,13 +136,14 @@ Proved, of the code around a session:
   one of half its size over. Measuring the server's memory, and applying the formula, are only tested.
 
 Only tested:
-- Reading and writing lines and cycles. The claims take a permutation to be whatever `parse_perm`
-  reads, and assume that it returns, as it must have for there to be a reply.
-- That every build, `subgroup` and `stabilizer` ends, that every question gets its turn, that the
-  turns are fair, and that a session with nothing to do rests.
+- Reading and writing lines, points and cycles. The claims take a permutation or a list of points to
+  be whatever notation.stet reads, and assume that it returns, as it must have for there to be a reply.
+- That every build, subgroup and comparison ends, that every question gets its turn, that the turns
+  are short and fair, that `within` doesn't wait for A, and that a session with nothing to do rests.
 - That the quotas are enforced, that groups are freed, and how memory is counted, including which of
   it is the client's own groups'. The proofs allow `out-of-memory` for any question that makes a
-  group, and for a `contains` that waits for its chain.
+  group, for a `contains`, `within` or `normal` that waits for a chain, and for a `normal` about a
+  released group.
 - The order of a listing, that a handle from another connection is refused, the time limits and the
   network. The 24 hours are tested only on a connection that has no build under way.
 
@@ -140,6 +156,6 @@ known sizes such as M24's and Rubik's cube's, and run the built server on its la
 | main, talk | the listener, and each connection's loop of reading a line and working a slice |
 | protocol, notation | requests and replies, and cycle notation |
 | session, job, listing, memory | a connection's handles, open questions and quota, with no I/O |
-| group, orbits, chain, perm | the group theory |
+| group, orbits, chain, normal, perm | the group theory |
 | generated, members, pending, promises | for proofs: what a group is, and which replies are true |
 | proofs/ | the lemmas |
