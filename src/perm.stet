@@ -145,7 +145,6 @@ pub fn Perm.conjugated_by(self, by: Perm) -> Perm {
 
   var followed = copy self
   followed.then(by)
-  proof reaches_every_point(by)
   by.undo_then(followed)
 }
 
@@ -153,6 +152,5 @@ pub fn Perm.commutator_with(self, other: Perm) -> Perm {
   require other.images.size == @images.size
   claim result == commutator(self, other) and result.images.size == @images.size
 
-  proof reaches_every_point(self)
   @undo_then(@conjugated_by(other))
 }

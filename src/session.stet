@@ -176,7 +176,7 @@ fn Session.ask(edit self, id: Id, question: Question) -> List<Reply> {
 
   match take outcome {
     :answered(answer) => {
-      prove @has_responded(old self, id, question, [:answer(id, answer)]) by { cases question }
+      prove @has_responded(old self, id, question, [:answer(id, answer)])
       [:answer(id, answer)]
     }
     :opened(handle, job) => {

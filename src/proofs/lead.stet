@@ -29,7 +29,6 @@ proof fn rest_is_stabilizer(chain: Chain) {
     }
   } by {
     generated.has_subgroup(chain.generators, generators_at(levels, 0))
-    generated.has_subgroup(generators_at(levels, 0), chain.generators)
     if generates(generators_at(levels, lead.depth), perm) {
       later_fixes_lead(lead, levels, chain.degree, lead.depth, perm)
       if lead.depth > 0 { later_is_below(levels, 0, lead.depth, perm) }
@@ -55,5 +54,4 @@ proof fn new_level_is_linked(before: [Level], after: [Level], at: Size, degree: 
   claim are_linked(after, degree)
 
   generated.has_generators(after[at].generators)
-  prove is_linked(after[at], generators_at(after, at + 1))
 }

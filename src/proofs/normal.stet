@@ -8,7 +8,6 @@ proof fn made_by_same(members: Members, perms: [Frozen<Perm>]) {
   }
 
   generated.has_subgroup(perms, members.generators)
-  generated.has_subgroup(members.generators, perms)
 }
 
 proof fn has_conjugate(members: Members, perm: Perm, by: Perm) {
@@ -17,7 +16,6 @@ proof fn has_conjugate(members: Members, perm: Perm, by: Perm) {
 
   generated.has_third(members.generators, perm, by, product(perm, by))
   generated.has_third(members.generators, by, conjugate(perm, by), product(perm, by))
-  generated.has_third(members.generators, perm, commutator(perm, by), conjugate(perm, by))
 }
 
 // True if conjugating by `by` takes no member out of the group.
@@ -40,11 +38,6 @@ proof fn recipe_has_conjugate(
     by.images.size == members.degree
   require every generator in perms { members.has(conjugate(generator.value, by)) }
   claim members.has(conjugate(perm, by))
-
-  if recipe is :identity {
-    conjugate_with_identity(perm, by)
-    generated.has_identity(members.generators, perm)
-  }
 
   if recipe is :undo_then(undone, first, done, second) {
     recipe_has_conjugate(members, perms, by, first, undone)
@@ -100,14 +93,6 @@ proof fn recipe_normalizes(chain: Chain, conjugators: [Frozen<Perm>], recipe: Re
   require every generator in conjugators { normalizes(generator.value, chain.members()) }
   claim normalizes(by, chain.members())
 
-  if recipe is :identity {
-    prove every perm: Perm {
-      if chain.has(perm) { conjugate(perm, by) == perm }
-    } by {
-      conjugate_with_identity(perm, by)
-    }
-  }
-
   if recipe is :undo_then(undone, first, done, second) {
     recipe_normalizes(chain, conjugators, first, undone)
     recipe_normalizes(chain, conjugators, second, done)
@@ -140,10 +125,8 @@ proof fn generators_show_normality(
 
   claim chain.members().are_normal_in(whole)
 
-  made_by_same(chain.members(), perms)
   made_by_same(whole, conjugators)
   generated.has_subgroup(whole.generators, perms)
-  prove chain.members().are_within(whole)
   prove every by in conjugators { normalizes(by.value, chain.members()) } by {
     generator_normalizes(chain.members(), perms, by.value)
   }
@@ -182,19 +165,14 @@ proof fn recipe_has_commutator(
   require every perm in perms { members.has(commutator(a, perm.value)) }
   claim members.has(commutator(a, b))
 
-  if recipe is :identity {
-    conjugate_with_identity(a, b)
-    generated.has_identity(members.generators, commutator(a, b))
-  }
+  if recipe is :identity { conjugate_with_identity(a, b) }
 
   if recipe is :undo_then(undone, first, done, second) {
     recipe_has_commutator(members, whole, perms, a, first, undone)
     recipe_has_commutator(members, whole, perms, a, second, done)
-    prove generates(perms, b)
     prove whole.has(b) by { made_by_same(whole, perms) }
     commutator_with_product(a, undone, b, done)
     moved = conjugate(commutator(a, undone), b)
-    prove members.has(moved)
     generated.has_third(members.generators, commutator(a, b), moved, commutator(a, done))
   }
 }
@@ -204,7 +182,6 @@ proof fn has_commutator(members: Members, whole: Members, perms: [Frozen<Perm>],
   require every perm in perms { members.has(commutator(a, perm.value)) }
   claim members.has(commutator(a, b)) and members.has(commutator(b, a))
 
-  prove members.degree == whole.degree
   prove generates(perms, b) by { made_by_same(whole, perms) }
   prove every recipe: Recipe {
     if makes(recipe, perms, b) { members.has(commutator(a, b)) }
@@ -242,6 +219,7 @@ proof fn has_every_commutator(members: Members, whole: Members, perms: [Frozen<P
       has_commutator(members, whole, perms, perm.value, a)
     }
 
+    // That went from generators to any first element, and this does the same for the second.
     has_commutator(members, whole, perms, a, b)
   }
 }
@@ -255,7 +233,6 @@ proof fn commutators_make_normal(members: Members, whole: Members) {
       if members.has(perm) and whole.has(by) { members.has(conjugate(perm, by)) }
     }
   } by {
-    prove whole.has(perm)
     generated.has_third(members.generators, perm, commutator(perm, by), conjugate(perm, by))
   }
 }
@@ -315,7 +292,6 @@ proof fn search_is_over(chain: Chain, whole: Members, conjugators: [Frozen<Perm>
 
   claim seeds.grow_into(members, whole)
 
-  generated.has_generators(chain.generators)
   generators_show_normality(chain, chain.generators, whole, conjugators)
   prove every other: Members {
     if seeds.fit_in(other, whole) { members.are_within(other) }

@@ -45,8 +45,6 @@ pub proof fn conjugate_of_product(a: Perm, b: Perm, c: Perm, by: Perm) {
   claim is_product(conjugate(a, by), conjugate(b, by), conjugate(c, by))
 
   conjugate_renames(a, by)
-  conjugate_renames(b, by)
-  conjugate_renames(c, by)
   reaches_every_point(by)
 }
 
@@ -54,8 +52,6 @@ pub proof fn conjugate_by_product(perm: Perm, a: Perm, b: Perm, c: Perm) {
   require is_product(a, b, c), perm.images.size == c.images.size
   claim conjugate(conjugate(perm, a), b) == conjugate(perm, c)
 
-  conjugate_renames(perm, a)
-  conjugate_renames(conjugate(perm, a), b)
   conjugate_renames(perm, c)
   reaches_every_point(c)
 }
@@ -63,16 +59,12 @@ pub proof fn conjugate_by_product(perm: Perm, a: Perm, b: Perm, c: Perm) {
 pub proof fn conjugates_differ(a: Perm, b: Perm, by: Perm) {
   require a.images.size == by.images.size, b.images.size == by.images.size
   claim if conjugate(a, by) == conjugate(b, by) { a == b }
-
-  conjugate_renames(a, by)
-  conjugate_renames(b, by)
 }
 
 pub proof fn commutators_cancel(a: Perm, b: Perm) {
   require a.images.size == b.images.size
   claim product(commutator(a, b), commutator(b, a)).is_identity()
 
-  conjugate_renames(a, b)
   conjugate_renames(b, a)
   reaches_every_point(product(b, a))
 }
