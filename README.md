@@ -75,9 +75,10 @@ connection 24 hours after the client's last input, even if it's waiting for an a
 counts as input, so send one now and then to keep a connection alive. NOTES.md has the finer rules.
 
 ## Limits and speed
-A group may have 10,000 points, and a line that a client sends 1,000 permutations and 4 MiB. Each
-connection may have 1,000 groups, 1,000 open questions and about 512 MiB of groups. A chain takes
-about 2 × DEGREE bytes for each point of each level's orbit. `STET_MEMORY=8G` limits the whole server.
+A group may have 10,000 points. A line that a client sends may have 1,000 permutations and 4 MiB, but
+the answer to `generators` may be longer. Each connection may have 1,000 groups, 1,000 open questions
+and about 512 MiB of groups. A chain takes about 2 × DEGREE bytes for each point of each level's
+orbit. `STET_MEMORY=8G` limits the whole server.
 Give it at least 200 MB for each core, since reading the largest request takes about 30 MB.
 
 On one core, the symmetric group on 100 points takes under a second and the one on 200 points 2 to
