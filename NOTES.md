@@ -1,7 +1,9 @@
 # Notes
 
 ## Open questions
-None.
+- Should a cancel pause a build that another open question is waiting for? The ticket makes no
+  exception, but that question would then never be answered, against rules 5 and 7. So the build goes
+  on, and pauses only if the last question that waits for it is canceled too.
 
 ## Rules that must always hold
 1. A size is the exact number of elements in my group, and never comes from an unfinished chain.
@@ -16,12 +18,21 @@ None.
    get it, never just the part found so far.
 10. `within` and `normal` say true just when it's so, of the groups that I named when I asked.
 11. A handle's generators make all of its group, and nothing more.
+12. While a group's status is `paused`, its build takes no time.
+13. A pause throws away none of the work, and a resumed build gives the answers that it would have
+    given.
 
 ## Other rules
 - A handle has a random part, so one that's kept from an earlier connection is refused, and isn't
   taken for another group. A connection never reuses a handle.
 - Questions that were asked before a `release` are still answered. The group is freed, and its build
-  stops, when the last of them ends. That's the way to stop a build that's taking too long.
+  stops, when the last of them ends.
+- A cancel pauses each unfinished build that its question was waiting for, and no other question is.
+  A question that ends in any other way, such as with `out-of-memory`, pauses nothing.
+- A build resumes when a question that waits for it is accepted, even a listing with no credit.
+  `normal` is refused on arrival if either chain is abandoned, so it doesn't resume the other.
+- A paused chain keeps its memory, and is abandoned like any other unfinished one, even while its
+  connection is silent and it's another that has made the server short of memory.
 - Every subgroup is a group of its own, with a new handle and its parent's degree, and outlives its
   parent. `stabilizer`, `closure` and `derived` each take a build of their own, which counts toward
   the quotas and which a cancel drops.
@@ -40,7 +51,7 @@ None.
   what's left of that, so the largest give up their builds first. It's never less than 4 MiB.
   A chain is judged by the memory that its connection would have if its questions held nothing.
 - With 1,000 questions open, any other that needs a chain is refused, even if that chain is ready.
-- A connection's builds share its time equally, and its questions take turns.
+- A connection's running builds share its time equally, and its questions take turns.
 - A listing's order is the same each time for one handle, and begins with the identity. Its cycles
   start at their smallest points, in order, and leave out fixed points.
 - Question numbers, and a listing's credit in all, go from 0 to 2^63 - 1. A listing may start with no
