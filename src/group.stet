@@ -5,9 +5,9 @@ import ./memory { add_memory, perm_memory }
 import ./orbits { Orbits }
 import ./perm { Degree, Perm, Point }
 
-type Progress = building(Builder) | finished(Chain) | abandoned
+type Progress = building(Builder) | paused(Builder) | finished(Chain) | abandoned
 
-pub type Status = building | ready | abandoned
+pub type Status = building | paused | ready | abandoned
 
 pub type Group {
   pub readonly degree: Degree,
@@ -20,7 +20,8 @@ pub type Group {
   // The orbits and the chain are those of this group's own generators.
   claim @orbits.are_of(Members { degree: @degree, generators: @generators.value })
   claim match @progress {
-    :building(builder) => builder.degree == @degree and builder.generators == @generators.value
+    :building(builder) | :paused(builder) =>
+      builder.degree == @degree and builder.generators == @generators.value
     :finished(chain) => chain.degree == @degree and chain.generators == @generators.value
     :abandoned => true
   }
@@ -38,7 +39,7 @@ pub spec fn Group.continues(self, earlier: Group) -> Bool {
 
 pub spec fn Group.leading_points(self) -> [Point] {
   match @progress {
-    :building(builder) => builder.leading_points()
+    :building(builder) | :paused(builder) => builder.leading_points()
     :finished(chain) => chain.leading_points()
     :abandoned => []
   }
@@ -97,6 +98,7 @@ pub fn Group.narrow_to_stabilizer(edit self) {
 pub fn Group.status(self) -> Status {
   match @progress {
     :building(_) => :building
+    :paused(_) => :paused
     :finished(_) => :ready
     :abandoned => :abandoned
   }
@@ -105,7 +107,7 @@ pub fn Group.status(self) -> Status {
 // About how many bytes the group holds.
 pub fn Group.memory(self) -> Int {
   var total = match @progress {
-    :building(builder) => builder.memory()
+    :building(builder) | :paused(builder) => builder.memory()
     :finished(chain) => chain.memory()
     :abandoned => 0
   }
@@ -119,7 +121,7 @@ pub fn Group.chain(self) -> read Chain? {
   if @progress is :finished(chain) { chain } else { none }
 }
 
-// Does a slice of the work on the chain, if there's any left.
+// Does a slice of the work on the chain, if there's any left and it isn't paused.
 pub fn Group.build(edit self, effort: Size) {
   claim @continues(old self)
   claim (@status() is :abandoned) == ((old self).status() is :abandoned)
@@ -129,6 +131,20 @@ pub fn Group.build(edit self, effort: Size) {
     if builder.is_finished() {
       @progress = :finished(replace(edit builder, Builder.new(@degree, [])).finish())
     }
+  }
+}
+
+pub fn Group.pause_build(edit self) {
+  @progress = match replace(edit @progress, :abandoned) {
+    :building(builder) => :paused(builder)
+    other => other
+  }
+}
+
+pub fn Group.resume_build(edit self) {
+  @progress = match replace(edit @progress, :abandoned) {
+    :paused(builder) => :building(builder)
+    other => other
   }
 }
 

@@ -1,7 +1,8 @@
 // One connection's groups and open questions. It uses no ports and never waits: its owner passes it
 // each request, and calls `work` for as long as `has_work` is true.
 //
-// A chain's build belongs to its group, and not to any question. Questions only read the chain.
+// A chain's build belongs to its group, and not to any question. Questions only read the chain,
+// though a cancel pauses a build that no other question waits for, until the next one that does.
 // The terms that the claims use are defined in promises.stet.
 part promises, proofs/session
 
@@ -210,6 +211,12 @@ fn Session.admit(edit self, take question: OpenQuestion) -> List<Reply> {
     return [@close(question, :refused(:out_of_memory))]
   }
 
+  // With one chain abandoned, the question is about to be refused, and won't wait for the other.
+  if @chain_status(question) is not :abandoned {
+    @groups[question.handle].resume_build()
+    @groups[question.inner_handle()].resume_build()
+  }
+
   @give_turn(question, effort: 0)
 }
 
@@ -320,14 +327,26 @@ fn Session.hand_over(edit self, take handle: Handle) -> Answer {
 }
 
 fn Session.drop_if_unused(edit self, handle: Str) {
-  if @held.has(handle) or @open.any(question => question.needs(handle)) { return }
+  if @held.has(handle) or @is_needed(handle) { return }
   @groups.swap_remove(handle)
 }
+
+fn Session.is_needed(self, handle: Str) -> Bool { @open.any(question => question.needs(handle)) }
 
 // The answer may already be on its way, so it's no mistake to cancel a question that isn't open.
 fn Session.cancel(edit self, id: Id) -> List<Reply> {
   position = @position_of(id) else return []
-  [@close(@open.remove(position), :canceled)]
+  question = @open.remove(position)
+  @pause_if_unneeded(question.handle)
+  @pause_if_unneeded(question.inner_handle())
+  [@close(question, :canceled)]
+}
+
+// Pausing a build that another question is waiting for would leave that one with no answer.
+fn Session.pause_if_unneeded(edit self, handle: Str) {
+  proved require @groups.has(handle)
+
+  if not @is_needed(handle) { @groups[handle].pause_build() }
 }
 
 // Like a cancel, credit may cross its listing's last line.
@@ -366,8 +385,8 @@ pub fn Session.has_work(self) -> Bool {
   @build_count() > 0 or @open.any(question => @can_proceed(question))
 }
 
-// Shares `effort` among the unfinished chains, and then gives one question a turn. If the
-// builds have outgrown the quota, it makes room instead.
+// Shares `effort` among the running builds, and then gives one question a turn. If the builds
+// have outgrown the quota, it makes room instead.
 pub fn Session.work(edit self, effort: Size) -> List<Reply> {
   // All that's sent is for one open question, and is true of the group that it was asked about.
   claim (result.is_empty() and identical(@open, old @open)) or any question in old @open {
@@ -559,7 +578,7 @@ fn Session.can_proceed(self, question: OpenQuestion) -> Bool {
   proved require has_groups(question, @groups)
 
   match @chain_status(question) {
-    :building => false
+    :building | :paused => false
     :ready => if question.job is :elements(listing) { listing.has_credit() } else { true }
     :abandoned => true
   }

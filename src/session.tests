@@ -85,13 +85,6 @@ test "canceling a question at any step of the build leaves the others their answ
   expect session.settle() == ["2 ok 7920", "3 ok true"]
 }
 
-test "the build goes on when its only question is canceled" {
-  var session = session_with([known.mathieu_11])
-  expect session.say("1 size g1") + session.say("cancel 1") == ["1 canceled"]
-  expect session.settle() == []
-  expect session.say("1 size g1") == ["1 ok 7920"]
-}
-
 test "a cancel that crosses its question's answer is ignored" {
   var session = session_with(["2 (1,2)"])
   expect session.say("1 size g1") + session.settle() == ["1 ok 2"]
@@ -695,4 +688,130 @@ test "a question that lowers the quota of a server that's short of memory costs 
   }
 
   expect lines.size == 2 and lines.has("1 ok 300")
+}
+
+// Returns the status of each group that's held, without letting the session work.
+fn Session.statuses(edit self) -> Text {
+  var statuses = List<Text>()
+  for handle in @held.keys().sorted() {
+    statuses.push(@say("0 status {handle}")[0].trim_prefix("0 ok "))
+  }
+
+  statuses.join(" ")
+}
+
+fn Session.ask_and_cancel(edit self, question: Str) {
+  expect @say("0 {question}") + @say("cancel 0") == ["0 canceled"]
+}
+
+// Each of these waits for g1's chain and no other.
+const waiting_questions: List<Text> = [
+  "size g1",
+  "contains g1 ()",
+  "elements g1 0",
+  "subgroup g1",
+  "closure g1",
+  "derived g1",
+  "within g1 g1",
+  "normal g1 g1",
+]
+
+test "a cancel pauses the build, and the next question that waits for it resumes it" {
+  var session = session_with([known.mathieu_11])
+  session.ask_and_cancel(each(waiting_questions))
+  expect session.statuses() == "paused" and not session.has_work()
+
+  expect session.say("1 {each(waiting_questions)}") == []
+  expect session.statuses() == "building"
+  _ = session.settle()
+  expect session.say("2 size g1") == ["2 ok 7920"]
+}
+
+test "a build is paused only once every question that waits for it has been canceled" {
+  var session = session_with([known.mathieu_11])
+  expect session.say("1 {each(waiting_questions)}") == []
+  session.ask_and_cancel(each(waiting_questions))
+  expect session.statuses() == "building"
+  expect session.say("cancel 1") == ["1 canceled"]
+  expect session.statuses() == "paused"
+}
+
+test "canceling normal pauses each group that's unfinished and that nothing else waits for" {
+  (other, statuses) = each(
+    ("size g1", "building paused"),
+    ("size g2", "paused building"),
+    ("within g1 g2", "paused building"),
+    ("normal g2 g1", "building building"),
+    ("stabilizer g1 1", "paused paused"),
+  )
+  var session = session_with([klein_four, known.symmetric(4)])
+  expect session.say("1 {other}") == []
+  session.ask_and_cancel("normal g1 g2")
+  expect session.statuses() == statuses
+  expect session.settle() is [answer] and answer.starts_with("1 ok ")
+}
+
+test "canceling within pauses only its second group" {
+  var session = session_with([klein_four, known.symmetric(4)])
+  session.ask_and_cancel("within g1 g2")
+  expect session.statuses() == "building paused"
+}
+
+test "a question that's refused on arrival resumes nothing" {
+  (question, quota, code) = each(
+    ("2 contains g1 (1,12)", Quota {}, "2 error bad-request "),
+    ("2 normal g1 g2", Quota {}, "2 error bad-request "),
+    ("2 normal g3 g1", Quota {}, "2 error unknown-handle "),
+    ("1 size g1", Quota {}, "* error id-in-use "),
+    ("2 size g1", Quota { open_questions: 1 }, "2 error too-many-questions "),
+    ("2 contains g1 ()", Quota { memory: 0 }, "2 error out-of-memory "),
+  )
+  var session = session_with([known.mathieu_11, "1"])
+  session.ask_and_cancel("size g1")
+  expect session.say("1 elements g2 0") == []
+  session.quota = quota
+  expect session.say(question)[0].starts_with(code)
+  expect session.statuses() == "paused building"
+}
+
+test "normal resumes neither build if one is abandoned" {
+  var session = session_with([known.symmetric(200), "200 (1,2)"], Quota { memory: 300_000 })
+  session.ask_and_cancel("size g2")
+  expect session.settle() + session.say("1 normal {each("g1 g2", "g2 g1")}")
+    == ["1 {out_of_memory}"]
+  expect session.statuses() == "abandoned paused"
+}
+
+test "a cancel that comes just after a chain is abandoned leaves it abandoned" {
+  var session = session_with([known.mathieu_11])
+  expect session.say("1 size g1") == []
+  session.quota.memory = 0
+  expect session.work(0).is_empty() and session.say("cancel 1") == ["1 canceled"]
+  expect session.statuses() == "abandoned"
+}
+
+test "a paused build takes no share of a slice" {
+  var session = session_with(List.filled(4, known.mathieu_24)), slices = 0
+  for handle in ["g1", "g2", "g4"] { session.ask_and_cancel("size {handle}") }
+  while session.has_work() {
+    expect session.work(10_000).is_empty()
+    slices += 1
+  }
+
+  expect slices == slices_to_build([known.mathieu_24])
+  expect session.statuses() == "paused paused ready paused"
+}
+
+test "a build that's paused at every step takes as many steps, and lists in the same order" {
+  var steady = session_with([known.mathieu_24]), interrupted = session_with([known.mathieu_24])
+  while steady.has_work() {
+    expect interrupted.say("1 size g1") == []
+    expect steady.work(0).is_empty()
+    lines = interrupted.work(0).map(reply_text) + interrupted.say("cancel 1")
+    expect lines == if steady.has_work() { ["1 canceled"] } else { ["1 ok 244823040"] }
+    expect interrupted.work(10_000).is_empty()
+  }
+
+  expect interrupted.say("2 elements g1 1000") + interrupted.settle()
+    == steady.say("2 elements g1 1000") + steady.settle()
 }
