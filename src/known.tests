@@ -1,4 +1,5 @@
 // Well-known groups, written as a `group` question takes them: the degree, and then the generators.
+import big { Nat }
 
 // Returns the cycle through the points `first..=last`.
 pub fn cycle(first: Int, last: Int) -> Text {
@@ -6,6 +7,9 @@ pub fn cycle(first: Int, last: Int) -> Text {
 }
 
 pub fn symmetric(degree: Int) -> Text { "{degree} (1,2) {cycle(1, degree)}" }
+
+// The degree has to be odd.
+pub fn alternating(degree: Int) -> Text { "{degree} (1,2,3) {cycle(1, degree)}" }
 
 pub const mathieu_11: Text = "11 (1,2,3,4,5,6,7,8,9,10,11) (3,7,11,8)(4,10,5,6)"
 
@@ -23,6 +27,12 @@ pub const rubiks_cube: Text = [
   "(33,35,40,38)(34,37,39,36)(3,9,46,32)(2,12,47,29)(1,14,48,27)",
   "(41,43,48,46)(42,45,47,44)(14,22,30,38)(15,23,31,39)(16,24,32,40)",
 ].join(" ")
+
+pub fn factorial(n: Size) -> Text {
+  var product = Nat.from_u64(1)
+  for factor in 1..=n { product = product.mul(Nat.from_u64(u64(factor))) }
+  product.decimal()
+}
 
 pub const factorial_30 = "265252859812191058636308480000000"
 

@@ -815,3 +815,74 @@ test "a build that's paused at every step takes as many steps, and lists in the 
   expect interrupted.say("2 elements g1 1000") + interrupted.settle()
     == steady.say("2 elements g1 1000") + steady.settle()
 }
+
+test "a large build stays paused until its size is asked for again" {
+  set_time_limit(120s)
+  var session = session_with([known.symmetric(151)])
+  session.ask_and_cancel("size g1")
+  expect session.answer_to("status g1") == "paused"
+  for _ in 0..3000 { expect session.work(2_000_000).is_empty() }
+  expect session.answer_to("status g1") == "paused"
+  expect session.answer_to("size g1") == known.factorial(151)
+  expect session.answer_to("status g1") == "ready"
+}
+
+test "questions that need no chain, and faulty ones, leave a build paused" {
+  set_time_limit(120s)
+  var session = session_with([known.symmetric(151)])
+  session.ask_and_cancel("contains g1 (1,3)")
+  cycle = known.cycle(1, 151)
+  expect "({session.answer_to("orbit g1 7")})" == cycle
+  expect session.answer_to("generators g1") == "(1,2) {cycle}"
+  expect session.say("1 contains g1 (1,152)")[0].starts_with("1 error bad-request ")
+  expect session.answer_to("status g1") == "paused"
+  expect session.answer_to("contains g1 (1,3)") == "true"
+}
+
+test "a build can be paused, resumed, paused again and released" {
+  var session = session_with([known.symmetric(151)]), lines = List<Text>()
+  for line in ["1 derived g1", "cancel 1", "2 size g1", "3 status g1", "cancel 2", "4 status g1"] {
+    lines.append(session.say(line))
+  }
+
+  expect lines == ["1 canceled", "3 ok building", "2 canceled", "4 ok paused"]
+  expect session.say("5 release g1") == ["5 ok"] and session.groups.is_empty()
+  expect session.say("6 status g1")[0].starts_with("6 error unknown-handle ")
+}
+
+test "within resumes only its second group, and normal resumes both" {
+  set_time_limit(120s)
+  var session = session_with([known.alternating(151), known.symmetric(151)])
+  session.ask_and_cancel("normal g1 g2")
+  expect session.statuses() == "paused paused"
+  expect session.answer_to("within g1 g2") == "true"
+  expect session.statuses() == "paused ready"
+  expect session.answer_to("normal g1 g2") == "true"
+  expect session.statuses() == "ready ready"
+}
+
+test "a stabilizer neither pauses nor resumes its parent's build" {
+  set_time_limit(120s)
+  var session = session_with([known.symmetric(151)])
+  session.ask_and_cancel("stabilizer g1 1")
+  expect session.statuses() == "building"
+  session.ask_and_cancel("size g1")
+  stabilizer = session.answer_to("stabilizer g1 1")
+  expect session.answer_to("size {stabilizer}") == known.factorial(150)
+  expect session.statuses() == "paused ready"
+}
+
+test "a cancel that's ignored pauses nothing" {
+  set_time_limit(120s)
+  var session = session_with([known.symmetric(151)])
+  expect session.say("cancel 9") + session.say("1 status g1") == ["1 ok building"]
+  expect session.settle() == [] and session.statuses() == "ready"
+}
+
+test "canceling a listing leaves its group ready" {
+  var session = session_with([known.mathieu_11])
+  expect session.answer_to("size g1") == "7920"
+  expect session.say("1 elements g1 1") == ["1 element ()"]
+  expect session.say("cancel 1") == ["1 canceled"]
+  expect session.statuses() == "ready"
+}
