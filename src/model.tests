@@ -28,6 +28,7 @@ type Step =
   | ask_released(which_handle: u8)
   | read_generators(which_group: u8)
   | cancel(Number)
+  | interrupt(Number, which_group: u8, Ask)  // A drawn cancel seldom comes during a build.
   | credit(Number, u8)
   | work(effort: u8)
   | settle
@@ -45,6 +46,8 @@ type Client {
   orders: Map<Text, List<Text>> = Map(),      // as far as any listing of each handle has got
   generators: Map<Text, List<Text>> = Map(),  // the first reply that each handle gave
   open: Map<Int, Expected> = Map(),
+  awaited: Map<Int, List<Text>> = Map(),  // the chains that each number's last question waited for
+  paused: Set<Text> = Set(),
 }
 
 fn Client.say(edit self, line: Str) -> List<Text> {
@@ -159,9 +162,44 @@ fn Client.ask(edit self, id: Int, handle: Text, ask: Ask) {
     @released.push(handle)
   }
 
+  awaited = @chains_for(handle, ask)
+  for chain in awaited { @paused.swap_remove(chain) }
+  @awaited[id] = awaited
   @open[id] = expected
   @send("{id} {line}")
   if ask is :orbit(_) | :orbits | :release { expect not @open.has(id) }
+}
+
+fn Client.chains_for(self, handle: Text, ask: Ask) -> List<Text> {
+  match ask {
+    :orbit(_) | :orbits | :release | :stabilizer(_, _) => []
+    :within(which) => [@groups.key_at(which % @groups.size)]
+    :normal(which) => [handle, @groups.key_at(which % @groups.size)]
+    :size
+      | :contains(_)
+      | :elements(_)
+      | :subgroup(_, _)
+      | :subgroup_of_members(_, _)
+      | :derived => [handle]
+  }
+}
+
+fn Client.has_status(edit self, handle: Str, status: Str) -> Bool {
+  @say("9 status {handle}") == ["9 ok {status}"]
+}
+
+fn Client.cancel(edit self, id: Int) {
+  if @open.has(id) {
+    for handle in copy @awaited[id] {
+      is_awaited = @open.any((other, _) => other != id and @awaited[other].has(handle))
+      if not is_awaited and @has_status(handle, "building") { @paused.add(handle) }
+    }
+
+    @open[id] = :line("canceled")
+  }
+
+  @send("cancel {id}")
+  expect not @open.has(id)
 }
 
 fn Client.read_generators(edit self, handle: Text) {
@@ -187,6 +225,7 @@ fn Client.grant(edit self, id: Int, amount: Int) {
 fn Client.settle(edit self) {
   while @session.has_work() { @work(1000) }
   expect @open.all((_, expected) => expected is :listing(_, unsent, 0, _) and not unsent.is_empty())
+  for handle in @groups.keys() { expect @paused.has(handle) or @has_status(handle, "ready") }
 }
 
 fn Client.take_step(edit self, step: Step) {
@@ -208,15 +247,17 @@ fn Client.take_step(edit self, step: Step) {
     :read_generators(which) => if not @groups.is_empty() {
       @read_generators(@groups.key_at(which % @groups.size))
     }
-    :cancel(id) => {
-      if @open.has(id) { @open[id] = :line("canceled") }
-      @send("cancel {id}")
-      expect not @open.has(id)
+    :cancel(id) => @cancel(id)
+    :interrupt(id, which, ask) => {
+      @take_step(:ask(id, which, ask))
+      @cancel(id)
     }
     :credit(id, amount) => @grant(id, amount)
     :work(effort) => @work(effort)
     :settle => @settle()
   }
+
+  for handle in @groups.keys() { expect @has_status(handle, "paused") == @paused.has(handle) }
 }
 
 test "every question gets its own right answer once, whatever else is asked or canceled" (
