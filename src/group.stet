@@ -104,6 +104,8 @@ pub fn Group.status(self) -> Status {
   }
 }
 
+pub fn Group.is_unfinished(self) -> Bool { @progress is :building(_) | :paused(_) }
+
 // About how many bytes the group holds.
 pub fn Group.memory(self) -> Int {
   var total = match @progress {
@@ -152,5 +154,5 @@ pub fn Group.resume_build(edit self) {
 pub fn Group.abandon_build(edit self) {
   claim @continues(old self)
 
-  if @progress is :building(_) { @progress = :abandoned }
+  if @is_unfinished() { @progress = :abandoned }
 }

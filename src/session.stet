@@ -382,7 +382,7 @@ pub fn Session.has_work(self) -> Bool {
     question.pending.wanted is :elements and question.pending.sent.size == question.pending.credit
   }
 
-  @build_count() > 0 or @open.any(question => @can_proceed(question))
+  @build_count() > 0 or @open.any(question => @can_proceed(question)) or @burden() is not none
 }
 
 // Shares `effort` among the running builds, and then gives one question a turn. If the builds
@@ -460,6 +460,8 @@ fn Session.build_chains(edit self, effort: Size) {
 }
 
 fn Session.build_count(self) -> Size { @groups.count((_, group) => group.status() is :building) }
+
+fn Session.has_paused_build(self) -> Bool { @groups.any((_, group) => group.status() is :paused) }
 
 fn Session.has_room_for(self, bytes: Int) -> Bool {
   var total = @memory()
@@ -539,20 +541,20 @@ fn Session.burden(self) -> Burden? {
   }
 
   is_growing = @build_count() > 0 or @open.any(question => question.job is :closing(_))
-  if not is_growing { return none }
+  if not is_growing and not @has_paused_build() { return none }
   memory = @memory()
   if memory <= @quota.memory { return none }
 
   client_handles = @client_handles()
   if @is_client_over_quota(memory) {
-    building = client_handles.keys().filter(handle => @groups[handle].status() is :building)
-    if building.max_by(handle => @groups[handle].memory()) is some(largest) {
+    unfinished = client_handles.keys().filter(handle => @groups[handle].is_unfinished())
+    if unfinished.max_by(handle => @groups[handle].memory()) is some(largest) {
       return :build(largest)
     }
   }
 
   // Without this margin, a chain that will never fit would push out every question on its way up.
-  if memory <= @quota.memory + @quota.memory / 8 { return none }
+  if not is_growing or memory <= @quota.memory + @quota.memory / 8 { return none }
   heaviest = try @open.find_max_by(question => @question_memory(question, client_handles))
   if @question_memory(@open[heaviest], client_handles) > 0 { :question(heaviest) } else { none }
 }

@@ -886,3 +886,54 @@ test "canceling a listing leaves its group ready" {
   expect session.say("cancel 1") == ["1 canceled"]
   expect session.statuses() == "ready"
 }
+
+// Builds until the group holds this much memory, and then pauses it.
+fn Session.pause_at(edit self, handle: Str, memory: Int) {
+  expect @say("0 size {handle}") == []
+  while @groups[handle].memory() < memory { expect @work(0).is_empty() }
+  expect @say("cancel 0") == ["0 canceled"]
+}
+
+test "a paused group counts toward the quotas" {
+  (quota, refusal) = each(
+    (Quota { groups: 1 }, "error too-many-groups release one first"),
+    (Quota { memory: 300_000 }, out_of_memory),
+  )
+  var session = session_with([known.symmetric(200)], quota)
+  session.pause_at("g1", 280_000)
+  expect session.say("1 group 10000") + session.settle() == ["1 {refusal}"]
+  expect session.statuses() == "paused"
+  expect session.say("2 release g1") + session.say("1 group 10000") == ["2 ok", "1 ok g2"]
+}
+
+test "the largest unfinished chain is abandoned, whether or not it's paused" {
+  (paused_memory, answer, statuses) =
+    each((200_000, "ok 300", "abandoned ready"), (100_000, out_of_memory, "paused abandoned"))
+  var session = session_with([known.symmetric(200)], Quota { memory: 300_000 })
+  session.pause_at("g1", paused_memory)
+  expect session.say("1 group 300 {known.cycle(1, 300)}") == ["1 ok g2"]
+  expect session.say("2 size g2") + session.settle() == ["2 {answer}"]
+  expect session.statuses() == statuses
+}
+
+test "a lower quota takes as many paused chains as it has to, though nothing is building" {
+  var session = session_with([known.symmetric(200)])
+  session.pause_at("g1", 200_000)
+  for (handle, memory) in [("g2", 100_000), ("g3", 300_000)] {
+    expect session.say("1 group {known.symmetric(200)}") == ["1 ok {handle}"]
+    session.pause_at(handle, memory)
+  }
+
+  session.quota.memory = 150_000
+  expect session.settle() == [] and session.statuses() == "abandoned paused abandoned"
+  expect session.say("2 size g1") == ["2 {out_of_memory}"]
+}
+
+test "no question is refused to make room for a build that's paused" {
+  description = "300 {known.cycle(1, 300)}"
+  var session = session_with([description, description, "2 (1,2)"])
+  session.ask_and_cancel("size g3")
+  expect session.settle() + session.say("1 normal g1 g2") + session.say("2 release g1") == ["2 ok"]
+  session.quota.memory = 300_000
+  expect session.settle() == ["1 ok true"] and session.statuses() == "ready paused"
+}
