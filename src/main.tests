@@ -59,6 +59,17 @@ test "an easy question overtakes one that waits for the chain" {
   })
 }
 
+test "a build stays paused overnight, and then goes on to the right size" {
+  with_server(() => {
+    group = make_group("a", "1").trim_suffix("1") + "2"
+    expect send("a", "1 group {known.symmetric(60)}\n2 size {group}\ncancel 2\n")
+      == "1 ok {group}\n2 canceled\n"
+    wait(8h)
+    expect send("a", "3 status {group}\n") == "3 ok paused\n"
+    expect send("a", "4 size {group}\n") == "4 ok {known.factorial_60}\n"
+  })
+}
+
 test "elements arrive as credit is granted, even after a long pause" {
   with_server(() => {
     expect send("a", "2 elements {make_group("a", "3 (1,2,3)")} 1\n") == "2 element ()\n"

@@ -461,7 +461,9 @@ fn Session.build_chains(edit self, effort: Size) {
 
 fn Session.build_count(self) -> Size { @groups.count((_, group) => group.status() is :building) }
 
-fn Session.has_paused_build(self) -> Bool { @groups.any((_, group) => group.status() is :paused) }
+pub fn Session.has_paused_build(self) -> Bool {
+  @groups.any((_, group) => group.status() is :paused)
+}
 
 fn Session.has_room_for(self, bytes: Int) -> Bool {
   var total = @memory()
@@ -469,7 +471,7 @@ fn Session.has_room_for(self, bytes: Int) -> Bool {
   total <= @quota.memory
 }
 
-fn Session.memory(self) -> Int {
+pub fn Session.memory(self) -> Int {
   var total = 0
   for question in @open { add_memory(edit total, @job_memory(question)) }
   for _, group in @groups { add_memory(edit total, group.memory()) }

@@ -13,8 +13,10 @@ const squeeze = 4  // A session may hold this many times what the server has to 
 const generators_per_write = 4  // at most about 200 KB
 const effort_per_slice = 2_000_000  // at most about a millisecond's work
 
-// Only its own connection changes a session, so there's never anything to be woken for.
+// Only its own connection changes a session, so it has nothing to be woken for, unless it has a
+// paused chain. That has to give way when the server runs short, even if its client is silent.
 const never_woken = tasks.Notify.new()
+const quota_fell = tasks.Notify.new()
 
 // A notebook may sit unused overnight, and it loses its groups if its connection ends.
 pub const options: listener.Options = listener.Options {
@@ -34,8 +36,10 @@ pub fn handle_connection(edit connection: listener.Connection) {
   var session = Session.new("g{codec.hex(Random.bytes(6))}-", Quota { squeeze })
   loop {
     connection.mark_idle()
-    input = connection.read_line_or(max_line_size, never_woken, () => session.has_work())
-    session.quota.memory = current_quota()
+    input = read_line_or_work(edit connection, session)
+    quota = current_quota()
+    if quota < session.quota.memory { quota_fell.wake_all() }
+    session.quota.memory = quota
     if input is some(line) and not line.trim().is_empty() {
       // The client may be speaking some other protocol, so it gets no second try.
       request = parse_request(line.utf8_lossy())
@@ -49,6 +53,17 @@ pub fn handle_connection(edit connection: listener.Connection) {
     send_replies(edit connection, session.work(effort_per_slice))
     if not tasks.yield_now() { fail listener.EndReason.draining }
   }
+}
+
+// Returns none if the session has work to do, or may have to make room, before a line arrives.
+fn read_line_or_work(edit connection: listener.Connection, session: Session) -> List<u8>? {
+  if session.has_work() or not session.has_paused_build() or session.memory() <= assured_memory {
+    return connection.read_line_or(max_line_size, never_woken, () => session.has_work())
+  }
+
+  // The session has already made what room it can for the quota that it has.
+  needed = min(session.memory(), session.quota.memory)
+  connection.read_line_or(max_line_size, quota_fell, () => current_quota() < needed)
 }
 
 spec fn has_flushed_replies() -> Bool {

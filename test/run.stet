@@ -55,6 +55,8 @@ fn check_long_build(edit client: Connection) {
   check(ask(edit client, requests) == "3 canceled", "a cancel during the build")
   check(receive(edit client) == "4 ok {factorial(100)}", "100 factorial")
   check(ask(edit client, "cancel 1") == "1 canceled", "the slow question to be open still")
+  check(ask(edit client, "5 status {slow}") == "5 ok paused", "the cancel to pause the build")
+  check(ask(edit client, "6 size {slow}\n7 status {slow}") == "7 ok building", "it to resume")
 }
 
 // The chain would take far longer than this client waits, so the server has to notice during it.
@@ -173,6 +175,29 @@ fn check_tight_fit(edit client: Connection) {
   check(ask(edit client, "3 release {cyclic}") == "3 ok", "a release")
 }
 
+// Makes a group, and cancels its size after about this many slices, one for each blank line. The
+// lines all go in one write, so that the build gets no others.
+fn make_paused_group(edit client: Connection, description: Str, slices: Size) -> Text {
+  (prefix, number) = make_group(edit client, "1").cut_last('-')
+  handle = "{prefix}-{(number?.to_int() else panic("no number in a handle")) + 1}"
+  lines = "1 group {description}\n2 size {handle}\n{"\n".repeat(slices)}cancel 2"
+  check(ask(edit client, lines) == "1 ok {handle}", "the next handle")
+  check(receive(edit client) == "2 canceled", "a cancel during the build")
+  check(ask(edit client, "3 status {handle}") == "3 ok paused", "the build to be paused")
+  handle
+}
+
+// The paused chain holds about 165 MB, and the other's 105 MB fit only once that's given up.
+fn check_silent_pause(edit client: Connection, port: net.Port) {
+  paused = make_paused_group(edit client, "10000 ({points(10_000)})", slices: 80)
+  with_client(port, other => {
+    cyclic = make_group(edit other, "7000 ({points(7000)})")
+    check(ask(edit other, "1 size {cyclic}") == "1 ok 7000", "the smaller chain to be finished")
+  })
+
+  check(ask(edit client, "4 status {paused}") == "4 ok abandoned", "the larger chain to give way")
+}
+
 fn start_server(port: net.Port, memory: Setting) -> exec.Child {
   program = Env.get("PROGRAM") else panic("PROGRAM isn't set")
   command = exec.any_program(program, ["--listen", "127.0.0.1:{port}"])
@@ -193,6 +218,10 @@ fn main() {
   with_client(port, client => check_tight_fit(edit client))
   with_client(port, client => check_bystander(edit client, port))
   check(exec.stop(small_server, :term, 10s) is :exited(0), "a clean stop")
+
+  crowded_server = start_server(port, "400M")
+  with_client(port, client => check_silent_pause(edit client, port))
+  check(exec.stop(crowded_server, :term, 10s) is :exited(0), "a clean stop")
 
   busy_server = start_server(port, "2G")
   with_client(port, client => check_prompt_reply(edit client))
