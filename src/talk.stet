@@ -57,13 +57,15 @@ pub fn handle_connection(edit connection: listener.Connection) {
 
 // Returns none if the session has work to do, or may have to make room, before a line arrives.
 fn read_line_or_work(edit connection: listener.Connection, session: Session) -> List<u8>? {
-  if session.has_work() or not session.has_paused_build() or session.memory() <= assured_memory {
-    return connection.read_line_or(max_line_size, never_woken, () => session.has_work())
+  has_work = session.has_work()
+  if has_work or not session.has_paused_build() {
+    return connection.read_line_or(max_line_size, never_woken, () => has_work)
   }
 
   // The session has already made what room it can for the quota that it has.
   needed = min(session.memory(), session.quota.memory)
-  connection.read_line_or(max_line_size, quota_fell, () => current_quota() < needed)
+  key = if needed > assured_memory { quota_fell } else { never_woken }
+  connection.read_line_or(max_line_size, key, () => current_quota() < needed)
 }
 
 spec fn has_flushed_replies() -> Bool {
