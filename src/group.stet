@@ -30,11 +30,27 @@ pub spec fn Group.members(self) -> Members {
   Members { degree: @degree, generators: @generators.value }
 }
 
-// True if this is the same group as `earlier`, and only an unfinished build has changed.
+// True if this is the same group as `earlier`, and nothing has changed but that a running build has
+// gone on, or an unfinished one has been abandoned.
 pub spec fn Group.continues(self, earlier: Group) -> Bool {
   @members() == earlier.members()
-    and (earlier.progress is :building(_) or identical(self, earlier))
     and @starts_at(earlier.leading_points())
+    and match earlier.progress {
+      :building(_) => @progress is not :paused(_)
+      :paused(_) => identical(self, earlier) or @progress is :abandoned
+      :finished(_) | :abandoned => identical(self, earlier)
+    }
+}
+
+// True if this is exactly `earlier`, except that its build may have been paused or resumed.
+pub spec fn Group.has_same_work(self, earlier: Group) -> Bool {
+  @members() == earlier.members()
+    and identical(@orbits, earlier.orbits)
+    and match earlier.progress {
+      :building(before) | :paused(before) =>
+        @progress is :building(builder) | :paused(builder) and identical(builder, before)
+      :finished(_) | :abandoned => identical(self, earlier)
+    }
 }
 
 pub spec fn Group.leading_points(self) -> [Point] {
@@ -137,6 +153,8 @@ pub fn Group.build(edit self, effort: Size) {
 }
 
 pub fn Group.pause_build(edit self) {
+  claim @has_same_work(old self) and @status() is not :building
+
   @progress = match replace(edit @progress, :abandoned) {
     :building(builder) => :paused(builder)
     other => other
@@ -144,6 +162,8 @@ pub fn Group.pause_build(edit self) {
 }
 
 pub fn Group.resume_build(edit self) {
+  claim @has_same_work(old self) and @status() is not :paused
+
   @progress = match replace(edit @progress, :abandoned) {
     :paused(builder) => :building(builder)
     other => other

@@ -27,6 +27,15 @@ pub spec fn Pending.after_sending(self, elements: [Perm]) -> Pending {
   Pending { ..self, sent: @sent + elements }
 }
 
+// True if the question can't be answered until this group's chain is finished.
+pub spec fn Pending.waits_for(self, handle: Handle) -> Bool {
+  match @wanted {
+    :stabilizer(_) => false
+    :normal(inner, _) => handle == @handle or handle == inner
+    else => handle == @handle
+  }
+}
+
 // True if the client has been sent only members, none of them twice, and no more than it asked for.
 pub spec fn Pending.has_sent_rightly(self) -> Bool {
   @sent.size <= @credit and @members.has_distinct(@sent)

@@ -21,6 +21,56 @@ pub spec fn released_by(question: Question) -> Handle? {
   if question is :release(handle) { handle } else { none }
 }
 
+// True if each handle that the client held names just what it did, apart from one that it released,
+// and apart from whether its build is paused.
+pub spec fn Session.keeps_work(self, before: Session, released: Handle?) -> Bool {
+  every handle in before.held {
+    if released == handle {
+      not @held.has(handle)
+    } else {
+      @named(handle) is some(group) and group.has_same_work(before.groups[handle])
+    }
+  }
+}
+
+// True if question `id` is open, and needs this group's chain.
+pub spec fn Session.waits_for(self, id: Id, handle: Handle) -> Bool {
+  @pending(id) is some(pending) and pending.waits_for(handle)
+}
+
+// True if no build has been paused, and just those that question `id` waits for have been resumed.
+pub spec fn Session.has_resumed_for(self, before: Session, id: Id) -> Bool {
+  every handle in @held {
+    @is_paused(handle) == (before.is_paused(handle) and not @waits_for(id, handle))
+  }
+}
+
+// True if no build has been resumed, and just those that question `id` alone was waiting for have
+// been paused. Every other group that the client holds is exactly as it was.
+pub spec fn Session.has_paused_for(self, before: Session, id: Id) -> Bool {
+  every handle in @held {
+    if before.is_building(handle)
+        and before.waits_for(id, handle)
+        and every other in @open { not other.pending.waits_for(handle) } {
+      @is_paused(handle)
+    } else {
+      identical(@groups.get(handle), before.groups.get(handle))
+    }
+  }
+}
+
+// True if every question but `id` is still open and just as it was, and so are its groups.
+pub spec fn Session.spares_others(self, before: Session, id: Id) -> Bool {
+  (every question in before.open {
+    question.id == id or @open.any(other => identical(other, question))
+  })
+    and every question in @open {
+      every handle in [question.handle, question.inner_handle()] {
+        identical(@groups.get(handle), before.groups.get(handle))
+      }
+    }
+}
+
 // True if each handle that the client held names just what it did, apart from one that it released.
 pub spec fn Session.keeps_handles(self, before: Session, released: Handle?) -> Bool {
   every handle in before.held {
@@ -195,6 +245,14 @@ pub spec fn Session.has_admitted(
 
 pub spec fn Session.is_ready(self, handle: Handle) -> Bool {
   @groups.get(handle) is some(group) and group.status() is :ready
+}
+
+pub spec fn Session.is_building(self, handle: Handle) -> Bool {
+  @groups.get(handle) is some(group) and group.status() is :building
+}
+
+pub spec fn Session.is_paused(self, handle: Handle) -> Bool {
+  @groups.get(handle) is some(group) and group.status() is :paused
 }
 
 pub spec fn Session.is_abandoned(self, handle: Handle) -> Bool {

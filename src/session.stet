@@ -66,6 +66,9 @@ pub type Session {
     every i in 0..j { are_apart(@open[i], @open[j]) }
   }
 
+  // No question is ever left waiting for a build that's paused.
+  claim every question in @open { has_no_pause(question, @groups) }
+
 // Give each session a different prefix, so that a handle that a notebook kept from an earlier
 // connection is refused, and isn't taken for some other group.
 pub fn Session.new(take handle_prefix: Text, quota: Quota = Quota {}) -> Session {
@@ -75,11 +78,19 @@ pub fn Session.new(take handle_prefix: Text, quota: Quota = Quota {}) -> Session
 }
 
 pub fn Session.receive(edit self, request: Request) -> List<Reply> {
-  // No request changes the group that a handle names, except to release that handle.
+  // No request changes the group that a handle names, or loses any of the work on its chain, except
+  // to release that handle.
   claim if request is :ask(id, question) and (old self).accepts(request, id) {
-    @keeps_handles(old self, released_by(question))
+    @keeps_work(old self, released_by(question))
   } else {
-    @keeps_handles(old self, none)
+    @keeps_work(old self, none)
+  }
+
+  // Only a cancel pauses a build, and only a question that's left waiting for it resumes it.
+  claim match request {
+    :cancel(id) => @has_paused_for(old self, id)
+    :ask(id, _) if (old self).accepts(request, id) => @has_resumed_for(old self, id)
+    else => identical(@groups, old @groups)
   }
 
   // No request costs any group its chain, even one that has been released.
@@ -122,19 +133,7 @@ pub fn Session.receive(edit self, request: Request) -> List<Reply> {
   }
 
   // A cancel leaves every other question as it was, along with its groups.
-  // It leaves the groups that the client holds alone too.
-  claim if request is :cancel(id) {
-    @held == old @held
-      and (every question in old @open {
-        question.id == id or @open.any(other => identical(other, question))
-      })
-      and (every question in @open {
-        every handle in [question.handle, question.inner_handle()] {
-          identical(@groups.get(handle), (old @groups).get(handle))
-        }
-      })
-      and every handle in @held { identical(@groups.get(handle), (old @groups).get(handle)) }
-  }
+  claim if request is :cancel(id) { @held == old @held and @spares_others(old self, id) }
 
   // A question about orbits or generators is answered at once.
   claim if request is :ask(id, :orbit(_, _) | :orbits(_) | :generators(_))
@@ -164,7 +163,8 @@ fn Session.position_of(self, id: Id) -> Int? { @open.find_where(question => ques
 fn Session.ask(edit self, id: Id, question: Question) -> List<Reply> {
   proved require every other in @open { other.id != id }
   claim @has_responded(old self, id, question, result) and @keeps_others(old self, id)
-  claim @keeps_handles(old self, released_by(question)) and @has_given(old self, result)
+  claim @keeps_work(old self, released_by(question)) and @has_given(old self, result)
+  claim @has_resumed_for(old self, id)
   claim @has_taken_on(old self, id, result)
   claim @abandons_nothing(old self)
 
@@ -197,7 +197,8 @@ fn Session.admit(edit self, take question: OpenQuestion) -> List<Reply> {
   proved require if question.job is :within(inner, _, _) { @held.has(inner) }
   claim @has_admitted(old self, (old question).id, (old question).pending, result)
   claim @keeps_others(old self, (old question).id)
-  claim @keeps_handles(old self, none) and @has_given(old self, result)
+  claim @keeps_work(old self, none) and @has_given(old self, result)
+  claim @has_resumed_for(old self, (old question).id)
   claim @has_taken_on(old self, (old question).id, result)
   claim @abandons_nothing(old self)
 
@@ -335,7 +336,13 @@ fn Session.is_needed(self, handle: Str) -> Bool { @open.any(question => question
 
 // The answer may already be on its way, so it's no mistake to cancel a question that isn't open.
 fn Session.cancel(edit self, id: Id) -> List<Reply> {
+  claim @has_paused_for(old self, id) and @keeps_work(old self, none)
+  claim @spares_others(old self, id) and @keeps_others(old self, id)
+  claim @abandons_nothing(old self)
+
   position = @position_of(id) else return []
+  proof needs_what_it_waits_for(self)
+  prove identical(@pending(id), some(@open[position].pending))
   question = @open.remove(position)
   @pause_if_unneeded(question.handle)
   @pause_if_unneeded(question.inner_handle())
@@ -382,6 +389,11 @@ pub fn Session.has_work(self) -> Bool {
     question.pending.wanted is :elements and question.pending.sent.size == question.pending.credit
   }
 
+  // A paused build gives a session nothing to do, for as long as its chain fits.
+  claim if result and @open.is_empty() {
+    (any _, group in @groups { group.status() is :building }) or @client_memory() > @quota.memory
+  }
+
   @build_count() > 0 or @open.any(question => @can_proceed(question)) or @burden() is not none
 }
 
@@ -395,7 +407,8 @@ pub fn Session.work(edit self, effort: Size) -> List<Reply> {
       and @keeps_others(old self, question.id)
   }
 
-  // Each handle goes on naming the same group, and a finished chain stays as it is.
+  // Each handle goes on naming the same group, and a finished chain stays as it is. So does a
+  // paused one, unless it's abandoned, and no other becomes paused.
   claim every handle in old @held {
     @named(handle) is some(group) and group.continues((old @groups)[handle])
   }
@@ -436,6 +449,7 @@ fn Session.serve_or_refuse(
   effort: Size,
 ) -> List<Reply> {
   proved require @can_open(question)
+  proved require has_no_pause(question, @groups)
   proved require not is_burden or may_hold_memory(question, @held)
   claim @has_served(old self, (old question).id, (old question).pending, result)
   claim @keeps_others(old self, (old question).id)
@@ -592,6 +606,7 @@ fn Session.can_proceed(self, question: OpenQuestion) -> Bool {
 // goes to the back.
 fn Session.give_turn(edit self, take question: OpenQuestion, effort: Size) -> List<Reply> {
   proved require @can_open(question)
+  proved require has_no_pause(question, @groups) or @chain_status(question) is :abandoned
   claim @has_served(old self, (old question).id, (old question).pending, result)
   claim @keeps_others(old self, (old question).id)
   claim @keeps_handles(old self, none) and @has_given(old self, result)

@@ -35,6 +35,19 @@ spec fn has_its_group(
     and given.has(question.inner_handle()) == (question.job is not :stabilizer)
 }
 
+spec fn has_no_pause(question: OpenQuestion, groups: Map<Handle, Group>) -> Bool {
+  has_groups(question, groups)
+    and groups[question.handle].status() is not :paused
+    and groups[question.inner_handle()].status() is not :paused
+}
+
+// The groups that a question's job needs are those that its client would say it's waiting for.
+proof fn needs_what_it_waits_for(session: Session) {
+  claim every question in session.open {
+    every handle in session.held { question.pending.waits_for(handle) == question.needs(handle) }
+  }
+}
+
 // Two questions never share a number, or a group that one of them is going to change.
 spec fn are_apart(a: OpenQuestion, b: OpenQuestion) -> Bool {
   a.id != b.id and (a.job is not :stabilizer or a.handle != b.handle)
