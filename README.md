@@ -44,7 +44,7 @@ are backed up, and hangs up after a minute of that.
 | `N orbit HANDLE POINT` | `N ok 1,3,5` | no |
 | `N orbits HANDLE` | `N ok 1,3,5 2,6 4` | no |
 | `N generators HANDLE` | `N ok PERM…` | no |
-| `N status HANDLE` | `N ok building`, `N ok ready` or `N ok abandoned` | no |
+| `N status HANDLE` | `N ok building`, `N ok paused`, `N ok ready` or `N ok abandoned` | no |
 | `N release HANDLE` | `N ok` | no |
 | `N size HANDLE` | `N ok 7920`, with as many digits as it takes | yes |
 | `N contains HANDLE PERM` | `N ok true` or `N ok false` | yes |
@@ -63,7 +63,17 @@ identities. Any other has some list that generates exactly its group, which is t
 
 Two more messages are about a question that's open. They're ignored if it has already ended.
 - `credit N COUNT` lets listing N send that many more elements.
-- `cancel N` ends question N with `N canceled`. The group's chain goes on being built.
+- `cancel N` ends question N with `N canceled`. If it was waiting for a chain, that build is paused,
+  unless another open question is waiting for it too.
+
+A paused build takes no time, so it doesn't slow what you try next, and it keeps the work so far. It
+resumes when you next ask a question that waits for its chain. A question that needs no chain, or
+that's refused on arrival, leaves it paused. `normal A B` pauses or resumes each of the two that's
+unfinished, and `within A B` only B. A `stabilizer` has a build of its own, which a cancel drops, so
+it neither pauses nor resumes its parent's. A new group always starts building at once.
+
+A paused group keeps its memory and counts toward the quotas until you release it. When memory is
+short, its chain may be abandoned, like any other that's unfinished.
 
 The error codes are `bad-request`, `unknown-handle`, `not-a-member`, `too-many-groups`,
 `too-many-questions` and `out-of-memory`, and the rest of the line is for people. A line that begins
@@ -115,8 +125,14 @@ Proved, of the group that a question's handle named when it was asked:
 Proved, of a connection:
 - A handle names the same group until it's released, and is never given twice. While it's held, a
   finished chain stays finished.
-- A cancel ends its question with `canceled`. It leaves every other open question, those questions'
-  groups and every group that the client holds exactly as they were.
+- A cancel ends its question with `canceled`. It leaves every other open question, and those
+  questions' groups, exactly as they were. Of the groups that the client holds, it pauses just the
+  running builds that its question was waiting for and no other is, and changes nothing else.
+- No open question ever waits for a paused build. Nothing but a cancel pauses a held group's build,
+  and it resumes just when a question that waits for it is opened.
+- Pausing and resuming leave the work so far exactly as it was. No work is done on a held group
+  while it's paused, though its chain may be abandoned. With no question open and no build running,
+  a session has nothing to do unless the client's groups are over its memory.
 - No request abandons a chain, even a released group's. A build is abandoned only while the client's
   own groups are over its memory. `size` and `elements` get `out-of-memory` only if theirs was.
 - No question gets two final answers, or is dropped without one while its connection lasts. Work
@@ -145,6 +161,9 @@ Only tested:
   it is the client's own groups'. The proofs allow `out-of-memory` for any question that makes a
   group, for a `contains`, `within` or `normal` that waits for a chain, and for a `normal` about a
   released group.
+- That a paused build takes no share of a slice, and that a resumed one lists its elements in the
+  order that it would have. That the largest unfinished chain is the one to be abandoned, even if
+  it's paused and its client is silent.
 - The order of a listing, that a handle from another connection is refused, the time limits and the
   network. The 24 hours are tested only on a connection that has no build under way.
 
