@@ -231,6 +231,9 @@ fn Session.begin(edit self, question: Question) -> Outcome {
 
   claim if succeeds and result is :answered(answer) { @has_given(old self, [:answer(0, answer)]) }
   claim if fails { identical(self, old self) }
+  claim every handle: Handle {
+    released_by(question) == handle or @is_paused(handle) == (old self).is_paused(handle)
+  }
 
   match question {
     :group(degree, texts) => {
