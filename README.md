@@ -104,6 +104,10 @@ The proofs start at a request that has been parsed, and end at replies that are 
 They hold for any order of requests, and however the builds are sliced. A *member* is a permutation
 that the starting permutations and their inverses can be combined to make.
 
+The proofs take a connection's *allowance* of memory as given. On a server that's short of memory, it
+falls with all that the server holds, even for the connection's own questions. So it isn't proved that
+asking or canceling one question never costs another its chain. Today it can (REVIEWS.md, bug 1).
+
 Proved, of the group that a question's handle named when it was asked:
 - A size is the exact number of members, and only a finished chain can give one.
 - `contains` says true just for the members.
@@ -125,16 +129,17 @@ Proved, of the group that a question's handle named when it was asked:
 Proved, of a connection:
 - A handle names the same group until it's released, and is never given twice. While it's held, a
   finished chain stays finished.
-- A cancel ends its question with `canceled`. It leaves every other open question, and those
-  questions' groups, exactly as they were. Of the groups that the client holds, it pauses just the
-  running builds that its question was waiting for and no other is, and changes nothing else.
-- No open question ever waits for a paused build. Nothing but a cancel pauses a held group's build,
-  and it resumes just when a question that waits for it is opened.
-- Pausing and resuming leave the work so far exactly as it was. No work is done on a held group
-  while it's paused, though its chain may be abandoned. With no question open and no build running,
-  a session has nothing to do unless the client's groups are over its memory.
-- No request abandons a chain, even a released group's. A build is abandoned only while the client's
-  own groups are over its memory. `size` and `elements` get `out-of-memory` only if theirs was.
+- A cancel ends its question with `canceled`. At that moment, every other open question and its
+  groups are exactly as they were.
+- A cancel pauses each build that only its question was waiting for. It changes no other group that
+  the client holds, and nothing else pauses one.
+- A paused build resumes just when a question that waits for it is accepted. No open question ever
+  waits for a paused build.
+- Pausing and resuming leave the work so far exactly as it was. No work is done on a paused build,
+  though its chain may be abandoned. With no question open and no build running, a connection has no
+  work to do, unless its groups are over its allowance.
+- A chain is abandoned only while the client's own groups are over the allowance, which a new group
+  can bring about. `size` and `elements` get `out-of-memory` only if their chain was abandoned.
 - No question gets two final answers, or is dropped without one while its connection lasts. Work
   stops only when every open question is a listing that has used its credit.
 - A question with a free number, a held handle and valid arguments gets no error but `not-a-member`,
@@ -147,20 +152,22 @@ Proved, of a connection:
   2^56, and a run-time check that memory adds up to less than 2^63 bytes. That leaves out the
   libraries, and the process running out of memory.
 
-Proved, of the code around a session:
+Proved, of the code around a connection:
 - Whatever is sent is flushed to the socket before the next request or slice of work.
-- The formula for a connection's memory lets one that's within it grow by an eighth, without pushing
-  one of half its size over. Measuring the server's memory, and applying the formula, are only tested.
+- By the formula for the allowance, a connection that's within it can grow by an eighth without
+  pushing one of half its size over. Measuring the server's memory, and applying the formula, are only
+  tested.
 
 Only tested:
 - Reading and writing lines, points and cycles. The claims take a permutation or a list of points to
   be whatever notation.stet reads, and assume that it returns, as it must have for there to be a reply.
 - That every build, subgroup and comparison ends, that every question gets its turn, that the turns
-  are short and fair, that `within` doesn't wait for A, and that a session with nothing to do rests.
+  are short, that `within` doesn't wait for A, and that a connection with nothing to do rests. Builds
+  should share the time equally, but some get far less (REVIEWS.md, bug 2).
 - That the quotas are enforced, that groups are freed, and how memory is counted, including which of
-  it is the client's own groups'. The proofs allow `out-of-memory` for any question that makes a
-  group, for a `contains`, `within` or `normal` that waits for a chain, and for a `normal` about a
-  released group.
+  it is the client's own groups'. Some chains are abandoned at half the allowance (REVIEWS.md, bug 3).
+  The proofs allow `out-of-memory` for any question that makes a group, for a `contains`, `within` or
+  `normal` that waits for a chain, and for a `normal` about a released group.
 - That a paused build takes no share of a slice, and that a resumed one lists its elements in the
   order that it would have. That the largest unfinished chain is the one to be abandoned, even if
   it's paused and its client is silent.
