@@ -68,3 +68,74 @@ README.md or NOTES.md allows each of these. I saw them all, and each could hurt 
   it with no `* closing` line.
 - **Closing the sending side drops the open questions,** with no reply. A script that sends its lines
   and then closes that side gets nothing for `size`.
+
+## 2027-01-07, a second review, of 7340312
+The code is the same as above, so those bugs stand. I looked where that review didn't, and found three
+more, numbered on from its own. None is a wrong answer. `cyclic n` is `group n (1,…,n)`, and M is the
+group of size 7920 in README.md.
+
+**Tried, with nothing wrong:** Twenty sets of generators with known sizes, among them wreath products,
+Sylow subgroups and PSL(2,4999). The times of six stabilizers in a row, and of closures and a derived
+series, on 200 points. Up to 200 clients that each start a large build at the same moment, and 80 that
+each send a 3.9 MB line. A newcomer beside 200 busy connections (it waited up to 5 seconds). Making
+48,000 groups without a leak, and using memory again after a release. Tabs, CRLF, NUL and points that
+would wrap. Port 0, a second server on the same port, and a shutdown during an endless listing. In a
+copy with the 24 hours cut to 5 seconds, the limit held during a build and during a pause.
+
+### Bug 4. On a crowded server, asking for `orbits` costs a client all of its groups
+Start the server with `STET_MEMORY=800M`, which is the 200 MB a core that README.md asks for, on 4
+cores. Every client below has its own connection, and stays connected.
+
+1. Five clients in turn make `cyclic` 10000, 8000, 6000, 4000 and 3000, and each waits for its size.
+2. Then 45 more in turn make `cyclic 1300`, which takes under 4 MiB, and each waits for its size.
+3. The client with `cyclic 8000`, whose chain is finished, asks for its `orbits`.
+
+**Right:** the one orbit, as it gets without step 2. README.md says that `orbits` is refused only for an
+unknown handle, and NOTES.md that a connection's memory is never less than 4 MiB. So each client in
+step 2 should get its size, or at worst be refused with `out-of-memory` or `* closing the server is full`.
+
+**Got:** the connection in step 3 was reset, with no answer and no `* closing` line, so its handle and
+finished chain were lost. In step 2, the first 33 got their sizes, and then 7 to 11 of the other 12
+were reset in the same way. Both happened in 5 runs of 5. In 2 of them, an earlier client that held
+only M was also reset, when it asked for the size of `sym 100`. The server logs `task stopped: Memory`.
+
+### Bug 5. One paused build can make other questions 50 times slower
+On one connection, with no memory limit:
+
+1. Make `sym 50` 900 times, waiting for each size, and then M. The server now holds about 250 MB.
+2. Make S with `sym 400`, and send `1 size S` and `cancel 1`. `status S` is `paused`.
+3. Send 100,000 lines of `N contains M (1,2)`, reading the answers as they come.
+
+**Right:** about 1.5 seconds, which is what step 3 takes before S is made, and again once it's
+released. README.md says "A paused build takes no time, so it doesn't slow what you try next", and
+that's what the ticket was for (rule 12).
+
+**Got:** the right answers after 78, 83 and 92 seconds, in three runs. With 100 finished groups in
+place of 900, it took 5 seconds against 0.6. With only M, it took 0.7 against 0.5.
+
+### Bug 6. A long line that's refused on arrival can destroy a paused chain
+This is a neighbor of bug 1, but no question is ever open. With `STET_MEMORY=400M`, on one connection:
+
+1. In one write, send `cyclic 10000`, `2 size` of the handle that it will get, 92 blank lines and
+   `cancel 2`. Each blank line is a slice of the build, so this pauses it just under its allowance.
+2. Send `5 group 10000`, with 80 copies of `(1,…,10000)` and then `(0)`, which makes 3.9 MB.
+
+**Right:** `5 error bad-request`, and the group is still `paused`, as it is after `5 group 10000 (0)`.
+README.md says that a question that's refused on arrival leaves a build paused, and NOTES.md that a
+chain is judged as if its connection's questions held nothing.
+
+**Got:** the error, and the group is `abandoned`, in 5 runs of 5. The window is narrow: with 91 blank
+lines the chain survived, and with 93 it didn't fit anyway.
+
+### For the owner to decide
+- **A client that never stops reading can be cut off for not reading.** I granted 100,000 credits on
+  `sym 10`, and read 50 elements a second. After 76 seconds the connection was reset, and its handles
+  lost. So it was at 20 and 30 a second with more credit, but not at 100, or with only 10,000 credits.
+  NOTES.md speaks of a minute "without reading", though it does advise small grants.
+- **A running build slows a batch of easy questions about 70 times.** 100,000 `orbit M 1` sent together
+  took 36 seconds beside one build of a random 400-point group, and 0.5 alone. `contains` took 45
+  against 0.6. Rule 6 says that orbits are answered at once, and holds only for one line at a time.
+- **When two builds race for the last memory, both can lose.** With `STET_MEMORY=400M`, two clients made
+  `cyclic 9000` together, and one fits. Both were abandoned in 1 run of 72.
+- **The symmetric group on 200 points can take longer than README.md's 2 to 20 seconds.** From
+  `(1,2,3) (1,2,4) … (1,2,200) (1,2)` it took 28, where twelve other sets took 2 to 8.
