@@ -1,46 +1,13 @@
-// Tries the built server for what a simulation can't show: real sockets, work that takes time, the
-// largest requests and the memory quota. PROGRAM is the server's path, and PORT is a free port.
-import big { Nat }
+// Tries the built server for what a simulation can't show: real sockets, work that takes time and
+// the largest requests. PORT is a free port.
 import exec
 import net
 import settings
 import tasks
 import server/listener { Connection }
-
-fn check(is_true: Bool, what: Str) {
-  if not is_true { panic("expected {what}") }
-}
-
-fn with_client<E>(port: net.Port, talk: fn(edit Connection) fails E) {
-  socket = net.connect("127.0.0.1", port)
-  var connection = listener.wrap_outgoing(socket.id(), 60s)
-  talk(edit connection)
-}
-
-fn receive(edit connection: Connection) -> Text { connection.read_line(4 << 20).utf8_lossy() }
-
-fn ask(edit connection: Connection, lines: Str) -> Text {
-  connection.send("{lines}\n")
-  receive(edit connection)
-}
-
-fn ask_for_handle(edit connection: Connection, question: Str) -> Text {
-  reply = ask(edit connection, "0 {question}")
-  reply.strip_prefix("0 ok ") else panic("no handle in {reply}")
-}
-
-fn make_group(edit connection: Connection, description: Str) -> Text {
-  ask_for_handle(edit connection, "group {description}")
-}
-
-fn points(count: Size) -> Text { List.filled_by(count, i => "{i + 1}").join(",") }
-
-fn symmetric(degree: Size) -> Text { "{degree} (1,2) ({points(degree)})" }
-
-fn factorial(n: Size) -> Text {
-  var product = Nat.from_u64(1)
-  for factor in 1..=n { product = product.mul(Nat.from_u64(u64(factor))) }
-  product.decimal()
+import ./client {
+  ask, ask_for_handle, check, check_size, factorial, make_group, points, receive, start_server,
+  symmetric, with_client,
 }
 
 // The first chain would take minutes, so everything here happens while it's being built.
@@ -145,84 +112,8 @@ fn check_many_generators(edit client: Connection) {
   }
 }
 
-fn check_size(edit client: Connection, degree: Size) {
-  group = make_group(edit client, symmetric(degree))
-  check(ask(edit client, "1 size {group}") == "1 ok {factorial(degree)}", "{degree} factorial")
-}
-
-// The server has less memory than one connection's quota, so it runs short first.
-fn check_memory_shortage(edit client: Connection) {
-  huge = make_group(edit client, symmetric(10_000))
-  check(ask(edit client, "1 size {huge}").starts_with("1 error out-of-memory "), "a refusal")
-  check_size(edit client, 50)
-}
-
-// This client holds about 10 MB, and its build outlasts the other client's shortage.
-fn check_bystander(edit client: Connection, port: net.Port) {
-  cyclic = make_group(edit client, "2000 ({points(2000)})")
-  check(ask(edit client, "1 size {cyclic}") == "1 ok 2000", "a cyclic group's size")
-  slow = make_group(edit client, symmetric(300))
-  with_client(port, other => check_memory_shortage(edit other))
-  check(ask(edit client, "2 status {slow}") == "2 ok building", "a small client to keep its build")
-}
-
-// The chain only just fits, and what the question holds lowers the quota by far more than is spare.
-fn check_tight_fit(edit client: Connection) {
-  cyclic = make_group(edit client, "9200 ({points(9200)})")
-  reply = ask(edit client, "1 closure {cyclic}{" ()".repeat(1000)}\n2 size {cyclic}")
-  check(reply.starts_with("1 error out-of-memory "), "the question to give way")
-  check(receive(edit client) == "2 ok 9200", "the chain to be finished")
-  check(ask(edit client, "3 release {cyclic}") == "3 ok", "a release")
-}
-
-// Makes a group, and cancels its size after about this many slices, one for each blank line. The
-// lines all go in one write, so that the build gets no others.
-fn make_paused_group(edit client: Connection, description: Str, slices: Size) -> Text {
-  (prefix, number) = make_group(edit client, "1").cut_last('-')
-  handle = "{prefix}-{(number?.to_int() else panic("no number in a handle")) + 1}"
-  lines = "1 group {description}\n2 size {handle}\n{"\n".repeat(slices)}cancel 2"
-  check(ask(edit client, lines) == "1 ok {handle}", "the next handle")
-  check(receive(edit client) == "2 canceled", "a cancel during the build")
-  check(ask(edit client, "3 status {handle}") == "3 ok paused", "the build to be paused")
-  handle
-}
-
-// The paused chain holds about 165 MB, and the other's 105 MB fit only once that's given up.
-fn check_silent_pause(edit client: Connection, port: net.Port) {
-  paused = make_paused_group(edit client, "10000 ({points(10_000)})", slices: 80)
-  with_client(port, other => {
-    cyclic = make_group(edit other, "7000 ({points(7000)})")
-    check(ask(edit other, "1 size {cyclic}") == "1 ok 7000", "the smaller chain to be finished")
-  })
-
-  check(ask(edit client, "4 status {paused}") == "4 ok abandoned", "the larger chain to give way")
-}
-
-fn start_server(port: net.Port, memory: Setting) -> exec.Child {
-  program = Env.get("PROGRAM") else panic("PROGRAM isn't set")
-  command = exec.any_program(program, ["--listen", "127.0.0.1:{port}"])
-  limit = exec.EnvVar { name: "STET_MEMORY", value: memory }
-  :started(server) = exec.start(command, exec.Start {
-    output: :pipe,
-    error: :inherit,
-    settings: [limit],
-  }) else panic("the server didn't start")
-
-  check(Exec.stream(server, :output)?.next() is not none, "the server to listen")
-  server
-}
-
 fn main() {
   port = settings.port("PORT") else panic("PORT isn't set")
-  small_server = start_server(port, "400M")
-  with_client(port, client => check_tight_fit(edit client))
-  with_client(port, client => check_bystander(edit client, port))
-  check(exec.stop(small_server, :term, 10s) is :exited(0), "a clean stop")
-
-  crowded_server = start_server(port, "400M")
-  with_client(port, client => check_silent_pause(edit client, port))
-  check(exec.stop(crowded_server, :term, 10s) is :exited(0), "a clean stop")
-
   busy_server = start_server(port, "2G")
   with_client(port, client => check_prompt_reply(edit client))
   _ = exec.stop(busy_server, :kill, 10s)

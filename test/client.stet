@@ -1,0 +1,61 @@
+// What the scripts here share: starting the built server, and talking to it over real sockets.
+// PROGRAM is the server's path.
+import big { Nat }
+import exec
+import net
+import server/listener { Connection }
+
+pub fn check(is_true: Bool, what: Str) {
+  if not is_true { panic("expected {what}") }
+}
+
+pub fn with_client<E>(port: net.Port, talk: fn(edit Connection) fails E) {
+  socket = net.connect("127.0.0.1", port)
+  var connection = listener.wrap_outgoing(socket.id(), 60s)
+  talk(edit connection)
+}
+
+pub fn receive(edit connection: Connection) -> Text { connection.read_line(4 << 20).utf8_lossy() }
+
+pub fn ask(edit connection: Connection, lines: Str) -> Text {
+  connection.send("{lines}\n")
+  receive(edit connection)
+}
+
+pub fn ask_for_handle(edit connection: Connection, question: Str) -> Text {
+  reply = ask(edit connection, "0 {question}")
+  reply.strip_prefix("0 ok ") else panic("no handle in {reply}")
+}
+
+pub fn make_group(edit connection: Connection, description: Str) -> Text {
+  ask_for_handle(edit connection, "group {description}")
+}
+
+pub fn points(count: Size) -> Text { List.filled_by(count, i => "{i + 1}").join(",") }
+
+pub fn symmetric(degree: Size) -> Text { "{degree} (1,2) ({points(degree)})" }
+
+pub fn factorial(n: Size) -> Text {
+  var product = Nat.from_u64(1)
+  for factor in 1..=n { product = product.mul(Nat.from_u64(u64(factor))) }
+  product.decimal()
+}
+
+pub fn check_size(edit client: Connection, degree: Size) {
+  group = make_group(edit client, symmetric(degree))
+  check(ask(edit client, "1 size {group}") == "1 ok {factorial(degree)}", "{degree} factorial")
+}
+
+pub fn start_server(port: net.Port, memory: Setting) -> exec.Child {
+  program = Env.get("PROGRAM") else panic("PROGRAM isn't set")
+  command = exec.any_program(program, ["--listen", "127.0.0.1:{port}"])
+  limit = exec.EnvVar { name: "STET_MEMORY", value: memory }
+  :started(server) = exec.start(command, exec.Start {
+    output: :pipe,
+    error: :inherit,
+    settings: [limit],
+  }) else panic("the server didn't start")
+
+  check(Exec.stream(server, :output)?.next() is not none, "the server to listen")
+  server
+}
