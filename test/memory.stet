@@ -4,8 +4,11 @@ import net
 import settings
 import server/listener { Connection }
 import ./client {
-  ask, check, check_size, make_group, points, receive, start_server, symmetric, with_client,
+  ask, check, check_size, factorial, make_group, points, receive, start_server, symmetric,
+  with_client,
 }
+
+fn cyclic(degree: Size) -> Text { "{degree} ({points(degree)})" }
 
 // The server has less memory than one connection's quota, so it runs short first.
 fn check_memory_shortage(edit client: Connection) {
@@ -16,7 +19,7 @@ fn check_memory_shortage(edit client: Connection) {
 
 // This client holds about 10 MB, and its build outlasts the other client's shortage.
 fn check_bystander(edit client: Connection, port: net.Port) {
-  cyclic = make_group(edit client, "2000 ({points(2000)})")
+  cyclic = make_group(edit client, cyclic(2000))
   check(ask(edit client, "1 size {cyclic}") == "1 ok 2000", "a cyclic group's size")
   slow = make_group(edit client, symmetric(300))
   with_client(port, other => check_memory_shortage(edit other))
@@ -25,7 +28,7 @@ fn check_bystander(edit client: Connection, port: net.Port) {
 
 // The chain only just fits, and what the question holds lowers the quota by far more than is spare.
 fn check_tight_fit(edit client: Connection) {
-  cyclic = make_group(edit client, "9200 ({points(9200)})")
+  cyclic = make_group(edit client, cyclic(9200))
   reply = ask(edit client, "1 closure {cyclic}{" ()".repeat(1000)}\n2 size {cyclic}")
   check(reply.starts_with("1 error out-of-memory "), "the question to give way")
   check(receive(edit client) == "2 ok 9200", "the chain to be finished")
@@ -46,13 +49,33 @@ fn make_paused_group(edit client: Connection, description: Str, slices: Size) ->
 
 // The paused chain holds about 165 MB, and the other's 105 MB fit only once that's given up.
 fn check_silent_pause(edit client: Connection, port: net.Port) {
-  paused = make_paused_group(edit client, "10000 ({points(10_000)})", slices: 80)
+  paused = make_paused_group(edit client, cyclic(10_000), slices: 80)
   with_client(port, other => {
-    cyclic = make_group(edit other, "7000 ({points(7000)})")
+    cyclic = make_group(edit other, cyclic(7000))
     check(ask(edit other, "1 size {cyclic}") == "1 ok 7000", "the smaller chain to be finished")
   })
 
   check(ask(edit client, "4 status {paused}") == "4 ok abandoned", "the larger chain to give way")
+}
+
+// By README.md, the first three chains take 429 MiB of the connection's 512.
+fn check_whole_quota(edit client: Connection) {
+  var groups = List<Text>()
+  for (description, size) in [
+    (cyclic(10_000), "10000"),
+    (cyclic(10_000), "10000"),
+    ("10000 (1,2) ({points(70)})", factorial(70)),
+  ] {
+    group = make_group(edit client, description)
+    check(ask(edit client, "1 size {group}") == "1 ok {size}", "a chain that fits to be finished")
+    groups.push(group)
+  }
+
+  extra = make_group(edit client, cyclic(10_000))
+  check(ask(edit client, "2 size {extra}").starts_with("2 error out-of-memory "), "a refusal")
+  for group in groups {
+    check(ask(edit client, "3 status {group}") == "3 ok ready", "the others to be kept")
+  }
 }
 
 fn main() {
@@ -65,4 +88,8 @@ fn main() {
   crowded_server = start_server(port, "400M")
   with_client(port, client => check_silent_pause(edit client, port))
   check(exec.stop(crowded_server, :term, 10s) is :exited(0), "a clean stop")
+
+  large_server = start_server(port, "2G")
+  with_client(port, client => check_whole_quota(edit client))
+  check(exec.stop(large_server, :term, 10s) is :exited(0), "a clean stop")
 }
