@@ -41,3 +41,24 @@ pub const factorial_60 =
 
 pub const half_factorial_61 =
   "253790106938612399400428406088312613613002264494018001549702969740492800000000000000"
+
+pub fn disjoint_swaps(count: Size) -> Text {
+  List.filled_by(count, i => cycle(2 * i + 1, 2 * i + 2)).join(" ")
+}
+
+// Tests draw groups whose chains are long or short, with many generators or few.
+pub type Family = cyclic | symmetric | neighbor_swaps | disjoint_swaps
+pub type Scale = Int where 4 <= it <= 16
+pub type FixedCount = Int where 0 <= it <= 500
+pub data Shape { family: Family, scale: Scale, fixed_points: FixedCount }
+
+pub fn Shape.generators(self) -> Text {
+  match @family {
+    :cyclic => cycle(1, 20 * @scale)
+    :symmetric => "(1,2) {cycle(1, @scale)}"
+    :neighbor_swaps => List.filled_by(@scale - 1, i => cycle(i + 1, i + 2)).join(" ")
+    :disjoint_swaps => disjoint_swaps(2 * @scale)
+  }
+}
+
+pub fn Shape.description(self) -> Text { "{20 * @scale + @fixed_points} {@generators()}" }

@@ -1,3 +1,4 @@
+import runtime
 import tasks
 import ./known
 import ./protocol { parse_request, reply_text }
@@ -429,6 +430,28 @@ test "whatever is asked, a session really takes little more than its quota" (bur
       for _ in 0..slices_after { _ = session.work(10_000) }
     }
   })
+}
+
+// Returns how many bytes a group and its finished chain ask the allocator for.
+fn real_memory(description: Str) -> Int {
+  tasks.isolated(limits: tasks.Limits { memory: 1 << 30 }, () => {
+    before = runtime.read(:memory_left) else panic("no limit")
+    var session = session_with([description])
+    _ = session.settle()
+    after = runtime.read(:memory_left) else panic("no limit")
+    expect session.statuses() == "ready"
+    before - after
+  })
+}
+
+// The allocator rounds each block up, by as much as a third.
+test "a chain is abandoned just when it really doesn't fit" (shape: known.Shape) {
+  needed = real_memory(shape.description())
+  for (memory, status) in [(needed / 5 * 7, "ready"), (needed / 10 * 9, "abandoned")] {
+    var session = session_with([shape.description()], Quota { memory })
+    while session.has_work() { expect session.work(0).is_empty() }
+    expect session.statuses() == status
+  }
 }
 
 // Returns how many slices of work it takes to finish the chains.
