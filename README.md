@@ -88,7 +88,7 @@ counts as input, so send one now and then to keep a connection alive. NOTES.md h
 A group may have 10,000 points. A line that a client sends may have 1,000 permutations and 4 MiB, but
 the answer to `generators` may be longer. Each connection may have 1,000 groups, 1,000 open questions
 and about 512 MiB of groups. A chain takes about 2 × DEGREE bytes for each point of each level's
-orbit. `STET_MEMORY=8G` limits the whole server.
+orbit, and up to a third more for some degrees. `STET_MEMORY=8G` limits the whole server.
 Give it at least 200 MB for each core, since reading the largest request takes about 30 MB.
 
 On one core, the symmetric group on 100 points takes under a second and the one on 200 points 2 to
@@ -165,7 +165,7 @@ Only tested:
   are short, that `within` doesn't wait for A, and that a connection with nothing to do rests. Builds
   should share the time equally, but some get far less (REVIEWS.md, bug 2).
 - That the quotas are enforced, that groups are freed, and how memory is counted, including which of
-  it is the client's own groups'. Some chains are abandoned at half the allowance (REVIEWS.md, bug 3).
+  it is the client's own groups'.
   The proofs allow `out-of-memory` for any question that makes a group, for a `contains`, `within` or
   `normal` that waits for a chain, and for a `normal` about a released group.
 - That a paused build takes no share of a slice, and that a resumed one lists its elements in the

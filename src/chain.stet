@@ -8,7 +8,7 @@ part proofs/levels, proofs/schreier, proofs/numbering, proofs/lead
 import big { Nat }
 import ./generated { Recipe, generates, generates_all, makes }
 import ./members { Enumeration, Members }
-import ./memory { add_memory, perm_memory }
+import ./memory { add_memory, block_memory, perm_memory }
 import ./perm { Degree, Perm, Point, identity, is_product, product, quotient, reaches_every_point }
 
 // One point in the orbit of a level's base, and an element that takes it back to the base.
@@ -17,11 +17,13 @@ type Coset { point: Point, to_base: Perm }
 type Level {
   base: Point,
   generators: List<Frozen<Perm>> = [],
+  own_count: Size = 0,     // how many of those move the base, and so aren't in any later level
   tried: List<Size> = [],  // how many of the cosets each generator has been tried on
   cosets: List<Coset>,
   coset_at: List<u16?>,  // each point's position in `cosets`, if it's in the orbit
 }
   claim @base < @coset_at.size and have_degree(@generators, @coset_at.size)
+  claim @own_count <= @generators.size
   claim @tried.size == @generators.size and every count in @tried { count <= @cosets.size }
 
   // The cosets are elements of the level's group, and `coset_at` is an exact index of them.
@@ -48,16 +50,16 @@ fn Level.new(degree: Degree, base: Point, take generators: List<Frozen<Perm>> = 
   Level { base, generators, tried, cosets: [Coset { point: base, to_base }], coset_at }
 }
 
-// Levels share their generators. Each is counted in the last level that has it, where it reaches
-// at least one new point, so a level never has more of those than it has cosets.
-fn Level.memory(self, degree: Degree) -> Int {
-  perm_count = @cosets.size + min(@generators.size, @cosets.size)
-  perm_count * perm_memory(degree) + 32 * @generators.size + 4 * @coset_at.size
-}
-
+// Levels share their generators, so each is counted only in the last level that has it.
 fn levels_memory(levels: [Level], lead: Lead, degree: Degree) -> Int {
+  per_perm = perm_memory(degree)
+  per_level = Int(block_memory(u16(4 * degree))) + 384
   var total = 2 * lead.points.size
-  for level in levels { add_memory(edit total, level.memory(degree)) }
+  for level in levels {
+    add_memory(edit total, (level.cosets.size + level.own_count) * per_perm)
+    add_memory(edit total, 32 * level.generators.size + per_level)
+  }
+
   total
 }
 
@@ -66,6 +68,7 @@ fn Level.add_generator(edit self, take generator: Frozen<Perm>) {
   claim has_gained(old self, self, generator)
 
   proof generated.more_generators(@generators, @generators + [generator])
+  if generator.images[@base] != @base { @own_count += 1 }
   @generators.push(generator)
   @tried.push(0)
 }

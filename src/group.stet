@@ -5,6 +5,8 @@ import ./memory { add_memory, perm_memory }
 import ./orbits { Orbits }
 import ./perm { Degree, Perm, Point }
 
+const fixed_memory = 1024  // for its handle, and its places in a session's tables
+
 type Progress = building(Builder) | paused(Builder) | finished(Chain) | abandoned
 
 pub type Status = building | paused | ready | abandoned
@@ -130,7 +132,7 @@ pub fn Group.memory(self) -> Int {
     :abandoned => 0
   }
 
-  add_memory(edit total, (@generators.size + 1) * perm_memory(@degree))
+  add_memory(edit total, (@generators.size + 1) * perm_memory(@degree) + fixed_memory)
   total
 }
 

@@ -1,8 +1,17 @@
-// Rough counts of the bytes that groups and jobs hold, for a connection's quota.
+// Counts of the bytes that groups and jobs hold, for a connection's quota.
 import ./perm { Degree }
 
-// About how many bytes one permutation takes, with its list and the allocator's overhead.
-pub fn perm_memory(degree: Degree) -> Int { 2 * degree + degree / 4 + 64 }
+const slab_size = 64 << 10
+
+// About how many bytes the allocator sets aside for a block, which is up to a third more than was
+// asked for. It has four sizes for each power of two, and packs those under 16 KiB into slabs.
+pub fn block_memory(bytes: u16) -> u32 {
+  size = max(Int(bytes), 1).round_up(max(16, (1 << Int(bytes).bit_width()) / 8))
+  u32(if size >= slab_size / 4 { size } else { slab_size / ((slab_size - 1) / size) })
+}
+
+// About how many bytes one permutation takes, with its place in a list.
+pub fn perm_memory(degree: Degree) -> Int { Int(block_memory(u16(2 * degree))) + 64 }
 
 pub fn add_memory(edit total: Int, bytes: Int) {
   total = total.checked_add(bytes) else panic("no machine holds 2^63 bytes")

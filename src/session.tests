@@ -276,7 +276,7 @@ test "a connection may have 1,000 groups and 1,000 open questions" {
 
 test "a question's permutations and its stabilizer hold memory until it's canceled" {
   line = each("subgroup g1{" ()".repeat(3)}", "stabilizer g1 1")
-  var session = session_with(["10000 (1,2)"], Quota { memory: 130_000 })
+  var session = session_with(["10000 (1,2)"], Quota { memory: 120_000 })
   expect session.say("1 {line}") == []
   expect session.say("2 {line}") == ["2 {out_of_memory}"]
   expect session.say("cancel 1") + session.say("2 {line}") == ["1 canceled"]
@@ -616,7 +616,7 @@ test "a closure can't be used before its handle arrives, and then it's whole" {
 test "a closure that outgrows the quota is refused, even with no other build under way" {
   in_little_memory(() => {
     cycle = known.cycle(1, 1100)
-    var session = session_with(["1100 {cycle}"], Quota { memory: 2_900_000 })
+    var session = session_with(["1100 {cycle}"], Quota { memory: 3_000_000 })
     expect session.settle() + session.say("1 closure g1 {cycle}") == []
     expect session.settle() + session.say("2 size g1") == ["1 {out_of_memory}", "2 ok 1100"]
   })
