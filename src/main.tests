@@ -2,6 +2,7 @@
 import tasks
 import server/scenarios { checkpoint, close, send_sigterm, wait, write_bytes }
 import ./known
+import ./steps { steps_of }
 
 with scenarios
 
@@ -67,6 +68,22 @@ test "a build stays paused overnight, and then goes on to the right size" {
     wait(8h)
     expect send("a", "3 status {group}\n") == "3 ok paused\n"
     expect send("a", "4 size {group}\n") == "4 ok {known.factorial_60}\n"
+  })
+}
+
+test "a paused build doesn't slow the questions about a connection's many other groups" {
+  with_server(() => {
+    _ = send("a", "1 group {known.symmetric(10)}\n".repeat(300))
+    small = make_group("a", known.mathieu_11)
+    lines = "2 contains {small} (1,2)\n".repeat(200)
+    replies = "2 ok false\n".repeat(200)
+    alone = steps_of(() => { expect send("a", lines) == replies })
+
+    group = small.trim_suffix("301") + "302"
+    expect send("a", "3 group {known.symmetric(400)}\n4 size {group}\ncancel 4\n")
+      == "3 ok {group}\n4 canceled\n"
+    expect steps_of(() => { expect send("a", lines) == replies }) <= 2 * alone
+    expect send("a", "5 status {group}\n") == "5 ok paused\n"
   })
 }
 
