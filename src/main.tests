@@ -71,19 +71,62 @@ test "a build stays paused overnight, and then goes on to the right size" {
   })
 }
 
+// Makes a group whose build is long, pauses that, and returns its handle.
+fn make_paused_group(connection: Str) -> Text {
+  (prefix, number) = make_group(connection, "1").cut_last('-')
+  group = "{prefix}-{(number?.to_int() else panic("no number in a handle")) + 1}"
+  expect send(connection, "1 group {known.symmetric(400)}\n2 size {group}\ncancel 2\n")
+    == "1 ok {group}\n2 canceled\n"
+  group
+}
+
 test "a paused build doesn't slow the questions about a connection's many other groups" {
   with_server(() => {
     _ = send("a", "1 group {known.symmetric(10)}\n".repeat(300))
-    small = make_group("a", known.mathieu_11)
-    lines = "2 contains {small} (1,2)\n".repeat(200)
+    lines = "2 contains {make_group("a", known.mathieu_11)} (1,2)\n".repeat(200)
     replies = "2 ok false\n".repeat(200)
     alone = steps_of(() => { expect send("a", lines) == replies })
-
-    group = small.trim_suffix("301") + "302"
-    expect send("a", "3 group {known.symmetric(400)}\n4 size {group}\ncancel 4\n")
-      == "3 ok {group}\n4 canceled\n"
+    paused = make_paused_group("a")
     expect steps_of(() => { expect send("a", lines) == replies }) <= 2 * alone
-    expect send("a", "5 status {group}\n") == "5 ok paused\n"
+    expect send("a", "3 status {paused}\n") == "3 ok paused\n"
+  })
+}
+
+table Errand | line: Str {
+  blank      | ""
+  orbits     | "2 orbits G"
+  size       | "2 size G"
+  contains   | "2 contains G (1,2)"
+  normal     | "2 normal G G"
+  elements   | "2 elements G 9\ncancel 2"
+  stabilizer | "2 stabilizer G 1\ncancel 2"
+  group      | "2 group 3 (1,2,3)"
+}
+
+type GroupCount = Int where 0 <= it <= 60
+
+// The two connections differ only in whether their last group is paused or finished.
+test "a paused build slows nothing, whatever else a connection holds or asks" (
+  count: GroupCount,
+  errands: [Errand; 4],
+  has_open_listing: Bool,
+) {
+  with_server(() => {
+    steps = ["finished", "paused"].map(connection => {
+      _ = send(connection, "1 group {known.symmetric(6)}\n".repeat(count))
+      group = make_group(connection, known.symmetric(5))
+      if has_open_listing { expect send(connection, "9 elements {group} 0\n") == "" }
+      _ = if connection == "paused" {
+        make_paused_group(connection)
+      } else {
+        make_group(connection, "400")
+      }
+
+      lines = errands.map(errand => "{errand.line}\n").join("").replace("G", group).repeat(5)
+      steps_of(() => { _ = send(connection, lines) })
+    })
+
+    expect steps[1] <= steps[0] / 4 * 5
   })
 }
 
