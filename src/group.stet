@@ -9,6 +9,17 @@ const fixed_memory = 1024  // for its handle, and its places in a session's tabl
 
 type Progress = building(Builder) | paused(Builder) | finished(Chain) | abandoned
 
+fn Progress.memory(self, degree: Degree, generators: [Frozen<Perm>]) -> Int {
+  var total = match self {
+    :building(builder) | :paused(builder) => builder.memory()
+    :finished(chain) => chain.memory()
+    :abandoned => 0
+  }
+
+  add_memory(edit total, (generators.size + 1) * perm_memory(degree) + fixed_memory)
+  total
+}
+
 pub type Status = building | paused | ready | abandoned
 
 pub type Group {
@@ -16,7 +27,11 @@ pub type Group {
   pub readonly orbits: Orbits,
   pub readonly generators: Frozen<List<Frozen<Perm>>>,  // `within` shares the whole list.
   progress: Progress,
+
+  // About how many bytes it holds. A session adds these up for every line, so it's kept at hand.
+  pub readonly memory: Int,
 }
+  claim @memory == @progress.memory(@degree, @generators.value)
   claim every generator in @generators.value { generator.images.size == @degree }
 
   // The orbits and the chain are those of this group's own generators.
@@ -76,15 +91,19 @@ pub fn Group.new(degree: Degree, take perms: List<Perm>) -> Group {
   for perm in take perms { generators.push(Frozen.of(perm)) }
   orbits = Orbits.new(degree, generators)
   progress = Progress.building(Builder.new(degree, generators))
-  Group { degree, orbits, generators: Frozen.of(generators), progress }
+  memory = progress.memory(degree, generators)
+  Group { degree, orbits, generators: Frozen.of(generators), progress, memory }
 }
 
 pub fn Group.from_chain(take chain: Chain) -> Group {
   claim result.members() == (old chain).members() and result.status() is :ready
 
-  orbits = Orbits.new(chain.degree, chain.generators)
+  degree = chain.degree
+  orbits = Orbits.new(degree, chain.generators)
   generators = Frozen.of(chain.generators)
-  Group { degree: chain.degree, orbits, generators, progress: :finished(chain) }
+  progress = Progress.finished(chain)
+  memory = progress.memory(degree, generators.value)
+  Group { degree, orbits, generators, progress, memory }
 }
 
 // Returns the same group, with a new build of its own whose first bases are among `points`.
@@ -96,7 +115,8 @@ pub fn Group.rebased(self, points: List<Point>) -> Group {
     and result.status() is :building
 
   progress = Progress.building(Builder.starting_at(points, @degree, @generators.value))
-  Group { degree: @degree, orbits: @orbits, generators: @generators, progress }
+  memory = progress.memory(@degree, @generators.value)
+  Group { degree: @degree, orbits: @orbits, generators: @generators, progress, memory }
 }
 
 // Turns a group from `rebased`, once its chain is finished, into the stabilizer of its points.
@@ -111,6 +131,8 @@ pub fn Group.narrow_to_stabilizer(edit self) {
   } else {
     never
   }
+
+  @memory = @progress.memory(@degree, @generators.value)
 }
 
 pub fn Group.status(self) -> Status {
@@ -123,18 +145,6 @@ pub fn Group.status(self) -> Status {
 }
 
 pub fn Group.is_unfinished(self) -> Bool { @progress is :building(_) | :paused(_) }
-
-// About how many bytes the group holds.
-pub fn Group.memory(self) -> Int {
-  var total = match @progress {
-    :building(builder) | :paused(builder) => builder.memory()
-    :finished(chain) => chain.memory()
-    :abandoned => 0
-  }
-
-  add_memory(edit total, (@generators.size + 1) * perm_memory(@degree) + fixed_memory)
-  total
-}
 
 // Returns none until the chain is finished.
 pub fn Group.chain(self) -> read Chain? {
@@ -151,6 +161,8 @@ pub fn Group.build(edit self, effort: Size) {
     if builder.is_finished() {
       @progress = :finished(replace(edit builder, Builder.new(@degree, [])).finish())
     }
+
+    @memory = @progress.memory(@degree, @generators.value)
   }
 }
 
@@ -176,5 +188,7 @@ pub fn Group.resume_build(edit self) {
 pub fn Group.abandon_build(edit self) {
   claim @continues(old self)
 
-  if @is_unfinished() { @progress = :abandoned }
+  if not @is_unfinished() { return }
+  @progress = :abandoned
+  @memory = @progress.memory(@degree, @generators.value)
 }

@@ -315,7 +315,7 @@ fn Session.add_group(edit self, take group: Group) -> Handle {
   claim if succeeds { @is_spare(result) and not (old @groups).has(result) }
 
   if @groups.size >= @quota.groups { fail Refusal.too_many_groups }
-  if not @has_room_for(group.memory()) { fail Refusal.out_of_memory }
+  if not @has_room_for(group.memory) { fail Refusal.out_of_memory }
   @groups_made += 1
   handle = "{@handle_prefix}{@groups_made}"
   @groups[handle] = group
@@ -491,12 +491,15 @@ fn Session.has_room_for(self, bytes: Int) -> Bool {
 pub fn Session.memory(self) -> Int {
   var total = 0
   for question in @open { add_memory(edit total, @job_memory(question)) }
-  for _, group in @groups { add_memory(edit total, group.memory()) }
+  for _, group in @groups { add_memory(edit total, group.memory) }
   total
 }
 
 fn Session.job_memory(self, question: OpenQuestion) -> Int {
   proved require @groups.has(question.handle)
+
+  // A thousand listings may stay open, and this runs for every line, so don't look up their groups.
+  if question.job is :elements(_) { return 0 }
 
   // These generators are counted with their group, for as long as the client holds that.
   if question.job is :within(inner, _, _) and @held.has(inner) { return 0 }
@@ -510,9 +513,9 @@ fn Session.question_memory(self, question: OpenQuestion, client_handles: Set<Han
   var total = @job_memory(question)
   outer = question.handle
   inner = question.inner_handle()
-  if not client_handles.has(outer) { add_memory(edit total, @groups[outer].memory()) }
+  if not client_handles.has(outer) { add_memory(edit total, @groups[outer].memory) }
   if inner != outer and not client_handles.has(inner) {
-    add_memory(edit total, @groups[inner].memory())
+    add_memory(edit total, @groups[inner].memory)
   }
 
   total
@@ -536,7 +539,7 @@ fn Session.client_handles(self) -> Set<Handle> {
 
 fn Session.client_memory(self) -> Int {
   var total = 0
-  for handle in @client_handles() { add_memory(edit total, @groups[handle].memory()) }
+  for handle in @client_handles() { add_memory(edit total, @groups[handle].memory) }
   total
 }
 
@@ -559,15 +562,15 @@ fn Session.burden(self) -> Burden? {
     none => true
   }
 
-  is_growing = @build_count() > 0 or @open.any(question => question.job is :closing(_))
-  if not is_growing and not @has_paused_build() { return none }
   memory = @memory()
   if memory <= @quota.memory { return none }
+  is_growing = @build_count() > 0 or @open.any(question => question.job is :closing(_))
+  if not is_growing and not @has_paused_build() { return none }
 
   client_handles = @client_handles()
   if @is_client_over_quota(memory) {
     unfinished = client_handles.keys().filter(handle => @groups[handle].is_unfinished())
-    if unfinished.max_by(handle => @groups[handle].memory()) is some(largest) {
+    if unfinished.max_by(handle => @groups[handle].memory) is some(largest) {
       return :build(largest)
     }
   }

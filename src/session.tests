@@ -913,7 +913,7 @@ test "canceling a listing leaves its group ready" {
 // Builds until the group holds this much memory, and then pauses it.
 fn Session.pause_at(edit self, handle: Str, memory: Int) {
   expect @say("0 size {handle}") == []
-  while @groups[handle].memory() < memory { expect @work(0).is_empty() }
+  while @groups[handle].memory < memory { expect @work(0).is_empty() }
   expect @say("cancel 0") == ["0 canceled"]
 }
 
