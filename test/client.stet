@@ -33,6 +33,8 @@ pub fn make_group(edit connection: Connection, description: Str) -> Text {
 
 pub fn points(count: Size) -> Text { List.filled_by(count, i => "{i + 1}").join(",") }
 
+pub fn cyclic(degree: Size) -> Text { "{degree} ({points(degree)})" }
+
 pub fn symmetric(degree: Size) -> Text { "{degree} (1,2) ({points(degree)})" }
 
 pub fn factorial(n: Size) -> Text {
@@ -44,6 +46,29 @@ pub fn factorial(n: Size) -> Text {
 pub fn check_size(edit client: Connection, degree: Size) {
   group = make_group(edit client, symmetric(degree))
   check(ask(edit client, "1 size {group}") == "1 ok {factorial(degree)}", "{degree} factorial")
+}
+
+pub fn release(edit client: Connection, handle: Str) {
+  check(ask(edit client, "0 release {handle}") == "0 ok", "a release")
+}
+
+// Returns the handle that the connection's next group will get.
+pub fn next_handle(edit client: Connection) -> Text {
+  last = make_group(edit client, "1")
+  release(edit client, last)
+  (prefix, number) = last.cut_last('-')
+  "{prefix}-{(number?.to_int() else panic("no number in a handle")) + 1}"
+}
+
+// Makes a group, and cancels its size after about this many slices, one for each blank line. The
+// lines all go in one write, so that the build gets no others.
+pub fn make_paused_group(edit client: Connection, description: Str, slices: Size) -> Text {
+  handle = next_handle(edit client)
+  lines = "1 group {description}\n2 size {handle}\n{"\n".repeat(slices)}cancel 2"
+  check(ask(edit client, lines) == "1 ok {handle}", "the next handle")
+  check(receive(edit client) == "2 canceled", "a cancel during the build")
+  check(ask(edit client, "3 status {handle}") == "3 ok paused", "the build to be paused")
+  handle
 }
 
 pub fn start_server(port: net.Port, memory: Setting) -> exec.Child {

@@ -4,11 +4,9 @@ import net
 import settings
 import server/listener { Connection }
 import ./client {
-  ask, check, check_size, factorial, make_group, points, receive, start_server, symmetric,
-  with_client,
+  ask, check, check_size, cyclic, factorial, make_group, make_paused_group, points, receive,
+  start_server, symmetric, with_client,
 }
-
-fn cyclic(degree: Size) -> Text { "{degree} ({points(degree)})" }
 
 // The server has less memory than one connection's quota, so it runs short first.
 fn check_memory_shortage(edit client: Connection) {
@@ -19,8 +17,8 @@ fn check_memory_shortage(edit client: Connection) {
 
 // This client holds about 10 MB, and its build outlasts the other client's shortage.
 fn check_bystander(edit client: Connection, port: net.Port) {
-  cyclic = make_group(edit client, cyclic(2000))
-  check(ask(edit client, "1 size {cyclic}") == "1 ok 2000", "a cyclic group's size")
+  group = make_group(edit client, cyclic(2000))
+  check(ask(edit client, "1 size {group}") == "1 ok 2000", "a cyclic group's size")
   slow = make_group(edit client, symmetric(300))
   with_client(port, other => check_memory_shortage(edit other))
   check(ask(edit client, "2 status {slow}") == "2 ok building", "a small client to keep its build")
@@ -28,31 +26,19 @@ fn check_bystander(edit client: Connection, port: net.Port) {
 
 // The chain only just fits, and what the question holds lowers the quota by far more than is spare.
 fn check_tight_fit(edit client: Connection) {
-  cyclic = make_group(edit client, cyclic(9200))
-  reply = ask(edit client, "1 closure {cyclic}{" ()".repeat(1000)}\n2 size {cyclic}")
+  group = make_group(edit client, cyclic(9200))
+  reply = ask(edit client, "1 closure {group}{" ()".repeat(1000)}\n2 size {group}")
   check(reply.starts_with("1 error out-of-memory "), "the question to give way")
   check(receive(edit client) == "2 ok 9200", "the chain to be finished")
-  check(ask(edit client, "3 release {cyclic}") == "3 ok", "a release")
-}
-
-// Makes a group, and cancels its size after about this many slices, one for each blank line. The
-// lines all go in one write, so that the build gets no others.
-fn make_paused_group(edit client: Connection, description: Str, slices: Size) -> Text {
-  (prefix, number) = make_group(edit client, "1").cut_last('-')
-  handle = "{prefix}-{(number?.to_int() else panic("no number in a handle")) + 1}"
-  lines = "1 group {description}\n2 size {handle}\n{"\n".repeat(slices)}cancel 2"
-  check(ask(edit client, lines) == "1 ok {handle}", "the next handle")
-  check(receive(edit client) == "2 canceled", "a cancel during the build")
-  check(ask(edit client, "3 status {handle}") == "3 ok paused", "the build to be paused")
-  handle
+  check(ask(edit client, "3 release {group}") == "3 ok", "a release")
 }
 
 // The paused chain holds about 165 MB, and the other's 105 MB fit only once that's given up.
 fn check_silent_pause(edit client: Connection, port: net.Port) {
   paused = make_paused_group(edit client, cyclic(10_000), slices: 80)
   with_client(port, other => {
-    cyclic = make_group(edit other, cyclic(7000))
-    check(ask(edit other, "1 size {cyclic}") == "1 ok 7000", "the smaller chain to be finished")
+    group = make_group(edit other, cyclic(7000))
+    check(ask(edit other, "1 size {group}") == "1 ok 7000", "the smaller chain to be finished")
   })
 
   check(ask(edit client, "4 status {paused}") == "4 ok abandoned", "the larger chain to give way")
