@@ -351,6 +351,16 @@ test "a chain that fits is finished, whatever is asked or canceled meanwhile" (
   expect session.open.is_empty()
 }
 
+test "a released group that's still waited for gives way to a held chain that fits without it" {
+  line = each("size g2", "contains g2 ()", "elements g2 0", "subgroup g2")
+  description = "300 {known.cycle(1, 300)}"
+  var session = session_with([description], Quota { memory: 250_000 })
+  session.pause_at("g1", 150_000)
+  expect session.say("1 size g1") + session.say("0 group {description}") == ["0 ok g2"]
+  expect session.say("2 {line}") + session.say("3 release g2") == ["3 ok"]
+  expect session.settle() == ["2 {out_of_memory}", "1 ok 300"]
+}
+
 test "a chain that doesn't fit costs no small question its answer" {
   var session = session_with([known.symmetric(1000), known.mathieu_24], Quota { memory: 300_000 })
   expect session.say("1 size g1") == []

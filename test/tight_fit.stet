@@ -5,8 +5,8 @@ import settings
 import tasks
 import server/listener { Connection }
 import ./client {
-  ask, check, cyclic, factorial, make_group, make_paused_group, receive, release, start_server,
-  symmetric, with_client,
+  ask, check, cyclic, factorial, make_group, make_paused_group, next_handle, points, receive,
+  release, start_server, symmetric, with_client,
 }
 
 fn check_stabilizer_ended(edit client: Connection, reply: Str) {
@@ -39,8 +39,70 @@ fn check_stabilizer_of_paused(edit client: Connection, slices: Size) {
   release(edit client, group)
 }
 
+// Returns whether a cyclic group's chain is finished, if `meddling` is sent just as it starts.
+// There S stands for its handle, and a question is number 3. The client is left as it was.
+fn is_finished(edit client: Connection, degree: Size, meddling: Str = "") -> Bool {
+  group = next_handle(edit client)
+  lines = "1 group {cyclic(degree)}\n2 size {group}\n{meddling.replace("S", group)}"
+  check(ask(edit client, lines) == "1 ok {group}", "the next handle")
+  replies = List.filled_by(if meddling.is_empty() { 1 } else { 2 }, _ => receive(edit client))
+  for reply in replies {
+    if reply.strip_prefix("3 ok ") is some(handle) { release(edit client, handle) }
+  }
+
+  release(edit client, group)
+  replies.has("2 ok {degree}")
+}
+
+fn largest_that_fits(edit client: Connection) -> Size {
+  var fits = 1000, too_large = 10_000
+  check(is_finished(edit client, fits), "a small chain to fit")
+  check(not is_finished(edit client, too_large), "a large chain not to fit")
+  while too_large - fits > 1 {
+    degree = (fits + too_large) / 2
+    if is_finished(edit client, degree) { fits = degree } else { too_large = degree }
+  }
+
+  fits
+}
+
+// Each client has a paused group whose stabilizer grows until it's canceled or refused.
+fn check_tightest_fit(edit client: Connection, edit other: Connection) {
+  endless = make_paused_group(edit client, symmetric(1000), slices: 0)
+  others_endless = make_paused_group(edit other, symmetric(1000), slices: 0)
+  degree = largest_that_fits(edit client)
+  for question in [
+    "stabilizer S 1",
+    "stabilizer {endless} 1",
+    "subgroup S{" ()".repeat(500)} (1,2)",
+    "closure S{" ()".repeat(500)} (1,2)",
+    "group 10000{" ({points(10_000)})".repeat(80)} (0)",
+  ] {
+    for slices in [0, 10, 20, 40] {
+      delay = "\n".repeat(slices)
+      what = "the tightest chain to outlast {question.first_bytes(20)} after {slices} slices"
+      check(is_finished(edit client, degree, "3 {question}\n{delay}cancel 3"), what)
+      check(is_finished(edit client, degree, "{delay}3 {question}\n\n\ncancel 3"), what)
+    }
+  }
+
+  other.send("3 stabilizer {others_endless} 1\n")
+  other.flush()
+  _ = tasks.sleep(200ms)
+  check(is_finished(edit client, degree), "the tightest chain to outlast another client's question")
+  check_stabilizer_ended(edit other, ask(edit other, "cancel 3"))
+  check(not is_finished(edit client, degree + 1), "a larger chain still not to fit")
+}
+
 fn main() {
   port = settings.port("PORT") else panic("PORT isn't set")
+  small_server = start_server(port, "100M")
+  with_client(
+    port,
+    client => with_client(port, other => check_tightest_fit(edit client, edit other)),
+  )
+  check(exec.stop(small_server, :term, 10s) is :exited(0), "a clean stop")
+
   server = start_server(port, "400M")
   with_client(port, client => {
     ballast = make_group(edit client, cyclic(9050))
