@@ -1,9 +1,10 @@
 # Notes
 
 ## Open questions
-- Should a cancel pause a build that another open question is waiting for? The ticket makes no
-  exception, but that question would then never be answered, against rules 5 and 7. So the build goes
-  on, and pauses only if the last question that waits for it is canceled too.
+- Does rule 14 cover a question that only keeps one of my own chains in memory? I took it not to, in
+  two cases. A build that a question resumes competes like a new group's, so the largest unfinished
+  chain gives way, even if that question is canceled later. And a finished chain that I've released
+  counts as mine while a listing or a `subgroup` still needs it, since rule 15 lets nothing take it.
 
 ## Rules that must always hold
 1. A size is the exact number of elements in my group, and never comes from an unfinished chain.
@@ -21,6 +22,7 @@
 12. While a group's status is `paused`, its build takes no time.
 13. A pause throws away none of the work, and a resumed build gives the answers that it would have
     given.
+14. A question that's canceled or refused never costs me a chain that would have fitted without it.
 
 ## Other rules
 - A handle has a random part, so one that's kept from an earlier connection is refused, and isn't
@@ -43,13 +45,18 @@
 - A stabilizer's points are limited only by the size of a line. `closure` takes 1,000 permutations.
 - When a connection's groups outgrow its memory, its largest unfinished chain is abandoned. That
   group still answers questions about orbits, and those that need its chain get `out-of-memory`.
-- What open questions hold, such as a stabilizer's build, never counts against a chain. It may take
-  the connection an eighth over its memory, and then the one that holds most gets `out-of-memory`.
+  But if the rest would fit without the builds of released groups, it's the largest of those.
+- What open questions hold, such as a stabilizer's build, never counts against a chain, on any
+  connection. It may take the connection an eighth over its memory, and then the one that holds most
+  gets `out-of-memory`.
+- While any of a connection's chains is unfinished, a stabilizer gets `out-of-memory` unless it fits
+  beside them, with room for its parent's chain to grow an eighth larger than its own build did.
+  Once it has a handle, it takes room like any other new group.
 - A released group that only `closure`, `derived`, `within` or `normal` still needs counts as held by
   those questions. `within A B` holds just A's generators, so it doesn't keep A's build going.
 - The server gives three fifths of its memory to groups. A connection's memory is at most four times
   what's left of that, so the largest give up their builds first. It's never less than 4 MiB.
-  A chain is judged by the memory that its connection would have if its questions held nothing.
+  A chain is judged by the memory that its connection would have if no question held any.
 - With 1,000 questions open, any other that needs a chain is refused, even if that chain is ready.
 - A connection's running builds share its time equally, and its questions take turns.
 - A listing's order is the same each time for one handle, and begins with the identity. Its cycles

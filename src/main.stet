@@ -9,8 +9,10 @@ must only panic explicitly
 import cli
 import cores
 import net
+import runtime
 import tasks
 import server/listener
+import ./ledger { Accounts, Ledger }
 import ./talk
 
 data Options is cli.Cli {
@@ -21,16 +23,23 @@ data Options is cli.Cli {
 fn main() {
   Options { listen: address } = cli.read<Options>("permgroups")
 
-  // Connections share nothing, so each core can serve its own.
-  cores.each(cores.count(), _ => {
-    has_listened = listener.serve(
-      address.host,
-      address.port,
-      talk.options,
-      port => Console.line("listening on {address.line_with_port(port)}"),
-      connection => talk.handle_connection(edit connection),
-      talk.send_goodbye,
-    )
-    if not has_listened { tasks.quit(1) }
-  })
+  memory_limit = runtime.read(:memory_limit) else Size.max_items()
+  serve(address, Size.of(memory_limit) else panic("no machine holds 2^56 bytes"))
+}
+
+// Connections share nothing but the ledger, so each core can serve its own.
+fn serve(address: net.Address, memory_limit: Size) {
+  with Ledger = Accounts.new(memory_limit) {
+    cores.each(cores.count(), _ => {
+      has_listened = listener.serve(
+        address.host,
+        address.port,
+        talk.options,
+        port => Console.line("listening on {address.line_with_port(port)}"),
+        connection => talk.handle_connection(edit connection),
+        talk.send_goodbye,
+      )
+      if not has_listened { tasks.quit(1) }
+    })
+  }
 }

@@ -36,13 +36,22 @@ type Outcome = answered(Answer) | opened(Handle, Job)
 type Burden = build(Handle) | question(position: Size)
 
 pub const max_memory = 512 << 20
+pub const squeeze = 4  // A session may hold this many times what the server has to spare.
 
 pub data Quota {
   groups: Size = 1000,
   open_questions: Size = 1000,
-  memory: Size = max_memory,
-  squeeze: u8 = 0,  // Below `max_memory`, each byte that's held lowers `memory` by this many.
+  memory: Size = max_memory,  // for the client's own groups, whatever any question holds
+  spare: Int = max_memory,    // what's left in the server after every group and every question
 }
+
+// How much a session may hold in all. Unlike `memory`, this falls as questions take up the server.
+fn Quota.with_questions(self) -> Size {
+  min(@memory, max(4 << 20, squeeze * @spare.clamp(0, max_memory)))
+}
+
+// The bytes that a client's own groups hold, and those that its open questions do.
+pub data Usage { groups: Size = 0, questions: Size = 0 }
 
 pub type Session {
   handle_prefix: Text,
@@ -485,10 +494,16 @@ pub fn Session.has_paused_build(self) -> Bool {
 fn Session.has_room_for(self, bytes: Int) -> Bool {
   var total = @memory()
   add_memory(edit total, bytes)
-  total <= @quota.memory
+  total <= @quota.with_questions()
 }
 
-pub fn Session.memory(self) -> Int {
+pub fn Session.usage(self) -> Usage {
+  groups = Size.of(@client_memory()) else panic("no machine holds 2^56 bytes")
+  questions = Size.of(i128(@memory()) - groups) else panic("no machine holds 2^56 bytes")
+  Usage { groups, questions }
+}
+
+fn Session.memory(self) -> Int {
   var total = 0
   for question in @open { add_memory(edit total, @job_memory(question)) }
   for _, group in @groups { add_memory(edit total, group.memory) }
@@ -507,50 +522,47 @@ fn Session.job_memory(self, question: OpenQuestion) -> Int {
 }
 
 // The memory that this question holds, apart from the client's own groups.
-fn Session.question_memory(self, question: OpenQuestion, client_handles: Set<Handle>) -> Int {
+fn Session.question_memory(self, question: OpenQuestion, paid_for: Set<Handle>) -> Int {
   proved require has_groups(question, @groups)
 
   var total = @job_memory(question)
   outer = question.handle
   inner = question.inner_handle()
-  if not client_handles.has(outer) { add_memory(edit total, @groups[outer].memory) }
-  if inner != outer and not client_handles.has(inner) {
-    add_memory(edit total, @groups[inner].memory)
-  }
-
+  if paid_for.has(outer) { add_memory(edit total, @groups[outer].memory) }
+  if inner != outer and paid_for.has(inner) { add_memory(edit total, @groups[inner].memory) }
   total
 }
 
-// The groups that the client holds, and those that are kept for a job that doesn't pay for them.
-fn Session.client_handles(self) -> Set<Handle> {
-  claim every handle in result { @groups.has(handle) }
-  claim every handle in @held { result.has(handle) }
+// The groups that are kept only for jobs that pay for them. The rest are the client's own.
+fn Session.paid_for(self) -> Set<Handle> {
+  claim every handle in result { @groups.has(handle) and not @held.has(handle) }
   claim every question in @open {
-    question.job.pays_for_groups() or result.has(question.handle)
+    question.job.pays_for_groups() or not result.has(question.handle)
   }
 
-  var handles = @held
+  var handles = Set<Handle>()
+  if @groups.size == @held.size { return handles }
   for question in @open {
-    if not question.job.pays_for_groups() { handles.add(question.handle) }
+    if not question.job.pays_for_groups() { continue }
+    if not @held.has(question.handle) { handles.add(question.handle) }
+    if not @held.has(question.inner_handle()) { handles.add(question.inner_handle()) }
+  }
+
+  for question in @open {
+    if not question.job.pays_for_groups() { handles.swap_remove(question.handle) }
   }
 
   handles
 }
 
 fn Session.client_memory(self) -> Int {
+  paid_for = @paid_for()
   var total = 0
-  for handle in @client_handles() { add_memory(edit total, @groups[handle].memory) }
+  for handle, group in @groups {
+    if paid_for.is_empty() or not paid_for.has(handle) { add_memory(edit total, group.memory) }
+  }
+
   total
-}
-
-// True if the client's own groups would be over the quota even if its questions held nothing.
-fn Session.is_client_over_quota(self, total_memory: Int) -> Bool {
-  claim if result { @client_memory() > @quota.memory }
-
-  own = @client_memory()
-  if own <= @quota.memory { return false }
-  squeezed_out = i128(@quota.squeeze) * (i128(total_memory) - own)
-  own > max_memory or own - @quota.memory > squeezed_out
 }
 
 // A refused question can be asked again, but an abandoned chain is lost to every question. So what
@@ -563,22 +575,36 @@ fn Session.burden(self) -> Burden? {
   }
 
   memory = @memory()
-  if memory <= @quota.memory { return none }
+  limit = @quota.with_questions()
+  if memory <= limit { return none }
   is_growing = @build_count() > 0 or @open.any(question => question.job is :closing(_))
   if not is_growing and not @has_paused_build() { return none }
-
-  client_handles = @client_handles()
-  if @is_client_over_quota(memory) {
-    unfinished = client_handles.keys().filter(handle => @groups[handle].is_unfinished())
-    if unfinished.max_by(handle => @groups[handle].memory) is some(largest) {
-      return :build(largest)
-    }
+  if @client_memory() > @quota.memory and @chain_to_abandon() is some(handle) {
+    return :build(handle)
   }
 
   // Without this margin, a chain that will never fit would push out every question on its way up.
-  if not is_growing or memory <= @quota.memory + @quota.memory / 8 { return none }
-  heaviest = try @open.find_max_by(question => @question_memory(question, client_handles))
-  if @question_memory(@open[heaviest], client_handles) > 0 { :question(heaviest) } else { none }
+  if not is_growing or memory <= limit + limit / 8 { return none }
+  paid_for = @paid_for()
+  heaviest = try @open.find_max_by(question => @question_memory(question, paid_for))
+  if @question_memory(@open[heaviest], paid_for) > 0 { :question(heaviest) } else { none }
+}
+
+// The largest of the client's unfinished chains. A released group's build goes on only for a
+// question, so it never costs the client a held one that fits without it.
+fn Session.chain_to_abandon(self) -> Handle? {
+  claim if result is some(handle) { @groups.has(handle) }
+
+  paid_for = @paid_for()
+  var kept = 0, unfinished = List<Handle>()
+  for handle, group in @groups {
+    if paid_for.has(handle) { continue }
+    if @held.has(handle) or group.status() is :ready { add_memory(edit kept, group.memory) }
+    if group.is_unfinished() { unfinished.push(handle) }
+  }
+
+  if kept <= @quota.memory { unfinished.retain(handle => not @held.has(handle)) }
+  unfinished.max_by(handle => @groups[handle].memory)
 }
 
 fn Session.abandon_build(edit self, handle: Handle) {
@@ -686,8 +712,32 @@ fn Session.conclude(edit self, handle: Handle, take ending: Ending) -> Answer {
       @hand_over(@add_group(Group.new(@groups[handle].degree, generators)))
     :make_closure(chain) => @hand_over(@add_group(Group.from_chain(chain)))
     :make_stabilizer => {
+      growth = @growth_to_come(@groups[handle])
       @groups[handle].narrow_to_stabilizer()
+      if growth is some(bytes) and i128(@client_memory()) + bytes > @quota.memory {
+        return :refused(:out_of_memory)
+      }
+
       @hand_over(handle)
     }
   }
+}
+
+// The room that a finished stabilizer has to leave for the client's unfinished chains, or none if
+// there aren't any. Only its parent's growth can be foreseen: `rebased` is another chain of the
+// same group, so the parent's will be about as large.
+fn Session.growth_to_come(self, rebased: Group) -> Int? {
+  paid_for = @paid_for()
+  var growth: Int? = none
+  for handle, group in @groups {
+    if not group.is_unfinished() or paid_for.has(handle) { continue }
+    var total = growth else 0
+    if group.generators == rebased.generators {
+      add_memory(edit total, max(rebased.memory + rebased.memory / 8 - group.memory, 0))
+    }
+
+    growth = total
+  }
+
+  growth
 }

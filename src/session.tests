@@ -713,10 +713,10 @@ test "work on many pairs of generators takes turns with other questions" {
 
 test "a question that lowers the quota of a server that's short of memory costs no chain" {
   line = each("closure g1", "subgroup g1") + " ()".repeat(each(10, 30, 100, 300))
-  var session = session_with(["300 {known.cycle(1, 300)}"], Quota { squeeze: 4 })
+  var session = session_with(["300 {known.cycle(1, 300)}"], Quota { memory: 228_000 })
   var lines = session.say("1 size g1") + session.say("2 {line}")
   while session.has_work() {
-    session.quota.memory = 4 * (285_000 - session.memory())
+    session.quota.spare = 285_000 - session.memory()
     lines.append(session.work(0).map(reply_text))
   }
 
@@ -969,4 +969,16 @@ test "no question is refused to make room for a build that's paused" {
   expect session.settle() + session.say("1 normal g1 g2") + session.say("2 release g1") == ["2 ok"]
   session.quota.memory = 300_000
   expect session.settle() == ["1 ok true"] and session.statuses() == "ready paused"
+}
+
+test "a stabilizer gets a handle only if that leaves room for its parent's chain to be finished" {
+  description = known.symmetric(20)
+  var alone = session_with([description])
+  _ = alone.settle()
+  (tenths, answer) = each((12, out_of_memory), (17, out_of_memory), (22, "ok g2"))
+  var session = session_with([description], Quota { memory: alone.memory() / 10 * tenths })
+  session.pause_at("g1", each(0, 10_000))
+  expect session.say("1 stabilizer g1 {each(1, 7)}") + session.settle() == ["1 {answer}"]
+  expect session.statuses().starts_with("paused")
+  expect session.answer_to("size g1") == known.factorial(20)
 }
