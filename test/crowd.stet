@@ -3,6 +3,7 @@
 import exec
 import net
 import settings
+import tasks
 import server/listener { Connection }
 import ./client { ask, check, cyclic, make_group, points, start_server }
 
@@ -19,7 +20,10 @@ fn connect(port: net.Port) -> Guest {
 
 // Returns what follows the answer's `ok`, or none if the server says that it has no room.
 fn answer_or_refusal(edit guest: Guest, question: Str) -> Text? {
-  reply = ask(edit guest.connection, "1 {question}")
+  unless_refused(ask(edit guest.connection, "1 {question}"))
+}
+
+fn unless_refused(reply: Str) -> Text? {
   if reply == full or reply.starts_with("1 error out-of-memory ") { return none }
   reply.strip_prefix("1 ok ") else panic("expected an answer or a refusal, and not {reply}")
 }
@@ -57,8 +61,71 @@ fn check_newcomers(port: net.Port) {
   for edit keeper in keepers { keeper.check_unharmed() }
 }
 
+// The ways that a client can take up the server's memory.
+type Greed = chains | tiny_groups | generators | subgroups | long_lines | holes
+
+fn take_memory(edit guest: Guest, greed: Greed) {
+  identities = " ()".repeat(1000)
+  match greed {
+    :chains => for _ in 0..3 { build_small_chain(edit guest) }
+    :tiny_groups => for id in 2..1000 {
+      group = answer_or_refusal(edit guest, "group 50 (1,2) (3,4) (5,6)") else return
+      _ = answer_or_refusal(edit guest, "size {group}") else return
+      guest.connection.send("{id} elements {group} 0\n")
+    }
+    :generators => for _ in 0..3 { _ = answer_or_refusal(edit guest, "group 10000{identities}") }
+    :subgroups => {
+      group = answer_or_refusal(edit guest, "group 10000") else return
+      for _ in 0..3 {
+        _ = answer_or_refusal(edit guest, "subgroup {group}{identities}")
+      }
+    }
+    :long_lines => {
+      guest.connection.send("1 group 10000{" ({points(10_000)})".repeat(80)}")
+      guest.connection.flush()
+      _ = tasks.sleep(500ms)
+      _ = unless_refused(ask(edit guest.connection, ""))
+    }
+    :holes => for degree in [200, 300, 400, 500, 700, 900, 1100, 1300, 1600, 2000] {
+      leave_holes(edit guest, degree)
+    }
+  }
+}
+
+// The groups that are kept pin the allocator's slabs, so the process holds far more than they do.
+fn leave_holes(edit guest: Guest, degree: Size) {
+  var groups = List<Text>()
+  while groups.size < 300 {
+    groups.push(answer_or_refusal(edit guest, "group {degree} () () ()") else break)
+  }
+
+  for i, group in groups {
+    if i % 6 == 0 { continue }
+    check(ask(edit guest.connection, "1 release {group}") == "1 ok", "a release")
+  }
+}
+
+fn check_crowd(port: net.Port, greed: Greed) {
+  var keeper = Keeper.new(port, 9000), crowd = List<Guest>()
+  for _ in 0..40 { crowd.push(connect(port)) }
+  tasks.each(edit crowd, (_, guest) => take_memory(edit guest, greed))
+  keeper.check_unharmed()
+  for edit guest in crowd { _ = answer_or_refusal(edit guest, "group 1") }
+
+  var newcomer = connect(port)
+  build_small_chain(edit newcomer)
+  keeper.check_unharmed()
+}
+
 fn main() {
   port = settings.port("PORT") else panic("PORT isn't set")
+  for greed in Greed.all {
+    Log.line("a crowd with {greed.name}")
+    small_server = start_server(port, "400M")
+    check_crowd(port, greed)
+    check(exec.stop(small_server, :term, 10s) is :exited(0), "a clean stop")
+  }
+
   server = start_server(port, "800M")
   check_newcomers(port)
   check(exec.stop(server, :term, 10s) is :exited(0), "a clean stop")
