@@ -23,6 +23,8 @@
 13. A pause throws away none of the work, and a resumed build gives the answers that it would have
     given.
 14. A question that's canceled or refused never costs me a chain that would have fitted without it.
+15. However crowded the server is, a shortage of memory never resets my connection or takes my
+    finished chains. What doesn't fit is refused, and I'm told.
 
 ## Other rules
 - A handle has a random part, so one that's kept from an earlier connection is refused, and isn't
@@ -54,9 +56,19 @@
   Once it has a handle, it takes room like any other new group.
 - A released group that only `closure`, `derived`, `within` or `normal` still needs counts as held by
   those questions. `within A B` holds just A's generators, so it doesn't keep A's build going.
-- The server gives three fifths of its memory to groups. A connection's memory is at most four times
-  what's left of that, so the largest give up their builds first. It's never less than 4 MiB.
-  A chain is judged by the memory that its connection would have if no question held any.
+- The server's budget is three fifths of its memory, less 1 MiB for each connection. A connection's
+  groups may have four fifths of what the others' groups leave, so the largest give up their builds
+  first. **No connection is promised any memory for groups,** so even a tiny one may be refused.
+- A newcomer gets `* closing the server is full` unless its 1 MiB is spare.
+- New groups and questions also have to fit beside every connection's questions. If those take the
+  server over its budget, the ones that hold memory are refused, and builds wait until they have been.
+  That can take as long as such a question's client leaves its replies unread.
+- A line of over 64 KiB counts as a question that holds four to eight times its size, until it has been
+  answered. If there's no room, it's skipped and gets `out-of-memory`, whatever it asked. If it
+  doesn't begin with a number, it gets `* error bad-request`.
+- The process may hold more than its groups count, as after many small ones have been released. At
+  five eighths of its memory, less 1 MiB for each connection, it acts as if it were over its budget.
+  If that lasts a quarter of a second with no question to refuse, it abandons every unfinished chain.
 - With 1,000 questions open, any other that needs a chain is refused, even if that chain is ready.
 - A connection's running builds share its time equally, and its questions take turns.
 - A listing's order is the same each time for one handle, and begins with the identity. Its cycles

@@ -178,7 +178,11 @@ pub fn Job.take_turn(edit self, chain: Chain, inner: Chain, effort: Size) -> Tur
       Turn { elements, ending: :answer(:listed(listing.sent)) }
     }
     :subgroup(generators, checked) => {
-      if checked == generators.size { return Turn { ending: :make_subgroup(generators) } }
+      if checked == generators.size {
+        // Nothing counts a copy.
+        return Turn { ending: :make_subgroup(replace(edit generators, [])) }
+      }
+
       if not chain.contains(generators[checked]) {
         return Turn { ending: :answer(:refused(:not_a_member(checked))) }
       }

@@ -1,37 +1,59 @@
 // What all of the connections hold, and so how much each of them may.
 //
 // It adds up the sessions' own counts. A sample of the process's memory couldn't tell a chain from
-// a question, and would still show a question that has ended.
+// a question, and would still show a question that has ended, so that's only a last resort.
 import tasks
+import ./gauge { Gauge, Sample }
 import ./session { Session, Usage, max_memory, squeeze }
 
-// A session may hold this much even when the server is short of it.
-pub const assured_memory = 4 << 20
+// Set aside for each connection's short lines, its replies and its list of open questions, none of
+// which can be refused.
+const connection_memory = 1 << 20
 
-// Woken when some connection's allowance may have fallen.
+// Woken when a connection that's waiting for input may have to give up some memory.
 pub const room_fell = tasks.Notify.new()
 
-pub locked port Ledger = Accounts { open, close, record, share }
+pub locked port Ledger = Accounts { open, close, record, lend, share }
 
 pub type Accounts {
-  budget: Size,
+  limit: Size,  // the process's
   opened: Size = 0,
   usages: Map<Int, Usage> = Map(),
   groups: i128 = 0,
   questions: i128 = 0,
+  loans: i128 = 0,
+  gauge: Gauge = Gauge.new(),
 }
   claim @groups == @usages.values().sum(usage => usage.groups)
   claim @questions == @usages.values().sum(usage => usage.questions)
+  claim @loans == @usages.values().sum(usage => usage.loans)
 
 // What the server has for one connection, as in a session's Quota.
 pub data Share { memory: Size, spare: Int }
 
-// At three quarters of the process's limit the runtime ends large connections, with all of their
-// groups. Stopping well short of that costs a client only the chain that was growing.
-pub fn Accounts.new(memory_limit: Size) -> Accounts { Accounts { budget: memory_limit / 5 * 3 } }
+pub fn Accounts.new(limit: Size) -> Accounts { Accounts { limit } }
 
-pub fn Accounts.open(edit self) -> Int {
+// What groups, questions and loans may hold in all, by their own counts.
+fn Accounts.budget(self) -> i128 { @limit / 5 * 3 - i128(@usages.size) * connection_memory }
+
+// What the process may really hold. From about 64% of its limit, the runtime ends a large
+// connection that asks for any more, with all of its groups.
+fn Accounts.ceiling(self) -> i128 { @limit / 8 * 5 - i128(@usages.size) * connection_memory }
+
+fn Accounts.counted(self) -> Int {
+  Int.of(@groups + @questions) else panic("no machine holds 2^63 bytes")
+}
+
+fn Accounts.spare(self) -> i128 {
+  min(@budget() - @counted(), @ceiling() - @gauge.estimate(@counted())) - @loans
+}
+
+// Returns none if there's no room for another connection.
+pub fn Accounts.open(edit self, sample: Sample) -> Int? {
+  @measure(sample)
+  if @spare() < connection_memory { return none }
   @opened += 1
+  @put(@opened, Usage {})
   @opened
 }
 
@@ -39,28 +61,51 @@ pub fn Accounts.close(edit self, number: Int) {
   usage = @usages.swap_remove(number) else return
   @groups -= usage.groups
   @questions -= usage.questions
+  @loans -= usage.loans
 }
 
-pub fn Accounts.record(edit self, number: Int, usage: Usage) -> Share {
-  before = @usages.get(number) else Usage {}
-  @usages[number] = usage
-  @groups += usage.groups - before.groups
-  @questions += usage.questions - before.questions
-  if usage.groups > before.groups and @budget - @groups < max_memory / squeeze {
-    room_fell.wake_all()
-  }
-
+pub fn Accounts.record(edit self, number: Int, usage: Usage, sample: Sample) -> Share {
+  @measure(sample)
+  @put(number, usage)
   @share(number)
 }
 
-pub fn Accounts.share(self, number: Int) -> Share {
-  // What a connection's groups may hold depends on the others' groups alone, and on no question.
-  claim result.memory == allowance(@budget - @groups_of_others(number))
+// Adds `bytes` to a connection's loans if they're spare, so that no other core can take the same
+// room. Returns the share as it was before that.
+pub fn Accounts.lend(edit self, number: Int, bytes: Size, sample: Sample) -> Share {
+  @measure(sample)
+  share = @share(number)
+  if 0 < bytes <= share.spare and @usages.get(number) is some(usage) {
+    loans = Size.of(usage.loans + bytes) else panic("no machine holds 2^56 bytes")
+    @put(number, Usage { ..usage, loans })
+  }
 
-  own = @usages.get(number)?.groups else 0
+  share
+}
+
+fn Accounts.put(edit self, number: Int, usage: Usage) {
+  before = @usages.get(number)
+  @usages[number] = usage
+  @groups += usage.groups - (before?.groups else 0)
+  @questions += usage.questions - (before?.questions else 0)
+  @loans += usage.loans - (before?.loans else 0)
+  if before != usage and @spare() < max_memory / squeeze { room_fell.wake_all() }
+}
+
+fn Accounts.measure(edit self, sample: Sample) {
+  is_over = sample.bytes > @ceiling()
+  @gauge.note(sample, @counted(), is_over and @questions == 0 and @loans == 0)
+  if is_over { room_fell.wake_all() }
+}
+
+pub fn Accounts.share(self, number: Int) -> Share {
+  // What a connection's groups may hold depends on the others' groups, and on no question.
+  claim @gauge.is_stuck or result.memory == allowance(@budget() - @groups_of_others(number))
+
+  others = @groups - (@usages.get(number)?.groups else 0)
   Share {
-    memory: allowance(@budget - (@groups - own)),
-    spare: Int.of(@budget - @groups - @questions) else panic("no machine holds 2^63 bytes"),
+    memory: if @gauge.is_stuck { 0 } else { allowance(@budget() - others) },
+    spare: Int.of(@spare()) else panic("no machine holds 2^63 bytes"),
   }
 }
 
@@ -71,11 +116,11 @@ spec fn Accounts.groups_of_others(self, number: Int) -> Int {
 // How much a session's groups may hold while the others leave `room` bytes. It's `squeeze` times
 // what would then be spare, so that the largest session is the first to give up a build.
 fn allowance(room: i128) -> Size {
-  claim assured_memory <= result <= max_memory
-  claim if room < 0 { result == assured_memory }
+  // However many connections there are, none is allowed what the others haven't left.
+  claim result <= max(room, 0) and result <= max_memory
   claim if room >= 2 * max_memory { result == max_memory }
 
-  Size((room / (squeeze + 1) * squeeze).clamp(assured_memory, max_memory))
+  Size((room / (squeeze + 1) * squeeze).clamp(0, max_memory))
 }
 
 // A session that's within its allowance can't push one of half its size over, even if it grows by
@@ -89,17 +134,39 @@ claim every room: Size {
 // One connection's line in the ledger.
 pub unique type Account { number: Int, usage: Usage = Usage {} } cleanup Ledger.close(number)
 
-pub fn Account.open() -> Account { Account { number: Ledger.open() } }
+// Returns none if the server is full.
+pub fn Account.open() -> Account? { Account { number: try Ledger.open(Sample.now()) } }
+
+// Brings the session's quota up to date, and sets aside `bytes` for it if that many are spare. They
+// stay set aside until the next `record`.
+pub fn Account.prepare(self, edit session: Session, bytes: Size = 0) {
+  set_quota(edit session, Ledger.lend(@number, bytes, Sample.now()))
+}
 
 // Call this whenever the session may have changed. It also brings the quota up to date.
 pub fn Account.record(edit self, edit session: Session) {
-  @usage = session.usage()
-  set_quota(edit session, Ledger.record(@number, @usage))
+  @usage = Usage { ..session.usage(), loans: @usage.loans }
+  set_quota(edit session, Ledger.record(@number, @usage, Sample.now()))
 }
 
-pub fn Account.update_quota(self, edit session: Session) {
-  set_quota(edit session, Ledger.share(@number))
+// Raises the connection's loan to `bytes`, until `repay`. Returns false if there's no room for
+// that.
+pub fn Account.borrow(edit self, bytes: Size) -> Bool {
+  extra = max(bytes - @usage.loans, 0)
+  if extra > Ledger.lend(@number, extra, Sample.now()).spare { return false }
+  @usage.loans = max(bytes, @usage.loans)
+  true
 }
+
+pub fn Account.repay(edit self) {
+  if @loan() == 0 { return }
+  @usage.loans = 0
+  _ = Ledger.record(@number, @usage, Sample.now())
+}
+
+pub fn Account.loan(self) -> Size { @usage.loans }
+
+pub fn Account.must_repay(self) -> Bool { @loan() > 0 and Ledger.share(@number).spare < 0 }
 
 pub fn Account.is_over_allowance(self) -> Bool { @usage.groups > Ledger.share(@number).memory }
 

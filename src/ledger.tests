@@ -1,23 +1,69 @@
-with Ledger = Accounts.new(100 << 20)
-
 const megabyte = 1 << 20
 
+// Its budget is 60 MiB, and its ceiling is 62.5, less 1 for each connection.
+with Ledger = Accounts.new(100 * megabyte)
+
+fn holding(megabytes: Int) -> Sample {
+  Sample { bytes: megabytes * megabyte, at: Clock.monotonic() }
+}
+
+fn open() -> Int { Ledger.open(holding(0)) else panic("the server is full") }
+
 test "a connection may have four fifths of what the others' groups leave, whatever is asked" {
-  (first, second) = (Ledger.open(), Ledger.open())
-  _ = Ledger.record(first, Usage { groups: 10 * megabyte, questions: each(0, 30) * megabyte })
-  usage = Usage { groups: each(0, 20) * megabyte, questions: each(0, 30) * megabyte }
-  expect Ledger.record(second, usage).memory == 40 * megabyte
+  (first, second) = (open(), open())
+  others = Usage { groups: 8 * megabyte, questions: each(0, 30) * megabyte }
+  _ = Ledger.record(first, others, holding(0))
+  _ = Ledger.lend(first, each(0, 10) * megabyte, holding(0))
+  own = Usage { groups: each(0, 20) * megabyte, questions: each(0, 30) * megabyte }
+  expect Ledger.record(second, own, holding(each(0, 70))).memory == 40 * megabyte
 }
 
 test "what a connection held is spare again once it ends" {
   var session = Session.new("g")
   {
-    var account = Account.open()
+    var account = Account.open() else panic("the server is full")
     _ = session.receive(:ask(1, :group(10_000, ["(1,2)"])))
+    expect account.borrow(megabyte)
     account.record(edit session)
-    expect session.quota.spare < 60 * megabyte - 40_000
+    expect session.quota.spare < 58 * megabyte - 40_000
   }
 
-  Account.open().update_quota(edit session)
-  expect session.quota.spare == 60 * megabyte
+  expect Ledger.share(0).spare == 60 * megabyte
+}
+
+test "the same room is never lent twice" {
+  (first, second) = (open(), open())
+  expect Ledger.lend(first, 40 * megabyte, holding(0)).spare == 58 * megabyte
+  expect Ledger.lend(second, 40 * megabyte, holding(0)).spare == 18 * megabyte
+  expect Ledger.share(second).spare == 18 * megabyte
+}
+
+test "a newcomer is turned away if there's no room, by the counts or by what's really held" {
+  (counted, held, has_room) = each((58, 58, true), (59, 0, false), (0, 61, false))
+  _ = Ledger.record(open(), Usage { groups: counted * megabyte }, holding(held))
+  _ = tasks.sleep(50ms)
+  expect (Ledger.open(holding(held)) is not none) == has_room
+}
+
+test "growth that a sample doesn't show yet counts toward the ceiling" {
+  number = open()
+  _ = Ledger.record(number, Usage {}, holding(55))
+  expect Ledger.record(number, Usage { groups: 7 * megabyte }, holding(55)).spare < 0
+
+  // It went into holes that were there already.
+  _ = tasks.sleep(50ms)
+  expect Ledger.record(number, Usage { groups: 7 * megabyte }, holding(55)).spare > 0
+}
+
+test "a process that stays too large gives up its chains, but only once no question holds any" {
+  number = open()
+  for (questions, held, is_stuck) in [(1, 63, false), (0, 63, true), (0, 50, false)] {
+    usage = Usage { groups: megabyte, questions }
+    for _ in 0..2 {
+      expect Ledger.record(number, usage, holding(held)).memory > 0
+    }
+
+    _ = tasks.sleep(1s)
+    expect (Ledger.record(number, usage, holding(held)).memory == 0) == is_stuck
+  }
 }

@@ -253,3 +253,86 @@ test "a shutdown tells an idle client, and doesn't wait for it" {
     expect send("a", "") == "* closing the server is shutting down\n"
   })
 }
+
+// The connections' groups and questions may have `budget` bytes, less 1 MiB for each connection.
+fn with_small_server(budget: Size, scenario: fn()) {
+  scenarios.run(
+    () => {
+      serve(cli.read<Options>("permgroups").listen, budget / 3 * 5)
+      0
+    },
+    settings: ["--listen", "127.0.0.1:8090"],
+    scenario,
+  )
+}
+
+const no_room = "error out-of-memory the group doesn't fit in the memory that's left"
+
+test "a newcomer for whom there's no room is told so, until another client leaves" {
+  with_small_server(2_500_000, () => {
+    group = make_group("a", known.mathieu_11)
+    _ = make_group("b", "1")
+    expect send("c", "1 group 1\n") == "* closing the server is full\n"
+    expect send("a", "2 size {group}\n") == "2 ok 7920\n"
+    close("b")
+    wait(1s)
+    _ = make_group("d", "1")
+  })
+}
+
+test "a line that there's no memory to read is refused, and its connection keeps its groups" {
+  (start, reply) = each(
+    ("2 group 1", "2 {no_room}"),
+    ("9 group 1", "* error id-in-use 9"),
+    (each("cancel 9", ""), "* error bad-request there's no memory to read so long a line"),
+  )
+  with_small_server(1_800_000, () => {
+    group = make_group("a", known.mathieu_11)
+    expect send("a", "9 elements {group} 0\n{start.pad_end(200_000)}\n3 size {group}\n")
+      == "{reply}\n3 ok 7920\n"
+    expect send("a", "{"4 size {group}".pad_end(100_000)}\n") == "4 ok 7920\n"
+  })
+}
+
+test "half of a long line gives way to another client's chain" {
+  with_small_server(4_000_000, () => {
+    expect send("a", "2 group 1".pad_end(200_000)) == ""
+    expect send("b", "2 size {make_group("b", "700 {known.cycle(1, 700)}")}\n") == "2 ok 700\n"
+    expect send("a", "\n") == "2 {no_room}\n"
+  })
+}
+
+test "a build waits while a client that isn't reading holds its room, and loses nothing" {
+  with_small_server(8_000_000, () => {
+    listed = make_group("a", known.symmetric(12))
+    parent = make_group("a", "10000")
+    _ = write_bytes(
+      "a",
+      "2 subgroup {parent}{" ()".repeat(150)}\n3 elements {listed} 1000000\n",
+      0s,
+    )
+    wait(1s)
+    group = make_group("b", "1100 {known.cycle(1, 1100)}")
+    expect send("b", "2 size {group}\n3 status {group}\n") == "3 ok building\n"
+    close("a")
+    wait(1s)
+    expect send("b", "") == "2 ok 1100\n"
+  })
+}
+
+test "clients that fill a server at once each get an answer or a refusal" {
+  with_small_server(5_000_000, () => {
+    keeper = make_group("keeper", known.mathieu_11)
+    replies = simulate(only: [], () => tasks.map_index(3, i => {
+      name = "client-{i}"
+      reply = send(name, "1 group 400 {known.cycle(1, 400)}\n")
+      group = reply.trim().strip_prefix("1 ok ") else return reply
+      send(name, "1 size {group}\n")
+    }))
+
+    refusals = ["1 {no_room}\n", "* closing the server is full\n"]
+    expect replies.all(reply => reply == "1 ok 400\n" or refusals.has(reply))
+    expect replies.any(reply => refusals.has(reply))
+    expect send("keeper", "2 size {keeper}\n") == "2 ok 7920\n"
+  })
+}

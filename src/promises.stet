@@ -5,7 +5,9 @@ pub spec fn Session.open_count(self, id: Id) -> Int { @open.count(question => qu
 
 // True if the request is a question with this number, and the number is free.
 pub spec fn Session.accepts(self, request: Request, id: Id) -> Bool {
-  request is :ask(asked, _) | :malformed_question(asked, _) and asked == id and @open_count(id) == 0
+  request is :ask(asked, _) | :malformed_question(asked, _) | :unread_question(asked)
+    and asked == id
+    and @open_count(id) == 0
 }
 
 pub spec fn answer_count(replies: [Reply], id: Id) -> Int {

@@ -35,6 +35,7 @@ pub type Request =
   | cancel(Id)
   | credit(Id, Credit)
   | malformed_question(Id, why: Text)
+  | unread_question(Id)  // There was no memory to read its line.
   | malformed_message(why: Text)
 
 pub type Refusal =
@@ -82,6 +83,18 @@ pub fn parse_request(line: Str) -> Request? {
   }
 }
 
+// Stands in for a line that there was no memory to read, of which `start` is the beginning.
+pub fn unread_request(start: [u8]) -> Request {
+  // A word that has nothing after it may have been cut short.
+  if start.words().first() is some(word)
+      and word.size < start.trim_start().size
+      and parse_count(word) is some(id) {
+    return :unread_question(id)
+  }
+
+  :malformed_message("there's no memory to read so long a line")
+}
+
 fn first_words(line: Str, count: Size) -> List<Str> {
   var words = List<Str>()
   for word in line.words() {
@@ -120,7 +133,7 @@ fn parse_question(words: [Str], line: Str) -> Question {
   }
 }
 
-fn parse_count(word: Str) -> Id? { Id.of(try word.to_u64()) }
+fn parse_count(word: [u8]) -> Id? { Id.of(try word.to_u64()) }
 
 fn parse_degree(word: Str) -> Degree {
   if parse_count(word) is some(count) and Degree.of(count) is some(degree) { return degree }

@@ -46,12 +46,11 @@ pub data Quota {
 }
 
 // How much a session may hold in all. Unlike `memory`, this falls as questions take up the server.
-fn Quota.with_questions(self) -> Size {
-  min(@memory, max(4 << 20, squeeze * @spare.clamp(0, max_memory)))
-}
+fn Quota.with_questions(self) -> Size { min(@memory, squeeze * @spare.clamp(0, max_memory)) }
 
-// The bytes that a client's own groups hold, and those that its open questions do.
-pub data Usage { groups: Size = 0, questions: Size = 0 }
+// The bytes that a client's own groups hold, that its open questions do, and that have been set
+// aside for the request that's being read.
+pub data Usage { groups: Size = 0, questions: Size = 0, loans: Size = 0 }
 
 pub type Session {
   handle_prefix: Text,
@@ -116,11 +115,12 @@ pub fn Session.receive(edit self, request: Request) -> List<Reply> {
   // Credit goes to the listing that it names.
   claim if request is :credit(id, credit) { @has_granted(old self, id, credit, result) }
 
-  // A faulty line, or a question whose number is in use, gets just an error.
+  // A faulty or unread line, or a question whose number is in use, gets just an error.
   claim match request {
-    :ask(id, _) | :malformed_question(id, _) if (old self).open_count(id) > 0 =>
-      result is [:id_in_use(used)] and used == id
+    :ask(id, _) | :malformed_question(id, _) | :unread_question(id)
+      if (old self).open_count(id) > 0 => result is [:id_in_use(used)] and used == id
     :malformed_question(id, _) => only_answer(result, id) is some(:refused(:bad_request(_)))
+    :unread_question(id) => only_answer(result, id) is some(:refused(:out_of_memory))
     :malformed_message(_) => result is [:bad_message(_)]
     else => true
   }
@@ -158,11 +158,13 @@ pub fn Session.receive(edit self, request: Request) -> List<Reply> {
 
   match request {
     // An error with this number would pass for the open question's answer.
-    :ask(id, _) | :malformed_question(id, _) if @position_of(id) is not none => [:id_in_use(id)]
+    :ask(id, _) | :malformed_question(id, _) | :unread_question(id)
+      if @position_of(id) is not none => [:id_in_use(id)]
     :ask(id, question) => @ask(id, question)
     :cancel(id) => @cancel(id)
     :credit(id, credit) => @grant(id, credit)
     :malformed_question(id, why) => [:answer(id, :refused(:bad_request(why)))]
+    :unread_question(id) => [:answer(id, :refused(:out_of_memory))]
     :malformed_message(why) => [:bad_message(why)]
   }
 }
@@ -315,9 +317,24 @@ fn Session.check_comparable(self, inner: Str, outer: Str) {
 
 // A permutation may take thousands of times the memory of its text, so the quota comes first.
 fn Session.check_room_for_perms(self, texts: [Text], degree: Degree) {
-  if @has_room_for(texts.size * perm_memory(degree)) { return }
+  bytes = perms_memory(texts, degree)
+  if bytes <= @quota.spare and @has_room_for(bytes) { return }
   check_perms(texts, degree)
   fail Refusal.out_of_memory
+}
+
+// What `receive` will take for the request's permutations, if that many bytes are spare.
+pub fn Session.memory_for(self, request: Request) -> Size {
+  match request {
+    :ask(_, :group(degree, texts)) => perms_memory(texts, degree)
+    :ask(_, :subgroup(handle, texts) | :closure(handle, texts))
+      if @groups.get(handle) is some(group) => perms_memory(texts, group.degree)
+    else => 0
+  }
+}
+
+fn perms_memory(texts: [Text], degree: Degree) -> Size {
+  Size.of(texts.size * perm_memory(degree)) else panic("no machine holds 2^56 bytes")
 }
 
 fn Session.add_group(edit self, take group: Group) -> Handle {
@@ -480,12 +497,18 @@ fn Session.build_chains(edit self, effort: Size) {
   claim @has_only_built(old self) and @abandons_nothing(old self)
 
   build_count = @build_count()
-  if build_count == 0 { return }
-  for _, edit group in @groups { group.build(effort / build_count) }
+  if build_count == 0 or @quota.spare < 0 { return }
+
+  // A build grows by about a byte for each point that it moves, and so may those on other cores.
+  share = min(effort, @quota.spare / 8) / build_count
+  for _, edit group in @groups { group.build(share) }
   proof jobs_survive(@open, old @groups, @groups)
 }
 
 fn Session.build_count(self) -> Size { @groups.count((_, group) => group.status() is :building) }
+
+// True if the builds are waiting for other connections to give up some memory.
+pub fn Session.is_held_up(self) -> Bool { @quota.spare < 0 and @build_count() > 0 }
 
 pub fn Session.has_paused_build(self) -> Bool {
   @groups.any((_, group) => group.status() is :paused)
@@ -577,14 +600,15 @@ fn Session.burden(self) -> Burden? {
   memory = @memory()
   limit = @quota.with_questions()
   if memory <= limit { return none }
-  is_growing = @build_count() > 0 or @open.any(question => question.job is :closing(_))
-  if not is_growing and not @has_paused_build() { return none }
+  is_room_wanted =
+    @quota.spare < 0 or @build_count() > 0 or @open.any(question => question.job is :closing(_))
+  if not is_room_wanted and not @has_paused_build() { return none }
   if @client_memory() > @quota.memory and @chain_to_abandon() is some(handle) {
     return :build(handle)
   }
 
   // Without this margin, a chain that will never fit would push out every question on its way up.
-  if not is_growing or memory <= limit + limit / 8 { return none }
+  if not is_room_wanted or memory <= limit + limit / 8 { return none }
   paid_for = @paid_for()
   heaviest = try @open.find_max_by(question => @question_memory(question, paid_for))
   if @question_memory(@open[heaviest], paid_for) > 0 { :question(heaviest) } else { none }

@@ -7,16 +7,20 @@ import tasks
 import server/listener { Connection }
 import ./client { ask, check, cyclic, make_group, points, start_server }
 
-const full = "* closing the server is full"
-
 // A client that stays connected until it's dropped.
 type Guest { socket: net.Conn, connection: Connection }
 
-fn connect(port: net.Port) -> Guest {
+// Returns none if the server says that it's full, which it may only to a newcomer.
+fn try_connect(port: net.Port) -> Guest? {
   socket = net.connect("127.0.0.1", port)
-  connection = listener.wrap_outgoing(socket.id(), 60s)
+  var connection = listener.wrap_outgoing(socket.id(), 60s)
+  reply = ask(edit connection, "1 status none")
+  if reply == "* closing the server is full" { return none }
+  check(reply.starts_with("1 error unknown-handle "), "a newcomer to be served")
   Guest { socket, connection }
 }
+
+fn connect(port: net.Port) -> Guest { try_connect(port) else panic("the server is full already") }
 
 // Returns what follows the answer's `ok`, or none if the server says that it has no room.
 fn answer_or_refusal(edit guest: Guest, question: Str) -> Text? {
@@ -24,7 +28,7 @@ fn answer_or_refusal(edit guest: Guest, question: Str) -> Text? {
 }
 
 fn unless_refused(reply: Str) -> Text? {
-  if reply == full or reply.starts_with("1 error out-of-memory ") { return none }
+  if reply.starts_with("1 error out-of-memory ") { return none }
   reply.strip_prefix("1 ok ") else panic("expected an answer or a refusal, and not {reply}")
 }
 
@@ -53,7 +57,7 @@ fn check_newcomers(port: net.Port) {
   var keepers = List<Keeper>(), newcomers = List<Guest>()
   for degree in [10_000, 8000, 6000, 4000, 3000] { keepers.push(Keeper.new(port, degree)) }
   for _ in 0..45 {
-    var newcomer = connect(port)
+    var newcomer = try_connect(port) else continue
     build_small_chain(edit newcomer)
     newcomers.push(newcomer)
   }
@@ -106,13 +110,13 @@ fn leave_holes(edit guest: Guest, degree: Size) {
 }
 
 fn check_crowd(port: net.Port, greed: Greed) {
-  var keeper = Keeper.new(port, 9000), crowd = List<Guest>()
+  var keeper = Keeper.new(port, 7000), crowd = List<Guest>()
   for _ in 0..40 { crowd.push(connect(port)) }
   tasks.each(edit crowd, (_, guest) => take_memory(edit guest, greed))
   keeper.check_unharmed()
   for edit guest in crowd { _ = answer_or_refusal(edit guest, "group 1") }
 
-  var newcomer = connect(port)
+  var newcomer = try_connect(port) else return
   build_small_chain(edit newcomer)
   keeper.check_unharmed()
 }
