@@ -1,5 +1,6 @@
 // Well-known groups, written as a `group` question takes them: the degree, and then the generators.
 import big { Nat }
+import random
 
 // Returns the cycle through the points `first..=last`.
 pub fn cycle(first: Int, last: Int) -> Text {
@@ -44,6 +45,17 @@ pub const half_factorial_61 =
 
 pub fn disjoint_swaps(count: Size) -> Text {
   List.filled_by(count, i => cycle(2 * i + 1, 2 * i + 2)).join(" ")
+}
+
+// Two random cycles through all of the points, which make a group that's slow to build.
+pub fn scrambled(degree: Size) -> Text {
+  var rng = random.new(1), points = List.filled_by(degree, i => "{i + 1}"), text = "{degree}"
+  for _ in 0..2 {
+    rng.shuffle(edit points)
+    text.add(" ({points.join(",")})")
+  }
+
+  text
 }
 
 // Tests draw groups whose chains are long or short, with many generators or few.

@@ -2,6 +2,7 @@ import runtime
 import tasks
 import ./known
 import ./protocol { parse_request, reply_text }
+import ./steps { steps_of }
 
 // Passes one line to the session, and returns the lines that it replies with at once.
 fn Session.say(edit self, line: Str) -> List<Text> {
@@ -480,6 +481,28 @@ fn slices_to_build(descriptions: [Str]) -> Int {
 
 test "builds share a slice equally, so that more of them don't delay the next line" {
   expect slices_to_build(List.filled(4, known.mathieu_24)) > 3 * slices_to_build([known.mathieu_24])
+}
+
+// Returns how many steps it takes to answer a question about g1, while `rival` is being built as
+// g2. Only `size` finds g1 unfinished.
+fn steps_to_answer(description: Str, question: Str, rival: Str, effort: Size) -> Int {
+  var session = session_with([description])
+  if question != "size g1" { _ = session.settle() }
+  expect session.say("0 group {rival}") == ["0 ok g2"]
+  _ = session.say("1 {question}")
+  steps_of(() => {
+    while not session.open.is_empty() { _ = session.work(effort).map(reply_text) }
+  })
+}
+
+test "a sparse group's build and questions take at most four times as long beside another build" {
+  set_time_limit(120s)
+  (description, question) = each(
+    ("400 {known.disjoint_swaps(200)}", "size g1"),
+    ("400 {known.disjoint_swaps(60)}", "normal g1 g1"),
+  )
+  alone = steps_to_answer(description, question, "1", 20_000)
+  expect steps_to_answer(description, question, known.scrambled(400), 20_000) <= 4 * alone
 }
 
 test "listings take turns, and one that has no credit holds up no other" {
