@@ -491,7 +491,11 @@ fn steps_to_answer(description: Str, question: Str, rival: Str, effort: Size) ->
   expect session.say("0 group {rival}") == ["0 ok g2"]
   _ = session.say("1 {question}")
   steps_of(() => {
-    while not session.open.is_empty() { _ = session.work(effort).map(reply_text) }
+    while session.open.any(
+      open => not (open.job is :elements(listing) and not listing.has_credit())
+    ) {
+      _ = session.work(effort).map(reply_text)
+    }
   })
 }
 
@@ -503,6 +507,42 @@ test "a sparse group's build and questions take at most four times as long besid
   )
   alone = steps_to_answer(description, question, "1", 20_000)
   expect steps_to_answer(description, question, known.scrambled(400), 20_000) <= 4 * alone
+}
+
+table Work   | start: Str         | takes_generators: Bool {
+  build      | "size g1"          | false
+  stabilizer | "stabilizer g1 2"  | false
+  within     | "within g1 g1"     | false
+  normal     | "normal g1 g1"     | false
+  subgroup   | "subgroup g1"      | true
+  closure    | "closure g1"       | true
+  derived    | "derived g1"       | false
+  elements   | "elements g1 1000" | false
+}
+
+// Returns a build that outlasts any drawn work, and is cheap or costly at each step.
+fn endless_rival(kind: known.Family) -> Text {
+  match kind {
+    :cyclic => "10000 {known.cycle(1, 10_000)}"
+    :symmetric => known.scrambled(400)
+    :neighbor_swaps => "900 {List.filled_by(899, i => known.cycle(i + 1, i + 2)).join(" ")}"
+    :disjoint_swaps => "2000 {known.disjoint_swaps(1000)}"
+  }
+}
+
+test "any work and any build beside it share the time about equally" (
+  shape: known.Shape,
+  work: Work,
+  rival: known.Family,
+) {
+  set_time_limit(120s)
+  question = if work.takes_generators { "{work.start} {shape.generators()}" } else { work.start }
+  alone = steps_to_answer(shape.description(), question, "1", 50_000)
+  beside = steps_to_answer(shape.description(), question, endless_rival(rival), 50_000)
+
+  // Neither gets more than three times the other's share, give or take a slice.
+  slice = 1_000_000
+  expect alone / 3 * 4 - slice <= beside <= 4 * alone + slice
 }
 
 test "listings take turns, and one that has no credit holds up no other" {
