@@ -25,6 +25,7 @@
 14. A question that's canceled or refused never costs me a chain that would have fitted without it.
 15. However crowded the server is, a shortage of memory never resets my connection or takes my
     finished chains. What doesn't fit is refused, and I'm told.
+16. A connection's running builds share its time about equally, and a paused one slows nothing.
 
 ## Other rules
 - A handle has a random part, so one that's kept from an earlier connection is refused, and isn't
@@ -70,7 +71,7 @@
   five eighths of its memory, less 1 MiB for each connection, it acts as if it were over its budget.
   If that lasts a quarter of a second with no question to refuse, it abandons every unfinished chain.
 - With 1,000 questions open, any other that needs a chain is refused, even if that chain is ready.
-- A connection's running builds share its time equally, and its questions take turns.
+- A connection's questions take turns. While any has work to do, they get about half of its time.
 - A listing's order is the same each time for one handle, and begins with the identity. Its cycles
   start at their smallest points, in order, and leave out fixed points.
 - Question numbers, and a listing's credit in all, go from 0 to 2^63 - 1. A listing may start with no

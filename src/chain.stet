@@ -6,6 +6,7 @@
 part proofs/levels, proofs/schreier, proofs/numbering, proofs/lead
 
 import big { Nat }
+import ./effort { Effort }
 import ./generated { Recipe, generates, generates_all, makes }
 import ./members { Enumeration, Members }
 import ./memory { add_memory, block_memory, perm_memory }
@@ -87,11 +88,12 @@ fn Level.add_coset(edit self, take coset: Coset) {
 // Makes `perm` fix the base of each level from `first` on, by following it with one of that level's
 // elements. Returns the position of the level where that can't be done, or else the number of
 // levels. A member of their group ends as the identity.
-fn sift(levels: [Level], first: Size, edit perm: Perm) -> Size {
+fn sift(levels: [Level], first: Size, edit perm: Perm, edit effort: Effort) -> Size {
   proved require first <= levels.size and are_linked(levels, perm.images.size)
   claim first <= result <= levels.size and is_sifted(levels, first, result, old perm, perm)
   claim result == levels.size or levels[result].coset_at[perm.images[levels[result].base]] is none
 
+  effort.spend_on_perms(1, perm.images.size)  // for finding out whether it's then the identity
   for depth in first..levels.size {
     // So far, the permutation has only been multiplied by members.
     invariant is_sifted(levels, first, depth, old perm, perm)
@@ -99,8 +101,11 @@ fn sift(levels: [Level], first: Size, edit perm: Perm) -> Size {
     level = levels[depth]
     image = perm.images[level.base]
     spec before = perm
+    effort.spend(4)
     if image != level.base {
       perm.then(level.cosets[level.coset_at[image] else return depth].to_base)
+      effort.spend_on_perms(1, perm.images.size)
+      effort.spend(min(levels.size, 400) / 2)  // A long chain's cosets are seldom in the cache.
     }
 
     proof sifting_continues(levels, first, depth, old perm, before, perm)
@@ -168,28 +173,21 @@ pub fn Builder.is_finished(self) -> Bool { @unfinished == 0 and @included == @ge
 // About how many bytes the levels hold.
 pub fn Builder.memory(self) -> Int { levels_memory(@levels, @lead, @degree) }
 
-// Takes at least one step, and goes on until it has finished or moved about `effort` points.
-pub fn Builder.advance(edit self, effort: Size) {
+// Goes on until it has finished or `effort` is overdrawn.
+pub fn Builder.advance(edit self, edit effort: Effort) {
   claim @continues(old self)
 
-  var spent = 0
-  while spent <= effort and not @is_finished() {
-    spent += @degree * (@levels.size - @unfinished + 2)
-    @step()
-  }
+  while not effort.is_overdrawn() and not @is_finished() { @step(edit effort) }
 }
 
-// About how many points `extend` may move.
-pub fn Builder.sifting_effort(self) -> Int { @degree * (@levels.size + 2) }
-
 // Makes `perm` one of the generators, unless it's in their group already.
-pub fn Builder.extend(edit self, take perm: Perm) {
+pub fn Builder.extend(edit self, take perm: Perm, edit effort: Effort) {
   proved require @is_finished() and perm.images.size == @degree
   claim @degree == old @degree and generates(@generators, old perm)
   claim @generators == old @generators or @generators == old @generators + [Frozen.of(old perm)]
 
   var residue = copy perm
-  _end = sift(@levels, 0, edit residue)
+  _end = sift(@levels, 0, edit residue, edit effort)
   proof residue_stands_in(@levels, 0, _end, perm, residue, @generators)
   proof generated.has_subgroup(@generators, generators_at(@levels, 0))
   if residue.first_moved() is none { return }
@@ -199,20 +197,22 @@ pub fn Builder.extend(edit self, take perm: Perm) {
 }
 
 // Works on the last unfinished level, so that whatever is sifted meets only finished ones.
-fn Builder.step(edit self) {
+fn Builder.step(edit self, edit effort: Effort) {
   proved require not @is_finished()
   claim @continues(old self)
 
+  effort.spend_on_perms(2, @degree)
   if @unfinished == 0 {
     proof generated.has_generators(@generators)
-    @include(@generators[@included].value)
+    @include(@generators[@included].value, edit effort)
     @included += 1
     return
   }
 
   level = @levels[@unfinished - 1]
   if level.tried.find_where(count => count < level.cosets.size) is some(index) {
-    @try_generator(@unfinished - 1, index)
+    effort.spend(index)
+    @try_generator(@unfinished - 1, index, edit effort)
   } else {
     @unfinished -= 1
   }
@@ -220,7 +220,7 @@ fn Builder.step(edit self) {
 
 // Tries one of a level's generators on its next coset. That either reaches a new point of the
 // orbit, or gives a Schreier generator: an element that fixes the base, for the later levels.
-fn Builder.try_generator(edit self, depth: Size, index: Size) {
+fn Builder.try_generator(edit self, depth: Size, index: Size, edit effort: Effort) {
   proved require depth + 1 == @unfinished and index < @levels[depth].tried.size
   proved require @levels[depth].tried[index] < @levels[depth].cosets.size
   claim @continues(old self)
@@ -235,7 +235,7 @@ fn Builder.try_generator(edit self, depth: Size, index: Size) {
   proof trying_splits(level, generators_at(@levels, depth + 1), coset, generator, to_base)
   match level.coset_at[point] {
     none => @levels[depth].add_coset(Coset { point, to_base })
-    some(known) => @include(to_base.undo_then(level.cosets[known].to_base))
+    some(known) => @include(to_base.undo_then(level.cosets[known].to_base), edit effort)
   }
 
   prove splits(@levels[depth], generators_at(@levels, depth + 1), moved)
@@ -252,7 +252,7 @@ fn Builder.try_generator(edit self, depth: Size, index: Size) {
 
 // Adds an element to the group of the finished levels, unless it's there already. The levels that
 // gain a generator by that become unfinished.
-fn Builder.include(edit self, take element: Perm) {
+fn Builder.include(edit self, take element: Perm, edit effort: Effort) {
   proved require element.images.size == @degree
   proved require if @unfinished == 0 {
     generates(@generators, element)
@@ -266,7 +266,7 @@ fn Builder.include(edit self, take element: Perm) {
   claim @continues(old self) and @unfinished >= old @unfinished
   claim every depth in 0..old @unfinished { @levels[depth] == (old @levels)[depth] }
 
-  end = sift(@levels, @unfinished, edit element)
+  end = sift(@levels, @unfinished, edit element, edit effort)
   proof residue_stands_in(@levels, @unfinished, end, old element, element, @generators)
   moved = element.first_moved() else return
   prove if @lead.depth < @unfinished { element.fixes_all(@lead.points) } by {
@@ -431,24 +431,21 @@ pub fn Chain.essential_generators(self) -> [Frozen<Perm>] {
   if @levels.is_empty() { [] } else { @levels[0].generators }
 }
 
-// About how many points `contains` may move.
-pub fn Chain.sifting_effort(self) -> Int { @degree * (@levels.size + 2) }
-
-pub fn Chain.contains(self, take perm: Perm) -> Bool {
+pub fn Chain.contains(self, take perm: Perm, edit effort: Effort) -> Bool {
   require perm.images.size == @degree
 
   // A permutation is called a member just when the generators can be combined to make it.
   claim result == @has(old perm)
 
   spec given = perm
-  _end = sift(@levels, 0, edit perm)
+  _end = sift(@levels, 0, edit perm, edit effort)
   proof sifting_decides(self, _end, given, perm)
   perm.first_moved() is none
 }
 
 // Numbers the elements from 0, which is the identity, and returns none after the last. The number's
 // digits, in a radix that's each level's orbit size, choose one coset from each level.
-pub fn Chain.element(self, number: Int) -> Perm? {
+pub fn Chain.element(self, number: Int, edit effort: Effort) -> Perm? {
   require number >= 0
   claim (result is none) == (number >= @count())
   claim if result is some(perm) { perm == @element_numbered(number) }
@@ -466,9 +463,14 @@ pub fn Chain.element(self, number: Int) -> Perm? {
     proof lowest_digit(@levels, @degree, depth, digits)
     digit = digits % level.cosets.size
     digits /= level.cosets.size
-    if digit != 0 { inverse.then(level.cosets[digit].to_base) }
+    effort.spend(8)
+    if digit != 0 {
+      inverse.then(level.cosets[digit].to_base)
+      effort.spend_on_perms(1, @degree)
+    }
   }
 
+  effort.spend_on_perms(3, @degree)
   if digits == 0 { inverse.undo_then(Perm.identity(@degree)) } else { none }
 }
 

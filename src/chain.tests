@@ -3,8 +3,17 @@ import ./notation { parse_perm }
 import ./plain { Swaps, perm_of, small_degree }
 
 fn run_to_end(take builder: Builder, effort: Size = 1 << 20) -> Chain {
-  while not builder.is_finished() { builder.advance(effort) }
+  while not builder.is_finished() {
+    var slice = Effort.new(effort)
+    builder.advance(edit slice)
+  }
+
   builder.finish()
+}
+
+fn is_member(chain: Chain, perm: Perm) -> Bool {
+  var effort = Effort.new(0)
+  chain.contains(perm, edit effort)
 }
 
 fn chain_of(description: Str) -> Chain {
@@ -25,8 +34,8 @@ expect size_of(known.symmetric(30)) == known.factorial_30
 
 test "no moves of a Rubik's cube flip just one edge, but some flip two" {
   cube = chain_of(known.rubiks_cube)
-  expect not cube.contains(parse_perm("(2,34)", 48))
-  expect cube.contains(parse_perm("(2,34)(5,26)", 48))
+  expect not is_member(cube, parse_perm("(2,34)", 48))
+  expect is_member(cube, parse_perm("(2,34)(5,26)", 48))
 }
 
 test "a chain has just the generators' products, however the work is sliced" (
@@ -37,11 +46,13 @@ test "a chain has just the generators' products, however the work is sliced" (
   elements = plain.closure(small_degree, generators.map(perm => perm.images))
   chain = run_to_end(Builder.new(small_degree, generators), effort)
   expect chain.size().decimal() == "{elements.size}"
-  for perm in plain.every_perm() { expect chain.contains(perm) == elements.has(perm.images) }
+  for perm in plain.every_perm() { expect is_member(chain, perm) == elements.has(perm.images) }
 
-  listed = List.filled_by(elements.size, number => chain.element(number)?.images else [])
+  var spent = Effort.new(0)
+  listed =
+    List.filled_by(elements.size, number => chain.element(number, edit spent)?.images else [])
   expect listed.sorted() == elements.keys().sorted()
-  expect chain.element(elements.size) is none
+  expect chain.element(elements.size, edit spent) is none
 }
 
 test "a chain that starts at some points has their stabilizer below them" (
@@ -55,6 +66,6 @@ test "a chain that starts at some points has their stabilizer below them" (
   var chain = run_to_end(Builder.starting_at(points.map(x => Point(x)), small_degree, generators))
   chain.drop_leading_levels()
   expect chain.size().decimal() == "{expected.size}"
-  for perm in plain.every_perm() { expect chain.contains(perm) == expected.has(perm.images) }
+  for perm in plain.every_perm() { expect is_member(chain, perm) == expected.has(perm.images) }
   expect plain.closure(small_degree, chain.generators.map(perm => perm.images)) == expected
 }

@@ -1,5 +1,6 @@
 // A group as the server holds it: its orbits from the start, and its chain once that's built.
 import ./chain { Builder, Chain }
+import ./effort { Effort }
 import ./members { Members }
 import ./memory { add_memory, perm_memory }
 import ./orbits { Orbits }
@@ -27,6 +28,7 @@ pub type Group {
   pub readonly orbits: Orbits,
   pub readonly generators: Frozen<List<Frozen<Perm>>>,  // `within` shares the whole list.
   progress: Progress,
+  effort: Effort = Effort.new(0),  // What a long step overdraws comes out of the next slices.
 
   // About how many bytes it holds. A session adds these up for every line, so it's kept at hand.
   pub readonly memory: Int,
@@ -151,13 +153,21 @@ pub fn Group.chain(self) -> read Chain? {
   if @progress is :finished(chain) { chain } else { none }
 }
 
+// The least share of a slice for which a running build takes a step.
+pub fn Group.overdraft(self) -> Size? {
+  if @progress is not :building(_) { return none }
+  Size.of(max(-i128(@effort.left), 0)) else panic("no step takes 2^56 units")
+}
+
 // Does a slice of the work on the chain, if there's any left and it isn't paused.
-pub fn Group.build(edit self, effort: Size) {
+pub fn Group.build(edit self, share: Size) {
   claim @continues(old self)
   claim (@status() is :abandoned) == ((old self).status() is :abandoned)
 
   if edit @progress is :building(builder) {
-    builder.advance(effort)
+    @effort.grant(share)
+    if @effort.is_overdrawn() { return }
+    builder.advance(edit @effort)
     if builder.is_finished() {
       @progress = :finished(replace(edit builder, Builder.new(@degree, [])).finish())
     }

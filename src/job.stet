@@ -1,5 +1,6 @@
 // The questions that need a finished chain, and what each does with it.
 import ./chain { Chain }
+import ./effort { Effort }
 import ./group { Group }
 import ./listing { Listing }
 import ./members { Members, generators_decide_within }
@@ -126,7 +127,7 @@ pub fn Job.is_lengthy(self) -> Bool {
 }
 
 // Only `normal` looks at `inner`, which is the chain of its first group.
-pub fn Job.take_turn(edit self, chain: Chain, inner: Chain, effort: Size) -> Turn {
+pub fn Job.take_turn(edit self, chain: Chain, inner: Chain, edit effort: Effort) -> Turn {
   proved require @fits(chain.degree)
   proved require if self is :normal(_, check) {
     inner.degree == chain.degree and (check.is_new() or check.is_passing(inner, chain))
@@ -159,22 +160,25 @@ pub fn Job.take_turn(edit self, chain: Chain, inner: Chain, effort: Size) -> Tur
 
   match edit self {
     :size => Turn { ending: :answer(:size(chain.size())) }
-    :contains(perm) => Turn { ending: :answer(:verdict(chain.contains(perm))) }
+    :contains(perm) => Turn { ending: :answer(:verdict(chain.contains(perm, edit effort))) }
     :within(_, generators, checked) => {
       spec members = Members { degree: chain.degree, generators: generators.value }
       proof generators_decide_within(members, chain.members())
       generator = generators.get(checked) else return Turn { ending: :answer(:verdict(true)) }
-      if not chain.contains(generator.value) { return Turn { ending: :answer(:verdict(false)) } }
+      if not chain.contains(generator.value, edit effort) {
+        return Turn { ending: :answer(:verdict(false)) }
+      }
+
       checked += 1
       Turn {}
     }
     :normal(_, check) => {
-      is_normal = check.advance(inner, chain, effort) else return Turn {}
+      is_normal = check.advance(inner, chain, edit effort) else return Turn {}
       Turn { ending: :answer(:verdict(is_normal)) }
     }
     :elements(listing) => {
-      elements = listing.next_batch(chain, points_per_batch / chain.degree)
-      if not listing.is_complete(chain) { return Turn { elements } }
+      elements = listing.next_batch(chain, points_per_batch / chain.degree, edit effort)
+      if not listing.is_complete(chain, edit effort) { return Turn { elements } }
       Turn { elements, ending: :answer(:listed(listing.sent)) }
     }
     :subgroup(generators, checked) => {
@@ -183,7 +187,7 @@ pub fn Job.take_turn(edit self, chain: Chain, inner: Chain, effort: Size) -> Tur
         return Turn { ending: :make_subgroup(replace(edit generators, [])) }
       }
 
-      if not chain.contains(generators[checked]) {
+      if not chain.contains(generators[checked], edit effort) {
         return Turn { ending: :answer(:refused(:not_a_member(checked))) }
       }
 
@@ -193,7 +197,7 @@ pub fn Job.take_turn(edit self, chain: Chain, inner: Chain, effort: Size) -> Tur
     :closure(perms, checked) => {
       if checked == perms.size {
         self = :closing(Closure.new(chain, :listed(replace(edit perms, []))))
-      } else if chain.contains(perms[checked]) {
+      } else if chain.contains(perms[checked], edit effort) {
         checked += 1
       } else {
         return Turn { ending: :answer(:refused(:not_a_member(checked))) }
@@ -205,7 +209,9 @@ pub fn Job.take_turn(edit self, chain: Chain, inner: Chain, effort: Size) -> Tur
       self = :closing(Closure.new(chain, :commutators))
       Turn {}
     }
-    :closing(closure) => Turn { ending: :make_closure(closure.advance(effort) else return Turn {}) }
+    :closing(closure) => Turn {
+      ending: :make_closure(closure.advance(edit effort) else return Turn {}),
+    }
     :stabilizer => Turn { ending: :make_stabilizer }
   }
 }

@@ -1,5 +1,7 @@
 // A listing of a group's elements, which goes only as far as the client's credit.
 import ./chain { Chain }
+import ./effort { Effort }
+import ./notation { writing_effort }
 import ./perm { Perm }
 
 pub type Credit = Int where it >= 0
@@ -24,7 +26,7 @@ pub fn Listing.grant(edit self, credit: Credit) -> Bool {
 pub fn Listing.has_credit(self) -> Bool { @sent < @granted }
 
 // Returns the next elements, as far as the credit goes, but no more than `limit` of them.
-pub fn Listing.next_batch(edit self, chain: Chain, limit: Size) -> List<Perm> {
+pub fn Listing.next_batch(edit self, chain: Chain, limit: Size, edit effort: Effort) -> List<Perm> {
   claim @granted == old @granted and @sent == old @sent + result.size
 
   // Each batch takes up where the last left off, so no element is skipped or repeated.
@@ -33,15 +35,17 @@ pub fn Listing.next_batch(edit self, chain: Chain, limit: Size) -> List<Perm> {
 
   var batch = List<Perm>()
   while batch.size < limit and @has_credit() {
-    batch.push(chain.element(@sent) else break)
+    perm = chain.element(@sent, edit effort) else break
+    effort.spend(writing_effort(perm))
+    batch.push(perm)
     @sent += 1
   }
 
   batch
 }
 
-pub fn Listing.is_complete(self, chain: Chain) -> Bool {
+pub fn Listing.is_complete(self, chain: Chain, edit effort: Effort) -> Bool {
   claim result == (@sent >= chain.count())
 
-  chain.element(@sent) is none
+  chain.element(@sent, edit effort) is none
 }

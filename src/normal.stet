@@ -3,6 +3,7 @@
 part proofs/normal
 
 import ./chain { Builder, Chain, lists_members }
+import ./effort { Effort }
 import ./generated { Recipe, generates, makes }
 import ./members { Members }
 import ./memory { add_memory, perm_memory }
@@ -52,14 +53,13 @@ pub spec fn NormalityCheck.is_passing(self, inner: Chain, outer: Chain) -> Bool 
     and every row, perm in perms { row >= @cursor.row or outer.has(perm.value) }
 }
 
-// Takes at least one step, and returns none if it moves about `effort` points without finding out.
-pub fn NormalityCheck.advance(edit self, inner: Chain, outer: Chain, effort: Size) -> Bool? {
+// Returns none if `effort` is overdrawn before it has found out.
+pub fn NormalityCheck.advance(edit self, inner: Chain, outer: Chain, edit effort: Effort) -> Bool? {
   proved require inner.degree == outer.degree and (@is_new() or @is_passing(inner, outer))
   claim @is_passing(inner, outer)
   claim if result is some(is_normal) { is_normal == inner.members().are_normal_in(outer.members()) }
 
-  var spent = 0
-  while spent <= effort {
+  while not effort.is_overdrawn() {
     invariant @is_passing(inner, outer)
 
     perm = inner.essential_generators().get(@cursor.row) else {
@@ -73,12 +73,11 @@ pub fn NormalityCheck.advance(edit self, inner: Chain, outer: Chain, effort: Siz
     }
 
     if outer.essential_generators().get(@cursor.column) is some(by) {
-      if not inner.contains(perm.conjugated_by(by.value)) { return false }
-      spent += inner.sifting_effort()
+      effort.spend_on_perms(3, inner.degree)
+      if not inner.contains(perm.conjugated_by(by.value), edit effort) { return false }
       @cursor.column += 1
     } else {
-      if not outer.contains(perm.value) { return false }
-      spent += outer.sifting_effort()
+      if not outer.contains(perm.value, edit effort) { return false }
       @cursor.next_row()
     }
   }
@@ -141,36 +140,34 @@ pub fn Closure.memory(self) -> Int {
   total
 }
 
-// Takes at least one step, and returns none if it moves about `effort` points without finishing.
-pub fn Closure.advance(edit self, effort: Size) -> Chain? {
+// Returns none if `effort` is overdrawn before it has finished.
+pub fn Closure.advance(edit self, edit effort: Effort) -> Chain? {
   claim @whole == old @whole and @seeds == old @seeds
   claim if result is some(chain) { @seeds.grow_into(chain.members(), @whole) }
 
-  var spent = 0
-  while spent <= effort {
+  while not effort.is_overdrawn() {
     if not @found.is_finished() {
-      @found.advance(effort - spent)
+      @found.advance(edit effort)
       return none
     }
 
-    if not (@add_next_seed() or @add_next_conjugate()) {
+    effort.spend_on_perms(4, @found.degree)  // for making a commutator or a conjugate
+    if not (@add_next_seed(edit effort) or @add_next_conjugate(edit effort)) {
       chain = @take_chain()
       proof search_is_over(chain, @whole, @conjugators, @seeds)
       return chain
     }
-
-    spent += @found.sifting_effort()
   }
 
   none
 }
 
 // Returns false if there are no more.
-fn Closure.add_next_seed(edit self) -> Bool {
+fn Closure.add_next_seed(edit self, edit effort: Effort) -> Bool {
   proved require @found.is_finished()
 
   if @seeds is :listed(perms) {
-    @add(perms.get(@seeded.row) else return false)
+    @add(perms.get(@seeded.row) else return false, edit effort)
     @seeded.next_row()
     return true
   }
@@ -179,7 +176,7 @@ fn Closure.add_next_seed(edit self) -> Bool {
   if @seeded.column < @seeded.row {
     second = @conjugators[@seeded.column]
     proof has_conjugate(@whole, first.value, second.value)
-    @add(first.commutator_with(second.value))
+    @add(first.commutator_with(second.value), edit effort)
     @seeded.column += 1
   } else {
     @seeded.next_row()
@@ -189,13 +186,13 @@ fn Closure.add_next_seed(edit self) -> Bool {
 }
 
 // Returns false if there are no more.
-fn Closure.add_next_conjugate(edit self) -> Bool {
+fn Closure.add_next_conjugate(edit self, edit effort: Effort) -> Bool {
   proved require @found.is_finished()
 
   perm = @found.generators.get(@conjugated.row) else return false
   if @conjugators.get(@conjugated.column) is some(by) {
     proof has_conjugate(@whole, perm.value, by.value)
-    @add(perm.conjugated_by(by.value))
+    @add(perm.conjugated_by(by.value), edit effort)
     @conjugated.column += 1
   } else {
     @conjugated.next_row()
@@ -204,12 +201,12 @@ fn Closure.add_next_conjugate(edit self) -> Bool {
   true
 }
 
-fn Closure.add(edit self, take perm: Perm) {
+fn Closure.add(edit self, take perm: Perm, edit effort: Effort) {
   proved require @found.is_finished() and @seeds.force(perm, @whole)
   claim identical(self, Closure { ..old self, found: @found })
   claim @found.members().has(old perm) and (old @found.generators).is_prefix_of(@found.generators)
 
-  @found.extend(perm)
+  @found.extend(perm, edit effort)
   proof generated.more_generators(old @found.generators, @found.generators)
 }
 

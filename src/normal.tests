@@ -2,7 +2,8 @@ import ./plain { Images, Swaps, perm_of, small_degree }
 
 fn chain_of(perms: [Perm]) -> Chain {
   var builder = Builder.new(small_degree, perms.map(perm => Frozen.of(perm)))
-  while not builder.is_finished() { builder.advance(1 << 20) }
+  var effort = Effort.new(1 << 40)
+  builder.advance(edit effort)
   builder.finish()
 }
 
@@ -12,20 +13,23 @@ fn elements_of(chain: Chain) -> Set<Images> {
 
 fn members_at(chain: Chain, positions: [u16]) -> List<Perm> {
   size = elements_of(chain).size
-  positions.map(at => chain.element(at % size) else panic("too few elements"))
+  var effort = Effort.new(0)
+  positions.map(at => chain.element(at % size, edit effort) else panic("too few elements"))
 }
 
 fn closed(whole: Chain, seeds: Seeds, effort: Size) -> Chain {
   var closure = Closure.new(whole, seeds)
   loop {
-    if closure.advance(effort) is some(chain) { return chain }
+    var slice = Effort.new(effort)
+    if closure.advance(edit slice) is some(chain) { return chain }
   }
 }
 
 fn is_normal(inner: Chain, outer: Chain, effort: Size) -> Bool {
   var check = NormalityCheck.new()
   loop {
-    if check.advance(inner, outer, effort) is some(verdict) { return verdict }
+    var slice = Effort.new(effort)
+    if check.advance(inner, outer, edit slice) is some(verdict) { return verdict }
   }
 }
 

@@ -119,3 +119,15 @@ pub fn perm_text(perm: Perm) -> Text {
 
   if text.is_empty() { "()" } else { text }
 }
+
+// About what it takes to write a permutation's line, in the units of an Effort.
+pub fn writing_effort(perm: Perm) -> Int {
+  var moved_count: u16 = 0  // With numbers this narrow, the loop takes many points at a time.
+  for x, image in perm.images {
+    invariant moved_count <= x
+
+    if image != Point(x) { moved_count += 1 }
+  }
+
+  100 + 4 * perm.images.size + 12 * Int(moved_count)
+}

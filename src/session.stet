@@ -7,6 +7,7 @@
 part promises, proofs/session
 
 import ./chain { lists_members }
+import ./effort { Effort }
 import ./group { Group, Status }
 import ./job { Ending, Job, Turn }
 import ./listing { Credit, Listing }
@@ -21,7 +22,13 @@ import ./perm { Degree, Perm, Point }
 import ./protocol { Answer, Handle, Id, Question, Refusal, Reply, Request }
 
 // `pending` records what the client asked and has been sent. Only proofs keep it.
-type OpenQuestion { id: Id, handle: Handle, job: Job, pending: ProofOnly<Pending> }
+type OpenQuestion {
+  id: Id,
+  handle: Handle,
+  job: Job,
+  pending: ProofOnly<Pending>,
+  last_turn: Size = 0,  // the effort that its latest turn took
+}
 
 // `normal` needs a second group's chain. For any other question, this is its only handle.
 fn OpenQuestion.inner_handle(self) -> read Handle {
@@ -499,10 +506,27 @@ fn Session.build_chains(edit self, effort: Size) {
   build_count = @build_count()
   if build_count == 0 or @quota.spare < 0 { return }
 
-  // A build grows by about a byte for each point that it moves, and so may those on other cores.
-  share = min(effort, @quota.spare / 8) / build_count
+  share = @build_share(effort, build_count)
   for _, edit group in @groups { group.build(share) }
   proof jobs_survive(@open, old @groups, @groups)
+}
+
+// What each running build may spend in this slice.
+fn Session.build_share(self, effort: Size, build_count: Size) -> Size {
+  proved require build_count > 0 and @quota.spare >= 0
+
+  // A build grows by about a byte for each unit, and so may those on other cores.
+  most = min(@quota.spare / 8, max_memory)
+
+  // A question's turn may be far shorter than a slice, so the builds get only as much as it takes,
+  // or what it takes to go from one slice to the next.
+  if @open.first_where(question => @can_proceed(question)) is some(next) {
+    return min(max(next.last_turn, effort / 256), most).ceil_div(build_count)
+  }
+
+  // There's nothing else to do, so some build may as well take a step.
+  least = @groups.filter_map((_, group) => group.overdraft()).min() else 0
+  max(min(effort, most) / build_count, least)
 }
 
 fn Session.build_count(self) -> Size { @groups.count((_, group) => group.status() is :building) }
@@ -700,7 +724,9 @@ fn OpenQuestion.take_turn(edit self, group: Group, inner: Group, effort: Size) -
 
   chain = group.chain() else return Turn {}
   inner_chain = inner.chain() else return Turn {}
-  turn = @job.take_turn(chain, inner_chain, effort)
+  var allowed = Effort.new(effort)
+  turn = @job.take_turn(chain, inner_chain, edit allowed)
+  @last_turn = Size.of(effort - i128(allowed.left)) else panic("no turn takes 2^56 units")
   @pending = proof_only(@pending.after_sending(turn.elements))
   proof lists_members(chain, @pending.sent)
   turn

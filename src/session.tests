@@ -363,8 +363,9 @@ test "a released group that's still waited for gives way to a held chain that fi
 }
 
 test "a chain that doesn't fit costs no small question its answer" {
-  var session = session_with([known.symmetric(1000), known.mathieu_24], Quota { memory: 300_000 })
-  expect session.say("1 size g1") == []
+  var session = session_with([known.symmetric(1000)], Quota { memory: 300_000 })
+  session.pause_at("g1", 280_000)  // Or else the small questions would end before it's in trouble.
+  expect session.say("0 group {known.mathieu_24}") + session.say("1 size g1") == ["0 ok g2"]
   var lines = session.say("2 stabilizer g2 1") + session.say("3 subgroup g2 ()")
   while lines.is_empty() { lines.append(session.work(0).map(reply_text)) }
   expect lines == ["1 {out_of_memory}"]
