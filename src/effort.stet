@@ -16,5 +16,9 @@ pub fn Effort.spend(edit self, units: Int) {
   @left = @left.checked_sub(units) else panic("no slice takes 2^63 units")
 }
 
+pub type PermCount = Int where 1 <= it <= 4
+
 // Charges for making or multiplying `count` permutations, each of which has a small fixed cost too.
-pub fn Effort.spend_on_perms(edit self, count: u8, degree: Size) { @spend(count * (degree + 16)) }
+pub fn Effort.spend_on_perms(edit self, count: PermCount, degree: Size) {
+  @spend(count * (degree + 16))
+}

@@ -4,6 +4,7 @@
 // a question, and would still show a question that has ended, so that's only a last resort.
 import tasks
 import ./gauge { Gauge, Sample }
+import ./memory { add_memory }
 import ./session { Session, Usage, max_memory, squeeze }
 
 // Set aside for each connection's short lines, its replies and its list of open questions, none of
@@ -19,9 +20,9 @@ pub type Accounts {
   limit: Size,  // the process's
   opened: Size = 0,
   usages: Map<Int, Usage> = Map(),
-  groups: i128 = 0,
-  questions: i128 = 0,
-  loans: i128 = 0,
+  groups: Int = 0,
+  questions: Int = 0,
+  loans: Int = 0,
   gauge: Gauge = Gauge.new(),
 }
   claim @groups == @usages.values().sum(usage => usage.groups)
@@ -41,7 +42,7 @@ fn Accounts.budget(self) -> i128 { @limit / 5 * 3 - i128(@usages.size) * connect
 fn Accounts.ceiling(self) -> i128 { @limit / 8 * 5 - i128(@usages.size) * connection_memory }
 
 fn Accounts.counted(self) -> Int {
-  Int.of(@groups + @questions) else panic("no machine holds 2^63 bytes")
+  @groups.checked_add(@questions) else panic("no machine holds 2^63 bytes")
 }
 
 fn Accounts.spare(self) -> i128 {
@@ -59,9 +60,9 @@ pub fn Accounts.open(edit self, sample: Sample) -> Int? {
 
 pub fn Accounts.close(edit self, number: Int) {
   usage = @usages.swap_remove(number) else return
-  @groups -= usage.groups
-  @questions -= usage.questions
-  @loans -= usage.loans
+  add_memory(edit @groups, -usage.groups)
+  add_memory(edit @questions, -usage.questions)
+  add_memory(edit @loans, -usage.loans)
 }
 
 pub fn Accounts.record(edit self, number: Int, usage: Usage, sample: Sample) -> Share {
@@ -86,13 +87,18 @@ pub fn Accounts.lend(edit self, number: Int, bytes: Size, sample: Sample) -> Sha
 fn Accounts.put(edit self, number: Int, usage: Usage) {
   before = @usages.get(number)
   @usages[number] = usage
-  @groups += usage.groups - (before?.groups else 0)
-  @questions += usage.questions - (before?.questions else 0)
-  @loans += usage.loans - (before?.loans else 0)
+  add_memory(edit @groups, usage.groups - (before?.groups else 0))
+  add_memory(edit @questions, usage.questions - (before?.questions else 0))
+  add_memory(edit @loans, usage.loans - (before?.loans else 0))
   if before != usage and @spare() < max_memory / squeeze { room_fell.wake_all() }
 }
 
 fn Accounts.measure(edit self, sample: Sample) {
+  // Chains give way to the process's real size only when there's no question left to refuse.
+  claim if @gauge.is_stuck {
+    sample.bytes > @ceiling() and @questions == 0 and @loans == 0
+  }
+
   is_over = sample.bytes > @ceiling()
   @gauge.note(sample, @counted(), is_over and @questions == 0 and @loans == 0)
   if is_over { room_fell.wake_all() }
@@ -100,17 +106,18 @@ fn Accounts.measure(edit self, sample: Sample) {
 
 pub fn Accounts.share(self, number: Int) -> Share {
   // What a connection's groups may hold depends on the others' groups, and on no question.
-  claim @gauge.is_stuck or result.memory == allowance(@budget() - @groups_of_others(number))
+  claim @gauge.is_stuck or result.memory == allowance(@left_by_others(number))
 
-  others = @groups - (@usages.get(number)?.groups else 0)
+  others = i128(@groups) - (@usages.get(number)?.groups else 0)
   Share {
     memory: if @gauge.is_stuck { 0 } else { allowance(@budget() - others) },
     spare: Int.of(@spare()) else panic("no machine holds 2^63 bytes"),
   }
 }
 
-spec fn Accounts.groups_of_others(self, number: Int) -> Int {
-  @usages.values().sum(usage => usage.groups) - (@usages.get(number)?.groups else 0)
+spec fn Accounts.left_by_others(self, number: Int) -> Int {
+  others = @usages.values().sum(usage => usage.groups) - (@usages.get(number)?.groups else 0)
+  @limit / 5 * 3 - @usages.size * connection_memory - others
 }
 
 // How much a session's groups may hold while the others leave `room` bytes. It's `squeeze` times
@@ -120,7 +127,7 @@ fn allowance(room: i128) -> Size {
   claim result <= max(room, 0) and result <= max_memory
   claim if room >= 2 * max_memory { result == max_memory }
 
-  Size((room / (squeeze + 1) * squeeze).clamp(0, max_memory))
+  min(Int(room.clamp(0, 2 * max_memory)) * squeeze / (squeeze + 1), max_memory)
 }
 
 // A session that's within its allowance can't push one of half its size over, even if it grows by

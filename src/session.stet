@@ -430,7 +430,13 @@ pub fn Session.has_work(self) -> Bool {
     (any _, group in @groups { group.status() is :building }) or @client_memory() > @quota.memory
   }
 
-  @build_count() > 0 or @open.any(question => @can_proceed(question)) or @burden() is not none
+  if @build_count() > 0 or @open.any(question => @can_proceed(question)) { return true }
+  prove every question in @open { @chain_status(question) is :ready }
+  prove every question in @open {
+    question.job is :elements(listing) and not listing.has_credit()
+  }
+
+  @burden() is not none
 }
 
 // Shares `effort` among the running builds, and then gives one question a turn. If the builds
@@ -715,11 +721,12 @@ fn OpenQuestion.take_turn(edit self, group: Group, inner: Group, effort: Size) -
   claim (@job is :stabilizer) == (old @job is :stabilizer)
   claim (result.ending is some(:make_stabilizer))
     == (@job is :stabilizer and group.status() is :ready)
-  claim @job.serves(@pending, group, inner) and @pending.has_sent_rightly()
+  claim @pending.has_sent_rightly()
   claim if result.ending is some(ending) {
     ending.suits(@pending, group)
   } else {
-    not (group.status() is :ready and is_kept_waiting(@pending, result.elements))
+    @job.serves(@pending, group, inner)
+      and not (group.status() is :ready and is_kept_waiting(@pending, result.elements))
   }
 
   chain = group.chain() else return Turn {}
@@ -734,7 +741,8 @@ fn OpenQuestion.take_turn(edit self, group: Group, inner: Group, effort: Size) -
 
 // Ends a question that isn't in `open`, as its job has decided.
 fn Session.finish(edit self, question: OpenQuestion, take ending: Ending) -> Reply {
-  proved require @can_open(question) and ending.suits(question.pending, @groups[question.handle])
+  proved require @groups.has(question.handle)
+    and ending.suits(question.pending, @groups[question.handle])
   proved require @can_conclude(question.handle, ending)
   claim result is :answer(id, answer)
     and id == question.id
@@ -778,16 +786,15 @@ fn Session.conclude(edit self, handle: Handle, take ending: Ending) -> Answer {
 // same group, so the parent's will be about as large.
 fn Session.growth_to_come(self, rebased: Group) -> Int? {
   paid_for = @paid_for()
-  var growth: Int? = none
+  var expected = rebased.memory, growth = 0, has_unfinished = false
+  add_memory(edit expected, rebased.memory / 8)
   for handle, group in @groups {
     if not group.is_unfinished() or paid_for.has(handle) { continue }
-    var total = growth else 0
-    if group.generators == rebased.generators {
-      add_memory(edit total, max(rebased.memory + rebased.memory / 8 - group.memory, 0))
+    has_unfinished = true
+    if group.generators == rebased.generators and 0 <= group.memory < expected {
+      add_memory(edit growth, expected - group.memory)
     }
-
-    growth = total
   }
 
-  growth
+  if has_unfinished { growth } else { none }
 }
