@@ -71,6 +71,15 @@ test "a build stays paused overnight, and then goes on to the right size" {
   })
 }
 
+test "a build goes on until the last question that waits for it is canceled" {
+  with_server(() => {
+    group = make_group("a", "1").trim_suffix("1") + "2"
+    lines = "1 size S\n2 contains S (1,3)\ncancel 1\n3 status S\ncancel 2\n4 status S\n"
+    expect send("a", "0 group {known.symmetric(151)}\n{lines.replace("S", group)}")
+      == "0 ok {group}\n1 canceled\n3 ok building\n2 canceled\n4 ok paused\n"
+  })
+}
+
 // Makes a group whose build is long, pauses that, and returns its handle.
 fn make_paused_group(connection: Str) -> Text {
   (prefix, number) = make_group(connection, "1").cut_last('-')
