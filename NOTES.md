@@ -5,6 +5,9 @@
   two cases. A build that a question resumes competes like a new group's, so the largest unfinished
   chain gives way, even if that question is canceled later. And a finished chain that I've released
   counts as mine while a listing or a `subgroup` still needs it, since rule 15 lets nothing take it.
+- Which of rules 14 and 15 comes first? A canceled build can leave holes in the process's memory that
+  only groups of a like degree can fill. If those would otherwise get connections reset, unfinished
+  chains are abandoned, so I put rule 15 first.
 
 ## Rules that must always hold
 1. A size is the exact number of elements in my group, and never comes from an unfinished chain.
@@ -63,7 +66,8 @@
 - A newcomer gets `* closing the server is full` unless its 1 MiB is spare.
 - New groups and questions also have to fit beside every connection's questions. If those take the
   server over its budget, the ones that hold memory are refused, and builds wait until they have been.
-  That can take as long as such a question's client leaves its replies unread.
+  That can take as long as such a question's client leaves its replies unread, or a skipped line
+  unfinished.
 - A line of over 64 KiB counts as a question that holds four to eight times its size, until it has been
   answered. If there's no room, it's skipped and gets `out-of-memory`, whatever it asked. If it
   doesn't begin with a number, it gets `* error bad-request`.

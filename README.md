@@ -88,8 +88,15 @@ counts as input, so send one now and then to keep a connection alive. NOTES.md h
 A group may have 10,000 points. A line that a client sends may have 1,000 permutations and 4 MiB, but
 the answer to `generators` may be longer. Each connection may have 1,000 groups, 1,000 open questions
 and about 512 MiB of groups. A chain takes about 2 × DEGREE bytes for each point of each level's
-orbit, and up to a third more for some degrees. `STET_MEMORY=8G` limits the whole server.
-Give it at least 200 MB for each core, since reading the largest request takes about 30 MB.
+orbit, and up to a third more for some degrees.
+
+`STET_MEMORY=8G` limits the whole server, and three fifths of that are for groups and questions. When
+they run short, a question that doesn't fit gets `out-of-memory`, and so may any line of over 64 KiB.
+A newcomer may get `* closing the server is full`. Nobody loses a connection or a finished chain.
+The largest request needs about 40 MB to be spare while it's read.
+
+A connection's running builds share its time about equally, so one other build makes yours take
+about twice as long. The same goes for a long question beside a build.
 
 On one core, the symmetric group on 100 points takes under a second and the one on 200 points 2 to
 20 seconds, depending on the generators. The time grows with the fourth to sixth power of the points.
@@ -103,10 +110,6 @@ subgroup of that, whose generators suit the algorithm less well, about 35.
 The proofs start at a request that has been parsed, and end at replies that are yet to be written.
 They hold for any order of requests, and however the builds are sliced. A *member* is a permutation
 that the starting permutations and their inverses can be combined to make.
-
-The proofs take a connection's *allowance* of memory as given. On a server that's short of memory, it
-falls with all that the server holds, even for the connection's own questions. So it isn't proved that
-asking or canceling one question never costs another its chain. Today it can (REVIEWS.md, bug 1).
 
 Proved, of the group that a question's handle named when it was asked:
 - A size is the exact number of members, and only a finished chain can give one.
@@ -138,8 +141,9 @@ Proved, of a connection:
 - Pausing and resuming leave the work so far exactly as it was. No work is done on a paused build,
   though its chain may be abandoned. With no question open and no build running, a connection has no
   work to do, unless its groups are over its allowance.
-- A chain is abandoned only while the client's own groups are over the allowance, which a new group
-  can bring about. `size` and `elements` get `out-of-memory` only if their chain was abandoned.
+- A chain is abandoned only while the client's own groups are over its *allowance* of memory, which a
+  new group can bring about. `size` and `elements` get `out-of-memory` only if their chain was
+  abandoned.
 - No question gets two final answers, or is dropped without one while its connection lasts. Work
   stops only when every open question is a listing that has used its credit.
 - A question with a free number, a held handle and valid arguments gets no error but `not-a-member`,
@@ -149,28 +153,32 @@ Proved, of a connection:
 - `within` never gets `out-of-memory` once B's chain is finished, whatever has become of A's. Nor does
   `normal` while both chains are finished and both handles are held.
 - No index, lookup or arithmetic in src/ can panic, apart from counters that would have to pass
-  2^56, and a run-time check that memory adds up to less than 2^63 bytes. That leaves out the
+  2^56, and run-time checks that counts of memory and effort stay in range. That leaves out the
   libraries, and the process running out of memory.
 
 Proved, of the code around a connection:
 - Whatever is sent is flushed to the socket before the next request or slice of work.
-- By the formula for the allowance, a connection that's within it can grow by an eighth without
-  pushing one of half its size over. Measuring the server's memory, and applying the formula, are only
-  tested.
+- An allowance depends only on the server's limit, the number of connections and what the others have
+  recorded for their groups. It's never more than those leave, and no question or line lowers it. That
+  leaves out the last resort, when the process really holds too much though no question holds anything.
+- A connection that's within its allowance can grow by an eighth without pushing one of half its size
+  over. Recording what each holds, and passing it its allowance, are only tested.
 
 Only tested:
 - Reading and writing lines, points and cycles. The claims take a permutation or a list of points to
   be whatever notation.stet reads, and assume that it returns, as it must have for there to be a reply.
 - That every build, subgroup and comparison ends, that every question gets its turn, that the turns
-  are short, that `within` doesn't wait for A, and that a connection with nothing to do rests. Builds
-  should share the time equally, but some get far less (REVIEWS.md, bug 2).
+  are short, that `within` doesn't wait for A, and that a connection with nothing to do rests. That
+  builds and questions share the time about equally.
 - That the quotas are enforced, that groups are freed, and how memory is counted, including which of
-  it is the client's own groups'.
-  The proofs allow `out-of-memory` for any question that makes a group, for a `contains`, `within` or
-  `normal` that waits for a chain, and for a `normal` about a released group.
-- That a paused build takes no share of a slice, and that a resumed one lists its elements in the
-  order that it would have. That the largest unfinished chain is the one to be abandoned, even if
-  it's paused and its client is silent.
+  it is the client's own groups'. The proofs allow `out-of-memory` for any question that makes a
+  group, for a `contains`, `within` or `normal` that waits for a chain, and for a `normal` about a
+  released group.
+- That the built server finishes the largest chain that fits, whatever is asked or canceled meanwhile,
+  and that no crowd gets a connection reset.
+- That a paused build takes no share of a slice and slows no line, and that a resumed one lists its
+  elements in the order that it would have. That the largest unfinished chain is the one to be
+  abandoned, even if it's paused and its client is silent.
 - The order of a listing, that a handle from another connection is refused, the time limits and the
   network. The 24 hours are tested only on a connection that has no build under way.
 
@@ -182,7 +190,9 @@ known sizes such as M24's and Rubik's cube's, and run the built server on its la
 |-|-|
 | main, talk | the listener, and each connection's loop of reading a line and working a slice |
 | protocol, notation | requests and replies, and cycle notation |
-| session, job, listing, memory | a connection's handles, open questions and quota, with no I/O |
+| ledger, gauge | what the connections and the whole process hold, and so each one's allowance |
+| session, job, listing | a connection's handles, open questions and quota, with no I/O |
+| memory, effort | counts of bytes and of work |
 | group, orbits, chain, normal, perm | the group theory |
 | generated, members, pending, promises | for proofs: what a group is, and which replies are true |
 | proofs/ | the lemmas |
