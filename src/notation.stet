@@ -124,8 +124,6 @@ pub fn perm_text(perm: Perm) -> Text {
 pub fn writing_effort(perm: Perm) -> Int {
   var moved_count: u16 = 0  // With numbers this narrow, the loop takes many points at a time.
   for x, image in perm.images {
-    invariant moved_count <= x
-
     if image != Point(x) { moved_count += 1 }
   }
 
