@@ -139,20 +139,25 @@ claim every room: Size {
 }
 
 // One connection's line in the ledger.
-pub unique type Account { number: Int, usage: Usage = Usage {} } cleanup Ledger.close(number)
+pub unique type Account { number: Int, usage: Usage = Usage {}, set_aside: Size = 0 }
+  cleanup Ledger.close(number)
 
 // Returns none if the server is full.
 pub fn Account.open() -> Account? { Account { number: try Ledger.open(Sample.now()) } }
 
 // Brings the session's quota up to date, and sets aside `bytes` for it if that many are spare. They
 // stay set aside until the next `record`.
-pub fn Account.prepare(self, edit session: Session, bytes: Size = 0) {
+pub fn Account.prepare(edit self, edit session: Session, bytes: Size = 0) {
+  @set_aside = bytes
   set_quota(edit session, Ledger.lend(@number, bytes, Sample.now()))
 }
 
-// Call this whenever the session may have changed. It also brings the quota up to date.
+// Call this whenever the session may have changed. If it has, the quota is brought up to date too.
 pub fn Account.record(edit self, edit session: Session) {
-  @usage = Usage { ..session.usage(), loans: @usage.loans }
+  usage = Usage { ..session.usage(), loans: @usage.loans }
+  if usage == @usage and @set_aside == 0 { return }  // Every core wants the ledger's lock.
+  @usage = usage
+  @set_aside = 0
   set_quota(edit session, Ledger.record(@number, @usage, Sample.now()))
 }
 

@@ -31,6 +31,14 @@ test "what a connection held is spare again once it ends" {
   expect Ledger.share(0).spare == 60 * megabyte
 }
 
+test "what's set aside for a request is spare again afterward, even if nothing came of it" {
+  var session = Session.new("g"), account = Account.open() else panic("the server is full")
+  account.prepare(edit session, 20 * megabyte)
+  expect Ledger.share(0).spare == 39 * megabyte
+  account.record(edit session)
+  expect Ledger.share(0).spare == 59 * megabyte
+}
+
 test "the same room is never lent twice" {
   (first, second) = (open(), open())
   expect Ledger.lend(first, 40 * megabyte, holding(0)).spare == 58 * megabyte
