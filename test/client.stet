@@ -9,6 +9,15 @@ pub fn check(is_true: Bool, what: Str) {
   if not is_true { panic("expected {what}") }
 }
 
+// A client that stays connected until it's dropped.
+pub type Guest { socket: net.Conn, pub connection: Connection }
+
+pub fn Guest.new(port: net.Port) -> Guest {
+  socket = net.connect("127.0.0.1", port)
+  connection = listener.wrap_outgoing(socket.id(), 60s)
+  Guest { socket, connection }
+}
+
 pub fn with_client<E>(port: net.Port, talk: fn(edit Connection) fails E) {
   socket = net.connect("127.0.0.1", port)
   var connection = listener.wrap_outgoing(socket.id(), 60s)

@@ -4,20 +4,15 @@ import exec
 import net
 import settings
 import tasks
-import server/listener { Connection }
-import ./client { ask, check, cyclic, make_group, points, start_server }
-
-// A client that stays connected until it's dropped.
-type Guest { socket: net.Conn, connection: Connection }
+import ./client { Guest, ask, check, cyclic, make_group, points, start_server }
 
 // Returns none if the server says that it's full, which it may only to a newcomer.
 fn try_connect(port: net.Port) -> Guest? {
-  socket = net.connect("127.0.0.1", port)
-  var connection = listener.wrap_outgoing(socket.id(), 60s)
-  reply = ask(edit connection, "1 status none")
+  var guest = Guest.new(port)
+  reply = ask(edit guest.connection, "1 status none")
   if reply == "* closing the server is full" { return none }
   check(reply.starts_with("1 error unknown-handle "), "a newcomer to be served")
-  Guest { socket, connection }
+  guest
 }
 
 fn connect(port: net.Port) -> Guest { try_connect(port) else panic("the server is full already") }
