@@ -80,12 +80,14 @@ test "a build goes on until the last question that waits for it is canceled" {
   })
 }
 
-// Makes a group whose build is long, pauses that, and returns its handle.
-fn make_paused_group(connection: Str) -> Text {
+// Makes a group whose build is long, pauses that, and returns its handle. Each question that waits
+// for the chain is followed by a slice of the build.
+fn make_paused_group(connection: Str, slices: Size = 1) -> Text {
   (prefix, number) = make_group(connection, "1").cut_last('-')
   group = "{prefix}-{(number?.to_int() else panic("no number in a handle")) + 1}"
-  expect send(connection, "1 group {known.symmetric(400)}\n2 size {group}\ncancel 2\n")
-    == "1 ok {group}\n2 canceled\n"
+  questions = "2 size {group}\ncancel 2\n".repeat(slices)
+  expect send(connection, "1 group {known.symmetric(400)}\n{questions}")
+    == "1 ok {group}\n{"2 canceled\n".repeat(slices)}"
   group
 }
 
@@ -343,5 +345,27 @@ test "clients that fill a server at once each get an answer or a refusal" {
     expect replies.all(reply => reply == "1 ok 400\n" or refusals.has(reply))
     expect replies.any(reply => refusals.has(reply))
     expect send("keeper", "2 size {keeper}\n") == "2 ok 7920\n"
+  })
+}
+
+// What a client may be doing when its chain has to give way.
+type Distraction = silent | half_a_line | skipped_line | not_reading
+
+test "a larger chain gives way at once to one that then fits, whatever its client is doing" {
+  with_small_server(3_400_000, () => {
+    listed = make_group("a", known.symmetric(12))
+    _ = make_group("b", "1")
+    paused = make_paused_group("a", slices: 40)
+    expect send("a", "3 status {paused}\n") == "3 ok paused\n"
+    match each(Distraction.all) {
+      :silent => {}
+      :half_a_line => { expect send("a", "2 size") == "" }
+      :skipped_line => { expect send("a", "2 size".pad_end(200_000)) == "" }
+      :not_reading => { _ = write_bytes("a", "2 elements {listed} 1000000\n", 0s) }
+    }
+
+    group = make_group("b", "500 {known.cycle(1, 500)}")
+    expect send("b", "2 size {group}\n") == "2 ok 500\n"
+    expect send("a", "\ncancel 2\n3 status {paused}\n").ends_with("3 ok abandoned\n")
   })
 }
