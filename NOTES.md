@@ -1,14 +1,5 @@
 # Notes
 
-## Open questions
-- Does rule 14 cover a question that only keeps one of my own chains in memory? I took it not to, in
-  two cases. A build that a question resumes competes like a new group's, so the largest unfinished
-  chain gives way, even if that question is canceled later. And a finished chain that I've released
-  counts as mine while a listing or a `subgroup` still needs it, since rule 15 lets nothing take it.
-- Which of rules 14 and 15 comes first? A canceled build can leave holes in the process's memory that
-  only groups of a like degree can fill. If those would otherwise get connections reset, unfinished
-  chains are abandoned, so I put rule 15 first.
-
 ## Rules that must always hold
 1. A size is the exact number of elements in my group, and never comes from an unfinished chain.
 2. A permutation is called a member just when my starting permutations can be combined to make it.
@@ -26,9 +17,15 @@
 13. A pause throws away none of the work, and a resumed build gives the answers that it would have
     given.
 14. A question that's canceled or refused never costs me a chain that would have fitted without it.
+    But a build that a question resumes competes like a new group's, even if that question is
+    canceled later. And a chain that I've released counts as mine while a listing or a `subgroup`
+    still needs it.
 15. However crowded the server is, a shortage of memory never resets my connection or takes my
-    finished chains. What doesn't fit is refused, and I'm told.
+    finished chains. What doesn't fit is refused, and I'm told. Where this clashes with rule 14,
+    as when a canceled build leaves holes in the process's memory, this comes first.
 16. A connection's running builds share its time about equally, and a paused one slows nothing.
+17. No more chains are abandoned than have to be. Once enough have given way for mine to fit, mine is
+    kept, whichever connections they belong to.
 
 ## Other rules
 - A handle has a random part, so one that's kept from an earlier connection is refused, and isn't
@@ -39,8 +36,9 @@
   A question that ends in any other way, such as with `out-of-memory`, pauses nothing.
 - A build resumes when a question that waits for it is accepted, even a listing with no credit.
   `normal` is refused on arrival if either chain is abandoned, so it doesn't resume the other.
-- A paused chain keeps its memory, and is abandoned like any other unfinished one, even while its
-  connection is silent and it's another that has made the server short of memory.
+- A paused chain keeps its memory, and is abandoned like any other unfinished one, even if it's
+  another connection that has made the server short of memory. A chain gives way even while its client
+  is silent, or isn't reading.
 - Every subgroup is a group of its own, with a new handle and its parent's degree, and outlives its
   parent. `stabilizer`, `closure` and `derived` each take a build of their own, which counts toward
   the quotas and which a cancel drops.
@@ -63,6 +61,9 @@
 - The server's budget is three fifths of its memory, less 1 MiB for each connection. A connection's
   groups may have four fifths of what the others' groups leave, so the largest give up their builds
   first. **No connection is promised any memory for groups,** so even a tiny one may be refused.
+- When several connections are over their memory at once, the one whose groups hold most gives way
+  first, and between equals, the newest. Another's builds wait for that if they'd fit once the larger
+  ones had no unfinished chains, and otherwise it gives way at once too.
 - A newcomer gets `* closing the server is full` unless its 1 MiB is spare.
 - New groups and questions also have to fit beside every connection's questions. If those take the
   server over its budget, the ones that hold memory are refused, and builds wait until they have been.

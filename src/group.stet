@@ -148,6 +148,14 @@ pub fn Group.status(self) -> Status {
 
 pub fn Group.is_unfinished(self) -> Bool { @progress is :building(_) | :paused(_) }
 
+// About how many bytes it would free to abandon the build.
+pub fn Group.build_memory(self) -> Int {
+  if not @is_unfinished() { return 0 }
+  var total = @memory
+  add_memory(edit total, -Progress.abandoned.memory(@degree, @generators.value))
+  total
+}
+
 // Returns none until the chain is finished.
 pub fn Group.chain(self) -> read Chain? {
   if @progress is :finished(chain) { chain } else { none }

@@ -14,7 +14,7 @@ const connection_memory = 1 << 20
 // Woken when a connection that's waiting for input may have to give up some memory.
 pub const room_fell = tasks.Notify.new()
 
-pub locked port Ledger = Accounts { open, close, record, lend, share }
+pub locked port Ledger = Accounts { open, close, record, lend, give_way, share }
 
 pub type Accounts {
   limit: Size,  // the process's
@@ -30,7 +30,7 @@ pub type Accounts {
   claim @loans == @usages.values().sum(usage => usage.loans)
 
 // What the server has for one connection, as in a session's Quota.
-pub data Share { memory: Size, spare: Int }
+pub data Share { memory: Size, spare: Int, reprieve: Size }
 
 pub fn Accounts.new(limit: Size) -> Accounts { Accounts { limit } }
 
@@ -84,6 +84,19 @@ pub fn Accounts.lend(edit self, number: Int, bytes: Size, sample: Sample) -> Sha
   share
 }
 
+// If the connection has to abandon a chain, the others count on that from now until its next
+// `record`, so that no other core gives one up for the same room.
+pub fn Accounts.give_way(edit self, number: Int) -> Share {
+  share = @share(number)
+  if @usages.get(number) is some(usage) and share.is_outgrown_by(usage) {
+    @put(number, Usage { ..usage, is_giving_way: true })
+  }
+
+  share
+}
+
+fn Share.is_outgrown_by(self, usage: Usage) -> Bool { usage.groups > @memory + @reprieve }
+
 fn Accounts.put(edit self, number: Int, usage: Usage) {
   before = @usages.get(number)
   @usages[number] = usage
@@ -108,11 +121,24 @@ pub fn Accounts.share(self, number: Int) -> Share {
   // What a connection's groups may hold depends on the others' groups, and on no question.
   claim @gauge.is_stuck or result.memory == allowance(@left_by_others(number))
 
-  others = i128(@groups) - (@usages.get(number)?.groups else 0)
-  Share {
-    memory: if @gauge.is_stuck { 0 } else { allowance(@budget() - others) },
-    spare: Int.of(@spare()) else panic("no machine holds 2^63 bytes"),
+  held = @usages.get(number)?.groups else 0
+  room = @budget() - (i128(@groups) - held)
+  memory = if @gauge.is_stuck { 0 } else { allowance(room) }
+  spare = Int.of(@spare()) else panic("no machine holds 2^63 bytes")
+  if held <= memory or @gauge.is_stuck { return Share { memory, spare, reprieve: 0 } }
+  Share { memory, spare, reprieve: allowance(room + @chains_before(number, held)) - memory }
+}
+
+// The bytes in the unfinished chains that give way before those of a connection that has `held`.
+fn Accounts.chains_before(self, number: Int, held: Size) -> Int {
+  var total = 0
+  for other, usage in @usages {
+    if other != number and (usage.is_giving_way or (usage.groups, other) > (held, number)) {
+      add_memory(edit total, usage.unfinished)
+    }
   }
+
+  total
 }
 
 spec fn Accounts.left_by_others(self, number: Int) -> Int {
@@ -161,6 +187,28 @@ pub fn Account.record(edit self, edit session: Session) {
   set_quota(edit session, Ledger.record(@number, @usage, Sample.now()))
 }
 
+// Call this just before the session works, and `record` just after, with no wait in between. A
+// session that's over its quota then abandons a chain only if it's still the one that has to.
+pub fn Account.confirm(edit self, edit session: Session) {
+  if @usage.groups <= session.quota.memory { return }
+  share = Ledger.give_way(@number)
+  @usage.is_giving_way = share.is_outgrown_by(@usage)
+  set_quota(edit session, share)
+}
+
+// Abandons as many of the session's chains as have to go now, and does no other work.
+pub fn Account.give_way(edit self, edit session: Session) {
+  loop {
+    @prepare(edit session)
+    @confirm(edit session)
+    has_given_way = session.give_way()
+    @record(edit session)
+    if not has_given_way { return }
+  }
+}
+
+pub fn Account.has_unfinished_chain(self) -> Bool { @usage.unfinished > 0 }
+
 // Raises the connection's loan to `bytes`, until `repay`. Returns false if there's no room for
 // that.
 pub fn Account.borrow(edit self, bytes: Size) -> Bool {
@@ -180,9 +228,10 @@ pub fn Account.loan(self) -> Size { @usage.loans }
 
 pub fn Account.must_repay(self) -> Bool { @loan() > 0 and Ledger.share(@number).spare < 0 }
 
-pub fn Account.is_over_allowance(self) -> Bool { @usage.groups > Ledger.share(@number).memory }
+pub fn Account.must_give_way(self) -> Bool { Ledger.share(@number).is_outgrown_by(@usage) }
 
 fn set_quota(edit session: Session, share: Share) {
   session.quota.memory = share.memory
   session.quota.spare = share.spare
+  session.quota.reprieve = share.reprieve
 }

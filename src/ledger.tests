@@ -81,9 +81,36 @@ test "a process that stays too large gives up its chains, but only once no quest
   }
 }
 
+fn record(number: Int, groups: Size, unfinished: Size) {
+  usage = Usage { groups: groups * megabyte, unfinished: unfinished * megabyte }
+  _ = Ledger.record(number, usage, holding(0))
+}
+
+fn must_give_way(number: Int, groups: Size) -> Bool {
+  Ledger.give_way(number).is_outgrown_by(Usage { groups: groups * megabyte })
+}
+
+test "a connection waits for a larger one only if that has enough in unfinished chains" {
+  (unfinished, is_enough) = each((0, false), (1, false), (4, true), (30, true))
+  (large, small) = (open(), open())
+  record(large, 30, unfinished)
+  record(small, 25, 25)
+  expect must_give_way(small, 25) == not is_enough
+  expect must_give_way(large, 30) == is_enough
+}
+
+test "a connection that overtakes one that's already giving way keeps its chain" {
+  (first, second) = (open(), open())
+  record(first, 27, 27)
+  record(second, 26, 26)
+  expect must_give_way(first, 27)
+  record(second, 28, 28)
+  expect not must_give_way(second, 28)
+}
+
 // A connection on a core of its own, so that the others may act between any two of its steps.
 type Racer { account: Account, session: Session, next: Step = :prepare }
-type Step = prepare | work | record
+type Step = prepare | confirm | work | record
 
 fn Racer.new(degree: Size) -> Racer {
   var account = Account.open() else panic("the server is full"), session = Session.new("g")
@@ -95,6 +122,7 @@ fn Racer.new(degree: Size) -> Racer {
 fn Racer.step(edit self) {
   match @next {
     :prepare => @account.prepare(edit @session)
+    :confirm => @account.confirm(edit @session)
     :work => { _ = @session.work(10_000) }
     :record => @account.record(edit @session)
   }

@@ -50,14 +50,24 @@ pub data Quota {
   open_questions: Size = 1000,
   memory: Size = max_memory,  // for the client's own groups, whatever any question holds
   spare: Int = max_memory,    // what's left in the server after every group and every question
+  reprieve: Size = 0,         // what `memory` will gain from chains that have to give way first
 }
+
+// The most that the client's own groups may hold without losing a chain.
+fn Quota.with_reprieve(self) -> Int { @memory + @reprieve }
 
 // How much a session may hold in all. Unlike `memory`, this falls as questions take up the server.
 fn Quota.with_questions(self) -> Size { min(@memory, squeeze * @spare.clamp(0, max_memory)) }
 
 // The bytes that a client's own groups hold, that its open questions do, and that have been set
 // aside for the request that's being read.
-pub data Usage { groups: Size = 0, questions: Size = 0, loans: Size = 0 }
+pub data Usage {
+  groups: Size = 0,
+  unfinished: Size = 0,  // the part of `groups` that's in chains which could be abandoned
+  questions: Size = 0,
+  loans: Size = 0,
+  is_giving_way: Bool = false,  // The session is about to abandon a chain.
+}
 
 pub type Session {
   handle_prefix: Text,
@@ -427,7 +437,8 @@ pub fn Session.has_work(self) -> Bool {
 
   // A paused build gives a session nothing to do, for as long as its chain fits.
   claim if result and @open.is_empty() {
-    (any _, group in @groups { group.status() is :building }) or @client_memory() > @quota.memory
+    (any _, group in @groups { group.status() is :building })
+      or @client_memory() > @quota.memory + @quota.reprieve
   }
 
   if @build_count() > 0 or @open.any(question => @can_proceed(question)) { return true }
@@ -455,8 +466,10 @@ pub fn Session.work(edit self, effort: Size) -> List<Reply> {
     @named(handle) is some(group) and group.continues((old @groups)[handle])
   }
 
-  // A chain is given up only if the client's own groups are over the quota, whatever it has asked.
-  claim @abandons_nothing(old self) or (old self).client_memory() > old @quota.memory
+  // A chain is given up only if the client's own groups are over the quota, whatever it has asked,
+  // and would still be once the chains that go first had gone.
+  claim @abandons_nothing(old self)
+    or (old self).client_memory() > old @quota.memory + old @quota.reprieve
 
   claim @has_given(old self, result)
 
@@ -510,7 +523,7 @@ fn Session.build_chains(edit self, effort: Size) {
   claim @has_only_built(old self) and @abandons_nothing(old self)
 
   build_count = @build_count()
-  if build_count == 0 or @quota.spare < 0 { return }
+  if build_count == 0 or @quota.spare < 0 or @is_reprieved() { return }
 
   share = @build_share(effort, build_count)
   for _, edit group in @groups { group.build(share) }
@@ -538,7 +551,14 @@ fn Session.build_share(self, effort: Size, build_count: Size) -> Size {
 fn Session.build_count(self) -> Size { @groups.count((_, group) => group.status() is :building) }
 
 // True if the builds are waiting for other connections to give up some memory.
-pub fn Session.is_held_up(self) -> Bool { @quota.spare < 0 and @build_count() > 0 }
+pub fn Session.is_held_up(self) -> Bool {
+  (@quota.spare < 0 or @is_reprieved()) and @build_count() > 0
+}
+
+// True if the client's groups are over the quota only until other connections give up chains.
+fn Session.is_reprieved(self) -> Bool {
+  @quota.reprieve > 0 and @quota.memory < @client_memory() <= @quota.with_reprieve()
+}
 
 pub fn Session.has_paused_build(self) -> Bool {
   @groups.any((_, group) => group.status() is :paused)
@@ -553,7 +573,20 @@ fn Session.has_room_for(self, bytes: Int) -> Bool {
 pub fn Session.usage(self) -> Usage {
   groups = Size.of(@client_memory()) else panic("no machine holds 2^56 bytes")
   questions = Size.of(i128(@memory()) - groups) else panic("no machine holds 2^56 bytes")
-  Usage { groups, questions }
+  unfinished = Size.of(@unfinished_memory()) else panic("no machine holds 2^56 bytes")
+  Usage { groups, unfinished, questions }
+}
+
+fn Session.unfinished_memory(self) -> Int {
+  paid_for = @paid_for()
+  var total = 0
+  for handle, group in @groups {
+    if group.is_unfinished() and not paid_for.has(handle) {
+      add_memory(edit total, group.build_memory())
+    }
+  }
+
+  total
 }
 
 fn Session.memory(self) -> Int {
@@ -622,7 +655,7 @@ fn Session.client_memory(self) -> Int {
 // the questions hold never counts against a chain.
 fn Session.burden(self) -> Burden? {
   claim match result {
-    some(:build(handle)) => @groups.has(handle) and @client_memory() > @quota.memory
+    some(:build(handle)) => @groups.has(handle) and @client_memory() > @quota.with_reprieve()
     some(:question(position)) => position < @open.size and may_hold_memory(@open[position], @held)
     none => true
   }
@@ -633,7 +666,7 @@ fn Session.burden(self) -> Burden? {
   is_room_wanted =
     @quota.spare < 0 or @build_count() > 0 or @open.any(question => question.job is :closing(_))
   if not is_room_wanted and not @has_paused_build() { return none }
-  if @client_memory() > @quota.memory and @chain_to_abandon() is some(handle) {
+  if @client_memory() > @quota.with_reprieve() and @chain_to_abandon() is some(handle) {
     return :build(handle)
   }
 
@@ -657,8 +690,20 @@ fn Session.chain_to_abandon(self) -> Handle? {
     if group.is_unfinished() { unfinished.push(handle) }
   }
 
-  if kept <= @quota.memory { unfinished.retain(handle => not @held.has(handle)) }
+  if kept <= @quota.with_reprieve() { unfinished.retain(handle => not @held.has(handle)) }
   unfinished.max_by(handle => @groups[handle].memory)
+}
+
+// Abandons a chain if `work` would, but does nothing else. Returns false if there's none to
+// abandon.
+pub fn Session.give_way(edit self) -> Bool {
+  claim @has_only_built(old self)
+  claim identical(self, old self)
+    or (old self).client_memory() > old @quota.memory + old @quota.reprieve
+
+  some(:build(handle)) = @burden() else return false
+  @abandon_build(handle)
+  true
 }
 
 fn Session.abandon_build(edit self, handle: Handle) {

@@ -27,73 +27,76 @@ pub const options: listener.Options = listener.Options {
   memory_per_connection: 4 << 20,
 }
 
+// All that the server holds for one connection.
+type Client { account: Account, session: Session }
+
 // Takes turns between reading a line and doing a slice of work, so that neither holds up the other.
 pub fn handle_connection(edit connection: listener.Connection) {
   // No reply is left in the listener's buffer while the session does something else.
   claim before Session.receive(_, _) { has_flushed_replies() }
   claim before Session.work(_, _) { has_flushed_replies() }
 
-  var account = Account.open() else fail listener.EndReason.full
-  var session = Session.new("g{codec.hex(Random.bytes(6))}-"), is_working = false
+  account = Account.open() else fail listener.EndReason.full
+  var client = Client { account, session: Session.new("g{codec.hex(Random.bytes(6))}-") }
+  var is_working = false
   loop {
     connection.mark_idle()
-    match read_or_work(edit connection, edit account, session, is_working) {
-      :request(request) => {
-        account.prepare(edit session, session.memory_for(request))
-        replies = session.receive(request)
-        account.record(edit session)
-        send_replies(edit connection, replies)
-        account.repay()
-      }
+    match client.read_or_work(edit connection, is_working) {
+      :request(request) => client.answer(edit connection, request)
       :blank => {
-        account.repay()
-        account.prepare(edit session)
+        client.account.repay()
+        client.account.prepare(edit client.session)
       }
       :nothing_yet => {
         // A build could go on for far longer than a shutdown may.
         if listener.is_draining() { fail listener.EndReason.draining }
-        if session.is_held_up() { _ = tasks.sleep(1ms) }
-        account.prepare(edit session)
+        if client.session.is_held_up() { _ = tasks.sleep(1ms) }
+        client.account.prepare(edit client.session)
       }
 
       // The client may be speaking some other protocol, so it gets no second try.
       :foreign => return connection.send("* closing a question begins with its number\n")
     }
 
-    is_working = session.has_work()
-    if is_working {
-      replies = session.work(effort_per_slice)
-      account.record(edit session)
-      send_replies(edit connection, replies)
-    }
-
+    is_working = client.session.has_work()
+    if is_working { client.work(edit connection, effort_per_slice) }
     if not tasks.yield_now() { fail listener.EndReason.draining }
   }
+}
+
+fn Client.answer(edit self, edit connection: listener.Connection, request: Request) {
+  @account.prepare(edit @session, @session.memory_for(request))
+  replies = @session.receive(request)
+  @account.record(edit @session)
+  @send_replies(edit connection, replies)
+  @account.repay()
+}
+
+fn Client.work(edit self, edit connection: listener.Connection, effort: Size) {
+  @account.confirm(edit @session)
+  replies = @session.work(effort)
+  @account.record(edit @session)
+  @send_replies(edit connection, replies)
 }
 
 type Input = request(Request) | blank | foreign | nothing_yet
 
 // Waits for a line, unless the session has work to do or may have to make room. A long line is read
 // on a loan, which doubles as the line arrives.
-fn read_or_work(
-  edit connection: listener.Connection,
-  edit account: Account,
-  session: Session,
-  is_working: Bool,
-) -> Input {
-  is_paused = not is_working and session.has_paused_build()
+fn Client.read_or_work(edit self, edit connection: listener.Connection, is_working: Bool) -> Input {
+  is_paused = not is_working and @session.has_paused_build()
   loop {
-    if account.must_repay() { return skip_line(edit connection, edit account) }
-    max_size = max(account.loan() / copies_per_line, short_line_size)
-    key = if is_paused or account.loan() > 0 { room_fell } else { never_woken }
+    if @account.must_repay() { return @skip_line(edit connection) }
+    max_size = max(@account.loan() / copies_per_line, short_line_size)
+    key = if is_paused or @account.loan() > 0 { room_fell } else { never_woken }
     line = connection.read_line_or(
       max_size,
       key,
-      () => is_working or account.must_repay() or (is_paused and account.is_over_allowance()),
+      () => is_working or @account.must_repay() or (is_paused and @account.must_give_way()),
     ) catch :too_long {
       if max_size >= max_line_size { fail listener.EndReason.too_long }
-      if account.borrow(2 * max_size * copies_per_line) { continue }
-      return skip_line(edit connection, edit account)
+      if @account.borrow(2 * max_size * copies_per_line) { continue }
+      return @skip_line(edit connection)
     }
 
     text = (line else return :nothing_yet).utf8_lossy()
@@ -102,19 +105,32 @@ fn read_or_work(
   }
 }
 
-fn skip_line(edit connection: listener.Connection, edit account: Account) -> Input {
+fn Client.skip_line(edit self, edit connection: listener.Connection) -> Input {
   request = unread_request(connection.buffered())
-  account.repay()
-  connection.skip_line()
+  @account.repay()
+  @give_way_during(() => connection.skip_line())
   :request(request)
+}
+
+// Runs `wait`, which lasts for as long as the client likes. Other connections may be waiting for
+// this one to abandon a chain, so it still does that meanwhile.
+fn Client.give_way_during<E>(edit self, wait: fn() fails E) {
+  if not @account.has_unfinished_chain() { return wait() }
+  tasks.cancel_when_with(edit self, wait, client => {
+    while tasks.sleep(10ms) is :woke { client.account.give_way(edit client.session) }
+  })
 }
 
 spec fn has_flushed_replies() -> Bool {
   after listener.Connection.send returned _ { listener.Connection.flush returned _ }
 }
 
-fn send_replies(edit connection: listener.Connection, replies: [Reply]) {
+fn Client.send_replies(edit self, edit connection: listener.Connection, replies: [Reply]) {
   if replies.is_empty() { return }
+  @give_way_during(() => write_replies(edit connection, replies))
+}
+
+fn write_replies(edit connection: listener.Connection, replies: [Reply]) {
   if replies is [:answer(id, :generators(generators))] {
     // A subgroup's generators may take half as much memory as its chain, once they're text.
     connection.send(reply_text(:answer(id, :generators([]))))
