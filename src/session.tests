@@ -787,6 +787,33 @@ test "a question that lowers the quota of a server that's short of memory costs 
   expect lines.size == 2 and lines.has("1 ok 300")
 }
 
+test "a small question is answered if its chain is kept, however little the server has to spare" {
+  question = each("contains g1 ()", "subgroup g1 () ()", "closure g1 ()")
+  var session = session_with(["300 {known.cycle(1, 300)}"])
+  session.pause_at("g1", 200_000)
+  expect session.say("1 {question}") == []
+
+  // Another connection's chain has yet to give way, or its memory has yet to leave the sample.
+  session.quota =
+    each(Quota { memory: 150_000, reprieve: 100_000, spare: 30_000 }, Quota { spare: 0 })
+  for _ in 0..3 { expect session.work(10_000).is_empty() }
+  session.quota = Quota {}
+  expect session.settle() is [answer] and answer.starts_with("1 ok ")
+}
+
+test "a build rests while it waits for another connection's chain to give way" {
+  var session = session_with([known.symmetric(200)])
+  session.pause_at("g1", 200_000)
+  before = session.memory()
+  session.quota = Quota { memory: 150_000, reprieve: 100_000 }
+  expect not session.has_work() and session.say("1 size g1") == []
+  expect session.is_held_up() and session.work(1_000_000).is_empty()
+  expect session.memory() == before
+
+  session.quota.reprieve = 0
+  expect session.settle() == ["1 {out_of_memory}"]
+}
+
 // Returns the status of each group that's held, without letting the session work.
 fn Session.statuses(edit self) -> Text {
   var statuses = List<Text>()

@@ -12,36 +12,45 @@ fn send_now(edit guest: Guest, line: Str) {
   guest.connection.flush()
 }
 
-// Each client makes a cyclic group. Returns how many of them get its size.
-fn race(port: net.Port, degrees: [Size]) -> Size {
+// What each client asks, to wait for its chain.
+type Question = size | contains
+
+// Each client makes a cyclic group. Returns how many of them get their answer.
+fn race(port: net.Port, degrees: [Size], question: Question) -> Size {
   lines = degrees.map(degree => "0 group {cyclic(degree)}")
-  var guests = degrees.map(_ => Guest.new(port)), groups = List<Text>(), sizes = 0
+  var guests = degrees.map(_ => Guest.new(port)), groups = List<Text>(), answered = 0
   for i, line in lines { send_now(edit guests[i], line) }
   for edit guest in guests {
     group = receive(edit guest.connection).strip_prefix("0 ok ") else panic("no handle")
-    send_now(edit guest, "1 size {group}")
+    send_now(edit guest, if question is :size { "1 size {group}" } else { "1 contains {group} ()" })
     groups.push(group)
   }
 
   for i, degree in degrees {
     edit client = guests[i].connection
     reply = receive(edit client)
-    has_size = reply == "1 ok {degree}"
-    check(has_size or reply.starts_with("1 error out-of-memory "), "a size or a refusal")
+    is_answered = reply == if question is :size { "1 ok {degree}" } else { "1 ok true" }
+    check(is_answered or reply.starts_with("1 error out-of-memory "), "an answer or a refusal")
     check(ask(edit client, "2 orbits {groups[i]}") == "2 ok {points(degree)}", "the one orbit")
-    status = if has_size { "ready" } else { "abandoned" }
+    status = if is_answered { "ready" } else { "abandoned" }
     check(ask(edit client, "3 status {groups[i]}") == "3 ok {status}", "a chain to be {status}")
-    if has_size { sizes += 1 }
+    if is_answered { answered += 1 }
   }
 
-  sizes
+  answered
 }
 
-fn check_race(port: net.Port, memory: Setting, degrees: [Size], room: Size) {
+fn check_race(
+  port: net.Port,
+  memory: Setting,
+  degrees: [Size],
+  room: Size,
+  question: Question = :size,
+) {
   for _ in 0..runs {
     server = start_server(port, memory)
-    sizes = race(port, degrees)
-    check(sizes == room, "{room} of {degrees} to fit, and not {sizes}")
+    answered = race(port, degrees, question)
+    check(answered == room, "{room} of {degrees} to fit, and not {answered}")
     check(exec.stop(server, :term, 10s) is :exited(0), "a clean stop")
   }
 }
@@ -54,4 +63,5 @@ fn main() {
   check_race(port, "400M", [5000, 5000, 5000], room: 3)
   check_race(port, "800M", [10_000, 10_000, 10_000], room: 2)
   check_race(port, "200M", [10_000, 10_000], room: 0)
+  check_race(port, "400M", [8000, 8000, 8000, 8000], room: 1, question: :contains)
 }
