@@ -52,7 +52,8 @@
   But if the rest would fit without the builds of released groups, it's the largest of those.
 - What open questions hold, such as a stabilizer's build, never counts against a chain, on any
   connection. It may take the connection an eighth over its memory, and then the one that holds most
-  gets `out-of-memory`.
+  gets `out-of-memory`. But open questions that hold under a 64th of what the connection's groups do
+  are refused only if the server is over its budget.
 - While any of a connection's chains is unfinished, a stabilizer gets `out-of-memory` unless it fits
   beside them, with room for its parent's chain to grow an eighth larger than its own build did.
   Once it has a handle, it takes room like any other new group.

@@ -672,6 +672,10 @@ fn Session.burden(self) -> Burden? {
 
   // Without this margin, a chain that will never fit would push out every question on its way up.
   if not is_room_wanted or memory <= limit + limit / 8 { return none }
+
+  // The limit also dips while another connection gives way, and so little is no help with that.
+  own = @client_memory()
+  if @quota.spare >= 0 and i128(memory) - own <= own / 64 { return none }
   paid_for = @paid_for()
   heaviest = try @open.find_max_by(question => @question_memory(question, paid_for))
   if @question_memory(@open[heaviest], paid_for) > 0 { :question(heaviest) } else { none }
