@@ -108,6 +108,28 @@ test "a connection that overtakes one that's already giving way keeps its chain"
   expect not must_give_way(second, 28)
 }
 
+// The sample shows each chain for 10 ms after it has been freed.
+test "a process that stays too large gives up just as many chains as it has to, largest first" {
+  (holes, left) = each((47, [2, 4, 3]), (52, [2, 0, 3]), (56, [2, 0, 0]), (61, [0, 0, 0]))
+  numbers = [open(), open(), open()]
+  var chains = [2, 4, 3], sample = holes + 9
+  for tick in 0..1000 {
+    if tick % 10 == 0 { sample = holes + chains.sum() }
+    for i, number in numbers {
+      usage = Usage { groups: chains[i] * megabyte, unfinished: chains[i] * megabyte }
+      _ = Ledger.record(number, usage, holding(sample))
+      if Ledger.give_way(number).is_outgrown_by(usage) {
+        chains[i] = 0
+        _ = Ledger.record(number, Usage {}, holding(sample))
+      }
+    }
+
+    _ = tasks.sleep(1ms)
+  }
+
+  expect chains == left
+}
+
 // A connection on a core of its own, so that the others may act between any two of its steps.
 type Racer { account: Account, session: Session, next: Step = :prepare }
 type Step = prepare | confirm | work | record
