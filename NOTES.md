@@ -75,7 +75,8 @@
   doesn't begin with a number, it gets `* error bad-request`.
 - The process may hold more than its groups count, as after many small ones have been released. At
   five eighths of its memory, less 1 MiB for each connection, it acts as if it were over its budget.
-  If that lasts a quarter of a second with no question to refuse, it abandons every unfinished chain.
+  If that lasts a quarter of a second with no question to refuse, it abandons unfinished chains, in
+  the usual order and 20 ms apart, until it holds less.
 - With 1,000 questions open, any other that needs a chain is refused, even if that chain is ready.
 - A connection's questions take turns. While any has work to do, they get about half of its time.
 - A listing's order is the same each time for one handle, and begins with the identity. Its cycles

@@ -13,8 +13,8 @@ pub fn Sample.now() -> Sample {
 
 pub type Gauge {
   sample: Sample? = none,
-  lowest_count: Int = 0,  // since the sample was taken
-  over_since: MonotonicTime? = none,
+  lowest_count: Int = 0,            // since the sample was taken
+  stuck_at: MonotonicTime? = none,  // if the process still holds too much by then
 
   // True if the process has held too much for so long that only giving up chains can help.
   pub readonly is_stuck: Bool = false,
@@ -34,8 +34,15 @@ pub fn Gauge.note(edit self, sample: Sample, counted: Int, is_over: Bool) {
     @lowest_count = counted
   }
 
-  @over_since = if is_over { @over_since else sample.at } else { none }
-  @is_stuck = @over_since is some(since) and sample.at - since >= patience
+  @stuck_at = if is_over { @stuck_at else (sample.at + patience) } else { none }
+  @is_stuck = @stuck_at is some(time) and sample.at >= time
+}
+
+// What has just been freed may be enough, so no more is asked for until a sample can show it.
+pub fn Gauge.note_freeing(edit self, now: MonotonicTime) {
+  if not @is_stuck { return }
+  @stuck_at = now + sample_age
+  @is_stuck = false
 }
 
 // Builds can grow by many megabytes between two samples, so this adds what has been counted since.

@@ -67,6 +67,7 @@ pub fn Accounts.close(edit self, number: Int) {
 
 pub fn Accounts.record(edit self, number: Int, usage: Usage, sample: Sample) -> Share {
   @measure(sample)
+  if usage.groups < (@usages.get(number)?.groups else 0) { @gauge.note_freeing(sample.at) }
   @put(number, usage)
   @share(number)
 }
@@ -125,8 +126,15 @@ pub fn Accounts.share(self, number: Int) -> Share {
   room = @budget() - (i128(@groups) - held)
   memory = if @gauge.is_stuck { 0 } else { allowance(room) }
   spare = Int.of(@spare()) else panic("no machine holds 2^63 bytes")
-  if held <= memory or @gauge.is_stuck { return Share { memory, spare, reprieve: 0 } }
-  Share { memory, spare, reprieve: allowance(room + @chains_before(number, held)) - memory }
+  if held <= memory { return Share { memory, spare, reprieve: 0 } }
+
+  // Only a sample can tell whether a chain that goes first frees enough for a stuck process.
+  freed = @chains_before(number, held)
+  if @gauge.is_stuck {
+    return Share { memory, spare, reprieve: if freed > 0 { max_memory } else { 0 } }
+  }
+
+  Share { memory, spare, reprieve: allowance(room + freed) - memory }
 }
 
 // The bytes in the unfinished chains that give way before those of a connection that has `held`.
