@@ -74,3 +74,13 @@ pub fn Shape.generators(self) -> Text {
 }
 
 pub fn Shape.description(self) -> Text { "{20 * @scale + @fixed_points} {@generators()}" }
+
+// Returns a build that outlasts any drawn work, and is cheap or costly at each step.
+pub fn endless_rival(kind: Family) -> Text {
+  match kind {
+    :cyclic => "10000 {cycle(1, 10_000)}"
+    :symmetric => scrambled(400)
+    :neighbor_swaps => "900 {List.filled_by(899, i => cycle(i + 1, i + 2)).join(" ")}"
+    :disjoint_swaps => "2000 {disjoint_swaps(1000)}"
+  }
+}

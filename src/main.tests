@@ -80,11 +80,16 @@ test "a build goes on until the last question that waits for it is canceled" {
   })
 }
 
+// Returns the handle that the connection's next group will get.
+fn next_handle(connection: Str) -> Text {
+  (prefix, number) = make_group(connection, "1").cut_last('-')
+  "{prefix}-{(number?.to_int() else panic("no number in a handle")) + 1}"
+}
+
 // Makes a group whose build is long, pauses that, and returns its handle. Each question that waits
 // for the chain is followed by a slice of the build.
 fn make_paused_group(connection: Str, slices: Size = 1) -> Text {
-  (prefix, number) = make_group(connection, "1").cut_last('-')
-  group = "{prefix}-{(number?.to_int() else panic("no number in a handle")) + 1}"
+  group = next_handle(connection)
   questions = "2 size {group}\ncancel 2\n".repeat(slices)
   expect send(connection, "1 group {known.symmetric(400)}\n{questions}")
     == "1 ok {group}\n{"2 canceled\n".repeat(slices)}"
@@ -138,6 +143,64 @@ test "a paused build slows nothing, whatever else a connection holds or asks" (
     })
 
     expect steps[1] <= steps[0] / 4 * 5
+  })
+}
+
+table Easy   | line: Str {
+  status     | "2 status G"
+  orbit      | "2 orbit G 1"
+  orbits     | "2 orbits G"
+  generators | "2 generators G"
+  size       | "2 size G"
+  contains   | "2 contains G (1,2)"
+  spaced_out | "2 contains G (1,2)\n"
+  credit     | "credit 9 1"
+  cancel     | "cancel 8"
+  mistake    | "2 orbit G 0"
+}
+
+// Makes a finished group with a listing open, and returns easy lines about it.
+fn easy_lines(shape: known.Shape, kinds: [Easy]) -> Text {
+  group = make_group("a", shape.description())
+  expect send("a", "9 elements {group} 0\n") == ""
+  kinds.map(kind => "{kind.line}\n").join("").replace("G", group)
+}
+
+fn steps_to_send(lines: Str) -> Int {
+  steps_of(() => { _ = send("a", lines) })
+}
+
+// The build lasts for just as long as the lines do.
+fn steps_beside(rival: Str, lines: Str) -> Int {
+  steps_to_send("1 group {rival}\n{lines}3 release {next_handle("a")}\n")
+}
+
+test "any easy lines take at most four times as long beside any build" (
+  shape: known.Shape,
+  kinds: [Easy; 2],
+  family: known.Family,
+) {
+  set_time_limit(120s)
+  with_server(() => {
+    lines = easy_lines(shape, kinds).repeat(20)
+    rival = known.endless_rival(family)
+    alone = steps_to_send(lines)
+    slices = 1_000_000
+    expect steps_beside(rival, lines) - steps_beside(rival, "") <= 4 * alone + slices
+  })
+}
+
+test "a build is finished amid any easy lines that take four times as long as it does" (
+  shape: known.Shape,
+  kinds: [Easy; 2],
+) {
+  set_time_limit(120s)
+  with_server(() => {
+    lines = easy_lines(shape, kinds).repeat(20)
+    build = "1 group {known.symmetric(20)}\n"
+    count = (4 * steps_to_send(build)).ceil_div(steps_to_send(lines) - steps_to_send(""))
+    replies = send("a", "{build}{lines.repeat(count)}3 status {next_handle("a")}\n")
+    expect replies.contains("3 ok ready\n")
   })
 }
 

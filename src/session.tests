@@ -521,16 +521,6 @@ table Work   | start: Str         | takes_generators: Bool {
   elements   | "elements g1 1000" | false
 }
 
-// Returns a build that outlasts any drawn work, and is cheap or costly at each step.
-fn endless_rival(kind: known.Family) -> Text {
-  match kind {
-    :cyclic => "10000 {known.cycle(1, 10_000)}"
-    :symmetric => known.scrambled(400)
-    :neighbor_swaps => "900 {List.filled_by(899, i => known.cycle(i + 1, i + 2)).join(" ")}"
-    :disjoint_swaps => "2000 {known.disjoint_swaps(1000)}"
-  }
-}
-
 test "any work and any build beside it share the time about equally" (
   shape: known.Shape,
   work: Work,
@@ -539,7 +529,7 @@ test "any work and any build beside it share the time about equally" (
   set_time_limit(120s)
   question = if work.takes_generators { "{work.start} {shape.generators()}" } else { work.start }
   alone = steps_to_answer(shape.description(), question, "1", 50_000)
-  beside = steps_to_answer(shape.description(), question, endless_rival(rival), 50_000)
+  beside = steps_to_answer(shape.description(), question, known.endless_rival(rival), 50_000)
 
   // Neither gets more than three times the other's share, give or take a slice.
   slice = 1_000_000
