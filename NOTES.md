@@ -26,6 +26,8 @@
 16. A connection's running builds share its time about equally, and a paused one slows nothing.
 17. No more chains are abandoned than have to be. Once enough have given way for mine to fit, mine is
     kept, whichever connections they belong to.
+18. A running build delays each of my easy questions only briefly, and a stream of easy questions
+    never starves a build.
 
 ## Other rules
 - A handle has a random part, so one that's kept from an earlier connection is refused, and isn't
@@ -79,6 +81,9 @@
   the usual order and 20 ms apart, until it holds less.
 - With 1,000 questions open, any other that needs a chain is refused, even if that chain is ready.
 - A connection's questions take turns. While any has work to do, they get about half of its time.
+- While a connection has lines to answer and work to do, each gets about half of its time, and neither
+  can save up more than 20 ms. But a question that's left waiting for a chain is followed by about a
+  millisecond of work, so that few pile up. So is each line in a long run of blank ones.
 - A listing's order is the same each time for one handle, and begins with the identity. Its cycles
   start at their smallest points, in order, and leave out fixed points.
 - Question numbers, and a listing's credit in all, go from 0 to 2^63 - 1. A listing may start with no

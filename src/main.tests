@@ -1,10 +1,22 @@
 // These tests run the real main on a simulated network and clock.
+import runtime
 import tasks
 import server/scenarios { checkpoint, close, send_sigterm, wait, write_bytes }
 import ./known
+import ./pace { Stopwatch }
 import ./steps { steps_of }
 
 with scenarios
+with Stopwatch = StepCounter { start: Clock.monotonic() }
+
+// Lines and work share the time as if each step took a nanosecond.
+type StepCounter { start: MonotonicTime }
+
+StepCounter is Stopwatch {
+  fn now(self) -> MonotonicTime {
+    @start + (runtime.read(:test_steps) else panic("not in a test")) / 1000 * 1us
+  }
+}
 
 fn with_server(scenario: fn()) {
   scenarios.run(main, settings: ["--listen", "127.0.0.1:8090"], scenario)
@@ -201,6 +213,14 @@ test "a build is finished amid any easy lines that take four times as long as it
     count = (4 * steps_to_send(build)).ceil_div(steps_to_send(lines) - steps_to_send(""))
     replies = send("a", "{build}{lines.repeat(count)}3 status {next_handle("a")}\n")
     expect replies.contains("3 ok ready\n")
+  })
+}
+
+test "questions that are sent right behind a short build are all answered, however many there are" {
+  with_server(() => {
+    lines = List.filled_by(1500, id => "{id} contains G (1,2)\n").join("")
+    replies = send("a", "0 group {known.symmetric(50)}\n{lines.replace("G", next_handle("a"))}")
+    expect replies.count(" ok true\n") == 1500
   })
 }
 

@@ -441,7 +441,7 @@ pub fn Session.has_work(self) -> Bool {
       or @client_memory() > @quota.memory + @quota.reprieve
   }
 
-  if @build_count() > 0 or @open.any(question => @can_proceed(question)) { return true }
+  if @build_count() > 0 or @has_turn() { return true }
   prove every question in @open { @chain_status(question) is :ready }
   prove every question in @open {
     question.job is :elements(listing) and not listing.has_credit()
@@ -450,9 +450,13 @@ pub fn Session.has_work(self) -> Bool {
   @burden() is not none
 }
 
+// True if some open question is ready for its turn.
+pub fn Session.has_turn(self) -> Bool { @open.any(question => @can_proceed(question)) }
+
 // Shares `effort` among the running builds, and then gives one question a turn. If the builds
-// have outgrown the quota, it makes room instead.
-pub fn Session.work(edit self, effort: Size) -> List<Reply> {
+// have outgrown the quota, it makes room instead. `turnaround` is about the effort that it takes to
+// go from one call to the next.
+pub fn Session.work(edit self, effort: Size, turnaround: Size = 0) -> List<Reply> {
   // All that's sent is for one open question, and is true of the group that it was asked about.
   claim (result.is_empty() and identical(@open, old @open)) or any question in old @open {
     (old self).pending(question.id) is some(pending)
@@ -481,7 +485,7 @@ pub fn Session.work(edit self, effort: Size) -> List<Reply> {
   burden = @burden()
   position = match burden {
     none => {
-      @build_chains(effort)
+      @build_chains(effort, turnaround)
       @open.find_where(question => @can_proceed(question)) else return []
     }
     some(:build(handle)) => {
@@ -519,19 +523,19 @@ fn Session.serve_or_refuse(
   @give_turn(question, effort)
 }
 
-fn Session.build_chains(edit self, effort: Size) {
+fn Session.build_chains(edit self, effort: Size, turnaround: Size) {
   claim @has_only_built(old self) and @abandons_nothing(old self)
 
   build_count = @build_count()
   if build_count == 0 or @quota.spare < 0 or @is_reprieved() { return }
 
-  share = @build_share(effort, build_count)
+  share = @build_share(effort, turnaround, build_count)
   for _, edit group in @groups { group.build(share) }
   proof jobs_survive(@open, old @groups, @groups)
 }
 
 // What each running build may spend in this slice.
-fn Session.build_share(self, effort: Size, build_count: Size) -> Size {
+fn Session.build_share(self, effort: Size, turnaround: Size, build_count: Size) -> Size {
   proved require build_count > 0 and @quota.spare >= 0
 
   // A build grows by about a byte for each unit, and so may those on other cores.
@@ -540,7 +544,7 @@ fn Session.build_share(self, effort: Size, build_count: Size) -> Size {
   // A question's turn may be far shorter than a slice, so the builds get only as much as it takes,
   // or what it takes to go from one slice to the next.
   if @open.first_where(question => @can_proceed(question)) is some(next) {
-    return min(max(next.last_turn, effort / 256), most).ceil_div(build_count)
+    return min(max(next.last_turn, turnaround), most).ceil_div(build_count)
   }
 
   // There's nothing else to do, so some build may as well take a step.

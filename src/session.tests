@@ -495,7 +495,7 @@ fn steps_to_answer(description: Str, question: Str, rival: Str, effort: Size) ->
     while session.open.any(
       open => not (open.job is :elements(listing) and not listing.has_credit())
     ) {
-      _ = session.work(effort).map(reply_text)
+      _ = session.work(effort, turnaround: effort / 256).map(reply_text)
     }
   })
 }

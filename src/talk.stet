@@ -4,14 +4,14 @@ import net
 import tasks
 import server/listener
 import ./ledger { Account, room_fell }
+import ./pace { Heard, Pace, Stopwatch, longest_slice }
 import ./protocol { Reply, Request, generators_text, parse_request, reply_text, unread_request }
 import ./session { Session }
 
 const max_line_size = 4 << 20
-const short_line_size = 64 << 10    // enough for any one permutation
-const copies_per_line = 4           // in the listener's buffer, as bytes, as text and as words
-const generators_per_write = 4      // at most about 200 KB
-const effort_per_slice = 2_000_000  // at most about a millisecond's work
+const short_line_size = 64 << 10  // enough for any one permutation
+const copies_per_line = 4         // in the listener's buffer, as bytes, as text and as words
+const generators_per_write = 4    // at most about 200 KB
 
 // Only its own connection changes a session, so it has nothing to be woken for, unless it has a
 // paused chain or part of a long line. Those give way when the server runs short, even if their
@@ -28,9 +28,9 @@ pub const options: listener.Options = listener.Options {
 }
 
 // All that the server holds for one connection.
-type Client { account: Account, session: Session }
+type Client { account: Account, session: Session, pace: Pace = Pace.new() }
 
-// Takes turns between reading a line and doing a slice of work, so that neither holds up the other.
+// Takes turns between reading lines and doing slices of work, so that neither holds up the other.
 pub fn handle_connection(edit connection: listener.Connection) {
   // No reply is left in the listener's buffer while the session does something else.
   claim before Session.receive(_, _) { has_flushed_replies() }
@@ -41,17 +41,23 @@ pub fn handle_connection(edit connection: listener.Connection) {
   var is_working = false
   loop {
     connection.mark_idle()
-    match client.read_or_work(edit connection, is_working) {
+    heard: Heard = match client.read_or_work(edit connection, is_working) {
       :request(request) => client.answer(edit connection, request)
       :blank => {
         client.account.repay()
         client.account.prepare(edit client.session)
+        :nothing
       }
       :nothing_yet => {
         // A build could go on for far longer than a shutdown may.
         if listener.is_draining() { fail listener.EndReason.draining }
-        if client.session.is_held_up() { _ = tasks.sleep(1ms) }
+        if client.session.is_held_up() {
+          _ = tasks.sleep(1ms)
+          client.pace.rest()
+        }
+
         client.account.prepare(edit client.session)
+        :nothing
       }
 
       // The client may be speaking some other protocol, so it gets no second try.
@@ -59,22 +65,38 @@ pub fn handle_connection(edit connection: listener.Connection) {
     }
 
     is_working = client.session.has_work()
-    if is_working { client.work(edit connection, effort_per_slice) }
+    if is_working { client.catch_up(edit connection, heard) } else { client.pace.rest() }
     if not tasks.yield_now() { fail listener.EndReason.draining }
   }
 }
 
-fn Client.answer(edit self, edit connection: listener.Connection, request: Request) {
+fn Client.answer(edit self, edit connection: listener.Connection, request: Request) -> Heard {
   @account.prepare(edit @session, @session.memory_for(request))
   replies = @session.receive(request)
   @account.record(edit @session)
   @send_replies(edit connection, replies)
   @account.repay()
+  is_open = request is :ask(_, _) and replies.last() is none | some(:element(_, _))
+  if is_open { :open_question } else { :easy_line }
 }
 
-fn Client.work(edit self, edit connection: listener.Connection, effort: Size) {
+// Works for as long as the lines have taken, which may be no time at all.
+fn Client.catch_up(edit self, edit connection: listener.Connection, heard: Heard) {
+  has_turn = heard is not :easy_line and @session.has_turn()
+  @pace.note_line(heard, has_turn, Stopwatch.now())
+
+  // A question doesn't wait for a build's debt. Its turn counts as part of the next line.
+  if has_turn and not @pace.is_due() { return @work(edit connection) }
+  while @pace.is_due() {
+    @work(edit connection)
+    @pace.note_slice(Stopwatch.now())
+    if not @pace.is_due() or not @session.has_work() or not tasks.yield_now() { return }
+  }
+}
+
+fn Client.work(edit self, edit connection: listener.Connection) {
   @account.confirm(edit @session)
-  replies = @session.work(effort)
+  replies = @session.work(@pace.slice, turnaround: longest_slice / 256)
   @account.record(edit @session)
   @send_replies(edit connection, replies)
 }
