@@ -466,6 +466,23 @@ test "a chain is abandoned just when it really doesn't fit" (shape: known.Shape)
   }
 }
 
+test "whether a chain fits doesn't depend on how its build is sliced" (
+  shape: known.Shape,
+  effort: u16,
+) {
+  var stepwise = session_with([shape.description()]), needed = 0
+  while stepwise.has_work() {
+    needed = stepwise.usage().groups
+    expect stepwise.work(0).is_empty()
+  }
+
+  for (memory, status) in [(needed, "ready"), (needed - 1, "abandoned")] {
+    var session = session_with([shape.description()], Quota { memory })
+    while session.has_work() { expect session.work(32 * Int(effort)).is_empty() }
+    expect session.statuses() == status
+  }
+}
+
 // Returns how many slices of work it takes to finish the chains.
 fn slices_to_build(descriptions: [Str]) -> Int {
   var session = session_with(descriptions), slices = 0
