@@ -539,7 +539,10 @@ fn Session.build_share(self, effort: Size, turnaround: Size, build_count: Size) 
   proved require build_count > 0 and @quota.spare >= 0
 
   // A build grows by about a byte for each unit, and so may those on other cores.
-  most = min(@quota.spare / 8, max_memory)
+  var most = min(@quota.spare / 8, max_memory)
+
+  // Only a slice's last step may go over the quota, or luck would decide which chains fit.
+  if Size.of(@quota.memory - i128(@client_memory())) is some(room) { most = min(most, room / 8) }
 
   // A question's turn may be far shorter than a slice, so the builds get only as much as it takes,
   // or what it takes to go from one slice to the next.
