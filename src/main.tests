@@ -171,10 +171,11 @@ table Easy   | line: Str {
   mistake    | "2 orbit G 0"
 }
 
-// Makes a finished group with a listing open, and returns easy lines about it.
+// Makes a finished group and opens a listing, and returns easy lines about them. They cost the same
+// each time, since the listing never ends.
 fn easy_lines(shape: known.Shape, kinds: [Easy]) -> Text {
   group = make_group("a", shape.description())
-  expect send("a", "9 elements {group} 0\n") == ""
+  expect send("a", "9 elements {make_group("a", known.symmetric(12))} 0\n") == ""
   kinds.map(kind => "{kind.line}\n").join("").replace("G", group)
 }
 
