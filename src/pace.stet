@@ -21,7 +21,7 @@ pub RealStopwatch is Stopwatch {
 default Stopwatch = RealStopwatch {}
 
 // What the client has just sent. A blank line is `nothing`.
-pub type Heard = easy_line | open_question | nothing
+pub type Heard = easy_line | credit | open_question | nothing
 
 pub type Pace {
   lap_start: MonotonicTime? = none,  // none while there's no work
@@ -45,7 +45,7 @@ pub fn Pace.note_line(edit self, heard: Heard, has_turn: Bool, now: MonotonicTim
   claim if old @lap_start is some(start) { @owed >= min(old @owed + (now - start), max_debt) }
 
   // An easy line is followed by no more work than it has paid for, in the shortest slices.
-  claim if heard is :easy_line and old @lap_start is some(start) {
+  claim if heard is :easy_line | :credit and old @lap_start is some(start) {
     @owed <= max(old @owed + (now - start), -max_debt) and @slice == shortest_slice
   }
 
@@ -60,7 +60,7 @@ pub fn Pace.note_line(edit self, heard: Heard, has_turn: Bool, now: MonotonicTim
       @slice = longest_slice
       @is_interrupted = false
     }
-    :open_question | :easy_line => {
+    :open_question | :credit | :easy_line => {
       @slice = shortest_slice
       @is_interrupted = true
     }

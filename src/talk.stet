@@ -76,8 +76,11 @@ fn Client.answer(edit self, edit connection: listener.Connection, request: Reque
   @account.record(edit @session)
   @send_replies(edit connection, replies)
   @account.repay()
-  is_open = request is :ask(_, _) and replies.last() is none | some(:element(_, _))
-  if is_open { :open_question } else { :easy_line }
+  match request {
+    :ask(_, _) if replies.last() is none | some(:element(_, _)) => :open_question
+    :credit(_, _) => :credit
+    else => :easy_line
+  }
 }
 
 // Works for as long as the lines have taken, which may be no time at all.
@@ -85,18 +88,19 @@ fn Client.catch_up(edit self, edit connection: listener.Connection, heard: Heard
   has_turn = heard is not :easy_line and @session.has_turn()
   @pace.note_line(heard, has_turn, Stopwatch.now())
 
-  // A question doesn't wait for a build's debt. Its turn counts as part of the next line.
-  if has_turn and not @pace.is_due() { return @work(edit connection) }
+  // A question doesn't wait for a build's debt. Its turn counts as part of the next line, which
+  // is how the builds are paid for the turnaround.
+  if has_turn and not @pace.is_due() { return @work(edit connection, turnaround: 0) }
   while @pace.is_due() {
-    @work(edit connection)
+    @work(edit connection, turnaround: longest_slice / 256)
     @pace.note_slice(Stopwatch.now())
     if not @pace.is_due() or not @session.has_work() or not tasks.yield_now() { return }
   }
 }
 
-fn Client.work(edit self, edit connection: listener.Connection) {
+fn Client.work(edit self, edit connection: listener.Connection, turnaround: Size) {
   @account.confirm(edit @session)
-  replies = @session.work(@pace.slice, turnaround: longest_slice / 256)
+  replies = @session.work(@pace.slice, turnaround)
   @account.record(edit @session)
   @send_replies(edit connection, replies)
 }
