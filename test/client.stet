@@ -80,15 +80,13 @@ pub fn make_paused_group(edit client: Connection, description: Str, slices: Size
   handle
 }
 
-pub fn start_server(port: net.Port, memory: Setting) -> exec.Child {
+pub fn start_server(port: net.Port, memory: Setting, cores: Setting? = none) -> exec.Child {
   program = Env.get("PROGRAM") else panic("PROGRAM isn't set")
   command = exec.any_program(program, ["--listen", "127.0.0.1:{port}"])
-  limit = exec.EnvVar { name: "STET_MEMORY", value: memory }
-  :started(server) = exec.start(command, exec.Start {
-    output: :pipe,
-    error: :inherit,
-    settings: [limit],
-  }) else panic("the server didn't start")
+  var settings: List<exec.EnvVar> = [exec.EnvVar { name: "STET_MEMORY", value: memory }]
+  if cores is some(value) { settings.push(exec.EnvVar { name: "STET_CORES", value }) }
+  :started(server) = exec.start(command, exec.Start { output: :pipe, error: :inherit, settings })
+    else panic("the server didn't start")
 
   check(Exec.stream(server, :output)?.next() is not none, "the server to listen")
   server

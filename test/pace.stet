@@ -64,6 +64,11 @@ fn ever<E>(attempt: fn() -> Bool fails E) -> Bool {
   false
 }
 
+fn is_brief(alone: Duration, beside: Duration) -> Bool {
+  Log.line("the questions took {alone} alone, and {beside} beside a build")
+  beside <= alone * 10 + 300ms
+}
+
 fn check_errand(edit client: Connection, errand: Errand, rival: Str) {
   group = make_mathieu_group(edit client)
   is_quick = ever(() => {
@@ -71,11 +76,29 @@ fn check_errand(edit client: Connection, errand: Errand, rival: Str) {
     build = make_group(edit client, rival)
     beside = time_of(() => run_errand(edit client, errand, group))
     release(edit client, build)
-    Log.line("{errand.name} took {alone} alone, and {beside} beside a build")
-    beside <= alone * 10 + 300ms
+    is_brief(alone, beside)
   })
 
   check(is_quick, "a build to delay easy questions only briefly")
+}
+
+// The server has one core, so the two connections share it.
+fn check_others_build(edit client: Connection, edit other: Connection) {
+  group = make_mathieu_group(edit client)
+  is_quick = ever(() => {
+    alone = time_of(() => run_errand(edit client, :contains, group))
+    build = make_group(edit other, symmetric(400))
+    beside = time_of(() => run_errand(edit client, :contains, group))
+    round_trips =
+      List.filled_by(200, _ => time_of(() => { _ = ask(edit client, "1 size {group}") }))
+    release(edit other, build)
+
+    // The runtime lets a task keep its core for a millisecond. A busy machine slows only some
+    // trips.
+    is_brief(alone, beside) and round_trips.count(time => time < 1500us) >= 50
+  })
+
+  check(is_quick, "another client's build to delay easy questions only briefly")
 }
 
 // Asks for a size, and until that comes, `batch` easy questions at a time.
@@ -108,7 +131,7 @@ fn check_share_of_build(edit client: Connection) {
 
 fn main() {
   port = settings.port("PORT") else panic("PORT isn't set")
-  server = start_server(port, "2G")
+  server = start_server(port, "2G", cores: "1")
   swaps = "2000 {List.filled_by(1000, i => "({2 * i + 1},{2 * i + 2})").join(" ")}"
   with_client(port, client => {
     for rival in [symmetric(400), scrambled(400), swaps] {
@@ -116,6 +139,7 @@ fn main() {
     }
 
     check_share_of_build(edit client)
+    with_client(port, other => check_others_build(edit client, edit other))
   })
 
   check(exec.stop(server, :term, 10s) is :exited(0), "a clean stop")
