@@ -84,6 +84,8 @@
 - While a connection has lines to answer and work to do, each gets about half of its time, and neither
   can save up more than 20 ms. But a question that's left waiting for a chain is followed by about a
   millisecond of work, so that few pile up. So is each line in a long run of blank ones.
+- Connections that share a core take turns of about a millisecond. So beside another client's build, a
+  question that I send alone may wait that long.
 - A listing's order is the same each time for one handle, and begins with the identity. Its cycles
   start at their smallest points, in order, and leave out fixed points.
 - Question numbers, and a listing's credit in all, go from 0 to 2^63 - 1. A listing may start with no

@@ -13,6 +13,7 @@ import runtime
 import tasks
 import server/listener
 import ./ledger { Accounts, Ledger }
+import ./pace { LineCount, Traffic }
 import ./talk
 
 data Options is cli.Cli {
@@ -27,19 +28,24 @@ fn main() {
   serve(address, Size.of(memory_limit) else panic("no machine holds 2^56 bytes"))
 }
 
-// Connections share nothing but the ledger, so each core can serve its own.
+// The cores share nothing but the ledger, so each can serve its own connections.
 fn serve(address: net.Address, memory_limit: Size) {
   with Ledger = Accounts.new(memory_limit) {
-    cores.each(cores.count(), _ => {
-      has_listened = listener.serve(
-        address.host,
-        address.port,
-        talk.options,
-        port => Console.line("listening on {address.line_with_port(port)}"),
-        connection => talk.handle_connection(edit connection),
-        talk.send_goodbye,
-      )
-      if not has_listened { tasks.quit(1) }
-    })
+    cores.each(cores.count(), _ => serve_on_core(address))
+  }
+}
+
+fn serve_on_core(address: net.Address) {
+  // allow(per-core-state): only a core's own builds can hold up its lines
+  with Traffic = LineCount.new() {
+    has_listened = listener.serve(
+      address.host,
+      address.port,
+      talk.options,
+      port => Console.line("listening on {address.line_with_port(port)}"),
+      connection => talk.handle_connection(edit connection),
+      talk.send_goodbye,
+    )
+    if not has_listened { tasks.quit(1) }
   }
 }

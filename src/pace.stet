@@ -20,6 +20,17 @@ pub RealStopwatch is Stopwatch {
 
 default Stopwatch = RealStopwatch {}
 
+// The connections on a core take turns only between slices, so they all go by its latest line.
+pub shared port Traffic = LineCount { add, total }
+
+pub type LineCount { lines: Size = 0 }
+
+pub fn LineCount.new() -> LineCount { LineCount {} }
+
+pub fn LineCount.add(edit self) { @lines += 1 }
+
+pub fn LineCount.total(self) -> Size { @lines }
+
 // What the client has just sent. A blank line is `nothing`.
 pub type Heard = easy_line | credit | open_question | nothing
 
@@ -27,6 +38,7 @@ pub type Pace {
   lap_start: MonotonicTime? = none,  // none while there's no work
   owed: Duration = 0s,               // by the lines to the work, or if it's negative, the other way
   is_interrupted: Bool = false,      // A line has come since the last slice.
+  traffic: Size = 0,                 // the core's total, when it was last noted
   pub readonly slice: Size = longest_slice,
 }
   // Neither the lines nor the work can save up enough time to hold up the other for long.
@@ -69,6 +81,12 @@ pub fn Pace.note_line(edit self, heard: Heard, has_turn: Bool, now: MonotonicTim
 
   // A slice that has kept no line waiting is free.
   if is_starting or not @is_interrupted { @owed = max(@owed, 1us) }
+}
+
+// Shortens the slices if any connection on the core has had a line, since it may soon have more.
+pub fn Pace.note_traffic(edit self, total: Size) {
+  if total != @traffic { @slice = shortest_slice }
+  @traffic = total
 }
 
 // Charges the work for the time since the last call.

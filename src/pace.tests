@@ -49,6 +49,14 @@ test "slices are short after an easy line, and grow back while the client is sil
   expect talk.pace.slice == longest_slice
 }
 
+test "another connection's line shortens the slices too" {
+  var talk = working()
+  talk.pace.note_traffic(0)
+  expect talk.pace.slice == longest_slice
+  talk.pace.note_traffic(1)
+  expect talk.pace.slice == shortest_slice
+}
+
 test "a long wait for the client gives neither side much to save up" {
   var talk = working()
   expect talk.hear(:easy_line, 50s) <= 20ms

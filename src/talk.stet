@@ -4,7 +4,7 @@ import net
 import tasks
 import server/listener
 import ./ledger { Account, room_fell }
-import ./pace { Heard, Pace, Stopwatch, longest_slice }
+import ./pace { Heard, Pace, Stopwatch, Traffic, longest_slice }
 import ./protocol { Reply, Request, generators_text, parse_request, reply_text, unread_request }
 import ./session { Session }
 
@@ -71,6 +71,7 @@ pub fn handle_connection(edit connection: listener.Connection) {
 }
 
 fn Client.answer(edit self, edit connection: listener.Connection, request: Request) -> Heard {
+  Traffic.add()
   @account.prepare(edit @session, @session.memory_for(request))
   replies = @session.receive(request)
   @account.record(edit @session)
@@ -86,6 +87,7 @@ fn Client.answer(edit self, edit connection: listener.Connection, request: Reque
 // Works for as long as the lines have taken, which may be no time at all.
 fn Client.catch_up(edit self, edit connection: listener.Connection, heard: Heard) {
   has_turn = heard is not :easy_line and @session.has_turn()
+  @pace.note_traffic(Traffic.total())
   @pace.note_line(heard, has_turn, Stopwatch.now())
 
   // A question doesn't wait for a build's debt. Its turn counts as part of the next line, which
@@ -115,7 +117,8 @@ fn Client.read_or_work(edit self, edit connection: listener.Connection, is_worki
     if @account.must_repay() { return @skip_line(edit connection) }
     max_size = max(@account.loan() / copies_per_line, short_line_size)
     key = if is_paused or @account.loan() > 0 { room_fell } else { never_woken }
-    line = connection.read_line_or(
+    line = read_line_or(
+      edit connection,
       max_size,
       key,
       () => is_working or @account.must_repay() or (is_paused and @account.must_give_way()),
@@ -129,6 +132,21 @@ fn Client.read_or_work(edit self, edit connection: listener.Connection, is_worki
     if text.trim().is_empty() { return :blank }
     return :request(parse_request(text) else return :foreign)
   }
+}
+
+// In a burst, the listener's own lets other tasks run after every line, and each of those turns may
+// be a millisecond of another connection's build.
+fn read_line_or(
+  edit connection: listener.Connection,
+  max_size: Int,
+  key: tasks.Notify,
+  test: concurrent nonblocking fn() -> Bool,
+) -> List<u8>? {
+  if connection.buffered().first_items(short_line_size).has('\n') {
+    return connection.read_line(max_size)
+  }
+
+  connection.read_line_or(max_size, key, test)
 }
 
 fn Client.skip_line(edit self, edit connection: listener.Connection) -> Input {
