@@ -88,6 +88,10 @@ pub fn Accounts.lend(edit self, number: Int, bytes: Size, sample: Sample) -> Sha
 // If the connection has to abandon a chain, the others count on that from now until its next
 // `record`, so that no other core gives one up for the same room.
 pub fn Accounts.give_way(edit self, number: Int) -> Share {
+  claim if @usages.get(number) is some(usage) and usage.groups > result.memory + result.reprieve {
+    usage.is_giving_way
+  }
+
   share = @share(number)
   if @usages.get(number) is some(usage) and share.is_outgrown_by(usage) {
     @put(number, Usage { ..usage, is_giving_way: true })
@@ -122,6 +126,25 @@ pub fn Accounts.share(self, number: Int) -> Share {
   // What a connection's groups may hold depends on the others' groups, and on no question.
   claim @gauge.is_stuck or result.memory == allowance(@left_by_others(number))
 
+  // A connection keeps its chains if they'd fit once a larger one, or one that's giving way, had
+  // none unfinished.
+  claim if not @gauge.is_stuck and @usages.get(number) is some(own) {
+    every other, usage in @usages {
+      if other != number
+          and (usage.groups > own.groups or usage.is_giving_way)
+          and own.groups <= allowance(@left_by_others(number) + usage.unfinished) {
+        own.groups <= result.memory + result.reprieve
+      }
+    }
+  }
+
+  // It never waits unless some connection that goes first has a chain to give up.
+  claim if result.reprieve > 0 {
+    @usages.get(number) is some(own) and any other, usage in @usages {
+      usage.unfinished > 0 and goes_before(other, usage, number, own.groups)
+    }
+  }
+
   held = @usages.get(number)?.groups else 0
   room = @budget() - (i128(@groups) - held)
   memory = if @gauge.is_stuck { 0 } else { allowance(room) }
@@ -139,14 +162,33 @@ pub fn Accounts.share(self, number: Int) -> Share {
 
 // The bytes in the unfinished chains that give way before those of a connection that has `held`.
 fn Accounts.chains_before(self, number: Int, held: Size) -> Int {
+  claim result >= 0
+  claim every other, usage in @usages {
+    if goes_before(other, usage, number, held) { usage.unfinished <= result }
+  }
+
+  claim result == 0 or any other, usage in @usages {
+    usage.unfinished > 0 and goes_before(other, usage, number, held)
+  }
+
   var total = 0
   for other, usage in @usages {
-    if other != number and (usage.is_giving_way or (usage.groups, other) > (held, number)) {
-      add_memory(edit total, usage.unfinished)
-    }
+    if goes_before(other, usage, number, held) { add_memory(edit total, usage.unfinished) }
   }
 
   total
+}
+
+// True if connection `other` gives way before connection `number`, whose groups hold `held`.
+fn goes_before(other: Int, usage: Usage, number: Int, held: Size) -> Bool {
+  other != number and (usage.is_giving_way or (usage.groups, other) > (held, number))
+}
+
+// Of any two connections just one goes first, so they neither both give way nor both wait.
+claim every a: Int, b: Int, a_holds: Size, b_holds: Size {
+  a == b
+    or goes_before(a, Usage { groups: a_holds }, b, b_holds)
+      != goes_before(b, Usage { groups: b_holds }, a, a_holds)
 }
 
 spec fn Accounts.left_by_others(self, number: Int) -> Int {

@@ -86,6 +86,8 @@ fn Client.answer(edit self, edit connection: listener.Connection, request: Reque
 
 // Works for as long as the lines have taken, which may be no time at all.
 fn Client.catch_up(edit self, edit connection: listener.Connection, heard: Heard) {
+  claim if succeeds { has_flushed_replies() }
+
   has_turn = heard is not :easy_line and @session.has_turn()
   @pace.note_traffic(Traffic.total())
   @pace.note_line(heard, has_turn, Stopwatch.now())
@@ -101,6 +103,8 @@ fn Client.catch_up(edit self, edit connection: listener.Connection, heard: Heard
 }
 
 fn Client.work(edit self, edit connection: listener.Connection, turnaround: Size) {
+  claim if succeeds { has_flushed_replies() }
+
   @account.confirm(edit @session)
   replies = @session.work(@pace.slice, turnaround)
   @account.record(edit @session)
@@ -170,11 +174,15 @@ spec fn has_flushed_replies() -> Bool {
 }
 
 fn Client.send_replies(edit self, edit connection: listener.Connection, replies: [Reply]) {
+  claim if succeeds { has_flushed_replies() }
+
   if replies.is_empty() { return }
   @give_way_during(() => write_replies(edit connection, replies))
 }
 
 fn write_replies(edit connection: listener.Connection, replies: [Reply]) {
+  claim if succeeds { has_flushed_replies() }
+
   if replies is [:answer(id, :generators(generators))] {
     // A subgroup's generators may take half as much memory as its chain, once they're text.
     connection.send(reply_text(:answer(id, :generators([]))))
