@@ -27,8 +27,9 @@ pub const options: listener.Options = listener.Options {
   memory_per_connection: 4 << 20,
 }
 
-// All that the server holds for one connection.
-type Client { account: Account, session: Session, pace: Pace = Pace.new() }
+// All that the server holds for one connection. The session comes first, so that its groups are
+// freed before the account offers their room to others.
+type Client { session: Session, account: Account, pace: Pace = Pace.new() }
 
 // Takes turns between reading lines and doing slices of work, so that neither holds up the other.
 pub fn handle_connection(edit connection: listener.Connection) {
