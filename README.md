@@ -93,10 +93,12 @@ orbit, and up to a third more for some degrees.
 `STET_MEMORY=8G` limits the whole server, and three fifths of that are for groups and questions. When
 they run short, a question that doesn't fit gets `out-of-memory`, and so may any line of over 64 KiB.
 A newcomer may get `* closing the server is full`. Nobody loses a connection or a finished chain.
-The largest request needs about 40 MB to be spare while it's read.
+The largest request needs about 40 MB to be spare while it's read. If several clients' builds outgrow
+the server at once, the largest gives way first, and the others go on if they then fit.
 
 A connection's running builds share its time about equally, so one other build makes yours take
-about twice as long. The same goes for a long question beside a build.
+about twice as long. The same goes for a long question beside a build, and for a stream of easy
+ones: 5,000 `contains` that are sent together take about 0.04 seconds alone, and 0.09 beside a build.
 
 On one core, the symmetric group on 100 points takes under a second and the one on 200 points 2 to
 20 seconds, depending on the generators. The time grows with the fourth to sixth power of the points.
@@ -142,8 +144,8 @@ Proved, of a connection:
   though its chain may be abandoned. With no question open and no build running, a connection has no
   work to do, unless its groups are over its allowance.
 - A chain is abandoned only while the client's own groups are over its *allowance* of memory, which a
-  new group can bring about. `size` and `elements` get `out-of-memory` only if their chain was
-  abandoned.
+  new group can bring about, and over any *reprieve* that it has while others give way. `size` and
+  `elements` get `out-of-memory` only if their chain was abandoned.
 - No question gets two final answers, or is dropped without one while its connection lasts. Work
   stops only when every open question is a listing that has used its credit.
 - A question with a free number, a held handle and valid arguments gets no error but `not-a-member`,
@@ -162,23 +164,32 @@ Proved, of the code around a connection:
   recorded for their groups. It's never more than those leave, and no question or line lowers it. That
   leaves out the last resort, when the process really holds too much though no question holds anything.
 - A connection that's within its allowance can grow by an eighth without pushing one of half its size
-  over. Recording what each holds, and passing it its allowance, are only tested.
+  over.
+- A connection's reprieve covers its groups if they'd fit without the unfinished chains of any one
+  connection that's larger or is already giving way, except in that last resort. It has a reprieve
+  only while one that goes first has a chain to give up, and of any two that aren't yet giving way,
+  just one goes first. Recording what each holds, and passing it its allowance and reprieve, are only
+  tested.
+- Work that has begun is credited with all the time that lines take, and charged for its own, up to
+  20 ms either way. An easy line earns it no more than that line took. Timing them, telling which lines
+  are easy, and running the slices that are due, are only tested.
 
 Only tested:
 - Reading and writing lines, points and cycles. The claims take a permutation or a list of points to
   be whatever notation.stet reads, and assume that it returns, as it must have for there to be a reply.
 - That every build, subgroup and comparison ends, that every question gets its turn, that the turns
   are short, that `within` doesn't wait for A, and that a connection with nothing to do rests. That
-  builds and questions share the time about equally.
+  builds, long questions and easy ones share the time about equally.
 - That the quotas are enforced, that groups are freed, and how memory is counted, including which of
   it is the client's own groups'. The proofs allow `out-of-memory` for any question that makes a
   group, for a `contains`, `within` or `normal` that waits for a chain, and for a `normal` about a
   released group.
 - That the built server finishes the largest chain that fits, whatever is asked or canceled meanwhile,
-  and that no crowd gets a connection reset.
+  and that no crowd gets a connection reset. That of clients who outgrow it together, as many as fit
+  keep their chains and none is left waiting, and that the last resort takes one chain at a time.
 - That a paused build takes no share of a slice and slows no line, and that a resumed one lists its
   elements in the order that it would have. That the largest unfinished chain is the one to be
-  abandoned, even if it's paused and its client is silent.
+  abandoned, even if it's paused and its client is silent or isn't reading.
 - The order of a listing, that a handle from another connection is refused, the time limits and the
   network. The 24 hours are tested only on a connection that has no build under way.
 
@@ -188,9 +199,10 @@ known sizes such as M24's and Rubik's cube's, and run the built server on its la
 ## The code
 | In src/ | Has |
 |-|-|
-| main, talk | the listener, and each connection's loop of reading a line and working a slice |
+| main, talk | the listener, and each connection's loop of reading lines and working slices |
+| pace | how a connection's time is shared between those two |
 | protocol, notation | requests and replies, and cycle notation |
-| ledger, gauge | what the connections and the whole process hold, and so each one's allowance |
+| ledger, gauge | what the connections and the whole process hold, and so each one's allowance, and who gives way |
 | session, job, listing | a connection's handles, open questions and quota, with no I/O |
 | memory, effort | counts of bytes and of work |
 | group, orbits, chain, normal, perm | the group theory |
