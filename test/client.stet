@@ -1,27 +1,48 @@
 // What the scripts here share: starting the built server, and talking to it over real sockets.
-// PROGRAM is the server's path.
+// PROGRAM is the server's path, and PORT is a free port.
 import big { Nat }
 import exec
 import net
+import settings
 import server/listener { Connection }
 
 pub fn check(is_true: Bool, what: Str) {
   if not is_true { panic("expected {what}") }
 }
 
+fn port() -> net.Port { settings.port("PORT") else panic("PORT isn't set") }
+
+// Use `with_server`, unless it matters how the server ends.
+pub fn start_server(memory: Setting, cores: Setting? = none) -> exec.Child {
+  program = Env.get("PROGRAM") else panic("PROGRAM isn't set")
+  command = exec.any_program(program, ["--listen", "127.0.0.1:{port()}"])
+  var variables: List<exec.EnvVar> = [exec.EnvVar { name: "STET_MEMORY", value: memory }]
+  if cores is some(value) { variables.push(exec.EnvVar { name: "STET_CORES", value }) }
+  start = exec.Start { output: :pipe, error: :inherit, settings: variables }
+  :started(server) = exec.start(command, start) else panic("the server didn't start")
+  check(Exec.stream(server, :output)?.next() is not none, "the server to listen")
+  server
+}
+
+// Runs `checks` against a new server, which then has to stop cleanly.
+pub fn with_server<E>(memory: Setting, cores: Setting? = none, checks: fn() fails E) {
+  server = start_server(memory, cores)
+  checks()
+  check(exec.stop(server, :term, 10s) is :exited(0), "a clean stop")
+}
+
 // A client that stays connected until it's dropped.
 pub type Guest { socket: net.Conn, pub connection: Connection }
 
-pub fn Guest.new(port: net.Port) -> Guest {
-  socket = net.connect("127.0.0.1", port)
+pub fn Guest.new() -> Guest {
+  socket = net.connect("127.0.0.1", port())
   connection = listener.wrap_outgoing(socket.id(), 60s)
   Guest { socket, connection }
 }
 
-pub fn with_client<E>(port: net.Port, talk: fn(edit Connection) fails E) {
-  socket = net.connect("127.0.0.1", port)
-  var connection = listener.wrap_outgoing(socket.id(), 60s)
-  talk(edit connection)
+pub fn with_client<E>(talk: fn(edit Connection) fails E) {
+  var guest = Guest.new()
+  talk(edit guest.connection)
 }
 
 pub fn receive(edit connection: Connection) -> Text { connection.read_line(4 << 20).utf8_lossy() }
@@ -78,16 +99,4 @@ pub fn make_paused_group(edit client: Connection, description: Str, slices: Size
   check(receive(edit client) == "2 canceled", "a cancel during the build")
   check(ask(edit client, "3 status {handle}") == "3 ok paused", "the build to be paused")
   handle
-}
-
-pub fn start_server(port: net.Port, memory: Setting, cores: Setting? = none) -> exec.Child {
-  program = Env.get("PROGRAM") else panic("PROGRAM isn't set")
-  command = exec.any_program(program, ["--listen", "127.0.0.1:{port}"])
-  var settings: List<exec.EnvVar> = [exec.EnvVar { name: "STET_MEMORY", value: memory }]
-  if cores is some(value) { settings.push(exec.EnvVar { name: "STET_CORES", value }) }
-  :started(server) = exec.start(command, exec.Start { output: :pipe, error: :inherit, settings })
-    else panic("the server didn't start")
-
-  check(Exec.stream(server, :output)?.next() is not none, "the server to listen")
-  server
 }

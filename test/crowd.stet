@@ -1,21 +1,17 @@
-// Checks that no crowd makes the built server reset a connection, or lose a finished chain. PORT is
-// a free port.
-import exec
-import net
-import settings
+// Checks that no crowd makes the built server reset a connection, or lose a finished chain.
 import tasks
-import ./client { Guest, ask, check, cyclic, make_group, points, start_server }
+import ./client { Guest, ask, check, cyclic, make_group, points, with_server }
 
 // Returns none if the server says that it's full, which it may only to a newcomer.
-fn try_connect(port: net.Port) -> Guest? {
-  var guest = Guest.new(port)
+fn try_connect() -> Guest? {
+  var guest = Guest.new()
   reply = ask(edit guest.connection, "1 status none")
   if reply == "* closing the server is full" { return none }
   check(reply.starts_with("1 error unknown-handle "), "a newcomer to be served")
   guest
 }
 
-fn connect(port: net.Port) -> Guest { try_connect(port) else panic("the server is full already") }
+fn connect() -> Guest { try_connect() else panic("the server is full already") }
 
 // Returns what follows the answer's `ok`, or none if the server says that it has no room.
 fn answer_or_refusal(edit guest: Guest, question: Str) -> Text? {
@@ -30,8 +26,8 @@ fn unless_refused(reply: Str) -> Text? {
 // A client that has a finished cyclic group.
 type Keeper { guest: Guest, group: Text, degree: Size }
 
-fn Keeper.new(port: net.Port, degree: Size) -> Keeper {
-  var guest = connect(port)
+fn Keeper.new(degree: Size) -> Keeper {
+  var guest = connect()
   group = make_group(edit guest.connection, cyclic(degree))
   check(answer_or_refusal(edit guest, "size {group}") == "{degree}", "a cyclic group's size")
   Keeper { guest, group, degree }
@@ -48,11 +44,11 @@ fn build_small_chain(edit guest: Guest) {
   check(size == "1300", "a small group's size")
 }
 
-fn check_newcomers(port: net.Port) {
+fn check_newcomers() {
   var keepers = List<Keeper>(), newcomers = List<Guest>()
-  for degree in [10_000, 8000, 6000, 4000, 3000] { keepers.push(Keeper.new(port, degree)) }
+  for degree in [10_000, 8000, 6000, 4000, 3000] { keepers.push(Keeper.new(degree)) }
   for _ in 0..45 {
-    var newcomer = try_connect(port) else continue
+    var newcomer = try_connect() else continue
     build_small_chain(edit newcomer)
     newcomers.push(newcomer)
   }
@@ -104,28 +100,23 @@ fn leave_holes(edit guest: Guest, degree: Size) {
   }
 }
 
-fn check_crowd(port: net.Port, greed: Greed) {
-  var keeper = Keeper.new(port, 7000), crowd = List<Guest>()
-  for _ in 0..40 { crowd.push(connect(port)) }
+fn check_crowd(greed: Greed) {
+  var keeper = Keeper.new(7000), crowd = List<Guest>()
+  for _ in 0..40 { crowd.push(connect()) }
   tasks.each(edit crowd, (_, guest) => take_memory(edit guest, greed))
   keeper.check_unharmed()
   for edit guest in crowd { _ = answer_or_refusal(edit guest, "group 1") }
 
-  var newcomer = try_connect(port) else return
+  var newcomer = try_connect() else return
   build_small_chain(edit newcomer)
   keeper.check_unharmed()
 }
 
 fn main() {
-  port = settings.port("PORT") else panic("PORT isn't set")
   for greed in Greed.all {
     Log.line("a crowd with {greed.name}")
-    small_server = start_server(port, "400M")
-    check_crowd(port, greed)
-    check(exec.stop(small_server, :term, 10s) is :exited(0), "a clean stop")
+    with_server("400M", () => check_crowd(greed))
   }
 
-  server = start_server(port, "800M")
-  check_newcomers(port)
-  check(exec.stop(server, :term, 10s) is :exited(0), "a clean stop")
+  with_server("800M", check_newcomers)
 }

@@ -1,11 +1,8 @@
-// Tries the built server when it's short of memory. PORT is a free port.
-import exec
-import net
-import settings
+// Tries the built server when it's short of memory.
 import server/listener { Connection }
 import ./client {
-  ask, check, check_size, cyclic, factorial, make_group, make_paused_group, points, receive,
-  start_server, symmetric, with_client,
+  ask, check, check_size, cyclic, factorial, make_group, make_paused_group, points, symmetric,
+  with_client, with_server,
 }
 
 // The server has less memory than one connection's quota, so it runs short first.
@@ -16,27 +13,18 @@ fn check_memory_shortage(edit client: Connection) {
 }
 
 // This client holds about 10 MB, and its build outlasts the other client's shortage.
-fn check_bystander(edit client: Connection, port: net.Port) {
+fn check_bystander(edit client: Connection) {
   group = make_group(edit client, cyclic(2000))
   check(ask(edit client, "1 size {group}") == "1 ok 2000", "a cyclic group's size")
   slow = make_group(edit client, symmetric(300))
-  with_client(port, other => check_memory_shortage(edit other))
+  with_client(other => check_memory_shortage(edit other))
   check(ask(edit client, "2 status {slow}") == "2 ok building", "a small client to keep its build")
 }
 
-// The chain only just fits, and what the question holds lowers the quota by far more than is spare.
-fn check_tight_fit(edit client: Connection) {
-  group = make_group(edit client, cyclic(9200))
-  reply = ask(edit client, "1 closure {group}{" ()".repeat(1000)}\n2 size {group}")
-  check(reply.starts_with("1 error out-of-memory "), "the question to give way")
-  check(receive(edit client) == "2 ok 9200", "the chain to be finished")
-  check(ask(edit client, "3 release {group}") == "3 ok", "a release")
-}
-
 // The paused chain holds about 165 MB, and the other's 105 MB fit only once that's given up.
-fn check_silent_pause(edit client: Connection, port: net.Port) {
+fn check_silent_pause(edit client: Connection) {
   paused = make_paused_group(edit client, cyclic(10_000), slices: 80)
-  with_client(port, other => {
+  with_client(other => {
     group = make_group(edit other, cyclic(7000))
     check(ask(edit other, "1 size {group}") == "1 ok 7000", "the smaller chain to be finished")
   })
@@ -65,17 +53,7 @@ fn check_whole_quota(edit client: Connection) {
 }
 
 fn main() {
-  port = settings.port("PORT") else panic("PORT isn't set")
-  small_server = start_server(port, "400M")
-  with_client(port, client => check_tight_fit(edit client))
-  with_client(port, client => check_bystander(edit client, port))
-  check(exec.stop(small_server, :term, 10s) is :exited(0), "a clean stop")
-
-  crowded_server = start_server(port, "400M")
-  with_client(port, client => check_silent_pause(edit client, port))
-  check(exec.stop(crowded_server, :term, 10s) is :exited(0), "a clean stop")
-
-  large_server = start_server(port, "2G")
-  with_client(port, client => check_whole_quota(edit client))
-  check(exec.stop(large_server, :term, 10s) is :exited(0), "a clean stop")
+  with_server("400M", () => with_client(check_bystander))
+  with_server("400M", () => with_client(check_silent_pause))
+  with_server("2G", () => with_client(check_whole_quota))
 }

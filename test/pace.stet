@@ -1,11 +1,9 @@
 // Checks that easy questions and a build share a connection of the built server. The bounds leave
-// room for a busy machine, and main.tests has tighter ones. PORT is a free port.
-import exec
+// room for a busy machine, and main.tests has tighter ones.
 import random
-import settings
 import server/listener { Connection }
 import ./client {
-  ask, check, factorial, make_group, points, receive, release, start_server, symmetric, with_client,
+  ask, check, factorial, make_group, points, receive, release, symmetric, with_client, with_server,
 }
 
 fn time_of<E>(work: fn() fails E) -> Duration {
@@ -130,17 +128,13 @@ fn check_share_of_build(edit client: Connection) {
 }
 
 fn main() {
-  port = settings.port("PORT") else panic("PORT isn't set")
-  server = start_server(port, "2G", cores: "1")
   swaps = "2000 {List.filled_by(1000, i => "({2 * i + 1},{2 * i + 2})").join(" ")}"
-  with_client(port, client => {
+  with_server("2G", cores: "1", () => with_client(client => {
     for rival in [symmetric(400), scrambled(400), swaps] {
       for errand in Errand.all { check_errand(edit client, errand, rival) }
     }
 
     check_share_of_build(edit client)
-    with_client(port, other => check_others_build(edit client, edit other))
-  })
-
-  check(exec.stop(server, :term, 10s) is :exited(0), "a clean stop")
+    with_client(other => check_others_build(edit client, edit other))
+  }))
 }

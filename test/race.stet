@@ -1,9 +1,6 @@
 // Checks that when clients outgrow the built server at the same moment, as many as fit keep their
-// chains. PORT is a free port.
-import exec
-import net
-import settings
-import ./client { Guest, ask, check, cyclic, points, receive, start_server }
+// chains.
+import ./client { Guest, ask, check, cyclic, points, receive, with_server }
 
 const runs = 20
 
@@ -16,9 +13,9 @@ fn send_now(edit guest: Guest, line: Str) {
 type Question = size | contains
 
 // Each client makes a cyclic group. Returns how many of them get their answer.
-fn race(port: net.Port, degrees: [Size], question: Question) -> Size {
+fn race(degrees: [Size], question: Question) -> Size {
   lines = degrees.map(degree => "0 group {cyclic(degree)}")
-  var guests = degrees.map(_ => Guest.new(port)), groups = List<Text>(), answered = 0
+  var guests = degrees.map(_ => Guest.new()), groups = List<Text>(), answered = 0
   for i, line in lines { send_now(edit guests[i], line) }
   for edit guest in guests {
     group = receive(edit guest.connection).strip_prefix("0 ok ") else panic("no handle")
@@ -40,28 +37,21 @@ fn race(port: net.Port, degrees: [Size], question: Question) -> Size {
   answered
 }
 
-fn check_race(
-  port: net.Port,
-  memory: Setting,
-  degrees: [Size],
-  room: Size,
-  question: Question = :size,
-) {
+fn check_race(memory: Setting, degrees: [Size], room: Size, question: Question = :size) {
   for _ in 0..runs {
-    server = start_server(port, memory)
-    answered = race(port, degrees, question)
-    check(answered == room, "{room} of {degrees} to fit, and not {answered}")
-    check(exec.stop(server, :term, 10s) is :exited(0), "a clean stop")
+    with_server(memory, () => {
+      answered = race(degrees, question)
+      check(answered == room, "{room} of {degrees} to fit, and not {answered}")
+    })
   }
 }
 
 fn main() {
-  port = settings.port("PORT") else panic("PORT isn't set")
-  check_race(port, "400M", [9000, 9000], room: 1)
-  check_race(port, "400M", [9000, 8500], room: 1)
-  check_race(port, "400M", [8000, 8000, 8000, 8000], room: 1)
-  check_race(port, "400M", [5000, 5000, 5000], room: 3)
-  check_race(port, "800M", [10_000, 10_000, 10_000], room: 2)
-  check_race(port, "200M", [10_000, 10_000], room: 0)
-  check_race(port, "400M", [8000, 8000, 8000, 8000], room: 1, question: :contains)
+  check_race("400M", [9000, 9000], room: 1)
+  check_race("400M", [9000, 8500], room: 1)
+  check_race("400M", [8000, 8000, 8000, 8000], room: 1)
+  check_race("400M", [5000, 5000, 5000], room: 3)
+  check_race("800M", [10_000, 10_000, 10_000], room: 2)
+  check_race("200M", [10_000, 10_000], room: 0)
+  check_race("400M", [8000, 8000, 8000, 8000], room: 1, question: :contains)
 }

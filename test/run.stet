@@ -1,13 +1,11 @@
 // Tries the built server for what a simulation can't show: real sockets, work that takes time and
-// the largest requests. PORT is a free port.
+// the largest requests.
 import exec
-import net
-import settings
 import tasks
 import server/listener { Connection }
 import ./client {
   ask, ask_for_handle, check, check_size, factorial, make_group, points, receive, start_server,
-  symmetric, with_client,
+  symmetric, with_client, with_server,
 }
 
 // The first chain would take minutes, so everything here happens while it's being built.
@@ -26,6 +24,11 @@ fn check_long_build(edit client: Connection) {
   check(ask(edit client, "6 size {slow}\n7 status {slow}") == "7 ok building", "it to resume")
 }
 
+fn check_clients_beside_build(edit client: Connection) {
+  check_long_build(edit client)
+  tasks.each_index(50, i => with_client(other => check_size(edit other, i + 2)))
+}
+
 // The chain would take far longer than this client waits, so the server has to notice during it.
 fn check_hanging_up(edit client: Connection) {
   client.send("1 size {make_group(edit client, symmetric(700))}\n")
@@ -35,13 +38,19 @@ fn check_hanging_up(edit client: Connection) {
   panic("expected the server to hang up too, and not to send {line}")
 }
 
-// Each blank line is followed by a slice of the build, so they take many seconds in all.
-fn check_prompt_reply(edit client: Connection) {
-  slow = make_group(edit client, symmetric(700))
-  start = Clock.monotonic()
-  reply = ask(edit client, "1 orbits {slow}{"\n".repeat(60_000)}")
-  check(reply == "1 ok {points(700)}", "the orbits")
-  check(Clock.monotonic() - start < 3s, "a reply not to wait for the lines after its question")
+// Each blank line is followed by a slice of the build, so they take many seconds in all. That's too
+// long to wait for, so this server is killed.
+fn check_prompt_reply() {
+  server = start_server("2G")
+  with_client(client => {
+    slow = make_group(edit client, symmetric(700))
+    start = Clock.monotonic()
+    reply = ask(edit client, "1 orbits {slow}{"\n".repeat(60_000)}")
+    check(reply == "1 ok {points(700)}", "the orbits")
+    check(Clock.monotonic() - start < 3s, "a reply not to wait for the lines after its question")
+  })
+
+  _ = exec.stop(server, :kill, 10s)
 }
 
 fn check_long_listing(edit client: Connection) {
@@ -112,25 +121,28 @@ fn check_many_generators(edit client: Connection) {
   }
 }
 
-fn main() {
-  port = settings.port("PORT") else panic("PORT isn't set")
-  busy_server = start_server(port, "2G")
-  with_client(port, client => check_prompt_reply(edit client))
-  _ = exec.stop(busy_server, :kill, 10s)
-
-  server = start_server(port, "2G")
-  with_client(port, client => check_hanging_up(edit client))
-  with_client(port, client => check_long_listing(edit client))
-  with_client(port, client => check_largest_requests(edit client))
-  with_client(port, client => check_largest_subgroups(edit client))
-  with_client(port, client => check_many_generators(edit client))
-  with_client(port, client => {
+fn check_shutdown_during_build() {
+  server = start_server("2G")
+  with_client(client => {
     check_long_build(edit client)
-    tasks.each_index(50, i => with_client(port, other => check_size(edit other, i + 2)))
     client.send("5 half a line")
     client.flush()
     _ = tasks.sleep(100ms)
     check(exec.stop(server, :term, 2500ms) is :exited(0), "a prompt stop during a build")
     check(receive(edit client) == "* closing the server is shutting down", "a goodbye")
   })
+}
+
+fn main() {
+  check_prompt_reply()
+  with_server("2G", () => {
+    with_client(check_hanging_up)
+    with_client(check_long_listing)
+    with_client(check_largest_requests)
+    with_client(check_largest_subgroups)
+    with_client(check_many_generators)
+    with_client(check_clients_beside_build)
+  })
+
+  check_shutdown_during_build()
 }

@@ -1,12 +1,9 @@
 // Checks that a chain which only just fits in the built server is finished, whatever else is asked.
-// PORT is a free port.
-import exec
-import settings
 import tasks
 import server/listener { Connection }
 import ./client {
   ask, check, cyclic, factorial, make_group, make_paused_group, next_handle, points, receive,
-  release, start_server, symmetric, with_client,
+  release, symmetric, with_client, with_server,
 }
 
 fn check_stabilizer_ended(edit client: Connection, reply: Str) {
@@ -36,6 +33,24 @@ fn check_stabilizer_of_paused(edit client: Connection, slices: Size) {
   check(ask(edit client, "4 status {group}") == "4 ok paused", "the build to be paused still")
   check(ask(edit client, "2 size {group}") == "2 ok {factorial(200)}", "room for it to finish")
   check_stabilizer_ended(edit client, reply)
+  release(edit client, group)
+}
+
+// The ballast leaves room for one chain of the symmetric group, and not for its stabilizer's too.
+fn check_stabilizers(edit client: Connection) {
+  ballast = make_group(edit client, cyclic(9050))
+  check(ask(edit client, "1 size {ballast}") == "1 ok 9050", "a cyclic group's size")
+  for delay in [1s, 2s, 2500ms] { check_racing_stabilizer(edit client, delay) }
+  check_racing_stabilizer(edit client, none)
+  for slices in [0, 500] { check_stabilizer_of_paused(edit client, slices) }
+}
+
+// The chain only just fits, and the question holds far more than the server can spare beside it.
+fn check_large_question(edit client: Connection) {
+  group = make_group(edit client, cyclic(9200))
+  reply = ask(edit client, "1 closure {group}{" ()".repeat(1000)}\n2 size {group}")
+  check(reply.starts_with("1 error out-of-memory "), "the question to give way")
+  check(receive(edit client) == "2 ok 9200", "the chain to be finished")
   release(edit client, group)
 }
 
@@ -95,22 +110,10 @@ fn check_tightest_fit(edit client: Connection, edit other: Connection) {
 }
 
 fn main() {
-  port = settings.port("PORT") else panic("PORT isn't set")
-  small_server = start_server(port, "100M")
-  with_client(
-    port,
-    client => with_client(port, other => check_tightest_fit(edit client, edit other)),
-  )
-  check(exec.stop(small_server, :term, 10s) is :exited(0), "a clean stop")
-
-  server = start_server(port, "400M")
-  with_client(port, client => {
-    ballast = make_group(edit client, cyclic(9050))
-    check(ask(edit client, "1 size {ballast}") == "1 ok 9050", "a cyclic group's size")
-    for delay in [1s, 2s, 2500ms] { check_racing_stabilizer(edit client, delay) }
-    check_racing_stabilizer(edit client, none)
-    for slices in [0, 500] { check_stabilizer_of_paused(edit client, slices) }
+  with_server("100M", () => {
+    with_client(client => with_client(other => check_tightest_fit(edit client, edit other)))
   })
 
-  check(exec.stop(server, :term, 10s) is :exited(0), "a clean stop")
+  with_server("400M", () => with_client(check_large_question))
+  with_server("400M", () => with_client(check_stabilizers))
 }
