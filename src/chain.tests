@@ -1,4 +1,4 @@
-import ./known
+import /test/known
 import ./notation { parse_perm }
 import ./plain { Swaps, perm_of, small_degree }
 

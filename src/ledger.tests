@@ -1,6 +1,6 @@
 import random
+import /test/known
 import ./group { Status }
-import ./known
 import ./perm { Degree }
 
 const megabyte = 1 << 20

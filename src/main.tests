@@ -2,8 +2,9 @@
 import runtime
 import tasks
 import server/scenarios { checkpoint, close, send_sigterm, wait, write_bytes }
-import ./known
+import /test/known
 import ./pace { Stopwatch }
+import ./protocol { out_of_memory }
 import ./steps { steps_of }
 
 with scenarios
@@ -33,6 +34,12 @@ fn make_group(connection: Str, description: Str) -> Text {
   reply.trim().strip_prefix("1 ok ") else panic("no handle in {reply}")
 }
 
+// Returns the handle that the connection's next group will get.
+fn next_handle(connection: Str) -> Text {
+  (prefix, number) = make_group(connection, "1").cut_last('-')
+  "{prefix}-{(number?.to_int() else panic("no number in a handle")) + 1}"
+}
+
 test "every group gets a handle of its own, whichever connection made it" {
   with_server(() => {
     handles = ["a", "a", "b"].map(connection => make_group(connection, "3 (1,2) (1,2,3)"))
@@ -60,11 +67,11 @@ test "a group's generators arrive as one line, however many writes they take" {
 test "an easy question overtakes one that waits for the chain" {
   with_server(() => {
     // The group is made in the same write, or its chain would be finished before the next one.
-    group = make_group("a", "1").trim_suffix("1") + "2"
+    group = next_handle("a")
     lines = "1 group {known.symmetric(60)}\n2 size {group}\n3 orbits {group}\n4 status {group}\n"
     expect send("a", lines) == """
       1 ok {group}
-      3 ok {known.cycle(1, 60).trim_chars(ascii_set("()"))}
+      3 ok {known.points(60)}
       4 ok building
       2 ok {known.factorial_60}
 
@@ -74,7 +81,7 @@ test "an easy question overtakes one that waits for the chain" {
 
 test "a build stays paused overnight, and then goes on to the right size" {
   with_server(() => {
-    group = make_group("a", "1").trim_suffix("1") + "2"
+    group = next_handle("a")
     expect send("a", "1 group {known.symmetric(60)}\n2 size {group}\ncancel 2\n")
       == "1 ok {group}\n2 canceled\n"
     wait(8h)
@@ -85,17 +92,11 @@ test "a build stays paused overnight, and then goes on to the right size" {
 
 test "a build goes on until the last question that waits for it is canceled" {
   with_server(() => {
-    group = make_group("a", "1").trim_suffix("1") + "2"
+    group = next_handle("a")
     lines = "1 size S\n2 contains S (1,3)\ncancel 1\n3 status S\ncancel 2\n4 status S\n"
     expect send("a", "0 group {known.symmetric(151)}\n{lines.replace("S", group)}")
       == "0 ok {group}\n1 canceled\n3 ok building\n2 canceled\n4 ok paused\n"
   })
-}
-
-// Returns the handle that the connection's next group will get.
-fn next_handle(connection: Str) -> Text {
-  (prefix, number) = make_group(connection, "1").cut_last('-')
-  "{prefix}-{(number?.to_int() else panic("no number in a handle")) + 1}"
 }
 
 // Makes a group whose build is long, pauses that, and returns its handle. Each question that waits
@@ -278,7 +279,7 @@ test "a mistake in a question is explained, and the connection stays open" {
 
 test "blank lines don't hold up a build" {
   with_server(() => {
-    group = make_group("a", "1").trim_suffix("1") + "2"
+    group = next_handle("a")
     lines = "1 group {known.symmetric(60)}\n2 size {group}\n{"\n".repeat(1000)}3 status {group}\n"
     expect send("a", lines) == "1 ok {group}\n2 ok {known.factorial_60}\n3 ok ready\n"
   })
@@ -361,8 +362,6 @@ fn with_small_server(budget: Size, scenario: fn()) {
   )
 }
 
-const no_room = "error out-of-memory the group doesn't fit in the memory that's left"
-
 test "a newcomer for whom there's no room is told so, until another client leaves" {
   with_small_server(2_500_000, () => {
     group = make_group("a", known.mathieu_11)
@@ -377,7 +376,7 @@ test "a newcomer for whom there's no room is told so, until another client leave
 
 test "a line that there's no memory to read is refused, and its connection keeps its groups" {
   (start, reply) = each(
-    ("2 group 1", "2 {no_room}"),
+    ("2 group 1", "2 {out_of_memory}"),
     ("9 group 1", "* error id-in-use 9"),
     (each("cancel 9", ""), "* error bad-request there's no memory to read so long a line"),
   )
@@ -392,8 +391,8 @@ test "a line that there's no memory to read is refused, and its connection keeps
 test "half of a long line gives way to another client's chain" {
   with_small_server(4_000_000, () => {
     expect send("a", "2 group 1".pad_end(200_000)) == ""
-    expect send("b", "2 size {make_group("b", "700 {known.cycle(1, 700)}")}\n") == "2 ok 700\n"
-    expect send("a", "\n") == "2 {no_room}\n"
+    expect send("b", "2 size {make_group("b", known.cyclic(700))}\n") == "2 ok 700\n"
+    expect send("a", "\n") == "2 {out_of_memory}\n"
   })
 }
 
@@ -407,7 +406,7 @@ test "a build waits while a client that isn't reading holds its room, and loses 
       0s,
     )
     wait(1s)
-    group = make_group("b", "1100 {known.cycle(1, 1100)}")
+    group = make_group("b", known.cyclic(1100))
     expect send("b", "2 size {group}\n3 status {group}\n") == "3 ok building\n"
     close("a")
     wait(1s)
@@ -420,12 +419,12 @@ test "clients that fill a server at once each get an answer or a refusal" {
     keeper = make_group("keeper", known.mathieu_11)
     replies = simulate(only: [], () => tasks.map_index(3, i => {
       name = "client-{i}"
-      reply = send(name, "1 group 400 {known.cycle(1, 400)}\n")
+      reply = send(name, "1 group {known.cyclic(400)}\n")
       group = reply.trim().strip_prefix("1 ok ") else return reply
       send(name, "1 size {group}\n")
     }))
 
-    refusals = ["1 {no_room}\n", "* closing the server is full\n"]
+    refusals = ["1 {out_of_memory}\n", "* closing the server is full\n"]
     expect replies.all(reply => reply == "1 ok 400\n" or refusals.has(reply))
     expect replies.any(reply => refusals.has(reply))
     expect send("keeper", "2 size {keeper}\n") == "2 ok 7920\n"
@@ -448,7 +447,7 @@ test "a larger chain gives way at once to one that then fits, whatever its clien
       :not_reading => { _ = write_bytes("a", "2 elements {listed} 1000000\n", 0s) }
     }
 
-    group = make_group("b", "500 {known.cycle(1, 500)}")
+    group = make_group("b", known.cyclic(500))
     expect send("b", "2 size {group}\n") == "2 ok 500\n"
     expect send("a", "\ncancel 2\n3 status {paused}\n").ends_with("3 ok abandoned\n")
   })

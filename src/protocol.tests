@@ -1,5 +1,8 @@
 const largest = 9_223_372_036_854_775_807
 
+// The tests of sessions and of the whole server expect this too.
+pub const out_of_memory = "error out-of-memory the group doesn't fit in the memory that's left"
+
 test "each question has its arguments in the order that the README gives" {
   expect parse_request("7 group 3 (1,2) ()") == :ask(7, :group(3, ["(1,2)", "()"]))
   expect parse_request("7 orbit g 2") == :ask(7, :orbit("g", "2"))

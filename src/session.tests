@@ -1,7 +1,7 @@
 import runtime
 import tasks
-import ./known
-import ./protocol { parse_request, reply_text }
+import /test/known
+import ./protocol { out_of_memory, parse_request, reply_text }
 import ./steps { steps_of }
 
 // Passes one line to the session, and returns the lines that it replies with at once.
@@ -32,6 +32,9 @@ fn session_with(descriptions: [Str], quota: Quota = Quota {}) -> Session {
 
   session
 }
+
+// A group whose chain is quick to build, and takes about 220 KB.
+const cyclic_300: Text = known.cyclic(300)
 
 test "size and membership wait for the chain, and orbits don't" {
   var session = session_with([known.mathieu_11])
@@ -214,8 +217,6 @@ test "a group's generators are those that were sent, and need no chain" {
   expect session.say("5 generators g1") == ["5 ok (1,2,3)(4,5) () (1,2) (1,2)"]
 }
 
-const out_of_memory = "error out-of-memory the group doesn't fit in the memory that's left"
-
 test "a chain that outgrows the quota is abandoned, and never gives a size" {
   var session = session_with([known.symmetric(200), known.symmetric(30)], Quota { memory: 300_000 })
   expect session.say("1 size g1") + session.say("2 elements g1 0") + session.say("3 size g2") == []
@@ -284,18 +285,17 @@ test "a question's permutations and its stabilizer hold memory until it's cancel
 }
 
 test "a finished chain holds memory until its group is released" {
-  description = "300 {known.cycle(1, 300)}"
-  var session = session_with([description], Quota { memory: 300_000 })
+  var session = session_with([cyclic_300], Quota { memory: 300_000 })
   expect session.say("1 size g1") + session.settle() == ["1 ok 300"]
-  expect session.say("2 group {description}") + session.say("3 size g2") + session.settle()
+  expect session.say("2 group {cyclic_300}") + session.say("3 size g2") + session.settle()
     == ["2 ok g2", "3 {out_of_memory}"]
-  expect session.say("4 release g1") + session.say("5 group {description}") == ["4 ok", "5 ok g3"]
+  expect session.say("4 release g1") + session.say("5 group {cyclic_300}") == ["4 ok", "5 ok g3"]
   expect session.say("6 size g3") + session.settle() == ["6 ok 300"]
 }
 
 test "a question that's asked and then canceled doesn't cost its group the chain" {
   line = each("stabilizer g1 1", "subgroup g1{" ()".repeat(300)}")
-  var session = session_with(["300 {known.cycle(1, 300)}"], Quota { memory: 300_000 })
+  var session = session_with([cyclic_300], Quota { memory: 300_000 })
   var lines = session.say("1 size g1") + session.say("2 {line}")
   for _ in 0..40 { lines.append(session.work(10_000).map(reply_text)) }
   lines.append(session.say("cancel 2") + session.settle())
@@ -343,8 +343,7 @@ fn Session.meddle(edit self, handle: Str, steps: [Meddling]) -> List<Text> {
 test "a chain that fits is finished, whatever is asked or canceled meanwhile" (
   steps: List<Meddling>,
 ) {
-  description = "300 {known.cycle(1, 300)}"
-  var session = session_with([description, description], Quota { memory: 460_000 })
+  var session = session_with([cyclic_300, cyclic_300], Quota { memory: 460_000 })
   expect session.say("1 size g1") + session.say("2 size g2") == []
   expect session.say("3 release g2") == ["3 ok"]
   lines = session.meddle("g1", steps) + session.settle()
@@ -354,10 +353,9 @@ test "a chain that fits is finished, whatever is asked or canceled meanwhile" (
 
 test "a released group that's still waited for gives way to a held chain that fits without it" {
   line = each("size g2", "contains g2 ()", "elements g2 0", "subgroup g2")
-  description = "300 {known.cycle(1, 300)}"
-  var session = session_with([description], Quota { memory: 250_000 })
+  var session = session_with([cyclic_300], Quota { memory: 250_000 })
   session.pause_at("g1", 150_000)
-  expect session.say("1 size g1") + session.say("0 group {description}") == ["0 ok g2"]
+  expect session.say("1 size g1") + session.say("0 group {cyclic_300}") == ["0 ok g2"]
   expect session.say("2 {line}") + session.say("3 release g2") == ["3 ok"]
   expect session.settle() == ["2 {out_of_memory}", "1 ok 300"]
 }
@@ -624,9 +622,7 @@ test "within keeps a released group's generators, which count toward the quota, 
 
 test "a question that pays for a released group is refused before it costs another its chain" {
   line = each("within g2 g2", "normal g2 g2", "closure g2", "derived g2")
-  var session = session_with(["300 {known.cycle(1, 300)}", "290 {known.cycle(1, 290)}"], Quota {
-    memory: 250_000,
-  })
+  var session = session_with([cyclic_300, known.cyclic(290)], Quota { memory: 250_000 })
 
   expect session.say("1 size g1") + session.say("2 {line}") + session.say("3 release g2")
     == ["3 ok"]
@@ -655,8 +651,7 @@ test "normal is refused if either chain is abandoned" {
 }
 
 test "normal gives up a released group's finished chain when a build needs the room" {
-  description = "300 {known.cycle(1, 300)}"
-  var session = session_with([description, description], Quota { memory: 1 << 20 })
+  var session = session_with([cyclic_300, cyclic_300], Quota { memory: 1 << 20 })
   expect session.settle() + session.say("1 normal g1 g2") == []
   expect session.say("2 release {each("g1", "g2")}") + session.say("3 group 2 (1,2)")
     == ["2 ok", "3 ok g3"]
@@ -766,7 +761,7 @@ test "canceling a search or a comparison at any step leaves its twin the right a
 }
 
 test "work on many pairs of generators takes turns with other questions" {
-  swaps = List.filled_by(60, i => known.cycle(2 * i + 1, 2 * i + 2)).join(" ")
+  swaps = known.disjoint_swaps(60)
   var session = session_with(["120 {swaps}"])
   question = each("derived g1", "closure g1 {swaps}", "normal g1 g1", "within g1 g1")
   expect session.settle() + session.say("1 {question}") == []
@@ -784,7 +779,7 @@ test "work on many pairs of generators takes turns with other questions" {
 
 test "a question that lowers the quota of a server that's short of memory costs no chain" {
   line = each("closure g1", "subgroup g1") + " ()".repeat(each(10, 30, 100, 300))
-  var session = session_with(["300 {known.cycle(1, 300)}"], Quota { memory: 228_000 })
+  var session = session_with([cyclic_300], Quota { memory: 228_000 })
   var lines = session.say("1 size g1") + session.say("2 {line}")
   while session.has_work() {
     session.quota.spare = 285_000 - session.memory()
@@ -796,7 +791,7 @@ test "a question that lowers the quota of a server that's short of memory costs 
 
 test "a small question is answered if its chain is kept, however little the server has to spare" {
   question = each("contains g1 ()", "subgroup g1 () ()", "closure g1 ()")
-  var session = session_with(["300 {known.cycle(1, 300)}"])
+  var session = session_with([cyclic_300])
   session.pause_at("g1", 200_000)
   expect session.say("1 {question}") == []
 
@@ -1042,7 +1037,7 @@ test "the largest unfinished chain is abandoned, whether or not it's paused" {
     each((200_000, "ok 300", "abandoned ready"), (100_000, out_of_memory, "paused abandoned"))
   var session = session_with([known.symmetric(200)], Quota { memory: 300_000 })
   session.pause_at("g1", paused_memory)
-  expect session.say("1 group 300 {known.cycle(1, 300)}") == ["1 ok g2"]
+  expect session.say("1 group {cyclic_300}") == ["1 ok g2"]
   expect session.say("2 size g2") + session.settle() == ["2 {answer}"]
   expect session.statuses() == statuses
 }
@@ -1061,8 +1056,7 @@ test "a lower quota takes as many paused chains as it has to, though nothing is 
 }
 
 test "no question is refused to make room for a build that's paused" {
-  description = "300 {known.cycle(1, 300)}"
-  var session = session_with([description, description, "2 (1,2)"])
+  var session = session_with([cyclic_300, cyclic_300, "2 (1,2)"])
   session.ask_and_cancel("size g3")
   expect session.settle() + session.say("1 normal g1 g2") + session.say("2 release g1") == ["2 ok"]
   session.quota.memory = 300_000

@@ -1,10 +1,10 @@
 // What the scripts here share: starting the built server, and talking to it over real sockets.
 // PROGRAM is the server's path, and PORT is a free port.
-import big { Nat }
 import exec
 import net
 import settings
 import server/listener { Connection }
+import ./known { factorial, symmetric }
 
 pub fn check(is_true: Bool, what: Str) {
   if not is_true { panic("expected {what}") }
@@ -59,18 +59,6 @@ pub fn ask_for_handle(edit connection: Connection, question: Str) -> Text {
 
 pub fn make_group(edit connection: Connection, description: Str) -> Text {
   ask_for_handle(edit connection, "group {description}")
-}
-
-pub fn points(count: Size) -> Text { List.filled_by(count, i => "{i + 1}").join(",") }
-
-pub fn cyclic(degree: Size) -> Text { "{degree} ({points(degree)})" }
-
-pub fn symmetric(degree: Size) -> Text { "{degree} (1,2) ({points(degree)})" }
-
-pub fn factorial(n: Size) -> Text {
-  var product = Nat.from_u64(1)
-  for factor in 1..=n { product = product.mul(Nat.from_u64(u64(factor))) }
-  product.decimal()
 }
 
 pub fn check_size(edit client: Connection, degree: Size) {

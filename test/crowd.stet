@@ -1,6 +1,7 @@
 // Checks that no crowd makes the built server reset a connection, or lose a finished chain.
 import tasks
-import ./client { Guest, ask, check, cyclic, make_group, points, with_server }
+import ./client { Guest, ask, check, make_group, with_server }
+import ./known { cyclic, points }
 
 // Returns none if the server says that it's full, which it may only to a newcomer.
 fn try_connect() -> Guest? {

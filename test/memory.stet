@@ -1,9 +1,7 @@
 // Tries the built server when it's short of memory.
 import server/listener { Connection }
-import ./client {
-  ask, check, check_size, cyclic, factorial, make_group, make_paused_group, points, symmetric,
-  with_client, with_server,
-}
+import ./client { ask, check, check_size, make_group, make_paused_group, with_client, with_server }
+import ./known { cyclic, factorial, points, symmetric }
 
 // The server has less memory than one connection's quota, so it runs short first.
 fn check_memory_shortage(edit client: Connection) {

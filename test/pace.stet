@@ -1,10 +1,8 @@
 // Checks that easy questions and a build share a connection of the built server. The bounds leave
 // room for a busy machine, and main.tests has tighter ones.
-import random
 import server/listener { Connection }
-import ./client {
-  ask, check, factorial, make_group, points, receive, release, symmetric, with_client, with_server,
-}
+import ./client { ask, check, make_group, receive, release, with_client, with_server }
+import ./known { disjoint_swaps, factorial, mathieu_11, points, scrambled, symmetric }
 
 fn time_of<E>(work: fn() fails E) -> Duration {
   start = Clock.monotonic()
@@ -12,18 +10,8 @@ fn time_of<E>(work: fn() fails E) -> Duration {
   Clock.monotonic() - start
 }
 
-fn scrambled(degree: Size) -> Text {
-  var rng = random.new(1), cycle = List.filled_by(degree, i => "{i + 1}"), text = "{degree}"
-  for _ in 0..2 {
-    rng.shuffle(edit cycle)
-    text.add(" ({cycle.join(",")})")
-  }
-
-  text
-}
-
 fn make_mathieu_group(edit client: Connection) -> Text {
-  group = make_group(edit client, "11 ({points(11)}) (3,7,11,8)(4,10,5,6)")
+  group = make_group(edit client, mathieu_11)
   check(ask(edit client, "1 size {group}") == "1 ok 7920", "M11's size")
   group
 }
@@ -128,9 +116,8 @@ fn check_share_of_build(edit client: Connection) {
 }
 
 fn main() {
-  swaps = "2000 {List.filled_by(1000, i => "({2 * i + 1},{2 * i + 2})").join(" ")}"
   with_server("2G", cores: "1", () => with_client(client => {
-    for rival in [symmetric(400), scrambled(400), swaps] {
+    for rival in [symmetric(400), scrambled(400), "2000 {disjoint_swaps(1000)}"] {
       for errand in Errand.all { check_errand(edit client, errand, rival) }
     }
 

@@ -1,6 +1,7 @@
 // Checks that when clients outgrow the built server at the same moment, as many as fit keep their
 // chains.
-import ./client { Guest, ask, check, cyclic, points, receive, with_server }
+import ./client { Guest, ask, check, receive, with_server }
+import ./known { cyclic, points }
 
 const runs = 20
 

@@ -4,9 +4,10 @@ import exec
 import tasks
 import server/listener { Connection }
 import ./client {
-  ask, ask_for_handle, check, check_size, factorial, make_group, points, receive, start_server,
-  symmetric, with_client, with_server,
+  ask, ask_for_handle, check, check_size, make_group, receive, start_server, with_client,
+  with_server,
 }
+import ./known { factorial, points, symmetric }
 
 // The first chain would take minutes, so everything here happens while it's being built.
 fn check_long_build(edit client: Connection) {

@@ -2,9 +2,10 @@
 import tasks
 import server/listener { Connection }
 import ./client {
-  ask, check, cyclic, factorial, make_group, make_paused_group, next_handle, points, receive,
-  release, symmetric, with_client, with_server,
+  ask, check, make_group, make_paused_group, next_handle, receive, release, with_client,
+  with_server,
 }
+import ./known { cyclic, factorial, points, symmetric }
 
 fn check_stabilizer_ended(edit client: Connection, reply: Str) {
   if reply.strip_prefix("3 ok ") is some(handle) { return release(edit client, handle) }

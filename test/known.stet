@@ -1,11 +1,17 @@
 // Well-known groups, written as a `group` question takes them: the degree, and then the generators.
+// The scripts here and the tests in src/ both use them.
 import big { Nat }
 import random
+
+// Returns the points `1..=count`, as an orbit is written.
+pub fn points(count: Size) -> Text { List.filled_by(count, i => "{i + 1}").join(",") }
 
 // Returns the cycle through the points `first..=last`.
 pub fn cycle(first: Int, last: Int) -> Text {
   "({List.filled_by(last - first + 1, i => "{first + i}").join(",")})"
 }
+
+pub fn cyclic(degree: Int) -> Text { "{degree} {cycle(1, degree)}" }
 
 pub fn symmetric(degree: Int) -> Text { "{degree} (1,2) {cycle(1, degree)}" }
 
@@ -49,10 +55,10 @@ pub fn disjoint_swaps(count: Size) -> Text {
 
 // Two random cycles through all of the points, which make a group that's slow to build.
 pub fn scrambled(degree: Size) -> Text {
-  var rng = random.new(1), points = List.filled_by(degree, i => "{i + 1}"), text = "{degree}"
+  var rng = random.new(1), order = List.filled_by(degree, i => "{i + 1}"), text = "{degree}"
   for _ in 0..2 {
-    rng.shuffle(edit points)
-    text.add(" ({points.join(",")})")
+    rng.shuffle(edit order)
+    text.add(" ({order.join(",")})")
   }
 
   text
@@ -78,7 +84,7 @@ pub fn Shape.description(self) -> Text { "{20 * @scale + @fixed_points} {@genera
 // Returns a build that outlasts any drawn work, and is cheap or costly at each step.
 pub fn endless_rival(kind: Family) -> Text {
   match kind {
-    :cyclic => "10000 {cycle(1, 10_000)}"
+    :cyclic => cyclic(10_000)
     :symmetric => scrambled(400)
     :neighbor_swaps => "900 {List.filled_by(899, i => cycle(i + 1, i + 2)).join(" ")}"
     :disjoint_swaps => "2000 {disjoint_swaps(1000)}"
