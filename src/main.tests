@@ -24,7 +24,7 @@ fn with_server(scenario: fn()) {
 }
 
 // Sends text on the named connection, which stays open, and returns what arrives within a second.
-fn send(connection: Str, text: Str) -> Text {
+fn send(connection: Str, text: [u8]) -> Text {
   write_bytes(connection, text, 1s).bytes().utf8_lossy()
 }
 
@@ -274,6 +274,28 @@ test "a mistake in a question is explained, and the connection stays open" {
       3 error bad-request unknown question, or the wrong number of arguments
 
       """
+  })
+}
+
+test "a bare number, a capital or a byte that isn't text is a mistake like any other" {
+  with_server(() => {
+    group = make_group("a", known.mathieu_11)
+    expect send("a", "1\n").starts_with("1 error bad-request ")
+    expect send("a", "2 SIZE {group}\n").starts_with("2 error bad-request ")
+    stray: [u8; 1] = [0xFF]
+    expect send("a", concat(["3 size ", stray, "\n"])).starts_with("3 error unknown-handle ")
+    expect send("a", concat(["4 contains {group} (1,", stray, ")\n"]))
+      .starts_with("4 error bad-request ")
+    expect send("a", "5 size {group}\n") == "5 ok 7920\n"
+  })
+}
+
+test "numbers may have leading zeros, which the replies leave out" {
+  with_server(() => {
+    group = next_handle("a")
+    expect send("a", "007 group 03 (01,002)\n") == "7 ok {group}\n"
+    expect send("a", "08 generators {group}\n") == "8 ok (1,2)\n"
+    expect send("a", "9 orbit {group} 02\n") == "9 ok 1,2\n"
   })
 }
 

@@ -276,6 +276,14 @@ test "a connection may have 1,000 groups and 1,000 open questions" {
     == ["0 error too-many-questions finish or cancel one first"]
 }
 
+test "a stabilizer counts as one of the 1,000 groups until it's canceled" {
+  var session = session_with(List.filled(998, "1"))
+  expect session.say("0 group {known.symmetric(400)}") == ["0 ok g999"]
+  expect session.say("1 stabilizer g999 1") == []
+  expect session.say("2 group 1") == ["2 error too-many-groups release one first"]
+  expect session.say("cancel 1") + session.say("3 group 1") == ["1 canceled", "3 ok g1001"]
+}
+
 test "a question's permutations and its stabilizer hold memory until it's canceled" {
   line = each("subgroup g1{" ()".repeat(3)}", "stabilizer g1 1")
   var session = session_with(["10000 (1,2)"], Quota { memory: 120_000 })
@@ -708,6 +716,15 @@ test "S4's derived series ends at the trivial group, and each step gives a new h
   expect session.answer_to("orbits g4") == "1 2 3 4"
   expect session.say("2 elements g3 9").sorted().map(line => line.trim_prefix("2 element "))
     == ["()", "(1,2)(3,4)", "(1,3)(2,4)", "(1,4)(2,3)", "2 ok 4"]
+}
+
+test "the group on one point has a derived subgroup, which answers like any other" {
+  var session = session_with(["1"])
+  expect session.answer_to("derived g1") == "g2"
+  expect session.answer_to("size g2") == "1" and session.answer_to("orbits g2") == "1"
+  expect session.answer_to("normal g2 g1") == "true" and session.answer_to("within g1 g2") == "true"
+  expect session.say("1 elements g2 0") + session.settle() == []
+  expect session.say("credit 1 1") + session.settle() == ["1 element ()", "1 ok 1"]
 }
 
 test "a derived subgroup has more than its generators' commutators make" {

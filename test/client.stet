@@ -12,10 +12,15 @@ pub fn check(is_true: Bool, what: Str) {
 
 fn port() -> net.Port { settings.port("PORT") else panic("PORT isn't set") }
 
+pub fn address() -> Text { "127.0.0.1:{port()}" }
+
+pub fn server_command(arguments: [Text]) -> exec.Command {
+  exec.any_program(Env.get("PROGRAM") else panic("PROGRAM isn't set"), arguments)
+}
+
 // Use `with_server`, unless it matters how the server ends.
 pub fn start_server(memory: Setting, cores: Setting? = none) -> exec.Child {
-  program = Env.get("PROGRAM") else panic("PROGRAM isn't set")
-  command = exec.any_program(program, ["--listen", "127.0.0.1:{port()}"])
+  command = server_command(["--listen", address()])
   var variables: List<exec.EnvVar> = [exec.EnvVar { name: "STET_MEMORY", value: memory }]
   if cores is some(value) { variables.push(exec.EnvVar { name: "STET_CORES", value }) }
   start = exec.Start { output: :pipe, error: :inherit, settings: variables }

@@ -1,12 +1,19 @@
 // Tries the built server when it's short of memory.
 import server/listener { Connection }
-import ./client { ask, check, check_size, make_group, make_paused_group, with_client, with_server }
+import ./client {
+  ask, ask_for_handle, check, check_size, make_group, make_paused_group, release, with_client,
+  with_server,
+}
 import ./known { cyclic, factorial, points, symmetric }
+
+fn is_refused(edit client: Connection, question: Str) -> Bool {
+  ask(edit client, "1 {question}").starts_with("1 error out-of-memory ")
+}
 
 // The server has less memory than one connection's quota, so it runs short first.
 fn check_memory_shortage(edit client: Connection) {
   huge = make_group(edit client, symmetric(10_000))
-  check(ask(edit client, "1 size {huge}").starts_with("1 error out-of-memory "), "a refusal")
+  check(is_refused(edit client, "size {huge}"), "a refusal")
   check_size(edit client, 50)
 }
 
@@ -44,14 +51,33 @@ fn check_whole_quota(edit client: Connection) {
   }
 
   extra = make_group(edit client, cyclic(10_000))
-  check(ask(edit client, "2 size {extra}").starts_with("2 error out-of-memory "), "a refusal")
+  check(is_refused(edit client, "size {extra}"), "a refusal")
   for group in groups {
     check(ask(edit client, "3 status {group}") == "3 ok ready", "the others to be kept")
   }
+}
+
+// A stabilizer has a build of its own, which fits once the other chains have been released.
+fn check_abandoned_group(edit client: Connection) {
+  fitting = List.filled_by(2, _ => {
+    group = make_group(edit client, cyclic(10_000))
+    check(ask(edit client, "1 size {group}") == "1 ok 10000", "a chain that fits to be finished")
+    group
+  })
+
+  third = make_group(edit client, cyclic(10_000))
+  check(is_refused(edit client, "size {third}"), "the third chain not to fit")
+  for group in fitting { release(edit client, group) }
+  check(is_refused(edit client, "size {third}"), "no size from an abandoned chain")
+  check(is_refused(edit client, "derived {third}"), "no derived subgroup from an abandoned chain")
+  stabilizer = ask_for_handle(edit client, "stabilizer {third} 1")
+  check(ask(edit client, "2 size {stabilizer}") == "2 ok 1", "only the identity to fix a point")
+  check(ask(edit client, "3 status {third}") == "3 ok abandoned", "the chain to stay abandoned")
 }
 
 fn main() {
   with_server("400M", () => with_client(check_bystander))
   with_server("400M", () => with_client(check_silent_pause))
   with_server("2G", () => with_client(check_whole_quota))
+  with_server("2G", () => with_client(check_abandoned_group))
 }

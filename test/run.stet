@@ -4,10 +4,10 @@ import exec
 import tasks
 import server/listener { Connection }
 import ./client {
-  ask, ask_for_handle, check, check_size, make_group, receive, start_server, with_client,
-  with_server,
+  address, ask, ask_for_handle, check, check_size, make_group, receive, server_command,
+  start_server, with_client, with_server,
 }
-import ./known { factorial, points, symmetric }
+import ./known { factorial, mathieu_11, points, symmetric }
 
 // The first chain would take minutes, so everything here happens while it's being built.
 fn check_long_build(edit client: Connection) {
@@ -88,6 +88,13 @@ fn check_largest_requests(edit client: Connection) {
   check(ask(edit client, too_long).starts_with("* closing a line "), "a limit on a line's size")
 }
 
+fn check_longest_line(edit client: Connection) {
+  group = make_group(edit client, mathieu_11)
+  longest = "1 size {group}".pad_end(4 << 20)
+  check(ask(edit client, longest) == "1 ok 7920", "a line of just 4 MiB to be answered")
+  check(ask(edit client, "2 size {group}") == "2 ok 7920", "the next line to be answered too")
+}
+
 fn check_largest_subgroups(edit client: Connection) {
   cycle = "({points(10_000)})"
   perms = "{" {cycle}".repeat(80)}{" ()".repeat(920)}"
@@ -122,6 +129,16 @@ fn check_many_generators(edit client: Connection) {
   }
 }
 
+fn check_failed_starts(edit client: Connection) {
+  check(exit_code([]) == 2, "--listen to be required")
+  check(exit_code(["--listen", "nonsense"]) == 2, "a bad address to be refused")
+  check(exit_code(["--listen", address()]) == 1, "a port that's in use to be refused")
+  check_size(edit client, 5)
+  with_client(newcomer => check_size(edit newcomer, 5))
+}
+
+fn exit_code(arguments: [Text]) -> Int { exec.run(server_command(arguments), timeout: 30s).code() }
+
 fn check_shutdown_during_build() {
   server = start_server("2G")
   with_client(client => {
@@ -137,6 +154,8 @@ fn check_shutdown_during_build() {
 fn main() {
   check_prompt_reply()
   with_server("2G", () => {
+    with_client(check_failed_starts)
+    with_client(check_longest_line)
     with_client(check_hanging_up)
     with_client(check_long_listing)
     with_client(check_largest_requests)
