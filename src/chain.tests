@@ -43,7 +43,7 @@ test "a chain has just the generators' products, however the work is sliced" (
   effort: u8,
 ) {
   generators = drawn.map(swaps => Frozen.of(perm_of(swaps)))
-  elements = plain.closure(small_degree, generators.map(perm => perm.images))
+  elements = plain.all_products(small_degree, generators.map(perm => perm.images))
   chain = run_to_end(Builder.new(small_degree, generators), effort)
   expect chain.size().decimal() == "{elements.size}"
   for perm in plain.every_perm() { expect is_member(chain, perm) == elements.has(perm.images) }
@@ -60,12 +60,12 @@ test "a chain that starts at some points has their stabilizer below them" (
   points: List<plain.SmallPoint>,
 ) {
   generators = drawn.map(swaps => Frozen.of(perm_of(swaps)))
-  elements = plain.closure(small_degree, generators.map(perm => perm.images))
+  elements = plain.all_products(small_degree, generators.map(perm => perm.images))
   expected = Set.of(elements.keys().filter(images => points.all(x => images[x] == x)))
 
   var chain = run_to_end(Builder.starting_at(points.map(x => Point(x)), small_degree, generators))
   chain.drop_leading_levels()
   expect chain.size().decimal() == "{expected.size}"
   for perm in plain.every_perm() { expect is_member(chain, perm) == expected.has(perm.images) }
-  expect plain.closure(small_degree, chain.generators.map(perm => perm.images)) == expected
+  expect plain.all_products(small_degree, chain.generators.map(perm => perm.images)) == expected
 }

@@ -202,7 +202,8 @@ pub fn Group.resume_build(edit self) {
   }
 }
 
-// Frees an unfinished chain. The group then answers only questions about orbits.
+// Frees an unfinished chain for good. The group keeps its generators and orbits, so it still serves
+// any question that doesn't need this chain, such as a stabilizer, which builds its own.
 pub fn Group.abandon_build(edit self) {
   claim @continues(old self)
 

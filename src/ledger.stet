@@ -4,7 +4,7 @@
 // a question, and would still show a question that has ended, so that's only a last resort.
 import tasks
 import ./gauge { Gauge, Sample }
-import ./memory { add_memory }
+import ./memory { add_memory, in_range }
 import ./session { Session, Usage, max_memory, squeeze }
 
 // Set aside for each connection's short lines, its replies and its list of open questions, none of
@@ -41,9 +41,7 @@ fn Accounts.budget(self) -> i128 { @limit / 5 * 3 - i128(@usages.size) * connect
 // connection that asks for any more, with all of its groups.
 fn Accounts.ceiling(self) -> i128 { @limit / 8 * 5 - i128(@usages.size) * connection_memory }
 
-fn Accounts.counted(self) -> Int {
-  @groups.checked_add(@questions) else panic("no machine holds 2^63 bytes")
-}
+fn Accounts.counted(self) -> Int { in_range(@groups.checked_add(@questions)) }
 
 fn Accounts.spare(self) -> i128 {
   min(@budget() - @counted(), @ceiling() - @gauge.estimate(@counted())) - @loans
@@ -78,7 +76,7 @@ pub fn Accounts.lend(edit self, number: Int, bytes: Size, sample: Sample) -> Sha
   @measure(sample)
   share = @share(number)
   if 0 < bytes <= share.spare and @usages.get(number) is some(usage) {
-    loans = Size.of(usage.loans + bytes) else panic("no machine holds 2^56 bytes")
+    loans = in_range(Size.of(usage.loans + bytes))
     @put(number, Usage { ..usage, loans })
   }
 
@@ -148,7 +146,7 @@ pub fn Accounts.share(self, number: Int) -> Share {
   held = @usages.get(number)?.groups else 0
   room = @budget() - (i128(@groups) - held)
   memory = if @gauge.is_stuck { 0 } else { allowance(room) }
-  spare = Int.of(@spare()) else panic("no machine holds 2^63 bytes")
+  spare = in_range(Int.of(@spare()))
   if held <= memory { return Share { memory, spare, reprieve: 0 } }
 
   // Only a sample can tell whether a chain that goes first frees enough for a stuck process.

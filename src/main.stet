@@ -13,6 +13,7 @@ import runtime
 import tasks
 import server/listener
 import ./ledger { Accounts, Ledger }
+import ./memory { in_range }
 import ./pace { LineCount, Traffic }
 import ./talk
 
@@ -25,7 +26,7 @@ fn main() {
   Options { listen: address } = cli.read<Options>("permgroups")
 
   memory_limit = runtime.read(:memory_limit) else Size.max_items()
-  serve(address, Size.of(memory_limit) else panic("no machine holds 2^56 bytes"))
+  serve(address, in_range(Size.of(memory_limit)))
 }
 
 // The cores share nothing but the ledger, so each can serve its own connections.

@@ -13,6 +13,7 @@ pub fn block_memory(bytes: u16) -> u32 {
 // About how many bytes one permutation takes, with its place in a list.
 pub fn perm_memory(degree: Degree) -> Int { Int(block_memory(u16(2 * degree))) + 64 }
 
-pub fn add_memory(edit total: Int, bytes: Int) {
-  total = total.checked_add(bytes) else panic("no machine holds 2^63 bytes")
-}
+// Unwraps a count of bytes that's none if it has gone out of range, as only a bug could make it.
+pub fn in_range<T: Plain>(bytes: T?) -> T { bytes else panic("no machine holds so many bytes") }
+
+pub fn add_memory(edit total: Int, bytes: Int) { total = in_range(total.checked_add(bytes)) }

@@ -107,7 +107,7 @@ fn subgroup_question(
   }
 
   match verb {
-    :subgroup => (line, :handle(plain.closure(small_degree, perms)))
+    :subgroup => (line, :handle(plain.all_products(small_degree, perms)))
     :closure => (line, :handle(plain.normal_closure(perms, elements)))
   }
 }
@@ -209,7 +209,7 @@ fn Client.read_generators(edit self, handle: Text) {
   words = lines[0].words().list()
   expect words is ["9", "ok", ..]
   perms = words[2..].map(word => parse_perm(word, small_degree).images)
-  expect plain.closure(small_degree, perms) == @groups[handle]
+  expect plain.all_products(small_degree, perms) == @groups[handle]
 }
 
 fn Client.grant(edit self, id: Int, amount: Int) {
@@ -232,7 +232,7 @@ fn Client.take_step(edit self, step: Step) {
   match step {
     :group(drawn) => {
       perms = drawn.map(swaps => perm_of(swaps).images)
-      @open[9] = :handle(plain.closure(small_degree, perms))
+      @open[9] = :handle(plain.all_products(small_degree, perms))
       @send("9 group {small_degree} {perms.map(plain.cycles_text).join(" ")}")
       expect not @open.has(9)
     }

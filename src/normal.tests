@@ -8,7 +8,7 @@ fn chain_of(perms: [Perm]) -> Chain {
 }
 
 fn elements_of(chain: Chain) -> Set<Images> {
-  plain.closure(small_degree, chain.generators.map(perm => perm.images))
+  plain.all_products(small_degree, chain.generators.map(perm => perm.images))
 }
 
 fn members_at(chain: Chain, positions: [u16]) -> List<Perm> {

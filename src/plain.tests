@@ -5,7 +5,7 @@ import ./perm { Degree, Perm, Point }
 pub type Images = List<Point>
 
 // Returns every product of the generators, by multiplying until nothing new appears.
-pub fn closure(degree: Degree, generators: [Images]) -> Set<Images> {
+pub fn all_products(degree: Degree, generators: [Images]) -> Set<Images> {
   var elements: List<Images> = [List.filled_by(degree, x => Point(x))]
   var seen = Set.of(elements), at = 0
   while at < elements.size {
@@ -41,13 +41,13 @@ pub fn is_normal(inner: Set<Images>, whole: Set<Images>) -> Bool {
   whole.has_all(inner) and conjugates(inner.keys(), whole) == inner
 }
 
-// The same as `closure`, but quicker when most of the permutations are products of the others.
+// The same as `all_products`, but quicker when most of the permutations are products of the others.
 fn generated_by(perms: Set<Images>) -> Set<Images> {
-  var generators = List<Images>(), elements = closure(small_degree, [])
+  var generators = List<Images>(), elements = all_products(small_degree, [])
   for perm in perms {
     if elements.has(perm) { continue }
     generators.push(perm)
-    elements = closure(small_degree, generators)
+    elements = all_products(small_degree, generators)
   }
 
   elements

@@ -23,9 +23,20 @@ pub spec fn released_by(question: Question) -> Handle? {
   if question is :release(handle) { handle } else { none }
 }
 
+// True if each handle that the client held names just what it did, apart from one that it released.
+pub spec fn Session.keeps_groups_exactly(self, before: Session, released: Handle?) -> Bool {
+  every handle in before.held {
+    if released == handle {
+      not @held.has(handle)
+    } else {
+      identical(@named(handle), before.named(handle))
+    }
+  }
+}
+
 // True if each handle that the client held names just what it did, apart from one that it released,
 // and apart from whether its build is paused.
-pub spec fn Session.keeps_work(self, before: Session, released: Handle?) -> Bool {
+pub spec fn Session.keeps_groups_but_for_pauses(self, before: Session, released: Handle?) -> Bool {
   every handle in before.held {
     if released == handle {
       not @held.has(handle)
@@ -61,8 +72,15 @@ pub spec fn Session.has_paused_for(self, before: Session, id: Id) -> Bool {
   }
 }
 
+// True if every question but `id` is waiting for just what it was, and has been sent nothing more.
+pub spec fn Session.keeps_others_pending(self, before: Session, id: Id) -> Bool {
+  every other: Id {
+    other == id or identical(@pending(other), before.pending(other))
+  }
+}
+
 // True if every question but `id` is still open and just as it was, and so are its groups.
-pub spec fn Session.spares_others(self, before: Session, id: Id) -> Bool {
+pub spec fn Session.keeps_others_jobs_and_groups(self, before: Session, id: Id) -> Bool {
   (every question in before.open {
     question.id == id or @open.any(other => identical(other, question))
   })
@@ -71,17 +89,6 @@ pub spec fn Session.spares_others(self, before: Session, id: Id) -> Bool {
         identical(@groups.get(handle), before.groups.get(handle))
       }
     }
-}
-
-// True if each handle that the client held names just what it did, apart from one that it released.
-pub spec fn Session.keeps_handles(self, before: Session, released: Handle?) -> Bool {
-  every handle in before.held {
-    if released == handle {
-      not @held.has(handle)
-    } else {
-      identical(@named(handle), before.named(handle))
-    }
-  }
 }
 
 // True if the client has gained just the handles that `replies` give it, and never had them before.
@@ -222,12 +229,6 @@ pub spec fn Session.pending(self, id: Id) -> Pending? {
 
 pub spec fn is_about(request: Request, id: Id) -> Bool {
   request is :cancel(about) | :credit(about, _) and about == id
-}
-
-pub spec fn Session.keeps_others(self, before: Session, id: Id) -> Bool {
-  every other: Id {
-    other == id or identical(@pending(other), before.pending(other))
-  }
 }
 
 // True if a new question has had its first turn, or else there was no room for it.

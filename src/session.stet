@@ -12,7 +12,7 @@ import ./group { Group, Status }
 import ./job { Ending, Job, Turn }
 import ./listing { Credit, Listing }
 import ./members { Members }
-import ./memory { add_memory, perm_memory }
+import ./memory { add_memory, in_range, perm_memory }
 import ./normal { NormalityCheck }
 import ./notation {
   NotationError, are_perms, check_perms, parse_perm, parse_perms, parse_point, parse_points,
@@ -106,9 +106,9 @@ pub fn Session.receive(edit self, request: Request) -> List<Reply> {
   // No request changes the group that a handle names, or loses any of the work on its chain, except
   // to release that handle.
   claim if request is :ask(id, question) and (old self).accepts(request, id) {
-    @keeps_work(old self, released_by(question))
+    @keeps_groups_but_for_pauses(old self, released_by(question))
   } else {
-    @keeps_work(old self, none)
+    @keeps_groups_but_for_pauses(old self, none)
   }
 
   // Only a cancel pauses a build, and only a question that's left waiting for it resumes it.
@@ -159,7 +159,9 @@ pub fn Session.receive(edit self, request: Request) -> List<Reply> {
   }
 
   // A cancel leaves every other question as it was, along with its groups.
-  claim if request is :cancel(id) { @held == old @held and @spares_others(old self, id) }
+  claim if request is :cancel(id) {
+    @held == old @held and @keeps_others_jobs_and_groups(old self, id)
+  }
 
   // A question about orbits or generators is answered at once.
   claim if request is :ask(id, :orbit(_, _) | :orbits(_) | :generators(_))
@@ -190,8 +192,9 @@ fn Session.position_of(self, id: Id) -> Int? { @open.find_where(question => ques
 
 fn Session.ask(edit self, id: Id, question: Question) -> List<Reply> {
   proved require every other in @open { other.id != id }
-  claim @has_responded(old self, id, question, result) and @keeps_others(old self, id)
-  claim @keeps_work(old self, released_by(question)) and @has_given(old self, result)
+  claim @has_responded(old self, id, question, result) and @keeps_others_pending(old self, id)
+  claim @keeps_groups_but_for_pauses(old self, released_by(question))
+    and @has_given(old self, result)
   claim @has_resumed_for(old self, id)
   claim @has_taken_on(old self, id, result)
   claim @abandons_nothing(old self)
@@ -224,8 +227,8 @@ fn Session.admit(edit self, take question: OpenQuestion) -> List<Reply> {
   proved require @can_open(question)
   proved require if question.job is :within(inner, _, _) { @held.has(inner) }
   claim @has_admitted(old self, (old question).id, (old question).pending, result)
-  claim @keeps_others(old self, (old question).id)
-  claim @keeps_work(old self, none) and @has_given(old self, result)
+  claim @keeps_others_pending(old self, (old question).id)
+  claim @keeps_groups_but_for_pauses(old self, none) and @has_given(old self, result)
   claim @has_resumed_for(old self, (old question).id)
   claim @has_taken_on(old self, (old question).id, result)
   claim @abandons_nothing(old self)
@@ -251,7 +254,7 @@ fn Session.admit(edit self, take question: OpenQuestion) -> List<Reply> {
 
 // Answers a question that needs no chain, and works out the job of one that does.
 fn Session.begin(edit self, question: Question) -> Outcome {
-  claim @abandons_nothing(old self) and @keeps_handles(old self, released_by(question))
+  claim @abandons_nothing(old self) and @keeps_groups_exactly(old self, released_by(question))
   claim if succeeds and result is :opened(handle, job) {
     pending = @pending_for(question, handle, job, @groups[handle])
     (old self).means(question, pending) and @is_set_for(old self, pending)
@@ -351,11 +354,11 @@ pub fn Session.memory_for(self, request: Request) -> Size {
 }
 
 fn perms_memory(texts: [Text], degree: Degree) -> Size {
-  Size.of(texts.size * perm_memory(degree)) else panic("no machine holds 2^56 bytes")
+  in_range(Size.of(texts.size * perm_memory(degree)))
 }
 
 fn Session.add_group(edit self, take group: Group) -> Handle {
-  claim if succeeds { @is_spare(result) and not (old @groups).has(result) }
+  claim if succeeds { @is_out_of_reach(result) and not (old @groups).has(result) }
 
   if @groups.size >= @quota.groups { fail Refusal.too_many_groups }
   if not @has_room_for(group.memory) { fail Refusal.out_of_memory }
@@ -366,7 +369,7 @@ fn Session.add_group(edit self, take group: Group) -> Handle {
 }
 
 fn Session.hand_over(edit self, take handle: Handle) -> Answer {
-  proved require @is_spare(handle)
+  proved require @is_out_of_reach(handle)
 
   @held.add(handle)
   @given = proof_only(@given.with_key(handle))
@@ -382,8 +385,8 @@ fn Session.is_needed(self, handle: Str) -> Bool { @open.any(question => question
 
 // The answer may already be on its way, so it's no mistake to cancel a question that isn't open.
 fn Session.cancel(edit self, id: Id) -> List<Reply> {
-  claim @has_paused_for(old self, id) and @keeps_work(old self, none)
-  claim @spares_others(old self, id) and @keeps_others(old self, id)
+  claim @has_paused_for(old self, id) and @keeps_groups_but_for_pauses(old self, none)
+  claim @keeps_others_jobs_and_groups(old self, id) and @keeps_others_pending(old self, id)
   claim @abandons_nothing(old self)
 
   position = @position_of(id) else return []
@@ -404,7 +407,7 @@ fn Session.pause_if_unneeded(edit self, handle: Str) {
 
 // Like a cancel, credit may cross its listing's last line.
 fn Session.grant(edit self, id: Id, credit: Credit) -> List<Reply> {
-  claim @has_granted(old self, id, credit, result) and @keeps_others(old self, id)
+  claim @has_granted(old self, id, credit, result) and @keeps_others_pending(old self, id)
 
   edit question = @open.first_where(each => each.id == id) else return []
   if edit question.job is :elements(listing) {
@@ -461,7 +464,7 @@ pub fn Session.work(edit self, effort: Size, turnaround: Size = 0) -> List<Reply
   claim (result.is_empty() and identical(@open, old @open)) or any question in old @open {
     (old self).pending(question.id) is some(pending)
       and @has_served(old self, question.id, pending, result)
-      and @keeps_others(old self, question.id)
+      and @keeps_others_pending(old self, question.id)
   }
 
   // Each handle goes on naming the same group, and a finished chain stays as it is. So does a
@@ -511,8 +514,8 @@ fn Session.serve_or_refuse(
   proved require has_no_pause(question, @groups)
   proved require not is_burden or may_hold_memory(question, @held)
   claim @has_served(old self, (old question).id, (old question).pending, result)
-  claim @keeps_others(old self, (old question).id)
-  claim @keeps_handles(old self, none) and @has_given(old self, result)
+  claim @keeps_others_pending(old self, (old question).id)
+  claim @keeps_groups_exactly(old self, none) and @has_given(old self, result)
   claim @has_taken_on(old self, (old question).id, result)
   claim @abandons_nothing(old self)
 
@@ -578,9 +581,9 @@ fn Session.has_room_for(self, bytes: Int) -> Bool {
 }
 
 pub fn Session.usage(self) -> Usage {
-  groups = Size.of(@client_memory()) else panic("no machine holds 2^56 bytes")
-  questions = Size.of(i128(@memory()) - groups) else panic("no machine holds 2^56 bytes")
-  unfinished = Size.of(@unfinished_memory()) else panic("no machine holds 2^56 bytes")
+  groups = in_range(Size.of(@client_memory()))
+  questions = in_range(Size.of(i128(@memory()) - groups))
+  unfinished = in_range(Size.of(@unfinished_memory()))
   Usage { groups, unfinished, questions }
 }
 
@@ -750,8 +753,8 @@ fn Session.give_turn(edit self, take question: OpenQuestion, effort: Size) -> Li
   proved require @can_open(question)
   proved require has_no_pause(question, @groups) or @chain_status(question) is :abandoned
   claim @has_served(old self, (old question).id, (old question).pending, result)
-  claim @keeps_others(old self, (old question).id)
-  claim @keeps_handles(old self, none) and @has_given(old self, result)
+  claim @keeps_others_pending(old self, (old question).id)
+  claim @keeps_groups_exactly(old self, none) and @has_given(old self, result)
   claim @has_taken_on(old self, (old question).id, result)
   claim @abandons_nothing(old self)
 
@@ -804,7 +807,7 @@ fn Session.finish(edit self, question: OpenQuestion, take ending: Ending) -> Rep
     and id == question.id
     and @has_ended(old self, question.pending, answer)
   claim identical(@open, old @open)
-  claim @keeps_handles(old self, none) and @has_given(old self, [result])
+  claim @keeps_groups_exactly(old self, none) and @has_given(old self, [result])
   claim @abandons_nothing(old self)
 
   answer = @conclude(question.handle, ending) catch refusal { :refused(refusal) }

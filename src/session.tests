@@ -794,7 +794,7 @@ test "work on many pairs of generators takes turns with other questions" {
   expect slices >= if question.starts_with("within") { 60 } else { 60 * 59 / 2 }
 }
 
-test "a question that lowers the quota of a server that's short of memory costs no chain" {
+test "a question that takes what the server has to spare costs no chain" {
   line = each("closure g1", "subgroup g1") + " ()".repeat(each(10, 30, 100, 300))
   var session = session_with([cyclic_300], Quota { memory: 228_000 })
   var lines = session.say("1 size g1") + session.say("2 {line}")

@@ -110,7 +110,7 @@ fn check_largest_subgroups(edit client: Connection) {
   check(ask(edit client, "4 normal {closure} {cyclic}") == "4 ok true", "a closure to be normal")
 }
 
-// Each line is followed by one slice of work, and each long question takes dozens of those.
+// A long question takes dozens of slices of work, and the lines behind it are worth only a few.
 fn check_many_generators(edit client: Connection) {
   swaps = List.filled_by(1000, i => "({i % 400 + 1},{i % 400 + 401})").join(" ")
   group = make_group(edit client, "800 {swaps}")

@@ -6,7 +6,7 @@ spec fn is_unknown(handle: Str, groups: Map<Handle, Group>, given: SpecSet<Handl
 }
 
 // True of a group that neither the client nor any open question can reach.
-spec fn Session.is_spare(self, handle: Handle) -> Bool {
+spec fn Session.is_out_of_reach(self, handle: Handle) -> Bool {
   @groups.has(handle) and not @given.has(handle) and every other in @open { other.handle != handle }
 }
 
@@ -152,7 +152,7 @@ spec fn Session.can_conclude(self, handle: Handle, ending: Ending) -> Bool {
     :answer(answer) => answer is not :handle(_)
     :make_closure(_) => true
     :make_subgroup(generators) => every perm in generators { perm.images.size == group.degree }
-    :make_stabilizer => @is_spare(handle) and group.status() is :ready
+    :make_stabilizer => @is_out_of_reach(handle) and group.status() is :ready
   }
 }
 
