@@ -4,7 +4,7 @@
 // A chain's build belongs to its group, and not to any question. Questions only read the chain,
 // though a cancel pauses a build that no other question waits for, until the next one that does.
 // The terms that the claims use are defined in promises.stet.
-part session/work, session/room, promises, proofs/session
+part session/work, session/pausing, session/room, promises, proofs/session
 
 import ./chain { lists_members }
 import ./effort { Effort }
@@ -358,28 +358,6 @@ fn Session.drop_if_unused(edit self, handle: Str) {
 
 fn Session.is_needed(self, handle: Str) -> Bool { @open.any(question => question.needs(handle)) }
 
-// The answer may already be on its way, so it's no mistake to cancel a question that isn't open.
-fn Session.cancel(edit self, id: Id) -> List<Reply> {
-  claim @has_paused_for(old self, id) and @keeps_groups_but_for_pauses(old self, none)
-  claim @keeps_others_jobs_and_groups(old self, id) and @keeps_others_pending(old self, id)
-  claim @abandons_nothing(old self)
-
-  position = @position_of(id) else return []
-  proof needs_what_it_waits_for(self)
-  prove identical(@pending(id), some(@open[position].pending))
-  question = @open.remove(position)
-  @pause_if_unneeded(question.handle)
-  @pause_if_unneeded(question.inner_handle())
-  [@close(question, :canceled)]
-}
-
-// Pausing a build that another question is waiting for would leave that one with no answer.
-fn Session.pause_if_unneeded(edit self, handle: Str) {
-  proved require @groups.has(handle)
-
-  if not @is_needed(handle) { @groups[handle].pause_build() }
-}
-
 // Like a cancel, credit may cross its listing's last line.
 fn Session.grant(edit self, id: Id, credit: Credit) -> List<Reply> {
   claim @has_granted(old self, id, credit, result) and @keeps_others_pending(old self, id)
@@ -405,8 +383,4 @@ fn Session.close(edit self, question: OpenQuestion, take answer: Answer) -> Repl
   @drop_if_unused(question.handle)
   if question.job is :normal(inner, _) { @drop_if_unused(inner) }
   :answer(question.id, answer)
-}
-
-pub fn Session.has_paused_build(self) -> Bool {
-  @groups.any((_, group) => group.status() is :paused)
 }

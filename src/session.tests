@@ -1,5 +1,6 @@
+// The helpers here are shared with the tests of the session's parts, in session/.
 import /test/known
-import ./protocol { out_of_memory, parse_request, reply_text }
+import ./protocol { parse_request, reply_text }
 
 // Passes one line to the session, and returns the lines that it replies with at once.
 fn Session.say(edit self, line: Str) -> List<Text> {
@@ -20,6 +21,20 @@ fn Session.answer_to(edit self, question: Str) -> Text {
   (lines[0].strip_prefix("0 ok") else panic("{question} got {lines[0]}")).trim()
 }
 
+// Returns the status of each group that's held, without letting the session work.
+fn Session.statuses(edit self) -> Text {
+  var statuses = List<Text>()
+  for handle in @held.keys().sorted() {
+    statuses.push(@say("0 status {handle}")[0].trim_prefix("0 ok "))
+  }
+
+  statuses.join(" ")
+}
+
+fn Session.ask_and_cancel(edit self, question: Str) {
+  expect @say("0 {question}") + @say("cancel 0") == ["0 canceled"]
+}
+
 // Returns a session that has made these groups, as g1, g2 and so on, and hasn't worked on them yet.
 fn session_with(descriptions: [Str], quota: Quota = Quota {}) -> Session {
   var session = Session.new("g", quota)
@@ -29,6 +44,12 @@ fn session_with(descriptions: [Str], quota: Quota = Quota {}) -> Session {
 
   session
 }
+
+const klein_four = "4 (1,2)(3,4) (1,3)(2,4)"
+
+const wreath = "16 (1,2) (1,3,5,7,9,11,13,15)(2,4,6,8,10,12,14,16)"
+
+// --- Handles and questions ---
 
 test "size and membership wait for the chain, and orbits don't" {
   var session = session_with([known.mathieu_11])
@@ -70,19 +91,14 @@ test "a question that can't be answered is refused without waiting for the chain
   expect session.say("2 size g2") == ["2 error unknown-handle this connection holds no such group"]
 }
 
-test "canceling a question at any step of the build leaves the others their answers" {
-  var session = session_with([known.mathieu_11])
-  expect session.say("1 size g1") + session.say("2 size g1") + session.say("3 contains g1 ()") == []
-  for _ in 0..each(0..60) { expect session.work(0).is_empty() }
-  expect session.say("cancel 1") == ["1 canceled"]
-  expect session.settle() == ["2 ok 7920", "3 ok true"]
-}
+test "a group's generators are those that were sent, and need no chain" {
+  var session = session_with(["5 (5,4)(3,1,2) () (1,2) (2,1)", "5"])
+  expect session.say("1 generators g1") == ["1 ok (1,2,3)(4,5) () (1,2) (1,2)"]
+  expect session.say("2 generators g2") == ["2 ok"]
 
-test "a cancel that crosses its question's answer is ignored" {
-  var session = session_with(["2 (1,2)"])
-  expect session.say("1 size g1") + session.settle() == ["1 ok 2"]
-  expect session.say("cancel 1") == []
-  expect session.say("cancel one") == ["* error bad-request cancel takes a question's number"]
+  expect session.say("3 subgroup g1 (2,1) () (1,2)") + session.settle() == ["3 ok g3"]
+  expect session.say("4 generators g3") == ["4 ok (1,2) () (1,2)"]
+  expect session.say("5 generators g1") == ["5 ok (1,2,3)(4,5) () (1,2) (1,2)"]
 }
 
 test "a released group answers the questions that it has, and no new ones" {
@@ -101,6 +117,61 @@ test "a build stops once nobody can ask about its group" {
   expect session.say("cancel 1") == ["1 canceled"]
   expect not session.has_work()
 }
+
+test "no line makes a session panic" (words: List<Text>, kind: u8) {
+  starts = ["", "cancel", "credit 1", "2", "2 group", "2 group 3", "2 contains g1", "2 elements g1"]
+  var session = session_with(["3 (1,2,3)"])
+  expect session.say("1 elements g1 0") == []
+  request = parse_request("{starts[kind % starts.size]} {words.join(" ")}") else return
+  replies = session.receive(request).map(reply_text) + session.settle()
+  expect replies.all(line => not line.has('\n'))
+}
+
+// --- Limits on groups and open questions ---
+
+test "releasing a group makes room for another" {
+  var session = session_with(["2 (1,2)", "1"], Quota { groups: 2 })
+  line = each("1 group 1", "1 subgroup g1", "1 closure g1", "1 derived g1", "1 stabilizer g1 1")
+  expect session.say(line) + session.settle() == ["1 error too-many-groups release one first"]
+  expect session.say("2 release g2") == ["2 ok"]
+  expect session.say(line) + session.settle() == ["1 ok g3"]
+}
+
+test "with too many questions open, easy ones and cancels still get through" {
+  var session = session_with(["2 (1,2)"], Quota { open_questions: 1 })
+  expect session.say("1 elements g1 0") == []
+  expect session.say(
+    each(
+      "2 size g1",
+      "2 stabilizer g1 1",
+      "2 closure g1",
+      "2 derived g1",
+      "2 within g1 g1",
+      "2 normal g1 g1",
+    )
+  ) == ["2 error too-many-questions finish or cancel one first"]
+  expect session.groups.size == 1
+  expect session.say("3 orbits g1") + session.say("cancel 1") == ["3 ok 1,2", "1 canceled"]
+  expect session.say("2 size g1") + session.settle() == ["2 ok 2"]
+}
+
+test "a connection may have 1,000 groups and 1,000 open questions" {
+  var session = session_with(List.filled(1000, "1"))
+  expect session.say("0 group 1") == ["0 error too-many-groups release one first"]
+  for id in 1..=1000 { expect session.say("{id} elements g1 0") == [] }
+  expect session.settle() + session.say("0 size g1")
+    == ["0 error too-many-questions finish or cancel one first"]
+}
+
+test "a stabilizer counts as one of the 1,000 groups until it's canceled" {
+  var session = session_with(List.filled(998, "1"))
+  expect session.say("0 group {known.symmetric(400)}") == ["0 ok g999"]
+  expect session.say("1 stabilizer g999 1") == []
+  expect session.say("2 group 1") == ["2 error too-many-groups release one first"]
+  expect session.say("cancel 1") + session.say("3 group 1") == ["1 canceled", "3 ok g1001"]
+}
+
+// --- Listings ---
 
 test "a listing goes only as far as its credit, and needs none to end" {
   var session = session_with(["3 (1,2,3)"])
@@ -130,6 +201,8 @@ test "credit that makes no sense is refused, and changes nothing" {
   expect session.say(line)[0].starts_with("* error bad-request ")
   expect session.settle() == ["1 element ()", "2 ok 2"]
 }
+
+// --- Subgroups and stabilizers ---
 
 test "a subgroup is made only of members, and outlives its parent" {
   var session = session_with(["4 (1,2,3) (2,3,4)"])
@@ -183,75 +256,6 @@ test "a stabilizer can't be used before it's finished, and a cancel drops only i
   expect session.settle() == ["2 ok 244823040"]
 }
 
-test "a group's generators are those that were sent, and need no chain" {
-  var session = session_with(["5 (5,4)(3,1,2) () (1,2) (2,1)", "5"])
-  expect session.say("1 generators g1") == ["1 ok (1,2,3)(4,5) () (1,2) (1,2)"]
-  expect session.say("2 generators g2") == ["2 ok"]
-
-  expect session.say("3 subgroup g1 (2,1) () (1,2)") + session.settle() == ["3 ok g3"]
-  expect session.say("4 generators g3") == ["4 ok (1,2) () (1,2)"]
-  expect session.say("5 generators g1") == ["5 ok (1,2,3)(4,5) () (1,2) (1,2)"]
-}
-
-test "releasing a group makes room for another" {
-  var session = session_with(["2 (1,2)", "1"], Quota { groups: 2 })
-  line = each("1 group 1", "1 subgroup g1", "1 closure g1", "1 derived g1", "1 stabilizer g1 1")
-  expect session.say(line) + session.settle() == ["1 error too-many-groups release one first"]
-  expect session.say("2 release g2") == ["2 ok"]
-  expect session.say(line) + session.settle() == ["1 ok g3"]
-}
-
-test "with too many questions open, easy ones and cancels still get through" {
-  var session = session_with(["2 (1,2)"], Quota { open_questions: 1 })
-  expect session.say("1 elements g1 0") == []
-  expect session.say(
-    each(
-      "2 size g1",
-      "2 stabilizer g1 1",
-      "2 closure g1",
-      "2 derived g1",
-      "2 within g1 g1",
-      "2 normal g1 g1",
-    )
-  ) == ["2 error too-many-questions finish or cancel one first"]
-  expect session.groups.size == 1
-  expect session.say("3 orbits g1") + session.say("cancel 1") == ["3 ok 1,2", "1 canceled"]
-  expect session.say("2 size g1") + session.settle() == ["2 ok 2"]
-}
-
-test "a connection may have 1,000 groups and 1,000 open questions" {
-  var session = session_with(List.filled(1000, "1"))
-  expect session.say("0 group 1") == ["0 error too-many-groups release one first"]
-  for id in 1..=1000 { expect session.say("{id} elements g1 0") == [] }
-  expect session.settle() + session.say("0 size g1")
-    == ["0 error too-many-questions finish or cancel one first"]
-}
-
-test "a stabilizer counts as one of the 1,000 groups until it's canceled" {
-  var session = session_with(List.filled(998, "1"))
-  expect session.say("0 group {known.symmetric(400)}") == ["0 ok g999"]
-  expect session.say("1 stabilizer g999 1") == []
-  expect session.say("2 group 1") == ["2 error too-many-groups release one first"]
-  expect session.say("cancel 1") + session.say("3 group 1") == ["1 canceled", "3 ok g1001"]
-}
-
-test "no line makes a session panic" (words: List<Text>, kind: u8) {
-  starts = ["", "cancel", "credit 1", "2", "2 group", "2 group 3", "2 contains g1", "2 elements g1"]
-  var session = session_with(["3 (1,2,3)"])
-  expect session.say("1 elements g1 0") == []
-  request = parse_request("{starts[kind % starts.size]} {words.join(" ")}") else return
-  replies = session.receive(request).map(reply_text) + session.settle()
-  expect replies.all(line => not line.has('\n'))
-}
-
-const klein_four = "4 (1,2)(3,4) (1,3)(2,4)"
-
-test "a group is within another just when all of its elements are" {
-  var session = session_with([known.symmetric(4), "4 (1,2)(3,4)", klein_four, "4"])
-  expect session.answer_to("within {each("g2 g1", "g2 g3", "g1 g1", "g4 g2")}") == "true"
-  expect session.answer_to("within {each("g1 g3", "g3 g2", "g2 g4")}") == "false"
-}
-
 test "a stabilizer's generators make the same group again" {
   var session = session_with([known.mathieu_11])
   expect session.answer_to("stabilizer g1 1 2") == "g2"
@@ -261,28 +265,7 @@ test "a stabilizer's generators make the same group again" {
   expect session.answer_to(each("within g2 g3", "within g3 g2")) == "true"
 }
 
-test "only two held groups of the same degree can be compared" {
-  verb = each("within", "normal")
-  var session = session_with([known.symmetric(4), "3 (1,2)"])
-  expect session.say("1 {verb} {each("g2 g1", "g1 g2")}")
-    == ["1 error bad-request the two groups have different degrees"]
-  expect session.say("2 {verb} {each("g1 g3", "g3 g1")}")[0].starts_with("2 error unknown-handle ")
-}
-
-test "a normal subgroup of a normal subgroup needn't be normal, and nor is a group outside" {
-  var session = session_with([known.symmetric(4), "4 (1,2)(3,4)", klein_four, "4 (1,2)", "4 (3,4)"])
-  expect session.answer_to("normal {each("g2 g3", "g3 g1", "g1 g1")}") == "true"
-  expect session.answer_to("normal {each("g2 g1", "g4 g5", "g1 g3")}") == "false"
-}
-
-test "a comparison is answered whenever its groups are released, and then frees them" {
-  var session = session_with([klein_four, known.symmetric(4)])
-  var lines = session.say("1 {each("within", "normal")} g1 g2")
-  for _ in 0..each(0..50) { lines.append(session.work(0).map(reply_text)) }
-  expect session.say("2 release g1") + session.say("3 release g2") == ["2 ok", "3 ok"]
-  expect lines + session.settle() == ["1 ok true"]
-  expect session.groups.is_empty()
-}
+// --- Closures and derived subgroups ---
 
 test "a closure is the smallest normal subgroup that has its permutations" {
   (perms, size) = each(("(1,2)(3,4)", "4"), ("(1,2,3)", "12"), ("(1,2)", "24"), ("", "1"))
@@ -299,8 +282,6 @@ test "a closure is made only of members" {
   expect session.say("3 closure g1 (1,3) (1,2)") + session.settle()
     == ["3 error not-a-member permutation 2 isn't in the group"]
 }
-
-const wreath = "16 (1,2) (1,3,5,7,9,11,13,15)(2,4,6,8,10,12,14,16)"
 
 test "a closure can't be used before its handle arrives, and then it's whole" {
   var session = session_with([wreath]), lines = session.say("1 closure g1 (1,2)")
@@ -357,215 +338,33 @@ test "the moves of a Rubik's cube that leave its corners alone are a normal subg
   expect session.answer_to("normal g5 g1") == "false"
 }
 
-test "questions about two building groups outlast a cancel and both releases" {
-  var session = session_with(["61 (1,2,3) {known.cycle(1, 61)}", known.symmetric(61)])
-  for line in ["1 normal g1 g2", "2 within g2 g1", "3 derived g2", "4 derived g2"] {
-    expect session.say(line) == []
-  }
+// --- Comparisons ---
 
-  expect session.say("cancel 3") + session.say("5 release g1") + session.say("6 release g2")
-    == ["3 canceled", "5 ok", "6 ok"]
-  expect session.settle().sorted() == ["1 ok true", "2 ok false", "4 ok g3"]
-  expect session.answer_to("size g3") == known.half_factorial_61
-  expect session.groups.keys() == ["g3"]
+test "a group is within another just when all of its elements are" {
+  var session = session_with([known.symmetric(4), "4 (1,2)(3,4)", klein_four, "4"])
+  expect session.answer_to("within {each("g2 g1", "g2 g3", "g1 g1", "g4 g2")}") == "true"
+  expect session.answer_to("within {each("g1 g3", "g3 g2", "g2 g4")}") == "false"
 }
 
-test "canceling a search or a comparison at any step leaves its twin the right answer" {
-  (question, answer) = each(
-    ("derived g1", "g2"),
-    ("closure g1 (1,2,3)", "g2"),
-    ("normal g1 g1", "true"),
-    ("within g1 g1", "true"),
-  )
-  var session = session_with(["5 (1,2) (2,3) (3,4) (4,5){" ()".repeat(20)}"])
-  expect session.settle() + session.say("1 {question}") + session.say("2 {question}") == []
-  for _ in 0..each(0..38) { expect session.work(0).is_empty() }
-  expect session.say("cancel 1") + session.settle() == ["1 canceled", "2 ok {answer}"]
-  if answer == "g2" { expect session.answer_to("size g2") == "60" }
-  expect session.answer_to("size g1") == "120"
+test "a normal subgroup of a normal subgroup needn't be normal, and nor is a group outside" {
+  var session = session_with([known.symmetric(4), "4 (1,2)(3,4)", klein_four, "4 (1,2)", "4 (3,4)"])
+  expect session.answer_to("normal {each("g2 g3", "g3 g1", "g1 g1")}") == "true"
+  expect session.answer_to("normal {each("g2 g1", "g4 g5", "g1 g3")}") == "false"
 }
 
-// Returns the status of each group that's held, without letting the session work.
-fn Session.statuses(edit self) -> Text {
-  var statuses = List<Text>()
-  for handle in @held.keys().sorted() {
-    statuses.push(@say("0 status {handle}")[0].trim_prefix("0 ok "))
-  }
-
-  statuses.join(" ")
+test "only two held groups of the same degree can be compared" {
+  verb = each("within", "normal")
+  var session = session_with([known.symmetric(4), "3 (1,2)"])
+  expect session.say("1 {verb} {each("g2 g1", "g1 g2")}")
+    == ["1 error bad-request the two groups have different degrees"]
+  expect session.say("2 {verb} {each("g1 g3", "g3 g1")}")[0].starts_with("2 error unknown-handle ")
 }
 
-fn Session.ask_and_cancel(edit self, question: Str) {
-  expect @say("0 {question}") + @say("cancel 0") == ["0 canceled"]
-}
-
-// Each of these waits for g1's chain and no other.
-const waiting_questions: List<Text> = [
-  "size g1",
-  "contains g1 ()",
-  "elements g1 0",
-  "subgroup g1",
-  "closure g1",
-  "derived g1",
-  "within g1 g1",
-  "normal g1 g1",
-]
-
-test "a cancel pauses the build, and the next question that waits for it resumes it" {
-  var session = session_with([known.mathieu_11])
-  session.ask_and_cancel(each(waiting_questions))
-  expect session.statuses() == "paused" and not session.has_work()
-
-  expect session.say("1 {each(waiting_questions)}") == []
-  expect session.statuses() == "building"
-  _ = session.settle()
-  expect session.say("2 size g1") == ["2 ok 7920"]
-}
-
-test "a build is paused only once every question that waits for it has been canceled" {
-  var session = session_with([known.mathieu_11])
-  expect session.say("1 {each(waiting_questions)}") == []
-  session.ask_and_cancel(each(waiting_questions))
-  expect session.statuses() == "building"
-  expect session.say("cancel 1") == ["1 canceled"]
-  expect session.statuses() == "paused"
-}
-
-test "canceling normal pauses each group that's unfinished and that nothing else waits for" {
-  (other, statuses) = each(
-    ("size g1", "building paused"),
-    ("size g2", "paused building"),
-    ("within g1 g2", "paused building"),
-    ("normal g2 g1", "building building"),
-    ("stabilizer g1 1", "paused paused"),
-  )
+test "a comparison is answered whenever its groups are released, and then frees them" {
   var session = session_with([klein_four, known.symmetric(4)])
-  expect session.say("1 {other}") == []
-  session.ask_and_cancel("normal g1 g2")
-  expect session.statuses() == statuses
-  expect session.settle() is [answer] and answer.starts_with("1 ok ")
-}
-
-test "canceling within pauses only its second group" {
-  var session = session_with([klein_four, known.symmetric(4)])
-  session.ask_and_cancel("within g1 g2")
-  expect session.statuses() == "building paused"
-}
-
-test "a question that's refused on arrival resumes nothing" {
-  (question, quota, code) = each(
-    ("2 contains g1 (1,12)", Quota {}, "2 error bad-request "),
-    ("2 normal g1 g2", Quota {}, "2 error bad-request "),
-    ("2 normal g3 g1", Quota {}, "2 error unknown-handle "),
-    ("1 size g1", Quota {}, "* error id-in-use "),
-    ("2 size g1", Quota { open_questions: 1 }, "2 error too-many-questions "),
-    ("2 contains g1 ()", Quota { memory: 0 }, "2 error out-of-memory "),
-  )
-  var session = session_with([known.mathieu_11, "1"])
-  session.ask_and_cancel("size g1")
-  expect session.say("1 elements g2 0") == []
-  session.quota = quota
-  expect session.say(question)[0].starts_with(code)
-  expect session.statuses() == "paused building"
-}
-
-test "normal resumes neither build if one is abandoned" {
-  var session = session_with([known.symmetric(200), "200 (1,2)"], Quota { memory: 300_000 })
-  session.ask_and_cancel("size g2")
-  expect session.settle() + session.say("1 normal {each("g1 g2", "g2 g1")}")
-    == ["1 {out_of_memory}"]
-  expect session.statuses() == "abandoned paused"
-}
-
-test "a cancel that comes just after a chain is abandoned leaves it abandoned" {
-  var session = session_with([known.mathieu_11])
-  expect session.say("1 size g1") == []
-  session.quota.memory = 0
-  expect session.work(0).is_empty() and session.say("cancel 1") == ["1 canceled"]
-  expect session.statuses() == "abandoned"
-}
-
-test "a build that's paused at every step takes as many steps, and lists in the same order" {
-  var steady = session_with([known.mathieu_24]), interrupted = session_with([known.mathieu_24])
-  while steady.has_work() {
-    expect interrupted.say("1 size g1") == []
-    expect steady.work(0).is_empty()
-    lines = interrupted.work(0).map(reply_text) + interrupted.say("cancel 1")
-    expect lines == if steady.has_work() { ["1 canceled"] } else { ["1 ok 244823040"] }
-    expect interrupted.work(10_000).is_empty()
-  }
-
-  expect interrupted.say("2 elements g1 1000") + interrupted.settle()
-    == steady.say("2 elements g1 1000") + steady.settle()
-}
-
-test "a large build stays paused until its size is asked for again" {
-  set_time_limit(120s)
-  var session = session_with([known.symmetric(151)])
-  session.ask_and_cancel("size g1")
-  expect session.answer_to("status g1") == "paused"
-  for _ in 0..3000 { expect session.work(2_000_000).is_empty() }
-  expect session.answer_to("status g1") == "paused"
-  expect session.answer_to("size g1") == known.factorial(151)
-  expect session.answer_to("status g1") == "ready"
-}
-
-test "questions that need no chain, and faulty ones, leave a build paused" {
-  set_time_limit(120s)
-  var session = session_with([known.symmetric(151)])
-  session.ask_and_cancel("contains g1 (1,3)")
-  cycle = known.cycle(1, 151)
-  expect "({session.answer_to("orbit g1 7")})" == cycle
-  expect session.answer_to("generators g1") == "(1,2) {cycle}"
-  expect session.say("1 contains g1 (1,152)")[0].starts_with("1 error bad-request ")
-  expect session.answer_to("status g1") == "paused"
-  expect session.answer_to("contains g1 (1,3)") == "true"
-}
-
-test "a build can be paused, resumed, paused again and released" {
-  var session = session_with([known.symmetric(151)]), lines = List<Text>()
-  for line in ["1 derived g1", "cancel 1", "2 size g1", "3 status g1", "cancel 2", "4 status g1"] {
-    lines.append(session.say(line))
-  }
-
-  expect lines == ["1 canceled", "3 ok building", "2 canceled", "4 ok paused"]
-  expect session.say("5 release g1") == ["5 ok"] and session.groups.is_empty()
-  expect session.say("6 status g1")[0].starts_with("6 error unknown-handle ")
-}
-
-test "within resumes only its second group, and normal resumes both" {
-  set_time_limit(120s)
-  var session = session_with([known.alternating(151), known.symmetric(151)])
-  session.ask_and_cancel("normal g1 g2")
-  expect session.statuses() == "paused paused"
-  expect session.answer_to("within g1 g2") == "true"
-  expect session.statuses() == "paused ready"
-  expect session.answer_to("normal g1 g2") == "true"
-  expect session.statuses() == "ready ready"
-}
-
-test "a stabilizer neither pauses nor resumes its parent's build" {
-  set_time_limit(120s)
-  var session = session_with([known.symmetric(151)])
-  session.ask_and_cancel("stabilizer g1 1")
-  expect session.statuses() == "building"
-  session.ask_and_cancel("size g1")
-  stabilizer = session.answer_to("stabilizer g1 1")
-  expect session.answer_to("size {stabilizer}") == known.factorial(150)
-  expect session.statuses() == "paused ready"
-}
-
-test "a cancel that's ignored pauses nothing" {
-  set_time_limit(120s)
-  var session = session_with([known.symmetric(151)])
-  expect session.say("cancel 9") + session.say("1 status g1") == ["1 ok building"]
-  expect session.settle() == [] and session.statuses() == "ready"
-}
-
-test "canceling a listing leaves its group ready" {
-  var session = session_with([known.mathieu_11])
-  expect session.answer_to("size g1") == "7920"
-  expect session.say("1 elements g1 1") == ["1 element ()"]
-  expect session.say("cancel 1") == ["1 canceled"]
-  expect session.statuses() == "ready"
+  var lines = session.say("1 {each("within", "normal")} g1 g2")
+  for _ in 0..each(0..50) { lines.append(session.work(0).map(reply_text)) }
+  expect session.say("2 release g1") + session.say("3 release g2") == ["2 ok", "3 ok"]
+  expect lines + session.settle() == ["1 ok true"]
+  expect session.groups.is_empty()
 }

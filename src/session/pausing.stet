@@ -1,0 +1,28 @@
+// Canceling a question, which pauses any build that nothing else waits for.
+part of session
+
+// The answer may already be on its way, so it's no mistake to cancel a question that isn't open.
+fn Session.cancel(edit self, id: Id) -> List<Reply> {
+  claim @has_paused_for(old self, id) and @keeps_groups_but_for_pauses(old self, none)
+  claim @keeps_others_jobs_and_groups(old self, id) and @keeps_others_pending(old self, id)
+  claim @abandons_nothing(old self)
+
+  position = @position_of(id) else return []
+  proof needs_what_it_waits_for(self)
+  prove identical(@pending(id), some(@open[position].pending))
+  question = @open.remove(position)
+  @pause_if_unneeded(question.handle)
+  @pause_if_unneeded(question.inner_handle())
+  [@close(question, :canceled)]
+}
+
+// Pausing a build that another question is waiting for would leave that one with no answer.
+fn Session.pause_if_unneeded(edit self, handle: Str) {
+  proved require @groups.has(handle)
+
+  if not @is_needed(handle) { @groups[handle].pause_build() }
+}
+
+pub fn Session.has_paused_build(self) -> Bool {
+  @groups.any((_, group) => group.status() is :paused)
+}
