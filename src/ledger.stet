@@ -5,7 +5,8 @@
 import tasks
 import ./gauge { Gauge, Sample }
 import ./memory { add_memory, in_range }
-import ./session { Session, Usage, max_memory, squeeze }
+import ./quota { Quota, Usage, max_memory, squeeze }
+import ./session { Session }
 
 // Set aside for each connection's short lines, its replies and its list of open questions, none of
 // which can be refused.
@@ -14,32 +15,36 @@ const connection_memory = 1 << 20
 // Woken when a connection that's waiting for input may have to give up some memory.
 pub const room_fell = tasks.Notify.new()
 
-pub locked port Ledger = Accounts { open, close, record, lend, give_way, share }
+pub locked port Ledger = Accounts { open, close, record, lend, confirm, quota }
+
+// What the ledger knows of one connection.
+type Entry {
+  usage: Usage = Usage {},
+  loans: Size = 0,              // set aside for a line that's being read or answered
+  is_giving_way: Bool = false,  // Its session is about to abandon a chain.
+}
 
 pub type Accounts {
   limit: Size,  // the process's
   opened: Size = 0,
-  usages: Map<Int, Usage> = Map(),
+  entries: Map<Int, Entry> = Map(),
   groups: Int = 0,
   questions: Int = 0,
   loans: Int = 0,
   gauge: Gauge = Gauge.new(),
 }
-  claim @groups == @usages.values().sum(usage => usage.groups)
-  claim @questions == @usages.values().sum(usage => usage.questions)
-  claim @loans == @usages.values().sum(usage => usage.loans)
-
-// What the server has for one connection, as in a session's Quota.
-pub data Share { memory: Size, spare: Int, reprieve: Size }
+  claim @groups == @entries.values().sum(entry => entry.usage.groups)
+  claim @questions == @entries.values().sum(entry => entry.usage.questions)
+  claim @loans == @entries.values().sum(entry => entry.loans)
 
 pub fn Accounts.new(limit: Size) -> Accounts { Accounts { limit } }
 
 // What groups, questions and loans may hold in all, by their own counts.
-fn Accounts.budget(self) -> i128 { @limit / 5 * 3 - i128(@usages.size) * connection_memory }
+fn Accounts.budget(self) -> i128 { @limit / 5 * 3 - i128(@entries.size) * connection_memory }
 
 // What the process may really hold. From about 64% of its limit, the runtime ends a large
 // connection that asks for any more, with all of its groups.
-fn Accounts.ceiling(self) -> i128 { @limit / 8 * 5 - i128(@usages.size) * connection_memory }
+fn Accounts.ceiling(self) -> i128 { @limit / 8 * 5 - i128(@entries.size) * connection_memory }
 
 fn Accounts.counted(self) -> Int { in_range(@groups.checked_add(@questions)) }
 
@@ -52,61 +57,64 @@ pub fn Accounts.open(edit self, sample: Sample) -> Int? {
   @measure(sample)
   if @spare() < connection_memory { return none }
   @opened += 1
-  @put(@opened, Usage {})
+  @put(@opened, Entry {})
   @opened
 }
 
 pub fn Accounts.close(edit self, number: Int) {
-  usage = @usages.swap_remove(number) else return
-  add_memory(edit @groups, -usage.groups)
-  add_memory(edit @questions, -usage.questions)
-  add_memory(edit @loans, -usage.loans)
+  entry = @entries.swap_remove(number) else return
+  add_memory(edit @groups, -entry.usage.groups)
+  add_memory(edit @questions, -entry.usage.questions)
+  add_memory(edit @loans, -entry.loans)
 }
 
-pub fn Accounts.record(edit self, number: Int, usage: Usage, sample: Sample) -> Share {
+// Replaces the connection's entry. So it pays back all of its loans but `loans`, and is no longer
+// giving way.
+pub fn Accounts.record(edit self, number: Int, usage: Usage, loans: Size, sample: Sample) -> Quota {
   @measure(sample)
-  if usage.groups < (@usages.get(number)?.groups else 0) { @gauge.note_freeing(sample.at) }
-  @put(number, usage)
-  @share(number)
+  if usage.groups < @held_by(number) { @gauge.note_freeing(sample.at) }
+  @put(number, Entry { usage, loans })
+  @quota(number)
 }
+
+fn Accounts.held_by(self, number: Int) -> Size { @entries.get(number)?.usage.groups else 0 }
 
 // Adds `bytes` to a connection's loans if they're spare, so that no other core can take the same
-// room. Returns the share as it was before that.
-pub fn Accounts.lend(edit self, number: Int, bytes: Size, sample: Sample) -> Share {
+// room. Returns its quota as it was before that.
+pub fn Accounts.lend(edit self, number: Int, bytes: Size, sample: Sample) -> Quota {
   @measure(sample)
-  share = @share(number)
-  if 0 < bytes <= share.spare and @usages.get(number) is some(usage) {
-    loans = in_range(Size.of(usage.loans + bytes))
-    @put(number, Usage { ..usage, loans })
+  quota = @quota(number)
+  if 0 < bytes <= quota.spare and @entries.get(number) is some(entry) {
+    @put(number, Entry { ..entry, loans: in_range(Size.of(entry.loans + bytes)) })
   }
 
-  share
+  quota
 }
 
-// If the connection has to abandon a chain, the others count on that from now until its next
-// `record`, so that no other core gives one up for the same room.
-pub fn Accounts.give_way(edit self, number: Int) -> Share {
-  claim if @usages.get(number) is some(usage) and usage.groups > result.memory + result.reprieve {
-    usage.is_giving_way
+// Returns a quota that the connection can act on. If that means abandoning a chain, the others
+// count on it from now until its next `record`, so that no other core gives one up for the same
+// room.
+pub fn Accounts.confirm(edit self, number: Int) -> Quota {
+  claim if @entries.get(number) is some(entry)
+      and entry.usage.groups > result.memory + result.reprieve {
+    entry.is_giving_way
   }
 
-  share = @share(number)
-  if @usages.get(number) is some(usage) and share.is_outgrown_by(usage) {
-    @put(number, Usage { ..usage, is_giving_way: true })
+  quota = @quota(number)
+  if @entries.get(number) is some(entry) and quota.is_outgrown_by(entry.usage) {
+    @put(number, Entry { ..entry, is_giving_way: true })
   }
 
-  share
+  quota
 }
 
-fn Share.is_outgrown_by(self, usage: Usage) -> Bool { usage.groups > @memory + @reprieve }
-
-fn Accounts.put(edit self, number: Int, usage: Usage) {
-  before = @usages.get(number)
-  @usages[number] = usage
-  add_memory(edit @groups, usage.groups - (before?.groups else 0))
-  add_memory(edit @questions, usage.questions - (before?.questions else 0))
-  add_memory(edit @loans, usage.loans - (before?.loans else 0))
-  if before != usage and @spare() < max_memory / squeeze { room_fell.wake_all() }
+fn Accounts.put(edit self, number: Int, entry: Entry) {
+  before = @entries.get(number)
+  @entries[number] = entry
+  add_memory(edit @groups, entry.usage.groups - (before?.usage.groups else 0))
+  add_memory(edit @questions, entry.usage.questions - (before?.usage.questions else 0))
+  add_memory(edit @loans, entry.loans - (before?.loans else 0))
+  if before != entry and @spare() < max_memory / squeeze { room_fell.wake_all() }
 }
 
 fn Accounts.measure(edit self, sample: Sample) {
@@ -120,78 +128,79 @@ fn Accounts.measure(edit self, sample: Sample) {
   if is_over { room_fell.wake_all() }
 }
 
-pub fn Accounts.share(self, number: Int) -> Share {
+pub fn Accounts.quota(self, number: Int) -> Quota {
   // What a connection's groups may hold depends on the others' groups, and on no question.
   claim @gauge.is_stuck or result.memory == allowance(@left_by_others(number))
 
   // A connection keeps its chains if they'd fit once a larger one, or one that's giving way, had
   // none unfinished.
-  claim if not @gauge.is_stuck and @usages.get(number) is some(own) {
-    every other, usage in @usages {
+  claim if not @gauge.is_stuck and @entries.get(number) is some(own) {
+    every other, entry in @entries {
       if other != number
-          and (usage.groups > own.groups or usage.is_giving_way)
-          and own.groups <= allowance(@left_by_others(number) + usage.unfinished) {
-        own.groups <= result.memory + result.reprieve
+          and (entry.usage.groups > own.usage.groups or entry.is_giving_way)
+          and own.usage.groups <= allowance(@left_by_others(number) + entry.usage.unfinished) {
+        own.usage.groups <= result.memory + result.reprieve
       }
     }
   }
 
   // It never waits unless some connection that goes first has a chain to give up.
   claim if result.reprieve > 0 {
-    @usages.get(number) is some(own) and any other, usage in @usages {
-      usage.unfinished > 0 and goes_before(other, usage, number, own.groups)
+    @entries.get(number) is some(own) and any other, entry in @entries {
+      entry.usage.unfinished > 0 and goes_before(other, entry, number, own.usage.groups)
     }
   }
 
-  held = @usages.get(number)?.groups else 0
+  held = @held_by(number)
   room = @budget() - (i128(@groups) - held)
   memory = if @gauge.is_stuck { 0 } else { allowance(room) }
   spare = in_range(Int.of(@spare()))
-  if held <= memory { return Share { memory, spare, reprieve: 0 } }
+  if held <= memory { return Quota { memory, spare, reprieve: 0 } }
 
   // Only a sample can tell whether a chain that goes first frees enough for a stuck process.
   freed = @chains_before(number, held)
   if @gauge.is_stuck {
-    return Share { memory, spare, reprieve: if freed > 0 { max_memory } else { 0 } }
+    return Quota { memory, spare, reprieve: if freed > 0 { max_memory } else { 0 } }
   }
 
-  Share { memory, spare, reprieve: allowance(room + freed) - memory }
+  Quota { memory, spare, reprieve: allowance(room + freed) - memory }
 }
 
 // The bytes in the unfinished chains that give way before those of a connection that has `held`.
 fn Accounts.chains_before(self, number: Int, held: Size) -> Int {
   claim result >= 0
-  claim every other, usage in @usages {
-    if goes_before(other, usage, number, held) { usage.unfinished <= result }
+  claim every other, entry in @entries {
+    if goes_before(other, entry, number, held) { entry.usage.unfinished <= result }
   }
 
-  claim result == 0 or any other, usage in @usages {
-    usage.unfinished > 0 and goes_before(other, usage, number, held)
+  claim result == 0 or any other, entry in @entries {
+    entry.usage.unfinished > 0 and goes_before(other, entry, number, held)
   }
 
   var total = 0
-  for other, usage in @usages {
-    if goes_before(other, usage, number, held) { add_memory(edit total, usage.unfinished) }
+  for other, entry in @entries {
+    if goes_before(other, entry, number, held) { add_memory(edit total, entry.usage.unfinished) }
   }
 
   total
 }
 
 // True if connection `other` gives way before connection `number`, whose groups hold `held`.
-fn goes_before(other: Int, usage: Usage, number: Int, held: Size) -> Bool {
-  other != number and (usage.is_giving_way or (usage.groups, other) > (held, number))
+fn goes_before(other: Int, entry: Entry, number: Int, held: Size) -> Bool {
+  other != number and (entry.is_giving_way or (entry.usage.groups, other) > (held, number))
 }
 
 // Of any two connections just one goes first, so they neither both give way nor both wait.
 claim every a: Int, b: Int, a_holds: Size, b_holds: Size {
   a == b
-    or goes_before(a, Usage { groups: a_holds }, b, b_holds)
-      != goes_before(b, Usage { groups: b_holds }, a, a_holds)
+    or goes_before(a, Entry { usage: Usage { groups: a_holds } }, b, b_holds)
+      != goes_before(b, Entry { usage: Usage { groups: b_holds } }, a, a_holds)
 }
 
 spec fn Accounts.left_by_others(self, number: Int) -> Int {
-  others = @usages.values().sum(usage => usage.groups) - (@usages.get(number)?.groups else 0)
-  @limit / 5 * 3 - @usages.size * connection_memory - others
+  others =
+    @entries.values().sum(entry => entry.usage.groups) - (@entries.get(number)?.usage.groups else 0)
+  @limit / 5 * 3 - @entries.size * connection_memory - others
 }
 
 // How much a session's groups may hold while the others leave `room` bytes. It's `squeeze` times
@@ -213,8 +222,12 @@ claim every room: Size {
 }
 
 // One connection's line in the ledger.
-pub unique type Account { number: Int, usage: Usage = Usage {}, set_aside: Size = 0 }
-  cleanup Ledger.close(number)
+pub unique type Account {
+  number: Int,
+  usage: Usage = Usage {},
+  pub readonly loan: Size = 0,
+  is_recorded: Bool = true,
+} cleanup Ledger.close(number)
 
 // Returns none if the server is full.
 pub fn Account.open() -> Account? { Account { number: try Ledger.open(Sample.now()) } }
@@ -222,26 +235,25 @@ pub fn Account.open() -> Account? { Account { number: try Ledger.open(Sample.now
 // Brings the session's quota up to date, and sets aside `bytes` for it if that many are spare. They
 // stay set aside until the next `record`.
 pub fn Account.prepare(edit self, edit session: Session, bytes: Size = 0) {
-  @set_aside = bytes
-  set_quota(edit session, Ledger.lend(@number, bytes, Sample.now()))
+  @is_recorded = bytes == 0
+  session.quota = Ledger.lend(@number, bytes, Sample.now())
 }
 
 // Call this whenever the session may have changed. If it has, the quota is brought up to date too.
 pub fn Account.record(edit self, edit session: Session) {
-  usage = Usage { ..session.usage(), loans: @usage.loans }
-  if usage == @usage and @set_aside == 0 { return }  // Every core wants the ledger's lock.
+  usage = session.usage()
+  if usage == @usage and @is_recorded { return }  // Every core wants the ledger's lock.
   @usage = usage
-  @set_aside = 0
-  set_quota(edit session, Ledger.record(@number, @usage, Sample.now()))
+  @is_recorded = true
+  session.quota = Ledger.record(@number, @usage, @loan, Sample.now())
 }
 
 // Call this just before the session works, and `record` just after, with no wait in between. A
 // session that's over its quota then abandons a chain only if it's still the one that has to.
 pub fn Account.confirm(edit self, edit session: Session) {
   if @usage.groups <= session.quota.memory { return }
-  share = Ledger.give_way(@number)
-  @usage.is_giving_way = share.is_outgrown_by(@usage)
-  set_quota(edit session, share)
+  session.quota = Ledger.confirm(@number)
+  if session.quota.is_outgrown_by(@usage) { @is_recorded = false }
 }
 
 // Abandons as many of the session's chains as have to go now, and does no other work.
@@ -249,7 +261,7 @@ pub fn Account.give_way(edit self, edit session: Session) {
   loop {
     @prepare(edit session)
     @confirm(edit session)
-    has_given_way = session.give_way()
+    has_given_way = session.abandon_if_outgrown()
     @record(edit session)
     if not has_given_way { return }
   }
@@ -260,26 +272,18 @@ pub fn Account.has_unfinished_chain(self) -> Bool { @usage.unfinished > 0 }
 // Raises the connection's loan to `bytes`, until `repay`. Returns false if there's no room for
 // that.
 pub fn Account.borrow(edit self, bytes: Size) -> Bool {
-  extra = max(bytes - @usage.loans, 0)
+  extra = max(bytes - @loan, 0)
   if extra > Ledger.lend(@number, extra, Sample.now()).spare { return false }
-  @usage.loans = max(bytes, @usage.loans)
+  @loan = max(bytes, @loan)
   true
 }
 
 pub fn Account.repay(edit self) {
-  if @loan() == 0 { return }
-  @usage.loans = 0
-  _ = Ledger.record(@number, @usage, Sample.now())
+  if @loan == 0 { return }
+  @loan = 0
+  _ = Ledger.record(@number, @usage, @loan, Sample.now())
 }
 
-pub fn Account.loan(self) -> Size { @usage.loans }
+pub fn Account.must_repay(self) -> Bool { @loan > 0 and Ledger.quota(@number).spare < 0 }
 
-pub fn Account.must_repay(self) -> Bool { @loan() > 0 and Ledger.share(@number).spare < 0 }
-
-pub fn Account.must_give_way(self) -> Bool { Ledger.share(@number).is_outgrown_by(@usage) }
-
-fn set_quota(edit session: Session, share: Share) {
-  session.quota.memory = share.memory
-  session.quota.spare = share.spare
-  session.quota.reprieve = share.reprieve
-}
+pub fn Account.must_give_way(self) -> Bool { Ledger.quota(@number).is_outgrown_by(@usage) }

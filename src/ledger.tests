@@ -17,10 +17,10 @@ fn open() -> Int { Ledger.open(holding(0)) else panic("the server is full") }
 test "a connection may have four fifths of what the others' groups leave, whatever is asked" {
   (first, second) = (open(), open())
   others = Usage { groups: 8 * megabyte, questions: each(0, 30) * megabyte }
-  _ = Ledger.record(first, others, holding(0))
+  _ = Ledger.record(first, others, loans: 0, holding(0))
   _ = Ledger.lend(first, each(0, 10) * megabyte, holding(0))
   own = Usage { groups: each(0, 20) * megabyte, questions: each(0, 30) * megabyte }
-  expect Ledger.record(second, own, holding(each(0, 70))).memory == 40 * megabyte
+  expect Ledger.record(second, own, loans: 0, holding(each(0, 70))).memory == 40 * megabyte
 }
 
 test "what a connection held is spare again once it ends" {
@@ -33,39 +33,39 @@ test "what a connection held is spare again once it ends" {
     expect session.quota.spare < 58 * megabyte - 40_000
   }
 
-  expect Ledger.share(0).spare == 60 * megabyte
+  expect Ledger.quota(0).spare == 60 * megabyte
 }
 
 test "what's set aside for a request is spare again afterward, even if nothing came of it" {
   var session = Session.new("g"), account = Account.open() else panic("the server is full")
   account.prepare(edit session, 20 * megabyte)
-  expect Ledger.share(0).spare == 39 * megabyte
+  expect Ledger.quota(0).spare == 39 * megabyte
   account.record(edit session)
-  expect Ledger.share(0).spare == 59 * megabyte
+  expect Ledger.quota(0).spare == 59 * megabyte
 }
 
 test "the same room is never lent twice" {
   (first, second) = (open(), open())
   expect Ledger.lend(first, 40 * megabyte, holding(0)).spare == 58 * megabyte
   expect Ledger.lend(second, 40 * megabyte, holding(0)).spare == 18 * megabyte
-  expect Ledger.share(second).spare == 18 * megabyte
+  expect Ledger.quota(second).spare == 18 * megabyte
 }
 
 test "a newcomer is turned away if there's no room, by the counts or by what's really held" {
   (counted, held, has_room) = each((58, 58, true), (59, 0, false), (0, 61, false))
-  _ = Ledger.record(open(), Usage { groups: counted * megabyte }, holding(held))
+  _ = Ledger.record(open(), Usage { groups: counted * megabyte }, loans: 0, holding(held))
   _ = tasks.sleep(50ms)
   expect (Ledger.open(holding(held)) is not none) == has_room
 }
 
 test "growth that a sample doesn't show yet counts toward the ceiling" {
   number = open()
-  _ = Ledger.record(number, Usage {}, holding(55))
-  expect Ledger.record(number, Usage { groups: 7 * megabyte }, holding(55)).spare < 0
+  _ = Ledger.record(number, Usage {}, loans: 0, holding(55))
+  expect Ledger.record(number, Usage { groups: 7 * megabyte }, loans: 0, holding(55)).spare < 0
 
   // It went into holes that were there already.
   _ = tasks.sleep(50ms)
-  expect Ledger.record(number, Usage { groups: 7 * megabyte }, holding(55)).spare > 0
+  expect Ledger.record(number, Usage { groups: 7 * megabyte }, loans: 0, holding(55)).spare > 0
 }
 
 test "a process that stays too large gives up its chains, but only once no question holds any" {
@@ -73,21 +73,21 @@ test "a process that stays too large gives up its chains, but only once no quest
   for (questions, held, is_stuck) in [(1, 63, false), (0, 63, true), (0, 50, false)] {
     usage = Usage { groups: megabyte, questions }
     for _ in 0..2 {
-      expect Ledger.record(number, usage, holding(held)).memory > 0
+      expect Ledger.record(number, usage, loans: 0, holding(held)).memory > 0
     }
 
     _ = tasks.sleep(1s)
-    expect (Ledger.record(number, usage, holding(held)).memory == 0) == is_stuck
+    expect (Ledger.record(number, usage, loans: 0, holding(held)).memory == 0) == is_stuck
   }
 }
 
 fn record(number: Int, groups: Size, unfinished: Size) {
   usage = Usage { groups: groups * megabyte, unfinished: unfinished * megabyte }
-  _ = Ledger.record(number, usage, holding(0))
+  _ = Ledger.record(number, usage, loans: 0, holding(0))
 }
 
 fn must_give_way(number: Int, groups: Size) -> Bool {
-  Ledger.give_way(number).is_outgrown_by(Usage { groups: groups * megabyte })
+  Ledger.confirm(number).is_outgrown_by(Usage { groups: groups * megabyte })
 }
 
 test "a connection waits for a larger one only if that has enough in unfinished chains" {
@@ -117,10 +117,10 @@ test "a process that stays too large gives up just as many chains as it has to, 
     if tick % 10 == 0 { sample = holes + chains.sum() }
     for i, number in numbers {
       usage = Usage { groups: chains[i] * megabyte, unfinished: chains[i] * megabyte }
-      _ = Ledger.record(number, usage, holding(sample))
-      if Ledger.give_way(number).is_outgrown_by(usage) {
+      _ = Ledger.record(number, usage, loans: 0, holding(sample))
+      if Ledger.confirm(number).is_outgrown_by(usage) {
         chains[i] = 0
-        _ = Ledger.record(number, Usage {}, holding(sample))
+        _ = Ledger.record(number, Usage {}, loans: 0, holding(sample))
       }
     }
 

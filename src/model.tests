@@ -2,7 +2,7 @@
 import ./notation { parse_perm }
 import ./plain { Images, SmallPoint, Swaps, perm_of, small_degree }
 import ./protocol { parse_request, reply_text }
-import ./session { Quota, Session }
+import ./session { Limits, Session }
 
 type Number = Int where 0 <= it < 4  // With so few, steps often name the same question.
 
@@ -266,7 +266,7 @@ test "every question gets its own right answer once, whatever else is asked or c
 ) {
   // No step makes more than one group.
   room = steps.size + 1
-  var client = Client { session: Session.new("g", Quota { groups: room }) }
+  var client = Client { session: Session.new("g", Limits { groups: room }) }
   client.take_step(:group(first))
   for step in steps { client.take_step(step) }
 

@@ -212,10 +212,10 @@ pub spec fn Session.members_given(self, answer: Answer) -> Members? {
   if answer is :handle(handle) and @named(handle) is some(group) { group.members() } else { none }
 }
 
-// True if `answer` refuses to make a group because of a quota. When memory runs out is only tested.
+// True if `answer` refuses to make a group because of a limit. When memory runs out is only tested.
 pub spec fn Session.has_no_room(self, answer: Answer) -> Bool {
   answer is :refused(:out_of_memory)
-    or (answer is :refused(:too_many_groups) and @groups.size >= @quota.groups)
+    or (answer is :refused(:too_many_groups) and @groups.size >= @limits.groups)
 }
 
 // What the open question with this number is waiting for.
@@ -240,7 +240,7 @@ pub spec fn Session.has_admitted(
   replies: [Reply],
 ) -> Bool {
   @has_served(before, id, pending, replies) or match only_answer(replies, id) {
-    some(:refused(:too_many_questions)) => before.open.size >= before.quota.open_questions
+    some(:refused(:too_many_questions)) => before.open.size >= before.limits.open_questions
     some(:refused(:out_of_memory)) => pending.wanted is :subgroup(_) | :closure(_)
     else => false
   }

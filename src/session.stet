@@ -20,6 +20,7 @@ import ./notation {
 import ./pending { Pending, Wanted }
 import ./perm { Degree, Perm, Point }
 import ./protocol { Answer, Handle, Id, Question, Refusal, Reply, Request }
+import ./quota { Quota, Usage, max_memory }
 
 // `pending` records what the client asked and has been sent. Only proofs keep it.
 type OpenQuestion {
@@ -39,36 +40,12 @@ fn OpenQuestion.needs(self, handle: Str) -> Bool { @handle == handle or @inner_h
 
 type Outcome = answered(Answer) | opened(Handle, Job)
 
-pub const max_memory = 512 << 20
-pub const squeeze = 4  // A session may hold this many times what the server has to spare.
-
-pub data Quota {
-  groups: Size = 1000,
-  open_questions: Size = 1000,
-  memory: Size = max_memory,  // for the client's own groups, whatever any question holds
-  spare: Int = max_memory,    // what's left in the server after every group and every question
-  reprieve: Size = 0,         // what `memory` will gain from chains that have to give way first
-}
-
-// The most that the client's own groups may hold without losing a chain.
-fn Quota.with_reprieve(self) -> Int { @memory + @reprieve }
-
-// How much a session may hold in all. Unlike `memory`, this falls as questions take up the server.
-fn Quota.with_questions(self) -> Size { min(@memory, squeeze * @spare.clamp(0, max_memory)) }
-
-// The bytes that a client's own groups hold, that its open questions do, and that have been set
-// aside for the request that's being read.
-pub data Usage {
-  groups: Size = 0,
-  unfinished: Size = 0,  // the part of `groups` that's in chains which could be abandoned
-  questions: Size = 0,
-  loans: Size = 0,
-  is_giving_way: Bool = false,  // The session is about to abandon a chain.
-}
+pub data Limits { groups: Size = 1000, open_questions: Size = 1000 }
 
 pub type Session {
   handle_prefix: Text,
-  pub quota: Quota,  // Lowering it stops growth, but takes away no finished chain.
+  limits: Limits,
+  pub quota: Quota = Quota {},  // Lowering it stops growth, but takes away no finished chain.
   groups_made: Size = 0,
   groups: Map<Handle, Group> = Map(),  // those that are held, or that an open question is about
   held: Set<Handle> = Set(),  // the handles that the client may use
@@ -93,10 +70,10 @@ pub type Session {
 
 // Give each session a different prefix, so that a handle that a notebook kept from an earlier
 // connection is refused, and isn't taken for some other group.
-pub fn Session.new(take handle_prefix: Text, quota: Quota = Quota {}) -> Session {
+pub fn Session.new(take handle_prefix: Text, limits: Limits = Limits {}) -> Session {
   claim result.held.is_empty() and result.open.is_empty()
 
-  Session { handle_prefix, quota }
+  Session { handle_prefix, limits }
 }
 
 pub fn Session.receive(edit self, request: Request) -> List<Reply> {
@@ -230,7 +207,7 @@ fn Session.admit(edit self, take question: OpenQuestion) -> List<Reply> {
   claim @has_taken_on(old self, (old question).id, result)
   claim @abandons_nothing(old self)
 
-  if @open.size >= @quota.open_questions {
+  if @open.size >= @limits.open_questions {
     return [@close(question, :refused(:too_many_questions))]
   }
 
@@ -335,7 +312,7 @@ fn Session.check_comparable(self, inner: Str, outer: Str) {
 fn Session.add_group(edit self, take group: Group) -> Handle {
   claim if succeeds { @is_out_of_reach(result) and not (old @groups).has(result) }
 
-  if @groups.size >= @quota.groups { fail Refusal.too_many_groups }
+  if @groups.size >= @limits.groups { fail Refusal.too_many_groups }
   if not @has_room_for(group.memory) { fail Refusal.out_of_memory }
   @groups_made += 1
   handle = "{@handle_prefix}{@groups_made}"

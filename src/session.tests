@@ -36,8 +36,13 @@ fn Session.ask_and_cancel(edit self, question: Str) {
 }
 
 // Returns a session that has made these groups, as g1, g2 and so on, and hasn't worked on them yet.
-fn session_with(descriptions: [Str], quota: Quota = Quota {}) -> Session {
-  var session = Session.new("g", quota)
+fn session_with(
+  descriptions: [Str],
+  quota: Quota = Quota {},
+  limits: Limits = Limits {},
+) -> Session {
+  var session = Session.new("g", limits)
+  session.quota = quota
   for i, description in descriptions {
     expect session.say("0 group {description}") == ["0 ok g{i + 1}"]
   }
@@ -130,7 +135,7 @@ test "no line makes a session panic" (words: List<Text>, kind: u8) {
 // --- Limits on groups and open questions ---
 
 test "releasing a group makes room for another" {
-  var session = session_with(["2 (1,2)", "1"], Quota { groups: 2 })
+  var session = session_with(["2 (1,2)", "1"], limits: Limits { groups: 2 })
   line = each("1 group 1", "1 subgroup g1", "1 closure g1", "1 derived g1", "1 stabilizer g1 1")
   expect session.say(line) + session.settle() == ["1 error too-many-groups release one first"]
   expect session.say("2 release g2") == ["2 ok"]
@@ -138,7 +143,7 @@ test "releasing a group makes room for another" {
 }
 
 test "with too many questions open, easy ones and cancels still get through" {
-  var session = session_with(["2 (1,2)"], Quota { open_questions: 1 })
+  var session = session_with(["2 (1,2)"], limits: Limits { open_questions: 1 })
   expect session.say("1 elements g1 0") == []
   expect session.say(
     each(

@@ -120,8 +120,8 @@ fn Client.read_or_work(edit self, edit connection: listener.Connection, is_worki
   is_paused = not is_working and @session.has_paused_build()
   loop {
     if @account.must_repay() { return @skip_line(edit connection) }
-    max_size = max(@account.loan() / copies_per_line, short_line_size)
-    key = if is_paused or @account.loan() > 0 { room_fell } else { never_woken }
+    max_size = max(@account.loan / copies_per_line, short_line_size)
+    key = if is_paused or @account.loan > 0 { room_fell } else { never_woken }
     line = read_line_or(
       edit connection,
       max_size,

@@ -161,18 +161,18 @@ test "questions that need no chain, and faulty ones, leave a build paused" {
 }
 
 test "a question that's refused on arrival resumes nothing" {
-  (question, quota, code) = each(
-    ("2 contains g1 (1,12)", Quota {}, "2 error bad-request "),
-    ("2 normal g1 g2", Quota {}, "2 error bad-request "),
-    ("2 normal g3 g1", Quota {}, "2 error unknown-handle "),
-    ("1 size g1", Quota {}, "* error id-in-use "),
-    ("2 size g1", Quota { open_questions: 1 }, "2 error too-many-questions "),
-    ("2 contains g1 ()", Quota { memory: 0 }, "2 error out-of-memory "),
+  (question, open_questions, memory, code) = each(
+    ("2 contains g1 (1,12)", 1000, max_memory, "2 error bad-request "),
+    ("2 normal g1 g2", 1000, max_memory, "2 error bad-request "),
+    ("2 normal g3 g1", 1000, max_memory, "2 error unknown-handle "),
+    ("1 size g1", 1000, max_memory, "* error id-in-use "),
+    ("2 size g1", 1, max_memory, "2 error too-many-questions "),
+    ("2 contains g1 ()", 1000, 0, "2 error out-of-memory "),
   )
-  var session = session_with([known.mathieu_11, "1"])
+  var session = session_with([known.mathieu_11, "1"], limits: Limits { open_questions })
   session.ask_and_cancel("size g1")
   expect session.say("1 elements g2 0") == []
-  session.quota = quota
+  session.quota.memory = memory
   expect session.say(question)[0].starts_with(code)
   expect session.statuses() == "paused building"
 }

@@ -191,7 +191,7 @@ fn Session.chain_to_abandon(self) -> Handle? {
 
 // Abandons a chain if `work` would, but does nothing else. Returns false if there's none to
 // abandon.
-pub fn Session.give_way(edit self) -> Bool {
+pub fn Session.abandon_if_outgrown(edit self) -> Bool {
   claim @has_only_built(old self)
   claim identical(self, old self)
     or (old self).client_memory() > old @quota.memory + old @quota.reprieve

@@ -48,11 +48,11 @@ test "within keeps a released group's generators, which count toward the quota, 
 }
 
 test "a paused group counts toward the quotas" {
-  (quota, refusal) = each(
-    (Quota { groups: 1 }, "error too-many-groups release one first"),
-    (Quota { memory: 300_000 }, out_of_memory),
+  (quota, limits, refusal) = each(
+    (Quota {}, Limits { groups: 1 }, "error too-many-groups release one first"),
+    (Quota { memory: 300_000 }, Limits {}, out_of_memory),
   )
-  var session = session_with([known.symmetric(200)], quota)
+  var session = session_with([known.symmetric(200)], quota, limits)
   session.pause_at("g1", 280_000)
   expect session.say("1 group 10000") + session.settle() == ["1 {refusal}"]
   expect session.statuses() == "paused"
