@@ -6,7 +6,6 @@ import tasks
 import ./gauge { Gauge, Sample }
 import ./memory { add_memory, in_range }
 import ./quota { Quota, Usage, max_memory, squeeze }
-import ./session { Session }
 
 // Set aside for each connection's short lines, its replies and its list of open questions, none of
 // which can be refused.
@@ -220,70 +219,3 @@ claim every room: Size {
     if large <= allowance(room - large / 2) { large / 2 <= allowance(room - large - large / 8) }
   }
 }
-
-// One connection's line in the ledger.
-pub unique type Account {
-  number: Int,
-  usage: Usage = Usage {},
-  pub readonly loan: Size = 0,
-  is_recorded: Bool = true,
-} cleanup Ledger.close(number)
-
-// Returns none if the server is full.
-pub fn Account.open() -> Account? { Account { number: try Ledger.open(Sample.now()) } }
-
-// Brings the session's quota up to date, and sets aside `bytes` for it if that many are spare. They
-// stay set aside until the next `record`.
-pub fn Account.prepare(edit self, edit session: Session, bytes: Size = 0) {
-  @is_recorded = bytes == 0
-  session.quota = Ledger.lend(@number, bytes, Sample.now())
-}
-
-// Call this whenever the session may have changed. If it has, the quota is brought up to date too.
-pub fn Account.record(edit self, edit session: Session) {
-  usage = session.usage()
-  if usage == @usage and @is_recorded { return }  // Every core wants the ledger's lock.
-  @usage = usage
-  @is_recorded = true
-  session.quota = Ledger.record(@number, @usage, @loan, Sample.now())
-}
-
-// Call this just before the session works, and `record` just after, with no wait in between. A
-// session that's over its quota then abandons a chain only if it's still the one that has to.
-pub fn Account.confirm(edit self, edit session: Session) {
-  if @usage.groups <= session.quota.memory { return }
-  session.quota = Ledger.confirm(@number)
-  if session.quota.is_outgrown_by(@usage) { @is_recorded = false }
-}
-
-// Abandons as many of the session's chains as have to go now, and does no other work.
-pub fn Account.give_way(edit self, edit session: Session) {
-  loop {
-    @prepare(edit session)
-    @confirm(edit session)
-    has_given_way = session.abandon_if_outgrown()
-    @record(edit session)
-    if not has_given_way { return }
-  }
-}
-
-pub fn Account.has_unfinished_chain(self) -> Bool { @usage.unfinished > 0 }
-
-// Raises the connection's loan to `bytes`, until `repay`. Returns false if there's no room for
-// that.
-pub fn Account.borrow(edit self, bytes: Size) -> Bool {
-  extra = max(bytes - @loan, 0)
-  if extra > Ledger.lend(@number, extra, Sample.now()).spare { return false }
-  @loan = max(bytes, @loan)
-  true
-}
-
-pub fn Account.repay(edit self) {
-  if @loan == 0 { return }
-  @loan = 0
-  _ = Ledger.record(@number, @usage, @loan, Sample.now())
-}
-
-pub fn Account.must_repay(self) -> Bool { @loan > 0 and Ledger.quota(@number).spare < 0 }
-
-pub fn Account.must_give_way(self) -> Bool { Ledger.quota(@number).is_outgrown_by(@usage) }

@@ -1,9 +1,4 @@
-import random
-import /test/known
-import ./group { Status }
-import ./perm { Degree }
-
-const megabyte = 1 << 20
+pub const megabyte = 1 << 20
 
 // Its budget is 60 MiB, and its ceiling is 62.5, less 1 for each connection.
 with Ledger = Accounts.new(100 * megabyte)
@@ -21,27 +16,6 @@ test "a connection may have four fifths of what the others' groups leave, whatev
   _ = Ledger.lend(first, each(0, 10) * megabyte, holding(0))
   own = Usage { groups: each(0, 20) * megabyte, questions: each(0, 30) * megabyte }
   expect Ledger.record(second, own, loans: 0, holding(each(0, 70))).memory == 40 * megabyte
-}
-
-test "what a connection held is spare again once it ends" {
-  var session = Session.new("g")
-  {
-    var account = Account.open() else panic("the server is full")
-    _ = session.receive(:ask(1, :group(10_000, ["(1,2)"])))
-    expect account.borrow(megabyte)
-    account.record(edit session)
-    expect session.quota.spare < 58 * megabyte - 40_000
-  }
-
-  expect Ledger.quota(0).spare == 60 * megabyte
-}
-
-test "what's set aside for a request is spare again afterward, even if nothing came of it" {
-  var session = Session.new("g"), account = Account.open() else panic("the server is full")
-  account.prepare(edit session, 20 * megabyte)
-  expect Ledger.quota(0).spare == 39 * megabyte
-  account.record(edit session)
-  expect Ledger.quota(0).spare == 59 * megabyte
 }
 
 test "the same room is never lent twice" {
@@ -128,71 +102,4 @@ test "a process that stays too large gives up just as many chains as it has to, 
   }
 
   expect chains == left
-}
-
-// A connection on a core of its own, so that the others may act between any two of its steps.
-type Racer { account: Account, session: Session, next: Step = :prepare }
-type Step = prepare | confirm | work | record
-
-fn Racer.new(degree: Size) -> Racer {
-  var account = Account.open() else panic("the server is full"), session = Session.new("g")
-  _ = session.receive(:ask(1, :group(Degree(degree), [known.cycle(1, degree)])))
-  account.record(edit session)
-  Racer { account, session }
-}
-
-fn Racer.step(edit self) {
-  match @next {
-    :prepare => @account.prepare(edit @session)
-    :confirm => @account.confirm(edit @session)
-    :work => { _ = @session.work(10_000) }
-    :record => @account.record(edit @session)
-  }
-
-  @next = Step.all[(Int(@next) + 1) % Step.all.size]
-}
-
-fn Racer.has_status(edit self, status: Status) -> Bool {
-  @session.receive(:ask(1, :status("g1"))) == [:answer(1, :status(status))]
-}
-
-// What a cyclic group holds once it has no work left, with this much memory for it.
-fn final_memory(degree: Size, memory: Size) -> Size {
-  var session = Session.new("g")
-  _ = session.receive(:ask(1, :group(Degree(degree), [known.cycle(1, degree)])))
-  session.quota.memory = memory
-  while session.has_work() { _ = session.work(10_000) }
-  session.usage().groups
-}
-
-type RacerCount = Int where 2 <= it <= 5
-type RaceDegree = Int where 100 <= it <= 200
-type Tenths = Int where 0 <= it <= 9
-
-test "however their steps interleave, as many equal chains are finished as there's room for" (
-  count: RacerCount,
-  degree: RaceDegree,
-  tenths: Tenths,
-  seed: u64,
-) {
-  (whole, remnant) = (final_memory(degree, max_memory), final_memory(degree, 0))
-  fitting = each(0..count)
-
-  // Each may have four fifths of what the others leave, so it needs a quarter of its size to spare.
-  room = fitting * whole + (count - fitting) * remnant + whole / 4 + 8 + whole / 12 * tenths
-  with Ledger = Accounts.new((room + count * megabyte).ceil_div(3) * 5) {
-    var racers = List.filled_by(count, _ => Racer.new(degree)), rng = random.new(seed)
-    for _ in 0..10_000 {
-      if racers.all(racer => racer.next is :prepare and not racer.session.has_work()) { break }
-      edit racer = racers[rng.below(count)]
-      if racer.next is not :prepare or racer.session.has_work() { racer.step() }
-    }
-
-    var finished = 0
-    for edit racer in racers {
-      if racer.has_status(:ready) { finished += 1 } else { expect racer.has_status(:abandoned) }
-    }
-
-    expect finished == fitting
-  }
 }

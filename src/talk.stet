@@ -3,7 +3,8 @@ import codec
 import net
 import tasks
 import server/listener
-import ./ledger { Account, room_fell }
+import ./account { Account }
+import ./ledger { room_fell }
 import ./pace { Heard, Pace, Stopwatch, Traffic, longest_slice }
 import ./protocol { Reply, Request, generators_text, parse_request, reply_text, unread_request }
 import ./session { Session }
@@ -27,9 +28,8 @@ pub const options: listener.Options = listener.Options {
   memory_per_connection: 4 << 20,
 }
 
-// All that the server holds for one connection. The session comes first, so that its groups are
-// freed before the account offers their room to others.
-type Client { session: Session, account: Account, pace: Pace = Pace.new() }
+// All that the server holds for one connection.
+type Client { account: Account, pace: Pace = Pace.new() }
 
 // Takes turns between reading lines and doing slices of work, so that neither holds up the other.
 pub fn handle_connection(edit connection: listener.Connection) {
@@ -37,27 +37,27 @@ pub fn handle_connection(edit connection: listener.Connection) {
   claim before Session.receive(_, _) { has_flushed_replies() }
   claim before Session.work(_, _) { has_flushed_replies() }
 
-  account = Account.open() else fail listener.EndReason.full
-  var client = Client { account, session: Session.new("g{codec.hex(Random.bytes(6))}-") }
+  session = Session.new("g{codec.hex(Random.bytes(6))}-")
+  var client = Client { account: Account.open(session) else fail listener.EndReason.full }
   var is_working = false
   loop {
     connection.mark_idle()
     heard: Heard = match client.read_or_work(edit connection, is_working) {
       :request(request) => client.answer(edit connection, request)
       :blank => {
-        client.account.repay()
-        client.account.prepare(edit client.session)
+        client.account.release_line()
+        client.account.refresh()
         :nothing
       }
       :nothing_yet => {
         // A build could go on for far longer than a shutdown may.
         if listener.is_draining() { fail listener.EndReason.draining }
-        if client.session.is_held_up() {
+        if client.account.session.is_held_up() {
           _ = tasks.sleep(1ms)
           client.pace.rest()
         }
 
-        client.account.prepare(edit client.session)
+        client.account.refresh()
         :nothing
       }
 
@@ -65,7 +65,7 @@ pub fn handle_connection(edit connection: listener.Connection) {
       :foreign => return connection.send("* closing a question begins with its number\n")
     }
 
-    is_working = client.session.has_work()
+    is_working = client.account.session.has_work()
     if is_working { client.catch_up(edit connection, heard) } else { client.pace.rest() }
     if not tasks.yield_now() { fail listener.EndReason.draining }
   }
@@ -73,11 +73,9 @@ pub fn handle_connection(edit connection: listener.Connection) {
 
 fn Client.answer(edit self, edit connection: listener.Connection, request: Request) -> Heard {
   Traffic.add()
-  @account.prepare(edit @session, @session.memory_for(request))
-  replies = @session.receive(request)
-  @account.record(edit @session)
+  replies = @account.receive(request)
   @send_replies(edit connection, replies)
-  @account.repay()
+  @account.release_line()
   match request {
     :ask(_, _) if replies.last() is none | some(:element(_, _)) => :open_question
     :credit(_, _) => :credit
@@ -89,7 +87,7 @@ fn Client.answer(edit self, edit connection: listener.Connection, request: Reque
 fn Client.catch_up(edit self, edit connection: listener.Connection, heard: Heard) {
   claim if succeeds { has_flushed_replies() }
 
-  has_turn = heard is not :easy_line and @session.has_turn()
+  has_turn = heard is not :easy_line and @account.session.has_turn()
   @pace.note_traffic(Traffic.total())
   @pace.note_line(heard, has_turn, Stopwatch.now())
 
@@ -99,37 +97,35 @@ fn Client.catch_up(edit self, edit connection: listener.Connection, heard: Heard
   while @pace.is_due() {
     @work(edit connection, turnaround: longest_slice / 256)
     @pace.note_slice(Stopwatch.now())
-    if not @pace.is_due() or not @session.has_work() or not tasks.yield_now() { return }
+    if not @pace.is_due() or not @account.session.has_work() or not tasks.yield_now() { return }
   }
 }
 
 fn Client.work(edit self, edit connection: listener.Connection, turnaround: Size) {
   claim if succeeds { has_flushed_replies() }
 
-  @account.confirm(edit @session)
-  replies = @session.work(@pace.slice, turnaround)
-  @account.record(edit @session)
+  replies = @account.work(@pace.slice, turnaround)
   @send_replies(edit connection, replies)
 }
 
 type Input = request(Request) | blank | foreign | nothing_yet
 
-// Waits for a line, unless the session has work to do or may have to make room. A long line is read
-// on a loan, which doubles as the line arrives.
+// Waits for a line, unless the session has work to do or may have to make room. The memory that's
+// reserved for a long line doubles as it arrives.
 fn Client.read_or_work(edit self, edit connection: listener.Connection, is_working: Bool) -> Input {
-  is_paused = not is_working and @session.has_paused_build()
+  is_paused = not is_working and @account.session.has_paused_build()
   loop {
-    if @account.must_repay() { return @skip_line(edit connection) }
-    max_size = max(@account.loan / copies_per_line, short_line_size)
-    key = if is_paused or @account.loan > 0 { room_fell } else { never_woken }
+    if @account.must_release_line() { return @skip_line(edit connection) }
+    max_size = max(@account.line_memory / copies_per_line, short_line_size)
+    key = if is_paused or @account.line_memory > 0 { room_fell } else { never_woken }
     line = read_line_or(
       edit connection,
       max_size,
       key,
-      () => is_working or @account.must_repay() or (is_paused and @account.must_give_way()),
+      () => is_working or @account.must_release_line() or (is_paused and @account.must_give_way()),
     ) catch :too_long {
       if max_size >= max_line_size { fail listener.EndReason.too_long }
-      if @account.borrow(2 * max_size * copies_per_line) { continue }
+      if @account.reserve_line(2 * max_size * copies_per_line) { continue }
       return @skip_line(edit connection)
     }
 
@@ -156,7 +152,7 @@ fn read_line_or(
 
 fn Client.skip_line(edit self, edit connection: listener.Connection) -> Input {
   request = unread_request(connection.buffered())
-  @account.repay()
+  @account.release_line()
   @give_way_during(() => connection.skip_line())
   :request(request)
 }
@@ -166,7 +162,7 @@ fn Client.skip_line(edit self, edit connection: listener.Connection) -> Input {
 fn Client.give_way_during<E>(edit self, wait: fn() fails E) {
   if not @account.has_unfinished_chain() { return wait() }
   tasks.cancel_when_with(edit self, wait, client => {
-    while tasks.sleep(10ms) is :woke { client.account.give_way(edit client.session) }
+    while tasks.sleep(10ms) is :woke { client.account.give_way() }
   })
 }
 
