@@ -2,6 +2,7 @@
 // it always acts on a fresh quota, and what it then holds is recorded before any other task runs.
 import ./gauge { Sample }
 import ./ledger { Ledger }
+import ./pace { TimeSlice }
 import ./protocol { Reply, Request }
 import ./quota { Quota, Usage }
 import ./session { Session }
@@ -30,9 +31,9 @@ pub fn Account.receive(edit self, request: Request) -> List<Reply> {
   replies
 }
 
-pub fn Account.work(edit self, effort: Size, turnaround: Size) -> List<Reply> {
+pub fn Account.work(edit self, slice: TimeSlice) -> List<Reply> {
   @confirm()
-  replies = @session.work(effort, turnaround)
+  replies = @session.work(slice)
   @record()
   replies
 }

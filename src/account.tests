@@ -49,7 +49,7 @@ fn Racer.step(edit self) {
   match @next {
     :refresh => @account.refresh()
     :confirm => @account.confirm()
-    :work => { _ = @account.session.work(10_000) }
+    :work => { _ = @account.session.work(TimeSlice { effort: 10_000 }) }
     :record => @account.record()
   }
 
@@ -67,7 +67,7 @@ fn final_memory(degree: Size, memory: Size) -> Size {
   var session = Session.new("g")
   _ = session.receive(make_cyclic(degree))
   session.quota.memory = memory
-  while session.has_work() { _ = session.work(10_000) }
+  while session.has_work() { _ = session.work(TimeSlice { effort: 10_000 }) }
   session.usage().groups
 }
 

@@ -1,5 +1,6 @@
 // Runs whole conversations with a session, and checks each line against plain.tests.
 import ./notation { parse_perm }
+import ./pace { TimeSlice }
 import ./plain { Images, SmallPoint, Swaps, perm_of, small_degree }
 import ./protocol { parse_request, reply_text }
 import ./session { Limits, Session }
@@ -59,7 +60,7 @@ fn Client.send(edit self, line: Str) {
 }
 
 fn Client.work(edit self, effort: Size) {
-  for reply in @session.work(effort) { @check(reply_text(reply)) }
+  for reply in @session.work(TimeSlice { effort }) { @check(reply_text(reply)) }
 }
 
 fn Client.check(edit self, line: Str) {

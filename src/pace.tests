@@ -2,9 +2,9 @@
 type Loop { pace: Pace = Pace.new(), now: MonotonicTime }
 
 // Returns how long the work then holds up the next line, if each slice takes `step`.
-fn Loop.hear(edit self, heard: Heard, took: Duration, step: Duration = 50us) -> Duration {
+fn Loop.hear(edit self, input: Input, took: Duration, step: Duration = 50us) -> Duration {
   @now += took
-  @pace.note_line(heard, has_turn: false, @now)
+  @pace.note_input(input, @now)
   start = @now
   while @pace.is_due() {
     @now += step
@@ -16,7 +16,7 @@ fn Loop.hear(edit self, heard: Heard, took: Duration, step: Duration = 50us) -> 
 
 fn working() -> Loop {
   var talk = Loop { now: Clock.monotonic() }
-  _ = talk.hear(:nothing, 0s, step: 1us)  // This leaves neither side in debt.
+  _ = talk.hear(:no_line, 0s, step: 1us)  // This leaves neither side in debt.
   talk
 }
 
@@ -35,17 +35,17 @@ test "the work gets as much time as the lines take, give or take a step" (
 
 test "after a long step that held up a line, the work waits as long for more, and then goes on" {
   var talk = working()
-  expect talk.hear(:nothing, 0s, step: 1ms) == 1ms
-  expect talk.hear(:easy_line, 10us) + talk.hear(:nothing, 900us) == 0s
-  expect talk.hear(:nothing, 100us) > 0s
-  for _ in 0..3 { expect talk.hear(:nothing, 0s, step: 1ms) == 1ms }
+  expect talk.hear(:no_line, 0s, step: 1ms) == 1ms
+  expect talk.hear(:easy_line, 10us) + talk.hear(:no_line, 900us) == 0s
+  expect talk.hear(:no_line, 100us) > 0s
+  for _ in 0..3 { expect talk.hear(:no_line, 0s, step: 1ms) == 1ms }
 }
 
 test "slices are short after an easy line, and grow back while the client is silent" {
   var talk = working()
   _ = talk.hear(:easy_line, 0s)
   expect talk.pace.slice == shortest_slice
-  for _ in 0..200 { _ = talk.hear(:nothing, 1us) }
+  for _ in 0..200 { _ = talk.hear(:no_line, 1us) }
   expect talk.pace.slice == longest_slice
 }
 
@@ -60,9 +60,19 @@ test "another connection's line shortens the slices too" {
 test "a long wait for the client gives neither side much to save up" {
   var talk = working()
   expect talk.hear(:easy_line, 50s) <= 20ms
-  _ = talk.hear(:nothing, 0s, step: 50s)
+  _ = talk.hear(:no_line, 0s, step: 50s)
   expect talk.hear(:easy_line, 21ms) > 0s
 
   talk.pace.rest()
   expect talk.hear(:easy_line, 8h) == 50us
+}
+
+test "a credit that has earned no slice still gets a listing its turn, and an easy line doesn't"
+    with Traffic = LineCount.new() {
+  (input, has_turn, gets_turn) =
+    each((Input.credit, true, true), (Input.credit, false, false), (Input.easy_line, true, false))
+  var pace = Pace { lap_start: Clock.monotonic(), owed: -1ms }
+  slice = pace.after_input(input, () => has_turn)
+  expect (slice is not none) == gets_turn
+  if slice is some(turn) { expect pace.after_slice(turn) is none and pace.owed == -1ms }
 }

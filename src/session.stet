@@ -17,6 +17,7 @@ import ./normal { NormalityCheck }
 import ./notation {
   NotationError, are_perms, check_perms, parse_perm, parse_perms, parse_point, parse_points,
 }
+import ./pace { TimeSlice }
 import ./pending { Pending, Wanted }
 import ./perm { Degree, Perm, Point }
 import ./protocol { Answer, Handle, Id, Question, Refusal, Reply, Request }

@@ -7,10 +7,15 @@ fn Session.say(edit self, line: Str) -> List<Text> {
   @receive(parse_request(line) else panic("not a request: {line}")).map(reply_text)
 }
 
+// Lets the session do one slice of work, and returns the lines that it sends.
+fn Session.work_for(edit self, effort: Size) -> List<Text> {
+  @work(TimeSlice { effort }).map(reply_text)
+}
+
 // Lets the session work until it has nothing to do, and returns the lines that it sends.
 fn Session.settle(edit self) -> List<Text> {
   var lines = List<Text>()
-  while @has_work() { lines.append(@work(10_000).map(reply_text)) }
+  while @has_work() { lines.append(@work_for(10_000)) }
   lines
 }
 
@@ -73,7 +78,7 @@ test "nothing is said of a size at any step before the chain is finished" {
   var session = session_with([known.mathieu_24]), steps = 0
   expect session.say("1 size g1") == []
   loop {
-    lines = session.work(0).map(reply_text)
+    lines = session.work_for(0)
     if lines == ["1 ok 244823040"] { break }
     expect lines == [] and session.say("2 status g1") == ["2 ok building"]
     steps += 1
@@ -254,7 +259,7 @@ test "every point of a stabilizer is read, however many there are" {
 test "a stabilizer can't be used before it's finished, and a cancel drops only its own build" {
   var session = session_with([known.mathieu_24])
   expect session.say("1 stabilizer g1 5") + session.say("2 size g1") == []
-  expect session.work(100).is_empty()
+  expect session.work_for(100).is_empty()
   expect session.say("3 orbits g2")[0].starts_with("3 error unknown-handle ")
   expect session.say("cancel 1") == ["1 canceled"]
   expect session.groups.keys() == ["g1"]
@@ -292,7 +297,7 @@ test "a closure can't be used before its handle arrives, and then it's whole" {
   var session = session_with([wreath]), lines = session.say("1 closure g1 (1,2)")
   while lines.is_empty() {
     expect session.say("2 orbits g2")[0].starts_with("2 error unknown-handle ")
-    lines = session.work(0).map(reply_text)
+    lines = session.work_for(0)
   }
 
   expect lines == ["1 ok g2"]
@@ -368,7 +373,7 @@ test "only two held groups of the same degree can be compared" {
 test "a comparison is answered whenever its groups are released, and then frees them" {
   var session = session_with([klein_four, known.symmetric(4)])
   var lines = session.say("1 {each("within", "normal")} g1 g2")
-  for _ in 0..each(0..50) { lines.append(session.work(0).map(reply_text)) }
+  for _ in 0..each(0..50) { lines.append(session.work_for(0)) }
   expect session.say("2 release g1") + session.say("3 release g2") == ["2 ok", "3 ok"]
   expect lines + session.settle() == ["1 ok true"]
   expect session.groups.is_empty()

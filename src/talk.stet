@@ -5,7 +5,7 @@ import tasks
 import server/listener
 import ./account { Account }
 import ./ledger { room_fell }
-import ./pace { Heard, Pace, Stopwatch, Traffic, longest_slice }
+import ./pace { Input, Pace, Traffic }
 import ./protocol { Reply, Request, generators_text, parse_request, reply_text, unread_request }
 import ./session { Session }
 
@@ -31,6 +31,9 @@ pub const options: listener.Options = listener.Options {
 // All that the server holds for one connection.
 type Client { account: Account, pace: Pace = Pace.new() }
 
+type ForeignLine {}
+type NoRoomForLine {}
+
 // Takes turns between reading lines and doing slices of work, so that neither holds up the other.
 pub fn handle_connection(edit connection: listener.Connection) {
   // No reply is left in the listener's buffer while the session does something else.
@@ -42,96 +45,103 @@ pub fn handle_connection(edit connection: listener.Connection) {
   var is_working = false
   loop {
     connection.mark_idle()
-    heard: Heard = match client.read_or_work(edit connection, is_working) {
-      :request(request) => client.answer(edit connection, request)
-      :blank => {
-        client.account.release_line()
-        client.account.refresh()
-        :nothing
-      }
-      :nothing_yet => {
-        // A build could go on for far longer than a shutdown may.
-        if listener.is_draining() { fail listener.EndReason.draining }
-        if client.account.session.is_held_up() {
-          _ = tasks.sleep(1ms)
-          client.pace.rest()
-        }
-
-        client.account.refresh()
-        :nothing
-      }
-
+    input = client.take_input(edit connection, is_working) catch ForeignLine {} {
       // The client may be speaking some other protocol, so it gets no second try.
-      :foreign => return connection.send("* closing a question begins with its number\n")
+      return connection.send("* closing a question begins with its number\n")
     }
 
     is_working = client.account.session.has_work()
-    if is_working { client.catch_up(edit connection, heard) } else { client.pace.rest() }
+    if is_working { client.catch_up(edit connection, input) } else { client.pace.rest() }
     if not tasks.yield_now() { fail listener.EndReason.draining }
   }
 }
 
-fn Client.answer(edit self, edit connection: listener.Connection, request: Request) -> Heard {
+// Deals with the client's next line, or with there being none yet.
+fn Client.take_input(edit self, edit connection: listener.Connection, is_working: Bool) -> Input {
+  line = @read_line(edit connection, is_working) catch NoRoomForLine {} {
+    request = @skip_line(edit connection)
+    return @answer(edit connection, request)
+  }
+
+  request = parse_line(line else return @go_without_line()) else {
+    @account.release_line()
+    @account.refresh()
+    return :blank_line
+  }
+
+  @answer(edit connection, request)
+}
+
+// Returns none if the line is blank. It takes the line, so that's freed before it's answered.
+fn parse_line(take line: List<u8>) -> Request? {
+  text = line.utf8_lossy()
+  if text.trim().is_empty() { return none }
+  parse_request(text) else fail ForeignLine {}
+}
+
+fn Client.go_without_line(edit self) -> Input {
+  // A build could go on for far longer than a shutdown may.
+  if listener.is_draining() { fail listener.EndReason.draining }
+  if @account.session.is_held_up() {
+    _ = tasks.sleep(1ms)
+    @pace.rest()
+  }
+
+  @account.refresh()
+  :no_line
+}
+
+fn Client.answer(edit self, edit connection: listener.Connection, request: Request) -> Input {
   Traffic.add()
   replies = @account.receive(request)
   @send_replies(edit connection, replies)
   @account.release_line()
   match request {
-    :ask(_, _) if replies.last() is none | some(:element(_, _)) => :open_question
+    :ask(_, _) if replies.last() is none | some(:element(_, _)) => if @account.session.has_turn() {
+      :running_question
+    } else {
+      :waiting_question
+    }
     :credit(_, _) => :credit
     else => :easy_line
   }
 }
 
-// Works for as long as the lines have taken, which may be no time at all.
-fn Client.catch_up(edit self, edit connection: listener.Connection, heard: Heard) {
+// Works for as long as the pace says, which may be no time at all.
+fn Client.catch_up(edit self, edit connection: listener.Connection, input: Input) {
   claim if succeeds { has_flushed_replies() }
 
-  has_turn = heard is not :easy_line and @account.session.has_turn()
-  @pace.note_traffic(Traffic.total())
-  @pace.note_line(heard, has_turn, Stopwatch.now())
-
-  // A question doesn't wait for a build's debt. Its turn counts as part of the next line, which
-  // is how the builds are paid for the turnaround.
-  if has_turn and not @pace.is_due() { return @work(edit connection, turnaround: 0) }
-  while @pace.is_due() {
-    @work(edit connection, turnaround: longest_slice / 256)
-    @pace.note_slice(Stopwatch.now())
-    if not @pace.is_due() or not @account.session.has_work() or not tasks.yield_now() { return }
+  var slice = @pace.after_input(input, () => @account.session.has_turn()) else return
+  loop {
+    replies = @account.work(slice)
+    @send_replies(edit connection, replies)
+    slice = @pace.after_slice(slice) else return
+    if not @account.session.has_work() or not tasks.yield_now() { return }
   }
 }
 
-fn Client.work(edit self, edit connection: listener.Connection, turnaround: Size) {
-  claim if succeeds { has_flushed_replies() }
-
-  replies = @account.work(@pace.slice, turnaround)
-  @send_replies(edit connection, replies)
-}
-
-type Input = request(Request) | blank | foreign | nothing_yet
-
-// Waits for a line, unless the session has work to do or may have to make room. The memory that's
-// reserved for a long line doubles as it arrives.
-fn Client.read_or_work(edit self, edit connection: listener.Connection, is_working: Bool) -> Input {
+// Waits for a line, but returns none if the session has work to do or may have to make room. The
+// memory that's reserved for a long line doubles as it arrives.
+fn Client.read_line(
+  edit self,
+  edit connection: listener.Connection,
+  is_working: Bool,
+) -> List<u8>? {
   is_paused = not is_working and @account.session.has_paused_build()
   loop {
-    if @account.must_release_line() { return @skip_line(edit connection) }
+    if @account.must_release_line() { fail NoRoomForLine {} }
     max_size = max(@account.line_memory / copies_per_line, short_line_size)
     key = if is_paused or @account.line_memory > 0 { room_fell } else { never_woken }
-    line = read_line_or(
+    return read_line_or(
       edit connection,
       max_size,
       key,
       () => is_working or @account.must_release_line() or (is_paused and @account.must_give_way()),
     ) catch :too_long {
       if max_size >= max_line_size { fail listener.EndReason.too_long }
-      if @account.reserve_line(2 * max_size * copies_per_line) { continue }
-      return @skip_line(edit connection)
+      if not @account.reserve_line(2 * max_size * copies_per_line) { fail NoRoomForLine {} }
+      continue
     }
-
-    text = (line else return :nothing_yet).utf8_lossy()
-    if text.trim().is_empty() { return :blank }
-    return :request(parse_request(text) else return :foreign)
   }
 }
 
@@ -150,11 +160,11 @@ fn read_line_or(
   connection.read_line_or(max_size, key, test)
 }
 
-fn Client.skip_line(edit self, edit connection: listener.Connection) -> Input {
+fn Client.skip_line(edit self, edit connection: listener.Connection) -> Request {
   request = unread_request(connection.buffered())
   @account.release_line()
   @give_way_during(() => connection.skip_line())
-  :request(request)
+  request
 }
 
 // Runs `wait`, which lasts for as long as the client likes. Other connections may be waiting for

@@ -1,5 +1,5 @@
 import /test/known
-import /src/protocol { out_of_memory, reply_text }
+import /src/protocol { out_of_memory }
 
 // Each of these waits for g1's chain and no other.
 const waiting_questions: List<Text> = [
@@ -18,7 +18,7 @@ const waiting_questions: List<Text> = [
 test "canceling a question at any step of the build leaves the others their answers" {
   var session = session_with([known.mathieu_11])
   expect session.say("1 size g1") + session.say("2 size g1") + session.say("3 contains g1 ()") == []
-  for _ in 0..each(0..60) { expect session.work(0).is_empty() }
+  for _ in 0..each(0..60) { expect session.work_for(0).is_empty() }
   expect session.say("cancel 1") == ["1 canceled"]
   expect session.settle() == ["2 ok 7920", "3 ok true"]
 }
@@ -32,7 +32,7 @@ test "canceling a search or a comparison at any step leaves its twin the right a
   )
   var session = session_with(["5 (1,2) (2,3) (3,4) (4,5){" ()".repeat(20)}"])
   expect session.settle() + session.say("1 {question}") + session.say("2 {question}") == []
-  for _ in 0..each(0..38) { expect session.work(0).is_empty() }
+  for _ in 0..each(0..38) { expect session.work_for(0).is_empty() }
   expect session.say("cancel 1") + session.settle() == ["1 canceled", "2 ok {answer}"]
   if answer == "g2" { expect session.answer_to("size g2") == "60" }
   expect session.answer_to("size g1") == "120"
@@ -131,7 +131,7 @@ test "a cancel that comes just after a chain is abandoned leaves it abandoned" {
   var session = session_with([known.mathieu_11])
   expect session.say("1 size g1") == []
   session.quota.memory = 0
-  expect session.work(0).is_empty() and session.say("cancel 1") == ["1 canceled"]
+  expect session.work_for(0).is_empty() and session.say("cancel 1") == ["1 canceled"]
   expect session.statuses() == "abandoned"
 }
 
@@ -142,7 +142,7 @@ test "a large build stays paused until its size is asked for again" {
   var session = session_with([known.symmetric(151)])
   session.ask_and_cancel("size g1")
   expect session.answer_to("status g1") == "paused"
-  for _ in 0..3000 { expect session.work(2_000_000).is_empty() }
+  for _ in 0..3000 { expect session.work_for(2_000_000).is_empty() }
   expect session.answer_to("status g1") == "paused"
   expect session.answer_to("size g1") == known.factorial(151)
   expect session.answer_to("status g1") == "ready"
@@ -211,10 +211,10 @@ test "a build that's paused at every step takes as many steps, and lists in the 
   var steady = session_with([known.mathieu_24]), interrupted = session_with([known.mathieu_24])
   while steady.has_work() {
     expect interrupted.say("1 size g1") == []
-    expect steady.work(0).is_empty()
-    lines = interrupted.work(0).map(reply_text) + interrupted.say("cancel 1")
+    expect steady.work_for(0).is_empty()
+    lines = interrupted.work_for(0) + interrupted.say("cancel 1")
     expect lines == if steady.has_work() { ["1 canceled"] } else { ["1 ok 244823040"] }
-    expect interrupted.work(10_000).is_empty()
+    expect interrupted.work_for(10_000).is_empty()
   }
 
   expect interrupted.say("2 elements g1 1000") + interrupted.settle()

@@ -1,7 +1,7 @@
 import runtime
 import tasks
 import /test/known
-import /src/protocol { out_of_memory, reply_text }
+import /src/protocol { out_of_memory }
 
 // A group whose chain is quick to build, and takes about 220 KB.
 const cyclic_300: Text = known.cyclic(300)
@@ -9,7 +9,7 @@ const cyclic_300: Text = known.cyclic(300)
 // Builds until the group holds this much memory, and then pauses it.
 fn Session.pause_at(edit self, handle: Str, memory: Int) {
   expect @say("0 size {handle}") == []
-  while @groups[handle].memory < memory { expect @work(0).is_empty() }
+  while @groups[handle].memory < memory { expect @work_for(0).is_empty() }
   expect @say("cancel 0") == ["0 canceled"]
 }
 
@@ -137,7 +137,7 @@ test "whatever is asked, a session really takes little more than its quota" (bur
         _ = session.say("{id} {verb.start}{" (1,2)".repeat(perm_count)}")
       }
 
-      for _ in 0..slices_after { _ = session.work(10_000) }
+      for _ in 0..slices_after { _ = session.work_for(10_000) }
     }
   })
 }
@@ -159,7 +159,7 @@ test "a chain is abandoned just when it really doesn't fit" (shape: known.Shape)
   needed = real_memory(shape.description())
   for (memory, status) in [(needed / 5 * 7, "ready"), (needed / 10 * 9, "abandoned")] {
     var session = session_with([shape.description()], Quota { memory })
-    while session.has_work() { expect session.work(0).is_empty() }
+    while session.has_work() { expect session.work_for(0).is_empty() }
     expect session.statuses() == status
   }
 }
@@ -171,12 +171,12 @@ test "whether a chain fits doesn't depend on how its build is sliced" (
   var stepwise = session_with([shape.description()]), needed = 0
   while stepwise.has_work() {
     needed = stepwise.usage().groups
-    expect stepwise.work(0).is_empty()
+    expect stepwise.work_for(0).is_empty()
   }
 
   for (memory, status) in [(needed, "ready"), (needed - 1, "abandoned")] {
     var session = session_with([shape.description()], Quota { memory })
-    while session.has_work() { expect session.work(32 * Int(effort)).is_empty() }
+    while session.has_work() { expect session.work_for(32 * Int(effort)).is_empty() }
     expect session.statuses() == status
   }
 }
@@ -240,7 +240,7 @@ test "a build rests while it waits for another connection's chain to give way" {
   before = session.memory()
   session.quota = Quota { memory: 150_000, reprieve: 100_000 }
   expect not session.has_work() and session.say("1 size g1") == []
-  expect session.is_held_up() and session.work(1_000_000).is_empty()
+  expect session.is_held_up() and session.work_for(1_000_000).is_empty()
   expect session.memory() == before
 
   session.quota.reprieve = 0
@@ -253,7 +253,7 @@ test "a question that's asked and then canceled doesn't cost its group the chain
   line = each("stabilizer g1 1", "subgroup g1{" ()".repeat(300)}")
   var session = session_with([cyclic_300], Quota { memory: 300_000 })
   var lines = session.say("1 size g1") + session.say("2 {line}")
-  for _ in 0..40 { lines.append(session.work(10_000).map(reply_text)) }
+  for _ in 0..40 { lines.append(session.work_for(10_000)) }
   lines.append(session.say("cancel 2") + session.settle())
   expect lines.has("1 ok 300")
   expect session.say("3 status g1") == ["3 ok ready"]
@@ -284,7 +284,7 @@ fn Session.meddle(edit self, handle: Str, steps: [Meddling]) -> List<Text> {
       :compare => questions = ["within {handle} {handle}", "normal {handle} {handle}"]
       :contains(times) => questions.grow_by(times, "contains {handle} ()")
       :cancel(which) => lines.append(@say("cancel {100 + which % (asked + 1)}"))
-      :work(slices) => for _ in 0..slices { lines.append(@work(0).map(reply_text)) }
+      :work(slices) => for _ in 0..slices { lines.append(@work_for(0)) }
     }
 
     for question in questions {
@@ -313,7 +313,7 @@ test "a question that takes what the server has to spare costs no chain" {
   var lines = session.say("1 size g1") + session.say("2 {line}")
   while session.has_work() {
     session.quota.spare = 285_000 - session.memory()
-    lines.append(session.work(0).map(reply_text))
+    lines.append(session.work_for(0))
   }
 
   expect lines.size == 2 and lines.has("1 ok 300")
@@ -356,7 +356,7 @@ test "a chain that doesn't fit costs no small question its answer" {
   session.pause_at("g1", 280_000)  // Or else the small questions would end before it's in trouble.
   expect session.say("0 group {known.mathieu_24}") + session.say("1 size g1") == ["0 ok g2"]
   var lines = session.say("2 stabilizer g2 1") + session.say("3 subgroup g2 ()")
-  while lines.is_empty() { lines.append(session.work(0).map(reply_text)) }
+  while lines.is_empty() { lines.append(session.work_for(0)) }
   expect lines == ["1 {out_of_memory}"]
   expect session.settle().sorted() == ["2 ok g3", "3 ok g4"]
 }
@@ -370,7 +370,7 @@ test "a small question is answered if its chain is kept, however little the serv
   // Another connection's chain has yet to give way, or its memory has yet to leave the sample.
   session.quota =
     each(Quota { memory: 150_000, reprieve: 100_000, spare: 30_000 }, Quota { spare: 0 })
-  for _ in 0..3 { expect session.work(10_000).is_empty() }
+  for _ in 0..3 { expect session.work_for(10_000).is_empty() }
   session.quota = Quota {}
   expect session.settle() is [answer] and answer.starts_with("1 ok ")
 }
@@ -386,7 +386,7 @@ test "no question is refused to make room for a build that's paused" {
 test "within needs only its second group's chain" {
   var session = session_with([known.symmetric(200), "200 (1,2)"], Quota { memory: 300_000 })
   var lines = session.say("1 within g1 g2")
-  while lines.is_empty() { lines = session.work(0).map(reply_text) }
+  while lines.is_empty() { lines = session.work_for(0) }
   expect lines + session.say("2 status g1") == ["1 ok false", "2 ok building"]
 
   expect session.say("3 within g2 g1") + session.settle() == ["3 {out_of_memory}"]

@@ -25,10 +25,9 @@ pub fn Session.has_work(self) -> Bool {
 // True if some open question is ready for its turn.
 pub fn Session.has_turn(self) -> Bool { @open.any(question => @can_proceed(question)) }
 
-// Shares `effort` among the running builds, and then gives one question a turn. If the builds
-// have outgrown the quota, it makes room instead. `turnaround` is about the effort that it takes to
-// go from one call to the next.
-pub fn Session.work(edit self, effort: Size, turnaround: Size = 0) -> List<Reply> {
+// Gives each running build its share of the slice, and then gives one question a turn. If the
+// session has outgrown its quota, it makes room instead.
+pub fn Session.work(edit self, slice: TimeSlice) -> List<Reply> {
   // All that's sent is for one open question, and is true of the group that it was asked about.
   claim (result.is_empty() and identical(@open, old @open)) or any question in old @open {
     (old self).pending(question.id) is some(pending)
@@ -57,7 +56,7 @@ pub fn Session.work(edit self, effort: Size, turnaround: Size = 0) -> List<Reply
   burden = @burden()
   position = match burden {
     none => {
-      @build_chains(effort, turnaround)
+      @build_chains(slice)
       @open.find_where(question => @can_proceed(question)) else return []
     }
     some(:build(handle)) => {
@@ -69,7 +68,7 @@ pub fn Session.work(edit self, effort: Size, turnaround: Size = 0) -> List<Reply
 
   spec next = @open[position]
   prove identical((old self).pending(next.id), some(next.pending))
-  @serve_or_refuse(@open.remove(position), burden is not none, effort)
+  @serve_or_refuse(@open.remove(position), burden is not none, slice.effort)
 }
 
 // A question that was picked for the memory that it holds is refused, unless it's about to end.
@@ -95,19 +94,19 @@ fn Session.serve_or_refuse(
   @give_turn(question, effort)
 }
 
-fn Session.build_chains(edit self, effort: Size, turnaround: Size) {
+fn Session.build_chains(edit self, slice: TimeSlice) {
   claim @has_only_built(old self) and @abandons_nothing(old self)
 
   build_count = @build_count()
   if build_count == 0 or @quota.spare < 0 or @is_reprieved() { return }
 
-  share = @build_share(effort, turnaround, build_count)
+  share = @build_share(slice, build_count)
   for _, edit group in @groups { group.build(share) }
   proof jobs_survive(@open, old @groups, @groups)
 }
 
 // What each running build may spend in this slice.
-fn Session.build_share(self, effort: Size, turnaround: Size, build_count: Size) -> Size {
+fn Session.build_share(self, slice: TimeSlice, build_count: Size) -> Size {
   proved require build_count > 0 and @quota.spare >= 0
 
   // A build grows by about a byte for each unit, and so may those on other cores.
@@ -116,15 +115,12 @@ fn Session.build_share(self, effort: Size, turnaround: Size, build_count: Size) 
   // Only a slice's last step may go over the quota, or luck would decide which chains fit.
   if Size.of(@quota.memory - i128(@client_memory())) is some(room) { most = min(most, room / 8) }
 
-  // A question's turn may be far shorter than a slice, so the builds get only as much as it takes,
-  // or what it takes to go from one slice to the next.
   if @open.first_where(question => @can_proceed(question)) is some(next) {
-    return min(max(next.last_turn, turnaround), most).ceil_div(build_count)
+    return slice.share_beside_turn(next.last_turn, most, build_count)
   }
 
-  // There's nothing else to do, so some build may as well take a step.
   least = @groups.filter_map((_, group) => group.overdraft()).min() else 0
-  max(min(effort, most) / build_count, least)
+  slice.share_alone(least, most, build_count)
 }
 
 fn Session.build_count(self) -> Size { @groups.count((_, group) => group.status() is :building) }

@@ -14,7 +14,7 @@ test "a small group doesn't wait for a large one" {
 fn slices_to_build(descriptions: [Str]) -> Int {
   var session = session_with(descriptions), slices = 0
   while session.has_work() {
-    expect session.work(10_000).is_empty()
+    expect session.work_for(10_000).is_empty()
     slices += 1
 
     // These groups are all the same, so none may be finished before another.
@@ -32,7 +32,7 @@ test "a paused build takes no share of a slice" {
   var session = session_with(List.filled(4, known.mathieu_24)), slices = 0
   for handle in ["g1", "g2", "g4"] { session.ask_and_cancel("size {handle}") }
   while session.has_work() {
-    expect session.work(10_000).is_empty()
+    expect session.work_for(10_000).is_empty()
     slices += 1
   }
 
@@ -50,7 +50,9 @@ test "listings take turns, and one that has no credit holds up no other" {
 
   var turns = List<Id>()
   while turns.size < 7 {
-    if session.work(10_000).first() is some(:element(id, _)) { turns.push(id) }
+    if session.work(TimeSlice { effort: 10_000 }).first() is some(:element(id, _)) {
+      turns.push(id)
+    }
   }
 
   expect turns == [1, 2, 3, 1, 2, 3, 1]
@@ -61,7 +63,7 @@ test "an endless listing takes turns with other questions, until it's canceled" 
   expect session.say("1 elements g1 1000000000000") + session.say("2 size g1") == []
   var lines = List<Text>()
   while not lines.has("2 ok 43252003274489856000") {
-    lines.append(session.work(10_000).map(reply_text))
+    lines.append(session.work_for(10_000))
     expect lines.size < 1000
   }
 
@@ -77,7 +79,7 @@ test "work on many pairs of generators takes turns with other questions" {
 
   var lines = List<Text>(), slices = 0
   while session.has_work() {
-    lines.append(session.work(120).map(reply_text))  // That's enough for just one permutation.
+    lines.append(session.work_for(120))  // That's enough for just one permutation.
     slices += 1
   }
 
@@ -98,7 +100,7 @@ fn steps_to_answer(description: Str, question: Str, rival: Str, effort: Size) ->
     while session.open.any(
       open => not (open.job is :elements(listing) and not listing.has_credit())
     ) {
-      _ = session.work(effort, turnaround: effort / 256).map(reply_text)
+      _ = session.work(TimeSlice { effort, turnaround: effort / 256 }).map(reply_text)
     }
   })
 }
