@@ -10,6 +10,8 @@ pub data Usage {
   questions: Size = 0,   // everything else, which the open questions hold
 }
 
+pub fn Usage.total(self) -> Int { @groups + @questions }
+
 pub data Quota {
   memory: Size = max_memory,  // for the client's own groups, whatever any question holds
   spare: Int = max_memory,    // what's left in the server after every group and every question

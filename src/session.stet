@@ -212,11 +212,7 @@ fn Session.admit(edit self, take question: OpenQuestion) -> List<Reply> {
     return [@close(question, :refused(:too_many_questions))]
   }
 
-  memory = @job_memory(question)
-  ends_at_once = question.job is :contains(_) and @can_proceed(question)
-  if memory > 0 and not ends_at_once and not @has_room_for(memory) {
-    return [@close(question, :refused(:out_of_memory))]
-  }
+  if not @has_room_to_open(question) { return [@close(question, :refused(:out_of_memory))] }
 
   // With one chain abandoned, the question is about to be refused, and won't wait for the other.
   if @chain_status(question) is not :abandoned {

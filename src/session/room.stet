@@ -1,57 +1,48 @@
 // A session's memory policy: what it holds, what it has room for, and what gives way when it holds
 // too much.
+//
+// A refused question can be asked again, but an abandoned chain is lost to every question. So a
+// chain is judged only by the client's own groups, and what the questions hold never counts against
+// it.
 part of session
 
-// What has to give up its memory before the builds can go on.
-type Burden = build(Handle) | question(position: Size)
+// --- The margins ---
 
+// A build grows by about a byte for each unit of effort, and so may those on other cores. So one
+// slice may spend only this much of the room that's left.
+fn slice_growth(room: Int) -> Int { room / 8 }
+
+// How far questions may take a session over its limit. Without this, a chain that will never fit
+// would push out every question on its way up.
+fn question_overrun(limit: Size) -> Size { limit / 8 }
+
+// How much more one chain of a group may hold than another that starts at other points.
+fn base_margin(chain_memory: Int) -> Int { chain_memory / 8 }
+
+// Questions that hold no more than this are too small to be worth refusing.
+fn negligible_beside(groups: Size) -> Size { groups / 64 }
+
+// --- What a session holds ---
+
+// Every byte that the session holds is counted here, and just once.
 pub fn Session.usage(self) -> Usage {
-  groups = in_range(Size.of(@client_memory()))
-  questions = in_range(Size.of(i128(@memory()) - groups))
-  unfinished = in_range(Size.of(@unfinished_memory()))
-  Usage { groups, unfinished, questions }
-}
-
-fn Session.unfinished_memory(self) -> Int {
   paid_for = @paid_for()
-  var total = 0
+  var groups = 0, unfinished = 0, questions = 0
+  for question in @open { add_memory(edit questions, @job_memory(question)) }
   for handle, group in @groups {
-    if group.is_unfinished() and not paid_for.has(handle) {
-      add_memory(edit total, group.build_memory())
+    if paid_for.is_empty() or not paid_for.has(handle) {
+      add_memory(edit groups, group.memory)
+      add_memory(edit unfinished, group.build_memory())
+    } else {
+      add_memory(edit questions, group.memory)
     }
   }
 
-  total
-}
-
-fn Session.memory(self) -> Int {
-  var total = 0
-  for question in @open { add_memory(edit total, @job_memory(question)) }
-  for _, group in @groups { add_memory(edit total, group.memory) }
-  total
-}
-
-fn Session.job_memory(self, question: OpenQuestion) -> Int {
-  proved require @groups.has(question.handle)
-
-  // A thousand listings may stay open, and this runs for every line, so don't look up their groups.
-  if question.job is :elements(_) { return 0 }
-
-  // These generators are counted with their group, for as long as the client holds that.
-  if question.job is :within(inner, _, _) and @held.has(inner) { return 0 }
-  question.job.memory(@groups[question.handle].degree)
-}
-
-// The memory that this question holds, apart from the client's own groups.
-fn Session.question_memory(self, question: OpenQuestion, paid_for: Set<Handle>) -> Int {
-  proved require has_groups(question, @groups)
-
-  var total = @job_memory(question)
-  outer = question.handle
-  inner = question.inner_handle()
-  if paid_for.has(outer) { add_memory(edit total, @groups[outer].memory) }
-  if inner != outer and paid_for.has(inner) { add_memory(edit total, @groups[inner].memory) }
-  total
+  Usage {
+    groups: in_range(Size.of(groups)),
+    unfinished: in_range(Size.of(unfinished)),
+    questions: in_range(Size.of(questions)),
+  }
 }
 
 // The groups that are kept only for jobs that pay for them. The rest are the client's own.
@@ -76,20 +67,30 @@ fn Session.paid_for(self) -> Set<Handle> {
   handles
 }
 
-fn Session.client_memory(self) -> Int {
-  paid_for = @paid_for()
-  var total = 0
-  for handle, group in @groups {
-    if paid_for.is_empty() or not paid_for.has(handle) { add_memory(edit total, group.memory) }
-  }
+// What a question holds apart from its groups.
+fn Session.job_memory(self, question: OpenQuestion) -> Int {
+  proved require @groups.has(question.handle)
 
-  total
+  // A thousand listings may stay open, and this runs for every line, so don't look up their groups.
+  if question.job is :elements(_) { return 0 }
+
+  // These generators are counted with their group, for as long as the client holds that.
+  if question.job is :within(inner, _, _) and @held.has(inner) { return 0 }
+  question.job.memory(@groups[question.handle].degree)
 }
 
+// --- What it has room for ---
+
 fn Session.has_room_for(self, bytes: Int) -> Bool {
-  var total = @memory()
-  add_memory(edit total, bytes)
-  total <= @quota.with_questions()
+  @usage().total() + i128(bytes) <= @quota.with_questions()
+}
+
+fn Session.has_room_to_open(self, question: OpenQuestion) -> Bool {
+  proved require has_groups(question, @groups)
+
+  memory = @job_memory(question)
+  ends_at_once = question.job is :contains(_) and @can_proceed(question)
+  memory <= 0 or ends_at_once or @has_room_for(memory)
 }
 
 // A permutation may take thousands of times the memory of its text, so the quota comes first.
@@ -120,7 +121,7 @@ fn perms_memory(texts: [Text], degree: Degree) -> Size {
 fn Session.growth_to_come(self, rebased: Group) -> Int? {
   paid_for = @paid_for()
   var expected = rebased.memory, growth = 0, has_unfinished = false
-  add_memory(edit expected, rebased.memory / 8)
+  add_memory(edit expected, base_margin(rebased.memory))
   for handle, group in @groups {
     if not group.is_unfinished() or paid_for.has(handle) { continue }
     has_unfinished = true
@@ -132,44 +133,53 @@ fn Session.growth_to_come(self, rebased: Group) -> Int? {
   if has_unfinished { growth } else { none }
 }
 
-// True if the builds are waiting for other connections to give up some memory.
-pub fn Session.is_held_up(self) -> Bool {
-  (@quota.spare < 0 or @is_reprieved()) and @build_count() > 0
+fn Session.has_room_to_grow(self, growth: Int) -> Bool {
+  @usage().groups + i128(growth) <= @quota.memory
 }
 
-// True if the client's groups are over the quota only until other connections give up chains.
-fn Session.is_reprieved(self) -> Bool {
-  @quota.reprieve > 0 and @quota.memory < @client_memory() <= @quota.with_reprieve()
+// The most effort that the builds may spend in one slice, or none if they have to wait.
+fn Session.build_limit(self, usage: Usage) -> Size? {
+  if @is_waiting_for_room() { return none }
+  most = min(slice_growth(@quota.spare), max_memory)
+
+  // Only a slice's last step may go over the quota, or luck would decide which chains fit.
+  if usage.groups > @quota.memory { return most }
+  min(most, slice_growth(@quota.memory - usage.groups))
 }
 
-// A refused question can be asked again, but an abandoned chain is lost to every question. So what
-// the questions hold never counts against a chain.
-fn Session.burden(self) -> Burden? {
+// True if the server is over its budget, or if the client's groups are over the quota only until
+// other connections give up chains.
+fn Session.is_waiting_for_room(self) -> Bool {
+  @quota.spare < 0
+    or (@quota.reprieve > 0 and @quota.memory < @usage().groups <= @quota.with_reprieve())
+}
+
+// True if there are builds, and they're waiting for other connections to give up some memory.
+pub fn Session.is_held_up(self) -> Bool { @is_waiting_for_room() and @build_count() > 0 }
+
+// --- What gives way ---
+
+// What has to give up its memory before the builds can go on.
+type Burden = build(Handle) | question(position: Size)
+
+fn Session.burden(self, usage: Usage) -> Burden? {
   claim match result {
-    some(:build(handle)) => @groups.has(handle) and @client_memory() > @quota.with_reprieve()
+    some(:build(handle)) => @groups.has(handle) and usage.groups > @quota.with_reprieve()
     some(:question(position)) => position < @open.size and may_hold_memory(@open[position], @held)
     none => true
   }
 
-  memory = @memory()
   limit = @quota.with_questions()
-  if memory <= limit { return none }
+  if usage.total() <= limit { return none }
   is_room_wanted =
     @quota.spare < 0 or @build_count() > 0 or @open.any(question => question.job is :closing(_))
   if not is_room_wanted and not @has_paused_build() { return none }
-  if @client_memory() > @quota.with_reprieve() and @chain_to_abandon() is some(handle) {
-    return :build(handle)
-  }
-
-  // Without this margin, a chain that will never fit would push out every question on its way up.
-  if not is_room_wanted or memory <= limit + limit / 8 { return none }
+  if @quota.is_outgrown_by(usage) and @chain_to_abandon() is some(handle) { return :build(handle) }
+  if not is_room_wanted or usage.total() <= limit + question_overrun(limit) { return none }
 
   // The limit also dips while another connection gives way, and so little is no help with that.
-  own = @client_memory()
-  if @quota.spare >= 0 and i128(memory) - own <= own / 64 { return none }
-  paid_for = @paid_for()
-  heaviest = try @open.find_max_by(question => @question_memory(question, paid_for))
-  if @question_memory(@open[heaviest], paid_for) > 0 { :question(heaviest) } else { none }
+  if @quota.spare >= 0 and usage.questions <= negligible_beside(usage.groups) { return none }
+  :question(try @question_to_refuse())
 }
 
 // The largest of the client's unfinished chains. A released group's build goes on only for a
@@ -189,14 +199,44 @@ fn Session.chain_to_abandon(self) -> Handle? {
   unfinished.max_by(handle => @groups[handle].memory)
 }
 
+// The position of the open question that holds most, if any holds anything.
+fn Session.question_to_refuse(self) -> Size? {
+  claim if result is some(position) {
+    position < @open.size and may_hold_memory(@open[position], @held)
+  }
+
+  paid_for = @paid_for()
+  heaviest = try @open.find_max_by(question => @weight(question, paid_for))
+  if @weight(@open[heaviest], paid_for) > 0 { heaviest } else { none }
+}
+
+// A question's part of `usage().questions`. A group that several pay for counts toward each.
+fn Session.weight(self, question: OpenQuestion, paid_for: Set<Handle>) -> Int {
+  proved require has_groups(question, @groups)
+
+  var total = @job_memory(question)
+  outer = question.handle
+  inner = question.inner_handle()
+  if paid_for.has(outer) { add_memory(edit total, @groups[outer].memory) }
+  if inner != outer and paid_for.has(inner) { add_memory(edit total, @groups[inner].memory) }
+  total
+}
+
+// True if a question that's a burden will free its memory soon enough without being refused.
+fn Session.is_about_to_end(self, question: OpenQuestion) -> Bool {
+  proved require has_groups(question, @groups)
+
+  @chain_status(question) is not :building and not question.job.is_lengthy()
+}
+
 // Abandons a chain if `work` would, but does nothing else. Returns false if there's none to
 // abandon.
 pub fn Session.abandon_if_outgrown(edit self) -> Bool {
   claim @has_only_built(old self)
   claim identical(self, old self)
-    or (old self).client_memory() > old @quota.memory + old @quota.reprieve
+    or (old self).usage().groups > old @quota.memory + old @quota.reprieve
 
-  some(:build(handle)) = @burden() else return false
+  some(:build(handle)) = @burden(@usage()) else return false
   @abandon_build(handle)
   true
 }

@@ -237,11 +237,11 @@ test "a released group that's still waited for gives way to a held chain that fi
 test "a build rests while it waits for another connection's chain to give way" {
   var session = session_with([known.symmetric(200)])
   session.pause_at("g1", 200_000)
-  before = session.memory()
+  before = session.usage().total()
   session.quota = Quota { memory: 150_000, reprieve: 100_000 }
   expect not session.has_work() and session.say("1 size g1") == []
   expect session.is_held_up() and session.work_for(1_000_000).is_empty()
-  expect session.memory() == before
+  expect session.usage().total() == before
 
   session.quota.reprieve = 0
   expect session.settle() == ["1 {out_of_memory}"]
@@ -312,7 +312,7 @@ test "a question that takes what the server has to spare costs no chain" {
   var session = session_with([cyclic_300], Quota { memory: 228_000 })
   var lines = session.say("1 size g1") + session.say("2 {line}")
   while session.has_work() {
-    session.quota.spare = 285_000 - session.memory()
+    session.quota.spare = 285_000 - session.usage().total()
     lines.append(session.work_for(0))
   }
 
@@ -342,7 +342,7 @@ test "a stabilizer gets a handle only if that leaves room for its parent's chain
   var alone = session_with([description])
   _ = alone.settle()
   (tenths, answer) = each((12, out_of_memory), (17, out_of_memory), (22, "ok g2"))
-  var session = session_with([description], Quota { memory: alone.memory() / 10 * tenths })
+  var session = session_with([description], Quota { memory: alone.usage().total() / 10 * tenths })
   session.pause_at("g1", each(0, 10_000))
   expect session.say("1 stabilizer g1 {each(1, 7)}") + session.settle() == ["1 {answer}"]
   expect session.statuses().starts_with("paused")

@@ -10,7 +10,7 @@ pub fn Session.has_work(self) -> Bool {
   // A paused build gives a session nothing to do, for as long as its chain fits.
   claim if result and @open.is_empty() {
     (any _, group in @groups { group.status() is :building })
-      or @client_memory() > @quota.memory + @quota.reprieve
+      or @usage().groups > @quota.memory + @quota.reprieve
   }
 
   if @build_count() > 0 or @has_turn() { return true }
@@ -19,7 +19,7 @@ pub fn Session.has_work(self) -> Bool {
     question.job is :elements(listing) and not listing.has_credit()
   }
 
-  @burden() is not none
+  @burden(@usage()) is not none
 }
 
 // True if some open question is ready for its turn.
@@ -44,7 +44,7 @@ pub fn Session.work(edit self, slice: TimeSlice) -> List<Reply> {
   // A chain is given up only if the client's own groups are over the quota, whatever it has asked,
   // and would still be once the chains that go first had gone.
   claim @abandons_nothing(old self)
-    or (old self).client_memory() > old @quota.memory + old @quota.reprieve
+    or (old self).usage().groups > old @quota.memory + old @quota.reprieve
 
   claim @has_given(old self, result)
 
@@ -53,10 +53,11 @@ pub fn Session.work(edit self, slice: TimeSlice) -> List<Reply> {
     @open_count(id) + answer_count(result, id) == (old self).open_count(id)
   }
 
-  burden = @burden()
+  usage = @usage()
+  burden = @burden(usage)
   position = match burden {
     none => {
-      @build_chains(slice)
+      @build_chains(slice, usage)
       @open.find_where(question => @can_proceed(question)) else return []
     }
     some(:build(handle)) => {
@@ -87,34 +88,26 @@ fn Session.serve_or_refuse(
   claim @has_taken_on(old self, (old question).id, result)
   claim @abandons_nothing(old self)
 
-  if is_burden and (@chain_status(question) is :building or question.job.is_lengthy()) {
+  if is_burden and not @is_about_to_end(question) {
     return [@close(question, :refused(:out_of_memory))]
   }
 
   @give_turn(question, effort)
 }
 
-fn Session.build_chains(edit self, slice: TimeSlice) {
+fn Session.build_chains(edit self, slice: TimeSlice, usage: Usage) {
   claim @has_only_built(old self) and @abandons_nothing(old self)
 
-  build_count = @build_count()
-  if build_count == 0 or @quota.spare < 0 or @is_reprieved() { return }
-
-  share = @build_share(slice, build_count)
+  share = @build_share(slice, usage) else return
   for _, edit group in @groups { group.build(share) }
   proof jobs_survive(@open, old @groups, @groups)
 }
 
-// What each running build may spend in this slice.
-fn Session.build_share(self, slice: TimeSlice, build_count: Size) -> Size {
-  proved require build_count > 0 and @quota.spare >= 0
-
-  // A build grows by about a byte for each unit, and so may those on other cores.
-  var most = min(@quota.spare / 8, max_memory)
-
-  // Only a slice's last step may go over the quota, or luck would decide which chains fit.
-  if Size.of(@quota.memory - i128(@client_memory())) is some(room) { most = min(most, room / 8) }
-
+// What each running build may spend in this slice, or none if no build can go on.
+fn Session.build_share(self, slice: TimeSlice, usage: Usage) -> Size? {
+  build_count = @build_count()
+  if build_count == 0 { return none }
+  most = try @build_limit(usage)
   if @open.first_where(question => @can_proceed(question)) is some(next) {
     return slice.share_beside_turn(next.last_turn, most, build_count)
   }
@@ -229,9 +222,7 @@ fn Session.conclude(edit self, handle: Handle, take ending: Ending) -> Answer {
     :make_stabilizer => {
       growth = @growth_to_come(@groups[handle])
       @groups[handle].narrow_to_stabilizer()
-      if growth is some(bytes) and i128(@client_memory()) + bytes > @quota.memory {
-        return :refused(:out_of_memory)
-      }
+      if growth is some(bytes) and not @has_room_to_grow(bytes) { return :refused(:out_of_memory) }
 
       @hand_over(handle)
     }
