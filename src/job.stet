@@ -13,14 +13,18 @@ import ./protocol { Answer, Handle }
 // In one turn, a listing writes permutations with about this many points in all.
 const points_per_batch = 20_000
 
+// What a list of permutations is made into, once they've all been found to be members.
+pub type Goal = subgroup | closure
+
+// `within` has the generators of its first group, which is their `source`, and not that group
+// itself.
 pub type Job =
   | size
   | contains(Perm)
-  | within(inner: Handle, generators: Frozen<List<Frozen<Perm>>>, checked: Size)
+  | within(source: Handle, generators: Frozen<List<Frozen<Perm>>>, checked: Size)
   | normal(inner: Handle, check: NormalityCheck)
   | elements(Listing)
-  | subgroup(generators: List<Perm>, checked: Size)
-  | closure(perms: List<Perm>, checked: Size)
+  | checking(Goal, perms: List<Perm>, checked: Size)
   | derived
   | closing(Closure)  // what `closure` and `derived` become, once their search can start
   | stabilizer        // Its group was made for it alone, by `Group.rebased`.
@@ -38,8 +42,8 @@ pub data Turn { elements: List<Perm> = [], ending: Ending? = none }
 pub spec fn Job.fits(self, degree: Degree) -> Bool {
   match self {
     :contains(perm) => perm.images.size == degree
-    :subgroup(generators, checked) | :closure(generators, checked) => checked <= generators.size
-      and every perm in generators { perm.images.size == degree }
+    :checking(_, perms, checked) => checked <= perms.size
+      and every perm in perms { perm.images.size == degree }
     :within(_, generators, checked) => checked <= generators.size
       and every perm in generators.value { perm.images.size == degree }
     :size | :normal(_, _) | :elements(_) | :derived | :closing(_) | :stabilizer => true
@@ -72,10 +76,10 @@ pub spec fn Job.serves(self, pending: Pending, group: Group, inner_group: Group)
         and listing.sent == pending.sent.size
         and (pending.sent.is_empty()
           or (group.chain() is some(chain) and chain.begins_with(pending.sent)))
-      :subgroup(generators, checked) => pending.wanted is :subgroup(asked)
+      :checking(:subgroup, generators, checked) => pending.wanted is :subgroup(asked)
         and asked == generators
         and every i in 0..checked { pending.members.has(generators[i]) }
-      :closure(perms, checked) => pending.wanted is :closure(asked)
+      :checking(:closure, perms, checked) => pending.wanted is :closure(asked)
         and asked == perms
         and every i in 0..checked { pending.members.has(perms[i]) }
       :derived => pending.wanted is :derived
@@ -106,7 +110,7 @@ pub spec fn Ending.suits(self, pending: Pending, group: Group) -> Bool {
 pub fn Job.memory(self, degree: Degree) -> Int {
   match self {
     :contains(_) => perm_memory(degree)
-    :subgroup(perms, _) | :closure(perms, _) => perms.size * perm_memory(degree)
+    :checking(_, perms, _) => perms.size * perm_memory(degree)
     :closing(closure) => closure.memory()
     :within(_, generators, _) => generators.size * perm_memory(degree)
     :size | :normal(_, _) | :elements(_) | :derived | :stabilizer => 0
@@ -116,14 +120,19 @@ pub fn Job.memory(self, degree: Degree) -> Int {
 // True if a group that the client doesn't hold counts as this job's memory, and not the client's.
 pub fn Job.pays_for_groups(self) -> Bool {
   match self {
-    :size | :contains(_) | :elements(_) | :subgroup(_, _) => false
-    :stabilizer | :within(_, _, _) | :normal(_, _) | :closure(_, _) | :derived | :closing(_) => true
+    :size | :contains(_) | :elements(_) | :checking(:subgroup, _, _) => false
+    :stabilizer
+      | :within(_, _, _)
+      | :normal(_, _)
+      | :checking(:closure, _, _)
+      | :derived
+      | :closing(_) => true
   }
 }
 
 // True if the job may go on for long after its chains are finished, holding memory all the while.
 pub fn Job.is_lengthy(self) -> Bool {
-  self is :normal(_, _) | :closure(_, _) | :derived | :closing(_)
+  self is :normal(_, _) | :checking(:closure, _, _) | :derived | :closing(_)
 }
 
 // Only `normal` looks at `inner`, which is the chain of its first group.
@@ -133,7 +142,7 @@ pub fn Job.take_turn(edit self, chain: Chain, inner: Chain, edit effort: Effort)
     inner.degree == chain.degree and (check.is_new() or check.is_passing(inner, chain))
   }
 
-  proved require if self is :closure(perms, checked) {
+  proved require if self is :checking(:closure, perms, checked) {
     every i in 0..checked { chain.has(perms[i]) }
   }
 
@@ -164,13 +173,11 @@ pub fn Job.take_turn(edit self, chain: Chain, inner: Chain, edit effort: Effort)
     :within(_, generators, checked) => {
       spec members = Members { degree: chain.degree, generators: generators.value }
       proof generators_decide_within(members, chain.members())
-      generator = generators.get(checked) else return Turn { ending: :answer(:verdict(true)) }
-      if not chain.contains(generator.value, edit effort) {
-        return Turn { ending: :answer(:verdict(false)) }
+      match check_next(generators.get(checked)?.value, edit checked, chain, edit effort) {
+        :member => Turn {}
+        :stranger => Turn { ending: :answer(:verdict(false)) }
+        :none_left => Turn { ending: :answer(:verdict(true)) }
       }
-
-      checked += 1
-      Turn {}
     }
     :normal(_, check) => {
       is_normal = check.advance(inner, chain, edit effort) else return Turn {}
@@ -181,28 +188,16 @@ pub fn Job.take_turn(edit self, chain: Chain, inner: Chain, edit effort: Effort)
       if not listing.is_complete(chain, edit effort) { return Turn { elements } }
       Turn { elements, ending: :answer(:listed(listing.sent)) }
     }
-    :subgroup(generators, checked) => {
-      if checked == generators.size {
-        // Nothing counts a copy.
-        return Turn { ending: :make_subgroup(replace(edit generators, [])) }
+    :checking(goal, perms, checked) => {
+      match check_next(perms.get(checked), edit checked, chain, edit effort) {
+        :member => return Turn {}
+        :stranger => return Turn { ending: :answer(:refused(:not_a_member(checked))) }
+        :none_left => {}
       }
 
-      if not chain.contains(generators[checked], edit effort) {
-        return Turn { ending: :answer(:refused(:not_a_member(checked))) }
-      }
-
-      checked += 1
-      Turn {}
-    }
-    :closure(perms, checked) => {
-      if checked == perms.size {
-        self = :closing(Closure.new(chain, :listed(replace(edit perms, []))))
-      } else if chain.contains(perms[checked], edit effort) {
-        checked += 1
-      } else {
-        return Turn { ending: :answer(:refused(:not_a_member(checked))) }
-      }
-
+      members = replace(edit perms, [])  // Nothing would count a copy.
+      if goal is :subgroup { return Turn { ending: :make_subgroup(members) } }
+      self = :closing(Closure.new(chain, :listed(members)))
       Turn {}
     }
     :derived => {
@@ -214,4 +209,16 @@ pub fn Job.take_turn(edit self, chain: Chain, inner: Chain, edit effort: Effort)
     }
     :stabilizer => Turn { ending: :make_stabilizer }
   }
+}
+
+type Finding = member | stranger | none_left
+
+// One turn of checking that a list has only members. `next` follows the `checked` that have passed.
+fn check_next(next: read Perm?, edit checked: Size, chain: Chain, edit effort: Effort) -> Finding {
+  proved require if next is some(perm) { perm.images.size == chain.degree }
+
+  perm = next else return :none_left
+  if not chain.contains(perm, edit effort) { return :stranger }
+  checked += 1
+  :member
 }

@@ -200,7 +200,7 @@ fn Session.ask(edit self, id: Id, question: Question) -> List<Reply> {
 
 fn Session.admit(edit self, take question: OpenQuestion) -> List<Reply> {
   proved require @can_open(question)
-  proved require if question.job is :within(inner, _, _) { @held.has(inner) }
+  proved require if question.job is :within(source, _, _) { @held.has(source) }
   claim @has_admitted(old self, (old question).id, (old question).pending, result)
   claim @keeps_others_pending(old self, (old question).id)
   claim @keeps_groups_but_for_pauses(old self, none) and @has_given(old self, result)
@@ -277,12 +277,12 @@ fn Session.begin(edit self, question: Question) -> Outcome {
     :subgroup(handle, texts) => {
       degree = @group(handle).degree
       @check_room_for_perms(texts, degree)
-      :opened(handle, :subgroup(parse_perms(texts, degree), 0))
+      :opened(handle, :checking(:subgroup, parse_perms(texts, degree), 0))
     }
     :closure(handle, texts) => {
       degree = @group(handle).degree
       @check_room_for_perms(texts, degree)
-      :opened(handle, :closure(parse_perms(texts, degree), 0))
+      :opened(handle, :checking(:closure, parse_perms(texts, degree), 0))
     }
     :derived(handle) => {
       _ = @group(handle)

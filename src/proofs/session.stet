@@ -72,8 +72,8 @@ spec fn Session.pending_for(
       :within(Members { degree: group.degree, generators: generators.value })
     :normal(inner, _) => :normal(inner, (@groups.get(inner) else group).members())
     :elements(_) => :elements
-    :subgroup(generators, _) => :subgroup(generators)
-    :closure(perms, _) => :closure(perms)
+    :checking(:subgroup, generators, _) => :subgroup(generators)
+    :checking(:closure, perms, _) => :closure(perms)
     :derived | :closing(_) => :derived  // No question starts as `closing`.
     :stabilizer => :stabilizer(group.leading_points())
   }

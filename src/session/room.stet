@@ -75,7 +75,7 @@ fn Session.job_memory(self, question: OpenQuestion) -> Int {
   if question.job is :elements(_) { return 0 }
 
   // These generators are counted with their group, for as long as the client holds that.
-  if question.job is :within(inner, _, _) and @held.has(inner) { return 0 }
+  if question.job is :within(source, _, _) and @held.has(source) { return 0 }
   question.job.memory(@groups[question.handle].degree)
 }
 
