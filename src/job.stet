@@ -22,7 +22,7 @@ pub type Job =
   | size
   | contains(Perm)
   | within(source: Handle, generators: Frozen<List<Frozen<Perm>>>, checked: Size)
-  | normal(inner: Handle, check: NormalityCheck)
+  | normal(NormalityCheck)
   | elements(Listing)
   | checking(Goal, perms: List<Perm>, checked: Size)
   | derived
@@ -46,12 +46,12 @@ pub spec fn Job.fits(self, degree: Degree) -> Bool {
       and every perm in perms { perm.images.size == degree }
     :within(_, generators, checked) => checked <= generators.size
       and every perm in generators.value { perm.images.size == degree }
-    :size | :normal(_, _) | :elements(_) | :derived | :closing(_) | :stabilizer => true
+    :size | :normal(_) | :elements(_) | :derived | :closing(_) | :stabilizer => true
   }
 }
 
 // True if this job, done on these groups, is what `pending` asks for, and has been right so far.
-pub spec fn Job.serves(self, pending: Pending, group: Group, inner_group: Group) -> Bool {
+pub spec fn Job.serves(self, pending: Pending, group: Group, second: Group?) -> Bool {
   opaque
   @fits(group.degree)
     and pending.members == group.members()
@@ -63,8 +63,8 @@ pub spec fn Job.serves(self, pending: Pending, group: Group, inner_group: Group)
       :within(_, generators, checked) => pending.wanted is :within(inner)
         and inner == Members { degree: group.degree, generators: generators.value }
         and every i in 0..checked { pending.members.has(generators.value[i].value) }
-      :normal(handle, check) => pending.wanted is :normal(named, inner)
-        and named == handle
+      :normal(check) => pending.wanted is :normal(_, inner)
+        and second is some(inner_group)
         and inner == inner_group.members()
         and inner.degree == group.degree
         and (check.is_new()
@@ -113,7 +113,7 @@ pub fn Job.memory(self, degree: Degree) -> Int {
     :checking(_, perms, _) => perms.size * perm_memory(degree)
     :closing(closure) => closure.memory()
     :within(_, generators, _) => generators.size * perm_memory(degree)
-    :size | :normal(_, _) | :elements(_) | :derived | :stabilizer => 0
+    :size | :normal(_) | :elements(_) | :derived | :stabilizer => 0
   }
 }
 
@@ -123,7 +123,7 @@ pub fn Job.pays_for_groups(self) -> Bool {
     :size | :contains(_) | :elements(_) | :checking(:subgroup, _, _) => false
     :stabilizer
       | :within(_, _, _)
-      | :normal(_, _)
+      | :normal(_)
       | :checking(:closure, _, _)
       | :derived
       | :closing(_) => true
@@ -132,14 +132,16 @@ pub fn Job.pays_for_groups(self) -> Bool {
 
 // True if the job may go on for long after its chains are finished, holding memory all the while.
 pub fn Job.is_lengthy(self) -> Bool {
-  self is :normal(_, _) | :checking(:closure, _, _) | :derived | :closing(_)
+  self is :normal(_) | :checking(:closure, _, _) | :derived | :closing(_)
 }
 
-// Only `normal` looks at `inner`, which is the chain of its first group.
-pub fn Job.take_turn(edit self, chain: Chain, inner: Chain, edit effort: Effort) -> Turn {
+// `second` is the chain of the job's second group, if it has one.
+pub fn Job.take_turn(edit self, chain: Chain, second: read Chain?, edit effort: Effort) -> Turn {
   proved require @fits(chain.degree)
-  proved require if self is :normal(_, check) {
-    inner.degree == chain.degree and (check.is_new() or check.is_passing(inner, chain))
+  proved require if self is :normal(check) {
+    second is some(inner)
+      and inner.degree == chain.degree
+      and (check.is_new() or check.is_passing(inner, chain))
   }
 
   proved require if self is :checking(:closure, perms, checked) {
@@ -179,8 +181,8 @@ pub fn Job.take_turn(edit self, chain: Chain, inner: Chain, edit effort: Effort)
         :none_left => Turn { ending: :answer(:verdict(true)) }
       }
     }
-    :normal(_, check) => {
-      is_normal = check.advance(inner, chain, edit effort) else return Turn {}
+    :normal(check) => {
+      is_normal = check.advance(second else never, chain, edit effort) else return Turn {}
       Turn { ending: :answer(:verdict(is_normal)) }
     }
     :elements(listing) => {

@@ -85,9 +85,7 @@ pub spec fn Session.keeps_others_jobs_and_groups(self, before: Session, id: Id) 
     question.id == id or @open.any(other => identical(other, question))
   })
     and every question in @open {
-      every handle in [question.handle, question.inner_handle()] {
-        identical(@groups.get(handle), before.groups.get(handle))
-      }
+      every handle in question.handles { identical(@groups.get(handle), before.groups.get(handle)) }
     }
 }
 

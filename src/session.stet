@@ -6,7 +6,7 @@
 // The terms that the claims use are defined in promises.stet.
 part session/work, session/pausing, session/room, promises, proofs/session
 
-import ./chain { lists_members }
+import ./chain { Chain, lists_members }
 import ./effort { Effort }
 import ./group { Group, Status }
 import ./job { Ending, Job, Turn }
@@ -23,23 +23,24 @@ import ./perm { Degree, Perm, Point }
 import ./protocol { Answer, Handle, Id, Question, Refusal, Reply, Request }
 import ./quota { Quota, Usage, max_memory }
 
+// The groups whose chains a question needs. The first is the one that it's about, and `normal A B`
+// is about B and needs A too.
+type Handles = List<Handle> where 1 <= it.size <= 2
+
 // `pending` records what the client asked and has been sent. Only proofs keep it.
 type OpenQuestion {
   id: Id,
-  handle: Handle,
+  handles: Handles,
   job: Job,
   pending: ProofOnly<Pending>,
   last_turn: Size = 0,  // the effort that its latest turn took
 }
 
-// `normal` needs a second group's chain. For any other question, this is its only handle.
-fn OpenQuestion.inner_handle(self) -> read Handle {
-  if @job is :normal(inner, _) { inner } else { @handle }
-}
+fn OpenQuestion.handle(self) -> read Handle { @handles[0] }
 
-fn OpenQuestion.needs(self, handle: Str) -> Bool { @handle == handle or @inner_handle() == handle }
+fn OpenQuestion.needs(self, handle: Str) -> Bool { @handles.any(needed => needed == handle) }
 
-type Outcome = answered(Answer) | opened(Handle, Job)
+type Outcome = answered(Answer) | opened(Handles, Job)
 
 pub data Limits { groups: Size = 1000, open_questions: Size = 1000 }
 
@@ -186,10 +187,10 @@ fn Session.ask(edit self, id: Id, question: Question) -> List<Reply> {
       prove @has_responded(old self, id, question, [:answer(id, answer)])
       [:answer(id, answer)]
     }
-    :opened(handle, job) => {
-      spec pending = @pending_for(question, handle, job, @groups[handle])
+    :opened(handles, job) => {
+      spec pending = @pending_for(question, handles, job)
       spec begun = self
-      replies = @admit(OpenQuestion { id, handle, job, pending: proof_only(pending) })
+      replies = @admit(OpenQuestion { id, handles, job, pending: proof_only(pending) })
 
       // Without this step, the proof takes over a minute.
       proof admitting_responds(old self, begun, self, id, question, pending, replies)
@@ -215,19 +216,15 @@ fn Session.admit(edit self, take question: OpenQuestion) -> List<Reply> {
   if not @has_room_to_open(question) { return [@close(question, :refused(:out_of_memory))] }
 
   // With one chain abandoned, the question is about to be refused, and won't wait for the other.
-  if @chain_status(question) is not :abandoned {
-    @groups[question.handle].resume_build()
-    @groups[question.inner_handle()].resume_build()
-  }
-
+  if @chain_status(question) is not :abandoned { @resume_builds(question.handles) }
   @give_turn(question, effort: 0)
 }
 
 // Answers a question that needs no chain, and works out the job of one that does.
 fn Session.begin(edit self, question: Question) -> Outcome {
   claim @abandons_nothing(old self) and @keeps_groups_exactly(old self, released_by(question))
-  claim if succeeds and result is :opened(handle, job) {
-    pending = @pending_for(question, handle, job, @groups[handle])
+  claim if succeeds and result is :opened(handles, job) {
+    pending = @pending_for(question, handles, job)
     (old self).means(question, pending) and @is_set_for(old self, pending)
   }
 
@@ -257,42 +254,42 @@ fn Session.begin(edit self, question: Question) -> Outcome {
     :generators(handle) => :answered(:generators(@group(handle).generators))
     :size(handle) => {
       _ = @group(handle)
-      :opened(handle, :size)
+      :opened([handle], :size)
     }
-    :contains(handle, perm) => :opened(handle, :contains(parse_perm(perm, @group(handle).degree)))
+    :contains(handle, perm) => :opened([handle], :contains(parse_perm(perm, @group(handle).degree)))
 
     // It keeps only the inner group's generators, so releasing that group still stops its build.
     :within(inner, outer) => {
       @check_comparable(inner, outer)
-      :opened(outer, :within(inner, @group(inner).generators, 0))
+      :opened([outer], :within(inner, @group(inner).generators, 0))
     }
     :normal(inner, outer) => {
       @check_comparable(inner, outer)
-      :opened(outer, :normal(inner, NormalityCheck.new()))
+      :opened([outer, inner], :normal(NormalityCheck.new()))
     }
     :elements(handle, credit) => {
       _ = @group(handle)
-      :opened(handle, :elements(Listing.new(credit)))
+      :opened([handle], :elements(Listing.new(credit)))
     }
     :subgroup(handle, texts) => {
       degree = @group(handle).degree
       @check_room_for_perms(texts, degree)
-      :opened(handle, :checking(:subgroup, parse_perms(texts, degree), 0))
+      :opened([handle], :checking(:subgroup, parse_perms(texts, degree), 0))
     }
     :closure(handle, texts) => {
       degree = @group(handle).degree
       @check_room_for_perms(texts, degree)
-      :opened(handle, :checking(:closure, parse_perms(texts, degree), 0))
+      :opened([handle], :checking(:closure, parse_perms(texts, degree), 0))
     }
     :derived(handle) => {
       _ = @group(handle)
-      :opened(handle, :derived)
+      :opened([handle], :derived)
     }
 
     // The client doesn't hold the new group until it's finished, so a cancel drops only that one.
     :stabilizer(handle, points) => {
       group = @group(handle)
-      :opened(@add_group(group.rebased(parse_points(points, group.degree))), :stabilizer)
+      :opened([@add_group(group.rebased(parse_points(points, group.degree)))], :stabilizer)
     }
   }
 }
@@ -354,7 +351,6 @@ fn Session.grant(edit self, id: Id, credit: Credit) -> List<Reply> {
 fn Session.close(edit self, question: OpenQuestion, take answer: Answer) -> Reply {
   claim @has_only_dropped(old self)
 
-  @drop_if_unused(question.handle)
-  if question.job is :normal(inner, _) { @drop_if_unused(inner) }
+  for handle in question.handles { @drop_if_unused(handle) }
   :answer(question.id, answer)
 }

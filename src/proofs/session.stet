@@ -7,19 +7,30 @@ spec fn is_unknown(handle: Str, groups: Map<Handle, Group>, given: SpecSet<Handl
 
 // True of a group that neither the client nor any open question can reach.
 spec fn Session.is_out_of_reach(self, handle: Handle) -> Bool {
-  @groups.has(handle) and not @given.has(handle) and every other in @open { other.handle != handle }
+  @groups.has(handle)
+    and not @given.has(handle)
+    and every other in @open { other.handle() != handle }
 }
 
 spec fn has_groups(question: OpenQuestion, groups: Map<Handle, Group>) -> Bool {
-  groups.has(question.handle) and groups.has(question.inner_handle())
+  every handle in question.handles { groups.has(handle) }
+}
+
+spec fn second_group(handles: Handles, groups: Map<Handle, Group>) -> Group? {
+  if handles is [_, handle] { groups.get(handle) } else { none }
 }
 
 spec fn is_served(question: OpenQuestion, groups: Map<Handle, Group>) -> Bool {
   has_groups(question, groups)
+    and if question.pending.wanted is :normal(inner, _) {
+      question.handles is [_, second] and second == inner
+    } else {
+      question.handles is [_]
+    }
     and question.job.serves(
       question.pending,
-      groups[question.handle],
-      groups[question.inner_handle()],
+      groups[question.handle()],
+      second_group(question.handles, groups),
     )
 }
 
@@ -30,15 +41,13 @@ spec fn has_its_group(
   given: SpecSet<Handle>,
 ) -> Bool {
   is_served(question, groups)
-    and (question.job is :stabilizer or question.pending.handle == question.handle)
-    and given.has(question.handle) == (question.job is not :stabilizer)
-    and given.has(question.inner_handle()) == (question.job is not :stabilizer)
+    and (question.job is :stabilizer or question.pending.handle == question.handle())
+    and every handle in question.handles { given.has(handle) == (question.job is not :stabilizer) }
 }
 
 spec fn has_no_pause(question: OpenQuestion, groups: Map<Handle, Group>) -> Bool {
   has_groups(question, groups)
-    and groups[question.handle].status() is not :paused
-    and groups[question.inner_handle()].status() is not :paused
+    and every handle in question.handles { groups[handle].status() is not :paused }
 }
 
 // The groups that a question's job needs are those that its client would say it's waiting for.
@@ -50,27 +59,25 @@ proof fn needs_what_it_waits_for(session: Session) {
 
 // Two questions never share a number, or a group that one of them is going to change.
 spec fn are_apart(a: OpenQuestion, b: OpenQuestion) -> Bool {
-  a.id != b.id and (a.job is not :stabilizer or a.handle != b.handle)
+  a.id != b.id and (a.job is not :stabilizer or a.handle() != b.handle())
 }
 
 spec fn Session.can_open(self, question: OpenQuestion) -> Bool {
   has_its_group(question, @groups, @given) and every other in @open { are_apart(other, question) }
 }
 
-// What a question that has just been given this job and this group is waiting for.
-spec fn Session.pending_for(
-  self,
-  question: Question,
-  handle: Handle,
-  job: Job,
-  group: Group,
-) -> Pending {
+// What a question that has just been given this job and these groups is waiting for.
+spec fn Session.pending_for(self, question: Question, handles: Handles, job: Job) -> Pending {
+  require @groups.has(handles[0])
+
+  group = @groups[handles[0]]
   wanted: Wanted = match job {
     :size => :size
     :contains(perm) => :contains(perm)
     :within(_, generators, _) =>
       :within(Members { degree: group.degree, generators: generators.value })
-    :normal(inner, _) => :normal(inner, (@groups.get(inner) else group).members())
+    :normal(_) =>
+      :normal(handles[handles.size - 1], (second_group(handles, @groups) else group).members())
     :elements(_) => :elements
     :checking(:subgroup, generators, _) => :subgroup(generators)
     :checking(:closure, perms, _) => :closure(perms)
@@ -78,7 +85,7 @@ spec fn Session.pending_for(
     :stabilizer => :stabilizer(group.leading_points())
   }
 
-  named = if question is :stabilizer(parent, _) { parent } else { handle }
+  named = if question is :stabilizer(parent, _) { parent } else { handles[0] }
   credit = if job is :elements(listing) { listing.granted } else { 0 }
   Pending { handle: named, members: group.members(), wanted, credit }
 }
@@ -159,7 +166,7 @@ spec fn Session.can_conclude(self, handle: Handle, ending: Ending) -> Bool {
 spec fn may_hold_memory(question: OpenQuestion, held: Set<Handle>) -> Bool {
   match question.job {
     :size | :elements(_) => false
-    :normal(inner, _) => not (held.has(inner) and held.has(question.handle))
+    :normal(_) => any handle in question.handles { not held.has(handle) }
     else => true
   }
 }

@@ -1,4 +1,5 @@
-// Canceling a question, which pauses any build that nothing else waits for.
+// Canceling a question, which pauses any build that nothing else waits for, until the next
+// question that does.
 part of session
 
 // The answer may already be on its way, so it's no mistake to cancel a question that isn't open.
@@ -11,16 +12,23 @@ fn Session.cancel(edit self, id: Id) -> List<Reply> {
   proof needs_what_it_waits_for(self)
   prove identical(@pending(id), some(@open[position].pending))
   question = @open.remove(position)
-  @pause_if_unneeded(question.handle)
-  @pause_if_unneeded(question.inner_handle())
+  @pause_unneeded_builds(question.handles)
   [@close(question, :canceled)]
 }
 
 // Pausing a build that another question is waiting for would leave that one with no answer.
-fn Session.pause_if_unneeded(edit self, handle: Str) {
-  proved require @groups.has(handle)
+fn Session.pause_unneeded_builds(edit self, handles: Handles) {
+  proved require every handle in handles { @groups.has(handle) }
 
-  if not @is_needed(handle) { @groups[handle].pause_build() }
+  for handle in handles {
+    if not @is_needed(handle) { @groups[handle].pause_build() }
+  }
+}
+
+fn Session.resume_builds(edit self, handles: Handles) {
+  proved require every handle in handles { @groups.has(handle) }
+
+  for handle in handles { @groups[handle].resume_build() }
 }
 
 pub fn Session.has_paused_build(self) -> Bool {

@@ -49,19 +49,20 @@ pub fn Session.usage(self) -> Usage {
 fn Session.paid_for(self) -> Set<Handle> {
   claim every handle in result { @groups.has(handle) and not @held.has(handle) }
   claim every question in @open {
-    question.job.pays_for_groups() or not result.has(question.handle)
+    question.job.pays_for_groups() or not result.has(question.handle())
   }
 
   var handles = Set<Handle>()
   if @groups.size == @held.size { return handles }
   for question in @open {
     if not question.job.pays_for_groups() { continue }
-    if not @held.has(question.handle) { handles.add(question.handle) }
-    if not @held.has(question.inner_handle()) { handles.add(question.inner_handle()) }
+    for handle in question.handles {
+      if not @held.has(handle) { handles.add(handle) }
+    }
   }
 
   for question in @open {
-    if not question.job.pays_for_groups() { handles.swap_remove(question.handle) }
+    if not question.job.pays_for_groups() { handles.swap_remove(question.handle()) }
   }
 
   handles
@@ -69,14 +70,14 @@ fn Session.paid_for(self) -> Set<Handle> {
 
 // What a question holds apart from its groups.
 fn Session.job_memory(self, question: OpenQuestion) -> Int {
-  proved require @groups.has(question.handle)
+  proved require @groups.has(question.handle())
 
   // A thousand listings may stay open, and this runs for every line, so don't look up their groups.
   if question.job is :elements(_) { return 0 }
 
   // These generators are counted with their group, for as long as the client holds that.
   if question.job is :within(source, _, _) and @held.has(source) { return 0 }
-  question.job.memory(@groups[question.handle].degree)
+  question.job.memory(@groups[question.handle()].degree)
 }
 
 // --- What it has room for ---
@@ -215,10 +216,9 @@ fn Session.weight(self, question: OpenQuestion, paid_for: Set<Handle>) -> Int {
   proved require has_groups(question, @groups)
 
   var total = @job_memory(question)
-  outer = question.handle
-  inner = question.inner_handle()
-  if paid_for.has(outer) { add_memory(edit total, @groups[outer].memory) }
-  if inner != outer and paid_for.has(inner) { add_memory(edit total, @groups[inner].memory) }
+  var handles = question.handles.filter(handle => paid_for.has(handle))
+  handles.dedup()  // `normal` may name one group twice.
+  for handle in handles { add_memory(edit total, @groups[handle].memory) }
   total
 }
 

@@ -118,14 +118,18 @@ fn Session.build_share(self, slice: TimeSlice, usage: Usage) -> Size? {
 
 fn Session.build_count(self) -> Size { @groups.count((_, group) => group.status() is :building) }
 
-// The worse status of the one or two chains that the question needs.
+// The worst status of the chains that the question needs.
 fn Session.chain_status(self, question: OpenQuestion) -> Status {
   proved require has_groups(question, @groups)
 
-  status = @groups[question.handle].status()
-  :normal(inner, _) = question.job else return status
-  inner_status = @groups[inner].status()
-  if status is :abandoned or inner_status is :ready { status } else { inner_status }
+  var worst: Status = :ready
+  for handle in question.handles {
+    status = @groups[handle].status()
+    if status is :abandoned { return status }
+    if status is not :ready { worst = status }
+  }
+
+  worst
 }
 
 fn Session.can_proceed(self, question: OpenQuestion) -> Bool {
@@ -150,7 +154,7 @@ fn Session.give_turn(edit self, take question: OpenQuestion, effort: Size) -> Li
   claim @abandons_nothing(old self)
 
   if @chain_status(question) is :abandoned { return [@close(question, :refused(:out_of_memory))] }
-  turn = question.take_turn(@groups[question.handle], @groups[question.inner_handle()], effort)
+  turn = question.take_turn(@groups, effort)
   var replies: List<Reply> = turn.elements.map(perm => :element(question.id, perm))
   prove elements_for(replies, question.id) == turn.elements
   if take turn.ending is some(ending) {
@@ -163,10 +167,10 @@ fn Session.give_turn(edit self, take question: OpenQuestion, effort: Size) -> Li
 }
 
 // Does a slice of the job, unless one of its chains isn't finished.
-fn OpenQuestion.take_turn(edit self, group: Group, inner: Group, effort: Size) -> Turn {
-  proved require @job.serves(@pending, group, inner)
-  proved require @job is :normal(_, _) or identical(inner, group)
-  claim @id == old @id and @handle == old @handle and @inner_handle() == (old self).inner_handle()
+fn OpenQuestion.take_turn(edit self, groups: Map<Handle, Group>, effort: Size) -> Turn {
+  proved require is_served(self, groups)
+  spec group = groups[(old self).handle()]
+  claim @id == old @id and @handles == old @handles
   claim identical(@pending, (old @pending).after_sending(result.elements))
   claim (@job is :stabilizer) == (old @job is :stabilizer)
   claim (result.ending is some(:make_stabilizer))
@@ -175,14 +179,14 @@ fn OpenQuestion.take_turn(edit self, group: Group, inner: Group, effort: Size) -
   claim if result.ending is some(ending) {
     ending.suits(@pending, group)
   } else {
-    @job.serves(@pending, group, inner)
+    is_served(self, groups)
       and not (group.status() is :ready and is_kept_waiting(@pending, result.elements))
   }
 
-  chain = group.chain() else return Turn {}
-  inner_chain = inner.chain() else return Turn {}
-  var allowed = Effort.new(effort)
-  turn = @job.take_turn(chain, inner_chain, edit allowed)
+  chain = groups[@handle()].chain() else return Turn {}
+  var second: read Chain? = none, allowed = Effort.new(effort)
+  if @handles is [_, handle] { second = groups[handle].chain() else return Turn {} }
+  turn = @job.take_turn(chain, second, edit allowed)
   @last_turn = Size.of(effort - i128(allowed.left)) else panic("no turn takes 2^56 units")
   @pending = proof_only(@pending.after_sending(turn.elements))
   proof lists_members(chain, @pending.sent)
@@ -191,9 +195,9 @@ fn OpenQuestion.take_turn(edit self, group: Group, inner: Group, effort: Size) -
 
 // Ends a question that isn't in `open`, as its job has decided.
 fn Session.finish(edit self, question: OpenQuestion, take ending: Ending) -> Reply {
-  proved require @groups.has(question.handle)
-    and ending.suits(question.pending, @groups[question.handle])
-  proved require @can_conclude(question.handle, ending)
+  proved require @groups.has(question.handle())
+    and ending.suits(question.pending, @groups[question.handle()])
+  proved require @can_conclude(question.handle(), ending)
   claim result is :answer(id, answer)
     and id == question.id
     and @has_ended(old self, question.pending, answer)
@@ -201,7 +205,7 @@ fn Session.finish(edit self, question: OpenQuestion, take ending: Ending) -> Rep
   claim @keeps_groups_exactly(old self, none) and @has_given(old self, [result])
   claim @abandons_nothing(old self)
 
-  answer = @conclude(question.handle, ending) catch refusal { :refused(refusal) }
+  answer = @conclude(question.handle(), ending) catch refusal { :refused(refusal) }
   @close(question, answer)
 }
 
