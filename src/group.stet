@@ -10,15 +10,17 @@ const fixed_memory = 1024  // for its handle, and its places in a session's tabl
 
 type Progress = building(Builder) | paused(Builder) | finished(Chain) | abandoned
 
-fn Progress.memory(self, degree: Degree, generators: [Frozen<Perm>]) -> Int {
-  var total = match self {
-    :building(builder) | :paused(builder) => builder.memory()
-    :finished(chain) => chain.memory()
-    :abandoned => 0
-  }
+// About how many bytes a group holds.
+pub data Footprint {
+  total: Int,
+  build: Int,  // the part that abandoning its unfinished chain would free
+}
 
+fn Progress.footprint(self, degree: Degree, generators: [Frozen<Perm>]) -> Footprint {
+  build = if self is :building(builder) | :paused(builder) { builder.memory() } else { 0 }
+  var total = if self is :finished(chain) { chain.memory() } else { build }
   add_memory(edit total, (generators.size + 1) * perm_memory(degree) + fixed_memory)
-  total
+  Footprint { total, build }
 }
 
 pub type Status = building | paused | ready | abandoned
@@ -30,10 +32,10 @@ pub type Group {
   progress: Progress,
   effort: Effort = Effort.new(0),  // What a long step overdraws comes out of the next slices.
 
-  // About how many bytes it holds. A session adds these up for every line, so it's kept at hand.
-  pub readonly memory: Int,
+  // A session adds these up for every line, so it's kept at hand.
+  pub readonly memory: Footprint,
 }
-  claim @memory == @progress.memory(@degree, @generators.value)
+  claim @memory == @progress.footprint(@degree, @generators.value)
   claim every generator in @generators.value { generator.images.size == @degree }
 
   // The orbits and the chain are those of this group's own generators.
@@ -93,7 +95,7 @@ pub fn Group.new(degree: Degree, take perms: List<Perm>) -> Group {
   for perm in take perms { generators.push(Frozen.of(perm)) }
   orbits = Orbits.new(degree, generators)
   progress = Progress.building(Builder.new(degree, generators))
-  memory = progress.memory(degree, generators)
+  memory = progress.footprint(degree, generators)
   Group { degree, orbits, generators: Frozen.of(generators), progress, memory }
 }
 
@@ -104,7 +106,7 @@ pub fn Group.from_chain(take chain: Chain) -> Group {
   orbits = Orbits.new(degree, chain.generators)
   generators = Frozen.of(chain.generators)
   progress = Progress.finished(chain)
-  memory = progress.memory(degree, generators.value)
+  memory = progress.footprint(degree, generators.value)
   Group { degree, orbits, generators, progress, memory }
 }
 
@@ -117,7 +119,7 @@ pub fn Group.rebased(self, points: List<Point>) -> Group {
     and result.status() is :building
 
   progress = Progress.building(Builder.starting_at(points, @degree, @generators.value))
-  memory = progress.memory(@degree, @generators.value)
+  memory = progress.footprint(@degree, @generators.value)
   Group { degree: @degree, orbits: @orbits, generators: @generators, progress, memory }
 }
 
@@ -134,7 +136,7 @@ pub fn Group.narrow_to_stabilizer(edit self) {
     never
   }
 
-  @memory = @progress.memory(@degree, @generators.value)
+  @memory = @progress.footprint(@degree, @generators.value)
 }
 
 pub fn Group.status(self) -> Status {
@@ -147,14 +149,6 @@ pub fn Group.status(self) -> Status {
 }
 
 pub fn Group.is_unfinished(self) -> Bool { @progress is :building(_) | :paused(_) }
-
-// About how many bytes it would free to abandon the build.
-pub fn Group.build_memory(self) -> Int {
-  if not @is_unfinished() { return 0 }
-  var total = @memory
-  add_memory(edit total, -Progress.abandoned.memory(@degree, @generators.value))
-  total
-}
 
 // Returns none until the chain is finished.
 pub fn Group.chain(self) -> read Chain? {
@@ -180,7 +174,7 @@ pub fn Group.build(edit self, share: Size) {
       @progress = :finished(replace(edit builder, Builder.new(@degree, [])).finish())
     }
 
-    @memory = @progress.memory(@degree, @generators.value)
+    @memory = @progress.footprint(@degree, @generators.value)
   }
 }
 
@@ -209,5 +203,5 @@ pub fn Group.abandon_build(edit self) {
 
   if not @is_unfinished() { return }
   @progress = :abandoned
-  @memory = @progress.memory(@degree, @generators.value)
+  @memory = @progress.footprint(@degree, @generators.value)
 }

@@ -307,7 +307,7 @@ fn Session.add_group(edit self, take group: Group) -> Handle {
   claim if succeeds { @is_out_of_reach(result) and not (old @groups).has(result) }
 
   if @groups.size >= @limits.groups { fail Refusal.too_many_groups }
-  if not @has_room_for(group.memory) { fail Refusal.out_of_memory }
+  if not @has_room_for(group.memory.total) { fail Refusal.out_of_memory }
   @groups_made += 1
   handle = "{@handle_prefix}{@groups_made}"
   @groups[handle] = group

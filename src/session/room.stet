@@ -26,16 +26,19 @@ fn negligible_beside(groups: Size) -> Size { groups / 64 }
 
 // Every byte that the session holds is counted here, and just once.
 pub fn Session.usage(self) -> Usage {
-  paid_for = @paid_for()
   var groups = 0, unfinished = 0, questions = 0
   for question in @open { add_memory(edit questions, @job_memory(question)) }
-  for handle, group in @groups {
-    if paid_for.is_empty() or not paid_for.has(handle) {
-      add_memory(edit groups, group.memory)
-      add_memory(edit unfinished, group.build_memory())
-    } else {
-      add_memory(edit questions, group.memory)
-    }
+  for _, group in @groups {
+    add_memory(edit groups, group.memory.total)
+    add_memory(edit unfinished, group.memory.build)
+  }
+
+  // This runs for every line, so it looks up just the few that aren't the client's own.
+  for handle in @paid_for() {
+    memory = @groups[handle].memory
+    add_memory(edit questions, memory.total)
+    groups = in_range(groups.checked_sub(memory.total))
+    unfinished = in_range(unfinished.checked_sub(memory.build))
   }
 
   Usage {
@@ -121,13 +124,13 @@ fn perms_memory(texts: [Text], degree: Degree) -> Size {
 // same group, so the parent's will be about as large.
 fn Session.growth_to_come(self, rebased: Group) -> Int? {
   paid_for = @paid_for()
-  var expected = rebased.memory, growth = 0, has_unfinished = false
-  add_memory(edit expected, base_margin(rebased.memory))
+  var expected = rebased.memory.total, growth = 0, has_unfinished = false
+  add_memory(edit expected, base_margin(rebased.memory.total))
   for handle, group in @groups {
     if not group.is_unfinished() or paid_for.has(handle) { continue }
     has_unfinished = true
-    if group.generators == rebased.generators and 0 <= group.memory < expected {
-      add_memory(edit growth, expected - group.memory)
+    if group.generators == rebased.generators and 0 <= group.memory.total < expected {
+      add_memory(edit growth, expected - group.memory.total)
     }
   }
 
@@ -192,12 +195,12 @@ fn Session.chain_to_abandon(self) -> Handle? {
   var kept = 0, unfinished = List<Handle>()
   for handle, group in @groups {
     if paid_for.has(handle) { continue }
-    if @held.has(handle) or group.status() is :ready { add_memory(edit kept, group.memory) }
+    if @held.has(handle) or group.status() is :ready { add_memory(edit kept, group.memory.total) }
     if group.is_unfinished() { unfinished.push(handle) }
   }
 
   if kept <= @quota.with_reprieve() { unfinished.retain(handle => not @held.has(handle)) }
-  unfinished.max_by(handle => @groups[handle].memory)
+  unfinished.max_by(handle => @groups[handle].memory.total)
 }
 
 // The position of the open question that holds most, if any holds anything.
@@ -218,7 +221,7 @@ fn Session.weight(self, question: OpenQuestion, paid_for: Set<Handle>) -> Int {
   var total = @job_memory(question)
   var handles = question.handles.filter(handle => paid_for.has(handle))
   handles.dedup()  // `normal` may name one group twice.
-  for handle in handles { add_memory(edit total, @groups[handle].memory) }
+  for handle in handles { add_memory(edit total, @groups[handle].memory.total) }
   total
 }
 

@@ -9,7 +9,7 @@ const cyclic_300: Text = known.cyclic(300)
 // Builds until the group holds this much memory, and then pauses it.
 fn Session.pause_at(edit self, handle: Str, memory: Int) {
   expect @say("0 size {handle}") == []
-  while @groups[handle].memory < memory { expect @work_for(0).is_empty() }
+  while @groups[handle].memory.total < memory { expect @work_for(0).is_empty() }
   expect @say("cancel 0") == ["0 canceled"]
 }
 

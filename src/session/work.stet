@@ -119,7 +119,7 @@ fn Session.build_share(self, slice: TimeSlice, usage: Usage) -> Size? {
 fn Session.build_count(self) -> Size { @groups.count((_, group) => group.status() is :building) }
 
 // The worst status of the chains that the question needs.
-fn Session.chain_status(self, question: OpenQuestion) -> Status {
+inline fn Session.chain_status(self, question: OpenQuestion) -> Status {
   proved require has_groups(question, @groups)
 
   var worst: Status = :ready
