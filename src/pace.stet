@@ -13,25 +13,28 @@ const max_debt = 20ms            // More than this was probably spent waiting fo
 // looking over the session, recording it and yielding. A very short turn costs little else.
 const turnaround_effort = 7812
 
-// What the connection has just dealt with, and how much work follows it.
-// - `slice` is how long the next slices are. They grow back while the client is silent.
-// - After an input that `interrupts`, the work gets just as much time as the lines have taken,
-//   which may be none yet. Otherwise it gets at least one slice.
-// - If no slice is due, an input that `brings_turn` still gets one question its turn.
-// Where a cell is none, the last input's goes on.
-pub table Input    | slice: Size?   | interrupts: Bool? | brings_turn: Bool {
-  // a cancel, a mistake, or a question that was answered at once
-  easy_line        | shortest_slice | true              | false
-  credit           | shortest_slice | true              | true
+// What the connection has just dealt with. If no slice is due after an input that `brings_turn`,
+// one question that's ready still gets its turn.
+pub table Input | brings_turn: Bool {
+  easy_line     | false  // a cancel, a mistake, or a question that was answered at once
+  credit        | true
+  open_question | true
+  blank_line    | true
+  no_line       | true
+}
 
-  // a question that's left open, while it or another is ready for a turn
-  running_question | shortest_slice | true              | true
+// After an input that `interrupts`, the work gets just as much time as the lines have taken, which
+// may be none yet. Otherwise it gets at least one slice. Where a field is none, nothing changes.
+data FollowUp { interrupts: Bool? = none, slice: Size? = none }
 
-  // one that's left open while none is ready. More may follow, and they'd be refused if the build
-  // let too many pile up.
-  waiting_question | longest_slice  | false             | false
-  blank_line       | none           | none              | true
-  no_line          | none           | none              | true
+// How much work follows each input. `has_turn` is true if some question is ready for its turn.
+table follow_up(input: Input, has_turn: Bool) -> FollowUp {
+  :easy_line or :credit   | _     => FollowUp { interrupts: true, slice: shortest_slice }
+  :open_question          | true  => FollowUp { interrupts: true, slice: shortest_slice }
+
+  // More may follow, and they'd be refused if the build let too many pile up.
+  :open_question          | false => FollowUp { interrupts: false, slice: longest_slice }
+  :blank_line or :no_line | _     => FollowUp {}
 }
 
 // One call of a session's work.
@@ -70,13 +73,13 @@ pub type Pace {
 
 pub fn Pace.new() -> Pace { Pace {} }
 
-// Returns the slice that follows `input`, or none if it's time for the next line. `has_turn` says
+// Returns the slice that follows `input`, or none if it's time for the next line. `find_turn` says
 // whether any question is ready for its turn.
-pub fn Pace.after_input(edit self, input: Input, has_turn: fn() -> Bool) -> TimeSlice? {
-  is_turn_due = input.brings_turn and has_turn()
+pub fn Pace.after_input(edit self, input: Input, find_turn: fn() -> Bool) -> TimeSlice? {
+  has_turn = input.brings_turn and find_turn()
   @note_traffic(Traffic.total())
-  @note_input(input, Stopwatch.now())
-  if is_turn_due and not @is_due() { TimeSlice { effort: @slice } } else { @due_slice() }
+  @note_input(input, has_turn, Stopwatch.now())
+  if has_turn and not @is_due() { TimeSlice { effort: @slice } } else { @due_slice() }
 }
 
 // Returns the slice that follows `done`, or none if it's time for the next line.
@@ -96,7 +99,7 @@ fn Pace.due_slice(self) -> TimeSlice? {
 }
 
 // Credits the work with the time since the last call.
-fn Pace.note_input(edit self, input: Input, now: MonotonicTime) {
+fn Pace.note_input(edit self, input: Input, has_turn: Bool, now: MonotonicTime) {
   // The work is credited with all the time that the lines take, however many there are.
   claim if old @lap_start is some(start) { @owed >= min(old @owed + (now - start), max_debt) }
 
@@ -110,8 +113,9 @@ fn Pace.note_input(edit self, input: Input, now: MonotonicTime) {
 
   is_starting = @lap_start is none
   @owed = (@owed + @lap(now)).clamp(-max_debt, max_debt)
-  @slice = input.slice else @slice
-  @is_interrupted = input.interrupts else @is_interrupted
+  FollowUp { interrupts, slice } = follow_up(input, has_turn)
+  @slice = slice else @slice
+  @is_interrupted = interrupts else @is_interrupted
 
   // A slice that has kept no line waiting is free.
   if is_starting or not @is_interrupted { @owed = max(@owed, 1us) }

@@ -4,7 +4,7 @@ type Loop { pace: Pace = Pace.new(), now: MonotonicTime }
 // Returns how long the work then holds up the next line, if each slice takes `step`.
 fn Loop.hear(edit self, input: Input, took: Duration, step: Duration = 50us) -> Duration {
   @now += took
-  @pace.note_input(input, @now)
+  @pace.note_input(input, has_turn: false, @now)
   start = @now
   while @pace.is_due() {
     @now += step

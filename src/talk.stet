@@ -97,11 +97,7 @@ fn Client.answer(edit self, edit connection: listener.Connection, request: Reque
   @send_replies(edit connection, replies)
   @account.release_line()
   match request {
-    :ask(_, _) if replies.last() is none | some(:element(_, _)) => if @account.session.has_turn() {
-      :running_question
-    } else {
-      :waiting_question
-    }
+    :ask(_, _) if replies.last() is none | some(:element(_, _)) => :open_question
     :credit(_, _) => :credit
     else => :easy_line
   }
