@@ -2,7 +2,7 @@
 import ./chain { Builder, Chain }
 import ./effort { Effort }
 import ./members { Members }
-import ./memory { add_memory, perm_memory }
+import ./memory { add_memory, in_range, perm_memory }
 import ./orbits { Orbits }
 import ./perm { Degree, Perm, Point }
 
@@ -16,11 +16,22 @@ pub data Footprint {
   build: Int,  // the part that abandoning its unfinished chain would free
 }
 
-fn Progress.footprint(self, degree: Degree, generators: [Frozen<Perm>]) -> Footprint {
-  build = if self is :building(builder) | :paused(builder) { builder.memory() } else { 0 }
-  var total = if self is :finished(chain) { chain.memory() } else { build }
+fn Progress.memory(self, degree: Degree, generators: [Frozen<Perm>]) -> Int {
+  var total = match self {
+    :building(builder) | :paused(builder) => builder.memory()
+    :finished(chain) => chain.memory()
+    :abandoned => 0
+  }
+
   add_memory(edit total, (generators.size + 1) * perm_memory(degree) + fixed_memory)
-  Footprint { total, build }
+  total
+}
+
+fn Progress.footprint(self, degree: Degree, generators: [Frozen<Perm>]) -> Footprint {
+  total = @memory(degree, generators)
+  if self is :finished(_) { return Footprint { total, build: 0 } }
+  kept = Progress.abandoned.memory(degree, generators)
+  Footprint { total, build: in_range(total.checked_sub(kept)) }
 }
 
 pub type Status = building | paused | ready | abandoned
@@ -35,7 +46,13 @@ pub type Group {
   // A session adds these up for every line, so it's kept at hand.
   pub readonly memory: Footprint,
 }
-  claim @memory == @progress.footprint(@degree, @generators.value)
+  claim @memory.total == @progress.memory(@degree, @generators.value)
+  claim @memory.build
+    == if @progress is :finished(_) {
+      0
+    } else {
+      @memory.total - Progress.abandoned.memory(@degree, @generators.value)
+    }
   claim every generator in @generators.value { generator.images.size == @degree }
 
   // The orbits and the chain are those of this group's own generators.

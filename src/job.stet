@@ -218,6 +218,14 @@ type Finding = member | stranger | none_left
 // One turn of checking that a list has only members. `next` follows the `checked` that have passed.
 fn check_next(next: read Perm?, edit checked: Size, chain: Chain, edit effort: Effort) -> Finding {
   proved require if next is some(perm) { perm.images.size == chain.degree }
+  claim result
+    == if next is some(perm) {
+      if chain.has(perm) { :member } else { :stranger }
+    } else {
+      :none_left
+    }
+
+  claim checked == if result is :member { old checked + 1 } else { old checked }
 
   perm = next else return :none_left
   if not chain.contains(perm, edit effort) { return :stranger }

@@ -9,8 +9,9 @@ const longest_slice = 2_000_000  // units of effort, for about a millisecond
 const shortest_slice = 125_000   // which is still far more than it takes to get to the next
 const max_debt = 20ms            // More than this was probably spent waiting for the client.
 
-// An estimate of what it takes to get from one slice to the next, which is about 4 microseconds of
-// looking over the session, recording it and yielding. A very short turn costs little else.
+// What it takes to get from one slice to the next, by looking over the session, recording it and
+// yielding. A very short turn costs little else. This is about 4 microseconds, where the real cost
+// is from 1 for a session with one group to 5 for a full one.
 const turnaround_effort = 7812
 
 // What the connection has just dealt with. If no slice is due after an input that `brings_turn`,

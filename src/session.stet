@@ -188,7 +188,7 @@ fn Session.ask(edit self, id: Id, question: Question) -> List<Reply> {
       [:answer(id, answer)]
     }
     :opened(handles, job) => {
-      spec pending = @pending_for(question, handles, job)
+      spec pending = @pending_for(question, handles, job, @groups[handles[0]])
       spec begun = self
       replies = @admit(OpenQuestion { id, handles, job, pending: proof_only(pending) })
 
@@ -215,8 +215,16 @@ fn Session.admit(edit self, take question: OpenQuestion) -> List<Reply> {
 
   if not @has_room_to_open(question) { return [@close(question, :refused(:out_of_memory))] }
 
+  prove every handle in @held {
+    question.pending.waits_for(handle) == question.handles.has(handle)
+  }
+
   // With one chain abandoned, the question is about to be refused, and won't wait for the other.
-  if @chain_status(question) is not :abandoned { @resume_builds(question.handles) }
+  if @chain_status(question) is not :abandoned {
+    @resume_builds(question.handles)
+    proof job_survives_pauses(question, old @groups, @groups)
+  }
+
   @give_turn(question, effort: 0)
 }
 
@@ -224,7 +232,7 @@ fn Session.admit(edit self, take question: OpenQuestion) -> List<Reply> {
 fn Session.begin(edit self, question: Question) -> Outcome {
   claim @abandons_nothing(old self) and @keeps_groups_exactly(old self, released_by(question))
   claim if succeeds and result is :opened(handles, job) {
-    pending = @pending_for(question, handles, job)
+    pending = @pending_for(question, handles, job, @groups[handles[0]])
     (old self).means(question, pending) and @is_set_for(old self, pending)
   }
 

@@ -34,6 +34,11 @@ spec fn is_served(question: OpenQuestion, groups: Map<Handle, Group>) -> Bool {
     )
 }
 
+proof fn only_normal_needs_two(question: OpenQuestion, groups: Map<Handle, Group>) {
+  require is_served(question, groups)
+  claim question.job is :normal(_) or question.handles is [_]
+}
+
 // A stabilizer's group isn't the client's yet, and any other question's is or was.
 spec fn has_its_group(
   question: OpenQuestion,
@@ -67,10 +72,13 @@ spec fn Session.can_open(self, question: OpenQuestion) -> Bool {
 }
 
 // What a question that has just been given this job and these groups is waiting for.
-spec fn Session.pending_for(self, question: Question, handles: Handles, job: Job) -> Pending {
-  require @groups.has(handles[0])
-
-  group = @groups[handles[0]]
+spec fn Session.pending_for(
+  self,
+  question: Question,
+  handles: Handles,
+  job: Job,
+  group: Group,
+) -> Pending {
   wanted: Wanted = match job {
     :size => :size
     :contains(perm) => :contains(perm)
@@ -146,12 +154,60 @@ spec fn Session.has_only_dropped(self, before: Session) -> Bool {
   }
 }
 
+// True if nothing has changed, except that these groups' builds have been paused where no open
+// question needs them.
+spec fn Session.has_only_paused(self, before: Session, handles: [Handle]) -> Bool {
+  @has_only_paused_or_resumed(before) and every handle: Handle {
+    if handles.has(handle) and every question in before.open { not question.handles.has(handle) } {
+      if before.is_building(handle) {
+        @is_paused(handle)
+      } else {
+        identical(@groups.get(handle), before.groups.get(handle))
+      }
+    } else {
+      identical(@groups.get(handle), before.groups.get(handle))
+    }
+  }
+}
+
+// True if nothing has changed, except that these groups' builds have been resumed.
+spec fn Session.has_only_resumed(self, before: Session, handles: [Handle]) -> Bool {
+  @has_only_paused_or_resumed(before) and every handle: Handle {
+    @is_paused(handle) == (before.is_paused(handle) and not handles.has(handle))
+  }
+}
+
+spec fn Session.has_only_paused_or_resumed(self, before: Session) -> Bool {
+  identical(self, Session { ..before, groups: @groups })
+    and all_have_same_work(before.groups, @groups)
+}
+
+spec fn all_have_same_work(groups: Map<Handle, Group>, later: Map<Handle, Group>) -> Bool {
+  later.size == groups.size and every handle: Handle {
+    if groups.get(handle) is some(group) {
+      later.get(handle) is some(now) and now.has_same_work(group)
+    } else {
+      not later.has(handle)
+    }
+  }
+}
+
 // Work on the chains doesn't disturb the jobs that are waiting for them.
 proof fn jobs_survive(open: [OpenQuestion], groups: Map<Handle, Group>, later: Map<Handle, Group>) {
   require all_continue(groups, later)
   require every question in open { is_served(question, groups) }
 
   claim every question in open { is_served(question, later) }
+}
+
+// Nor does pausing or resuming a build.
+proof fn job_survives_pauses(
+  question: OpenQuestion,
+  groups: Map<Handle, Group>,
+  later: Map<Handle, Group>,
+) {
+  require all_have_same_work(groups, later), is_served(question, groups)
+  claim is_served(question, later)
 }
 
 spec fn Session.can_conclude(self, handle: Handle, ending: Ending) -> Bool {

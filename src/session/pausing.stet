@@ -19,16 +19,24 @@ fn Session.cancel(edit self, id: Id) -> List<Reply> {
 // Pausing a build that another question is waiting for would leave that one with no answer.
 fn Session.pause_unneeded_builds(edit self, handles: Handles) {
   proved require every handle in handles { @groups.has(handle) }
+  claim @has_only_paused(old self, handles)
 
-  for handle in handles {
+  for at, handle in handles {
+    invariant @has_only_paused(old self, handles[..at])
+
     if not @is_needed(handle) { @groups[handle].pause_build() }
   }
 }
 
 fn Session.resume_builds(edit self, handles: Handles) {
   proved require every handle in handles { @groups.has(handle) }
+  claim @has_only_resumed(old self, handles)
 
-  for handle in handles { @groups[handle].resume_build() }
+  for at, handle in handles {
+    invariant @has_only_resumed(old self, handles[..at])
+
+    @groups[handle].resume_build()
+  }
 }
 
 pub fn Session.has_paused_build(self) -> Bool {

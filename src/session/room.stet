@@ -194,6 +194,8 @@ fn Session.chain_to_abandon(self) -> Handle? {
   paid_for = @paid_for()
   var kept = 0, unfinished = List<Handle>()
   for handle, group in @groups {
+    invariant every candidate in unfinished { @groups.has(candidate) }
+
     if paid_for.has(handle) { continue }
     if @held.has(handle) or group.status() is :ready { add_memory(edit kept, group.memory.total) }
     if group.is_unfinished() { unfinished.push(handle) }
@@ -211,12 +213,14 @@ fn Session.question_to_refuse(self) -> Size? {
 
   paid_for = @paid_for()
   heaviest = try @open.find_max_by(question => @weight(question, paid_for))
+  proof only_normal_needs_two(@open[heaviest], @groups)
   if @weight(@open[heaviest], paid_for) > 0 { heaviest } else { none }
 }
 
 // A question's part of `usage().questions`. A group that several pay for counts toward each.
 fn Session.weight(self, question: OpenQuestion, paid_for: Set<Handle>) -> Int {
   proved require has_groups(question, @groups)
+  claim result == @job_memory(question) or any handle in question.handles { paid_for.has(handle) }
 
   var total = @job_memory(question)
   var handles = question.handles.filter(handle => paid_for.has(handle))

@@ -184,10 +184,18 @@ fn OpenQuestion.take_turn(edit self, groups: Map<Handle, Group>, effort: Size) -
   chain = groups[@handle()].chain() else return Turn {}
   var second: read Chain? = none, allowed = Effort.new(effort)
   if @handles is [_, handle] { second = groups[handle].chain() else return Turn {} }
+  spec inner = second_group(@handles, groups)
+  prove @job.serves(@pending, group, inner)
+  prove if inner is some(g) {
+    second is some(c) and g.chain() is some(d) and identical(c, d)
+  }
+
   turn = @job.take_turn(chain, second, edit allowed)
   @last_turn = Size.of(effort - i128(allowed.left)) else panic("no turn takes 2^56 units")
   @pending = proof_only(@pending.after_sending(turn.elements))
   proof lists_members(chain, @pending.sent)
+  prove if turn.ending is some(ending) { ending.suits(@pending, group) } by { cases old @job }
+  prove turn.ending is not none or @job.serves(@pending, group, inner) by { cases old @job }
   turn
 }
 
@@ -223,7 +231,13 @@ fn Session.conclude(edit self, handle: Handle, take ending: Ending) -> Answer {
     :make_closure(chain) => @hand_over(@add_group(Group.from_chain(chain)))
     :make_stabilizer => {
       growth = @growth_to_come(@groups[handle])
+      prove every other in @open { not other.handles.has(handle) }
       @groups[handle].narrow_to_stabilizer()
+      prove every other in @open {
+        identical(second_group(other.handles, @groups), second_group(other.handles, old @groups))
+      }
+
+      prove every other in @open { is_served(other, @groups) }
       if growth is some(bytes) and not @has_room_to_grow(bytes) { return :refused(:out_of_memory) }
 
       @hand_over(handle)
