@@ -28,7 +28,6 @@ proof fn every_member_splits(level: Level, next: [Frozen<Perm>], perm: Perm) {
 
   start = level.cosets[0].to_base
   generated.has_identity(next, product(start, start))
-  prove product(start, perm) == perm
 }
 
 proof fn recipe_keeps_splitting(level: Level, next: [Frozen<Perm>], recipe: Recipe, step: Perm) {

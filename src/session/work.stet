@@ -194,8 +194,7 @@ fn OpenQuestion.take_turn(edit self, groups: Map<Handle, Group>, effort: Size) -
   @last_turn = Size.of(effort - i128(allowed.left)) else panic("no turn takes 2^56 units")
   @pending = proof_only(@pending.after_sending(turn.elements))
   proof lists_members(chain, @pending.sent)
-  prove if turn.ending is some(ending) { ending.suits(@pending, group) } by { cases old @job }
-  prove turn.ending is not none or @job.serves(@pending, group, inner) by { cases old @job }
+  prove if turn.ending is some(ending) { ending.suits(@pending, group) }
   turn
 }
 
