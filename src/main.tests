@@ -23,6 +23,18 @@ fn with_server(scenario: fn()) {
   scenarios.run(main, settings: ["--listen", "127.0.0.1:8090"], scenario)
 }
 
+// The connections' groups and questions may have `budget` bytes, less 1 MiB for each connection.
+fn with_small_server(budget: Size, scenario: fn()) {
+  scenarios.run(
+    () => {
+      serve(cli.read<Options>("permgroups").listen, budget / 3 * 5)
+      0
+    },
+    settings: ["--listen", "127.0.0.1:8090"],
+    scenario,
+  )
+}
+
 // Sends text on the named connection, which stays open, and returns what arrives within a second.
 fn send(connection: Str, text: [u8]) -> Text {
   write_bytes(connection, text, 1s).bytes().utf8_lossy()
@@ -40,10 +52,30 @@ fn next_handle(connection: Str) -> Text {
   "{prefix}-{(number?.to_int() else panic("no number in a handle")) + 1}"
 }
 
+// Makes a group whose build is long, pauses that, and returns its handle. Each question that waits
+// for the chain is followed by a slice of the build.
+fn make_paused_group(connection: Str, slices: Size = 1) -> Text {
+  group = next_handle(connection)
+  questions = "2 size {group}\ncancel 2\n".repeat(slices)
+  expect send(connection, "1 group {known.symmetric(400)}\n{questions}")
+    == "1 ok {group}\n{"2 canceled\n".repeat(slices)}"
+  group
+}
+
+// --- Questions and handles ---
+
 test "every group gets a handle of its own, whichever connection made it" {
   with_server(() => {
     handles = ["a", "a", "b"].map(connection => make_group(connection, "3 (1,2) (1,2,3)"))
     expect Set.of(handles).size == 3
+  })
+}
+
+test "a handle from another connection isn't taken for one of this connection's groups" {
+  with_server(() => {
+    foreign = make_group("a", "3 (1,2)")
+    _ = make_group("b", "3 (2,3)")
+    expect send("b", "2 orbits {foreign}\n").starts_with("2 error unknown-handle ")
   })
 }
 
@@ -79,6 +111,83 @@ test "an easy question overtakes one that waits for the chain" {
   })
 }
 
+test "elements arrive as credit is granted, even after a long pause" {
+  with_server(() => {
+    expect send("a", "2 elements {make_group("a", "3 (1,2,3)")} 1\n") == "2 element ()\n"
+    wait(8h)
+    expect send("a", "") == ""
+    expect send("a", "credit 2 5\n") == "2 element (1,2,3)\n2 element (1,3,2)\n2 ok 3\n"
+  })
+}
+
+// With `only: []` there are no faults, and just the order of the server's tasks changes.
+test "clients that ask at once each get their own answers, though one hangs up" {
+  with_server(() => {
+    replies = simulate(only: [], () => tasks.map_index(3, i => {
+      name = "client-{i}"
+      group = make_group(name, known.symmetric(i + 3))
+      if i == 0 { close(name) }
+      send(name, "2 elements {group} 0\n3 size {group}\ncancel 2\n")
+    }))
+
+    expect replies[0].starts_with("2 error unknown-handle ")
+    expect replies[1..] == ["3 ok 24\n2 canceled\n", "3 ok 120\n2 canceled\n"]
+  })
+}
+
+// --- Reading lines ---
+
+test "a request that arrives in pieces is answered once it's whole" {
+  with_server(() => {
+    group = make_group("a", known.mathieu_11)
+    expect send("a", "2 si") == ""
+    expect send("a", "ze {group}\n") == "2 ok 7920\n"
+  })
+}
+
+test "numbers may have leading zeros, which the replies leave out" {
+  with_server(() => {
+    group = next_handle("a")
+    expect send("a", "007 group 03 (01,002)\n") == "7 ok {group}\n"
+    expect send("a", "08 generators {group}\n") == "8 ok (1,2)\n"
+    expect send("a", "9 orbit {group} 02\n") == "9 ok 1,2\n"
+  })
+}
+
+test "a mistake in a question is explained, and the connection stays open" {
+  with_server(() => {
+    expect send("a", "1 group 3 (1,4)\r\n\n2 group 0\n3 grope\n") == """
+      1 error bad-request a point is a number from 1 to 3
+      2 error bad-request a degree is a number from 1 to 10000
+      3 error bad-request unknown question, or the wrong number of arguments
+
+      """
+  })
+}
+
+test "a bare number, a capital or a byte that isn't text is a mistake like any other" {
+  with_server(() => {
+    group = make_group("a", known.mathieu_11)
+    expect send("a", "1\n").starts_with("1 error bad-request ")
+    expect send("a", "2 SIZE {group}\n").starts_with("2 error bad-request ")
+    stray: [u8; 1] = [0xFF]
+    expect send("a", concat(["3 size ", stray, "\n"])).starts_with("3 error unknown-handle ")
+    expect send("a", concat(["4 contains {group} (1,", stray, ")\n"]))
+      .starts_with("4 error bad-request ")
+    expect send("a", "5 size {group}\n") == "5 ok 7920\n"
+  })
+}
+
+test "a line that isn't of this protocol closes the connection" {
+  with_server(() => {
+    reply = write_bytes("a", "hello there\n1 group 3\n", 1s)
+    expect reply.bytes() == "* closing a question begins with its number\n"
+    expect reply.is_closed()
+  })
+}
+
+// --- Pausing ---
+
 test "a build stays paused overnight, and then goes on to the right size" {
   with_server(() => {
     group = next_handle("a")
@@ -97,16 +206,6 @@ test "a build goes on until the last question that waits for it is canceled" {
     expect send("a", "0 group {known.symmetric(151)}\n{lines.replace("S", group)}")
       == "0 ok {group}\n1 canceled\n3 ok building\n2 canceled\n4 ok paused\n"
   })
-}
-
-// Makes a group whose build is long, pauses that, and returns its handle. Each question that waits
-// for the chain is followed by a slice of the build.
-fn make_paused_group(connection: Str, slices: Size = 1) -> Text {
-  group = next_handle(connection)
-  questions = "2 size {group}\ncancel 2\n".repeat(slices)
-  expect send(connection, "1 group {known.symmetric(400)}\n{questions}")
-    == "1 ok {group}\n{"2 canceled\n".repeat(slices)}"
-  group
 }
 
 test "a paused build doesn't slow the questions about a connection's many other groups" {
@@ -158,6 +257,8 @@ test "a paused build slows nothing, whatever else a connection holds or asks" (
     expect steps[1] <= steps[0] / 4 * 5
   })
 }
+
+// --- Lines and builds share the time ---
 
 table Easy   | line: Str {
   status     | "2 status G"
@@ -226,79 +327,6 @@ test "questions that are sent right behind a short build are all answered, howev
   })
 }
 
-test "elements arrive as credit is granted, even after a long pause" {
-  with_server(() => {
-    expect send("a", "2 elements {make_group("a", "3 (1,2,3)")} 1\n") == "2 element ()\n"
-    wait(8h)
-    expect send("a", "") == ""
-    expect send("a", "credit 2 5\n") == "2 element (1,2,3)\n2 element (1,3,2)\n2 ok 3\n"
-  })
-}
-
-// With `only: []` there are no faults, and just the order of the server's tasks changes.
-test "clients that ask at once each get their own answers, though one hangs up" {
-  with_server(() => {
-    replies = simulate(only: [], () => tasks.map_index(3, i => {
-      name = "client-{i}"
-      group = make_group(name, known.symmetric(i + 3))
-      if i == 0 { close(name) }
-      send(name, "2 elements {group} 0\n3 size {group}\ncancel 2\n")
-    }))
-
-    expect replies[0].starts_with("2 error unknown-handle ")
-    expect replies[1..] == ["3 ok 24\n2 canceled\n", "3 ok 120\n2 canceled\n"]
-  })
-}
-
-test "a request that arrives in pieces is answered once it's whole" {
-  with_server(() => {
-    group = make_group("a", known.mathieu_11)
-    expect send("a", "2 si") == ""
-    expect send("a", "ze {group}\n") == "2 ok 7920\n"
-  })
-}
-
-test "a handle from another connection isn't taken for one of this connection's groups" {
-  with_server(() => {
-    foreign = make_group("a", "3 (1,2)")
-    _ = make_group("b", "3 (2,3)")
-    expect send("b", "2 orbits {foreign}\n").starts_with("2 error unknown-handle ")
-  })
-}
-
-test "a mistake in a question is explained, and the connection stays open" {
-  with_server(() => {
-    expect send("a", "1 group 3 (1,4)\r\n\n2 group 0\n3 grope\n") == """
-      1 error bad-request a point is a number from 1 to 3
-      2 error bad-request a degree is a number from 1 to 10000
-      3 error bad-request unknown question, or the wrong number of arguments
-
-      """
-  })
-}
-
-test "a bare number, a capital or a byte that isn't text is a mistake like any other" {
-  with_server(() => {
-    group = make_group("a", known.mathieu_11)
-    expect send("a", "1\n").starts_with("1 error bad-request ")
-    expect send("a", "2 SIZE {group}\n").starts_with("2 error bad-request ")
-    stray: [u8; 1] = [0xFF]
-    expect send("a", concat(["3 size ", stray, "\n"])).starts_with("3 error unknown-handle ")
-    expect send("a", concat(["4 contains {group} (1,", stray, ")\n"]))
-      .starts_with("4 error bad-request ")
-    expect send("a", "5 size {group}\n") == "5 ok 7920\n"
-  })
-}
-
-test "numbers may have leading zeros, which the replies leave out" {
-  with_server(() => {
-    group = next_handle("a")
-    expect send("a", "007 group 03 (01,002)\n") == "7 ok {group}\n"
-    expect send("a", "08 generators {group}\n") == "8 ok (1,2)\n"
-    expect send("a", "9 orbit {group} 02\n") == "9 ok 1,2\n"
-  })
-}
-
 test "blank lines don't hold up a build" {
   with_server(() => {
     group = next_handle("a")
@@ -307,13 +335,7 @@ test "blank lines don't hold up a build" {
   })
 }
 
-test "a line that isn't of this protocol closes the connection" {
-  with_server(() => {
-    reply = write_bytes("a", "hello there\n1 group 3\n", 1s)
-    expect reply.bytes() == "* closing a question begins with its number\n"
-    expect reply.is_closed()
-  })
-}
+// --- Time limits and shutdown ---
 
 const too_silent = "* closing the connection was silent for too long\n"
 
@@ -372,17 +394,7 @@ test "a shutdown tells an idle client, and doesn't wait for it" {
   })
 }
 
-// The connections' groups and questions may have `budget` bytes, less 1 MiB for each connection.
-fn with_small_server(budget: Size, scenario: fn()) {
-  scenarios.run(
-    () => {
-      serve(cli.read<Options>("permgroups").listen, budget / 3 * 5)
-      0
-    },
-    settings: ["--listen", "127.0.0.1:8090"],
-    scenario,
-  )
-}
+// --- A server that's short of memory ---
 
 test "a newcomer for whom there's no room is told so, until another client leaves" {
   with_small_server(2_500_000, () => {
