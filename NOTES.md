@@ -21,7 +21,7 @@
     finished chains. What doesn't fit is refused, and I'm told. Where this clashes with rule 7, as
     when a canceled build leaves holes in the process's memory, this comes first.
 11. No more chains are abandoned than have to be. Once enough have given way for mine to fit, mine is
-    kept, whichever connections they belong to.
+    kept, whichever connections they belong to. This goes by what each holds just then.
 
 ## Other rules
 
@@ -31,10 +31,13 @@
 - Closing the sending side of a connection counts as hanging up, and drops its open questions.
 - Question numbers, and a listing's credit in all, go from 0 to 2^63 - 1.
 - A point above the group's degree is an error, even in `contains`. So are cycles that overlap.
-- A stabilizer's points are limited only by the size of a line.
+- A stabilizer's points are limited only by the size of a line. The answer to `generators` may be
+  longer than a line that I may send.
 
 ### Handles and questions
 - A handle has a random part, so one from another connection is refused. A connection never reuses one.
+- The generators of a handle from `group` or `subgroup` are those that were sent, in order, with any
+  repeats and identities. Any other handle's are the same each time.
 - Questions that were asked before a `release` are still answered. The group is freed, and its build
   stops, when the last of them ends. `within A B` holds just A's generators, and not its build.
 - Every subgroup is a group of its own, with its parent's degree, and outlives its parent.
@@ -46,7 +49,8 @@
 - A listing may start with no credit, which still resumes its build, and its last line needs none.
 - A listing's order is the same each time for one handle, and begins with the identity. Its cycles
   start at their smallest points, in order, and leave out fixed points.
-- `normal` is refused on arrival if either chain is abandoned, so it doesn't resume the other.
+- Only a cancel pauses a build, and a question that's refused on arrival resumes none. That includes a
+  `normal` whose other chain is abandoned. A stabilizer neither pauses nor resumes its parent's build.
 
 ### Time
 - A connection's questions take turns. While any has work to do, they get about half of its time.
@@ -57,9 +61,10 @@
   question that I send alone may wait that long.
 
 ### Memory for groups
-- The server's budget is three fifths of its memory, less 1 MiB for each connection. A newcomer is
-  turned away unless its 1 MiB is spare. A connection's groups may have four fifths of what the others'
-  groups leave. **No connection is promised any memory for groups,** so even a tiny one may be refused.
+- The server's budget is three fifths of its memory, less 1 MiB for each connection. A newcomer gets
+  `* closing the server is full` unless its 1 MiB is spare. A connection's groups may have four fifths
+  of what the others' groups leave. **No connection is promised any memory for groups,** so even a tiny
+  one may be refused.
 - When a connection's groups outgrow that, its largest unfinished chain is abandoned, even if it's
   paused, another connection caused the shortage, or its client is silent or isn't reading. But if the
   rest would fit without the builds of released groups, it's the largest of those.
@@ -85,7 +90,6 @@
   beside them, with room for its parent's chain to grow an eighth larger than its own build did.
   Once it has a handle, it takes room like any other new group.
 - A line of over 64 KiB counts as a question that holds four to eight times its size, until it has been
-  answered. If there's no room, it's skipped and gets `out-of-memory`, whatever it asked. If it
-  doesn't begin with a number, it gets `* error bad-request`.
-- `closure` and `derived` need their parent's chain, and `normal` needs both chains, so they get
-  `out-of-memory` once one is abandoned. `stabilizer` needs only its own.
+  answered, and the largest request needs about 40 MB to be spare. If there's no room, it's skipped and
+  gets `out-of-memory`, whatever it asked. If it doesn't begin with a number, it gets
+  `* error bad-request`.
