@@ -3,7 +3,9 @@
 //
 // A chain's build belongs to its group, and not to any question. Questions only read the chain,
 // though a cancel pauses a build that no other question waits for, until the next one that does.
-// The terms that the claims use are defined in promises.stet.
+//
+// This file handles requests. The parts in session/ have the work between them, the pausing and the
+// memory policy, and promises.stet defines the terms that the claims use.
 part session/work, session/pausing, session/room, promises, proofs/session
 
 import ./chain { Chain, lists_members }
