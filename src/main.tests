@@ -234,11 +234,7 @@ table Errand | line: Str {
 type GroupCount = Int where 0 <= it <= 60
 
 // The two connections differ only in whether their last group is paused or finished.
-test "a paused build slows nothing, whatever else a connection holds or asks" (
-  count: GroupCount,
-  errands: [Errand; 4],
-  has_open_listing: Bool,
-) {
+fn check_paused_build(count: GroupCount, errands: [Errand; 4], has_open_listing: Bool) {
   with_server(() => {
     steps = ["finished", "paused"].map(connection => {
       _ = send(connection, "1 group {known.symmetric(6)}\n".repeat(count))
@@ -256,6 +252,18 @@ test "a paused build slows nothing, whatever else a connection holds or asks" (
 
     expect steps[1] <= steps[0] / 4 * 5
   })
+}
+
+test "a paused build slows nothing, whatever else a connection holds or asks" (
+  count: GroupCount,
+  errands: [Errand; 4],
+  has_open_listing: Bool,
+) {
+  check_paused_build(count, errands, has_open_listing)
+}
+
+test "a paused build doesn't slow blank lines" {
+  check_paused_build(6, [:blank; 4], has_open_listing: false)
 }
 
 // --- Lines and builds share the time ---

@@ -19,8 +19,7 @@ pub fn Session.has_work(self) -> Bool {
     question.job is :elements(listing) and not listing.has_credit()
   }
 
-  // With no build or search running, nothing else wants room, so most lines needn't add it up.
-  (@quota.spare < 0 or @has_paused_build()) and @burden(@usage()) is not none
+  @burden(@usage()) is not none
 }
 
 // True if some open question is ready for its turn.
