@@ -119,8 +119,8 @@ fn Session.build_share(self, slice: TimeSlice, usage: Usage) -> Size? {
 fn Session.build_count(self) -> Size { @groups.count((_, group) => group.status() is :building) }
 
 // The worse status of the one or two chains that the question needs. This runs for each open
-// question after every line, where a loop would be a fifth slower.
-fn Session.chain_status(self, question: OpenQuestion) -> Status {
+// question after every line, where a call or a loop would slow a line by a tenth or more.
+inline fn Session.chain_status(self, question: OpenQuestion) -> Status {
   proved require has_groups(question, @groups)
 
   status = @groups[question.handle()].status()
@@ -129,7 +129,7 @@ fn Session.chain_status(self, question: OpenQuestion) -> Status {
   if status is :abandoned or second is :ready { status } else { second }
 }
 
-fn Session.can_proceed(self, question: OpenQuestion) -> Bool {
+inline fn Session.can_proceed(self, question: OpenQuestion) -> Bool {
   proved require has_groups(question, @groups)
 
   match @chain_status(question) {
